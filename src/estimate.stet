@@ -1,0 +1,95 @@
+// A tank's estimated level, which falls at its rate of use, and how a steward's report corrects
+// that rate.
+import ./amounts { Capacity, Liters, LitersPerDay }
+
+const seconds_per_day = 86_400
+
+pub data Estimate {
+  daily_use: LitersPerDay,
+  level: Liters,  // at `as_of`
+  as_of: Moment,
+  dry_since: Moment? = none,  // only if `level` is 0
+
+  // Since the last report: its level plus all that was delivered, and how long there was water.
+  supplied: Int,
+  wet_time: Duration = 0s,
+}
+
+pub fn Estimate.new(level: Liters, daily_use: LitersPerDay, now: Moment) -> Estimate {
+  Estimate { daily_use, level, as_of: now, supplied: level }
+}
+
+// If the clock has been set back, no time has passed.
+fn Estimate.elapsed(self, now: Moment) -> Duration { max(now - @as_of, 0s) }
+
+// What has been used is rounded down, so the room in a tank is never overstated.
+pub fn Estimate.level_at(self, now: Moment) -> Liters {
+  claim result <= @level
+  claim if now <= @as_of { result == @level }
+
+  used = i128(@daily_use) * @elapsed(now).seconds() / seconds_per_day
+  if used >= @level { 0 } else { @level - Int(used) }
+}
+
+// How long this much water lasts at the tank's rate of use.
+pub fn Estimate.lasts(self, liters: Liters) -> Duration {
+  Duration.from_seconds((liters * seconds_per_day).ceil_div(@daily_use))
+}
+
+// When the tank will run dry, or when it did.
+pub fn Estimate.dry_at(self) -> Moment { @dry_since else (@as_of + @lasts(@level)) }
+
+// Moves the estimate on to `now`, with nothing added.
+fn Estimate.advance(edit self, now: Moment) {
+  (level, dry_at) = (@level_at(now), @dry_at())
+  @wet_time += min(@elapsed(now), @lasts(@level))
+  @dry_since = if level == 0 { dry_at } else { none }
+  @level = level
+  @as_of = now
+}
+
+pub fn Estimate.pour(edit self, liters: Liters, capacity: Capacity, now: Moment) {
+  if liters == 0 { return }
+
+  @advance(now)
+  @level = min(@level + liters, capacity)
+  @dry_since = none
+  @supplied += liters
+}
+
+pub fn Estimate.set_daily_use(edit self, daily_use: LitersPerDay, now: Moment) {
+  @advance(now)
+  @daily_use = daily_use
+}
+
+// Takes a steward's word for the level, and learns from how much has gone since the last report.
+pub fn Estimate.report(edit self, level: Liters, now: Moment) {
+  // Finding a tank dry never makes it seem to last longer, or to have run dry later.
+  claim if level == 0 {
+    @daily_use >= old @daily_use and @dry_at() <= (old self).dry_at()
+  }
+
+  claim @level_at(now) == level
+
+  // A tank that still has water had it all along, whatever was estimated.
+  wet_time = @wet_time + if @level > 0 { @elapsed(now) } else { 0s }
+  learned = corrected_use(@daily_use, @supplied - level, wet_time)
+
+  // A dry tank may have been emptied long ago, so it only shows the least that people use.
+  daily_use = if level == 0 { max(learned, @daily_use) } else { learned }
+  dry_since = if level == 0 { some(min(@dry_at(), now)) } else { none }
+  self = Estimate { ..Estimate(level, daily_use, now), dry_since }
+}
+
+// Averages what was seen with one day at the old rate, so that a report counts for as much as the
+// time that it covers. A misread level can at most halve or double the rate.
+fn corrected_use(daily_use: LitersPerDay, used: Int, wet_time: Duration) -> LitersPerDay {
+  claim daily_use <= 2 * result and result <= 2 * daily_use
+
+  // Water came from somewhere else, such as rain or a donor, so there's no telling what was used.
+  if used < 0 { return daily_use }
+
+  seconds = seconds_per_day + max(wet_time, 0s).seconds()
+  average = (i128(daily_use) + used) * seconds_per_day / seconds
+  Int(max(min(average, min(2 * daily_use, amounts.max_daily_use)), daily_use.ceil_div(2)))
+}
