@@ -1,0 +1,19 @@
+// Which trucks can get to a tank.
+
+pub type TruckSize = small | medium | large
+
+// The worst stretch of road on the way to a tank.
+pub type Road = paved | gravel | narrow | closed
+
+pub table can_use(size: TruckSize, road: Road) -> Bool {
+  _                 | :paved  => true
+  :small or :medium | :gravel => true
+  :small            | :narrow => true
+  _                 | _       => false
+}
+
+claim every size: TruckSize { not can_use(size, :closed) and can_use(size, :paved) }
+
+claim not can_use(:large, :gravel)
+  and not can_use(:large, :narrow)
+  and not can_use(:medium, :narrow)
