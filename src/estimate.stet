@@ -5,6 +5,7 @@ import ./amounts { Capacity, Liters, LitersPerDay }
 const seconds_per_day = 86_400
 
 pub data Estimate {
+  capacity: Capacity,
   daily_use: LitersPerDay,
   level: Liters,  // at `as_of`
   as_of: Moment,
@@ -13,10 +14,17 @@ pub data Estimate {
   // Since the last report: its level plus all that was delivered, and how long there was water.
   supplied: Int,
   wet_time: Duration = 0s,
-}
+} where level <= capacity
 
-pub fn Estimate.new(level: Liters, daily_use: LitersPerDay, now: Moment) -> Estimate {
-  Estimate { daily_use, level, as_of: now, supplied: level }
+pub fn Estimate.new(
+  capacity: Capacity,
+  level: Liters,
+  daily_use: LitersPerDay,
+  now: Moment,
+) -> Estimate {
+  require level <= capacity
+
+  Estimate { capacity, daily_use, level, as_of: now, supplied: level }
 }
 
 // If the clock has been set back, no time has passed.
@@ -48,11 +56,11 @@ fn Estimate.advance(edit self, now: Moment) {
   @as_of = now
 }
 
-pub fn Estimate.pour(edit self, liters: Liters, capacity: Capacity, now: Moment) {
+pub fn Estimate.pour(edit self, liters: Liters, now: Moment) {
   if liters == 0 { return }
 
   @advance(now)
-  @level = min(@level + liters, capacity)
+  @level = min(@level + liters, @capacity)
   @dry_since = none
   @supplied += liters
 }
@@ -62,8 +70,18 @@ pub fn Estimate.set_daily_use(edit self, daily_use: LitersPerDay, now: Moment) {
   @daily_use = daily_use
 }
 
+pub fn Estimate.set_capacity(edit self, capacity: Capacity, now: Moment) {
+  @advance(now)
+  kept = min(@level, capacity)
+  @supplied -= @level - kept  // Water that the tank never held wasn't used.
+  @level = kept
+  @capacity = capacity
+}
+
 // Takes a steward's word for the level, and learns from how much has gone since the last report.
 pub fn Estimate.report(edit self, level: Liters, now: Moment) {
+  require level <= @capacity
+
   // Finding a tank dry never makes it seem to last longer, or to have run dry later.
   claim if level == 0 {
     @daily_use >= old @daily_use and @dry_at() <= (old self).dry_at()
@@ -78,7 +96,7 @@ pub fn Estimate.report(edit self, level: Liters, now: Moment) {
   // A dry tank may have been emptied long ago, so it only shows the least that people use.
   daily_use = if level == 0 { max(learned, @daily_use) } else { learned }
   dry_since = if level == 0 { some(min(@dry_at(), now)) } else { none }
-  self = Estimate { ..Estimate(level, daily_use, now), dry_since }
+  self = Estimate { ..Estimate(@capacity, level, daily_use, now), dry_since }
 }
 
 // Averages what was seen with one day at the old rate, so that a report counts for as much as the
