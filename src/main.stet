@@ -11,6 +11,7 @@ import server/members
 import server/saved_state
 import ./accounts
 import ./places
+import ./tanks
 import ./state { control_role, database }
 
 // The first account outranks the rest of the control room, so that it can dismiss them.
@@ -19,6 +20,7 @@ const admin_role = control_role + 1
 fn add_routes(edit router: http.Router<Text>) {
   accounts.add_routes(edit router)
   places.add_routes(edit router)
+  tanks.add_routes(edit router)
   router.health("/healthz", () => true)
 }
 

@@ -2,13 +2,19 @@
 import server/access_test { Customer }
 import server/request_search
 import server/scenarios
-import ./scene { add_neighborhood, join, log_in, with_server }
+import ./scene { add_neighborhood, add_tank, join, log_in, with_server }
 
 // The next two tests find every route by themselves, and start from what this sets up.
 fn set_up_customer(name: Str) -> Customer {
   control = log_in("admin").client
-  _ = add_neighborhood(control, "{name} hill")
-  Customer { people: [join(name).client], staff: [control], staff_only: ["/neighborhoods"] }
+  hill = add_neighborhood(control, "{name} hill")
+  _ = add_tank(control, hill, "{name} tank")
+  _ = add_tank(control, hill, "{name} clinic", `"people":40,"kind":"clinic","reserve":1000`)
+  Customer {
+    people: [join(name).client],
+    staff: [control],
+    staff_only: ["/neighborhoods", "/tanks/*"],
+  }
 }
 
 test "each route refuses those who have no part in it" with scenarios {

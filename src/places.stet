@@ -3,7 +3,8 @@ import error
 import json { Json }
 import server/http { Created, Reply, Request, Response, Staff }
 import server/verbs { Verbs }
-import ./state { database, max_neighborhoods, Name, Neighborhood }
+import ./names { Name }
+import ./state { database, max_neighborhoods, Neighborhood }
 
 pub fn add_routes(edit router: http.Router<Text>) {
   router.write("POST /neighborhoods", add_neighborhood)

@@ -1,9 +1,12 @@
 // Which trucks can get to a tank.
+import json { Json }
 
 pub type TruckSize = small | medium | large
+pub TruckSize is Json
 
 // The worst stretch of road on the way to a tank.
 pub type Road = paved | gravel | narrow | closed
+pub Road is Json
 
 pub table can_use(size: TruckSize, road: Road) -> Bool {
   _                 | :paved  => true

@@ -26,3 +26,14 @@ pub fn created(reply: Reply) -> Text {
 pub fn add_neighborhood(control: TestClient, name: Str) -> Text {
   created(control.post("/neighborhoods", json.object().put("name", name).finish()))
 }
+
+// A street tank of 5,000 liters that uses 100 an hour. `more` has any other JSON members.
+pub fn add_tank(
+  control: TestClient,
+  neighborhood: Str,
+  name: Str,
+  more: Str = `"people":100`,
+) -> Text {
+  where_it_is = "\"name\":\"{name}\",\"neighborhood\":\"{neighborhood}\""
+  created(control.post("/tanks", `{"capacity":5000,"daily_use":2400,` + "{where_it_is},{more}}"))
+}

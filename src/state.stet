@@ -2,14 +2,14 @@
 import unicode
 import server/saved_state { Tx }
 import server/store
-
-pub type Name = Text
-  where not unicode.trim(it).is_empty() and it.char_count() <= 80, "must have 1 to 80 characters"
+import ./names { Name }
+import ./tank { Tank }
 
 // A member with this role or a higher one works in the control room.
 pub const control_role = 1
 
 pub const max_neighborhoods = 1_000
+pub const max_tanks = 10_000
 
 pub data Neighborhood { name: Name }
 pub data NeighborhoodIndexes { name: store.Index<Text> }
@@ -20,9 +20,21 @@ pub NeighborhoodIndexes is store.Indexes<Text, Neighborhood> {
   }
 }
 
+pub data TankIndexes { name: store.Index<(Text, Text)>, neighborhood: store.Index<Text> }
+
+pub TankIndexes is store.Indexes<Text, Tank> {
+  fn add_keys(edit self, _id: Text, tank: Tank) {
+    @name.add_unique((tank.neighborhood, unicode.name_key(tank.name)))
+    @neighborhood.add(tank.neighborhood)
+  }
+}
+
+pub type Rows<Row: Copy + Owned, By: store.Indexes<Text, Row>> =
+  store.Table<Text, Row, store.InMemory, By>
+
 pub type State {
-  pub neighborhoods: store.Table<Text, Neighborhood, store.InMemory, NeighborhoodIndexes> =
-    store.Table(),
+  pub neighborhoods: Rows<Neighborhood, NeighborhoodIndexes> = store.Table(),
+  pub tanks: Rows<Tank, TankIndexes> = store.Table(),
 }
 
 pub State is store.Tables
@@ -35,9 +47,10 @@ pub State is saved_state.Stored {
   // This runs after every change, whichever route or job made it. If a rule is broken, nothing is
   // saved.
   fn rules(before: State, after: State, edit tx: Tx) {
-    State { neighborhoods } = after  // A new table won't compile until it's listed here.
+    State { neighborhoods, tanks } = after  // A new table won't compile until it's listed here.
 
     same_setup = neighborhoods.all_changes(before.neighborhoods, (_, _, _) => false)
+      and tanks.all_changes(before.tanks, (_, _, _) => false)
     tx.guard_rule("only the control room sets things up", tx.role >= control_role or same_setup)
   }
 }

@@ -1,0 +1,186 @@
+// The routes for tanks.
+import error
+import json { Json }
+import server/http { Created, Reply, Request, Response, Staff }
+import server/verbs { Verbs }
+import ./amounts { Capacity, Liters, LitersPerDay, People }
+import ./estimate { Estimate }
+import ./gauge { Gauge }
+import ./names { Address, Name }
+import ./paging { Listing, Wanted }
+import ./roads { Road }
+import ./state { database, max_tanks, State }
+import ./tank { basic_liters_per_day, Kind, Tank }
+
+pub fn add_routes(edit router: http.Router<Text>) {
+  router.write("POST /tanks", add)
+  router.read("GET /tanks", list)
+  router.write("PATCH /tanks/:id", change)
+}
+
+pub data TankView {
+  id: Text,
+  name: Text,
+  address: Text,
+  neighborhood: Text,
+  kind: Kind,
+  capacity: Int,
+  people: Int,
+  reserve: Int,
+  road: Road,
+  in_service: Bool,
+  daily_use: Int,
+  level: Int,
+  dry_at: Moment,
+  reported_at: Moment?,
+}
+
+pub TankView is Json { writes_null = true }
+
+pub fn view(id: Str, tank: Tank, now: Moment) -> TankView {
+  estimated = tank.gauge.estimate
+  TankView {
+    id,
+    name: tank.name,
+    address: tank.address,
+    neighborhood: tank.neighborhood,
+    kind: tank.kind,
+    capacity: estimated.capacity,
+    people: tank.people,
+    reserve: tank.reserve,
+    road: tank.road,
+    in_service: tank.in_service,
+    daily_use: estimated.daily_use,
+    level: estimated.level_at(now),
+    dry_at: estimated.dry_at(),
+    reported_at: tank.gauge.reported_at,
+  }
+}
+
+fn check_reserve(kind: Kind, reserve: Liters, capacity: Capacity) {
+  error.check(kind is :clinic or reserve == 0, "Only a clinic has a reserve.", code: "bad_reserve")
+  error.check(reserve <= capacity, "The reserve is more than the tank holds.", code: "bad_reserve")
+}
+
+fn check_level(level: Liters, capacity: Capacity) {
+  error.check(level <= capacity, "The level is more than the tank holds.", code: "bad_level")
+}
+
+fn save(edit state: State, id: Str, take tank: Tank) {
+  if state.tanks.has_conflict(id, tank) {
+    fail error.conflict("Another tank in the neighborhood has that name.", code: "taken")
+  }
+
+  state.tanks.put(id, tank)
+}
+
+data NewTank is Json {
+  name: Name,
+  address: Address = "",
+  neighborhood: Text,
+  kind: Kind = :street,
+  capacity: Capacity,
+  people: People,
+  reserve: Liters? = none,
+  road: Road = :paved,
+  level: Liters = 0,
+  daily_use: LitersPerDay? = none,
+}
+
+fn add(caller: Staff<Text>, request: Request, new: NewTank) -> Response {
+  // A clinic that's given no reserve by mistake would never come first.
+  error.check(
+    new.kind is :street or new.reserve is not none,
+    "A clinic needs a reserve.",
+    code: "bad_reserve",
+  )
+  reserve = new.reserve else 0
+  check_reserve(new.kind, reserve, new.capacity)
+  check_level(new.level, new.capacity)
+  daily_use = new.daily_use else (new.people * basic_liters_per_day)
+
+  database.write(request, caller, (state, tx) => {
+    error.check(
+      state.neighborhoods.has(new.neighborhood),
+      "There's no such neighborhood.",
+      code: "no_neighborhood",
+    )
+    if state.tanks.size() >= max_tanks {
+      fail error.conflict("There are too many tanks.", code: "too_many")
+    }
+
+    id = tx.new_id()
+    tank = Tank {
+      name: new.name,
+      address: new.address,
+      neighborhood: new.neighborhood,
+      kind: new.kind,
+      people: new.people,
+      reserve,
+      road: new.road,
+      in_service: true,
+      gauge: Gauge(Estimate(new.capacity, new.level, daily_use, tx.now)),
+    }
+
+    save(edit state, id, tank)
+    Created(view(id, tank, tx.now)).respond()
+  })
+}
+
+fn list(_: Staff<Text>, request: Request, wanted: Wanted) -> Listing<TankView> {
+  now = Clock.now()
+  database.read(request, state => {
+    paging.listing(
+      state.tanks.all().page(wanted.from, wanted.limit, (id, tank) => view(id, tank, now))
+    )
+  })
+}
+
+// What the control room may change.
+data Settings is Json {
+  name: Name,
+  address: Address,
+  capacity: Capacity,
+  people: People,
+  reserve: Liters,
+  road: Road,
+  in_service: Bool,
+  daily_use: LitersPerDay,
+}
+
+fn change(caller: Staff<Text>, request: Request, id: Str, patch: http.Patch<Settings>) -> Response {
+  database.write(request, caller, (state, tx) => {
+    tank = error.found(state.tanks.get(id))
+    Tank { name, address, people, reserve, road, in_service, .. } = tank
+    Estimate { capacity, daily_use, .. } = tank.gauge.estimate
+    new = patch.applied_to(Settings {
+      name,
+      address,
+      capacity,
+      people,
+      reserve,
+      road,
+      in_service,
+      daily_use,
+    })
+
+    check_reserve(tank.kind, new.reserve, new.capacity)
+
+    var gauge = tank.gauge
+    if new.capacity != capacity { gauge.record(:capacity(new.capacity), tx.now) }
+    if new.daily_use != daily_use { gauge.record(:daily_use(new.daily_use), tx.now) }
+    changed = Tank {
+      ..tank,
+      name: new.name,
+      address: new.address,
+      people: new.people,
+      reserve: new.reserve,
+      road: new.road,
+      in_service: new.in_service,
+      gauge,
+    }
+
+    save(edit state, id, changed)
+    http.json_of(200, view(id, changed, tx.now))
+  })
+}

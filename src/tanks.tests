@@ -1,0 +1,41 @@
+import server/scenarios { move_clock }
+import ./scene { add_neighborhood, add_tank, log_in, with_server }
+
+test "a new tank is empty, and is taken to use 25 liters a person each day" with scenarios {
+  with_server(() => {
+    control = log_in("admin").client
+    hill = add_neighborhood(control, "Hill")
+    body = json.object()
+      .put("name", "A")
+      .put("neighborhood", hill)
+      .put("capacity", 5000)
+      .put("people", 80)
+      .finish()
+    tank = control.post("/tanks", body)
+    expect tank.int_at("daily_use") == 2000 and tank.int_at("level") == 0
+    expect control.post("/tanks", body).status() == 409
+    expect control.post("/tanks", body.replace(hill, "nowhere")).status() == 400
+    for wrong in [
+      `"level":5001`,
+      `"reserve":1`,
+      `"kind":"clinic"`,
+      `"kind":"clinic","reserve":5001`,
+    ] {
+      expect control.post("/tanks", body.replace(`"A"`, `"B",` + wrong)).status() == 400
+    }
+  })
+}
+
+test "a change to a tank counts from when it's made" with scenarios {
+  with_server(() => {
+    control = log_in("admin").client
+    clinic = `"people":100,"kind":"clinic","reserve":2000,"level":5000`
+    id = add_tank(control, add_neighborhood(control, "Hill"), "A", clinic)
+    move_clock(10h)
+    expect control.patch("/tanks/{id}", `{"daily_use":4800}`).int_at("level") == 4000
+    move_clock(5h)
+    expect control.get("/tanks").int_at("items.0.level") == 3000
+    expect control.patch("/tanks/{id}", `{"capacity":1999}`).status() == 400
+    expect control.patch("/tanks/{id}", `{"capacity":2500}`).int_at("level") == 2500
+  })
+}
