@@ -12,6 +12,7 @@ import server/saved_state
 import ./accounts
 import ./places
 import ./tanks
+import ./stewards
 import ./state { control_role, database }
 
 // The first account outranks the rest of the control room, so that it can dismiss them.
@@ -21,6 +22,7 @@ fn add_routes(edit router: http.Router<Text>) {
   accounts.add_routes(edit router)
   places.add_routes(edit router)
   tanks.add_routes(edit router)
+  stewards.add_routes(edit router)
   router.health("/healthz", () => true)
 }
 
@@ -38,7 +40,8 @@ pub fn main() {
   http_config = http.Config {
     max_body: 65_536,
     staff_role: control_role,
-    logged_params: ["id"],  // The log shows each write's :id, so it mustn't be a secret.
+    // The log shows these for each write, so they mustn't be secrets.
+    logged_params: ["id", "person"],
   }
 
   // Check the settings first, since opening the data may upgrade it, and that can't be undone.

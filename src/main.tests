@@ -2,18 +2,23 @@
 import server/access_test { Customer }
 import server/request_search
 import server/scenarios
-import ./scene { add_neighborhood, add_tank, join, log_in, with_server }
+import ./scene { add_neighborhood, add_tank, appoint, join, log_in, with_server }
 
 // The next two tests find every route by themselves, and start from what this sets up.
 fn set_up_customer(name: Str) -> Customer {
   control = log_in("admin").client
+  (steward, spare) = (join("{name}-steward"), join("{name}-spare"))
   hill = add_neighborhood(control, "{name} hill")
-  _ = add_tank(control, hill, "{name} tank")
+  tank = add_tank(control, hill, "{name} tank")
   _ = add_tank(control, hill, "{name} clinic", `"people":40,"kind":"clinic","reserve":1000`)
+  for person in [steward, spare] { appoint(control, tank, person) }
   Customer {
-    people: [join(name).client],
+    people: [steward.client],
     staff: [control],
-    staff_only: ["/neighborhoods", "/tanks/*"],
+    staff_only: ["/neighborhoods", "/tanks", "PATCH /tanks/:id", "/tanks/:id/stewards/*"],
+    leavers: [
+      (spare.client, control.new_request("DELETE", "/tanks/{tank}/stewards/{spare.id}", "")),
+    ],
   }
 }
 

@@ -37,3 +37,7 @@ pub fn add_tank(
   where_it_is = "\"name\":\"{name}\",\"neighborhood\":\"{neighborhood}\""
   created(control.post("/tanks", `{"capacity":5000,"daily_use":2400,` + "{where_it_is},{more}}"))
 }
+
+pub fn appoint(control: TestClient, tank: Str, steward: Person) {
+  expect control.put("/tanks/{tank}/stewards/{steward.id}", "").status() == 204
+}

@@ -10,6 +10,7 @@ pub const control_role = 1
 
 pub const max_neighborhoods = 1_000
 pub const max_tanks = 10_000
+pub const max_stewards_per_tank = 20
 
 pub data Neighborhood { name: Name }
 pub data NeighborhoodIndexes { name: store.Index<Text> }
@@ -29,17 +30,36 @@ pub TankIndexes is store.Indexes<Text, Tank> {
   }
 }
 
+// Its key is the tank's id and the steward's.
+pub data Steward { since: Moment }
+pub data StewardIndexes { person: store.Index<Text> }
+
+pub StewardIndexes is store.Indexes<(Text, Text), Steward> {
+  fn add_keys(edit self, key: (Text, Text), _steward: Steward) { @person.add(key.1) }
+}
+
 pub type Rows<Row: Copy + Owned, By: store.Indexes<Text, Row>> =
   store.Table<Text, Row, store.InMemory, By>
 
 pub type State {
   pub neighborhoods: Rows<Neighborhood, NeighborhoodIndexes> = store.Table(),
   pub tanks: Rows<Tank, TankIndexes> = store.Table(),
+  pub stewards: store.Table<(Text, Text), Steward, store.InMemory, StewardIndexes> = store.Table(),
 }
 
 pub State is store.Tables
 
 pub const database = saved_state.Database<State>.new()
+
+// Looks up a tank by an id that another row holds.
+pub fn State.tank(self, id: Str) -> Tank { @tanks.get(id) else panic("tanks are never removed") }
+
+pub fn State.is_steward(self, person: Str, tank: Str) -> Bool { @stewards.has((tank, person)) }
+
+// Whether two tanks differ only in their estimates.
+fn has_same_setup(a: Tank, b: Tank) -> Bool {
+  a.gauge.estimate.capacity == b.gauge.estimate.capacity and Tank { ..a, gauge: b.gauge } == b
+}
 
 pub State is saved_state.Stored {
   keeps_members = true
@@ -47,10 +67,21 @@ pub State is saved_state.Stored {
   // This runs after every change, whichever route or job made it. If a rule is broken, nothing is
   // saved.
   fn rules(before: State, after: State, edit tx: Tx) {
-    State { neighborhoods, tanks } = after  // A new table won't compile until it's listed here.
+    // A new table won't compile until it's listed here.
+    State { neighborhoods, tanks, stewards } = after
 
     same_setup = neighborhoods.all_changes(before.neighborhoods, (_, _, _) => false)
-      and tanks.all_changes(before.tanks, (_, _, _) => false)
+      and stewards.all_changes(before.stewards, (_, _, _) => false)
+      and tanks.all_changes(
+        before.tanks,
+        (_, was, now) => was is some(a) and now is some(b) and has_same_setup(a, b),
+      )
     tx.guard_rule("only the control room sets things up", tx.role >= control_role or same_setup)
+
+    stewards_report = tanks.all_changes(before.tanks, (id, was, now) => {
+      was?.gauge.reported_at == now?.gauge.reported_at or before.is_steward(tx.user_id, id)
+    })
+
+    tx.guard_rule("only a tank's stewards report its level", stewards_report)
   }
 }

@@ -1,11 +1,27 @@
 // These tests break each rule in `State.rules` on purpose. The routes never do, so nothing else
 // would notice if a rule were weakened or removed.
+import ./estimate { Estimate }
+import ./gauge { Gauge }
 
 const noon = Moment.from_seconds(1_800_000_000)
 
+// Thandi is the steward of one tank, which has 1,000 of its 5,000 liters.
 fn town() -> State {
   var state = State {}
   state.neighborhoods.insert("hill", Neighborhood { name: "Hill" })
+  state.tanks.insert("tank", Tank {
+    name: "Tank",
+    address: "",
+    neighborhood: "hill",
+    kind: :street,
+    people: 100,
+    reserve: 0,
+    road: :gravel,
+    in_service: true,
+    gauge: Gauge(Estimate(5000, 1000, 2400, noon)),
+  })
+
+  state.stewards.insert(("tank", "thandi"), Steward { since: noon })
   state
 }
 
@@ -23,4 +39,22 @@ test "only the control room sets things up" {
   vlei = Neighborhood { name: "Vlei" }
   expect broken_rule(town(), "control", state => state.neighborhoods.put("vlei", vlei)) == ""
   expect broken_rule(town(), "sipho", state => state.neighborhoods.put("vlei", vlei)) == rule
+  expect broken_rule(town(), "sipho", state => state.stewards.remove(("tank", "thandi"))) == rule
+  expect broken_rule(town(), "thandi", state => change_tank(edit state, tank => tank.people = 900))
+    == rule
+}
+
+fn change_tank(edit state: State, make_edit: fn(edit Tank)) {
+  expect state.tanks.update("tank", make_edit)
+}
+
+fn report_dry(edit state: State) {
+  change_tank(edit state, tank => tank.gauge.record(:report(0), noon))
+}
+
+test "only a tank's stewards report its level" {
+  expect broken_rule(town(), "thandi", report_dry) == ""
+  for other in ["sipho", "control"] {
+    expect broken_rule(town(), other, report_dry) == "only a tank's stewards report its level"
+  }
 }

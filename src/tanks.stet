@@ -1,8 +1,10 @@
 // The routes for tanks.
 import error
 import json { Json }
-import server/http { Created, Reply, Request, Response, Staff }
+import server/http { Created, Reply, Request, Response, SignedIn, Staff }
+import server/saved_state { Tx }
 import server/verbs { Verbs }
+import ./access
 import ./amounts { Capacity, Liters, LitersPerDay, People }
 import ./estimate { Estimate }
 import ./gauge { Gauge }
@@ -15,6 +17,7 @@ import ./tank { basic_liters_per_day, Kind, Tank }
 pub fn add_routes(edit router: http.Router<Text>) {
   router.write("POST /tanks", add)
   router.read("GET /tanks", list)
+  router.read("GET /tanks/:id", show)
   router.write("PATCH /tanks/:id", change)
 }
 
@@ -134,6 +137,19 @@ fn list(_: Staff<Text>, request: Request, wanted: Wanted) -> Listing<TankView> {
       state.tanks.all().page(wanted.from, wanted.limit, (id, tank) => view(id, tank, now))
     )
   })
+}
+
+fn show(caller: SignedIn<Text>, request: Request, id: Str) -> TankView {
+  now = Clock.now()
+  database.read(request, state => view(id, access.tank_to_see(state, caller, id), now))
+}
+
+// Records the level that a steward has just seen.
+pub fn report_level(edit state: State, tx: Tx, id: Str, level: Liters) {
+  var tank = access.tank_to_speak_for(state, tx, id)
+  check_level(level, tank.gauge.estimate.capacity)
+  tank.gauge.record(:report(level), tx.now)
+  state.tanks.put(id, tank)
 }
 
 // What the control room may change.

@@ -1,0 +1,29 @@
+// Who may do what, apart from the routes that are only for the control room, which take a `Staff`
+// caller. A row that someone may not see gets 404, as if it didn't exist.
+import error
+import server/http { SignedIn }
+import server/saved_state { Tx }
+import ./state { control_role, State }
+import ./tank { Tank }
+
+fn is_control(caller: SignedIn<Text>) -> Bool { caller.role >= control_role }
+
+pub fn tank_to_see(state: State, caller: SignedIn<Text>, id: Str) -> Tank {
+  if not is_control(caller) and not state.is_steward(caller.id, id) { fail error.not_found() }
+  error.found(state.tanks.get(id))
+}
+
+// Not even the control room speaks for a tank, unless they're among its stewards.
+pub fn tank_to_speak_for(state: State, tx: Tx, id: Str) -> Tank {
+  claim if succeeds { state.is_steward(tx.user_id, id) }
+
+  if not state.is_steward(tx.user_id, id) { fail error.not_found() }
+  error.found(state.tanks.get(id))
+}
+
+// Fails unless this is someone who can be given a tank or a truck.
+pub fn check_active(tx: Tx, member_id: Str) {
+  if tx.members.get(member_id)?.disabled != false {
+    fail error.bad_request("Nobody with that id can log in.", code: "no_person")
+  }
+}
