@@ -13,6 +13,7 @@ import ./accounts
 import ./places
 import ./tanks
 import ./stewards
+import ./trucks
 import ./state { control_role, database }
 
 // The first account outranks the rest of the control room, so that it can dismiss them.
@@ -23,6 +24,7 @@ fn add_routes(edit router: http.Router<Text>) {
   places.add_routes(edit router)
   tanks.add_routes(edit router)
   stewards.add_routes(edit router)
+  trucks.add_routes(edit router)
   router.health("/healthz", () => true)
 }
 

@@ -2,20 +2,23 @@
 import server/access_test { Customer }
 import server/request_search
 import server/scenarios
-import ./scene { add_neighborhood, add_tank, appoint, join, log_in, with_server }
+import ./scene { add_neighborhood, add_tank, add_truck, appoint, join, log_in, with_server }
 
 // The next two tests find every route by themselves, and start from what this sets up.
 fn set_up_customer(name: Str) -> Customer {
   control = log_in("admin").client
-  (steward, spare) = (join("{name}-steward"), join("{name}-spare"))
+  (steward, driver, spare) = (join("{name}-steward"), join("{name}-driver"), join("{name}-spare"))
   hill = add_neighborhood(control, "{name} hill")
   tank = add_tank(control, hill, "{name} tank")
   _ = add_tank(control, hill, "{name} clinic", `"people":40,"kind":"clinic","reserve":1000`)
   for person in [steward, spare] { appoint(control, tank, person) }
+  _ = add_truck(control, "{name} truck", driver)
   Customer {
-    people: [steward.client],
+    people: [steward.client, driver.client],
     staff: [control],
-    staff_only: ["/neighborhoods", "/tanks", "PATCH /tanks/:id", "/tanks/:id/stewards/*"],
+    staff_only: [
+      "/neighborhoods", "/tanks", "PATCH /tanks/:id", "/tanks/:id/stewards/*", "/trucks/*",
+    ],
     leavers: [
       (spare.client, control.new_request("DELETE", "/tanks/{tank}/stewards/{spare.id}", "")),
     ],

@@ -41,3 +41,8 @@ pub fn add_tank(
 pub fn appoint(control: TestClient, tank: Str, steward: Person) {
   expect control.put("/tanks/{tank}/stewards/{steward.id}", "").status() == 204
 }
+
+pub fn add_truck(control: TestClient, name: Str, driver: Person, capacity: Int = 6000) -> Text {
+  truck = json.object().put("name", name).put("size", "medium").put("capacity", capacity)
+  created(control.post("/trucks", truck.put("driver", driver.id).finish()))
+}

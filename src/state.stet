@@ -2,7 +2,9 @@
 import unicode
 import server/saved_state { Tx }
 import server/store
+import ./amounts { Load }
 import ./names { Name }
+import ./roads { TruckSize }
 import ./tank { Tank }
 
 // A member with this role or a higher one works in the control room.
@@ -10,6 +12,7 @@ pub const control_role = 1
 
 pub const max_neighborhoods = 1_000
 pub const max_tanks = 10_000
+pub const max_trucks = 2_000
 pub const max_stewards_per_tank = 20
 
 pub data Neighborhood { name: Name }
@@ -38,6 +41,16 @@ pub StewardIndexes is store.Indexes<(Text, Text), Steward> {
   fn add_keys(edit self, key: (Text, Text), _steward: Steward) { @person.add(key.1) }
 }
 
+pub data Truck { name: Name, size: TruckSize, capacity: Load, driver: Text?, in_service: Bool }
+pub data TruckIndexes { name: store.Index<Text>, driver: store.Index<Text> }
+
+pub TruckIndexes is store.Indexes<Text, Truck> {
+  fn add_keys(edit self, _id: Text, truck: Truck) {
+    @name.add_unique(unicode.name_key(truck.name))
+    if truck.driver is some(driver) { @driver.add_unique(driver) }
+  }
+}
+
 pub type Rows<Row: Copy + Owned, By: store.Indexes<Text, Row>> =
   store.Table<Text, Row, store.InMemory, By>
 
@@ -45,6 +58,7 @@ pub type State {
   pub neighborhoods: Rows<Neighborhood, NeighborhoodIndexes> = store.Table(),
   pub tanks: Rows<Tank, TankIndexes> = store.Table(),
   pub stewards: store.Table<(Text, Text), Steward, store.InMemory, StewardIndexes> = store.Table(),
+  pub trucks: Rows<Truck, TruckIndexes> = store.Table(),
 }
 
 pub State is store.Tables
@@ -55,6 +69,8 @@ pub const database = saved_state.Database<State>.new()
 pub fn State.tank(self, id: Str) -> Tank { @tanks.get(id) else panic("tanks are never removed") }
 
 pub fn State.is_steward(self, person: Str, tank: Str) -> Bool { @stewards.has((tank, person)) }
+
+pub fn State.truck_of(self, driver: Str) -> (Text, Truck)? { @trucks.find(it => it.driver, driver) }
 
 // Whether two tanks differ only in their estimates.
 fn has_same_setup(a: Tank, b: Tank) -> Bool {
@@ -68,9 +84,10 @@ pub State is saved_state.Stored {
   // saved.
   fn rules(before: State, after: State, edit tx: Tx) {
     // A new table won't compile until it's listed here.
-    State { neighborhoods, tanks, stewards } = after
+    State { neighborhoods, tanks, stewards, trucks } = after
 
     same_setup = neighborhoods.all_changes(before.neighborhoods, (_, _, _) => false)
+      and trucks.all_changes(before.trucks, (_, _, _) => false)
       and stewards.all_changes(before.stewards, (_, _, _) => false)
       and tanks.all_changes(
         before.tanks,

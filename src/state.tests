@@ -5,7 +5,7 @@ import ./gauge { Gauge }
 
 const noon = Moment.from_seconds(1_800_000_000)
 
-// Thandi is the steward of one tank, which has 1,000 of its 5,000 liters.
+// Thandi is the steward of one tank, which has 1,000 of its 5,000 liters. Sipho drives.
 fn town() -> State {
   var state = State {}
   state.neighborhoods.insert("hill", Neighborhood { name: "Hill" })
@@ -22,6 +22,8 @@ fn town() -> State {
   })
 
   state.stewards.insert(("tank", "thandi"), Steward { since: noon })
+  truck = Truck { name: "ND 1", size: :medium, capacity: 6000, driver: "sipho", in_service: true }
+  state.trucks.insert("truck", truck)
   state
 }
 
@@ -40,6 +42,7 @@ test "only the control room sets things up" {
   expect broken_rule(town(), "control", state => state.neighborhoods.put("vlei", vlei)) == ""
   expect broken_rule(town(), "sipho", state => state.neighborhoods.put("vlei", vlei)) == rule
   expect broken_rule(town(), "sipho", state => state.stewards.remove(("tank", "thandi"))) == rule
+  expect broken_rule(town(), "sipho", state => state.trucks.remove("truck")) == rule
   expect broken_rule(town(), "thandi", state => change_tank(edit state, tank => tank.people = 900))
     == rule
 }
