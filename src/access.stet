@@ -21,6 +21,14 @@ pub fn tank_to_speak_for(state: State, tx: Tx, id: Str) -> Tank {
   error.found(state.tanks.get(id))
 }
 
+pub fn check_may_see_filling_points(state: State, caller: SignedIn<Text>) {
+  if not is_control(caller) and state.truck_of(caller.id) is none { fail no_truck() }
+}
+
+fn no_truck() -> error.Error {
+  error.forbidden("You haven't been given a truck.", code: "no_truck")
+}
+
 // Fails unless this is someone who can be given a tank or a truck.
 pub fn check_active(tx: Tx, member_id: Str) {
   if tx.members.get(member_id)?.disabled != false {

@@ -2,13 +2,16 @@
 import server/access_test { Customer }
 import server/request_search
 import server/scenarios
-import ./scene { add_neighborhood, add_tank, add_truck, appoint, join, log_in, with_server }
+import ./scene {
+  add_filling_point, add_neighborhood, add_tank, add_truck, appoint, join, log_in, with_server,
+}
 
 // The next two tests find every route by themselves, and start from what this sets up.
 fn set_up_customer(name: Str) -> Customer {
   control = log_in("admin").client
   (steward, driver, spare) = (join("{name}-steward"), join("{name}-driver"), join("{name}-spare"))
   hill = add_neighborhood(control, "{name} hill")
+  _ = add_filling_point(control, "{name} dam", [hill])
   tank = add_tank(control, hill, "{name} tank")
   _ = add_tank(control, hill, "{name} clinic", `"people":40,"kind":"clinic","reserve":1000`)
   for person in [steward, spare] { appoint(control, tank, person) }
@@ -17,7 +20,12 @@ fn set_up_customer(name: Str) -> Customer {
     people: [steward.client, driver.client],
     staff: [control],
     staff_only: [
-      "/neighborhoods", "/tanks", "PATCH /tanks/:id", "/tanks/:id/stewards/*", "/trucks/*",
+      "/neighborhoods",
+      "/tanks",
+      "PATCH /tanks/:id",
+      "/tanks/:id/stewards/*",
+      "/trucks/*",
+      "POST PATCH /filling-points/*",
     ],
     leavers: [
       (spare.client, control.new_request("DELETE", "/tanks/{tank}/stewards/{spare.id}", "")),
@@ -27,7 +35,9 @@ fn set_up_customer(name: Str) -> Customer {
 
 test "each route refuses those who have no part in it" with scenarios {
   set_time_limit(5m)
-  access_test.run(with_server, set_up_customer)
+
+  // Any driver may load at any filling point.
+  access_test.run(with_server, set_up_customer, [:shared_reply("GET /filling-points")])
 }
 
 test "no sequence of requests breaks a rule" (seed: request_search.Seed) with scenarios {

@@ -1,13 +1,21 @@
-// The routes for neighborhoods.
+// The routes for neighborhoods, and for the filling points that serve them.
 import error
 import json { Json }
-import server/http { Created, Reply, Request, Response, Staff }
+import server/http { Created, Reply, Request, Response, SignedIn, Staff }
 import server/verbs { Verbs }
+import ./access
 import ./names { Name }
-import ./state { database, max_neighborhoods, Neighborhood }
+import ./paging { Listing, Wanted }
+import ./state {
+  database, FillingPoint, max_filling_points, max_neighborhoods, Neighborhood, State,
+}
 
 pub fn add_routes(edit router: http.Router<Text>) {
   router.write("POST /neighborhoods", add_neighborhood)
+  router.read("GET /neighborhoods", list_neighborhoods)
+  router.write("POST /filling-points", add_point)
+  router.read("GET /filling-points", list_points)
+  router.write("PATCH /filling-points/:id", change_point)
 }
 
 data NewNeighborhood is Json { name: Name }
@@ -26,5 +34,75 @@ fn add_neighborhood(caller: Staff<Text>, request: Request, new: NewNeighborhood)
 
     state.neighborhoods.insert(id, neighborhood)
     Created(NeighborhoodView { id, name: new.name }).respond()
+  })
+}
+
+fn list_neighborhoods(
+  _: Staff<Text>,
+  request: Request,
+  wanted: Wanted,
+) -> Listing<NeighborhoodView> {
+  database.read(request, state => {
+    rows = state.neighborhoods.all_by(it => it.name)
+    paging.listing(rows.page(wanted.from, wanted.limit, (id, row) => NeighborhoodView {
+      id,
+      name: row.name,
+    }))
+  })
+}
+
+data PointSettings is Json { name: Name, neighborhoods: List<Text>, is_open: Bool = true }
+data PointView is Json { id: Text, name: Text, neighborhoods: List<Text>, is_open: Bool }
+
+fn view_point(id: Str, point: FillingPoint) -> PointView {
+  FillingPoint { name, neighborhoods, is_open } = point
+  PointView { id, name, neighborhoods: neighborhoods.keys(), is_open }
+}
+
+fn save_point(edit state: State, id: Str, settings: PointSettings) -> PointView {
+  PointSettings { name, neighborhoods, is_open } = settings
+  for neighborhood in neighborhoods { check_neighborhood(state, neighborhood) }
+
+  point = FillingPoint { name, neighborhoods: Set.of(neighborhoods), is_open }
+  if state.filling_points.has_conflict(id, point) {
+    fail error.conflict("Another filling point has that name.", code: "taken")
+  }
+
+  state.filling_points.put(id, point)
+  view_point(id, point)
+}
+
+pub fn check_neighborhood(state: State, id: Str) {
+  error.check(state.neighborhoods.has(id), "There's no such neighborhood.", code: "no_neighborhood")
+}
+
+fn add_point(caller: Staff<Text>, request: Request, new: PointSettings) -> Response {
+  database.write(request, caller, (state, tx) => {
+    if state.filling_points.size() >= max_filling_points {
+      fail error.conflict("There are too many filling points.", code: "too_many")
+    }
+
+    Created(save_point(edit state, tx.new_id(), new)).respond()
+  })
+}
+
+fn list_points(caller: SignedIn<Text>, request: Request, wanted: Wanted) -> Listing<PointView> {
+  database.read(request, state => {
+    access.check_may_see_filling_points(state, caller)
+    rows = state.filling_points.all_by(it => it.name)
+    paging.listing(rows.page(wanted.from, wanted.limit, (id, point) => view_point(id, point)))
+  })
+}
+
+fn change_point(
+  caller: Staff<Text>,
+  request: Request,
+  id: Str,
+  patch: http.Patch<PointSettings>,
+) -> Response {
+  database.write(request, caller, (state, _) => {
+    FillingPoint { name, neighborhoods, is_open } = error.found(state.filling_points.get(id))
+    new = patch.applied_to(PointSettings { name, neighborhoods: neighborhoods.keys(), is_open })
+    http.json_of(200, save_point(edit state, id, new))
   })
 }

@@ -1,5 +1,5 @@
 import server/scenarios { kill, start }
-import ./scene { log_in, with_server }
+import ./scene { add_filling_point, add_truck, join, log_in, with_server }
 
 test "a neighborhood's name is its own, even after a crash" with scenarios {
   with_server(() => {
@@ -9,5 +9,20 @@ test "a neighborhood's name is its own, even after a crash" with scenarios {
     start([])
     expect control.post("/neighborhoods", `{"name":" extension 9"}`).status() == 409
     expect control.post("/neighborhoods", `{"name":" "}`).status() == 400
+  })
+}
+
+test "a filling point serves real neighborhoods, and only drivers are shown it" with scenarios {
+  with_server(() => {
+    (control, sipho) = (log_in("admin").client, join("sipho"))
+    hill = scene.add_neighborhood(control, "Hill")
+    point = add_filling_point(control, "Reservoir", [hill, hill])
+    expect control.get("/neighborhoods").text_at("items.0.id") == hill
+    expect control.patch("/filling-points/{point}", `{"neighborhoods":["nowhere"]}`).status() == 400
+    expect sipho.client.get("/filling-points").status() == 403
+
+    _ = add_truck(control, "ND 1", sipho)
+    expect sipho.client.get("/filling-points").json_at("items.0.neighborhoods")
+      == json.encode([hill])
   })
 }

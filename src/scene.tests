@@ -46,3 +46,8 @@ pub fn add_truck(control: TestClient, name: Str, driver: Person, capacity: Int =
   truck = json.object().put("name", name).put("size", "medium").put("capacity", capacity)
   created(control.post("/trucks", truck.put("driver", driver.id).finish()))
 }
+
+pub fn add_filling_point(control: TestClient, name: Str, neighborhoods: List<Text>) -> Text {
+  point = json.object().put("name", name).put("neighborhoods", neighborhoods)
+  created(control.post("/filling-points", point.finish()))
+}

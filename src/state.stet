@@ -11,6 +11,7 @@ import ./tank { Tank }
 pub const control_role = 1
 
 pub const max_neighborhoods = 1_000
+pub const max_filling_points = 200
 pub const max_tanks = 10_000
 pub const max_trucks = 2_000
 pub const max_stewards_per_tank = 20
@@ -21,6 +22,16 @@ pub data NeighborhoodIndexes { name: store.Index<Text> }
 pub NeighborhoodIndexes is store.Indexes<Text, Neighborhood> {
   fn add_keys(edit self, _id: Text, neighborhood: Neighborhood) {
     @name.add_unique(unicode.name_key(neighborhood.name))
+  }
+}
+
+// A truck that loads here is only sent to these neighborhoods.
+pub data FillingPoint { name: Name, neighborhoods: Set<Text>, is_open: Bool }
+pub data FillingPointIndexes { name: store.Index<Text> }
+
+pub FillingPointIndexes is store.Indexes<Text, FillingPoint> {
+  fn add_keys(edit self, _id: Text, point: FillingPoint) {
+    @name.add_unique(unicode.name_key(point.name))
   }
 }
 
@@ -56,6 +67,7 @@ pub type Rows<Row: Copy + Owned, By: store.Indexes<Text, Row>> =
 
 pub type State {
   pub neighborhoods: Rows<Neighborhood, NeighborhoodIndexes> = store.Table(),
+  pub filling_points: Rows<FillingPoint, FillingPointIndexes> = store.Table(),
   pub tanks: Rows<Tank, TankIndexes> = store.Table(),
   pub stewards: store.Table<(Text, Text), Steward, store.InMemory, StewardIndexes> = store.Table(),
   pub trucks: Rows<Truck, TruckIndexes> = store.Table(),
@@ -84,9 +96,10 @@ pub State is saved_state.Stored {
   // saved.
   fn rules(before: State, after: State, edit tx: Tx) {
     // A new table won't compile until it's listed here.
-    State { neighborhoods, tanks, stewards, trucks } = after
+    State { neighborhoods, filling_points, tanks, stewards, trucks } = after
 
     same_setup = neighborhoods.all_changes(before.neighborhoods, (_, _, _) => false)
+      and filling_points.all_changes(before.filling_points, (_, _, _) => false)
       and trucks.all_changes(before.trucks, (_, _, _) => false)
       and stewards.all_changes(before.stewards, (_, _, _) => false)
       and tanks.all_changes(

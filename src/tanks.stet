@@ -10,6 +10,7 @@ import ./estimate { Estimate }
 import ./gauge { Gauge }
 import ./names { Address, Name }
 import ./paging { Listing, Wanted }
+import ./places
 import ./roads { Road }
 import ./state { database, max_tanks, State }
 import ./tank { basic_liters_per_day, Kind, Tank }
@@ -103,11 +104,7 @@ fn add(caller: Staff<Text>, request: Request, new: NewTank) -> Response {
   daily_use = new.daily_use else (new.people * basic_liters_per_day)
 
   database.write(request, caller, (state, tx) => {
-    error.check(
-      state.neighborhoods.has(new.neighborhood),
-      "There's no such neighborhood.",
-      code: "no_neighborhood",
-    )
+    places.check_neighborhood(state, new.neighborhood)
     if state.tanks.size() >= max_tanks {
       fail error.conflict("There are too many tanks.", code: "too_many")
     }
