@@ -3,7 +3,7 @@
 import error
 import server/http { SignedIn }
 import server/saved_state { Tx }
-import ./state { control_role, State }
+import ./state { control_role, Round, State, Truck }
 import ./tank { Tank }
 
 fn is_control(caller: SignedIn<Text>) -> Bool { caller.role >= control_role }
@@ -23,6 +23,22 @@ pub fn tank_to_speak_for(state: State, tx: Tx, id: Str) -> Tank {
 
 pub fn check_may_see_filling_points(state: State, caller: SignedIn<Text>) {
   if not is_control(caller) and state.truck_of(caller.id) is none { fail no_truck() }
+}
+
+// Returns the caller's truck and its id.
+pub fn truck_to_drive(state: State, tx: Tx) -> (Text, Truck) {
+  (id, truck) = state.truck_of(tx.user_id) else fail no_truck()
+  if not truck.in_service {
+    fail error.conflict("Your truck is out of service.", code: "out_of_service")
+  }
+
+  (id, truck)
+}
+
+pub fn round_to_see(state: State, caller: SignedIn<Text>, id: Str) -> Round {
+  round = error.found(state.rounds.get(id))
+  if not is_control(caller) and round.driver != caller.id { fail error.not_found() }
+  round
 }
 
 fn no_truck() -> error.Error {

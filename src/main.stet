@@ -14,6 +14,7 @@ import ./places
 import ./tanks
 import ./stewards
 import ./trucks
+import ./rounds
 import ./state { control_role, database }
 
 // The first account outranks the rest of the control room, so that it can dismiss them.
@@ -25,6 +26,7 @@ fn add_routes(edit router: http.Router<Text>) {
   tanks.add_routes(edit router)
   stewards.add_routes(edit router)
   trucks.add_routes(edit router)
+  rounds.add_routes(edit router)
   router.health("/healthz", () => true)
 }
 

@@ -3,7 +3,7 @@ import server/access_test { Customer }
 import server/request_search
 import server/scenarios
 import ./scene {
-  add_filling_point, add_neighborhood, add_tank, add_truck, appoint, join, log_in, with_server,
+  add_filling_point, add_neighborhood, add_tank, add_truck, appoint, ask, join, log_in, with_server,
 }
 
 // The next two tests find every route by themselves, and start from what this sets up.
@@ -11,11 +11,12 @@ fn set_up_customer(name: Str) -> Customer {
   control = log_in("admin").client
   (steward, driver, spare) = (join("{name}-steward"), join("{name}-driver"), join("{name}-spare"))
   hill = add_neighborhood(control, "{name} hill")
-  _ = add_filling_point(control, "{name} dam", [hill])
+  dam = add_filling_point(control, "{name} dam", [hill])
   tank = add_tank(control, hill, "{name} tank")
   _ = add_tank(control, hill, "{name} clinic", `"people":40,"kind":"clinic","reserve":1000`)
   for person in [steward, spare] { appoint(control, tank, person) }
   _ = add_truck(control, "{name} truck", driver)
+  expect ask(driver, dam, load: 2000).status() == 201
   Customer {
     people: [steward.client, driver.client],
     staff: [control],
@@ -25,6 +26,7 @@ fn set_up_customer(name: Str) -> Customer {
       "PATCH /tanks/:id",
       "/tanks/:id/stewards/*",
       "/trucks/*",
+      "GET /rounds",
       "POST PATCH /filling-points/*",
     ],
     leavers: [

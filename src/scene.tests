@@ -51,3 +51,56 @@ pub fn add_filling_point(control: TestClient, name: Str, neighborhoods: List<Tex
   point = json.object().put("name", name).put("neighborhoods", neighborhoods)
   created(control.post("/filling-points", point.finish()))
 }
+
+// One neighborhood with one empty tank, "Corner". Thandi is its steward, and Sipho has a truck.
+pub data Town {
+  control: TestClient,
+  hill: Text,
+  dam: Text,
+  tank: Text,
+  truck: Text,
+  thandi: Person,
+  sipho: Person,
+}
+
+pub fn in_town(scene: fn(Town)) {
+  with_server(() => {
+    (control, thandi, sipho) = (log_in("admin").client, join("thandi"), join("sipho"))
+    hill = add_neighborhood(control, "Hill")
+    dam = add_filling_point(control, "Dam", [hill])
+    tank = add_tank(control, hill, "Corner")
+    appoint(control, tank, thandi)
+    scene(Town {
+      control,
+      hill,
+      dam,
+      tank,
+      truck: add_truck(control, "ND 1", sipho),
+      thandi,
+      sipho,
+    })
+  })
+}
+
+pub fn Town.hire(self, name: Str) -> Person {
+  driver = join(name)
+  _ = add_truck(@control, name, driver)
+  driver
+}
+
+pub fn Town.ask(self, driver: Person, load: Int? = none) -> Reply { ask(driver, @dam, load) }
+
+pub fn ask(driver: Person, filling_point: Str, load: Int? = none) -> Reply {
+  var body = json.object().put("filling_point", filling_point)
+  if load is some(liters) { body = body.put("load", liters) }
+  driver.client.post("/rounds", body.finish())
+}
+
+// A round's stops, as in "Clinic 2000, Corner 1000".
+pub fn drops(round: Reply) -> Text {
+  List
+    .filled_by(round.int_at("stops.size"), i => {
+      "{round.text_at("stops.{i}.tank_name")} {round.int_at("stops.{i}.planned")}"
+    })
+    .join(", ")
+}

@@ -1,10 +1,12 @@
 // The stored data, and the rules that every change to it has to follow.
+import time
 import unicode
 import server/saved_state { Tx }
 import server/store
-import ./amounts { Load }
+import ./amounts { Liters, Load }
 import ./names { Name }
 import ./roads { TruckSize }
+import ./stop { Stop }
 import ./tank { Tank }
 
 // A member with this role or a higher one works in the control room.
@@ -15,6 +17,7 @@ pub const max_filling_points = 200
 pub const max_tanks = 10_000
 pub const max_trucks = 2_000
 pub const max_stewards_per_tank = 20
+pub const max_daily_rounds = 100  // for each driver
 
 pub data Neighborhood { name: Name }
 pub data NeighborhoodIndexes { name: store.Index<Text> }
@@ -62,6 +65,42 @@ pub TruckIndexes is store.Indexes<Text, Truck> {
   }
 }
 
+pub data Round {
+  driver: Text,
+  truck: Text,
+  filling_point: Text,
+  load: Load,
+  at: Moment,
+  stops: List<Text>,
+}
+
+pub data RoundIndexes { driver: store.Index<Text>, driver_and_day: store.Index<(Text, time.Date)> }
+
+pub RoundIndexes is store.Indexes<Text, Round> {
+  fn add_keys(edit self, _id: Text, round: Round) {
+    @driver.add(round.driver)
+    @driver_and_day.add((round.driver, time.date(round.at)))
+  }
+}
+
+// Every total is kept by an index, so none can drift from the stops that it adds up.
+pub data StopIndexes {
+  planned: store.Index<Text>,     // liters by round
+  on_the_way: store.Index<Text>,  // liters by tank
+  busy_driver: store.Index<Text>,
+  busy_truck: store.Index<Text>,
+}
+
+pub StopIndexes is store.Indexes<Text, Stop> {
+  fn add_keys(edit self, _id: Text, stop: Stop) {
+    plan = stop.plan
+    @planned.add_amount(plan.round, plan.liters)
+    @on_the_way.add_amount(plan.tank, plan.liters)
+    @busy_driver.add(plan.driver)
+    @busy_truck.add(plan.truck)
+  }
+}
+
 pub type Rows<Row: Copy + Owned, By: store.Indexes<Text, Row>> =
   store.Table<Text, Row, store.InMemory, By>
 
@@ -71,23 +110,26 @@ pub type State {
   pub tanks: Rows<Tank, TankIndexes> = store.Table(),
   pub stewards: store.Table<(Text, Text), Steward, store.InMemory, StewardIndexes> = store.Table(),
   pub trucks: Rows<Truck, TruckIndexes> = store.Table(),
+  pub rounds: Rows<Round, RoundIndexes> = store.Table(),
+  pub stops: Rows<Stop, StopIndexes> = store.Table(),
 }
 
 pub State is store.Tables
 
 pub const database = saved_state.Database<State>.new()
 
-// Looks up a tank by an id that another row holds.
+// These two look up a row by an id that another row holds.
 pub fn State.tank(self, id: Str) -> Tank { @tanks.get(id) else panic("tanks are never removed") }
+
+pub fn State.stop(self, id: Str) -> Stop { @stops.get(id) else panic("stops are never removed") }
+
+pub fn State.on_the_way(self, tank: Str) -> Liters {
+  Liters.of(@stops.sum_by(it => it.on_the_way, tank)) else panic("it all fitted in the tank")
+}
 
 pub fn State.is_steward(self, person: Str, tank: Str) -> Bool { @stewards.has((tank, person)) }
 
 pub fn State.truck_of(self, driver: Str) -> (Text, Truck)? { @trucks.find(it => it.driver, driver) }
-
-// Whether two tanks differ only in their estimates.
-fn has_same_setup(a: Tank, b: Tank) -> Bool {
-  a.gauge.estimate.capacity == b.gauge.estimate.capacity and Tank { ..a, gauge: b.gauge } == b
-}
 
 pub State is saved_state.Stored {
   keeps_members = true
@@ -95,23 +137,73 @@ pub State is saved_state.Stored {
   // This runs after every change, whichever route or job made it. If a rule is broken, nothing is
   // saved.
   fn rules(before: State, after: State, edit tx: Tx) {
-    // A new table won't compile until it's listed here.
-    State { neighborhoods, filling_points, tanks, stewards, trucks } = after
-
-    same_setup = neighborhoods.all_changes(before.neighborhoods, (_, _, _) => false)
-      and filling_points.all_changes(before.filling_points, (_, _, _) => false)
-      and trucks.all_changes(before.trucks, (_, _, _) => false)
-      and stewards.all_changes(before.stewards, (_, _, _) => false)
-      and tanks.all_changes(
-        before.tanks,
-        (_, was, now) => was is some(a) and now is some(b) and has_same_setup(a, b),
-      )
-    tx.guard_rule("only the control room sets things up", tx.role >= control_role or same_setup)
-
-    stewards_report = tanks.all_changes(before.tanks, (id, was, now) => {
-      was?.gauge.reported_at == now?.gauge.reported_at or before.is_steward(tx.user_id, id)
-    })
-
-    tx.guard_rule("only a tank's stewards report its level", stewards_report)
+    guard_setup(before, after, edit tx)
+    guard_plans(before, after, edit tx)
   }
+}
+
+fn guard_setup(before: State, after: State, edit tx: Tx) {
+  // A new table won't compile until it's listed here.
+  State { neighborhoods, filling_points, tanks, stewards, trucks, rounds: _, stops: _ } = after
+
+  same_setup = neighborhoods.all_changes(before.neighborhoods, (_, _, _) => false)
+    and filling_points.all_changes(before.filling_points, (_, _, _) => false)
+    and trucks.all_changes(before.trucks, (_, _, _) => false)
+    and stewards.all_changes(before.stewards, (_, _, _) => false)
+    and tanks.all_changes(
+      before.tanks,
+      (_, was, now) => was is some(a) and now is some(b) and has_same_setup(a, b),
+    )
+  tx.guard_rule("only the control room sets things up", tx.role >= control_role or same_setup)
+
+  stewards_report = tanks.all_changes(before.tanks, (id, was, now) => {
+    was?.gauge.reported_at == now?.gauge.reported_at or before.is_steward(tx.user_id, id)
+  })
+
+  tx.guard_rule("only a tank's stewards report its level", stewards_report)
+}
+
+// Whether two tanks differ only in their estimates.
+fn has_same_setup(a: Tank, b: Tank) -> Bool {
+  a.gauge.estimate.capacity == b.gauge.estimate.capacity and Tank { ..a, gauge: b.gauge } == b
+}
+
+// The planner is proved to keep these, but that doesn't cover what it's told about the tanks.
+fn guard_plans(before: State, after: State, edit tx: Tx) {
+  (rounds, stops) = (after.rounds, after.stops)
+  is_kept = rounds.all_old_rows(before.rounds, _ => false)
+    and stops.all_changes(before.stops, (_, was, now) => was is none or was?.plan == now?.plan)
+  tx.guard_rule("a plan is never changed", is_kept)
+
+  within_load = stops.all_new_values(
+    before.stops,
+    stop => stop.plan,
+    plan => {
+      rounds.get(plan.round) is some(round)
+        and after.trucks.get(plan.truck) is some(truck)
+        and stops.sum_by(it => it.planned, plan.round) <= round.load <= truck.capacity
+    },
+  )
+  tx.guard_rule("a round's drops fit in its truck", within_load)
+
+  within_room = stops.all_new_values(
+    before.stops,
+    stop => stop.plan,
+    plan => {
+      after.tanks.get(plan.tank)?.gauge.estimate is some(tank)
+        and stops.sum_by(it => it.on_the_way, plan.tank) <= tank.capacity - tank.level_at(tx.now)
+    },
+  )
+  tx.guard_rule("a drop fits in its tank, with all that's on its way", within_room)
+
+  within_reach = stops.all_new_values(
+    before.stops,
+    stop => stop.plan,
+    plan => {
+      after.tanks.get(plan.tank) is some(tank)
+        and after.trucks.get(plan.truck) is some(truck)
+        and roads.can_use(truck.size, tank.road)
+    },
+  )
+  tx.guard_rule("a truck is only sent where it can go", within_reach)
 }

@@ -2,6 +2,7 @@
 // would notice if a rule were weakened or removed.
 import ./estimate { Estimate }
 import ./gauge { Gauge }
+import ./stop { Plan }
 
 const noon = Moment.from_seconds(1_800_000_000)
 
@@ -62,4 +63,66 @@ test "only a tank's stewards report its level" {
   for other in ["sipho", "control"] {
     expect broken_rule(town(), other, report_dry) == "only a tank's stewards report its level"
   }
+}
+
+fn plan_for(round: Str, liters: Liters) -> Plan {
+  Plan { round, driver: "sipho", truck: "truck", tank: "tank", liters, at: noon }
+}
+
+// Adds a round with one stop, which has the same id.
+fn add_round(edit state: State, id: Str, load: Load, liters: Liters) {
+  round = Round {
+    driver: "sipho",
+    truck: "truck",
+    filling_point: "dam",
+    load,
+    at: noon,
+    stops: [id],
+  }
+
+  state.rounds.insert(id, round)
+  state.stops.insert(id, Stop(plan_for(id, liters)))
+}
+
+// The town, with 3,000 liters on their way to its tank.
+fn busy_town() -> State {
+  var state = town()
+  add_round(edit state, "first", 3000, 3000)
+  state
+}
+
+test "a round's drops fit in its truck" {
+  rule = "a round's drops fit in its truck"
+  expect broken_rule(town(), "sipho", state => add_round(edit state, "a", 3000, 3000)) == ""
+  expect broken_rule(town(), "sipho", state => add_round(edit state, "a", 3000, 3001)) == rule
+  expect broken_rule(town(), "sipho", state => add_round(edit state, "a", 6001, 3000)) == rule
+  expect broken_rule(
+    busy_town(),
+    "sipho",
+    state => state.stops.insert("b", Stop(plan_for("first", 1))),
+  ) == rule
+}
+
+test "a drop fits in its tank, with all that's on its way" {
+  expect broken_rule(busy_town(), "sipho", state => add_round(edit state, "a", 6000, 1000)) == ""
+  expect broken_rule(busy_town(), "sipho", state => add_round(edit state, "a", 6000, 1001))
+    == "a drop fits in its tank, with all that's on its way"
+}
+
+test "a truck is only sent where it can go" {
+  var flooded = town()
+  change_tank(edit flooded, tank => tank.road = :closed)
+  expect broken_rule(flooded, "sipho", state => add_round(edit state, "a", 100, 100))
+    == "a truck is only sent where it can go"
+}
+
+test "a plan is never changed" {
+  rule = "a plan is never changed"
+  expect broken_rule(busy_town(), "control", state => state.rounds.remove("first")) == rule
+  expect broken_rule(busy_town(), "control", state => state.stops.remove("first")) == rule
+  expect broken_rule(
+    busy_town(),
+    "control",
+    state => state.stops.put("first", Stop(plan_for("first", 1))),
+  ) == rule
 }

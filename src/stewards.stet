@@ -59,7 +59,7 @@ fn own_tanks(caller: SignedIn<Text>, request: Request, wanted: Wanted) -> Listin
   database.read(request, state => {
     rows = state.stewards.all_with_key(it => it.person, caller.id)
     paging.listing(rows.page(wanted.from, wanted.limit, ((id, _), _) => {
-      tanks.view(id, state.tank(id), now)
+      tanks.view(state, id, state.tank(id), now)
     }))
   })
 }
@@ -74,6 +74,6 @@ fn report_level(
 ) -> Response {
   database.write(request, caller, (state, tx) => {
     tanks.report_level(edit state, tx, id, report.level)
-    http.json_of(200, tanks.view(id, state.tank(id), tx.now))
+    http.json_of(200, tanks.view(state, id, state.tank(id), tx.now))
   })
 }

@@ -3,6 +3,7 @@ import json { Json }
 import ./amounts { Liters, People }
 import ./gauge { Gauge }
 import ./names { Address, Name }
+import ./planner { Outlook }
 import ./roads { Road }
 
 // South Africa's basic water allowance, which is assumed until reports show otherwise.
@@ -22,3 +23,22 @@ pub data Tank {
   in_service: Bool,
   gauge: Gauge,
 } where reserve <= gauge.estimate.capacity, kind is :clinic or reserve == 0
+
+pub fn Tank.outlook(self, on_the_way: Liters, now: Moment) -> Outlook {
+  claim result.level == @gauge.estimate.level_at(now) and result.on_the_way == on_the_way
+  claim result.capacity == @gauge.estimate.capacity and result.reserve == @reserve
+  claim result.road == @road and result.people == @people
+
+  // Water on its way is taken to arrive now, so that the next truck goes to someone else.
+  var expected = @gauge.estimate
+  expected.pour(on_the_way, now)
+  Outlook {
+    road: @road,
+    people: @people,
+    capacity: expected.capacity,
+    reserve: @reserve,
+    level: @gauge.estimate.level_at(now),
+    on_the_way,
+    dry_at: expected.dry_at(),
+  }
+}

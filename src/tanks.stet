@@ -35,13 +35,14 @@ pub data TankView {
   in_service: Bool,
   daily_use: Int,
   level: Int,
+  on_the_way: Int,
   dry_at: Moment,
   reported_at: Moment?,
 }
 
 pub TankView is Json { writes_null = true }
 
-pub fn view(id: Str, tank: Tank, now: Moment) -> TankView {
+pub fn view(state: State, id: Str, tank: Tank, now: Moment) -> TankView {
   estimated = tank.gauge.estimate
   TankView {
     id,
@@ -56,6 +57,7 @@ pub fn view(id: Str, tank: Tank, now: Moment) -> TankView {
     in_service: tank.in_service,
     daily_use: estimated.daily_use,
     level: estimated.level_at(now),
+    on_the_way: state.on_the_way(id),
     dry_at: estimated.dry_at(),
     reported_at: tank.gauge.reported_at,
   }
@@ -123,7 +125,7 @@ fn add(caller: Staff<Text>, request: Request, new: NewTank) -> Response {
     }
 
     save(edit state, id, tank)
-    Created(view(id, tank, tx.now)).respond()
+    Created(view(state, id, tank, tx.now)).respond()
   })
 }
 
@@ -131,14 +133,14 @@ fn list(_: Staff<Text>, request: Request, wanted: Wanted) -> Listing<TankView> {
   now = Clock.now()
   database.read(request, state => {
     paging.listing(
-      state.tanks.all().page(wanted.from, wanted.limit, (id, tank) => view(id, tank, now))
+      state.tanks.all().page(wanted.from, wanted.limit, (id, tank) => view(state, id, tank, now))
     )
   })
 }
 
 fn show(caller: SignedIn<Text>, request: Request, id: Str) -> TankView {
   now = Clock.now()
-  database.read(request, state => view(id, access.tank_to_see(state, caller, id), now))
+  database.read(request, state => view(state, id, access.tank_to_see(state, caller, id), now))
 }
 
 // Records the level that a steward has just seen.
@@ -194,6 +196,6 @@ fn change(caller: Staff<Text>, request: Request, id: Str, patch: http.Patch<Sett
     }
 
     save(edit state, id, changed)
-    http.json_of(200, view(id, changed, tx.now))
+    http.json_of(200, view(state, id, changed, tx.now))
   })
 }

@@ -1,0 +1,74 @@
+import tasks
+import server/scenarios { move_clock }
+import ./scene { add_neighborhood, add_tank, drops, in_town }
+
+test "a round serves the clinic first, and divides the rest by people" with scenarios {
+  in_town(town => {
+    move_clock(1h)
+    _ = add_tank(town.control, town.hill, "Big", `"people":300`)
+    _ = add_tank(
+      town.control,
+      town.hill,
+      "Clinic",
+      `"people":100,"kind":"clinic","reserve":2000,"level":1000`,
+    )
+    round = town.ask(town.sipho)
+    expect drops(round) == "Clinic 2000, Corner 1000, Big 3000"
+    expect town.sipho.client.get("/me/rounds").text_at("items.0.id") == round.text_at("id")
+    expect town.thandi.client.get("/rounds/{round.text_at("id")}").status() == 404
+  })
+}
+
+test "a round leaves out tanks that are out of reach or out of service" with scenarios {
+  in_town(town => {
+    _ = add_tank(town.control, add_neighborhood(town.control, "Far"), "Far")
+    _ = add_tank(town.control, town.hill, "Alley", `"people":100,"road":"narrow"`)
+    burst = add_tank(town.control, town.hill, "Burst")
+    expect town.control.patch("/tanks/{burst}", `{"in_service":false}`).status() == 200
+    round = town.ask(town.sipho)
+    expect drops(round) == "Corner 5000"
+    expect round.int_at("load") == 6000 and round.int_at("planned") == 5000
+  })
+}
+
+test "the next truck goes to a tank that has no water on its way" with scenarios {
+  in_town(town => {
+    expect drops(town.ask(town.sipho, load: 2000)) == "Corner 2000"
+    expect town.control.get("/tanks/{town.tank}").int_at("on_the_way") == 2000
+    _ = add_tank(town.control, town.hill, "Low", `"people":100,"level":1000`)
+    expect drops(town.ask(town.hire("zodwa"), load: 3000)) == "Low 2000, Corner 1000"
+  })
+}
+
+test "drivers who ask at the same time never overfill a tank" with scenarios {
+  in_town(town => {
+    drivers = ["ann", "bongi", "chris", "dumi"].map(name => town.hire(name))
+    replies = simulate(only: [], () => tasks.map_index(4, i => town.ask(drivers[i], load: 2000)))
+    given = replies.filter(reply => reply.status() == 201).map(reply => reply.int_at("planned"))
+    expect given.sorted() == [1000, 2000, 2000]
+    expect replies.count(reply => reply.contains("no_work")) == 1
+  })
+}
+
+test "a driver is told why there's no round" with scenarios {
+  in_town(town => {
+    expect town.ask(town.thandi).contains("no_truck")
+    expect town.ask(town.sipho, load: 6001).contains("bad_load")
+    expect town.sipho.client.post("/rounds", `{"filling_point":"x"}`).contains("no_filling_point")
+
+    _ = town.control.patch("/filling-points/{town.dam}", `{"is_open":false}`)
+    expect town.ask(town.sipho).contains("closed")
+    _ = town.control.patch("/filling-points/{town.dam}", `{"is_open":true}`)
+    _ = town.control.patch("/trucks/{town.truck}", `{"in_service":false}`)
+    expect town.ask(town.sipho).contains("out_of_service")
+    _ = town.control.patch("/trucks/{town.truck}", `{"in_service":true}`)
+
+    expect town.ask(town.sipho, load: 1000).status() == 201
+    expect town.ask(town.sipho).contains("round_open")
+    _ = town.control.patch(
+      "/trucks/{town.truck}",
+      json.object().put("driver", town.thandi.id).finish(),
+    )
+    expect town.ask(town.thandi).contains("round_open")
+  })
+}
