@@ -4,6 +4,7 @@ import error
 import server/http { SignedIn }
 import server/saved_state { Tx }
 import ./state { control_role, Round, State, Truck }
+import ./stop { Stop }
 import ./tank { Tank }
 
 fn is_control(caller: SignedIn<Text>) -> Bool { caller.role >= control_role }
@@ -39,6 +40,19 @@ pub fn round_to_see(state: State, caller: SignedIn<Text>, id: Str) -> Round {
   round = error.found(state.rounds.get(id))
   if not is_control(caller) and round.driver != caller.id { fail error.not_found() }
   round
+}
+
+// A driver can still report a stop after they've lost their truck.
+pub fn stop_to_deliver(state: State, tx: Tx, id: Str) -> Stop {
+  stop = error.found(state.stops.get(id))
+  if stop.plan.driver != tx.user_id { fail error.not_found() }
+  stop
+}
+
+pub fn stop_to_confirm(state: State, tx: Tx, id: Str) -> Stop {
+  stop = error.found(state.stops.get(id))
+  if not state.is_steward(tx.user_id, stop.plan.tank) { fail error.not_found() }
+  stop
 }
 
 fn no_truck() -> error.Error {

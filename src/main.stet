@@ -15,6 +15,7 @@ import ./tanks
 import ./stewards
 import ./trucks
 import ./rounds
+import ./deliveries
 import ./state { control_role, database }
 
 // The first account outranks the rest of the control room, so that it can dismiss them.
@@ -27,6 +28,7 @@ fn add_routes(edit router: http.Router<Text>) {
   stewards.add_routes(edit router)
   trucks.add_routes(edit router)
   rounds.add_routes(edit router)
+  deliveries.add_routes(edit router)
   router.health("/healthz", () => true)
 }
 

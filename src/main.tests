@@ -3,7 +3,8 @@ import server/access_test { Customer }
 import server/request_search
 import server/scenarios
 import ./scene {
-  add_filling_point, add_neighborhood, add_tank, add_truck, appoint, ask, join, log_in, with_server,
+  add_filling_point, add_neighborhood, add_tank, add_truck, appoint, ask, join, log_in, says,
+  with_server,
 }
 
 // The next two tests find every route by themselves, and start from what this sets up.
@@ -16,6 +17,10 @@ fn set_up_customer(name: Str) -> Customer {
   _ = add_tank(control, hill, "{name} clinic", `"people":40,"kind":"clinic","reserve":1000`)
   for person in [steward, spare] { appoint(control, tank, person) }
   _ = add_truck(control, "{name} truck", driver)
+  round = ask(driver, dam, load: 2000)
+  (at_clinic, at_tank) = (round.text_at("stops.0.id"), round.text_at("stops.1.id"))
+  for stop in [at_clinic, at_tank] { expect says(driver, stop, "delivery", 100).status() == 200 }
+  expect says(steward, at_tank, "confirmation", 50).status() == 200
   expect ask(driver, dam, load: 2000).status() == 201
   Customer {
     people: [steward.client, driver.client],

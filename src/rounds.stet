@@ -7,7 +7,7 @@ import ./amounts { Load }
 import ./dispatch
 import ./paging { Listing, Wanted }
 import ./state { database, Round, State }
-import ./stop { Stop }
+import ./stop { Answer, Status, Stop }
 
 pub fn add_routes(edit router: http.Router<Text>) {
   router.write("POST /rounds", ask_for_work)
@@ -25,6 +25,10 @@ pub data StopView {
   address: Text,
   planned: Int,
   planned_at: Moment,
+  status: Status,
+  delivery: Answer?,
+  confirmation: Answer?,
+  credited: Int,
 }
 
 pub StopView is Json { writes_null = true }
@@ -40,6 +44,10 @@ pub fn view_stop(state: State, id: Str, stop: Stop) -> StopView {
     address: tank.address,
     planned: stop.plan.liters,
     planned_at: stop.plan.at,
+    status: stop.status(),
+    delivery: stop.delivery,
+    confirmation: stop.confirmation,
+    credited: stop.credited(),
   }
 }
 

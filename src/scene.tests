@@ -104,3 +104,13 @@ pub fn drops(round: Reply) -> Text {
     })
     .join(", ")
 }
+
+// Sends Sipho out with this load, and returns the id of his first stop.
+pub fn Town.plan_stop(self, load: Int) -> Text { @ask(@sipho, load).text_at("stops.0.id") }
+
+pub fn Town.tank_has(self, field: Str) -> Int { @control.get("/tanks/{@tank}").int_at(field) }
+
+// Sends someone's answer about a stop, such as its "delivery" or its "confirmation".
+pub fn says(person: Person, stop: Str, answer: Str, liters: Int) -> Reply {
+  person.client.post("/stops/{stop}/{answer}", json.object().put("liters", liters).finish())
+}

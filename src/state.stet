@@ -85,6 +85,7 @@ pub RoundIndexes is store.Indexes<Text, Round> {
 
 // Every total is kept by an index, so none can drift from the stops that it adds up.
 pub data StopIndexes {
+  tank: store.Index<Text>,
   planned: store.Index<Text>,     // liters by round
   on_the_way: store.Index<Text>,  // liters by tank
   busy_driver: store.Index<Text>,
@@ -95,9 +96,12 @@ pub StopIndexes is store.Indexes<Text, Stop> {
   fn add_keys(edit self, _id: Text, stop: Stop) {
     plan = stop.plan
     @planned.add_amount(plan.round, plan.liters)
-    @on_the_way.add_amount(plan.tank, plan.liters)
-    @busy_driver.add(plan.driver)
-    @busy_truck.add(plan.truck)
+    @tank.add(plan.tank)
+    if stop.status() is :on_the_way {
+      @on_the_way.add_amount(plan.tank, plan.liters)
+      @busy_driver.add(plan.driver)
+      @busy_truck.add(plan.truck)
+    }
   }
 }
 
@@ -139,6 +143,25 @@ pub State is saved_state.Stored {
   fn rules(before: State, after: State, edit tx: Tx) {
     guard_setup(before, after, edit tx)
     guard_plans(before, after, edit tx)
+
+    stewards_confirm = after.stops.all_changes(before.stops, (_, was, now) => {
+      was?.confirmation == now?.confirmation
+        or (was?.confirmation is none
+          and now is some(stop)
+          and stop.confirmation?.person == tx.user_id
+          and before.is_steward(tx.user_id, stop.plan.tank))
+    })
+
+    kept_confirmations =
+      tx.keeps_rule("a stop is confirmed once, by its tank's steward", stewards_confirm)
+    proved require kept_confirmations
+
+    drivers_deliver = after.stops.all_changes(before.stops, (_, was, now) => {
+      was?.delivery == now?.delivery or (was?.delivery is none and now?.plan.driver == tx.user_id)
+    })
+
+    kept_deliveries = tx.keeps_rule("a stop is reported once, by its driver", drivers_deliver)
+    proved require kept_deliveries
   }
 }
 

@@ -2,7 +2,7 @@
 // would notice if a rule were weakened or removed.
 import ./estimate { Estimate }
 import ./gauge { Gauge }
-import ./stop { Plan }
+import ./stop { Answer, Plan }
 
 const noon = Moment.from_seconds(1_800_000_000)
 
@@ -125,4 +125,40 @@ test "a plan is never changed" {
     "control",
     state => state.stops.put("first", Stop(plan_for("first", 1))),
   ) == rule
+}
+
+fn says(person: Str, liters: Liters) -> Answer { Answer { person, liters, note: "", at: noon } }
+
+// Puts a stop with just these answers in place of the busy town's.
+fn answer(edit state: State, driver: Liters?, steward: (Text, Liters)? = none) {
+  var stop = Stop(plan_for("first", 3000))
+  if driver is some(liters) {
+    stop.deliver(says("sipho", liters)) catch _ { panic("refused") }
+  }
+
+  if steward is some((person, liters)) {
+    stop.confirm(says(person, liters)) catch _ { panic("refused") }
+  }
+
+  state.stops.put("first", stop)
+}
+
+test "a stop is reported once, by its driver" {
+  rule = "a stop is reported once, by its driver"
+  var state = busy_town()
+  expect broken_rule(state, "sipho", it => answer(edit it, 3000)) == ""
+  expect broken_rule(state, "control", it => answer(edit it, 3000)) == rule
+  answer(edit state, 3000)
+  expect broken_rule(state, "sipho", it => answer(edit it, 2000)) == rule
+}
+
+test "a stop is confirmed once, by its tank's steward" {
+  rule = "a stop is confirmed once, by its tank's steward"
+  var state = busy_town()
+  expect broken_rule(state, "thandi", it => answer(edit it, none, ("thandi", 9))) == ""
+  expect broken_rule(state, "sipho", it => answer(edit it, none, ("thandi", 9))) == rule
+  expect broken_rule(state, "control", it => answer(edit it, none, ("control", 9))) == rule
+  answer(edit state, none, ("thandi", 9))
+  expect broken_rule(state, "thandi", it => answer(edit it, none, ("thandi", 3000))) == rule
+  expect broken_rule(state, "thandi", it => answer(edit it, none)) == rule
 }

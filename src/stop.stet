@@ -1,10 +1,75 @@
-// One stop on a round: what was planned, and what became of it.
+// One stop on a round: what was planned, what each side says was delivered, and what that earns.
+import json { Json }
 import server/store
 import ./amounts { Liters }
+import ./names { Note }
 
 pub data Plan { round: Text, driver: Text, truck: Text, tank: Text, liters: Liters, at: Moment }
 
-pub type Stop { pub readonly plan: Plan }
+// Someone's word on how much was delivered.
+pub data Answer is Json { person: Text, liters: Liters, note: Note, at: Moment }
+
+pub type Stop {
+  pub readonly plan: Plan,
+  pub readonly delivery: Answer? = none,      // the driver's
+  pub readonly confirmation: Answer? = none,  // a steward's
+}
+  claim if @delivery is some(said) { said.person == @plan.driver and said.liters <= @plan.liters }
+  claim if @confirmation is some(said) {
+    said.person != @plan.driver and said.liters <= @plan.liters
+  }
+
 pub Stop is store.Row
 
+pub type Status = on_the_way | skipped | unconfirmed | confirmed | disputed
+pub Status is Json
+
+pub type Refusal = wrong_person | over_plan | already_answered | not_reported
+
 pub fn Stop.new(take plan: Plan) -> Stop { Stop { plan } }
+
+pub fn Stop.status(self) -> Status {
+  match (@delivery?.liters, @confirmation?.liters) {
+    (none, none) => :on_the_way
+    (some(0), none | some(0)) => :skipped
+    (some(_), none) => :unconfirmed
+    (none, some(_)) => :confirmed
+    (some(said), some(seen)) => if said == seen { :confirmed } else { :disputed }
+  }
+}
+
+// The liters that the driver is credited with. In a dispute, that's as much as both sides agree on.
+pub fn Stop.credited(self) -> Liters {
+  claim result <= @plan.liters
+  claim if result > 0 {
+    @confirmation is some(seen) and seen.person != @plan.driver and result <= seen.liters
+  }
+
+  // What both sides vouch for is never held back.
+  claim if @confirmation is some(seen) {
+    result >= min(seen.liters, @delivery?.liters else seen.liters)
+  }
+
+  seen = @confirmation?.liters else return 0
+  min(seen, @delivery?.liters else seen)
+}
+
+// The liters that are taken to have gone into the tank, or none if nobody has said.
+pub fn Stop.poured(self) -> Liters? { @confirmation?.liters else @delivery?.liters }
+
+pub fn Stop.deliver(edit self, take answer: Answer) {
+  if answer.person != @plan.driver { fail Refusal.wrong_person }
+  if @delivery is not none { fail Refusal.already_answered }
+  if answer.liters > @plan.liters { fail Refusal.over_plan }
+  @delivery = answer
+}
+
+pub fn Stop.confirm(edit self, take answer: Answer) {
+  if answer.person == @plan.driver { fail Refusal.wrong_person }
+  if @confirmation is not none { fail Refusal.already_answered }
+  if answer.liters > @plan.liters { fail Refusal.over_plan }
+
+  // The truck may yet come, and its room in the tank mustn't be given to another.
+  if answer.liters == 0 and @delivery is none { fail Refusal.not_reported }
+  @confirmation = answer
+}

@@ -1,0 +1,95 @@
+// The routes by which a driver reports a delivery and a steward confirms it.
+import error
+import json { Json }
+import server/http { Request, Response, SignedIn }
+import server/saved_state { Tx }
+import server/verbs { Verbs }
+import ./access
+import ./amounts { Liters }
+import ./names { Note }
+import ./paging { Listing, Wanted }
+import ./rounds { StopView }
+import ./state { database, State }
+import ./stop { Answer, Refusal, Stop }
+import ./tanks
+
+pub fn add_routes(edit router: http.Router<Text>) {
+  router.read("GET /tanks/:id/stops", list_for_tank)
+  router.write("POST /stops/:id/delivery", deliver)
+  router.write("POST /stops/:id/confirmation", confirm)
+}
+
+fn list_for_tank(
+  caller: SignedIn<Text>,
+  request: Request,
+  id: Str,
+  wanted: Wanted,
+) -> Listing<StopView> {
+  database.read(request, state => {
+    _ = access.tank_to_see(state, caller, id)
+    rows = state.stops.all_with_key(it => it.tank, id).reversed()
+    paging.listing(
+      rows.page(
+        wanted.from,
+        wanted.limit,
+        (stop_id, stop) => rounds.view_stop(state, stop_id, stop),
+      )
+    )
+  })
+}
+
+fn refused(refusal: Refusal) -> error.Error {
+  match refusal {
+    :wrong_person =>
+      error.forbidden("Someone else has to answer for this stop.", code: "wrong_person")
+    :over_plan =>
+      error.bad_request("That's more than was planned for this stop.", code: "over_plan")
+    :already_answered => error.conflict("That has already been answered.", code: "already_answered")
+    :not_reported =>
+      error.conflict("The driver hasn't reported this stop yet.", code: "not_reported")
+  }
+}
+
+// Saves a stop that has a new answer, and tells its tank's gauge. The water arrived when it was
+// first spoken of, and later answers only correct how much there was.
+fn save(edit state: State, id: Str, take stop: Stop, now: Moment) {
+  liters = stop.poured() else panic("the stop has an answer")
+  var tank = state.tank(stop.plan.tank)
+  if state.stop(id).poured() is none {
+    tank.gauge.record(:pour(id, liters), now)
+  } else {
+    tank.gauge.correct_pour(id, liters)
+  }
+
+  state.tanks.put(stop.plan.tank, tank)
+  state.stops.put(id, stop)
+}
+
+fn answer(tx: Tx, liters: Liters, note: Note) -> Answer {
+  Answer { person: tx.user_id, liters, note, at: tx.now }
+}
+
+// A driver who couldn't get to the tank reports 0 liters.
+data Figure is Json { liters: Liters, note: Note = "" }
+
+fn deliver(caller: SignedIn<Text>, request: Request, id: Str, figure: Figure) -> Response {
+  database.write(request, caller, (state, tx) => {
+    var stop = access.stop_to_deliver(state, tx, id)
+    stop.deliver(answer(tx, figure.liters, figure.note)) catch refusal { fail refused(refusal) }
+    save(edit state, id, stop, tx.now)
+    http.json_of(200, rounds.view_stop(state, id, stop))
+  })
+}
+
+// `level` is what the tank holds now, after the delivery.
+data Confirmation is Json { liters: Liters, note: Note = "", level: Liters? = none }
+
+fn confirm(caller: SignedIn<Text>, request: Request, id: Str, seen: Confirmation) -> Response {
+  database.write(request, caller, (state, tx) => {
+    var stop = access.stop_to_confirm(state, tx, id)
+    stop.confirm(answer(tx, seen.liters, seen.note)) catch refusal { fail refused(refusal) }
+    save(edit state, id, stop, tx.now)
+    if seen.level is some(level) { tanks.report_level(edit state, tx, stop.plan.tank, level) }
+    http.json_of(200, rounds.view_stop(state, id, stop))
+  })
+}

@@ -1,0 +1,71 @@
+import tasks
+import server/scenarios { move_clock }
+import ./scene { appoint, drops, in_town, join, says }
+
+test "delivered water goes into the tank once, and frees the driver" with scenarios {
+  in_town(town => {
+    stop = town.plan_stop(3000)
+    expect town.thandi.client.get("/tanks/{town.tank}/stops").text_at("items.0.id") == stop
+    expect says(town.sipho, stop, "delivery", 3000).text_at("status") == "unconfirmed"
+    expect town.tank_has("level") == 3000 and town.tank_has("on_the_way") == 0
+
+    move_clock(2h)
+    confirmed = says(town.thandi, stop, "confirmation", 3000)
+    expect confirmed.text_at("status") == "confirmed" and confirmed.int_at("credited") == 3000
+    expect town.tank_has("level") == 2800
+    expect drops(town.ask(town.sipho)) == "Corner 2200"
+  })
+}
+
+test "a steward can confirm first, and give the level too" with scenarios {
+  in_town(town => {
+    stop = town.plan_stop(3000)
+    path = "/stops/{stop}/confirmation"
+    expect town.thandi.client.post(path, `{"liters":3000,"level":5001}`).status() == 400
+    expect town.thandi.client.post(path, `{"liters":3000,"level":3400}`).int_at("credited") == 3000
+    expect says(town.sipho, stop, "delivery", 3000).text_at("status") == "confirmed"
+    expect town.tank_has("level") == 3400
+  })
+}
+
+test "a load that never came earns nothing, and the tank gets its place back" with scenarios {
+  in_town(town => {
+    dry_at = town.control.get("/tanks/{town.tank}").text_at("dry_at")
+    stop = town.plan_stop(5000)
+    move_clock(1h)
+    _ = says(town.sipho, stop, "delivery", 5000)
+    move_clock(1h)
+    _ = town.thandi.client.post("/tanks/{town.tank}/level", `{"level":0}`)
+    denied = says(town.thandi, stop, "confirmation", 0)
+    expect denied.text_at("status") == "disputed" and denied.int_at("credited") == 0
+    expect town.control.get("/tanks/{town.tank}").text_at("dry_at") == dry_at
+    expect town.tank_has("daily_use") == 2400
+  })
+}
+
+test "nobody answers for another, and a driver can't be their own witness" with scenarios {
+  in_town(town => {
+    stop = town.plan_stop(3000)
+    expect says(town.hire("zodwa"), stop, "delivery", 3000).status() == 404
+    expect says(town.sipho, stop, "confirmation", 3000).status() == 404
+    expect town.control.post("/stops/{stop}/confirmation", `{"liters":1}`).status() == 404
+    appoint(town.control, town.tank, town.sipho)
+    expect says(town.sipho, stop, "confirmation", 3000).status() == 403
+    expect says(town.thandi, stop, "confirmation", 3001).status() == 400
+  })
+}
+
+test "when two stewards and the driver answer at once, the water counts once" with scenarios {
+  in_town(town => {
+    lindi = join("lindi")
+    appoint(town.control, town.tank, lindi)
+    stop = town.plan_stop(3000)
+    answers = [(town.sipho, "delivery"), (town.thandi, "confirmation"), (lindi, "confirmation")]
+    statuses = simulate(
+      only: [],
+      () => tasks.map_index(3, i => says(answers[i].0, stop, answers[i].1, 3000).status()),
+    )
+    expect statuses.sorted() == [200, 200, 409]
+    expect town.tank_has("level") == 3000
+  })
+}

@@ -1,0 +1,44 @@
+const noon = Moment.from_seconds(1_800_000_000)
+
+fn planned() -> Stop {
+  Stop(Plan { round: "r", driver: "sipho", truck: "t", tank: "a", liters: 3000, at: noon })
+}
+
+fn says(person: Str, liters: Liters) -> Answer { Answer { person, liters, note: "", at: noon } }
+
+fn answered(driver: Liters?, steward: Liters?) -> Stop {
+  var stop = planned()
+  if driver is some(liters) { stop.deliver(says("sipho", liters)) }
+  if steward is some(liters) { stop.confirm(says("thandi", liters)) }
+  stop
+}
+
+fn Stop.outcome(self) -> (Status, Int, Int?) {
+  (@status(), @credited(), @poured().map(liters => Int(liters)))
+}
+
+test "each pair of answers has its status, its credit and its effect on the tank" {
+  expect answered(none, none).outcome() == (:on_the_way, 0, none)
+  expect answered(3000, none).outcome() == (:unconfirmed, 0, some(3000))
+  expect answered(none, 2000).outcome() == (:confirmed, 2000, some(2000))
+  expect answered(3000, 3000).outcome() == (:confirmed, 3000, some(3000))
+  expect answered(3000, 1000).outcome() == (:disputed, 1000, some(1000))
+  expect answered(3000, 0).outcome() == (:disputed, 0, some(0))
+  expect answered(0, 1000).outcome() == (:disputed, 0, some(1000))
+  expect answered(0, none).outcome() == (:skipped, 0, some(0))
+  expect answered(0, 0).outcome() == (:skipped, 0, some(0))
+}
+
+test "each side answers once, for itself, and within the plan" {
+  var stop = planned()
+  expect stop.deliver(says("thandi", 1)) fails :wrong_person
+  expect stop.confirm(says("sipho", 1)) fails :wrong_person
+  expect stop.deliver(says("sipho", 3001)) fails :over_plan
+  expect stop.confirm(says("thandi", 3001)) fails :over_plan
+  expect stop.confirm(says("thandi", 0)) fails :not_reported
+  expect stop == planned()
+
+  stop = answered(3000, 1000)
+  expect stop.deliver(says("sipho", 1000)) fails :already_answered
+  expect stop.confirm(says("lindi", 3000)) fails :already_answered
+}
