@@ -5,8 +5,8 @@
   water on its way. A tank that ran dry yesterday comes before one that ran dry today.
 - **What is "need per person"?** Taken as how little water each person has. A load evens out the
   liters per person at its stops, so a tank that is used wastefully doesn't get a larger share.
-- **Does the control room's ruling on a dispute count as a confirmation?** Taken as yes, up to the
-  higher of the driver's and the steward's figures. Without a steward's answer there's no credit.
+- **Does the control room's ruling on a dispute count as a confirmation?** Taken as yes, if it lies
+  between the driver's and the steward's figures. Without a steward's answer there's no credit.
 - **How long is water "on its way"?** Taken as 12 hours at most. After that a stop lapses, since a
   truck that broke down would otherwise keep every other truck from a dry tank.
 

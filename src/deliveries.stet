@@ -1,22 +1,25 @@
-// The routes by which a driver reports a delivery and a steward confirms it.
+// The routes by which a driver reports a delivery, a steward confirms it, and the control room
+// settles it if they disagree.
 import error
 import json { Json }
-import server/http { Request, Response, SignedIn }
+import server/http { Request, Response, SignedIn, Staff }
 import server/saved_state { Tx }
 import server/verbs { Verbs }
 import ./access
 import ./amounts { Liters }
 import ./names { Note }
-import ./paging { Listing, Wanted }
+import ./paging { Listing, PageSize, Wanted }
 import ./rounds { StopView }
 import ./state { database, State }
-import ./stop { Answer, Refusal, Stop }
+import ./stop { Answer, Refusal, Status, Stop }
 import ./tanks
 
 pub fn add_routes(edit router: http.Router<Text>) {
   router.read("GET /tanks/:id/stops", list_for_tank)
   router.write("POST /stops/:id/delivery", deliver)
   router.write("POST /stops/:id/confirmation", confirm)
+  router.read("GET /stops", list_by_status)
+  router.write("POST /stops/:id/ruling", settle)
 }
 
 fn list_for_tank(
@@ -38,6 +41,18 @@ fn list_for_tank(
   })
 }
 
+data WithStatus is http.Query { status: Status, from: Text = "", limit: PageSize = 50 }
+
+// The oldest come first, since they've waited longest for someone to act.
+fn list_by_status(_: Staff<Text>, request: Request, wanted: WithStatus) -> Listing<StopView> {
+  database.read(request, state => {
+    rows = state.stops.all_with_key(it => it.status, wanted.status.name)
+    paging.listing(
+      rows.page(wanted.from, wanted.limit, (id, stop) => rounds.view_stop(state, id, stop))
+    )
+  })
+}
+
 fn refused(refusal: Refusal) -> error.Error {
   match refusal {
     :wrong_person =>
@@ -47,6 +62,8 @@ fn refused(refusal: Refusal) -> error.Error {
     :already_answered => error.conflict("That has already been answered.", code: "already_answered")
     :not_reported =>
       error.conflict("The driver hasn't reported this stop yet.", code: "not_reported")
+    :not_disputed => error.conflict("This stop isn't disputed.", code: "not_disputed")
+    :outside_dispute => error.bad_request("Rule between the two figures.", code: "outside_dispute")
   }
 }
 
@@ -69,9 +86,9 @@ fn answer(tx: Tx, liters: Liters, note: Note) -> Answer {
   Answer { person: tx.user_id, liters, note, at: tx.now }
 }
 
-// A driver who couldn't get to the tank reports 0 liters.
 data Figure is Json { liters: Liters, note: Note = "" }
 
+// A driver who couldn't get to the tank reports 0 liters.
 fn deliver(caller: SignedIn<Text>, request: Request, id: Str, figure: Figure) -> Response {
   database.write(request, caller, (state, tx) => {
     var stop = access.stop_to_deliver(state, tx, id)
@@ -90,6 +107,15 @@ fn confirm(caller: SignedIn<Text>, request: Request, id: Str, seen: Confirmation
     stop.confirm(answer(tx, seen.liters, seen.note)) catch refusal { fail refused(refusal) }
     save(edit state, id, stop, tx.now)
     if seen.level is some(level) { tanks.report_level(edit state, tx, stop.plan.tank, level) }
+    http.json_of(200, rounds.view_stop(state, id, stop))
+  })
+}
+
+fn settle(caller: Staff<Text>, request: Request, id: Str, figure: Figure) -> Response {
+  database.write(request, caller, (state, tx) => {
+    var stop = error.found(state.stops.get(id))
+    stop.settle(answer(tx, figure.liters, figure.note)) catch refusal { fail refused(refusal) }
+    save(edit state, id, stop, tx.now)
     http.json_of(200, rounds.view_stop(state, id, stop))
   })
 }

@@ -69,3 +69,20 @@ test "when two stewards and the driver answer at once, the water counts once" wi
     expect town.tank_has("level") == 3000
   })
 }
+
+test "the control room sees a dispute, and its ruling sets the credit and the level"
+    with scenarios {
+  in_town(town => {
+    stop = town.plan_stop(3000)
+    _ = says(town.sipho, stop, "delivery", 3000)
+    _ = town.thandi.client.post("/stops/{stop}/confirmation", `{"liters":1000,"note":"A leak"}`)
+    disputes = town.control.get("/stops?status=disputed")
+    expect disputes.text_at("items.0.confirmation.note") == "A leak"
+    expect disputes.int_at("items.0.credited") == 1000
+
+    expect says(town.sipho, stop, "ruling", 3000).status() == 403
+    expect town.control.post("/stops/{stop}/ruling", `{"liters":1500}`).int_at("credited") == 1500
+    expect town.tank_has("level") == 1500
+    expect town.control.get("/stops?status=disputed").int_at("items.size") == 0
+  })
+}

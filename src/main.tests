@@ -21,6 +21,7 @@ fn set_up_customer(name: Str) -> Customer {
   (at_clinic, at_tank) = (round.text_at("stops.0.id"), round.text_at("stops.1.id"))
   for stop in [at_clinic, at_tank] { expect says(driver, stop, "delivery", 100).status() == 200 }
   expect says(steward, at_tank, "confirmation", 50).status() == 200
+  expect control.post("/stops/{at_tank}/ruling", `{"liters":70}`).status() == 200
   expect ask(driver, dam, load: 2000).status() == 201
   Customer {
     people: [steward.client, driver.client],
@@ -32,6 +33,8 @@ fn set_up_customer(name: Str) -> Customer {
       "/tanks/:id/stewards/*",
       "/trucks/*",
       "GET /rounds",
+      "GET /stops",
+      "/stops/:id/ruling",
       "POST PATCH /filling-points/*",
     ],
     leavers: [

@@ -28,6 +28,7 @@ pub data StopView {
   status: Status,
   delivery: Answer?,
   confirmation: Answer?,
+  ruling: Answer?,
   credited: Int,
 }
 
@@ -47,6 +48,7 @@ pub fn view_stop(state: State, id: Str, stop: Stop) -> StopView {
     status: stop.status(),
     delivery: stop.delivery,
     confirmation: stop.confirmation,
+    ruling: stop.ruling,
     credited: stop.credited(),
   }
 }

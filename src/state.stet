@@ -86,6 +86,7 @@ pub RoundIndexes is store.Indexes<Text, Round> {
 // Every total is kept by an index, so none can drift from the stops that it adds up.
 pub data StopIndexes {
   tank: store.Index<Text>,
+  status: store.Index<Text>,
   planned: store.Index<Text>,     // liters by round
   on_the_way: store.Index<Text>,  // liters by tank
   busy_driver: store.Index<Text>,
@@ -97,6 +98,7 @@ pub StopIndexes is store.Indexes<Text, Stop> {
     plan = stop.plan
     @planned.add_amount(plan.round, plan.liters)
     @tank.add(plan.tank)
+    @status.add(stop.status().name)
     if stop.status() is :on_the_way {
       @on_the_way.add_amount(plan.tank, plan.liters)
       @busy_driver.add(plan.driver)
@@ -162,6 +164,14 @@ pub State is saved_state.Stored {
 
     kept_deliveries = tx.keeps_rule("a stop is reported once, by its driver", drivers_deliver)
     proved require kept_deliveries
+
+    control_settles = after.stops.all_changes(before.stops, (_, was, now) => {
+      was?.ruling == now?.ruling
+        or (was?.ruling is none and now?.ruling?.person == tx.user_id and tx.role >= control_role)
+    })
+
+    kept_rulings = tx.keeps_rule("a dispute is settled once, by the control room", control_settles)
+    proved require kept_rulings
   }
 }
 

@@ -162,3 +162,18 @@ test "a stop is confirmed once, by its tank's steward" {
   expect broken_rule(state, "thandi", it => answer(edit it, none, ("thandi", 3000))) == rule
   expect broken_rule(state, "thandi", it => answer(edit it, none)) == rule
 }
+
+fn settle(edit state: State, person: Str, liters: Liters) {
+  answer(edit state, 3000, ("thandi", 0))
+  expect state.stops.update("first", stop => stop.settle(says(person, liters))) catch _ { false }
+}
+
+test "a dispute is settled once, by the control room" {
+  rule = "a dispute is settled once, by the control room"
+  var state = busy_town()
+  answer(edit state, 3000, ("thandi", 0))
+  expect broken_rule(state, "control", it => settle(edit it, "control", 9)) == ""
+  expect broken_rule(state, "lindi", it => settle(edit it, "lindi", 9)) == rule
+  settle(edit state, "control", 9)
+  expect broken_rule(state, "control", it => settle(edit it, "control", 3000)) == rule
+}

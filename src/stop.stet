@@ -13,22 +13,39 @@ pub type Stop {
   pub readonly plan: Plan,
   pub readonly delivery: Answer? = none,      // the driver's
   pub readonly confirmation: Answer? = none,  // a steward's
+  pub readonly ruling: Answer? = none,        // the control room's, on a dispute
 }
   claim if @delivery is some(said) { said.person == @plan.driver and said.liters <= @plan.liters }
   claim if @confirmation is some(said) {
     said.person != @plan.driver and said.liters <= @plan.liters
   }
+  claim if @ruling is some(ruled) {
+    @delivery is some(said)
+      and @confirmation is some(seen)
+      and said.liters != seen.liters
+      and min(said.liters, seen.liters) <= ruled.liters <= max(said.liters, seen.liters)
+      and ruled.person != said.person
+      and ruled.person != seen.person
+  }
 
 pub Stop is store.Row
 
-pub type Status = on_the_way | skipped | unconfirmed | confirmed | disputed
+pub type Status = on_the_way | skipped | unconfirmed | confirmed | disputed | settled
 pub Status is Json
 
-pub type Refusal = wrong_person | over_plan | already_answered | not_reported
+pub type Refusal =
+  | wrong_person
+  | over_plan
+  | already_answered
+  | not_reported
+  | not_disputed
+  | outside_dispute
 
 pub fn Stop.new(take plan: Plan) -> Stop { Stop { plan } }
 
 pub fn Stop.status(self) -> Status {
+  if @ruling is not none { return :settled }
+
   match (@delivery?.liters, @confirmation?.liters) {
     (none, none) => :on_the_way
     (some(0), none | some(0)) => :skipped
@@ -38,11 +55,14 @@ pub fn Stop.status(self) -> Status {
   }
 }
 
-// The liters that the driver is credited with. In a dispute, that's as much as both sides agree on.
+// The liters that the driver is credited with. Until a dispute is settled, that's as much as both
+// sides agree on.
 pub fn Stop.credited(self) -> Liters {
   claim result <= @plan.liters
   claim if result > 0 {
-    @confirmation is some(seen) and seen.person != @plan.driver and result <= seen.liters
+    @confirmation is some(seen)
+      and seen.person != @plan.driver
+      and result <= (@ruling?.liters else seen.liters)
   }
 
   // What both sides vouch for is never held back.
@@ -50,12 +70,15 @@ pub fn Stop.credited(self) -> Liters {
     result >= min(seen.liters, @delivery?.liters else seen.liters)
   }
 
+  if @ruling is some(ruled) { return ruled.liters }
   seen = @confirmation?.liters else return 0
   min(seen, @delivery?.liters else seen)
 }
 
 // The liters that are taken to have gone into the tank, or none if nobody has said.
-pub fn Stop.poured(self) -> Liters? { @confirmation?.liters else @delivery?.liters }
+pub fn Stop.poured(self) -> Liters? {
+  @ruling?.liters else @confirmation?.liters else @delivery?.liters
+}
 
 pub fn Stop.deliver(edit self, take answer: Answer) {
   if answer.person != @plan.driver { fail Refusal.wrong_person }
@@ -72,4 +95,17 @@ pub fn Stop.confirm(edit self, take answer: Answer) {
   // The truck may yet come, and its room in the tank mustn't be given to another.
   if answer.liters == 0 and @delivery is none { fail Refusal.not_reported }
   @confirmation = answer
+}
+
+// Ends a dispute, at either side's figure or between them.
+pub fn Stop.settle(edit self, take answer: Answer) {
+  if @ruling is not none { fail Refusal.already_answered }
+  (some(said), some(seen)) = (@delivery, @confirmation) else fail Refusal.not_disputed
+  if said.liters == seen.liters { fail Refusal.not_disputed }
+  if answer.person == said.person or answer.person == seen.person { fail Refusal.wrong_person }
+  if not min(said.liters, seen.liters) <= answer.liters <= max(said.liters, seen.liters) {
+    fail Refusal.outside_dispute
+  }
+
+  @ruling = answer
 }

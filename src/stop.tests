@@ -42,3 +42,17 @@ test "each side answers once, for itself, and within the plan" {
   expect stop.deliver(says("sipho", 1000)) fails :already_answered
   expect stop.confirm(says("lindi", 3000)) fails :already_answered
 }
+
+test "a dispute is settled once, by a third person, between the two figures" {
+  var undisputed = each(answered(3000, none), answered(3000, 3000))
+  expect undisputed.settle(says("control", 3000)) fails :not_disputed
+
+  var stop = answered(2500, 1000)
+  expect stop.settle(says("sipho", 2500)) fails :wrong_person
+  expect stop.settle(says("thandi", 1000)) fails :wrong_person
+  expect stop.settle(says("control", 999)) fails :outside_dispute
+  expect stop.settle(says("control", 2501)) fails :outside_dispute
+  stop.settle(says("control", 2000))
+  expect stop.outcome() == (:settled, 2000, some(2000))
+  expect stop.settle(says("control", 2500)) fails :already_answered
+}
