@@ -35,6 +35,7 @@ fn set_up_customer(name: Str) -> Customer {
       "GET /rounds",
       "GET /stops",
       "/stops/:id/ruling",
+      "/rounds/:id/call-off",
       "POST PATCH /filling-points/*",
     ],
     leavers: [

@@ -1,6 +1,10 @@
-// The routes by which drivers ask for work, and see what they were given.
+// The routes by which drivers ask for work and see what they were given, and the ways in which a
+// round ends if its truck never arrives.
+import error
 import json { Json }
 import server/http { Created, Reply, Request, Response, SignedIn, Staff }
+import server/jobs
+import server/saved_state { Tx }
 import server/verbs { Verbs }
 import ./access
 import ./amounts { Load }
@@ -14,6 +18,10 @@ pub fn add_routes(edit router: http.Router<Text>) {
   router.read("GET /rounds", list)
   router.read("GET /rounds/:id", show)
   router.read("GET /me/rounds", own_rounds)
+  router.write("POST /rounds/:id/call-off", call_off)
+  router.background(
+    () => jobs.when_due(database, state => state.stops.times(it => it.lapses), lapse)
+  )
 }
 
 pub data StopView {
@@ -104,4 +112,21 @@ fn own_rounds(caller: SignedIn<Text>, request: Request, wanted: Wanted) -> Listi
     rows = state.rounds.all_with_key(it => it.driver, caller.id).reversed()
     paging.listing(rows.page(wanted.from, wanted.limit, (id, round) => view(state, id, round)))
   })
+}
+
+fn call_off(caller: Staff<Text>, request: Request, id: Str) -> Response {
+  database.write(request, caller, (state, _) => {
+    round = error.found(state.rounds.get(id))
+    for stop_id in round.stops { call_off_stop(edit state, stop_id) }
+
+    http.json_of(200, view(state, id, round))
+  })
+}
+
+fn lapse(edit state: State, edit _tx: Tx, stop_id: Str) { call_off_stop(edit state, stop_id) }
+
+fn call_off_stop(edit state: State, id: Str) {
+  var stop = state.stop(id)
+  stop.call_off()
+  state.stops.put(id, stop)
 }

@@ -1,6 +1,6 @@
 import tasks
-import server/scenarios { move_clock }
-import ./scene { add_neighborhood, add_tank, drops, in_town }
+import server/scenarios { kill, move_clock, start, wait }
+import ./scene { add_neighborhood, add_tank, drops, in_town, says }
 
 test "a round serves the clinic first, and divides the rest by people" with scenarios {
   in_town(town => {
@@ -70,5 +70,46 @@ test "a driver is told why there's no round" with scenarios {
       json.object().put("driver", town.thandi.id).finish(),
     )
     expect town.ask(town.thandi).contains("round_open")
+  })
+}
+
+test "calling off a round frees its room and its driver, and keeps what was delivered"
+    with scenarios {
+  in_town(town => {
+    _ = add_tank(town.control, town.hill, "Low", `"people":100,"level":1000`)
+    round = town.ask(town.sipho, load: 3000)
+    _ = says(town.sipho, round.text_at("stops.1.id"), "delivery", 1000)
+    ended = town.control.post("/rounds/{round.text_at("id")}/call-off", "")
+    expect ended.text_at("stops.0.status") == "called_off"
+    expect ended.text_at("stops.1.status") == "unconfirmed"
+    expect drops(town.ask(town.sipho)) == "Corner 4000, Low 2000"
+  })
+}
+
+test "a truck that never comes holds a tank's room for 12 hours, even across a restart"
+    with scenarios {
+  in_town(town => {
+    _ = town.plan_stop(5000)
+    zodwa = town.hire("zodwa")
+    move_clock(12h - 1m)
+    wait(5s)
+    expect town.ask(zodwa).contains("no_work")
+
+    kill()
+    move_clock(1m)
+    start([])
+    wait(5s)
+    expect drops(town.ask(zodwa)) == "Corner 5000"
+  })
+}
+
+test "a delivery that's heard of days late is credited, but doesn't fill the tank now"
+    with scenarios {
+  in_town(town => {
+    stop = town.plan_stop(3000)
+    move_clock(72h)
+    wait(5s)
+    expect says(town.thandi, stop, "confirmation", 3000).int_at("credited") == 3000
+    expect town.tank_has("level") == 0
   })
 }

@@ -91,6 +91,7 @@ pub data StopIndexes {
   on_the_way: store.Index<Text>,  // liters by tank
   busy_driver: store.Index<Text>,
   busy_truck: store.Index<Text>,
+  lapses: store.Due,
 }
 
 pub StopIndexes is store.Indexes<Text, Stop> {
@@ -103,6 +104,7 @@ pub StopIndexes is store.Indexes<Text, Stop> {
       @on_the_way.add_amount(plan.tank, plan.liters)
       @busy_driver.add(plan.driver)
       @busy_truck.add(plan.truck)
+      @lapses.add(plan.lapses_at())
     }
   }
 }

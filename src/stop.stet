@@ -6,6 +6,9 @@ import ./names { Note }
 
 pub data Plan { round: Text, driver: Text, truck: Text, tank: Text, liters: Liters, at: Moment }
 
+// After this long, a truck is no longer expected.
+pub fn Plan.lapses_at(self) -> Moment { @at + 12h }
+
 // Someone's word on how much was delivered.
 pub data Answer is Json { person: Text, liters: Liters, note: Note, at: Moment }
 
@@ -14,6 +17,7 @@ pub type Stop {
   pub readonly delivery: Answer? = none,      // the driver's
   pub readonly confirmation: Answer? = none,  // a steward's
   pub readonly ruling: Answer? = none,        // the control room's, on a dispute
+  pub readonly is_called_off: Bool = false,
 }
   claim if @delivery is some(said) { said.person == @plan.driver and said.liters <= @plan.liters }
   claim if @confirmation is some(said) {
@@ -30,7 +34,7 @@ pub type Stop {
 
 pub Stop is store.Row
 
-pub type Status = on_the_way | skipped | unconfirmed | confirmed | disputed | settled
+pub type Status = on_the_way | called_off | skipped | unconfirmed | confirmed | disputed | settled
 pub Status is Json
 
 pub type Refusal =
@@ -47,7 +51,7 @@ pub fn Stop.status(self) -> Status {
   if @ruling is not none { return :settled }
 
   match (@delivery?.liters, @confirmation?.liters) {
-    (none, none) => :on_the_way
+    (none, none) => if @is_called_off { :called_off } else { :on_the_way }
     (some(0), none | some(0)) => :skipped
     (some(_), none) => :unconfirmed
     (none, some(_)) => :confirmed
@@ -78,6 +82,11 @@ pub fn Stop.credited(self) -> Liters {
 // The liters that are taken to have gone into the tank, or none if nobody has said.
 pub fn Stop.poured(self) -> Liters? {
   @ruling?.liters else @confirmation?.liters else @delivery?.liters
+}
+
+// Stops waiting for the truck. If it came after all, both sides can still say so.
+pub fn Stop.call_off(edit self) {
+  if @status() is :on_the_way { @is_called_off = true }
 }
 
 pub fn Stop.deliver(edit self, take answer: Answer) {
