@@ -1,12 +1,13 @@
 // Giving a driver a round: finds the tanks that they could serve, and saves the planner's answer.
 import error
-import time
 import server/saved_state { Tx }
 import ./access
 import ./amounts { Load }
+import ./calendar
 import ./planner { Outlook }
 import ./state { FillingPoint, max_daily_rounds, Round, State }
 import ./stop { Plan, Stop }
+import ./tank { Tank }
 
 // Returns the new round's id. With no `wanted` load, the truck can be filled.
 pub fn start_round(edit state: State, edit tx: Tx, filling_point: Str, wanted: Load?) -> Text {
@@ -26,11 +27,15 @@ pub fn start_round(edit state: State, edit tx: Tx, filling_point: Str, wanted: L
   var stops = List<Text>()
   for drop in drops {
     id = tx.new_id()
+    tank = tank_ids[drop.tank]
+    Tank { neighborhood, kind, .. } = state.tank(tank)
     plan = Plan {
       round,
       driver,
       truck: truck_id,
-      tank: tank_ids[drop.tank],
+      tank,
+      neighborhood,
+      kind,
       liters: drop.liters,
       at,
     }
@@ -60,7 +65,7 @@ fn check_free(state: State, tx: Tx, truck: Str) {
     fail error.conflict("The last round still has stops to make.", code: "round_open")
   }
 
-  if state.rounds.count_by(it => it.driver_and_day, (tx.user_id, time.date(tx.now)))
+  if state.rounds.count_by(it => it.driver_and_day, (tx.user_id, calendar.day_of(tx.now)))
       >= max_daily_rounds {
     fail error.conflict("You've had too many rounds today.", code: "too_many")
   }

@@ -16,6 +16,7 @@ import ./stewards
 import ./trucks
 import ./rounds
 import ./deliveries
+import ./boards
 import ./state { control_role, database }
 
 // The first account outranks the rest of the control room, so that it can dismiss them.
@@ -29,6 +30,7 @@ fn add_routes(edit router: http.Router<Text>) {
   trucks.add_routes(edit router)
   rounds.add_routes(edit router)
   deliveries.add_routes(edit router)
+  boards.add_routes(edit router)
   router.health("/healthz", () => true)
 }
 

@@ -36,6 +36,7 @@ fn set_up_customer(name: Str) -> Customer {
       "GET /stops",
       "/stops/:id/ruling",
       "/rounds/:id/call-off",
+      "/boards/*",
       "POST PATCH /filling-points/*",
     ],
     leavers: [

@@ -4,6 +4,7 @@ import unicode
 import server/saved_state { Tx }
 import server/store
 import ./amounts { Liters, Load }
+import ./calendar
 import ./names { Name }
 import ./roads { TruckSize }
 import ./stop { Stop }
@@ -38,12 +39,21 @@ pub FillingPointIndexes is store.Indexes<Text, FillingPoint> {
   }
 }
 
-pub data TankIndexes { name: store.Index<(Text, Text)>, neighborhood: store.Index<Text> }
+pub data TankIndexes {
+  name: store.Index<(Text, Text)>,
+  neighborhood: store.Index<Text>,
+  street_people: store.Index<Text>,  // by neighborhood
+  dry_at: store.Index<Moment>,
+}
 
 pub TankIndexes is store.Indexes<Text, Tank> {
   fn add_keys(edit self, _id: Text, tank: Tank) {
     @name.add_unique((tank.neighborhood, unicode.name_key(tank.name)))
     @neighborhood.add(tank.neighborhood)
+    if tank.in_service { @dry_at.add(tank.gauge.estimate.dry_at()) }
+
+    // People still need water when their tank is out of service.
+    if tank.kind is :street { @street_people.add_amount(tank.neighborhood, tank.people) }
   }
 }
 
@@ -79,7 +89,7 @@ pub data RoundIndexes { driver: store.Index<Text>, driver_and_day: store.Index<(
 pub RoundIndexes is store.Indexes<Text, Round> {
   fn add_keys(edit self, _id: Text, round: Round) {
     @driver.add(round.driver)
-    @driver_and_day.add((round.driver, time.date(round.at)))
+    @driver_and_day.add((round.driver, calendar.day_of(round.at)))
   }
 }
 
@@ -87,8 +97,10 @@ pub RoundIndexes is store.Indexes<Text, Round> {
 pub data StopIndexes {
   tank: store.Index<Text>,
   status: store.Index<Text>,
-  planned: store.Index<Text>,     // liters by round
-  on_the_way: store.Index<Text>,  // liters by tank
+  planned: store.Index<Text>,                      // liters by round
+  on_the_way: store.Index<Text>,                   // liters by tank
+  unconfirmed: store.Index<Text>,                  // liters by tank
+  supplied: store.Index<(Text, Text, time.Date)>,  // liters by neighborhood, kind and day
   busy_driver: store.Index<Text>,
   busy_truck: store.Index<Text>,
   lapses: store.Due,
@@ -100,6 +112,14 @@ pub StopIndexes is store.Indexes<Text, Stop> {
     @planned.add_amount(plan.round, plan.liters)
     @tank.add(plan.tank)
     @status.add(stop.status().name)
+    @supplied.add_amount(
+      (plan.neighborhood, plan.kind.name, calendar.day_of(plan.at)),
+      stop.credited(),
+    )
+    if stop.status() is :unconfirmed and stop.delivery is some(said) {
+      @unconfirmed.add_amount(plan.tank, said.liters)
+    }
+
     if stop.status() is :on_the_way {
       @on_the_way.add_amount(plan.tank, plan.liters)
       @busy_driver.add(plan.driver)

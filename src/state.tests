@@ -66,7 +66,16 @@ test "only a tank's stewards report its level" {
 }
 
 fn plan_for(round: Str, liters: Liters) -> Plan {
-  Plan { round, driver: "sipho", truck: "truck", tank: "tank", liters, at: noon }
+  Plan {
+    round,
+    driver: "sipho",
+    truck: "truck",
+    tank: "tank",
+    neighborhood: "hill",
+    kind: :street,
+    liters,
+    at: noon,
+  }
 }
 
 // Adds a round with one stop, which has the same id.

@@ -3,8 +3,19 @@ import json { Json }
 import server/store
 import ./amounts { Liters }
 import ./names { Note }
+import ./tank { Kind }
 
-pub data Plan { round: Text, driver: Text, truck: Text, tank: Text, liters: Liters, at: Moment }
+// `neighborhood` and `kind` are the tank's, which never change.
+pub data Plan {
+  round: Text,
+  driver: Text,
+  truck: Text,
+  tank: Text,
+  neighborhood: Text,
+  kind: Kind,
+  liters: Liters,
+  at: Moment,
+}
 
 // After this long, a truck is no longer expected.
 pub fn Plan.lapses_at(self) -> Moment { @at + 12h }

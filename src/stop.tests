@@ -1,7 +1,16 @@
 const noon = Moment.from_seconds(1_800_000_000)
 
 fn planned() -> Stop {
-  Stop(Plan { round: "r", driver: "sipho", truck: "t", tank: "a", liters: 3000, at: noon })
+  Stop(Plan {
+    round: "r",
+    driver: "sipho",
+    truck: "t",
+    tank: "a",
+    neighborhood: "hill",
+    kind: :street,
+    liters: 3000,
+    at: noon,
+  })
 }
 
 fn says(person: Str, liters: Liters) -> Answer { Answer { person, liters, note: "", at: noon } }

@@ -36,6 +36,7 @@ pub data TankView {
   daily_use: Int,
   level: Int,
   on_the_way: Int,
+  unconfirmed: Int,  // delivered on a driver's word alone
   dry_at: Moment,
   reported_at: Moment?,
 }
@@ -58,6 +59,7 @@ pub fn view(state: State, id: Str, tank: Tank, now: Moment) -> TankView {
     daily_use: estimated.daily_use,
     level: estimated.level_at(now),
     on_the_way: state.on_the_way(id),
+    unconfirmed: state.stops.sum_by(it => it.unconfirmed, id),
     dry_at: estimated.dry_at(),
     reported_at: tank.gauge.reported_at,
   }
