@@ -1,5 +1,6 @@
 // Joining and logging in. Anyone may join, but an account can do nothing until the control room
 // gives it a truck or a tank. Accounts are never deleted, since deliveries and credit name them.
+import server/account
 import server/http { Anyone, NoLimit, Request, Response, SignedIn }
 import server/members
 import server/verbs { Verbs }
@@ -12,6 +13,7 @@ pub fn add_routes(edit router: http.Router<Text>) {
   router.with(members.slow, group => {
     group.write("POST /join", join)
     group.write("POST /login", log_in)
+    group.write("POST /password", change_password)
   })
 }
 
@@ -26,4 +28,17 @@ fn log_in(_: Anyone<NoLimit>, request: Request) -> Response {
 
 fn log_out(caller: SignedIn<Text>, request: Request) -> Response {
   members.log_out(request, caller, database)
+}
+
+// All of the caller's sessions end, and the response has a new token.
+fn change_password(caller: SignedIn<Text>, request: Request) -> Response {
+  (current, wanted) = (account.password_in(request), account.password_in(request, "new_password"))
+  members.new_password(
+    request,
+    caller,
+    current,
+    wanted,
+    database,
+    (_, member) => member.to_response(),
+  )
 }

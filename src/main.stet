@@ -17,6 +17,7 @@ import ./trucks
 import ./rounds
 import ./deliveries
 import ./boards
+import ./people
 import ./state { control_role, database }
 
 // The first account outranks the rest of the control room, so that it can dismiss them.
@@ -31,6 +32,7 @@ fn add_routes(edit router: http.Router<Text>) {
   rounds.add_routes(edit router)
   deliveries.add_routes(edit router)
   boards.add_routes(edit router)
+  people.add_routes(edit router)
   router.health("/healthz", () => true)
 }
 

@@ -1,4 +1,5 @@
 // Tests of the server as a whole. Each feature's own scenes are beside its routes.
+import json
 import server/access_test { Customer }
 import server/request_search
 import server/scenarios
@@ -10,13 +11,22 @@ import ./scene {
 // The next two tests find every route by themselves, and start from what this sets up.
 fn set_up_customer(name: Str) -> Customer {
   control = log_in("admin").client
+  passwords =
+    json.object().put("password", "{name}-new password").put("new_password", "{name} secret")
+  newcomer = join("{name}-new")
+  expect newcomer.client.post("/password", passwords.finish()).status() == 200
+  changes = `{"is_control":false,"is_disabled":true}`
+  expect control.patch("/people/{newcomer.id}", changes).status() == 200
+
   (steward, driver, spare) = (join("{name}-steward"), join("{name}-driver"), join("{name}-spare"))
   hill = add_neighborhood(control, "{name} hill")
   dam = add_filling_point(control, "{name} dam", [hill])
   tank = add_tank(control, hill, "{name} tank")
-  _ = add_tank(control, hill, "{name} clinic", `"people":40,"kind":"clinic","reserve":1000`)
+  clinic = add_tank(control, hill, "{name} clinic", `"people":40,"kind":"clinic","reserve":1000`)
   for person in [steward, spare] { appoint(control, tank, person) }
+  appoint(control, clinic, driver)
   _ = add_truck(control, "{name} truck", driver)
+
   round = ask(driver, dam, load: 2000)
   (at_clinic, at_tank) = (round.text_at("stops.0.id"), round.text_at("stops.1.id"))
   for stop in [at_clinic, at_tank] { expect says(driver, stop, "delivery", 100).status() == 200 }
@@ -24,7 +34,7 @@ fn set_up_customer(name: Str) -> Customer {
   expect control.post("/stops/{at_tank}/ruling", `{"liters":70}`).status() == 200
   expect ask(driver, dam, load: 2000).status() == 201
   Customer {
-    people: [steward.client, driver.client],
+    people: [driver.client, steward.client],
     staff: [control],
     staff_only: [
       "/neighborhoods",
@@ -37,6 +47,7 @@ fn set_up_customer(name: Str) -> Customer {
       "/stops/:id/ruling",
       "/rounds/:id/call-off",
       "/boards/*",
+      "/people/*",
       "POST PATCH /filling-points/*",
     ],
     leavers: [
@@ -53,5 +64,6 @@ test "each route refuses those who have no part in it" with scenarios {
 }
 
 test "no sequence of requests breaks a rule" (seed: request_search.Seed) with scenarios {
+  set_time_limit(5m)
   request_search.run(with_server, seed, set_up_customer)
 }

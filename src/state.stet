@@ -101,6 +101,7 @@ pub data StopIndexes {
   on_the_way: store.Index<Text>,                   // liters by tank
   unconfirmed: store.Index<Text>,                  // liters by tank
   supplied: store.Index<(Text, Text, time.Date)>,  // liters by neighborhood, kind and day
+  credited: store.Index<Text>,                     // liters by driver
   busy_driver: store.Index<Text>,
   busy_truck: store.Index<Text>,
   lapses: store.Due,
@@ -112,6 +113,7 @@ pub StopIndexes is store.Indexes<Text, Stop> {
     @planned.add_amount(plan.round, plan.liters)
     @tank.add(plan.tank)
     @status.add(stop.status().name)
+    @credited.add_amount(plan.driver, stop.credited())
     @supplied.add_amount(
       (plan.neighborhood, plan.kind.name, calendar.day_of(plan.at)),
       stop.credited(),
