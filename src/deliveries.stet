@@ -7,6 +7,7 @@ import server/saved_state { Tx }
 import server/verbs { Verbs }
 import ./access
 import ./amounts { Liters }
+import ./gauge { Window }
 import ./names { Note }
 import ./paging { Listing, PageSize, Wanted }
 import ./rounds { StopView }
@@ -67,17 +68,15 @@ fn refused(refusal: Refusal) -> error.Error {
   }
 }
 
-// Saves a stop that has a new answer, and tells its tank's gauge. The water arrived when it was
-// first spoken of, or at the latest when the stop lapsed. Later answers only correct the amount.
+// Saves a stop that has a new answer, and tells its tank's gauge. The first answer adds the water,
+// and later ones only correct the amount.
 fn save(edit state: State, id: Str, take stop: Stop, now: Moment) {
   liters = stop.poured() else panic("the stop has an answer")
   var tank = state.tank(stop.plan.tank)
   if state.stop(id).poured() is not none {
     tank.gauge.correct_pour(id, liters)
-  } else if now > stop.plan.lapses_at() {
-    tank.gauge.pour_late(id, liters, stop.plan.lapses_at())
   } else {
-    tank.gauge.record(:pour(id, liters), now)
+    tank.gauge.pour(id, liters, Window { first: stop.plan.at, last: stop.plan.lapses_at() }, now)
   }
 
   state.tanks.put(stop.plan.tank, tank)

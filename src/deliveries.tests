@@ -86,3 +86,14 @@ test "the control room sees a dispute, and its ruling sets the credit and the le
     expect town.control.get("/stops?status=disputed").int_at("items.size") == 0
   })
 }
+
+test "a steward who reports the new level and then confirms doesn't double the water"
+    with scenarios {
+  in_town(town => {
+    stop = town.plan_stop(2000)
+    move_clock(1h)
+    _ = town.thandi.client.post("/tanks/{town.tank}/level", `{"level":2000}`)
+    _ = says(town.thandi, stop, "confirmation", 2000)
+    expect town.tank_has("level") == 2000
+  })
+}

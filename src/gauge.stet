@@ -51,14 +51,41 @@ pub fn Gauge.record(edit self, take change: Change, now: Moment) {
   @replay()
 }
 
-// Records a delivery that's only heard of some time after it was made. A report since then has
-// already seen its water, so it mustn't be added on top.
-pub fn Gauge.pour_late(edit self, stop: Str, liters: Liters, at: Moment) {
-  if at < @before_events.as_of { return }
+// The times between which a truck was expected.
+pub data Window { first: Moment, last: Moment }
 
-  place = @events.find_where(event => event.at > at) else @events.size
+// Records a delivery that has just been heard of. It's taken to have come as late as it could have,
+// but before any report that shows its water, so that the same water isn't counted twice.
+pub fn Gauge.pour(edit self, stop: Str, liters: Liters, window: Window, now: Moment) {
+  latest = min(now, window.last)
+  if latest < @before_events.as_of <= now { return }  // It's older than all that's remembered.
+
+  (place, at) = @place_for(liters, Window { ..window, last: latest }, now)
   @events.insert(place, Event { at, change: :pour(stop, liters) })
   @replay()
+}
+
+// Returns where among the events a delivery belongs, and its time.
+fn Gauge.place_for(self, liters: Liters, window: Window, now: Moment) -> (Size, Moment) {
+  var tank = @before_events
+  for place, event in @events {
+    // An event that's after `now` was recorded before the clock was set back.
+    if window.last < event.at <= now { return (place, window.last) }
+
+    if event.at >= window.first and shows_water(event, tank, liters) {
+      earliest = max(window.first, tank.as_of)
+      return (place, earliest + (event.at - earliest) / 2)
+    }
+
+    apply(edit tank, event)
+  }
+
+  (@events.size, window.last)
+}
+
+// Whether this is a report that's above the estimate by at least half of a delivery.
+fn shows_water(event: Event, tank: Estimate, liters: Liters) -> Bool {
+  event.change is :report(level) and liters > 0 and (level - tank.level_at(event.at)) * 2 >= liters
 }
 
 pub fn Gauge.correct_pour(edit self, stop: Str, liters: Liters) {
