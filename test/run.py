@@ -1,11 +1,14 @@
 #!/usr/bin/env python3
-# Runs the built server on real sockets and files. Its path is in PROGRAM, and a free port in PORT.
+# Runs the built server on real sockets and files, with the largest city that it allows. Its path is
+# in PROGRAM, and a free port in PORT.
+import datetime
 import http.client
 import json
 import os
 import socket
 import subprocess
 import time
+from concurrent.futures import ThreadPoolExecutor
 
 PORT = int(os.environ["PORT"])
 ADMIN = {"name": "admin", "password": "a long password"}
@@ -39,15 +42,77 @@ def call(token, method, path, body=None, status=200):
     return json.loads(text) if text else None
 
 
+def add(token, path, body):
+    return call(token, "POST", path, body, 201)
+
+
+def in_parallel(work, items):
+    with ThreadPoolExecutor(16) as pool:
+        return list(pool.map(work, items))
+
+
+def timed(label, work):
+    began = time.monotonic()
+    result = work()
+    print(f"{label}: {(time.monotonic() - began) * 1000:.0f} ms")
+    return result
+
+
+def build_city(control):
+    """Returns a filling point that serves 1,000 neighborhoods, and their 10,000 tanks."""
+    wards = in_parallel(lambda n: add(control, "/neighborhoods", {"name": f"Ward {n}"})["id"], range(1000))
+    call(control, "POST", "/neighborhoods", {"name": "One too many"}, 409)
+
+    def tank(n):
+        return {
+            "name": f"{n:080}",
+            "address": "a" * 200,
+            "neighborhood": wards[n % 1000],
+            "capacity": 1_000_000,
+            "people": 100_000 - n,
+            "level": n * 100,
+        }
+
+    tanks = in_parallel(lambda n: add(control, "/tanks", tank(n))["id"], range(10_000))
+    call(control, "POST", "/tanks", tank(10_000), 409)
+    return add(control, "/filling-points", {"name": "Dam", "neighborhoods": wards})["id"], tanks
+
+
+def hire(control, name):
+    driver = call(None, "POST", "/join", {"name": name, "password": "a long password"})
+    add(control, "/trucks", {"name": name, "size": "large", "capacity": 60_000, "driver": driver["id"]})
+    return driver["token"]
+
+
 server = start()
 try:
-    control = call(None, "POST", "/login", ADMIN)["token"]
-    call(control, "POST", "/neighborhoods", {"name": "Hill"}, 201)
+    admin = call(None, "POST", "/login", ADMIN)
+    control = admin["token"]
+    dam, tanks = timed("building the city", lambda: build_city(control))
+    drivers = [hire(control, f"driver{n}") for n in range(16)]
+
+    def ask(driver):
+        return add(driver, "/rounds", {"filling_point": dam})
+
+    rounds = timed("16 rounds at once", lambda: in_parallel(ask, drivers))
+    assert all(round["planned"] == 60_000 for round in rounds)
+    stop = rounds[0]["stops"][0]
+    call(control, "PUT", f"/tanks/{stop['tank']}/stewards/{admin['id']}", status=204)
+    call(control, "POST", f"/stops/{stop['id']}/confirmation", {"liters": stop["planned"], "note": "é" * 500})
 
     server.kill()
     server.wait()
-    server = start()
-    call(control, "POST", "/neighborhoods", {"name": "Hill"}, 409)
+    server = timed("restarting", start)
+    assert call(drivers[0], "GET", "/me")["credited"] == stop["planned"]
+
+    driest = timed("running dry", lambda: call(control, "GET", "/boards/running-dry?limit=200"))["items"]
+    assert len(driest) == 200 and driest == sorted(driest, key=lambda tank: tank["dry_at"])
+
+    today = datetime.date.today()
+    year = f"first={today - datetime.timedelta(363)}&last={today + datetime.timedelta(2)}"
+    wards = timed("a year's supply", lambda: call(control, "GET", f"/boards/neighborhoods?{year}"))["items"]
+    assert len(wards) == 1000 and sum(ward["liters"] for ward in wards) == stop["planned"]
+    timed("filling points", lambda: call(control, "GET", "/filling-points?limit=200"))
 
     server.terminate()
     assert server.wait(20) == 0
