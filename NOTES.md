@@ -18,3 +18,49 @@
 5. A truck is never sent down a road that it can't use.
 6. A driver is credited only for confirmed liters, only once, and never on their own word.
 7. Only a tank's stewards speak for it, and what anyone said about a delivery is never rewritten.
+
+## Other rules that a user would notice
+Estimates
+- A new tank is taken to be empty and to use 25 liters a person a day, unless it's given figures.
+  Changing its `people` later doesn't change its rate of use.
+- A report averages the use since the last one with one day at the old rate, leaving out time spent
+  dry. It can at most halve or double the rate.
+- A report of 0 never lowers the rate, and one that shows unexplained water leaves it alone.
+- A driver's word raises the estimate until a steward says otherwise. The tank shows those liters as
+  `unconfirmed`.
+- A delivery is dated to its first answer, or to when it lapsed. But if a report since it was planned
+  was above the estimate by half its liters or more, that report is taken to include it.
+- Correcting a delivery also corrects the level and the rate, if it's among the tank's last 24 events.
+
+Rounds
+- A tank that's over nine tenths full gets no stop, unless it's a clinic below its reserve.
+- Water on its way counts toward a clinic's reserve and toward a tank's place in the queue. It
+  doesn't count on the running-dry board.
+- Of two tanks that run dry at the same moment, the one with more people comes first.
+- Reserves are made up first, and each other stop then gets 100 liters, in order, before the rest is
+  evened out. A reserve doesn't count as water that a clinic's people have.
+- If the load can't make up the reserves, those clinics share all of it, by liters per person.
+- Stops are listed by urgency, not by distance. A round's `planned` may be less than its `load`.
+- A plan isn't changed by later reports, road closures or changes to a truck. The control room can
+  call it off.
+- A driver has one truck. Neither gets a new round while one of their stops is on its way.
+- A skipped stop's tank goes back in the queue, until the control room changes its road.
+
+Deliveries
+- Neither side can report more than was planned. A steward reports any extra water as a level.
+- A steward's confirmation earns credit even if the driver says nothing, but a steward can only
+  answer 0 once the driver has reported.
+- Any difference between the two figures is a dispute. Until it's settled, the driver is credited
+  with the lower one, and the tank's estimate uses the steward's.
+- A ruling is final, and can't be made by the stop's driver or by the steward who answered.
+- A stop that lapsed or was called off can still be reported, confirmed and credited.
+
+Boards, people and limits
+- Liters per person counts credited liters at street tanks, on the South African day that their round
+  was planned, over all of the neighborhood's street tanks' people, even if a tank is out of service.
+- Anyone in the control room can add someone to it, but only the admin can dismiss them.
+- Nothing is deleted but a steward's appointment. Accounts are disabled, and tanks and trucks are
+  taken out of service. There's no reset for a forgotten password.
+- The limits are 1,000 neighborhoods, 200 filling points, 10,000 tanks, 2,000 trucks, 20 stewards a
+  tank, 100 rounds a day for a driver, and 366 days on a board. A tank holds up to 1,000,000 liters
+  for up to 100,000 people, and a truck up to 60,000 liters.
