@@ -58,7 +58,21 @@ pub type Refusal =
 
 pub fn Stop.new(take plan: Plan) -> Stop { Stop { plan } }
 
+spec fn Stop.is_in_dispute(self) -> Bool {
+  @delivery is some(said)
+    and @confirmation is some(seen)
+    and said.liters != seen.liters
+    and @ruling is none
+}
+
 pub fn Stop.status(self) -> Status {
+  // A stop holds its room in the tank until someone speaks of it, or it's called off.
+  claim (result is :on_the_way)
+    == (@delivery is none and @confirmation is none and not @is_called_off)
+
+  // The control room is shown every disagreement that it hasn't settled, and nothing else.
+  claim (result is :disputed) == @is_in_dispute()
+
   if @ruling is not none { return :settled }
 
   match (@delivery?.liters, @confirmation?.liters) {
@@ -85,6 +99,11 @@ pub fn Stop.credited(self) -> Liters {
     result >= min(seen.liters, @delivery?.liters else seen.liters)
   }
 
+  // A ruling is paid in full. Without one, nobody is paid for water that they say they didn't
+  // bring.
+  claim if @ruling is some(ruled) { result == ruled.liters }
+  claim if @ruling is none and @delivery is some(said) { result <= said.liters }
+
   if @ruling is some(ruled) { return ruled.liters }
   seen = @confirmation?.liters else return 0
   min(seen, @delivery?.liters else seen)
@@ -92,6 +111,14 @@ pub fn Stop.credited(self) -> Liters {
 
 // The liters that are taken to have gone into the tank, or none if nobody has said.
 pub fn Stop.poured(self) -> Liters? {
+  claim (result is none) == (@delivery is none and @confirmation is none)
+
+  // No liter is paid for that isn't counted in the tank, and a steward outranks the driver.
+  claim @credited() <= (result else 0) <= @plan.liters
+  claim if @ruling is some(ruled) { result == ruled.liters }
+  claim if @ruling is none and @confirmation is some(seen) { result == seen.liters }
+  claim if @confirmation is none and @delivery is some(said) { result == said.liters }
+
   @ruling?.liters else @confirmation?.liters else @delivery?.liters
 }
 
@@ -101,6 +128,10 @@ pub fn Stop.call_off(edit self) {
 }
 
 pub fn Stop.deliver(edit self, take answer: Answer) {
+  claim succeeds
+    == (answer.person == @plan.driver and old @delivery is none and answer.liters <= @plan.liters)
+  claim self == if succeeds { Stop { ..old self, delivery: answer } } else { old self }
+
   if answer.person != @plan.driver { fail Refusal.wrong_person }
   if @delivery is not none { fail Refusal.already_answered }
   if answer.liters > @plan.liters { fail Refusal.over_plan }
@@ -108,6 +139,13 @@ pub fn Stop.deliver(edit self, take answer: Answer) {
 }
 
 pub fn Stop.confirm(edit self, take answer: Answer) {
+  claim succeeds
+    == (answer.person != @plan.driver
+      and old @confirmation is none
+      and answer.liters <= @plan.liters
+      and (answer.liters > 0 or @delivery is not none))
+  claim self == if succeeds { Stop { ..old self, confirmation: answer } } else { old self }
+
   if answer.person == @plan.driver { fail Refusal.wrong_person }
   if @confirmation is not none { fail Refusal.already_answered }
   if answer.liters > @plan.liters { fail Refusal.over_plan }
@@ -119,6 +157,15 @@ pub fn Stop.confirm(edit self, take answer: Answer) {
 
 // Ends a dispute, at either side's figure or between them.
 pub fn Stop.settle(edit self, take answer: Answer) {
+  claim succeeds
+    == ((old self).is_in_dispute()
+      and @delivery is some(said)
+      and @confirmation is some(seen)
+      and answer.person != said.person
+      and answer.person != seen.person
+      and min(said.liters, seen.liters) <= answer.liters <= max(said.liters, seen.liters))
+  claim self == if succeeds { Stop { ..old self, ruling: answer } } else { old self }
+
   if @ruling is not none { fail Refusal.already_answered }
   (some(said), some(seen)) = (@delivery, @confirmation) else fail Refusal.not_disputed
   if said.liters == seen.liters { fail Refusal.not_disputed }
