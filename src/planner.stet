@@ -41,14 +41,52 @@ spec fn is_waiting(tank: Outlook, size: TruckSize) -> Bool {
 }
 
 spec fn comes_before(a: Outlook, b: Outlook) -> Bool {
-  if is_short(a) == is_short(b) { a.dry_at < b.dry_at } else { is_short(a) }
+  if is_short(a) != is_short(b) { return is_short(a) }
+  if a.dry_at == b.dry_at { a.people > b.people } else { a.dry_at < b.dry_at }
+}
+
+// What a stop is owed before the rest of a load is evened out.
+spec fn first_share(tank: Outlook) -> Int {
+  if is_short(tank) {
+    tank.reserve - expected(tank)
+  } else {
+    min(tank.capacity - expected(tank), 100)
+  }
+}
+
+// Whether `b`, which gets `for_b` liters on a round, has no complaint about `a`'s getting `for_a`.
+spec fn is_fair(a: Outlook, for_a: Int, b: Outlook, for_b: Int) -> Bool {
+  (a_has, b_has) = (expected(a) + for_a, expected(b) + for_b)
+  is_extra = for_a > first_share(a)
+  b_has_room = b_has < b.capacity
+
+  // A clinic is left below its reserve only if all the water goes to such reserves. Beyond its
+  // first 100 liters, none then gets a liter that would have gone to people with less.
+  reserves_first = if b_has < b.reserve {
+    a_has <= a.reserve and (for_a <= 100 or (a_has - 1) * b.people <= b_has * a.people)
+  }
+
+  // Nobody gets extra until every stop has had its first share.
+  shares_first = if is_extra { for_b >= first_share(b) }
+
+  // No extra liter would have gone to people with less, apart from any reserve.
+  evened_out = if is_extra and b_has_room {
+    (a_has - a.reserve - 1) * b.people <= (b_has - b.reserve) * a.people
+  }
+
+  // A street tank never gains on a clinic, even if the clinic's reserve is counted.
+  no_street_gain = if a.reserve == 0 and for_a > 100 and b_has_room {
+    (a_has - 1) * b.people <= b_has * a.people
+  }
+
+  reserves_first and shares_first and evened_out and no_street_gain
 }
 
 // ## Planning
 
 // Returns a round's drops, the most urgent first.
 pub fn plan(size: TruckSize, load: Load, tanks: [Outlook]) -> List<Drop> {
-  claim result.size <= max_stops and result.sum(drop => drop.liters) <= load
+  claim result.size <= 4 and result.sum(drop => drop.liters) <= load
   claim every drop in result {
     drop.tank < tanks.size
       and drop.liters > 0
@@ -56,7 +94,8 @@ pub fn plan(size: TruckSize, load: Load, tanks: [Outlook]) -> List<Drop> {
       and roads.can_use(size, tanks[drop.tank].road)
   }
 
-  // The stops are different tanks, in order of urgency.
+  // The stops are different tanks that need water, in order of urgency.
+  claim every drop in result { is_waiting(tanks[drop.tank], size) }
   claim every j in 0..result.size {
     every i in 0..j {
       result[i].tank != result[j].tank
@@ -71,22 +110,22 @@ pub fn plan(size: TruckSize, load: Load, tanks: [Outlook]) -> List<Drop> {
     }
   }
 
-  // A clinic on the round is left below its reserve only if all the water goes to such clinics.
-  claim every drop in result {
-    if expected(tanks[drop.tank]) + drop.liters < tanks[drop.tank].reserve {
-      every other in result {
-        expected(tanks[other.tank]) + other.liters <= tanks[other.tank].reserve
+  // A round with a stop to spare leaves a tank waiting only if the whole load is owed to those
+  // ahead of it. If it's a clinic below its reserve, that means that none of them got over 100
+  // liters.
+  claim every at in 0..tanks.size {
+    if result.size < 4
+        and is_waiting(tanks[at], size)
+        and every drop in result { drop.tank != at } {
+      result.sum(drop => drop.liters) == load and every drop in result {
+        drop.liters <= if is_short(tanks[at]) { 100 } else { first_share(tanks[drop.tank]) }
       }
     }
   }
 
-  // Beyond the least drop, a street tank gets no liter that would have gone to people with less.
   claim every drop in result {
     every other in result {
-      (a, b) = (tanks[drop.tank], tanks[other.tank])
-      if a.reserve == 0 and drop.liters > least_drop and expected(b) + other.liters < b.capacity {
-        (expected(a) + drop.liters - 1) * b.people <= (expected(b) + other.liters) * a.people
-      }
+      is_fair(tanks[drop.tank], drop.liters, tanks[other.tank], other.liters)
     }
   }
 
@@ -152,8 +191,56 @@ fn next_in_queue(size: TruckSize, tanks: [Outlook], chosen: [Size]) -> Size? {
 
 // Reserves are made up first. If the load is too small for that, the clinics share all of it.
 fn share_out(load: Load, stops: [Outlook]) -> List<Liters> {
+  proved require every j in 0..stops.size {
+    every i in 0..j { stops[i].shortfall() > 0 or stops[j].shortfall() == 0 }
+  }
+
+  proved require every stop in stops { stop.room() > 0 }
+  claim result.size == stops.size and result.sum() <= load
+  claim every i in 0..stops.size { expected(stops[i]) + result[i] <= stops[i].capacity }
+  claim result.sum() == load
+    or every i in 0..stops.size { expected(stops[i]) + result[i] == stops[i].capacity }
+  claim every i in 0..stops.size {
+    every j in 0..stops.size {
+      result[i] == 0 or is_fair(stops[i], result[i], stops[j], result[j])
+    }
+  }
+
+  // A stop gets nothing only if the load has run out, and then so do those after it.
+  claim every j in 0..stops.size {
+    if result[j] == 0 {
+      j > 0 and every i in 0..stops.size {
+        result[i]
+          <= if i > j { 0 } else if is_short(stops[j]) { 100 } else { first_share(stops[i]) }
+      }
+    }
+  }
+
   covers_reserves = stops.sum(stop => stop.shortfall()) <= load
-  sharing.divide(load, stops.map(stop => need_of(stop, covers_reserves)))
+  needs = stops.map(stop => need_of(stop, covers_reserves))
+  shares = sharing.divide(load, needs)
+  prove every i in 0..stops.size {
+    if shares[i] > first_share(stops[i]) { covers_reserves and shares[i] > needs[i].least }
+  }
+
+  prove every i in 0..stops.size {
+    if covers_reserves {
+      needs[i].has == expected(stops[i]) - stops[i].reserve
+        and needs[i].people == stops[i].people
+        and needs[i].most == stops[i].capacity - expected(stops[i])
+    }
+  }
+
+  prove every i in 0..stops.size {
+    every j in 0..stops.size {
+      if shares[i] > first_share(stops[i]) and expected(stops[j]) + shares[j] < stops[j].capacity {
+        (expected(stops[i]) + shares[i] - stops[i].reserve - 1) * stops[j].people
+          <= (expected(stops[j]) + shares[j] - stops[j].reserve) * stops[i].people
+      }
+    }
+  }
+
+  shares
 }
 
 fn need_of(tank: Outlook, covers_reserves: Bool) -> Need {

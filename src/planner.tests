@@ -57,3 +57,12 @@ test "a truck only goes where it can" {
   expect drops(600, tanks, :medium) == [(2, 300), (3, 300)]
   expect drops(600, tanks, :small) == [(1, 200), (2, 200), (3, 200)]
 }
+
+test "a fifth clinic waits for the next truck, and the four get what's beyond their reserves" {
+  tanks = [1h, 2h, 3h, 4h, 5h].map(dry_in => clinic(dry_in, 3000))
+  expect drops(6000, tanks) == [(0, 1500), (1, 1500), (2, 1500), (3, 1500)]
+}
+
+test "a load that's too small for 100 liters each goes to the most urgent" {
+  expect drops(150, [street(3h), street(1h), street(2h)]) == [(1, 100), (2, 50)]
+}

@@ -17,6 +17,8 @@ pub table can_use(size: TruckSize, road: Road) -> Bool {
 
 claim every size: TruckSize { not can_use(size, :closed) and can_use(size, :paved) }
 
+claim can_use(:small, :gravel) and can_use(:medium, :gravel) and can_use(:small, :narrow)
+
 claim not can_use(:large, :gravel)
   and not can_use(:large, :narrow)
   and not can_use(:medium, :narrow)
