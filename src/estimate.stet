@@ -34,6 +34,9 @@ fn Estimate.elapsed(self, now: Moment) -> Duration { max(now - @as_of, 0s) }
 pub fn Estimate.level_at(self, now: Moment) -> Liters {
   claim result <= @level
   claim if now <= @as_of { result == @level }
+  claim if now > @as_of {
+    result == max(@level - @daily_use * (now - @as_of).seconds() / 86_400, 0)
+  }
 
   used = i128(@daily_use) * @elapsed(now).seconds() / seconds_per_day
   if used >= @level { 0 } else { @level - Int(used) }
@@ -41,11 +44,29 @@ pub fn Estimate.level_at(self, now: Moment) -> Liters {
 
 // How long this much water lasts at the tank's rate of use.
 pub fn Estimate.lasts(self, liters: Liters) -> Duration {
+  claim result == Duration.from_seconds(result.seconds())
+  claim (result.seconds() - 1) * @daily_use < liters * 86_400 <= result.seconds() * @daily_use
+
   Duration.from_seconds((liters * seconds_per_day).ceil_div(@daily_use))
 }
 
 // When the tank will run dry, or when it did.
-pub fn Estimate.dry_at(self) -> Moment { @dry_since else (@as_of + @lasts(@level)) }
+pub fn Estimate.dry_at(self) -> Moment {
+  if @level == 0 { @dry_since else @as_of } else { @as_of + @lasts(@level) }
+}
+
+// The dry time and the level tell the same story: there's water until that moment, and none after.
+pub proof fn runs_dry_on_time(tank: Estimate, now: Moment) {
+  require tank.level > 0
+  require now < now + 1s  // Times stop in about 18,000 years.
+
+  claim (tank.level_at(now) == 0) == (now >= tank.dry_at())
+}
+
+// A tank that had run dry by `now` has kept its place in the queue.
+spec fn Estimate.keeps_dry_time(self, was: Estimate, now: Moment) -> Bool {
+  if was.level_at(now) == 0 { @dry_at() == was.dry_at() }
+}
 
 // Moves the estimate on to `now`, with nothing added.
 fn Estimate.advance(edit self, now: Moment) {
@@ -57,6 +78,10 @@ fn Estimate.advance(edit self, now: Moment) {
 }
 
 pub fn Estimate.pour(edit self, liters: Liters, now: Moment) {
+  claim @level_at(now) == min((old self).level_at(now) + liters, @capacity)
+  claim @capacity == old @capacity and @daily_use == old @daily_use
+  claim if liters == 0 { self == old self }
+
   if liters == 0 { return }
 
   @advance(now)
@@ -66,11 +91,19 @@ pub fn Estimate.pour(edit self, liters: Liters, now: Moment) {
 }
 
 pub fn Estimate.set_daily_use(edit self, daily_use: LitersPerDay, now: Moment) {
+  claim @keeps_dry_time(old self, now)
+  claim @daily_use == daily_use and @capacity == old @capacity
+  claim @level_at(now) == (old self).level_at(now)
+
   @advance(now)
   @daily_use = daily_use
 }
 
 pub fn Estimate.set_capacity(edit self, capacity: Capacity, now: Moment) {
+  claim @keeps_dry_time(old self, now)
+  claim @capacity == capacity and @daily_use == old @daily_use
+  claim @level_at(now) == min((old self).level_at(now), capacity)
+
   @advance(now)
   kept = min(@level, capacity)
   @supplied -= @level - kept  // Water that the tank never held wasn't used.
@@ -87,7 +120,8 @@ pub fn Estimate.report(edit self, level: Liters, now: Moment) {
     @daily_use >= old @daily_use and @dry_at() <= (old self).dry_at()
   }
 
-  claim @level_at(now) == level
+  claim @level_at(now) == level and @capacity == old @capacity
+  claim old @daily_use <= 2 * @daily_use and @daily_use <= 2 * old @daily_use
 
   // A tank that still has water had it all along, whatever was estimated.
   wet_time = @wet_time + if @level > 0 { @elapsed(now) } else { 0s }

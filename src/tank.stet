@@ -29,6 +29,17 @@ pub fn Tank.outlook(self, on_the_way: Liters, now: Moment) -> Outlook {
   claim result.capacity == @gauge.estimate.capacity and result.reserve == @reserve
   claim result.road == @road and result.people == @people
 
+  // The tank's place in the queue is when it runs dry, counting the water on its way.
+  claim if on_the_way == 0 { result.dry_at == @gauge.estimate.dry_at() }
+  claim if on_the_way > 0 {
+    result.dry_at == now + @gauge.estimate.lasts(min(result.level + on_the_way, result.capacity))
+  }
+
+  // Water on its way never moves a tank up the queue, unless the clock has been set back.
+  claim if now >= @gauge.estimate.as_of and now >= (@gauge.estimate.dry_since else now) {
+    result.dry_at >= @gauge.estimate.dry_at()
+  }
+
   // Water on its way is taken to arrive now, so that the next truck goes to someone else.
   var expected = @gauge.estimate
   expected.pour(on_the_way, now)
