@@ -97,3 +97,15 @@ test "a steward who reports the new level and then confirms doesn't double the w
     expect town.tank_has("level") == 2000
   })
 }
+
+test "water that a report has shown isn't doubled when the steward corrects the driver"
+    with scenarios {
+  in_town(town => {
+    stop = town.plan_stop(5000)
+    move_clock(1h)
+    _ = town.thandi.client.post("/tanks/{town.tank}/level", `{"level":2000}`)
+    _ = says(town.sipho, stop, "delivery", 5000)
+    _ = says(town.thandi, stop, "confirmation", 2000)
+    expect town.tank_has("level") == 2000
+  })
+}

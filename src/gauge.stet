@@ -14,7 +14,9 @@ pub type Change =
   | daily_use(LitersPerDay)
   | capacity(Capacity)
 
-data Event { at: Moment, change: Change }
+// A delivery's `at` is the latest that it can have come. One that has an `earliest` is moved back
+// to a report that shows its water. That's decided at each replay, since it depends on the figures.
+data Event { at: Moment, change: Change, earliest: Moment? = none }
 
 pub type Gauge {
   pub readonly estimate: Estimate,
@@ -36,11 +38,34 @@ fn apply(edit tank: Estimate, event: Event) {
   }
 }
 
-fn Gauge.replay(edit self) {
-  if @events.size > max_events { apply(edit @before_events, @events.remove(0)) }
+// Takes the first event off the list and applies it, after any deliveries that it shows, so that
+// the same water isn't counted twice.
+fn apply_first(edit tank: Estimate, edit events: List<Event>) {
+  (first, last_known) = (events.remove(0), tank.as_of)
+  events.retain(event => {
+    (:pour(_, liters), some(earliest)) = (event.change, event.earliest) else return true
+    if first.at < earliest or not shows_water(first, tank, liters) { return true }
 
+    // It's dated halfway through the time in which it could have come.
+    since = max(earliest, last_known)
+    tank.pour(liters, max(since + (first.at - since) / 2, tank.as_of))
+    false
+  })
+
+  apply(edit tank, first)
+}
+
+// Whether this is a report that's above the estimate by at least half of a delivery.
+fn shows_water(event: Event, tank: Estimate, liters: Liters) -> Bool {
+  event.change is :report(level) and liters > 0 and (level - tank.level_at(event.at)) * 2 >= liters
+}
+
+fn Gauge.replay(edit self) {
+  if @events.size > max_events { apply_first(edit @before_events, edit @events) }
+
+  var events = copy @events
   @estimate = @before_events
-  for event in @events { apply(edit @estimate, event) }
+  while not events.is_empty() { apply_first(edit @estimate, edit events) }
 }
 
 pub fn Gauge.record(edit self, take change: Change, now: Moment) {
@@ -55,37 +80,15 @@ pub fn Gauge.record(edit self, take change: Change, now: Moment) {
 pub data Window { first: Moment, last: Moment }
 
 // Records a delivery that has just been heard of. It's taken to have come as late as it could have,
-// but before any report that shows its water, so that the same water isn't counted twice.
+// but before any report that shows its water.
 pub fn Gauge.pour(edit self, stop: Str, liters: Liters, window: Window, now: Moment) {
   latest = min(now, window.last)
   if latest < @before_events.as_of <= now { return }  // It's older than all that's remembered.
 
-  (place, at) = @place_for(liters, Window { ..window, last: latest }, now)
-  @events.insert(place, Event { at, change: :pour(stop, liters) })
+  // An event that's after `now` was recorded before the clock was set back.
+  place = @events.find_where(event => latest < event.at <= now) else @events.size
+  @events.insert(place, Event { at: latest, change: :pour(stop, liters), earliest: window.first })
   @replay()
-}
-
-// Returns where among the events a delivery belongs, and its time.
-fn Gauge.place_for(self, liters: Liters, window: Window, now: Moment) -> (Size, Moment) {
-  var tank = @before_events
-  for place, event in @events {
-    // An event that's after `now` was recorded before the clock was set back.
-    if window.last < event.at <= now { return (place, window.last) }
-
-    if event.at >= window.first and shows_water(event, tank, liters) {
-      earliest = max(window.first, tank.as_of)
-      return (place, earliest + (event.at - earliest) / 2)
-    }
-
-    apply(edit tank, event)
-  }
-
-  (@events.size, window.last)
-}
-
-// Whether this is a report that's above the estimate by at least half of a delivery.
-fn shows_water(event: Event, tank: Estimate, liters: Liters) -> Bool {
-  event.change is :report(level) and liters > 0 and (level - tank.level_at(event.at)) * 2 >= liters
 }
 
 pub fn Gauge.correct_pour(edit self, stop: Str, liters: Liters) {

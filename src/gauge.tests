@@ -1,3 +1,5 @@
+import ./plain_tank { PlainTank }
+
 const start = Moment.from_seconds(1_800_000_000)
 
 fn gauge_at(level: Liters) -> Gauge { Gauge(Estimate(9000, level, 1000, start)) }
@@ -72,4 +74,139 @@ test "a delivery from before all that's remembered changes nothing" {
   before = copy gauge
   gauge.pour("a", 500, Window { first: start, last: start + 1m }, start + 30h)
   expect gauge == before
+}
+
+test "water that a report has shown isn't added again when a wrong figure is corrected" {
+  var gauge = gauge_at(0)
+  gauge.record(:report(2000), start + 1h)
+  gauge.pour("a", each(0, 5000), half_day, start + 1h)
+  gauge.correct_pour("a", 2000)
+  expect gauge.estimate.level == 2000
+}
+
+test "water that no report has shown isn't lost when a small figure is corrected" {
+  var gauge = gauge_at(0)
+  gauge.record(:report(60), start + 1h)
+  gauge.pour("a", 100, half_day, start + 1h)
+  gauge.correct_pour("a", 3000)
+  expect gauge.estimate.level == 3060
+}
+
+test "a load that never came doesn't make another count twice" {
+  var gauge = gauge_at(0)
+  gauge.pour("never came", 3000, half_day, start)
+  gauge.record(:report(3000), start)
+  gauge.pour("came", 3000, half_day, start)
+  gauge.correct_pour("never came", 0)
+  expect gauge.estimate.level == 3000
+}
+
+test "a report can show several deliveries, to the liter" {
+  var gauge = Gauge(Estimate(9000, 1000, 2400, start))
+  gauge.record(:report(904), start + 1h)
+  for stop in ["a", "b", "c", "d"] { gauge.pour(stop, 1, half_day, start + 1h) }
+
+  expect gauge.estimate.level == 904 and gauge.estimate.daily_use == 2400
+}
+
+// ## Deliveries that are heard of late, or corrected, among reports
+
+type Pick = Int where 0 <= it <= 3
+type Hours = Int where 0 <= it <= 14
+type Figure = Int where 0 <= it <= 6000
+
+type Talk =
+  | send_truck
+  | answer(Pick, Figure)
+  | report(Figure)
+  | set_daily_use(Figure)
+  | set_capacity(Figure)
+
+// Each is at most one event, so a delivery among them can be corrected until the last.
+type Talks = List<(Hours, Talk)> where it.size <= 24
+
+data Trip { id: Text, window: Window, is_heard: Bool = false }
+
+fn trip_from(number: Int, now: Moment) -> Trip {
+  Trip { id: "{now} {number}", window: Window { first: now, last: now + 12h } }
+}
+
+fn Trip.tell(edit self, edit gauge: Gauge, liters: Liters, now: Moment) {
+  if @is_heard { gauge.correct_pour(@id, liters) } else { gauge.pour(@id, liters, @window, now) }
+  @is_heard = true
+}
+
+test "a gauge agrees with a plain model, whatever it's told and in whatever order" (talks: Talks) {
+  var gauge = gauge_at(2000), plain = PlainTank(9000, 2000, 1000, start), now = start
+
+  // The later spells push the earlier ones' events out of the gauge.
+  for _ in 0..3 {
+    now += 1h
+    var trips: List<Trip> = [trip_from(0, now), trip_from(1, now)]
+    for (hours, talk) in talks {
+      now += hours * 1h
+      match talk {
+        :send_truck => trips.push(trip_from(trips.size, now))
+        :answer(pick, liters) => {
+          edit trip = trips[trips.size - 1 - pick % trips.size]
+          trip.tell(edit gauge, liters, now)
+          plain.hear(:delivery(trip.id, trip.window.first, liters), now)
+        }
+        :report(level) => {
+          gauge.record(:report(level), now)
+          plain.hear(:level(level), now)
+        }
+        :set_daily_use(figure) => {
+          gauge.record(:daily_use(figure + 1), now)
+          plain.hear(:daily_use(figure + 1), now)
+        }
+        :set_capacity(figure) => {
+          gauge.record(:capacity(figure + 6000), now)
+          plain.hear(:capacity(figure + 6000), now)
+        }
+      }
+
+      (got, wanted) = (gauge.estimate, plain.latest())
+      expect got.level_at(now) == wanted.level_at(now) and got.dry_at() == wanted.dry_at()
+      expect got.daily_use == wanted.daily_use and got.capacity == wanted.capacity
+    }
+  }
+}
+
+type Happening = send_truck | arrive(Pick) | answer(Pick, Figure) | report | pass(Hours)
+type Happenings = List<Happening> where it.size <= 22
+
+// This doesn't look at the rule for dating a delivery. It fills a real tank that uses 100 liters an
+// hour, whose steward reads it truly. Every truck brings the same load or never comes, since a
+// report can't tell loads of different sizes apart. The first figures are anything at all.
+test "once every figure is right, no water has been counted twice or lost" (
+  load: Figure,
+  happenings: Happenings,
+) {
+  var gauge = Gauge(Estimate(1_000_000, 100_000, 2400, start)), level = 100_000, now = start
+  var trips: List<Trip> = [trip_from(0, now), trip_from(1, now)], arrived = Set<Text>()
+  for happening in happenings {
+    match happening {
+      :send_truck => trips.push(trip_from(trips.size, now))
+      :arrive(pick) => {
+        trip = trips[pick % trips.size]
+        if not trip.is_heard and now <= trip.window.last and not arrived.has(trip.id) {
+          arrived.add(trip.id)
+          level += load
+        }
+      }
+      :answer(pick, liters) => trips[pick % trips.size].tell(edit gauge, liters, now)
+      :report => gauge.record(:report(level), now)
+      :pass(hours) => {
+        now += hours * 1h
+        level -= hours * 100
+      }
+    }
+  }
+
+  for edit trip in trips {
+    trip.tell(edit gauge, if arrived.has(trip.id) { load } else { 0 }, now)
+  }
+
+  expect gauge.estimate.level_at(now) == level and gauge.estimate.daily_use == 2400
 }
