@@ -5,6 +5,8 @@ import server/saved_state { Tx }
 import server/store
 import ./amounts { Liters, Load }
 import ./calendar
+import ./estimate { Estimate }
+import ./gauge { Gauge, Window }
 import ./names { Name }
 import ./roads { TruckSize }
 import ./stop { Stop }
@@ -196,6 +198,8 @@ pub State is saved_state.Stored {
 
     kept_rulings = tx.keeps_rule("a dispute is settled once, by the control room", control_settles)
     proved require kept_rulings
+
+    guard_estimates(before, after, edit tx)
   }
 }
 
@@ -223,6 +227,63 @@ fn guard_setup(before: State, after: State, edit tx: Tx) {
 // Whether two tanks differ only in their estimates.
 fn has_same_setup(a: Tank, b: Tank) -> Bool {
   a.gauge.estimate.capacity == b.gauge.estimate.capacity and Tank { ..a, gauge: b.gauge } == b
+}
+
+// Every tank's room and place in the queue come from its estimate, so these rules work out what
+// each gauge should have become. A change may answer for one of a tank's stops, and no more.
+fn guard_estimates(before: State, after: State, edit tx: Tx) {
+  is_counted = after.stops.all_changes(before.stops, (id, was, now) => {
+    stop = now else return true
+    if not has_new_answer(was, stop) { return true }
+
+    tank = stop.plan.tank
+    liters = stop.poured() else return false
+    var gauge = before.tank(tank).gauge
+    if was is some(earlier) and earlier.poured() is not none {
+      gauge.correct_pour(id, liters)
+    } else {
+      gauge.pour(id, liters, Window { first: stop.plan.at, last: stop.plan.lapses_at() }, tx.now)
+    }
+
+    may_become(gauge, after.tank(tank).gauge, before.is_steward(tx.user_id, tank), tx)
+  })
+
+  tx.guard_rule("a tank gets the water that its stops are said to have brought", is_counted)
+
+  has_cause = after.tanks.all_changes(before.tanks, (id, was, now) => {
+    (some(a), some(b)) = (was, now) else return true
+    may_become(a.gauge, b.gauge, before.is_steward(tx.user_id, id), tx)
+      or has_answered_stop(before, after, id)
+  })
+
+  tx.guard_rule("an estimate only moves by a delivery, a report or a setting", has_cause)
+}
+
+fn has_new_answer(was: Stop?, now: Stop) -> Bool {
+  (was?.delivery, was?.confirmation, was?.ruling) != (now.delivery, now.confirmation, now.ruling)
+}
+
+fn has_answered_stop(before: State, after: State, tank: Str) -> Bool {
+  not after.stops.all_changes(before.stops, (_, was, now) => {
+    not (now is some(stop) and stop.plan.tank == tank and has_new_answer(was, stop))
+  })
+}
+
+// Whether `now` is `was` with nothing added but a steward's report, or the control room's settings.
+fn may_become(was: Gauge, now: Gauge, is_steward: Bool, tx: Tx) -> Bool {
+  if was == now { return true }
+
+  Estimate { level, capacity, daily_use, .. } = now.estimate
+  if is_steward and level <= was.estimate.capacity {
+    var reported = was
+    reported.record(:report(level), tx.now)
+    if reported == now { return true }
+  }
+
+  var set = was
+  if capacity != was.estimate.capacity { set.record(:capacity(capacity), tx.now) }
+  if daily_use != was.estimate.daily_use { set.record(:daily_use(daily_use), tx.now) }
+  tx.role >= control_role and set == now
 }
 
 // The planner is proved to keep these, but that doesn't cover what it's told about the tanks.

@@ -1,7 +1,5 @@
 // These tests break each rule in `State.rules` on purpose. The routes never do, so nothing else
 // would notice if a rule were weakened or removed.
-import ./estimate { Estimate }
-import ./gauge { Gauge }
 import ./stop { Answer, Plan }
 
 const noon = Moment.from_seconds(1_800_000_000)
@@ -138,8 +136,24 @@ test "a plan is never changed" {
 
 fn says(person: Str, liters: Liters) -> Answer { Answer { person, liters, note: "", at: noon } }
 
-// Puts a stop with just these answers in place of the busy town's.
+// Puts a stop with just these answers in place of the busy town's, and tells its tank.
 fn answer(edit state: State, driver: Liters?, steward: (Text, Liters)? = none) {
+  is_first = state.stop("first").poured() is none
+  answer_quietly(edit state, driver, steward)
+  liters = state.stop("first").poured() else 0
+  if is_first { pour(edit state, liters) } else { correct_pour(edit state, liters) }
+}
+
+fn pour(edit state: State, liters: Liters) {
+  window = Window { first: noon, last: noon + 12h }
+  change_tank(edit state, tank => tank.gauge.pour("first", liters, window, noon))
+}
+
+fn correct_pour(edit state: State, liters: Liters) {
+  change_tank(edit state, tank => tank.gauge.correct_pour("first", liters))
+}
+
+fn answer_quietly(edit state: State, driver: Liters?, steward: (Text, Liters)? = none) {
   var stop = Stop(plan_for("first", 3000))
   if driver is some(liters) {
     stop.deliver(says("sipho", liters)) catch _ { panic("refused") }
@@ -175,6 +189,7 @@ test "a stop is confirmed once, by its tank's steward" {
 fn settle(edit state: State, person: Str, liters: Liters) {
   answer(edit state, 3000, ("thandi", 0))
   expect state.stops.update("first", stop => stop.settle(says(person, liters))) catch _ { false }
+  correct_pour(edit state, liters)
 }
 
 test "a dispute is settled once, by the control room" {
@@ -185,4 +200,67 @@ test "a dispute is settled once, by the control room" {
   expect broken_rule(state, "lindi", it => settle(edit it, "lindi", 9)) == rule
   settle(edit state, "control", 9)
   expect broken_rule(state, "control", it => settle(edit it, "control", 3000)) == rule
+}
+
+test "a tank gets the water that its stops are said to have brought" {
+  rule = "a tank gets the water that its stops are said to have brought"
+  var state = busy_town()
+  expect broken_rule(state, "sipho", it => answer_quietly(edit it, 3000)) == rule
+  expect broken_rule(state, "sipho", it => {
+    answer_quietly(edit it, 3000)
+    pour(edit it, each(2999, 3001))
+  }) == rule
+
+  // A confirmation corrects the driver's figure, and may come with a level.
+  answer(edit state, 3000)
+  expect broken_rule(state, "thandi", it => answer_quietly(edit it, 3000, ("thandi", 9))) == rule
+  expect broken_rule(state, "thandi", it => {
+    answer_quietly(edit it, 3000, ("thandi", 3000))
+    pour(edit it, 3000)
+  }) == rule
+
+  expect broken_rule(state, "thandi", it => {
+    answer(edit it, 3000, ("thandi", 9))
+    report_dry(edit it)
+  }) == ""
+}
+
+fn use_less(edit state: State) {
+  change_tank(edit state, tank => tank.gauge.record(:daily_use(1), noon))
+}
+
+const has_cause = "an estimate only moves by a delivery, a report or a setting"
+
+test "only the control room sets a tank's rate of use" {
+  expect broken_rule(town(), "control", use_less) == ""
+  expect broken_rule(town(), each("sipho", "thandi"), use_less) == has_cause
+
+  // Nor can it be slipped in with something that the caller may do.
+  expect broken_rule(town(), "thandi", state => {
+    use_less(edit state)
+    report_dry(edit state)
+  }) == has_cause
+
+  expect broken_rule(busy_town(), "sipho", state => {
+    answer(edit state, 3000)
+    use_less(edit state)
+  }) == "a tank gets the water that its stops are said to have brought"
+}
+
+test "nobody changes a level without a report or an answer" {
+  anyone = each("sipho", "thandi", "control")
+  var state = busy_town()
+  full = Gauge(Estimate(5000, 5000, 2400, noon))
+  expect broken_rule(state, anyone, it => change_tank(edit it, tank => tank.gauge = full))
+    == has_cause
+  expect broken_rule(state, anyone, it => pour(edit it, 3000)) == has_cause
+  answer(edit state, 3000)
+  expect broken_rule(state, anyone, it => correct_pour(edit it, 0)) == has_cause
+}
+
+test "a second report in the same instant still has to be a steward's" {
+  var state = town()
+  change_tank(edit state, tank => tank.gauge.record(:report(900), noon))
+  expect broken_rule(state, "thandi", report_dry) == ""
+  expect broken_rule(state, each("sipho", "control"), report_dry) == has_cause
 }
