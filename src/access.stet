@@ -28,6 +28,10 @@ pub fn check_may_see_filling_points(state: State, caller: SignedIn<Text>) {
 
 // Returns the caller's truck and its id.
 pub fn truck_to_drive(state: State, tx: Tx) -> (Text, Truck) {
+  claim if succeeds {
+    state.trucks.row(result.0) == result.1 and result.1.driver == tx.user_id and result.1.in_service
+  }
+
   (id, truck) = state.truck_of(tx.user_id) else fail no_truck()
   if not truck.in_service {
     fail error.conflict("Your truck is out of service.", code: "out_of_service")

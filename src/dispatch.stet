@@ -8,16 +8,39 @@ import ./planner { Outlook }
 import ./state { FillingPoint, max_daily_rounds, Round, State }
 import ./stop { Plan, Stop }
 import ./tank { Tank }
+import ./roads
 
 // Returns the new round's id. With no `wanted` load, the truck can be filled.
 pub fn start_round(edit state: State, edit tx: Tx, filling_point: Str, wanted: Load?) -> Text {
+  // What's saved is the planner's answer, for the caller's truck and all that the point serves.
+  claim if succeeds {
+    state.rounds.row(result) is some(saved)
+      and state.trucks.row(saved.truck) is some(driven)
+      and state.filling_points.row(filling_point) is some(start)
+      and saved.driver == tx.user_id
+      and driven.driver == tx.user_id
+      and saved.load == (wanted else driven.capacity)
+      and saved.load <= driven.capacity
+      and {
+        (ids, seen) = tanks_served(old state, start.neighborhoods, tx.now)
+        planned = planner.plan(driven.size, saved.load, seen)
+        saved.stops.size == planned.size and every i, id in saved.stops {
+          state.stops.row(id) is some(stop)
+            and stop.status() is :on_the_way
+            and stop.plan.driver == tx.user_id
+            and stop.plan.tank == ids[planned[i].tank]
+            and stop.plan.liters == planned[i].liters
+        }
+      }
+  }
+
   (truck_id, truck) = access.truck_to_drive(state, tx)
   load = wanted else truck.capacity
   error.check(load <= truck.capacity, "That's more than the truck holds.", code: "bad_load")
   point = open_point(state, filling_point)
   check_free(state, tx, truck_id)
 
-  (tank_ids, outlooks) = tanks_served(state, point, tx.now)
+  (tank_ids, outlooks) = tanks_served(state, point.neighborhoods, tx.now)
   drops = planner.plan(truck.size, load, outlooks)
   if drops.is_empty() {
     fail error.conflict("No tank that you can reach from here needs water.", code: "no_work")
@@ -25,7 +48,18 @@ pub fn start_round(edit state: State, edit tx: Tx, filling_point: Str, wanted: L
 
   (round, driver, at) = (tx.new_id(), tx.user_id, tx.now)
   var stops = List<Text>()
-  for drop in drops {
+  for done, drop in drops {
+    invariant stops.size == done
+    invariant every i, id in stops {
+      state.stops.row(id) is some(stop)
+        and stop.status() is :on_the_way
+        and stop.plan.driver == driver
+        and stop.plan.tank == tank_ids[drops[i].tank]
+        and stop.plan.liters == drops[i].liters
+    }
+
+    prove state.tanks.row(tank_ids[drop.tank]) is some(served)
+      and roads.can_use(truck.size, served.road)
     id = tx.new_id()
     tank = tank_ids[drop.tank]
     Tank { neighborhood, kind, .. } = state.tank(tank)
@@ -71,11 +105,49 @@ fn check_free(state: State, tx: Tx, truck: Str) {
   }
 }
 
-// Returns the ids of the tanks in service that this filling point serves, and their outlooks.
-fn tanks_served(state: State, point: FillingPoint, now: Moment) -> (List<Text>, List<Outlook>) {
+// Whether this is a tank in service in one of these neighborhoods.
+spec fn is_served(state: State, id: Text, neighborhoods: [Text]) -> Bool {
+  state.tanks.row(id) is some(tank) and tank.in_service and neighborhoods.has(tank.neighborhood)
+}
+
+spec fn has_no_repeats(ids: [Text]) -> Bool {
+  every j in 0..ids.size {
+    every i in 0..j { ids[i] != ids[j] }
+  }
+}
+
+// Returns the ids of the tanks in service in these neighborhoods, and their outlooks.
+fn tanks_served(state: State, served: Set<Text>, now: Moment) -> (List<Text>, List<Outlook>) {
+  claim result.0.size == result.1.size and has_no_repeats(result.0)
+  claim every id: Text { result.0.has(id) == is_served(state, id, served.keys()) }
+  claim every i, id in result.0 { state.tanks.row(id)?.road == result.1[i].road }
+  claim every i, id in result.0 {
+    state.tanks.row(id) is some(tank) and result.1[i] == tank.outlook(state.on_the_way(id), now)
+  }
+
   var ids = List<Text>(), outlooks = List<Outlook>()
-  for neighborhood in point.neighborhoods {
+  neighborhoods = served.keys()
+  for done, neighborhood in neighborhoods {
+    invariant ids.size == outlooks.size and has_no_repeats(ids)
+    invariant every id: Text { ids.has(id) == is_served(state, id, neighborhoods[..done]) }
+    invariant every i, id in ids { state.tanks.row(id)?.road == outlooks[i].road }
+    invariant every i, id in ids {
+      state.tanks.row(id) is some(tank) and outlooks[i] == tank.outlook(state.on_the_way(id), now)
+    }
+
+    prove not neighborhoods[..done].has(neighborhood)
     for row in state.tanks.all_with_key(it => it.neighborhood, neighborhood) {
+      invariant ids.size == outlooks.size and has_no_repeats(ids)
+      invariant every id: Text {
+        ids.has(id)
+          == (is_served(state, id, neighborhoods[..done + 1]) and not _rest.rows_left().has(id))
+      }
+
+      invariant every i, id in ids { state.tanks.row(id)?.road == outlooks[i].road }
+      invariant every i, id in ids {
+        state.tanks.row(id) is some(tank) and outlooks[i] == tank.outlook(state.on_the_way(id), now)
+      }
+
       (id, tank) = (row.key(), row.value())
       if not tank.in_service { continue }
       outlooks.push(tank.outlook(state.on_the_way(id), now))

@@ -215,19 +215,30 @@ fn guard_setup(before: State, after: State, edit tx: Tx) {
       before.tanks,
       (_, was, now) => was is some(a) and now is some(b) and has_same_setup(a, b),
     )
-  tx.guard_rule("only the control room sets things up", tx.role >= control_role or same_setup)
+  kept_setup =
+    tx.keeps_rule("only the control room sets things up", tx.role >= control_role or same_setup)
+  proved require kept_setup
+
+  // A capacity is replayed from a tank's events, and a proof would start from any events at all.
+  same_sizes = tanks.all_changes(before.tanks, (_, was, now) => {
+    was?.gauge.estimate.capacity == now?.gauge.estimate.capacity
+  })
+
+  tx.guard_rule(
+    "only the control room sets a tank's capacity",
+    tx.role >= control_role or same_sizes,
+  )
 
   stewards_report = tanks.all_changes(before.tanks, (id, was, now) => {
     was?.gauge.reported_at == now?.gauge.reported_at or before.is_steward(tx.user_id, id)
   })
 
-  tx.guard_rule("only a tank's stewards report its level", stewards_report)
+  kept_reports = tx.keeps_rule("only a tank's stewards report its level", stewards_report)
+  proved require kept_reports
 }
 
 // Whether two tanks differ only in their estimates.
-fn has_same_setup(a: Tank, b: Tank) -> Bool {
-  a.gauge.estimate.capacity == b.gauge.estimate.capacity and Tank { ..a, gauge: b.gauge } == b
-}
+fn has_same_setup(a: Tank, b: Tank) -> Bool { Tank { ..a, gauge: b.gauge } == b }
 
 // Every tank's room and place in the queue come from its estimate, so these rules work out what
 // each gauge should have become. A change may answer for one of a tank's stops, and no more.
@@ -291,7 +302,8 @@ fn guard_plans(before: State, after: State, edit tx: Tx) {
   (rounds, stops) = (after.rounds, after.stops)
   is_kept = rounds.all_old_rows(before.rounds, _ => false)
     and stops.all_changes(before.stops, (_, was, now) => was is none or was?.plan == now?.plan)
-  tx.guard_rule("a plan is never changed", is_kept)
+  kept_plans = tx.keeps_rule("a plan is never changed", is_kept)
+  proved require kept_plans
 
   within_load = stops.all_new_values(
     before.stops,
@@ -323,5 +335,6 @@ fn guard_plans(before: State, after: State, edit tx: Tx) {
         and roads.can_use(truck.size, tank.road)
     },
   )
-  tx.guard_rule("a truck is only sent where it can go", within_reach)
+  kept_roads = tx.keeps_rule("a truck is only sent where it can go", within_reach)
+  proved require kept_roads
 }

@@ -52,6 +52,15 @@ fn change_tank(edit state: State, make_edit: fn(edit Tank)) {
   expect state.tanks.update("tank", make_edit)
 }
 
+fn shrink(edit state: State) {
+  change_tank(edit state, tank => tank.gauge.record(:capacity(100), noon))
+}
+
+test "only the control room sets a tank's capacity" {
+  expect broken_rule(town(), "control", shrink) == ""
+  expect broken_rule(town(), "thandi", shrink) == "only the control room sets a tank's capacity"
+}
+
 fn report_dry(edit state: State) {
   change_tank(edit state, tank => tank.gauge.record(:report(0), noon))
 }

@@ -114,6 +114,7 @@ fn add(caller: Staff<Text>, request: Request, new: NewTank) -> Response {
     }
 
     id = tx.new_id()
+    if state.tanks.has(id) { panic("the id is in use") }
     tank = Tank {
       name: new.name,
       address: new.address,
