@@ -1,25 +1,43 @@
-// Runs generated days on the server and on a plain ledger of stops, written from the spec's words,
-// and compares the two after every action.
+// Runs generated days on the server and on a plain ledger, written from the spec's words, and
+// compares the two after every action. The ledger takes only ids and times of day from the server.
 import json
 import tasks
 import time
 import server/scenarios { kill, move_clock, Reply, start, wait }
-import ./scene { add_tank, appoint, in_town, Person, says, Town }
+import ./plain_round { Candidate, plain_round }
+import ./plain_tank { PlainTank }
+import ./roads { Road, TruckSize }
+import ./scene { add_filling_point, add_neighborhood, appoint, in_town, join, Person, says, Town }
 
-type Pick = Int where 0 <= it <= 5
-type TruckLoad = Int where 1 <= it <= 6000
+type Pick = Int where 0 <= it <= 6
+type Hours = Int where 1 <= it <= 7
+type TruckLoad = Int where 1 <= it <= 9000
 type Portion = nothing | half | all
+type Point = dam | borehole  // The borehole only serves Vlei.
+
+type TankChange =
+  | road(Road)
+  | in_service(Bool)
+  | capacity(TruckLoad)
+  | reserve(TruckLoad)
+  | people(Pick)
+  | daily_use(TruckLoad)
+
+type TruckChange = size(TruckSize) | capacity(TruckLoad) | in_service(Bool) | hand_over
 
 type Action =
-  | ask(Pick, TruckLoad)
+  | ask(Pick, Point, TruckLoad?)
   | deliver(Pick, Portion)
-  | confirm(Pick, Portion)
+  | confirm(Pick, Portion, level: Portion?)
   | settle(Pick)
   | report(Pick, Portion)
   | call_off(Pick)
-  | pass_five_hours
+  | change_tank(Pick, TankChange)
+  | change_truck(Pick, TruckChange)
+  | pass(Hours)
   | crash
 
+// A tank then has no more events than its gauge remembers.
 type Actions = List<Action> where it.size <= 24
 
 fn Portion.of(self, liters: Int) -> Int {
@@ -30,13 +48,18 @@ fn Portion.of(self, liters: Int) -> Int {
   }
 }
 
+fn time_at(reply: Reply, field: Str) -> Moment {
+  time.parse(reply.text_at(field)) else panic("that's a time")
+}
+
 data Entry {
   id: Text,
   round: Text,
   driver: Int,
-  tank: Text,
+  truck: Int,
+  tank: Int,
   planned: Int,
-  hours_old: Int = 0,
+  planned_at: Moment,
   is_called_off: Bool = false,
   said: Int? = none,
   seen: Int? = none,
@@ -44,7 +67,11 @@ data Entry {
 }
 
 fn Entry.is_coming(self) -> Bool {
-  @said is none and @seen is none and not @is_called_off and @hours_old < 12
+  @said is none and @seen is none and not @is_called_off and Clock.now() < @planned_at + 12h
+}
+
+fn Entry.is_disputed(self) -> Bool {
+  @said is some(said) and @seen is some(seen) and said != seen and @ruled is none
 }
 
 fn Entry.earns(self) -> Int {
@@ -56,94 +83,236 @@ fn Entry.earns(self) -> Int {
   }
 }
 
-data Ledger { town: Town, drivers: List<Person>, tanks: List<Text>, entries: List<Entry> = [] }
+data Site {
+  id: Text = "",
+  name: Text,
+  is_in_vlei: Bool = false,
+  people: Int,  // No two have the same, so the queue has no ties.
+  reserve: Int = 0,
+  road: Road = :paved,
+  in_service: Bool = true,
+  water: PlainTank,
+}
 
-fn Ledger.coming_to(self, tank: Str) -> Int {
+data Tanker { id: Text, driver: Int, size: TruckSize, capacity: Int, in_service: Bool = true }
+
+fn Tanker.reaches(self, road: Road) -> Bool {
+  match @size {
+    :large => road is :paved
+    :medium => road is :paved | :gravel
+    :small => road is not :closed
+  }
+}
+
+data Ledger {
+  town: Town,
+  vlei: Text,
+  borehole: Text,
+  drivers: List<Person>,
+  trucks: List<Tanker>,
+  tanks: List<Site> = [],
+  entries: List<Entry> = [],
+}
+
+fn Ledger.coming_to(self, tank: Int) -> Int {
   @entries.filter(entry => entry.tank == tank and entry.is_coming()).sum(entry => entry.planned)
 }
 
-// What the control room can see of a tank before a round is planned.
-data Seen { id: Text, room: Int, is_short: Bool, has_water_coming: Bool, dry_at: Moment }
+// ## Rounds
 
-fn Ledger.look_at(self, id: Str) -> Seen {
-  tank = @town.control.get("/tanks/{id}")
-  expected = tank.int_at("level") + @coming_to(id)
-  Seen {
-    id,
-    room: tank.int_at("capacity") - expected,
-    is_short: expected < tank.int_at("reserve"),
-    has_water_coming: @coming_to(id) > 0,
-    dry_at: time.parse(tank.text_at("dry_at")) else panic("that's a time"),
+fn Ledger.expected_drops(
+  self,
+  truck: Tanker,
+  point: Point,
+  load: Int,
+  now: Moment,
+) -> List<(Text, Int)> {
+  var reached = List<Candidate>()
+  for number, tank in @tanks {
+    is_served = tank.in_service and (tank.is_in_vlei or point is :dam)
+    if not is_served or not truck.reaches(tank.road) { continue }
+
+    (water, coming) = (tank.water.latest(), @coming_to(number))
+    reached.push(Candidate {
+      name: tank.name,
+      people: tank.people,
+      capacity: water.capacity,
+      reserve: tank.reserve,
+      has: water.level_at(now) + coming,
+      dry_at: water.topped_up(coming, now).dry_at(),
+    })
+  }
+
+  plain_round(load, reached)
+}
+
+fn Ledger.ask(edit self, driver: Int, point: Point, wanted: TruckLoad?) {
+  asked_at = Clock.now()
+  from = if point is :dam { @town.dam } else { @borehole }
+  round = scene.ask(@drivers[driver], from, wanted.map(liters => Int(liters)))
+  number = @trucks.find_where(truck => truck.driver == driver)
+    else return expect_refusal(round, 403, "no_truck")
+  truck = @trucks[number]
+  load: Int = wanted else truck.capacity
+  if not truck.in_service { return expect_refusal(round, 409, "out_of_service") }
+  if load > truck.capacity { return expect_refusal(round, 400, "bad_load") }
+  if @entries.any(
+    entry => entry.is_coming() and (entry.driver == driver or entry.truck == number)
+  ) {
+    return expect_refusal(round, 409, "round_open")
+  }
+
+  if round.status() != 201 {
+    expect @expected_drops(truck, point, load, asked_at).is_empty()
+    return expect_refusal(round, 409, "no_work")
+  }
+
+  planned_at = time_at(round, "stops.0.planned_at")
+  drops = @expected_drops(truck, point, load, planned_at)
+  expect scene.drops(round) == drops.map(((name, liters)) => "{name} {liters}").join(", ")
+  for i, (name, planned) in drops {
+    @entries.push(Entry {
+      id: round.text_at("stops.{i}.id"),
+      round: round.text_at("id"),
+      driver,
+      truck: number,
+      tank: @tanks.find_where(tank => tank.name == name) else panic("it was a candidate"),
+      planned,
+      planned_at,
+    })
   }
 }
 
-fn Ledger.ask(edit self, driver: Int, load: Int) {
-  before = @tanks.map(id => @look_at(id))
-  round = @town.ask(@drivers[driver], load)
-  is_busy = @entries.any(entry => entry.driver == driver and entry.is_coming())
-  has_work = before.any(tank => tank.is_short or tank.room >= 500)
-  expect round.status() == if is_busy or not has_work { 409 } else { 201 }
-  if round.status() != 201 { return }
-
-  added = List.filled_by(round.int_at("stops.size"), i => Entry {
-    id: round.text_at("stops.{i}.id"),
-    round: round.text_at("id"),
-    driver,
-    tank: round.text_at("stops.{i}.tank"),
-    planned: round.int_at("stops.{i}.planned"),
-  })
-
-  expect 1 <= added.size <= 4 and added.sum(entry => entry.planned) <= load
-  for tank in before {
-    planned = added.filter(entry => entry.tank == tank.id).sum(entry => entry.planned)
-    expect planned <= max(tank.room, 0)
-    if planned > 0 or (tank.room < 500 and not tank.is_short) { continue }
-
-    for served in before.filter(other => added.any(entry => entry.tank == other.id)) {
-      expect served.is_short or not tank.is_short
-      if served.is_short == tank.is_short and not tank.has_water_coming {
-        expect served.dry_at <= tank.dry_at
-      }
-    }
-  }
-
-  @entries.append(added)
+fn expect_refusal(reply: Reply, status: Int, code: Str) {
+  expect reply.status() == status and reply.contains(code)
 }
 
-fn Ledger.answer(edit self, pick: Pick, action: Action) {
-  edit entry = @entries[@entries.size - 1 - pick % @entries.size]
-  match action {
-    :deliver(_, portion) => {
-      liters = portion.of(entry.planned)
-      status = says(@drivers[entry.driver], entry.id, "delivery", liters).status()
-      expect status == if entry.said is none { 200 } else { 409 }
-      if status == 200 { entry.said = liters }
+// ## Deliveries and reports
+
+// Returns the place of one of the latest entries.
+fn Ledger.recent(self, pick: Pick) -> Int { @entries.size - 1 - pick % @entries.size }
+
+fn Ledger.count_water(edit self, place: Int, now: Moment) {
+  entry = @entries[place]
+  liters = entry.ruled else entry.seen else entry.said else panic("it has been answered")
+  @tanks[entry.tank].water.hear(:delivery(entry.id, entry.planned_at, liters), now)
+}
+
+fn Ledger.deliver(edit self, place: Int, portion: Portion) {
+  entry = @entries[place]
+  liters = portion.of(entry.planned)
+  reply = says(@drivers[entry.driver], entry.id, "delivery", liters)
+  if entry.said is not none { return expect_refusal(reply, 409, "already_answered") }
+
+  @entries[place].said = liters
+  @count_water(place, time_at(reply, "delivery.at"))
+}
+
+fn Ledger.confirm(edit self, place: Int, portion: Portion, fullness: Portion?) {
+  entry = @entries[place]
+  liters = portion.of(entry.planned)
+  level = fullness.map(part => part.of(@tanks[entry.tank].water.latest().capacity))
+  var body = json.object().put("liters", liters)
+  if level is some(seen) { body = body.put("level", seen) }
+  reply = @town.thandi.client.post("/stops/{entry.id}/confirmation", body.finish())
+  if entry.seen is not none { return expect_refusal(reply, 409, "already_answered") }
+  if liters == 0 and entry.said is none { return expect_refusal(reply, 409, "not_reported") }
+
+  now = time_at(reply, "confirmation.at")
+  @entries[place].seen = liters
+  @count_water(place, now)
+  if level is some(seen) { @tanks[entry.tank].water.hear(:level(seen), now) }
+}
+
+fn Ledger.settle(edit self, place: Int) {
+  entry = @entries[place]
+  liters = ((entry.said else 0) + (entry.seen else 0)) / 2
+  reply = says(Person { id: "", client: @town.control }, entry.id, "ruling", liters)
+  expect reply.status() == if entry.is_disputed() { 200 } else { 409 }
+  if not entry.is_disputed() { return }
+
+  @entries[place].ruled = liters
+  @count_water(place, time_at(reply, "ruling.at"))
+}
+
+fn Ledger.report(edit self, number: Int, portion: Portion) {
+  edit tank = @tanks[number]
+  level = portion.of(tank.water.latest().capacity)
+  body = json.object().put("level", level).finish()
+  reply = @town.thandi.client.post("/tanks/{tank.id}/level", body)
+  tank.water.hear(:level(level), time_at(reply, "reported_at"))
+}
+
+// ## The control room's changes
+
+// No reply says at which millisecond a tank was set up or changed, so this reads it from the row.
+fn saved_at(id: Str) -> Moment {
+  rows = scenarios.stored_rows("tanks")
+  row = rows.first_where(it => it.key.contains(id)) else panic("it has been saved")
+  at = Moment.from_ms(json.parse(row.value).at("gauge").at("estimate").at("as_of").int())
+  expect Clock.now() - 1s <= at <= Clock.now()
+  at
+}
+
+fn Ledger.change_tank(edit self, number: Int, change: TankChange) {
+  edit tank = @tanks[number]
+  (water, people) =
+    (tank.water.latest(), number + 10 + 70 * if change is :people(n) { n } else { 0 })
+  (body, is_valid) = match change {
+    :road(road) => (json.object().put("road", road.name), true)
+    :in_service(is_on) => (json.object().put("in_service", is_on), true)
+    :capacity(liters) => (json.object().put("capacity", liters), liters >= tank.reserve)
+    :reserve(liters) =>
+      (json.object().put("reserve", liters), tank.reserve > 0 and liters <= water.capacity)
+    :people(_) => (json.object().put("people", people), true)
+    :daily_use(liters) => (json.object().put("daily_use", liters), true)
+  }
+
+  expect @town.control.patch("/tanks/{tank.id}", body.finish()).status()
+    == if is_valid { 200 } else { 400 }
+  if not is_valid { return }
+
+  match change {
+    :road(road) => tank.road = road
+    :in_service(is_on) => tank.in_service = is_on
+    :capacity(liters) => if liters != water.capacity {
+      tank.water.hear(:capacity(liters), saved_at(tank.id))
     }
-    :confirm(_, portion) => {
-      liters = portion.of(entry.planned)
-      status = says(@town.thandi, entry.id, "confirmation", liters).status()
-      may_answer = entry.seen is none and (liters > 0 or entry.said is not none)
-      expect status == if may_answer { 200 } else { 409 }
-      if status == 200 { entry.seen = liters }
-    }
-    else => {
-      liters = ((entry.said else 0) + (entry.seen else 0)) / 2
-      status = says(Person { id: "", client: @town.control }, entry.id, "ruling", liters).status()
-      is_disputed = entry.said is some(said) and entry.seen is some(seen) and said != seen
-      expect status == if is_disputed and entry.ruled is none { 200 } else { 409 }
-      if status == 200 { entry.ruled = liters }
+    :reserve(liters) => tank.reserve = liters
+    :people(_) => tank.people = people
+    :daily_use(liters) => if liters != water.daily_use {
+      tank.water.hear(:daily_use(liters), saved_at(tank.id))
     }
   }
 }
+
+fn Ledger.change_truck(edit self, number: Int, change: TruckChange) {
+  spare = 3 - @trucks[0].driver - @trucks[1].driver  // Three drivers share two trucks.
+  edit truck = @trucks[number]
+  match change {
+    :size(size) => truck.size = size
+    :capacity(liters) => truck.capacity = liters
+    :in_service(is_on) => truck.in_service = is_on
+    :hand_over => truck.driver = spare
+  }
+
+  body = json.object()
+    .put("size", truck.size.name)
+    .put("capacity", truck.capacity)
+    .put("in_service", truck.in_service)
+    .put("driver", @drivers[truck.driver].id)
+  expect @town.control.patch("/trucks/{truck.id}", body.finish()).status() == 200
+}
+
+// ## Running a day
 
 fn Ledger.act(edit self, action: Action) {
   match action {
-    :ask(driver, load) => @ask(driver % @drivers.size, load)
-    :deliver(pick, _) | :confirm(pick, _) | :settle(pick) => @answer(pick, action)
-    :report(tank, portion) => {
-      level = json.object().put("level", portion.of(5000)).finish()
-      expect @town.thandi.client.post("/tanks/{@tanks[tank]}/level", level).status() == 200
-    }
+    :ask(driver, point, load) => @ask(driver % @drivers.size, point, load)
+    :deliver(pick, portion) => @deliver(@recent(pick), portion)
+    :confirm(pick, portion, level) => @confirm(@recent(pick), portion, level)
+    :settle(pick) => @settle(@recent(pick))
+    :report(tank, portion) => @report(tank, portion)
     :call_off(pick) => {
       round = copy @entries[pick % @entries.size].round
       expect @town.control.post("/rounds/{round}/call-off", "").status() == 200
@@ -151,10 +320,11 @@ fn Ledger.act(edit self, action: Action) {
         if entry.round == round { entry.is_called_off = true }
       }
     }
-    :pass_five_hours => {
-      move_clock(5h)
+    :change_tank(tank, change) => @change_tank(tank, change)
+    :change_truck(truck, change) => @change_truck(truck % @trucks.size, change)
+    :pass(hours) => {
+      move_clock(hours * 1h)
       wait(5s)
-      for edit entry in @entries { entry.hours_old += 5 }
     }
     :crash => {
       kill()
@@ -163,45 +333,155 @@ fn Ledger.act(edit self, action: Action) {
   }
 }
 
-fn Ledger.compare(self) {
-  for id in @tanks {
-    expect @town.control.get("/tanks/{id}").int_at("on_the_way") == @coming_to(id)
+fn Ledger.compare_tanks(self) {
+  asked_at = Clock.now()
+  shown = @town.control.get("/tanks")
+  for number, tank in @tanks {
+    (water, item) = (tank.water.latest(), "items.{number}")
+    expect shown.text_at("{item}.name") == tank.name
+    expect water.level_at(Clock.now()) <= shown.int_at("{item}.level") <= water.level_at(asked_at)
+    expect time_at(shown, "{item}.dry_at") == water.dry_at()
+    expect shown.int_at("{item}.daily_use") == water.daily_use
+    expect shown.int_at("{item}.on_the_way") == @coming_to(number)
+    unconfirmed = @entries.filter(entry => entry.tank == number and entry.seen is none)
+    expect shown.int_at("{item}.unconfirmed") == unconfirmed.sum(entry => entry.said else 0)
   }
 
+  board = @town.control.get("/boards/running-dry")
+  queue = @tanks.filter(tank => tank.in_service).sorted_by(tank => tank.water.latest().dry_at())
+  expect List.filled_by(board.int_at("items.size"), i => board.text_at("items.{i}.name"))
+    == queue.map(tank => tank.name)
+}
+
+fn Ledger.compare_credit(self) {
   for number, driver in @drivers {
     earned = @entries.filter(entry => entry.driver == number).sum(entry => entry.earns())
     expect driver.client.get("/me").int_at("credited") == earned
   }
 
-  hill = @town.control.get("/boards/neighborhoods")
-  expect hill.int_at("items.0.liters") + hill.int_at("items.0.clinic_liters")
-    == @entries.sum(entry => entry.earns())
+  expect @town.control.get("/stops?status=disputed").int_at("items.size")
+    == @entries.count(entry => entry.is_disputed())
+
+  board = @town.control.get("/boards/neighborhoods?first=2027-03-01")
+  for item in ["items.0", "items.1"] {
+    is_vlei = board.text_at("{item}.name") == "Vlei"
+    here = @entries.filter(entry => @tanks[entry.tank].is_in_vlei == is_vlei)
+    for (field, is_clinic) in [("liters", false), ("clinic_liters", true)] {
+      of_kind = here.filter(entry => (@tanks[entry.tank].reserve > 0) == is_clinic)
+      expect board.int_at("{item}.{field}") == of_kind.sum(entry => entry.earns())
+    }
+
+    streets = @tanks.filter(tank => tank.is_in_vlei == is_vlei and tank.reserve == 0)
+    expect board.int_at("{item}.people") == streets.sum(tank => tank.people)
+  }
+}
+
+// A tank of 5,000 liters that uses 100 an hour.
+fn water_at(level: Int, now: Moment = Moment.epoch()) -> PlainTank {
+  PlainTank(5000, level, 2400, now)
+}
+
+fn Ledger.add_tank(edit self, take tank: Site) {
+  level = tank.water.latest().level
+  body = json.object()
+    .put("name", tank.name)
+    .put("neighborhood", if tank.is_in_vlei { @vlei } else { @town.hill })
+    .put("kind", if tank.reserve > 0 { "clinic" } else { "street" })
+    .put("people", tank.people)
+    .put("reserve", tank.reserve)
+    .put("road", tank.road.name)
+    .put("capacity", 5000)
+    .put("level", level)
+    .put("daily_use", 2400)
+  id = scene.created(@town.control.post("/tanks", body.finish()))
+  appoint(@town.control, id, @town.thandi)
+  @tanks.push(Site { ..tank, id, water: water_at(level, saved_at(id)) })
+}
+
+fn Ledger.new(town: Town) -> Ledger {
+  (vlei, zodwa) = (add_neighborhood(town.control, "Vlei"), join("zodwa"))
+  serves_both = json.object().put("neighborhoods", [town.hill, vlei]).finish()
+  expect town.control.patch("/filling-points/{town.dam}", serves_both).status() == 200
+  corner_dry_at = time_at(town.control.get("/tanks/{town.tank}"), "dry_at")
+  var ledger = Ledger {
+    town,
+    vlei,
+    borehole: add_filling_point(town.control, "Borehole", [vlei]),
+    drivers: [town.sipho, zodwa, join("musa")],
+    trucks: [
+      Tanker { id: town.truck, driver: 0, size: :medium, capacity: 6000 },
+      Tanker {
+        id: scene.add_truck(town.control, "ND 2", zodwa),
+        driver: 1,
+        size: :small,
+        capacity: 9000,
+      },
+    ],
+    tanks: [Site { id: town.tank, name: "Corner", people: 100, water: water_at(0, corner_dry_at) }],
+  }
+
+  ledger.change_truck(1, :size(:small))
+  for tank in [
+    Site { name: "Hill clinic", people: 31, reserve: 3000, water: water_at(3200) },
+    Site { name: "Vlei clinic", is_in_vlei: true, people: 92, reserve: 1000, water: water_at(0) },
+    Site { name: "Flats", is_in_vlei: true, people: 403, road: :gravel, water: water_at(700) },
+    Site { name: "Alley", is_in_vlei: true, people: 24, road: :narrow, water: water_at(2500) },
+    Site { name: "School", people: 155, water: water_at(5000) },
+    Site { name: "Market", people: 66, road: :gravel, water: water_at(1500) },
+  ] {
+    ledger.add_tank(tank)
+  }
+
+  ledger
+}
+
+fn run_day(actions: [Action]) {
+  in_town(town => {
+    var ledger = Ledger(town)
+    ledger.ask(0, :dam, none)
+    for action in actions {
+      ledger.act(action)
+      ledger.compare_tanks()
+      ledger.compare_credit()
+    }
+  })
 }
 
 test "the server agrees with a plain ledger" (actions: Actions) with scenarios {
   set_time_limit(5m)
-  in_town(town => {
-    var tanks: List<Text> = [town.tank]
-    for number, details in [
-      `"people":30,"kind":"clinic","reserve":3000,"level":3200`,
-      `"people":90,"kind":"clinic","reserve":1000`,
-      `"people":400,"level":700`,
-      `"people":20,"level":2500`,
-      `"people":150,"level":5000`,
-    ] {
-      id = add_tank(town.control, town.hill, "Tank {number}", details)
-      appoint(town.control, id, town.thandi)
-      tanks.push(id)
-    }
-
-    var ledger = Ledger { town, drivers: [town.sipho, town.hire("zodwa")], tanks }
-    ledger.ask(0, 6000)
-    for action in actions {
-      ledger.act(action)
-      ledger.compare()
-    }
-  })
+  run_day(actions)
 }
+
+// Few drawn days get this far.
+test "the server agrees with the ledger through late answers, disputes and changes" with scenarios {
+  run_day([
+    :pass(1),
+    :report(0, :half),
+    :deliver(2, :nothing),
+    :confirm(2, :all, none),
+    :settle(2),
+    :ask(1, :borehole, 3000),
+    :change_truck(0, :hand_over),
+    :ask(2, :dam, none),
+    :pass(7),
+    :change_tank(1, :reserve(4500)),
+    :change_tank(2, :reserve(4000)),
+    :change_tank(3, :capacity(900)),
+    :pass(5),
+    :ask(2, :dam, 2500),
+    :confirm(6, :half, :half),
+    :crash,
+    :call_off(4),
+    :change_tank(0, :daily_use(9000)),
+    :change_tank(5, :people(6)),
+    :change_tank(4, :in_service(false)),
+    :change_truck(1, :size(:large)),
+    :ask(1, :dam, none),
+    :deliver(0, :all),
+  ])
+}
+
+// ## Failures
 
 fn with_key(person: Person, key: Str) -> Person {
   Person { ..person, client: person.client.with_header("idempotency-key", key) }
