@@ -10,6 +10,10 @@ import ./tank { Tank }
 fn is_control(caller: SignedIn<Text>) -> Bool { caller.role >= control_role }
 
 pub fn tank_to_see(state: State, caller: SignedIn<Text>, id: Str) -> Tank {
+  claim succeeds
+    == (state.tanks.row(id) is not none
+      and (caller.role >= control_role or state.stewards.row((id, caller.id)) is not none))
+
   if not is_control(caller) and not state.is_steward(caller.id, id) { fail error.not_found() }
   error.found(state.tanks.get(id))
 }
@@ -41,6 +45,10 @@ pub fn truck_to_drive(state: State, tx: Tx) -> (Text, Truck) {
 }
 
 pub fn round_to_see(state: State, caller: SignedIn<Text>, id: Str) -> Round {
+  claim succeeds
+    == (state.rounds.row(id) is some(found)
+      and (caller.role >= control_role or found.driver == caller.id))
+
   round = error.found(state.rounds.get(id))
   if not is_control(caller) and round.driver != caller.id { fail error.not_found() }
   round

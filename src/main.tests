@@ -2,7 +2,8 @@
 import json
 import server/access_test { Customer }
 import server/request_search
-import server/scenarios
+import server/scenarios { anonymous }
+import server/two_worlds
 import ./scene {
   add_filling_point, add_neighborhood, add_tank, add_truck, appoint, ask, join, log_in, says,
   with_server,
@@ -32,6 +33,13 @@ fn set_up_customer(name: Str) -> Customer {
   for stop in [at_clinic, at_tank] { expect says(driver, stop, "delivery", 100).status() == 200 }
   expect says(steward, at_tank, "confirmation", 50).status() == 200
   expect control.post("/stops/{at_tank}/ruling", `{"liters":70}`).status() == 200
+
+  // This dispute is left open, for the search to settle.
+  second = ask(driver, dam, load: 2000)
+  again = second.text_at("stops.1.id")
+  expect says(driver, second.text_at("stops.0.id"), "delivery", 100).status() == 200
+  expect says(driver, again, "delivery", 100).status() == 200
+  expect says(steward, again, "confirmation", 50).status() == 200
   expect ask(driver, dam, load: 2000).status() == 201
   Customer {
     people: [driver.client, steward.client],
@@ -66,4 +74,35 @@ test "each route refuses those who have no part in it" with scenarios {
 test "no sequence of requests breaks a rule" (seed: request_search.Seed) with scenarios {
   set_time_limit(5m)
   request_search.run(with_server, seed, set_up_customer)
+}
+
+test "a dispute, and the credit that hangs on it, are hidden from those who have no part in it"
+    with scenarios {
+  set_time_limit(5m)
+  two_worlds.run(
+    with_server,
+    worlds => {
+      control = log_in("admin").client
+      (sipho, thandi, zodwa, lindi) = (join("sipho"), join("thandi"), join("zodwa"), join("lindi"))
+      (hill, vlei) = (add_neighborhood(control, "Hill"), add_neighborhood(control, "Vlei"))
+      dam = add_filling_point(control, "Dam", [hill])
+      appoint(control, add_tank(control, hill, "Corner"), thandi)
+      appoint(control, add_tank(control, vlei, "Flats"), lindi)
+      _ = add_truck(control, "ND 1", sipho)
+      _ = add_truck(control, "ND 2", zodwa)
+      stop = ask(sipho, dam, load: 3000).text_at("stops.0.id")
+      expect says(sipho, stop, "delivery", 3000).status() == 200
+
+      path = "/stops/{stop}/confirmation"
+      _ = worlds.secretly_either(
+        owner: sipho.client,
+        outsiders: [zodwa.client, lindi.client, join("stranger").client, anonymous()],
+        () => thandi.client.post(path, `{"liters":3000,"note":"All there"}`),
+        () => thandi.client.post(path, `{"liters":1000,"note":"He sold some"}`),
+      )
+
+      // The next driver is meant to be told how much the tank has room for.
+    },
+    except: ["POST /rounds"],
+  )
 }
