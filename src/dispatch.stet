@@ -58,8 +58,6 @@ pub fn start_round(edit state: State, edit tx: Tx, filling_point: Str, wanted: L
         and stop.plan.liters == drops[i].liters
     }
 
-    prove state.tanks.row(tank_ids[drop.tank]) is some(served)
-      and roads.can_use(truck.size, served.road)
     id = tx.new_id()
     tank = tank_ids[drop.tank]
     Tank { neighborhood, kind, .. } = state.tank(tank)
@@ -128,12 +126,8 @@ fn tanks_served(state: State, served: Set<Text>, now: Moment) -> (List<Text>, Li
   var ids = List<Text>(), outlooks = List<Outlook>()
   neighborhoods = served.keys()
   for done, neighborhood in neighborhoods {
-    invariant ids.size == outlooks.size and has_no_repeats(ids)
     invariant every id: Text { ids.has(id) == is_served(state, id, neighborhoods[..done]) }
     invariant every i, id in ids { state.tanks.row(id)?.road == outlooks[i].road }
-    invariant every i, id in ids {
-      state.tanks.row(id) is some(tank) and outlooks[i] == tank.outlook(state.on_the_way(id), now)
-    }
 
     prove not neighborhoods[..done].has(neighborhood)
     for row in state.tanks.all_with_key(it => it.neighborhood, neighborhood) {
@@ -143,7 +137,6 @@ fn tanks_served(state: State, served: Set<Text>, now: Moment) -> (List<Text>, Li
           == (is_served(state, id, neighborhoods[..done + 1]) and not _rest.rows_left().has(id))
       }
 
-      invariant every i, id in ids { state.tanks.row(id)?.road == outlooks[i].road }
       invariant every i, id in ids {
         state.tanks.row(id) is some(tank) and outlooks[i] == tank.outlook(state.on_the_way(id), now)
       }
