@@ -109,3 +109,10 @@ test "water that a report has shown isn't doubled when the steward corrects the 
     expect town.tank_has("level") == 2000
   })
 }
+
+test "a steward can't give a truck's room away by answering 0 before it has come" with scenarios {
+  in_town(town => {
+    expect says(town.thandi, town.plan_stop(3000), "confirmation", 0).contains("not_reported")
+    expect town.tank_has("on_the_way") == 3000
+  })
+}

@@ -113,3 +113,16 @@ test "a delivery that's heard of days late is credited, but doesn't fill the tan
     expect town.tank_has("level") == 0
   })
 }
+
+test "a driver gets 100 rounds in a South African day" with scenarios {
+  in_town(town => {
+    for _ in 0..100 {
+      expect says(town.sipho, town.plan_stop(100), "delivery", 0).status() == 200
+    }
+
+    move_clock(12h + 58m)  // The scene began at 11:00 there.
+    expect town.ask(town.sipho).contains("too_many")
+    move_clock(2m)
+    expect town.ask(town.sipho).status() == 201
+  })
+}

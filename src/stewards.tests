@@ -35,3 +35,15 @@ test "only a tank's own stewards speak for it, until they're dismissed" with sce
     expect thandi.client.get("/me/tanks").int_at("items.size") == 0
   })
 }
+
+test "a tank has up to 20 stewards" with scenarios {
+  with_server(() => {
+    control = log_in("admin").client
+    tank = add_tank(control, add_neighborhood(control, "Hill"), "A")
+    people = List.filled_by(21, number => join("steward{number}"))
+    for person in people[..20] { scene.appoint(control, tank, person) }
+
+    expect control.put("/tanks/{tank}/stewards/{people[20].id}", "").contains("too_many")
+    scene.appoint(control, tank, people[0])
+  })
+}
