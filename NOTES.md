@@ -9,6 +9,9 @@
   between the driver's and the steward's figures. Without a steward's answer there's no credit.
 - **How long is water "on its way"?** Taken as 12 hours at most. After that a stop lapses, since a
   truck that broke down would otherwise keep every other truck from a dry tank.
+- **Which truck's water does a level report show?** A report doesn't say, so it's judged by size (see
+  Estimates). If loads of different sizes are due at one tank, or the estimate was far too low, the
+  wrong one can be picked, and the level is off until the next report. Should stewards be asked?
 
 ## Rules that must always hold
 1. A driver is never told to drop more than the truck carries.
@@ -18,6 +21,8 @@
 5. A truck is never sent down a road that it can't use.
 6. A driver is credited only for confirmed liters, only once, and never on their own word.
 7. Only a tank's stewards speak for it, and what anyone said about a delivery is never rewritten.
+8. A tank's estimate moves only by a delivery to it, its steward's report or the control room's
+   settings.
 
 ## Other rules that a user would notice
 Estimates
@@ -42,6 +47,7 @@ Rounds
 - Reserves are made up first, and each other stop then gets 100 liters, in order, before the rest is
   evened out. A reserve doesn't count as water that a clinic's people have.
 - If the load can't make up the reserves, those clinics share all of it, by liters per person.
+- A fifth clinic below its reserve waits for the next truck, even if the four get more than theirs.
 - Stops are listed by urgency, not by distance. A round's `planned` may be less than its `load`.
 - A plan isn't changed by later reports, road closures or changes to a truck. The control room can
   call it off.

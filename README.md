@@ -88,26 +88,57 @@ A `paved` road takes any truck, `gravel` takes a `medium` or a `small` one but n
 
 ## What's proved, and what isn't
 
+The proofs are about calls that return, and take the store library's word for what it does.
+
 Proved of the planner, for whatever levels, dry times and water on its way it's given:
-- A round's drops never exceed its load, or a tank's room after the water on its way, and each is on
-  a road that the truck can use.
-- No reachable tank that needs water is passed over for a less urgent one, and the round is never
-  empty while one waits. A tank needs water if it's a tenth empty or below its reserve. Clinics
-  below their reserve come first, and then the earliest dry.
+- A round has up to four stops, each at a different tank that needs water, which means that it's a
+  tenth empty or below its reserve. Its drops never exceed its load, or a tank's room after the water
+  on its way, and each is on a road that the truck can use.
+- No reachable tank that needs water is passed over for a less urgent one. Clinics below their
+  reserve come first, then the earliest dry, and in a tie the one with more people.
+- A stop's first share is what it lacks of its reserve, or else 100 liters. A round of under four
+  stops leaves a tank waiting only if the whole load went to first shares. The whole load is used
+  unless every stop is filled.
 - A clinic on the round is left below its reserve only if all of the water goes to such reserves.
-- Beyond its first 100 liters, a street tank gets no liter while another stop with room has less per
-  person. The whole load is used unless every stop is filled.
+  Beyond its first 100 liters, none then gets a liter while one that's left short has less per person.
+- Otherwise nobody gets more than their first share until every stop has had its own. Beyond it, no
+  tank or clinic gets a liter while another stop with room has less per person, apart from reserves.
+
+Proved of what the planner is given, and of what's saved:
+- It's given every tank in service that the filling point serves, once, with its estimated level and
+  its dry time, counting the water on its way. Adding up that water is only tested.
+- A new round's tanks and liters are the planner's answer, for the caller's own truck and a load that
+  fits in it. That a driver who may have a round is given one is only tested.
+- A level falls at the tank's rate of use, and reaches 0 at its dry time. A delivery adds its liters,
+  up to the brim. A report sets the level, and at most halves or doubles the rate. Which events are
+  applied to a tank, and in what order, is only tested.
 
 Proved of deliveries:
-- A stop earns nothing until someone other than its driver confirms it. It never earns more than was
-  planned, or than the steward's figure or the ruling, and never less than both sides agree on.
-- Whatever the route, only a stop's driver reports it, only its tank's steward confirms it and only
-  the control room settles it, each once.
+- A stop earns nothing until someone other than its driver confirms it. It then earns the ruling if
+  there is one, or else the lower of the steward's figure and any from the driver, and never more
+  than was planned. Adding up a driver's credit is only tested.
+- A stop takes an answer exactly when NOTES.md allows it, and is disputed exactly when its two
+  figures differ and there's no ruling.
 
-Checked on every change, before it's saved: that a new round fits its truck, its tanks and their
-roads, that plans never change, that only stewards report levels, and that only the control room
-sets things up.
+Proved for every route and job:
+- Only a stop's driver reports it, only its tank's steward confirms it and only the control room
+  settles it, each once. A plan never changes, and never sends a truck down a road that it can't use.
+- Only the control room changes places, trucks, stewards, or a tank's details other than its capacity
+  and estimate. Only a tank's steward changes when its level was last reported.
 
-Only tested: the estimates of levels, rates and dry times, finding the tanks that the planner is
-given, adding up credit and water on its way, the boards, who may see what, and what survives a
-crash. With the largest city, of 10,000 tanks, a round takes about 10 ms to plan.
+Checked on every change, before it's saved, and not proved:
+- A new round fits in its truck, and in its tanks with all the water that's on its way.
+- Every answer about a stop is passed on to its tank's estimate. Nothing else moves an estimate but
+  its steward's report, or a capacity or rate of use that the control room sets.
+
+Only tested:
+- How a report corrects the rate of use, and how deliveries that are heard of late, or corrected, fit
+  among reports. Drawn histories are compared with a plain model, and with a true tank whose trucks
+  all bring the same load.
+- The totals, the boards and the 12-hour lapse. Drawn days on the whole server are compared with a
+  ledger that works out every level, dry time, drop and credit for itself.
+- Who may see what, though the checks for reading one tank or one round are proved. A dispute is
+  hidden from other drivers and stewards, except that a driver's next drop shows a tank's room.
+- What survives a crash, and requests that arrive together.
+
+With the largest city, of 10,000 tanks, a round takes about 10 ms to plan.
