@@ -1,6 +1,6 @@
 import tasks
 import server/scenarios { move_clock }
-import ./scene { appoint, drops, in_town, join, says }
+import ./scene { appoint, drops, in_town, join, says, Town }
 
 test "delivered water goes into the tank once, and frees the driver" with scenarios {
   in_town(town => {
@@ -114,5 +114,59 @@ test "a steward can't give a truck's room away by answering 0 before it has come
   in_town(town => {
     expect says(town.thandi, town.plan_stop(3000), "confirmation", 0).contains("not_reported")
     expect town.tank_has("on_the_way") == 3000
+  })
+}
+
+// ## A busy tank
+
+// Its people use next to nothing, so its level is all that has been delivered.
+fn at_large_tank(scene: fn(Town)) {
+  in_town(town => {
+    changes = `{"capacity":200000,"daily_use":1}`
+    expect town.control.patch("/tanks/{town.tank}", changes).status() == 200
+    scene(town)
+  })
+}
+
+test "a driver can't make a false delivery stick by skipping the tank many times" with scenarios {
+  at_large_tank(town => {
+    stop = town.plan_stop(6000)
+    _ = says(town.sipho, stop, "delivery", 6000)
+    for _ in 0..30 { _ = says(town.sipho, town.plan_stop(6000), "delivery", 0) }
+
+    expect says(town.thandi, stop, "confirmation", 0).text_at("status") == "disputed"
+    expect town.tank_has("level") == 0
+  })
+}
+
+test "a day's loads are all in the tank when they're confirmed later, newest first" with scenarios {
+  at_large_tank(town => {
+    var stops = List<Text>()
+    for _ in 0..30 {
+      round = town.ask(town.sipho)
+      stops.push(round.text_at("stops.0.id"))
+      _ = town.control.post("/rounds/{round.text_at("id")}/call-off", "")
+      move_clock(10m)
+    }
+
+    move_clock(12h)
+    for stop in stops.reversed() { _ = says(town.thandi, stop, "confirmation", 6000) }
+
+    expect town.sipho.client.get("/me").int_at("credited") == 180_000
+    expect town.tank_has("level") == 180_000
+  })
+}
+
+test "water that a report has shown isn't doubled, though many reports have followed"
+    with scenarios {
+  at_large_tank(town => {
+    stop = town.plan_stop(2000)
+    for _ in 0..30 {
+      move_clock(15m)
+      _ = town.thandi.client.post("/tanks/{town.tank}/level", `{"level":2000}`)
+    }
+
+    _ = says(town.sipho, stop, "delivery", 2000)
+    expect town.tank_has("level") == 2000
   })
 }
