@@ -136,41 +136,107 @@ fn Trip.tell(edit self, edit gauge: Gauge, liters: Liters, now: Moment) {
   @is_heard = true
 }
 
+// A gauge, and a plain model that's told the same things.
+data Twins { gauge: Gauge, plain: PlainTank, trips: List<Trip> = [] }
+
+fn Twins.new() -> Twins {
+  Twins { gauge: gauge_at(2000), plain: PlainTank(9000, 2000, 1000, start) }
+}
+
+fn Twins.answer(edit self, place: Int, liters: Liters, now: Moment) {
+  edit trip = @trips[place]
+  trip.tell(edit @gauge, liters, now)
+  @plain.hear(:delivery(trip.id, trip.window.first, liters), now)
+}
+
+fn Twins.hear(edit self, talk: Talk, now: Moment) {
+  match talk {
+    :send_truck => @trips.push(trip_from(@trips.size, now))
+    :answer(pick, liters) => @answer(@trips.size - 1 - pick % @trips.size, liters, now)
+    :report(level) => {
+      @gauge.record(:report(level), now)
+      @plain.hear(:level(level), now)
+    }
+    :set_daily_use(figure) => {
+      @gauge.record(:daily_use(figure + 1), now)
+      @plain.hear(:daily_use(figure + 1), now)
+    }
+    :set_capacity(figure) => {
+      @gauge.record(:capacity(figure + 6000), now)
+      @plain.hear(:capacity(figure + 6000), now)
+    }
+  }
+}
+
+fn Twins.compare(self, now: Moment) {
+  (got, wanted) = (@gauge.estimate, @plain.latest())
+  expect got.level_at(now) == wanted.level_at(now) and got.dry_at() == wanted.dry_at()
+  expect got.daily_use == wanted.daily_use and got.capacity == wanted.capacity
+}
+
 test "a gauge agrees with a plain model, whatever it's told and in whatever order" (talks: Talks) {
-  var gauge = gauge_at(2000), plain = PlainTank(9000, 2000, 1000, start), now = start
+  var twins = Twins(), now = start
 
   // The later spells push the earlier ones' events out of the gauge.
   for _ in 0..3 {
     now += 1h
-    var trips: List<Trip> = [trip_from(0, now), trip_from(1, now)]
+    twins.trips = [trip_from(0, now), trip_from(1, now)]
     for (hours, talk) in talks {
       now += hours * 1h
-      match talk {
-        :send_truck => trips.push(trip_from(trips.size, now))
-        :answer(pick, liters) => {
-          edit trip = trips[trips.size - 1 - pick % trips.size]
-          trip.tell(edit gauge, liters, now)
-          plain.hear(:delivery(trip.id, trip.window.first, liters), now)
-        }
-        :report(level) => {
-          gauge.record(:report(level), now)
-          plain.hear(:level(level), now)
-        }
-        :set_daily_use(figure) => {
-          gauge.record(:daily_use(figure + 1), now)
-          plain.hear(:daily_use(figure + 1), now)
-        }
-        :set_capacity(figure) => {
-          gauge.record(:capacity(figure + 6000), now)
-          plain.hear(:capacity(figure + 6000), now)
-        }
-      }
-
-      (got, wanted) = (gauge.estimate, plain.latest())
-      expect got.level_at(now) == wanted.level_at(now) and got.dry_at() == wanted.dry_at()
-      expect got.daily_use == wanted.daily_use and got.capacity == wanted.capacity
+      twins.hear(talk, now)
+      twins.compare(now)
     }
   }
+}
+
+type Minutes = Int where 0 <= it <= 210
+type Routine = List<(Minutes, Talk)> where 1 <= it.size <= 12
+
+// Each week has 48 trucks, the first of which was sent exactly a week before the last answers.
+test "however busy a tank is, a week's answers count as if nothing were forgotten" (
+  routine: Routine,
+  last_figure: Figure,
+) {
+  var twins = Twins()
+  for week in 0..2 {
+    var now = start + 168h * week
+    twins.trips = []
+    for step in 0..48 {
+      (minutes, talk) = routine[step % routine.size]
+      twins.hear(:send_truck, now)
+      now += minutes * 1m
+      twins.hear(talk, now)
+    }
+
+    now = start + 168h * (week + 1)
+    for place in reverse 0..48 {
+      twins.answer(place, last_figure, now)
+      twins.compare(now)
+    }
+  }
+}
+
+// What the driver said at once, if anything, then what the steward says, and how soon she gets to
+// it.
+data Story { said: Figure?, seen: Figure, turn: Int }
+type Stories = List<Story> where 1 <= it.size <= 12
+
+// This doesn't look at any rule. The tank never fills or runs dry, and nobody reports its level.
+test "a tank holds the liters that were confirmed, however many trucks came" (stories: Stories) {
+  var gauge = Gauge(Estimate(1_000_000, 100_000, 2400, start))
+  var trips = List<(Trip, Story)>()
+  for hour in 0..100 {
+    (story, now) = (stories[hour % stories.size], start + hour * 1h)
+    var trip = trip_from(hour, now)
+    if story.said is some(liters) { trip.tell(edit gauge, liters, now) }
+    trips.push((trip, story))
+  }
+
+  trips.sort_by(((_, story)) => story.turn)
+  for edit (trip, story) in trips { trip.tell(edit gauge, story.seen, start + 168h) }
+
+  confirmed = trips.sum(((_, story)) => story.seen)
+  expect gauge.estimate.level_at(start + 168h) == 100_000 + confirmed - 7 * 2400
 }
 
 type Happening = send_truck | arrive(Pick) | answer(Pick, Figure) | report | pass(Hours)
