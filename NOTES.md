@@ -36,8 +36,8 @@ Estimates
 - A delivery is dated to its first answer, or to when it lapsed. But if a report since it was planned
   was above the estimate by half its liters or more, that report is taken to include it.
 - Correcting a delivery leaves the level and the rate as if the right figure had been given at first.
-- Only a tank's last 24 events count for those two rules. An older delivery isn't corrected in the
-  estimate, and an older report isn't taken to include one. The next report mends the level.
+- Those two rules look back a week, or over a tank's last 24 events if that's longer, but never past
+  its last 200 reports. An answer about an older delivery earns credit but doesn't move the estimate.
 
 Rounds
 - A tank that's over nine tenths full gets no stop, unless it's a clinic below its reserve.

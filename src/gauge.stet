@@ -5,8 +5,12 @@ import server/store
 import ./amounts { Capacity, Liters, LitersPerDay }
 import ./estimate { Estimate }
 
-// Older events can no longer be corrected, by which time they hardly affect the estimate.
-const max_events = 24
+// A gauge remembers a week's events however many there are, and its last few however old they are.
+const memory = 168h
+const least_events = 24
+
+// Nothing else limits a steward's reports. What this many have followed no longer sets the level.
+const max_reports = 200
 
 pub type Change =
   | report(Liters)
@@ -38,32 +42,49 @@ fn apply(edit tank: Estimate, event: Event) {
   }
 }
 
-// Takes the first event off the list and applies it, after any deliveries that it shows, so that
+// Takes the first event off the queue and applies it, after any deliveries that it shows, so that
 // the same water isn't counted twice.
-fn apply_first(edit tank: Estimate, edit events: List<Event>) {
-  (first, last_known) = (events.remove(0), tank.as_of)
-  events.retain(event => {
-    (:pour(_, liters), some(earliest)) = (event.change, event.earliest) else return true
-    if first.at < earliest or not shows_water(first, tank, liters) { return true }
-
-    // It's dated halfway through the time in which it could have come.
-    since = max(earliest, last_known)
-    tank.pour(liters, max(since + (first.at - since) / 2, tank.as_of))
-    false
-  })
-
+fn apply_first(edit tank: Estimate, edit events: Deque<Event>) {
+  first = events.remove(0)
+  if first.change is :report(level) { pour_shown(edit tank, edit events, level, first.at) }
   apply(edit tank, first)
 }
 
-// Whether this is a report that's above the estimate by at least half of a delivery.
-fn shows_water(event: Event, tank: Estimate, liters: Liters) -> Bool {
-  event.change is :report(level) and liters > 0 and (level - tank.level_at(event.at)) * 2 >= liters
+// A report shows a delivery if it's above the estimate by at least half of that delivery.
+fn pour_shown(edit tank: Estimate, edit events: Deque<Event>, level: Liters, reported_at: Moment) {
+  last_known = tank.as_of
+  events.retain(event => {
+    (:pour(_, liters), some(earliest)) = (event.change, event.earliest) else return true
+    is_shown = earliest <= reported_at and 0 < liters <= (level - tank.level_at(reported_at)) * 2
+    if not is_shown { return true }
+
+    // It's dated halfway through the time in which it could have come.
+    since = max(earliest, last_known)
+    tank.pour(liters, max(since + (reported_at - since) / 2, tank.as_of))
+    false
+  })
+}
+
+fn may_forget_first(events: Deque<Event>, now: Moment) -> Bool {
+  if events.size <= least_events { return false }
+
+  // An event is far ahead of `now` if the clock has been set back.
+  (now - events[0].at).abs() > memory
+    or events.count(event => event.change is :report(_)) > max_reports
+}
+
+fn Gauge.add(edit self, place: Size, take event: Event, now: Moment) {
+  @events.insert(place, event)
+
+  var events = Deque.of(@events)
+  while may_forget_first(events, now) { apply_first(edit @before_events, edit events) }
+
+  @events = events.into_list()
+  @replay()
 }
 
 fn Gauge.replay(edit self) {
-  if @events.size > max_events { apply_first(edit @before_events, edit @events) }
-
-  var events = copy @events
+  var events = Deque.of(@events)
   @estimate = @before_events
   while not events.is_empty() { apply_first(edit @estimate, edit events) }
 }
@@ -72,8 +93,7 @@ pub fn Gauge.record(edit self, take change: Change, now: Moment) {
   require if change is :report(level) { level <= @estimate.capacity }
 
   if change is :report(_) { @reported_at = now }
-  @events.push(Event { at: now, change })
-  @replay()
+  @add(@events.size, Event { at: now, change }, now)
 }
 
 // The times between which a truck was expected.
@@ -87,8 +107,7 @@ pub fn Gauge.pour(edit self, stop: Str, liters: Liters, window: Window, now: Mom
 
   // An event that's after `now` was recorded before the clock was set back.
   place = @events.find_where(event => latest < event.at <= now) else @events.size
-  @events.insert(place, Event { at: latest, change: :pour(stop, liters), earliest: window.first })
-  @replay()
+  @add(place, Event { at: latest, change: :pour(stop, liters), earliest: window.first }, now)
 }
 
 pub fn Gauge.correct_pour(edit self, stop: Str, liters: Liters) {

@@ -62,18 +62,35 @@ test "forgetting old events doesn't change the estimate" (steps: Steps) {
       change: Change = if is_report { :report(liters) } else { :pour("{now}", liters) }
       gauge.record(change, now)
       if is_report { plain.report(liters, now) } else { plain.pour(liters, now) }
-      expect gauge.estimate == plain and gauge.events.size <= max_events
+      expect gauge.estimate == plain and gauge.events.size <= 34  // A week has that many.
     }
   }
 }
 
 test "a delivery from before all that's remembered changes nothing" {
   var gauge = gauge_at(0)
-  for hour in 1..=30 { gauge.record(:report(4000 - hour * 40), start + 1h * hour) }
+  for day in 1..=30 { gauge.record(:report(4000 - day * 40), start + 24h * day) }
 
   before = copy gauge
-  gauge.pour("a", 500, Window { first: start, last: start + 1m }, start + 30h)
-  expect gauge == before
+  gauge.pour("a", 500, Window { first: start, last: start + 1m }, start + 24h * 30)
+  expect gauge == before and gauge.events.size == 24
+}
+
+test "a flood of reports doesn't fill a gauge" {
+  var gauge = gauge_at(0)
+  gauge.pour("a", 3000, half_day, start)
+  for minute in 1..=300 { gauge.record(:report(3000 - minute), start + 1m * minute) }
+
+  gauge.correct_pour("a", 0)
+  expect gauge.events.size == 200 and gauge.estimate.level == 2700
+}
+
+test "a gauge still forgets after the clock is set back" {
+  var gauge = gauge_at(0)
+  gauge.record(:report(0), start + 24h * 365)
+  for day in 1..=30 { gauge.record(:pour("{day}", 1000), start + 24h * day) }
+
+  expect gauge.events.size == 24
 }
 
 test "water that a report has shown isn't added again when a wrong figure is corrected" {
@@ -177,7 +194,7 @@ fn Twins.compare(self, now: Moment) {
 test "a gauge agrees with a plain model, whatever it's told and in whatever order" (talks: Talks) {
   var twins = Twins(), now = start
 
-  // The later spells push the earlier ones' events out of the gauge.
+  // The later spells can push the earlier ones' events out of the gauge.
   for _ in 0..3 {
     now += 1h
     twins.trips = [trip_from(0, now), trip_from(1, now)]
