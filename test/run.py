@@ -84,6 +84,28 @@ def hire(control, name):
     return driver["token"]
 
 
+def busy_tank(control, steward, tanks):
+    """Sends the first of a ward's tanks one load and then 2,000 more, which is a week of a truck
+    every five minutes. Its steward then denies the earliest."""
+    for other in tanks[1:]:
+        call(control, "PATCH", f"/tanks/{other}", {"in_service": False})
+    path = f"/tanks/{tanks[0]}"
+    before = call(control, "PATCH", path, {"daily_use": 1})
+    call(control, "PUT", f"{path}/stewards/{steward}", status=204)
+    point = add(control, "/filling-points", {"name": "Hydrant", "neighborhoods": [before["neighborhood"]]})
+
+    def deliver(driver):
+        stop = add(driver, "/rounds", {"filling_point": point["id"], "load": 100})["stops"][0]["id"]
+        call(driver, "POST", f"/stops/{stop}/delivery", {"liters": 100})
+        return stop
+
+    earliest = deliver(hire(control, "cheat"))
+    drivers = [hire(control, f"shuttle{n}") for n in range(20)]
+    in_parallel(lambda driver: [deliver(driver) for _ in range(100)], drivers)
+    call(control, "POST", f"/stops/{earliest}/confirmation", {"liters": 0})
+    assert call(control, "GET", path)["level"] == before["level"] + 200_000
+
+
 server = start()
 try:
     admin = call(None, "POST", "/login", ADMIN)
@@ -99,6 +121,7 @@ try:
     stop = rounds[0]["stops"][0]
     call(control, "PUT", f"/tanks/{stop['tank']}/stewards/{admin['id']}", status=204)
     call(control, "POST", f"/stops/{stop['id']}/confirmation", {"liters": stop["planned"], "note": "é" * 500})
+    timed("a busy tank", lambda: busy_tank(control, admin["id"], tanks[999::1000]))
 
     server.kill()
     server.wait()
