@@ -7,18 +7,46 @@
   liters per person at its stops, so a tank that is used wastefully doesn't get a larger share.
 - **Does the control room's ruling on a dispute count as a confirmation?** Taken as yes, if it lies
   between the driver's and the steward's figures. Without a steward's answer there's no credit.
+- **When does a tank count as empty?** Only at a report of 0. A steward who reports the 50 liters
+  below the tap each day halves the rate each time. After a week it's 19 liters a day and not 2,400,
+  and a full tank seems to last eight months. Should the last few percent count as empty?
+- **How much water ends a tank's wait?** Any amount. A tank that's been dry for three days, and is
+  planned the 1 liter that a clinic left over, goes behind every other dry tank. Should it keep its
+  place until it has had, say, a day's water?
 - **How long is water "on its way"?** Taken as 12 hours at most. After that a stop lapses, since a
-  truck that broke down would otherwise keep every other truck from a dry tank.
+  truck that broke down would otherwise keep every other truck from a dry tank. If it does come after
+  14 hours, and the steward reported 0 at 13, its water is taken to be gone and the rate doubles. A
+  `level` with the confirmation mends only the level. Should an answer say when the truck came?
 - **Which truck's water does a level report show?** A report doesn't say, so it's judged by size (see
-  Estimates). If loads of different sizes are due at one tank, or the estimate was far too low, the
-  wrong one can be picked, and the level is off until the next report. Should stewards be asked?
+  Estimates). If loads of different sizes are due at one tank, or the estimate was far off either
+  way, a load can be missed or counted twice until the next report. Should stewards be asked?
+- **Can a steward take back a report?** No. Typing 400 and then 4,000 mends the level, but leaves the
+  rate doubled until later reports wear it down. Should a second report within minutes replace it?
+- **Does a rate that the control room sets outrank earlier use?** No. The next report averages in the
+  days before it, and so can halve it at once. Should that report only set the level?
+- **Should a few tanks be able to hold up the rest?** They can. Four that drivers keep skipping are
+  offered again and again, until the control room closes their roads. Four clinics whose reserve is
+  their whole capacity take every round, for a few liters each. Should a skipped tank rest, and a
+  reserve be at most nine tenths of a tank?
+- **Should four clinics be filled while a fifth is below its reserve?** They are, since a round has
+  four stops, and the load would otherwise go unused. The alternative is a longer round.
+- **Should closing a road call off the stops behind it?** It doesn't, and the driver isn't told. Nor
+  does shrinking a tank, or disabling a driver. The control room has to call the round off.
+- **Who checks a driver where there's no other steward?** Nobody. The tank is still served, on the
+  driver's word, and there's no credit until a steward is appointed and confirms it.
+- **May someone in the control room drive?** They may, and can then appoint a second account of their
+  own as a steward, and confirm their own liters. Should the two jobs be kept apart?
+- **Do a replaced tank's people still count?** Yes, so they count twice in liters per person, unless
+  the control room lowers the old tank's `people` to 1. Should a tank be able to be retired?
+- **How late can an answer still move the estimate?** A week, at a busy tank (see Estimates). After a
+  later ruling, the level is off until the next report. A longer memory would slow every round.
 
 ## Rules that must always hold
 1. A driver is never told to drop more than the truck carries.
 2. No drop is planned that is more than the tank's estimated room, counting water on its way.
 3. Clinics below their reserve come first, and then the tanks that will have been dry longest.
 4. A load is shared fairly: it goes to the people on the round who have the least each.
-5. A truck is never sent down a road that it can't use.
+5. No stop is planned down a road that the truck can't use.
 6. A driver is credited only for confirmed liters, only once, and never on their own word.
 7. Only a tank's stewards speak for it, and what anyone said about a delivery is never rewritten.
 8. A tank's estimate moves only by a delivery to it, its steward's report or the control room's
