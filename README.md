@@ -111,34 +111,39 @@ Proved of what the planner is given, and of what's saved:
   fits in it. That a driver who may have a round is given one is only tested.
 - A level falls at the tank's rate of use, and reaches 0 at its dry time. A delivery adds its liters,
   up to the brim. A report sets the level, and at most halves or doubles the rate. Which events are
-  applied to a tank, and in what order, is only tested.
+  applied to a tank, in what order, and the dry time of a tank that's reported empty are only tested.
 
 Proved of deliveries:
-- A stop earns nothing until someone other than its driver confirms it. It then earns the ruling if
-  there is one, or else the lower of the steward's figure and any from the driver, and never more
+- A stop earns nothing until an account other than its driver's confirms it. It then earns the ruling
+  if there is one, or else the lower of the steward's figure and any from the driver, and never more
   than was planned. Adding up a driver's credit is only tested.
 - A stop takes an answer exactly when NOTES.md allows it, and is disputed exactly when its two
   figures differ and there's no ruling.
 
 Proved for every route and job:
 - Only a stop's driver reports it, only its tank's steward confirms it and only the control room
-  settles it, each once. A plan never changes, and never sends a truck down a road that it can't use.
+  settles it, each once.
+- When a round is planned, its truck can use the road to each stop. A plan never changes afterward,
+  even if a road is closed.
 - Only the control room changes places, trucks, stewards, or a tank's details other than its capacity
   and estimate. Only a tank's steward changes when its level was last reported.
 
 Checked on every change, before it's saved, and not proved:
 - A new round fits in its truck, and in its tanks with all the water that's on its way.
-- Every answer about a stop is passed on to its tank's estimate. Nothing else moves an estimate but
-  its steward's report, or a capacity or rate of use that the control room sets.
+- Every answer about a stop is passed on to its tank's estimate, though what that does to the level
+  is only tested. Nothing else moves an estimate but its steward's report, or a capacity or rate of
+  use that the control room sets.
 
 Only tested:
 - How a report corrects the rate of use, and how deliveries that are heard of late, or corrected, fit
-  among reports. Drawn histories are compared with a plain model, and with a true tank whose trucks
-  all bring the same load.
+  among reports. Drawn histories, including busy weeks, are compared with a plain model, and with a
+  true tank whose trucks all bring the same load.
+- That a tank holds the liters that were confirmed within a week, however many trucks came.
 - The totals, the boards and the 12-hour lapse. Drawn days on the whole server are compared with a
   ledger that works out every level, dry time, drop and credit for itself.
 - Who may see what, though the checks for reading one tank or one round are proved. A dispute is
   hidden from other drivers and stewards, except that a driver's next drop shows a tank's room.
 - What survives a crash, and requests that arrive together.
 
-With the largest city, of 10,000 tanks, a round takes about 10 ms to plan.
+With the largest city, of 10,000 tanks, a round takes about 10 ms to plan at first, and 20 to 50 ms
+once each tank has had two dozen deliveries.

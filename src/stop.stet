@@ -113,7 +113,7 @@ pub fn Stop.credited(self) -> Liters {
 pub fn Stop.poured(self) -> Liters? {
   claim (result is none) == (@delivery is none and @confirmation is none)
 
-  // No liter is paid for that isn't counted in the tank, and a steward outranks the driver.
+  // No liter is paid for that the tank isn't told of, and a steward outranks the driver.
   claim @credited() <= (result else 0) <= @plan.liters
   claim if @ruling is some(ruled) { result == ruled.liters }
   claim if @ruling is none and @confirmation is some(seen) { result == seen.liters }
