@@ -1,0 +1,51 @@
+// Opens old_data/, which the server wrote in a scene on 2027-01-09, when a reserve could still fill
+// a tank and every report corrected the rate. The scene took a day, and began with `in_town`.
+import server/scenarios { kill, move_clock, start, TestClient, write_file }
+import ./scene { log_in, with_server }
+
+const saved_files = embed "old_data/"
+
+// Passes `scene` the control room, a few seconds after the data was saved.
+fn with_old_data(scene: fn(TestClient)) {
+  with_server(() => {
+    kill()
+    for (name, bytes) in saved_files { write_file("data/{name}", bytes) }
+    move_clock(24h + 5s)
+    start([])
+    scene(log_in("admin").client)
+  })
+}
+
+fn path_of(control: TestClient, name: Str) -> Text {
+  tanks = control.get("/tanks")
+  for i in 0..tanks.int_at("items.size") {
+    if tanks.text_at("items.{i}.name") == name { return "/tanks/{tanks.text_at("items.{i}.id")}" }
+  }
+
+  panic("there's a tank with that name")
+}
+
+test "old data opens with its stops and its drivers' credit" with scenarios {
+  with_old_data(control => {
+    stops = control.get("{path_of(control, "Corner")}/stops")
+    shown = List.filled_by(stops.int_at("items.size"), i => {
+      ["status", "planned", "credited"].map(field => stops.json_at("items.{i}.{field}")).join(" ")
+    })
+
+    expect shown
+      == [`"on_the_way" 700 0`, `"skipped" 200 0`, `"disputed" 500 300`, `"confirmed" 1000 1000`]
+    expect log_in("sipho").client.get("/me").int_at("credited") == 1300
+    expect log_in("zodwa").client.get("/me").int_at("credited") == 0
+  })
+}
+
+// A report halved the rate that had just been set at one tank, and reports of 50 liters halved the
+// other's. Changing a capacity replays them.
+test "old reports count as they did when they were made" with scenarios {
+  with_old_data(control => {
+    for (name, level, daily_use) in [("Halved", 4900, 3050), ("Dregs", 50, 1200)] {
+      tank = control.patch(path_of(control, name), `{"capacity":6000}`)
+      expect tank.int_at("level") == level and tank.int_at("daily_use") == daily_use
+    }
+  })
+}

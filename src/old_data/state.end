@@ -1,0 +1,2 @@
+
+2840893374 17705 41 2 4875
