@@ -38,6 +38,19 @@ pub fn add_tank(
   created(control.post("/tanks", `{"capacity":5000,"daily_use":2400,` + "{where_it_is},{more}}"))
 }
 
+// A street tank whose people use the usual 25 liters a day each.
+pub fn add_street_tank(
+  control: TestClient,
+  neighborhood: Str,
+  name: Str,
+  people: Int,
+  capacity: Int = 5000,
+  level: Int = 0,
+) -> Text {
+  tank = json.object().put("name", name).put("neighborhood", neighborhood).put("people", people)
+  created(control.post("/tanks", tank.put("capacity", capacity).put("level", level).finish()))
+}
+
 pub fn appoint(control: TestClient, tank: Str, steward: Person) {
   expect control.put("/tanks/{tank}/stewards/{steward.id}", "").status() == 204
 }
@@ -113,4 +126,12 @@ pub fn Town.tank_has(self, field: Str) -> Int { @control.get("/tanks/{@tank}").i
 // Sends someone's answer about a stop, such as its "delivery" or its "confirmation".
 pub fn says(person: Person, stop: Str, answer: Str, liters: Int) -> Reply {
   person.client.post("/stops/{stop}/{answer}", json.object().put("liters", liters).finish())
+}
+
+pub fn reports(steward: Person, tank: Str, level: Int) -> Reply {
+  steward.client.post("/tanks/{tank}/level", json.object().put("level", level).finish())
+}
+
+pub fn level_and_rate(tank: Reply) -> (Int, Int) {
+  (tank.int_at("level"), tank.int_at("daily_use"))
 }

@@ -1,5 +1,8 @@
 import server/scenarios { move_clock }
-import ./scene { add_neighborhood, add_tank, join, log_in, with_server }
+import ./scene {
+  add_neighborhood, add_street_tank, add_tank, in_town, join, level_and_rate, log_in, reports, Town,
+  with_server,
+}
 
 test "a steward's report sets the level and corrects the rate of use" with scenarios {
   with_server(() => {
@@ -45,5 +48,35 @@ test "a tank has up to 20 stewards" with scenarios {
 
     expect control.put("/tanks/{tank}/stewards/{people[20].id}", "").contains("too_many")
     scene.appoint(control, tank, people[0])
+  })
+}
+
+// Adds a tank that Thandi looks after.
+fn her_tank(town: Town, people: Int, capacity: Int, level: Int) -> Text {
+  tank = add_street_tank(town.control, town.hill, "Hers", people, capacity, level)
+  scene.appoint(town.control, tank, town.thandi)
+  tank
+}
+
+test "the water below the tap counts as none" with scenarios {
+  in_town(town => {
+    tank = her_tank(town, people: 96, capacity: 5000, level: 0)
+    added_at = town.control.get("/tanks/{tank}").text_at("dry_at")
+    for level in [50, 50, 50, 50, 50, 50, 50, 100] {
+      move_clock(24h)
+      report = reports(town.thandi, tank, level)
+      expect level_and_rate(report) == (0, 2400) and report.text_at("dry_at") == added_at
+    }
+
+    move_clock(24h)
+    expect level_and_rate(reports(town.thandi, tank, 101)) == (101, 2400)
+  })
+}
+
+test "the water below the tap counts as none in a confirmation too" with scenarios {
+  in_town(town => {
+    stop = town.plan_stop(100)
+    _ = town.thandi.client.post("/stops/{stop}/confirmation", `{"liters":100,"level":100}`)
+    expect town.tank_has("level") == 0
   })
 }
