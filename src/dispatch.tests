@@ -12,7 +12,7 @@ import ./scene { add_filling_point, add_neighborhood, appoint, in_town, join, Pe
 type Pick = Int where 0 <= it <= 6
 type Hours = Int where 1 <= it <= 7
 type TruckLoad = Int where 1 <= it <= 9000
-type Portion = nothing | half | all
+type Portion = nothing | a_little | half | all
 type Point = dam | borehole  // The borehole only serves Vlei.
 
 type TankChange =
@@ -43,6 +43,7 @@ type Actions = List<Action> where it.size <= 24
 fn Portion.of(self, liters: Int) -> Int {
   match self {
     :nothing => 0
+    :a_little => liters / 50
     :half => liters / 2
     :all => liters
   }

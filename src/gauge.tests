@@ -293,3 +293,24 @@ test "once every figure is right, no water has been counted twice or lost" (
 
   expect gauge.estimate.level_at(now) == level and gauge.estimate.daily_use == 2400
 }
+
+// ## What would leave a dry tank waiting
+
+type Readings = List<(Hours, Liters)> where it.size <= 30
+
+test "a tank with nothing above its tap stays dry, and keeps its rate" (
+  capacity: Capacity,
+  daily_use: LitersPerDay,
+  readings: Readings,
+) {
+  var gauge = Gauge(Estimate(capacity, 0, daily_use, start)), now = start
+  tap = capacity / 50
+  for (hours, below_tap) in readings {
+    now += hours * 1h
+    gauge.record(:report(max(tap - below_tap, 0)), now)
+    expect gauge.estimate.daily_use == daily_use and gauge.estimate.dry_at() == start
+  }
+
+  gauge.record(:report(tap + 1), now)
+  expect gauge.estimate.level == tap + 1
+}

@@ -87,7 +87,8 @@ pub fn PlainTank.latest(self) -> Snapshot {
         tank = Snapshot { ..tank.later(now), capacity, level, supplied: tank.supplied - lost }
       }
       :delivery(stop, _, liters) => if not counted.has(stop) { tank = tank.topped_up(liters, now) }
-      :level(level) => {
+      :level(seen) => {
+        level = if seen <= tank.capacity / 50 { 0 } else { seen }
         last_known = tank.at
         for later in facts[place..] {
           :delivery(stop, planned_at, liters) = later.fact else continue
