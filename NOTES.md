@@ -7,9 +7,6 @@
   liters per person at its stops, so a tank that is used wastefully doesn't get a larger share.
 - **Does the control room's ruling on a dispute count as a confirmation?** Taken as yes, if it lies
   between the driver's and the steward's figures. Without a steward's answer there's no credit.
-- **When does a tank count as empty?** Only at a report of 0. A steward who reports the 50 liters
-  below the tap each day halves the rate each time. After a week it's 19 liters a day and not 2,400,
-  and a full tank seems to last eight months. Should the last few percent count as empty?
 - **How much water ends a tank's wait?** Any amount. A tank that's been dry for three days, and is
   planned the 1 liter that a clinic left over, goes behind every other dry tank. Should it keep its
   place until it has had, say, a day's water?
@@ -58,6 +55,8 @@ Estimates
   Changing its `people` later doesn't change its rate of use.
 - A report averages the use since the last one with one day at the old rate, leaving out time spent
   dry. It can at most halve or double the rate.
+- A reported level of a fiftieth of the tank's capacity or less counts as 0, in a confirmation too.
+  The `level` that a tank is added with is taken as it's given.
 - A report of 0 never lowers the rate, and one that shows unexplained water leaves it alone.
 - A driver's word raises the estimate until a steward says otherwise. The tank shows those liters as
   `unconfirmed`.

@@ -160,13 +160,13 @@ test "a day's loads are all in the tank when they're confirmed later, newest fir
 test "water that a report has shown isn't doubled, though many reports have followed"
     with scenarios {
   at_large_tank(town => {
-    stop = town.plan_stop(2000)
+    stop = town.plan_stop(6000)
     for _ in 0..30 {
       move_clock(15m)
-      _ = town.thandi.client.post("/tanks/{town.tank}/level", `{"level":2000}`)
+      _ = town.thandi.client.post("/tanks/{town.tank}/level", `{"level":6000}`)
     }
 
-    _ = says(town.sipho, stop, "delivery", 2000)
-    expect town.tank_has("level") == 2000
+    _ = says(town.sipho, stop, "delivery", 6000)
+    expect town.tank_has("level") == 6000
   })
 }

@@ -111,6 +111,13 @@ pub fn Estimate.set_capacity(edit self, capacity: Capacity, now: Moment) {
   @capacity = capacity
 }
 
+// The level that a steward's reading counts as. A tank's last fiftieth lies below its tap.
+pub fn Estimate.without_dregs(self, level: Liters) -> Liters {
+  claim result == if level <= @capacity / 50 { 0 } else { level }
+
+  if level * 50 <= @capacity { 0 } else { level }
+}
+
 // Takes a steward's word for the level, and learns from how much has gone since the last report.
 pub fn Estimate.report(edit self, level: Liters, now: Moment) {
   require level <= @capacity

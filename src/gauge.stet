@@ -92,8 +92,10 @@ fn Gauge.replay(edit self) {
 pub fn Gauge.record(edit self, take change: Change, now: Moment) {
   require if change is :report(level) { level <= @estimate.capacity }
 
-  if change is :report(_) { @reported_at = now }
-  @add(@events.size, Event { at: now, change }, now)
+  :report(level) = change else return @add(@events.size, Event { at: now, change }, now)
+
+  @reported_at = now
+  @add(@events.size, Event { at: now, change: :report(@estimate.without_dregs(level)) }, now)
 }
 
 // The times between which a truck was expected.

@@ -61,7 +61,12 @@ test "forgetting old events doesn't change the estimate" (steps: Steps) {
       now += 5h
       change: Change = if is_report { :report(liters) } else { :pour("{now}", liters) }
       gauge.record(change, now)
-      if is_report { plain.report(liters, now) } else { plain.pour(liters, now) }
+      if is_report {
+        plain.report(plain.without_dregs(liters), now)
+      } else {
+        plain.pour(liters, now)
+      }
+
       expect gauge.estimate == plain and gauge.events.size <= 34  // A week has that many.
     }
   }
@@ -103,10 +108,10 @@ test "water that a report has shown isn't added again when a wrong figure is cor
 
 test "water that no report has shown isn't lost when a small figure is corrected" {
   var gauge = gauge_at(0)
-  gauge.record(:report(60), start + 1h)
-  gauge.pour("a", 100, half_day, start + 1h)
+  gauge.record(:report(240), start + 1h)
+  gauge.pour("a", 400, half_day, start + 1h)
   gauge.correct_pour("a", 3000)
-  expect gauge.estimate.level == 3060
+  expect gauge.estimate.level == 3240
 }
 
 test "a load that never came doesn't make another count twice" {
