@@ -1,6 +1,8 @@
 import tasks
 import server/scenarios { kill, move_clock, start, wait }
-import ./scene { add_neighborhood, add_tank, drops, in_town, says }
+import ./scene {
+  add_filling_point, add_neighborhood, add_street_tank, add_tank, ask, drops, in_town, says, Town,
+}
 
 test "a round serves the clinic first, and divides the rest by people" with scenarios {
   in_town(town => {
@@ -124,5 +126,55 @@ test "a driver gets 100 rounds in a South African day" with scenarios {
     expect town.ask(town.sipho).contains("too_many")
     move_clock(2m)
     expect town.ask(town.sipho).status() == 201
+  })
+}
+
+// ## A token drop
+
+// Tank A has been dry for 72 hours, and four others, named for their people, for one. Returns a
+// filling point that serves them all, and one that serves only A.
+fn after_three_dry_days(town: Town) -> (Text, Text) {
+  (flats, vlei) = (add_neighborhood(town.control, "Flats"), add_neighborhood(town.control, "Vlei"))
+  _ = add_street_tank(town.control, flats, "A", people: 400)
+  move_clock(71h)
+  for people in reverse 100..104 { _ = add_street_tank(town.control, vlei, "P{people}", people) }
+
+  move_clock(1h)
+  (
+    add_filling_point(town.control, "All", [flats, vlei]),
+    add_filling_point(town.control, "A", [flats]),
+  )
+}
+
+test "a token drop doesn't cost a dry tank its turn, whether or not it has come" with scenarios {
+  in_town(town => {
+    (for_all, _) = after_three_dry_days(town)
+    first = ask(town.sipho, for_all, load: 100)
+    expect drops(first) == "A 100"
+
+    // The board still goes by when the water runs out.
+    if each(false, true) {
+      _ = says(town.sipho, first.text_at("stops.0.id"), "delivery", 100)
+      board = town.control.get("/boards/running-dry")
+      expect board.text_at("items.5.name") == "A"
+    }
+
+    expect drops(ask(town.hire("zodwa", 10_000), for_all))
+      == "A 4900, P103 1717, P102 1700, P101 1683"
+  })
+}
+
+test "an eighth of a day's use ends a dry tank's wait, and a liter less doesn't" with scenarios {
+  in_town(town => {
+    (for_all, for_a) = after_three_dry_days(town)
+    load = each(1249, 1250)
+    expect drops(ask(town.sipho, for_a, load)) == "A {load}"
+
+    second = drops(ask(town.hire("zodwa", 10_000), for_all))
+    if load == 1249 {
+      expect second.starts_with("A 3751, ")
+    } else {
+      expect second == "P103 2537, P102 2512, P101 2488, P100 2463"
+    }
   })
 }

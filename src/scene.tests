@@ -95,9 +95,9 @@ pub fn in_town(scene: fn(Town)) {
   })
 }
 
-pub fn Town.hire(self, name: Str) -> Person {
+pub fn Town.hire(self, name: Str, capacity: Int = 6000) -> Person {
   driver = join(name)
-  _ = add_truck(@control, name, driver)
+  _ = add_truck(@control, name, driver, capacity)
   driver
 }
 
