@@ -140,7 +140,7 @@ fn Ledger.expected_drops(
       capacity: water.capacity,
       reserve: tank.reserve,
       has: water.level_at(now) + coming,
-      dry_at: water.topped_up(coming, now).dry_at(),
+      queued_at: water.topped_up(coming, now).queued_at(),
     })
   }
 

@@ -1,14 +1,14 @@
 // A slow model of how a round is chosen and divided, written from NOTES.md. It shares no code with
 // the program.
 
-// A tank that the truck can reach. `has` and `dry_at` count the water on its way.
+// A tank that the truck can reach. `has` and `queued_at` count the water on its way.
 pub data Candidate {
   name: Text,
   people: Int,
   capacity: Int,
   reserve: Int,
   has: Int,
-  dry_at: Moment,
+  queued_at: Moment,
 }
 
 fn Candidate.short_by(self) -> Int { max(@reserve - @has, 0) }
@@ -16,7 +16,7 @@ fn Candidate.short_by(self) -> Int { max(@reserve - @has, 0) }
 // Returns each stop's name and liters, the most urgent first.
 pub fn plain_round(load: Int, tanks: [Candidate]) -> List<(Text, Int)> {
   var stops = tanks.filter(tank => tank.short_by() > 0 or tank.has * 10 <= tank.capacity * 9)
-  stops.sort_by(tank => (tank.short_by() == 0, tank.dry_at, -tank.people))
+  stops.sort_by(tank => (tank.short_by() == 0, tank.queued_at, -tank.people))
   stops.truncate(4)
 
   only_reserves = stops.sum(tank => tank.short_by()) > load

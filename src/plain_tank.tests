@@ -18,6 +18,8 @@ pub data Snapshot {
   ran_dry: Moment? = none,
   supplied: Int,  // the last report's level, and what has come since
   wet_time: Duration = 0s,
+  turn: Moment? = none,  // when it ran dry, if it hasn't had enough water since
+  brought: Int = 0,      // since then
 }
 
 pub fn Snapshot.level_at(self, now: Moment) -> Int {
@@ -28,6 +30,14 @@ pub fn Snapshot.dry_at(self) -> Moment {
   @ran_dry else (@at + (@level * 86_400).ceil_div(@daily_use) * 1s)
 }
 
+pub fn Snapshot.queued_at(self) -> Moment { @turn else @dry_at() }
+
+// A tank's wait is over once it's been brought an eighth of a day's use, or is seen to hold that.
+fn Snapshot.served(self, seen: Int = 0) -> Snapshot {
+  is_over = @turn is none or max(@brought, seen) >= @daily_use.ceil_div(8)
+  if is_over { Snapshot { ..self, turn: none, brought: 0 } } else { self }
+}
+
 fn Snapshot.later(self, now: Moment) -> Snapshot {
   Snapshot {
     ..self,
@@ -35,6 +45,7 @@ fn Snapshot.later(self, now: Moment) -> Snapshot {
     level: @level_at(now),
     ran_dry: if @level_at(now) == 0 { @dry_at() } else { none },
     wet_time: @wet_time + max(min(now, @dry_at()) - @at, 0s),
+    turn: if @level_at(now) == 0 { @queued_at() } else { @turn },
   }
 }
 
@@ -42,7 +53,8 @@ pub fn Snapshot.topped_up(self, liters: Int, now: Moment) -> Snapshot {
   if liters == 0 { return self }
 
   level = min(@level_at(now) + liters, @capacity)
-  Snapshot { ..@later(now), level, ran_dry: none, supplied: @supplied + liters }
+  (supplied, brought) = (@supplied + liters, @brought + liters)
+  Snapshot { ..@later(now), level, ran_dry: none, supplied, brought }.served()
 }
 
 fn Snapshot.seen_at(self, level: Int, now: Moment) -> Snapshot {
@@ -56,7 +68,9 @@ fn Snapshot.seen_at(self, level: Int, now: Moment) -> Snapshot {
     level,
     ran_dry: if level == 0 { min(@dry_at(), now) } else { none },
     supplied: level,
-  }
+    turn: @later(now).turn,
+    brought: @brought,
+  }.served(level)
 }
 
 pub data PlainTank { first: Snapshot, facts: List<Dated> = [] }
@@ -80,7 +94,7 @@ pub fn PlainTank.latest(self) -> Snapshot {
   for place, dated in facts {
     now = dated.at
     match dated.fact {
-      :daily_use(daily_use) => tank = Snapshot { ..tank.later(now), daily_use }
+      :daily_use(daily_use) => tank = Snapshot { ..tank.later(now), daily_use }.served()
       :capacity(capacity) => {
         lost = max(tank.level_at(now) - capacity, 0)
         level = tank.level_at(now) - lost
