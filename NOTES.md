@@ -7,9 +7,6 @@
   liters per person at its stops, so a tank that is used wastefully doesn't get a larger share.
 - **Does the control room's ruling on a dispute count as a confirmation?** Taken as yes, if it lies
   between the driver's and the steward's figures. Without a steward's answer there's no credit.
-- **How much water ends a tank's wait?** Any amount. A tank that's been dry for three days, and is
-  planned the 1 liter that a clinic left over, goes behind every other dry tank. Should it keep its
-  place until it has had, say, a day's water?
 - **How long is water "on its way"?** Taken as 12 hours at most. After that a stop lapses, since a
   truck that broke down would otherwise keep every other truck from a dry tank. If it does come after
   14 hours, and the steward reported 0 at 13, its water is taken to be gone and the rate doubles. A
@@ -42,6 +39,7 @@
 1. A driver is never told to drop more than the truck carries.
 2. No drop is planned that is more than the tank's estimated room, counting water on its way.
 3. Clinics below their reserve come first, and then the tanks that will have been dry longest.
+   A tank that has run dry doesn't lose its turn for less than three hours' water.
 4. A load is shared fairly: it goes to the people on the round who have the least each.
 5. No stop is planned down a road that the truck can't use.
 6. A driver is credited only for confirmed liters, only once, and never on their own word.
@@ -70,7 +68,12 @@ Rounds
 - A tank that's over nine tenths full gets no stop, unless it's a clinic below its reserve.
 - Water on its way counts toward a clinic's reserve and toward a tank's place in the queue. It
   doesn't count on the running-dry board.
-- Of two tanks that run dry at the same moment, the one with more people comes first.
+- A tank that runs dry keeps that time as its place until the water brought since, with any on its
+  way, adds up to an eighth of its daily use, or a steward reports that much in it. Running dry again
+  meanwhile changes nothing. `dry_at` and the running-dry board still say when the water runs out.
+- That eighth goes by the latest rate, after any report or setting has changed it. A reported level
+  isn't added to the water that was brought.
+- Of two tanks with the same place in the queue, the one with more people comes first.
 - Reserves are made up first, and each other stop then gets 100 liters, in order, before the rest is
   evened out. A reserve doesn't count as water that a clinic's people have.
 - If the load can't make up the reserves, those clinics share all of it, by liters per person.

@@ -1,8 +1,11 @@
-// A tank's estimated level, which falls at its rate of use, and how a steward's report corrects
-// that rate.
+// A tank's estimated level, which falls at its rate of use, how a steward's report corrects that
+// rate, and the tank's place in the queue.
 import ./amounts { Capacity, Liters, LitersPerDay }
 
 const seconds_per_day = 86_400
+
+// A tank ran dry at `since`, and what it has been brought since then is too little to end its wait.
+pub data Wait { since: Moment, brought: Int }
 
 pub data Estimate {
   capacity: Capacity,
@@ -14,6 +17,8 @@ pub data Estimate {
   // Since the last report: its level plus all that was delivered, and how long there was water.
   supplied: Int,
   wet_time: Duration = 0s,
+
+  wait: Wait? = none,  // at `as_of`
 } where level <= capacity
 
 pub fn Estimate.new(
@@ -63,7 +68,35 @@ pub proof fn runs_dry_on_time(tank: Estimate, now: Moment) {
   claim (tank.level_at(now) == 0) == (now >= tank.dry_at())
 }
 
-// A tank that had run dry by `now` has kept its place in the queue.
+// The tank's place in the queue. The earliest comes first.
+pub fn Estimate.queued_at(self) -> Moment { @wait?.since else @dry_at() }
+
+// Whether the tank is still owed its turn, having had less than three hours' water since it ran
+// dry.
+pub spec fn Estimate.is_owed(self, was: Estimate, added: Int, seen: Int, now: Moment) -> Bool {
+  (was.wait is not none or was.level_at(now) == 0)
+    and max((was.wait?.brought else 0) + added, seen) * 24 < 3 * @daily_use
+}
+
+// A tank that's owed its turn has kept its place, and any other goes by when it runs dry.
+spec fn Estimate.has_fair_place(self, was: Estimate, added: Int, seen: Int, now: Moment) -> Bool {
+  @queued_at()
+    == if @is_owed(was, added, seen, now) { min(was.queued_at(), now) } else { @dry_at() }
+}
+
+fn Estimate.wait_at(self, now: Moment) -> Wait? {
+  if @wait is none and @level_at(now) > 0 { return none }
+
+  // A wait that began after `now` did so before the clock was set back.
+  Wait { since: min(@queued_at(), now), brought: @wait?.brought else 0 }
+}
+
+// A wait ends with an eighth of a day's use, whether that was brought or a steward has `seen` it.
+fn Estimate.end_wait_if_served(edit self, seen: Liters = 0) {
+  if @wait is some(wait) and max(wait.brought, seen) >= @daily_use.ceil_div(8) { @wait = none }
+}
+
+// A tank that had run dry by `now` still shows when it did.
 spec fn Estimate.keeps_dry_time(self, was: Estimate, now: Moment) -> Bool {
   if was.level_at(now) == 0 { @dry_at() == was.dry_at() }
 }
@@ -71,6 +104,7 @@ spec fn Estimate.keeps_dry_time(self, was: Estimate, now: Moment) -> Bool {
 // Moves the estimate on to `now`, with nothing added.
 fn Estimate.advance(edit self, now: Moment) {
   (level, dry_at) = (@level_at(now), @dry_at())
+  @wait = @wait_at(now)
   @wet_time += min(@elapsed(now), @lasts(@level))
   @dry_since = if level == 0 { dry_at } else { none }
   @level = level
@@ -80,7 +114,7 @@ fn Estimate.advance(edit self, now: Moment) {
 pub fn Estimate.pour(edit self, liters: Liters, now: Moment) {
   claim @level_at(now) == min((old self).level_at(now) + liters, @capacity)
   claim @capacity == old @capacity and @daily_use == old @daily_use
-  claim if liters == 0 { self == old self }
+  claim if liters == 0 { self == old self } else { @has_fair_place(old self, liters, 0, now) }
 
   if liters == 0 { return }
 
@@ -88,19 +122,23 @@ pub fn Estimate.pour(edit self, liters: Liters, now: Moment) {
   @level = min(@level + liters, @capacity)
   @dry_since = none
   @supplied += liters
+  if edit @wait is some(wait) { wait.brought += liters }
+  @end_wait_if_served()
 }
 
 pub fn Estimate.set_daily_use(edit self, daily_use: LitersPerDay, now: Moment) {
-  claim @keeps_dry_time(old self, now)
+  claim @keeps_dry_time(old self, now) and @has_fair_place(old self, 0, 0, now)
   claim @daily_use == daily_use and @capacity == old @capacity
   claim @level_at(now) == (old self).level_at(now)
 
   @advance(now)
   @daily_use = daily_use
+  @end_wait_if_served()
 }
 
 pub fn Estimate.set_capacity(edit self, capacity: Capacity, now: Moment) {
   claim @keeps_dry_time(old self, now)
+  claim if @is_owed(old self, 0, 0, now) { @queued_at() == min((old self).queued_at(), now) }
   claim @capacity == capacity and @daily_use == old @daily_use
   claim @level_at(now) == min((old self).level_at(now), capacity)
 
@@ -128,6 +166,7 @@ pub fn Estimate.report(edit self, level: Liters, now: Moment) {
   }
 
   claim @level_at(now) == level and @capacity == old @capacity
+  claim @has_fair_place(old self, 0, level, now)
   claim old @daily_use <= 2 * @daily_use and @daily_use <= 2 * old @daily_use
 
   // A tank that still has water had it all along, whatever was estimated.
@@ -137,7 +176,8 @@ pub fn Estimate.report(edit self, level: Liters, now: Moment) {
   // A dry tank may have been emptied long ago, so it only shows the least that people use.
   daily_use = if level == 0 { max(learned, @daily_use) } else { learned }
   dry_since = if level == 0 { some(min(@dry_at(), now)) } else { none }
-  self = Estimate { ..Estimate(@capacity, level, daily_use, now), dry_since }
+  self = Estimate { ..Estimate(@capacity, level, daily_use, now), dry_since, wait: @wait_at(now) }
+  @end_wait_if_served(seen: level)
 }
 
 // Averages what was seen with one day at the old rate, so that a report counts for as much as the

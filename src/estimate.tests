@@ -46,6 +46,24 @@ test "a tank that's found dry keeps its place in the queue" {
   expect tank.dry_at() == start + 24h
 }
 
+test "a tank that has had enough waits afresh when it next runs dry" {
+  var tank = Estimate(5000, 0, 2400, start)
+  tank.pour(200, start + 10h)
+  tank.pour(99, start + 20h)
+  expect tank.queued_at() == start
+  tank.pour(1, start + 30h)
+  expect tank.queued_at() == start + 30h + 36s
+  tank.pour(299, start + 40h)
+  expect tank.queued_at() == start + 30h + 36s
+}
+
+test "a wait that began while the clock was far ahead doesn't leave a tank at the back" {
+  var tank = Estimate(5000, 0, 2400, start + 24h * 365)
+  tank.pour(100, start + 24h * 365)
+  tank.report(0, start)
+  expect tank.queued_at() == start
+}
+
 test "a tank that's found dry early is used faster than was thought" {
   var tank = Estimate(5000, 2000, 1000, start)
   tank.report(0, start + 24h)

@@ -194,6 +194,7 @@ fn Twins.compare(self, now: Moment) {
   (got, wanted) = (@gauge.estimate, @plain.latest())
   expect got.level_at(now) == wanted.level_at(now) and got.dry_at() == wanted.dry_at()
   expect got.daily_use == wanted.daily_use and got.capacity == wanted.capacity
+  expect got.queued_at() == wanted.queued_at()
 }
 
 test "a gauge agrees with a plain model, whatever it's told and in whatever order" (talks: Talks) {

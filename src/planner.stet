@@ -8,7 +8,7 @@ pub const max_stops = 4
 // A chosen stop gets at least this much, if it has the room and the load lasts.
 const least_drop = 100
 
-// A tank as the planner sees it. Only a clinic has a reserve. `dry_at` counts `on_the_way`.
+// A tank as the planner sees it. Only a clinic has a reserve. `queued_at` counts `on_the_way`.
 pub data Outlook {
   road: Road,
   people: People,
@@ -16,7 +16,7 @@ pub data Outlook {
   reserve: Liters,
   level: Liters,
   on_the_way: Liters,
-  dry_at: Moment,
+  queued_at: Moment,
 } where reserve <= capacity
 
 // `tank` is a position in the list that was given to `plan`.
@@ -29,7 +29,7 @@ fn Outlook.shortfall(self) -> Liters { max(@reserve - @level - @on_the_way, 0) }
 fn Outlook.wants_water(self) -> Bool { @shortfall() > 0 or @room() * 10 >= @capacity }
 
 // The lowest comes first.
-fn Outlook.rank(self) -> (Bool, Moment, Int) { (@shortfall() == 0, @dry_at, -@people) }
+fn Outlook.rank(self) -> (Bool, Moment, Int) { (@shortfall() == 0, @queued_at, -@people) }
 
 // ## The rules, in terms that the code doesn't use
 
@@ -42,7 +42,7 @@ spec fn is_waiting(tank: Outlook, size: TruckSize) -> Bool {
 
 spec fn comes_before(a: Outlook, b: Outlook) -> Bool {
   if is_short(a) != is_short(b) { return is_short(a) }
-  if a.dry_at == b.dry_at { a.people > b.people } else { a.dry_at < b.dry_at }
+  if a.queued_at == b.queued_at { a.people > b.people } else { a.queued_at < b.queued_at }
 }
 
 // What a stop is owed before the rest of a load is evened out.

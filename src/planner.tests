@@ -8,7 +8,7 @@ fn street(dry_in: Duration, people: People = 100, level: Liters = 0) -> Outlook 
     reserve: 0,
     level,
     on_the_way: 0,
-    dry_at: now + dry_in,
+    queued_at: now + dry_in,
   }
 }
 

@@ -29,15 +29,24 @@ pub fn Tank.outlook(self, on_the_way: Liters, now: Moment) -> Outlook {
   claim result.capacity == @gauge.estimate.capacity and result.reserve == @reserve
   claim result.road == @road and result.people == @people
 
-  // The tank's place in the queue is when it runs dry, counting the water on its way.
-  claim if on_the_way == 0 { result.dry_at == @gauge.estimate.dry_at() }
+  // The tank's place in the queue is when it runs dry, counting the water on its way, unless it's
+  // still owed its turn.
+  spec tank = @gauge.estimate
+  claim if on_the_way == 0 { result.queued_at == tank.queued_at() }
   claim if on_the_way > 0 {
-    result.dry_at == now + @gauge.estimate.lasts(min(result.level + on_the_way, result.capacity))
+    result.queued_at
+      == if tank.is_owed(tank, on_the_way, 0, now) {
+        min(tank.queued_at(), now)
+      } else {
+        now + tank.lasts(min(result.level + on_the_way, result.capacity))
+      }
   }
 
   // Water on its way never moves a tank up the queue, unless the clock has been set back.
-  claim if now >= @gauge.estimate.as_of and now >= (@gauge.estimate.dry_since else now) {
-    result.dry_at >= @gauge.estimate.dry_at()
+  claim if now >= tank.as_of
+      and now >= (tank.dry_since else now)
+      and now >= (tank.wait?.since else now) {
+    result.queued_at >= tank.queued_at()
   }
 
   // Water on its way is taken to arrive now, so that the next truck goes to someone else.
@@ -50,6 +59,6 @@ pub fn Tank.outlook(self, on_the_way: Liters, now: Moment) -> Outlook {
     reserve: @reserve,
     level: @gauge.estimate.level_at(now),
     on_the_way,
-    dry_at: expected.dry_at(),
+    queued_at: expected.queued_at(),
   }
 }

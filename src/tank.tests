@@ -46,11 +46,11 @@ test "a dry tank keeps its turn until it has had three hours' water, and no long
 
     seen = if news is :report(_) { tank.gauge.estimate.level } else { 0 }
     if tank.lasts_three_hours(brought) or tank.lasts_three_hours(seen) {
-      expect tank.outlook(0, now).dry_at == tank.gauge.estimate.dry_at()
+      expect tank.outlook(0, now).queued_at == tank.gauge.estimate.dry_at()
       return
     }
 
-    has_its_turn = tank.outlook(on_the_way, now).dry_at == start
+    has_its_turn = tank.outlook(on_the_way, now).queued_at == start
     expect has_its_turn == not tank.lasts_three_hours(brought + on_the_way)
   }
 }
