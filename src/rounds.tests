@@ -1,7 +1,8 @@
 import tasks
 import server/scenarios { kill, move_clock, start, wait }
 import ./scene {
-  add_filling_point, add_neighborhood, add_street_tank, add_tank, ask, drops, in_town, says, Town,
+  add_filling_point, add_neighborhood, add_street_tank, add_tank, ask, drops, in_town, Person, says,
+  Town,
 }
 
 test "a round serves the clinic first, and divides the rest by people" with scenarios {
@@ -176,5 +177,63 @@ test "an eighth of a day's use ends a dry tank's wait, and a liter less doesn't"
     } else {
       expect second == "P103 2537, P102 2512, P101 2488, P100 2463"
     }
+  })
+}
+
+// ## Skipped tanks
+
+const first_four = "T1 2500, T2 2500, T3 2500, T4 2500"
+
+// Five tanks ran dry an hour apart, and Musa has just skipped the first four. Returns Musa and the
+// filling point.
+fn after_four_skips(town: Town) -> (Person, Text) {
+  vlei = add_neighborhood(town.control, "Vlei")
+  for number in 1..=5 {
+    _ = add_street_tank(town.control, vlei, "T{number}", people: 100)
+    move_clock(1h)
+  }
+
+  (musa, point) = (town.hire("musa", 10_000), add_filling_point(town.control, "Borehole", [vlei]))
+  round = ask(musa, point)
+  expect drops(round) == first_four
+  for i in 0..4 {
+    expect says(musa, round.text_at("stops.{i}.id"), "delivery", 0).status() == 200
+  }
+
+  (musa, point)
+}
+
+test "a driver isn't sent back to tanks that they've skipped, but another is" with scenarios {
+  in_town(town => {
+    (musa, point) = after_four_skips(town)
+    expect drops(ask(musa, point)) == "T5 5000"
+    expect drops(ask(town.hire("zodwa", 10_000), point)) == first_four
+  })
+}
+
+test "a skipped tank is back in its driver's reach after four hours" with scenarios {
+  in_town(town => {
+    (musa, point) = after_four_skips(town)
+    pause = each(4h - 1s, 4h)
+    move_clock(pause)
+    expect drops(ask(musa, point)) == if pause == 4h { first_four } else { "T5 5000" }
+  })
+}
+
+test "a skip holds for a clinic, after a restart, and whatever the steward says" with scenarios {
+  in_town(town => {
+    _ = town.control.patch("/tanks/{town.tank}", `{"in_service":false}`)
+    clinic =
+      add_tank(town.control, town.hill, "Clinic", `"people":100,"kind":"clinic","reserve":2000`)
+    scene.appoint(town.control, clinic, town.thandi)
+    stop = town.plan_stop(1000)
+    move_clock(3h)
+    _ = says(town.sipho, stop, "delivery", 0)
+    expect says(town.thandi, stop, "confirmation", each(0, 500)).status() == 200
+
+    kill()
+    move_clock(3h)
+    start([])
+    expect town.ask(town.sipho).contains("no_work")
   })
 }
