@@ -34,6 +34,14 @@ pub fn start_round(edit state: State, edit tx: Tx, filling_point: Str, wanted: L
       }
   }
 
+  // No stop is at a tank that its driver couldn't get to in the last four hours.
+  claim if succeeds {
+    state.rounds.row(result) is some(saved) and every id in saved.stops {
+      state.stops.row(id) is some(stop)
+        and not has_skipped(old state, tx.user_id, stop.plan.tank, tx.now)
+    }
+  }
+
   (truck_id, truck) = access.truck_to_drive(state, tx)
   load = wanted else truck.capacity
   error.check(load <= truck.capacity, "That's more than the truck holds.", code: "bad_load")
@@ -100,6 +108,18 @@ fn check_free(state: State, tx: Tx, truck: Str) {
   if state.rounds.count_by(it => it.driver_and_day, (tx.user_id, calendar.day_of(tx.now)))
       >= max_daily_rounds {
     fail error.conflict("You've had too many rounds today.", code: "too_many")
+  }
+}
+
+// A skip is after `now` if the clock has been set back.
+spec fn has_skipped(state: State, driver: Text, tank: Text, now: Moment) -> Bool {
+  any id: Text {
+    state.stops.row(id) is some(stop)
+      and stop.plan.driver == driver
+      and stop.plan.tank == tank
+      and stop.delivery is some(said)
+      and said.liters == 0
+      and now - 4h < said.at < now + 4h
   }
 }
 

@@ -63,6 +63,7 @@ data Entry {
   planned_at: Moment,
   is_called_off: Bool = false,
   said: Int? = none,
+  said_at: Moment? = none,
   seen: Int? = none,
   ruled: Int? = none,
 }
@@ -121,6 +122,12 @@ fn Ledger.coming_to(self, tank: Int) -> Int {
 
 // ## Rounds
 
+fn Ledger.has_just_skipped(self, driver: Int, tank: Int, now: Moment) -> Bool {
+  @entries.filter(entry => entry.driver == driver and entry.tank == tank).any(entry => {
+    entry.said == 0 and entry.said_at is some(at) and now - at < 4h
+  })
+}
+
 fn Ledger.expected_drops(
   self,
   truck: Tanker,
@@ -132,6 +139,7 @@ fn Ledger.expected_drops(
   for number, tank in @tanks {
     is_served = tank.in_service and (tank.is_in_vlei or point is :dam)
     if not is_served or not truck.reaches(tank.road) { continue }
+    if @has_just_skipped(truck.driver, number, now) { continue }
 
     (water, coming) = (tank.water.latest(), @coming_to(number))
     reached.push(Candidate {
@@ -206,6 +214,7 @@ fn Ledger.deliver(edit self, place: Int, portion: Portion) {
   if entry.said is not none { return expect_refusal(reply, 409, "already_answered") }
 
   @entries[place].said = liters
+  @entries[place].said_at = time_at(reply, "delivery.at")
   @count_water(place, time_at(reply, "delivery.at"))
 }
 
@@ -479,6 +488,27 @@ test "the server agrees with the ledger through late answers, disputes and chang
     :change_truck(1, :size(:large)),
     :ask(1, :dam, none),
     :deliver(0, :all),
+  ])
+}
+
+test "the server agrees with the ledger through skips and token drops" with scenarios {
+  run_day([
+    :pass(5),
+    :deliver(0, :nothing),
+    :deliver(1, :a_little),
+    :deliver(2, :nothing),
+    :confirm(2, :a_little, :a_little),
+    :call_off(0),
+    :ask(0, :dam, none),
+    :call_off(4),
+    :change_truck(0, :hand_over),
+    :ask(2, :dam, 500),
+    :pass(3),
+    :change_truck(1, :hand_over),
+    :ask(0, :dam, 500),
+    :deliver(0, :nothing),
+    :pass(1),
+    :ask(0, :dam, none),
   ])
 }
 
