@@ -18,10 +18,8 @@
   rate doubled until later reports wear it down. Should a second report within minutes replace it?
 - **Does a rate that the control room sets outrank earlier use?** No. The next report averages in the
   days before it, and so can halve it at once. Should that report only set the level?
-- **Should a few tanks be able to hold up the rest?** They can. Four that drivers keep skipping are
-  offered again and again, until the control room closes their roads. Four clinics whose reserve is
-  their whole capacity take every round, for a few liters each. Should a skipped tank rest, and a
-  reserve be at most nine tenths of a tank?
+- **Should a few tanks be able to hold up the rest?** Four clinics whose reserve is their whole
+  capacity take every round, for a few liters each. Should a reserve be at most nine tenths of a tank?
 - **Should four clinics be filled while a fifth is below its reserve?** They are, since a round has
   four stops, and the load would otherwise go unused. The alternative is a longer round.
 - **Should closing a road call off the stops behind it?** It doesn't, and the driver isn't told. Nor
@@ -38,10 +36,11 @@
 ## Rules that must always hold
 1. A driver is never told to drop more than the truck carries.
 2. No drop is planned that is more than the tank's estimated room, counting water on its way.
-3. Clinics below their reserve come first, and then the tanks that will have been dry longest.
-   A tank that has run dry doesn't lose its turn for less than three hours' water.
+3. Of the tanks in a driver's reach, clinics below their reserve come first, and then those that will
+   have been dry longest. One that has run dry doesn't lose its turn for less than three hours' water.
 4. A load is shared fairly: it goes to the people on the round who have the least each.
-5. No stop is planned down a road that the truck can't use.
+5. No stop is planned down a road that the truck can't use, or at a tank that its driver has just
+   skipped.
 6. A driver is credited only for confirmed liters, only once, and never on their own word.
 7. Only a tank's stewards speak for it, and what anyone said about a delivery is never rewritten.
 8. A tank's estimate moves only by a delivery to it, its steward's report or the control room's
@@ -82,7 +81,8 @@ Rounds
 - A plan isn't changed by later reports, road closures or changes to a truck. The control room can
   call it off.
 - A driver has one truck. Neither gets a new round while one of their stops is on its way.
-- A skipped stop's tank goes back in the queue, until the control room changes its road.
+- For four hours after a driver reports 0 for a stop, that tank is out of that driver's reach, in any
+  truck, even if it's a clinic, and whatever its steward says. Other drivers are still sent there.
 
 Deliveries
 - Neither side can report more than was planned. A steward reports any extra water as a level.

@@ -132,7 +132,10 @@ test "a driver can't make a false delivery stick by skipping the tank many times
   at_large_tank(town => {
     stop = town.plan_stop(6000)
     _ = says(town.sipho, stop, "delivery", 6000)
-    for _ in 0..30 { _ = says(town.sipho, town.plan_stop(6000), "delivery", 0) }
+    for _ in 0..30 {
+      _ = says(town.sipho, town.plan_stop(6000), "delivery", 0)
+      move_clock(4h)
+    }
 
     expect says(town.thandi, stop, "confirmation", 0).text_at("status") == "disputed"
     expect town.tank_has("level") == 0

@@ -10,9 +10,13 @@ import ./stop { Plan, Stop }
 import ./tank { Tank }
 import ./roads
 
+// A tank that a driver couldn't get to is out of their reach for this long.
+const skip_time = 4h
+
 // Returns the new round's id. With no `wanted` load, the truck can be filled.
 pub fn start_round(edit state: State, edit tx: Tx, filling_point: Str, wanted: Load?) -> Text {
-  // What's saved is the planner's answer, for the caller's truck and all that the point serves.
+  // What's saved is the planner's answer, for the caller's truck and all that the point serves,
+  // apart from tanks that the caller has skipped.
   claim if succeeds {
     state.rounds.row(result) is some(saved)
       and state.trucks.row(saved.truck) is some(driven)
@@ -22,7 +26,8 @@ pub fn start_round(edit state: State, edit tx: Tx, filling_point: Str, wanted: L
       and saved.load == (wanted else driven.capacity)
       and saved.load <= driven.capacity
       and {
-        (ids, seen) = tanks_served(old state, start.neighborhoods, tx.now)
+        skipped = skipped_tanks(old state, tx.user_id, tx.now)
+        (ids, seen) = tanks_served(old state, start.neighborhoods, skipped, tx.now)
         planned = planner.plan(driven.size, saved.load, seen)
         saved.stops.size == planned.size and every i, id in saved.stops {
           state.stops.row(id) is some(stop)
@@ -30,16 +35,9 @@ pub fn start_round(edit state: State, edit tx: Tx, filling_point: Str, wanted: L
             and stop.plan.driver == tx.user_id
             and stop.plan.tank == ids[planned[i].tank]
             and stop.plan.liters == planned[i].liters
+            and not skipped.has(stop.plan.tank)
         }
       }
-  }
-
-  // No stop is at a tank that its driver couldn't get to in the last four hours.
-  claim if succeeds {
-    state.rounds.row(result) is some(saved) and every id in saved.stops {
-      state.stops.row(id) is some(stop)
-        and not has_skipped(old state, tx.user_id, stop.plan.tank, tx.now)
-    }
   }
 
   (truck_id, truck) = access.truck_to_drive(state, tx)
@@ -48,7 +46,8 @@ pub fn start_round(edit state: State, edit tx: Tx, filling_point: Str, wanted: L
   point = open_point(state, filling_point)
   check_free(state, tx, truck_id)
 
-  (tank_ids, outlooks) = tanks_served(state, point.neighborhoods, tx.now)
+  out_of_reach = skipped_tanks(state, tx.user_id, tx.now)
+  (tank_ids, outlooks) = tanks_served(state, point.neighborhoods, out_of_reach, tx.now)
   drops = planner.plan(truck.size, load, outlooks)
   if drops.is_empty() {
     fail error.conflict("No tank that you can reach from here needs water.", code: "no_work")
@@ -111,21 +110,21 @@ fn check_free(state: State, tx: Tx, truck: Str) {
   }
 }
 
-// A skip is after `now` if the clock has been set back.
-spec fn has_skipped(state: State, driver: Text, tank: Text, now: Moment) -> Bool {
-  any id: Text {
-    state.stops.row(id) is some(stop)
-      and stop.plan.driver == driver
-      and stop.plan.tank == tank
-      and stop.delivery is some(said)
-      and said.liters == 0
-      and now - 4h < said.at < now + 4h
-  }
+// A skip can be a little after `now`, if the clock has been set back.
+fn skipped_tanks(state: State, driver: Text, now: Moment) -> Set<Text> {
+  skips = state.stops
+    .all_by(it => it.skipped)
+    .after((driver, now - skip_time))
+    .before((driver, now + skip_time))
+  Set.of(skips.values().map(stop => stop.plan.tank))
 }
 
-// Whether this is a tank in service in one of these neighborhoods.
-spec fn is_served(state: State, id: Text, neighborhoods: [Text]) -> Bool {
-  state.tanks.row(id) is some(tank) and tank.in_service and neighborhoods.has(tank.neighborhood)
+// Whether this is a tank in service in one of these neighborhoods, and isn't among the `skipped`.
+spec fn is_served(state: State, id: Text, neighborhoods: [Text], skipped: Set<Text>) -> Bool {
+  state.tanks.row(id) is some(tank)
+    and tank.in_service
+    and neighborhoods.has(tank.neighborhood)
+    and not skipped.has(id)
 }
 
 spec fn has_no_repeats(ids: [Text]) -> Bool {
@@ -134,10 +133,19 @@ spec fn has_no_repeats(ids: [Text]) -> Bool {
   }
 }
 
-// Returns the ids of the tanks in service in these neighborhoods, and their outlooks.
-fn tanks_served(state: State, served: Set<Text>, now: Moment) -> (List<Text>, List<Outlook>) {
+// Returns the ids and outlooks of the tanks in service in these neighborhoods, but for the
+// `skipped`.
+fn tanks_served(
+  state: State,
+  served: Set<Text>,
+  skipped: Set<Text>,
+  now: Moment,
+) -> (List<Text>, List<Outlook>) {
   claim result.0.size == result.1.size and has_no_repeats(result.0)
-  claim every id: Text { result.0.has(id) == is_served(state, id, served.keys()) }
+  claim every id: Text {
+    result.0.has(id) == is_served(state, id, served.keys(), skipped)
+  }
+
   claim every i, id in result.0 { state.tanks.row(id)?.road == result.1[i].road }
   claim every i, id in result.0 {
     state.tanks.row(id) is some(tank) and result.1[i] == tank.outlook(state.on_the_way(id), now)
@@ -146,7 +154,10 @@ fn tanks_served(state: State, served: Set<Text>, now: Moment) -> (List<Text>, Li
   var ids = List<Text>(), outlooks = List<Outlook>()
   neighborhoods = served.keys()
   for done, neighborhood in neighborhoods {
-    invariant every id: Text { ids.has(id) == is_served(state, id, neighborhoods[..done]) }
+    invariant every id: Text {
+      ids.has(id) == is_served(state, id, neighborhoods[..done], skipped)
+    }
+
     invariant every i, id in ids { state.tanks.row(id)?.road == outlooks[i].road }
 
     prove not neighborhoods[..done].has(neighborhood)
@@ -154,7 +165,8 @@ fn tanks_served(state: State, served: Set<Text>, now: Moment) -> (List<Text>, Li
       invariant ids.size == outlooks.size and has_no_repeats(ids)
       invariant every id: Text {
         ids.has(id)
-          == (is_served(state, id, neighborhoods[..done + 1]) and not _rest.rows_left().has(id))
+          == (is_served(state, id, neighborhoods[..done + 1], skipped)
+            and not _rest.rows_left().has(id))
       }
 
       invariant every i, id in ids {
@@ -162,7 +174,7 @@ fn tanks_served(state: State, served: Set<Text>, now: Moment) -> (List<Text>, Li
       }
 
       (id, tank) = (row.key(), row.value())
-      if not tank.in_service { continue }
+      if not tank.in_service or skipped.has(id) { continue }
       outlooks.push(tank.outlook(state.on_the_way(id), now))
       ids.push(id)
     }

@@ -8,6 +8,7 @@ import ./plain_round { Candidate, plain_round }
 import ./plain_tank { PlainTank }
 import ./roads { Road, TruckSize }
 import ./scene { add_filling_point, add_neighborhood, appoint, in_town, join, Person, says, Town }
+import ./stop { Answer }
 
 type Pick = Int where 0 <= it <= 6
 type Hours = Int where 1 <= it <= 7
@@ -510,6 +511,61 @@ test "the server agrees with the ledger through skips and token drops" with scen
     :pass(1),
     :ask(0, :dam, none),
   ])
+}
+
+// ## Skips
+
+type Driver = Int where 0 <= it <= 1
+type HoursAgo = Int where -5 <= it <= 5
+type Nudge = Int where -1 <= it <= 1
+
+// A stop at `tank`, and what its driver and its steward said of it.
+data Visit {
+  driver: Driver,
+  tank: Pick,
+  hours: HoursAgo,
+  ms: Nudge,
+  said: Portion?,
+  seen: Portion?,
+}
+
+fn Visit.ago(self) -> Duration { @hours * 1h + @ms * 1ms }
+
+fn Visit.stop(self, now: Moment) -> Stop {
+  (driver, tank) = ("driver{@driver}", "tank{@tank}")
+  var stop = Stop(Plan {
+    round: "",
+    driver,
+    truck: "",
+    tank,
+    neighborhood: "",
+    kind: :clinic,
+    liters: 50,
+    at: now - 24h,
+  })
+
+  if @said is some(said) {
+    stop.deliver(Answer { person: driver, liters: said.of(50), note: "", at: now - @ago() })
+  }
+
+  // She can't answer 0 before the driver has spoken.
+  if @seen is some(seen) and (@said is not none or seen is not :nothing) {
+    stop.confirm(Answer { person: "thandi", liters: seen.of(50), note: "", at: now })
+  }
+
+  stop
+}
+
+test "a tank is out of reach for just the driver who skipped it, to the millisecond" (
+  visits: List<Visit>,
+) {
+  now = Moment.from_seconds(1_800_000_000)
+  var state = State {}
+  for number, visit in visits { state.stops.insert("{number}", visit.stop(now)) }
+
+  skips =
+    visits.filter(visit => visit.driver == 0 and visit.said == :nothing and visit.ago().abs() < 4h)
+  expect skipped_tanks(state, "driver0", now) == Set.of(skips.map(visit => "tank{visit.tank}"))
 }
 
 // ## Failures

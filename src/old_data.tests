@@ -5,14 +5,14 @@ import ./scene { log_in, with_server }
 
 const saved_files = embed "old_data/"
 
-// Passes `scene` the control room, a few seconds after the data was saved.
-fn with_old_data(scene: fn(TestClient)) {
+// Passes `check` the control room, a few seconds after the data was saved.
+fn with_old_data(check: fn(TestClient)) {
   with_server(() => {
     kill()
     for (name, bytes) in saved_files { write_file("data/{name}", bytes) }
     move_clock(24h + 5s)
     start([])
-    scene(log_in("admin").client)
+    check(log_in("admin").client)
   })
 }
 
@@ -36,6 +36,15 @@ test "old data opens with its stops and its drivers' credit" with scenarios {
       == [`"on_the_way" 700 0`, `"skipped" 200 0`, `"disputed" 500 300`, `"confirmed" 1000 1000`]
     expect log_in("sipho").client.get("/me").int_at("credited") == 1300
     expect log_in("zodwa").client.get("/me").int_at("credited") == 0
+  })
+}
+
+test "a skip in old data keeps its driver away" with scenarios {
+  with_old_data(control => {
+    dam = control.get("/filling-points").text_at("items.0.id")
+    expect scene.ask(log_in("sipho"), dam).contains("no_work")
+    move_clock(4h)
+    expect scene.ask(log_in("sipho"), dam).text_at("stops.0.tank_name") == "Corner"
   })
 }
 

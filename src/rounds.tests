@@ -120,7 +120,7 @@ test "a delivery that's heard of days late is credited, but doesn't fill the tan
 test "a driver gets 100 rounds in a South African day" with scenarios {
   in_town(town => {
     for _ in 0..100 {
-      expect says(town.sipho, town.plan_stop(100), "delivery", 0).status() == 200
+      expect says(town.sipho, town.plan_stop(100), "delivery", 1).status() == 200
     }
 
     move_clock(12h + 58m)  // The scene began at 11:00 there.

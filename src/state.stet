@@ -106,6 +106,7 @@ pub data StopIndexes {
   credited: store.Index<Text>,                     // liters by driver
   busy_driver: store.Index<Text>,
   busy_truck: store.Index<Text>,
+  skipped: store.Index<(Text, Moment)>,  // by driver, and when they reported 0
   lapses: store.Due,
 }
 
@@ -123,6 +124,9 @@ pub StopIndexes is store.Indexes<Text, Stop> {
     if stop.status() is :unconfirmed and stop.delivery is some(said) {
       @unconfirmed.add_amount(plan.tank, said.liters)
     }
+
+    // This doesn't go by the status, which a steward can change.
+    if stop.delivery is some(said) and said.liters == 0 { @skipped.add((plan.driver, said.at)) }
 
     if stop.status() is :on_the_way {
       @on_the_way.add_amount(plan.tank, plan.liters)
