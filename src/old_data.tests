@@ -58,3 +58,13 @@ test "old reports count as they did when they were made" with scenarios {
     }
   })
 }
+
+test "a stored reserve is lowered to nine tenths, and its tank can be changed" with scenarios {
+  with_old_data(control => {
+    for (name, reserve) in [("Full reserve", 4500), ("Odd size", 4499), ("Small reserve", 2000)] {
+      path = path_of(control, name)
+      expect control.get(path).int_at("reserve") == reserve
+      expect control.patch(path, `{"road":"gravel"}`).int_at("reserve") == reserve
+    }
+  })
+}

@@ -1,5 +1,5 @@
 import server/scenarios { move_clock }
-import ./scene { add_neighborhood, add_tank, log_in, with_server }
+import ./scene { add_neighborhood, add_tank, created, log_in, with_server }
 
 test "a new tank is empty, and is taken to use 25 liters a person each day" with scenarios {
   with_server(() => {
@@ -38,4 +38,29 @@ test "a change to a tank counts from when it's made" with scenarios {
     expect control.patch("/tanks/{id}", `{"capacity":1999}`).status() == 400
     expect control.patch("/tanks/{id}", `{"capacity":2500}`).int_at("level") == 2500
   })
+}
+
+test "a reserve can't be over nine tenths of a tank, whichever is being set" with scenarios {
+  with_server(() => {
+    control = log_in("admin").client
+    hill = add_neighborhood(control, "Hill")
+    clinic = json.object()
+      .put("name", "A")
+      .put("neighborhood", hill)
+      .put("kind", "clinic")
+      .put("people", 100)
+      .put("capacity", 5000)
+    expect_bad_reserve(control.post("/tanks", clinic.put("reserve", 4501).finish()))
+
+    path = "/tanks/{created(control.post("/tanks", clinic.put("reserve", 4500).finish()))}"
+    for change in [`{"capacity":4999}`, `{"reserve":4501}`, `{"capacity":4999,"reserve":4500}`] {
+      expect_bad_reserve(control.patch(path, change))
+    }
+
+    expect control.patch(path, `{"capacity":4999,"reserve":4499}`).status() == 200
+  })
+}
+
+fn expect_bad_reserve(reply: scenarios.Reply) {
+  expect reply.status() == 400 and reply.contains("bad_reserve")
 }
