@@ -95,7 +95,9 @@ pub fn plan(size: TruckSize, load: Load, tanks: [Outlook]) -> List<Drop> {
   }
 
   // No stop is spent on a tank that's over nine tenths full, even if it's a clinic.
-  claim every drop in result { expected(tanks[drop.tank]) * 10 <= tanks[drop.tank].capacity * 9 }
+  claim every drop in result {
+    expected(tanks[drop.tank]) * 10 <= tanks[drop.tank].capacity * 9
+  }
 
   // The stops are different tanks that need water, in order of urgency.
   claim every drop in result { is_waiting(tanks[drop.tank], size) }

@@ -64,3 +64,12 @@ test "a reserve can't be over nine tenths of a tank, whichever is being set" wit
 fn expect_bad_reserve(reply: scenarios.Reply) {
   expect reply.status() == 400 and reply.contains("bad_reserve")
 }
+
+test "a clinic's capacity and reserve can be lowered together" with scenarios {
+  with_server(() => {
+    control = log_in("admin").client
+    clinic = `"people":100,"kind":"clinic","reserve":2000`
+    id = add_tank(control, add_neighborhood(control, "Hill"), "A", clinic)
+    expect control.patch("/tanks/{id}", `{"capacity":1000,"reserve":500}`).status() == 200
+  })
+}
