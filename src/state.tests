@@ -1,5 +1,6 @@
 // These tests break each rule in `State.rules` on purpose. The routes never do, so nothing else
 // would notice if a rule were weakened or removed.
+import ./amounts { Capacity }
 import ./stop { Answer, Plan }
 
 const noon = Moment.from_seconds(1_800_000_000)
@@ -59,6 +60,24 @@ fn shrink(edit state: State) {
 test "only the control room sets a tank's capacity" {
   expect broken_rule(town(), "control", shrink) == ""
   expect broken_rule(town(), "thandi", shrink) == "only the control room sets a tank's capacity"
+}
+
+type Tenths = Int where 0 <= it <= 9
+
+fn make_clinic(edit state: State, capacity: Capacity, reserve: Tenths) {
+  var gauge = state.tank("tank").gauge
+  if capacity != gauge.estimate.capacity { gauge.record(:capacity(capacity), noon) }
+  clinic = Tank { ..state.tank("tank"), kind: :clinic, reserve: capacity * reserve / 10, gauge }
+  state.tanks.put("tank", clinic)
+}
+
+test "the control room may go from any capacity and reserve to any other" (
+  first: (Capacity, Tenths),
+  second: (Capacity, Tenths),
+) {
+  var state = town()
+  make_clinic(edit state, first.0, first.1)
+  expect broken_rule(state, "control", it => make_clinic(edit it, second.0, second.1)) == ""
 }
 
 fn report_dry(edit state: State) {
