@@ -241,8 +241,11 @@ fn guard_setup(before: State, after: State, edit tx: Tx) {
   proved require kept_reports
 }
 
-// Whether two tanks differ only in their estimates.
-fn has_same_setup(a: Tank, b: Tank) -> Bool { Tank { ..a, gauge: b.gauge } == b }
+// Whether two tanks differ only in their estimates. The reserves are compared first, since one
+// tank's may not fit in the other's capacity.
+fn has_same_setup(a: Tank, b: Tank) -> Bool {
+  a.reserve == b.reserve and Tank { ..a, gauge: b.gauge } == b
+}
 
 // Every tank's room and place in the queue come from its estimate, so these rules work out what
 // each gauge should have become. A change may answer for one of a tank's stops, and no more.
