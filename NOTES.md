@@ -18,8 +18,6 @@
   rate doubled until later reports wear it down. Should a second report within minutes replace it?
 - **Does a rate that the control room sets outrank earlier use?** No. The next report averages in the
   days before it, and so can halve it at once. Should that report only set the level?
-- **Should a few tanks be able to hold up the rest?** Four clinics whose reserve is their whole
-  capacity take every round, for a few liters each. Should a reserve be at most nine tenths of a tank?
 - **Should four clinics be filled while a fifth is below its reserve?** They are, since a round has
   four stops, and the load would otherwise go unused. The alternative is a longer round.
 - **Should closing a road call off the stops behind it?** It doesn't, and the driver isn't told. Nor
@@ -64,7 +62,9 @@ Estimates
   its last 200 reports. An answer about an older delivery earns credit but doesn't move the estimate.
 
 Rounds
-- A tank that's over nine tenths full gets no stop, unless it's a clinic below its reserve.
+- A tank that's over nine tenths full gets no stop. So a reserve over nine tenths of the capacity is
+  refused with `bad_reserve`, whichever of the two is being set. One that an earlier version stored
+  is lowered to nine tenths, rounded down.
 - Water on its way counts toward a clinic's reserve and toward a tank's place in the queue. It
   doesn't count on the running-dry board.
 - A tank that runs dry keeps that time as its place until the water brought since, with any on its

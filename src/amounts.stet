@@ -11,3 +11,6 @@ pub type People = Int where 1 <= it <= 100_000
 
 // What a truck can carry.
 pub type Load = Int where 1 <= it <= 60_000
+
+// A clinic with a larger reserve would be first in the queue even when it's nearly full.
+pub fn max_reserve(capacity: Capacity) -> Liters { capacity * 9 / 10 }

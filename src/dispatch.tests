@@ -272,9 +272,9 @@ fn Ledger.change_tank(edit self, number: Int, change: TankChange) {
   (body, is_valid) = match change {
     :road(road) => (json.object().put("road", road.name), true)
     :in_service(is_on) => (json.object().put("in_service", is_on), true)
-    :capacity(liters) => (json.object().put("capacity", liters), liters >= tank.reserve)
+    :capacity(liters) => (json.object().put("capacity", liters), liters * 9 >= tank.reserve * 10)
     :reserve(liters) =>
-      (json.object().put("reserve", liters), tank.reserve > 0 and liters <= water.capacity)
+      (json.object().put("reserve", liters), tank.reserve > 0 and liters * 10 <= water.capacity * 9)
     :people(_) => (json.object().put("people", people), true)
     :daily_use(liters) => (json.object().put("daily_use", liters), true)
   }

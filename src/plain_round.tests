@@ -15,7 +15,7 @@ fn Candidate.short_by(self) -> Int { max(@reserve - @has, 0) }
 
 // Returns each stop's name and liters, the most urgent first.
 pub fn plain_round(load: Int, tanks: [Candidate]) -> List<(Text, Int)> {
-  var stops = tanks.filter(tank => tank.short_by() > 0 or tank.has * 10 <= tank.capacity * 9)
+  var stops = tanks.filter(tank => tank.has * 10 <= tank.capacity * 9)
   stops.sort_by(tank => (tank.short_by() == 0, tank.queued_at, -tank.people))
   stops.truncate(4)
 

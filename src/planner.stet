@@ -17,7 +17,7 @@ pub data Outlook {
   level: Liters,
   on_the_way: Liters,
   queued_at: Moment,
-} where reserve <= capacity
+} where reserve <= amounts.max_reserve(capacity)
 
 // `tank` is a position in the list that was given to `plan`.
 pub data Drop { tank: Size, liters: Liters }
@@ -26,7 +26,7 @@ pub fn Outlook.room(self) -> Liters { max(@capacity - @level - @on_the_way, 0) }
 fn Outlook.shortfall(self) -> Liters { max(@reserve - @level - @on_the_way, 0) }
 
 // A tank that's over nine tenths full isn't worth a stop.
-fn Outlook.wants_water(self) -> Bool { @shortfall() > 0 or @room() * 10 >= @capacity }
+fn Outlook.wants_water(self) -> Bool { @room() * 10 >= @capacity }
 
 // The lowest comes first.
 fn Outlook.rank(self) -> (Bool, Moment, Int) { (@shortfall() == 0, @queued_at, -@people) }

@@ -1,5 +1,6 @@
 // A street tank or a clinic's tank.
 import json { Json }
+import server/store
 import ./amounts { Liters, People }
 import ./gauge { Gauge }
 import ./names { Address, Name }
@@ -22,7 +23,32 @@ pub data Tank {
   road: Road,
   in_service: Bool,
   gauge: Gauge,
+} where reserve <= amounts.max_reserve(gauge.estimate.capacity), kind is :clinic or reserve == 0
+
+pub Tank is store.Row {
+  version = 2
+  fn upgrade(take old: TankV1) -> Tank {
+    TankV1 { name, address, neighborhood, kind, people, reserve, road, in_service, gauge } =
+      take old
+    lowered = min(reserve, amounts.max_reserve(gauge.estimate.capacity))
+    Tank { name, address, neighborhood, kind, people, reserve: lowered, road, in_service, gauge }
+  }
+}
+
+// A tank as it was stored when a reserve could fill it.
+data TankV1 {
+  name: Name,
+  address: Address,
+  neighborhood: Text,
+  kind: Kind,
+  people: People,
+  reserve: Liters,
+  road: Road,
+  in_service: Bool,
+  gauge: Gauge,
 } where reserve <= gauge.estimate.capacity, kind is :clinic or reserve == 0
+
+pub TankV1 is store.Row
 
 pub fn Tank.outlook(self, on_the_way: Liters, now: Moment) -> Outlook {
   claim result.level == @gauge.estimate.level_at(now) and result.on_the_way == on_the_way

@@ -67,7 +67,11 @@ pub fn view(state: State, id: Str, tank: Tank, now: Moment) -> TankView {
 
 fn check_reserve(kind: Kind, reserve: Liters, capacity: Capacity) {
   error.check(kind is :clinic or reserve == 0, "Only a clinic has a reserve.", code: "bad_reserve")
-  error.check(reserve <= capacity, "The reserve is more than the tank holds.", code: "bad_reserve")
+  error.check(
+    reserve <= amounts.max_reserve(capacity),
+    "The reserve is over nine tenths of what the tank holds.",
+    code: "bad_reserve",
+  )
 }
 
 fn check_level(level: Liters, capacity: Capacity) {
