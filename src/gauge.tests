@@ -320,3 +320,12 @@ test "a tank with nothing above its tap stays dry, and keeps its rate" (
   gauge.record(:report(tap + 1), now)
   expect gauge.estimate.level == tap + 1
 }
+
+test "a report replaces the last for exactly ten minutes" {
+  for (pause, daily_use) in [(10m, 2536), (10m + 1ms, 5000)] {
+    var gauge = Gauge(Estimate(5000, 5000, 2500, start))
+    gauge.record(:report(410), start + 8h)
+    gauge.record(:report(4100), start + 8h + pause)
+    expect gauge.estimate.level == 4100 and gauge.estimate.daily_use == daily_use
+  }
+}

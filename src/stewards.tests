@@ -1,7 +1,7 @@
 import server/scenarios { move_clock }
 import ./scene {
-  add_neighborhood, add_street_tank, add_tank, in_town, join, level_and_rate, log_in, reports, Town,
-  with_server,
+  add_neighborhood, add_street_tank, add_tank, in_town, join, level_and_rate, log_in, reports, says,
+  Town, with_server,
 }
 
 test "a steward's report sets the level and corrects the rate of use" with scenarios {
@@ -78,5 +78,33 @@ test "the water below the tap counts as none in a confirmation too" with scenari
     stop = town.plan_stop(100)
     _ = town.thandi.client.post("/stops/{stop}/confirmation", `{"liters":100,"level":100}`)
     expect town.tank_has("level") == 0
+  })
+}
+
+test "a report within ten minutes replaces the last, whichever steward made it" with scenarios {
+  in_town(town => {
+    (tank, lindi) = (her_tank(town, people: 100, capacity: 5000, level: 5000), join("lindi"))
+    scene.appoint(town.control, tank, lindi)
+    move_clock(8h)
+    _ = reports(town.thandi, tank, 410)
+
+    // A scene's requests take time, so gauge.tests has the case of exactly ten minutes.
+    (pause, daily_use) = each((1m, 2548), (10m - 1s, 2536), (11m, 5000))
+    move_clock(pause)
+    expect level_and_rate(reports(lindi, tank, 4100)) == (4100, daily_use)
+  })
+}
+
+test "a confirmation's level replaces nothing, but can be replaced" with scenarios {
+  in_town(town => {
+    stop = town.plan_stop(3000)
+    _ = says(town.sipho, stop, "delivery", 3000)
+
+    // The first report doubles the rate, and the confirmation's raises it again until it's
+    // replaced.
+    _ = reports(town.thandi, town.tank, 300)
+    _ = town.thandi.client.post("/stops/{stop}/confirmation", `{"liters":3000,"level":200}`)
+    expect town.tank_has("daily_use") > 4800
+    expect level_and_rate(reports(town.thandi, town.tank, 3000)) == (3000, 4800)
   })
 }
