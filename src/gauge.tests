@@ -329,3 +329,49 @@ test "a report replaces the last for exactly ten minutes" {
     expect gauge.estimate.level == 4100 and gauge.estimate.daily_use == daily_use
   }
 }
+
+type Pause = Int where 0 <= it <= 600
+type Typos = List<(Figure, Pause)> where it.size <= 3
+
+test "a replaced report leaves no trace, whatever comes before or after" (
+  talks: List<(Hours, Typos, Talk)>,
+) {
+  var careful = Twins(), careless = Twins(), now = start
+  for talk in [Talk.send_truck, :send_truck] {
+    careful.hear(talk, now)
+    careless.hear(talk, now)
+  }
+
+  for (hours, typos, talk) in talks {
+    now += (hours + 1) * 1h
+    if talk is :report(_) {
+      for (level, seconds) in typos {
+        careless.hear(:report(level), now)
+        now += seconds * 1s
+      }
+    }
+
+    careful.hear(talk, now)
+    careless.hear(talk, now)
+    expect careless.gauge == careful.gauge
+  }
+}
+
+test "two reports both count if a stop was answered or a setting changed between them" {
+  var gauge = gauge_at(5000)
+  gauge.pour("answered", 0, half_day, start)
+  now = start + 24h * each(1, 8)  // After eight days, the gauge has forgotten both old stops.
+  for minute in 1..=30 { gauge.record(:capacity(8000 + minute), start + minute * 1m) }
+
+  gauge.record(:report(410), now)
+  match each(0..4) {
+    0 => gauge.correct_pour("answered", 0)
+    1 => gauge.pour("lapsed", 0, Window { first: start, last: start + 1s }, now)
+    2 => gauge.pour("skipped", 0, Window { first: now, last: now + 12h }, now)
+    else => gauge.record(:capacity(9000), now)
+  }
+
+  learned = gauge.estimate.daily_use
+  gauge.record(:report(4100), now + 1m)
+  expect learned != 1000 and gauge.estimate.daily_use == learned
+}

@@ -73,14 +73,20 @@ fn Snapshot.seen_at(self, level: Int, now: Moment) -> Snapshot {
   }.served(level)
 }
 
-pub data PlainTank { first: Snapshot, facts: List<Dated> = [] }
+pub data PlainTank { first: Snapshot, facts: List<Dated> = [], last_heard: Dated? = none }
 
 pub fn PlainTank.new(capacity: Int, level: Int, daily_use: Int, now: Moment) -> PlainTank {
   PlainTank { first: Snapshot { at: now, capacity, daily_use, level, supplied: level } }
 }
 
-// A delivery is dated to its first answer or to when it lapsed, and has its latest figure.
+// A delivery is dated to its first answer or to when it lapsed, and has its latest figure. A level
+// replaces one that was the last thing heard, within ten minutes.
 pub fn PlainTank.hear(edit self, take fact: Fact, now: Moment) {
+  if fact is :level(_) and @last_heard is some(last) and last.fact is :level(_) and now <= last.at + 10m {
+    _ = @facts.pop()
+  }
+
+  @last_heard = Dated { at: now, fact }
   :delivery(stop, planned_at, _) = fact else return @facts.push(Dated { at: now, fact })
   match @facts.find_where(known => known.fact is :delivery(other, _, _) and other == stop) {
     some(place) => @facts[place].fact = fact
