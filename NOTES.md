@@ -14,8 +14,6 @@
 - **Which truck's water does a level report show?** A report doesn't say, so it's judged by size (see
   Estimates). If loads of different sizes are due at one tank, or the estimate was far off either
   way, a load can be missed or counted twice until the next report. Should stewards be asked?
-- **Can a steward take back a report?** No. Typing 400 and then 4,000 mends the level, but leaves the
-  rate doubled until later reports wear it down. Should a second report within minutes replace it?
 - **Does a rate that the control room sets outrank earlier use?** No. The next report averages in the
   days before it, and so can halve it at once. Should that report only set the level?
 - **Should four clinics be filled while a fifth is below its reserve?** They are, since a round has
@@ -43,6 +41,7 @@
 7. Only a tank's stewards speak for it, and what anyone said about a delivery is never rewritten.
 8. A tank's estimate moves only by a delivery to it, its steward's report or the control room's
    settings.
+9. A replaced report leaves no trace in a tank's level, rate or place in the queue.
 
 ## Other rules that a user would notice
 Estimates
@@ -53,6 +52,11 @@ Estimates
 - A reported level of a fiftieth of the tank's capacity or less counts as 0, in a confirmation too.
   The `level` that a tank is added with is taken as it's given.
 - A report of 0 never lowers the rate, and one that shows unexplained water leaves it alone.
+- A report made ten minutes or less after the tank's last, by any of its stewards, replaces it. Both
+  count if one of the tank's stops was answered between them, or its capacity or rate was changed.
+  So a confirmation's `level`, which comes after its answer, replaces nothing, but can be replaced.
+- Of a run of reports that are each within ten minutes of the one before, only the last counts. A
+  round that was planned on a replaced report stands.
 - A driver's word raises the estimate until a steward says otherwise. The tank shows those liters as
   `unconfirmed`.
 - A delivery is dated to its first answer, or to when it lapsed. But if a report since it was planned

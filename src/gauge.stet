@@ -9,8 +9,11 @@ import ./estimate { Estimate }
 const memory = 168h
 const least_events = 24
 
-// Nothing else limits a steward's reports. What this many have followed no longer sets the level.
+// What this many reports have followed no longer sets the level.
 const max_reports = 200
+
+// A report that comes this soon after another is taken to correct it.
+const time_to_correct = 10m
 
 pub type Change =
   | report(Liters)
@@ -27,6 +30,9 @@ pub type Gauge {
   pub readonly reported_at: Moment? = none,
   before_events: Estimate,
   events: List<Event> = [],
+
+  // The events don't show this, since an answer may correct an old one, or be too late to add one.
+  has_answer_since_report: Bool = false,
 }
 
 pub Gauge is store.Row
@@ -89,12 +95,21 @@ fn Gauge.replay(edit self) {
   while not events.is_empty() { apply_first(edit @estimate, edit events) }
 }
 
+fn Gauge.may_replace_report(self, now: Moment) -> Bool {
+  @events.last() is some(last)
+    and last.change is :report(_)
+    and (now - last.at).abs() <= time_to_correct
+    and not @has_answer_since_report
+}
+
 pub fn Gauge.record(edit self, take change: Change, now: Moment) {
   require if change is :report(level) { level <= @estimate.capacity }
 
   :report(level) = change else return @add(@events.size, Event { at: now, change }, now)
 
+  if @may_replace_report(now) { _ = @events.pop() }
   @reported_at = now
+  @has_answer_since_report = false
   @add(@events.size, Event { at: now, change: :report(@estimate.without_dregs(level)) }, now)
 }
 
@@ -104,6 +119,7 @@ pub data Window { first: Moment, last: Moment }
 // Records a delivery that has just been heard of. It's taken to have come as late as it could have,
 // but before any report that shows its water.
 pub fn Gauge.pour(edit self, stop: Str, liters: Liters, window: Window, now: Moment) {
+  @has_answer_since_report = true
   latest = min(now, window.last)
   if latest < @before_events.as_of <= now { return }  // It's older than all that's remembered.
 
@@ -113,6 +129,7 @@ pub fn Gauge.pour(edit self, stop: Str, liters: Liters, window: Window, now: Mom
 }
 
 pub fn Gauge.correct_pour(edit self, stop: Str, liters: Liters) {
+  @has_answer_since_report = true
   for edit event in @events {
     if event.change is :pour(poured_at, _) and poured_at == stop {
       event.change = :pour(stop, liters)

@@ -78,13 +78,13 @@ test "a delivery from before all that's remembered changes nothing" {
 
   before = copy gauge
   gauge.pour("a", 500, Window { first: start, last: start + 1m }, start + 24h * 30)
-  expect gauge == before and gauge.events.size == 24
+  expect gauge == Gauge { ..before, has_answer_since_report: true } and gauge.events.size == 24
 }
 
 test "a flood of reports doesn't fill a gauge" {
   var gauge = gauge_at(0)
   gauge.pour("a", 3000, half_day, start)
-  for minute in 1..=300 { gauge.record(:report(3000 - minute), start + 1m * minute) }
+  for number in 1..=300 { gauge.record(:report(3000 - number), start + 11m * number) }
 
   gauge.correct_pour("a", 0)
   expect gauge.events.size == 200 and gauge.estimate.level == 2700

@@ -82,7 +82,10 @@ pub fn PlainTank.new(capacity: Int, level: Int, daily_use: Int, now: Moment) -> 
 // A delivery is dated to its first answer or to when it lapsed, and has its latest figure. A level
 // replaces one that was the last thing heard, within ten minutes.
 pub fn PlainTank.hear(edit self, take fact: Fact, now: Moment) {
-  if fact is :level(_) and @last_heard is some(last) and last.fact is :level(_) and now <= last.at + 10m {
+  if fact is :level(_)
+      and @last_heard is some(last)
+      and last.fact is :level(_)
+      and now <= last.at + 10m {
     _ = @facts.pop()
   }
 
