@@ -68,3 +68,10 @@ test "a stored reserve is lowered to nine tenths, and its tank can be changed" w
     }
   })
 }
+
+test "a rate that was set just before the upgrade outlasts the first report" with scenarios {
+  with_old_data(control => {
+    report = log_in("thandi").client.post("{path_of(control, "Raised")}/level", `{"level":2500}`)
+    expect report.int_at("daily_use") == 6000
+  })
+}

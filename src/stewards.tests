@@ -108,3 +108,15 @@ test "a confirmation's level replaces nothing, but can be replaced" with scenari
     expect level_and_rate(reports(town.thandi, town.tank, 3000)) == (3000, 4800)
   })
 }
+
+test "the first report after the control room sets a rate leaves it alone" with scenarios {
+  in_town(town => {
+    tank = her_tank(town, people: 40, capacity: 10_000, level: 10_000)
+    move_clock(96h)
+    expect town.control.patch("/tanks/{tank}", `{"daily_use":5000}`).status() == 200
+    move_clock(1h)
+    expect level_and_rate(reports(town.thandi, tank, 5800)) == (5800, 5000)
+    move_clock(24h)
+    expect level_and_rate(reports(town.thandi, tank, 1800)) == (1800, 4500)
+  })
+}
