@@ -375,3 +375,31 @@ test "two reports both count if a stop was answered or a setting changed between
   gauge.record(:report(4100), now + 1m)
   expect learned != 1000 and gauge.estimate.daily_use == learned
 }
+
+// There's time for the gauge to forget the setting before the report comes.
+test "a new rate outlasts the next report, however late, and whatever else is heard" (
+  before: Talks,
+  rate: Figure,
+  between: Talks,
+  typo: Figure?,
+  level: Figure,
+) {
+  var twins = Twins(), now = start
+  twins.hear(:send_truck, now)
+  for (hours, talk) in before {
+    now += hours * 1h
+    twins.hear(talk, now)
+  }
+
+  twins.hear(:set_daily_use(rate), now)
+  for _ in 0..3 {
+    for (hours, talk) in between {
+      now += hours * 4h
+      if talk is not :report(_) | :set_daily_use(_) { twins.hear(talk, now) }
+    }
+  }
+
+  if typo is some(wrong) { twins.hear(:report(wrong), now) }
+  twins.hear(:report(level), now + 1m)
+  expect twins.gauge.estimate.daily_use == rate + 1
+}
