@@ -14,8 +14,6 @@
 - **Which truck's water does a level report show?** A report doesn't say, so it's judged by size (see
   Estimates). If loads of different sizes are due at one tank, or the estimate was far off either
   way, a load can be missed or counted twice until the next report. Should stewards be asked?
-- **Does a rate that the control room sets outrank earlier use?** No. The next report averages in the
-  days before it, and so can halve it at once. Should that report only set the level?
 - **Should four clinics be filled while a fifth is below its reserve?** They are, since a round has
   four stops, and the load would otherwise go unused. The alternative is a longer round.
 - **Should closing a road call off the stops behind it?** It doesn't, and the driver isn't told. Nor
@@ -52,6 +50,8 @@ Estimates
 - A reported level of a fiftieth of the tank's capacity or less counts as 0, in a confirmation too.
   The `level` that a tank is added with is taken as it's given.
 - A report of 0 never lowers the rate, and one that shows unexplained water leaves it alone.
+- The first report after the control room changes a tank's rate leaves the rate alone. Adding a tank
+  with a rate isn't a change, and nor is sending the rate that it already has.
 - A report made ten minutes or less after the tank's last, by any of its stewards, replaces it. Both
   count if one of the tank's stops was answered between them, or its capacity or rate was changed.
   So a confirmation's `level`, which comes after its answer, replaces nothing, but can be replaced.

@@ -14,9 +14,11 @@ pub data Estimate {
   as_of: Moment,
   dry_since: Moment? = none,  // only if `level` is 0
 
-  // Since the last report: its level plus all that was delivered, and how long there was water.
+  // Since the last report: its level plus all that was delivered, how long there was water, and
+  // whether the control room has changed the rate.
   supplied: Int,
   wet_time: Duration = 0s,
+  has_new_rate: Bool = false,
 
   wait: Wait? = none,  // at `as_of`
 } where level <= capacity
@@ -128,11 +130,12 @@ pub fn Estimate.pour(edit self, liters: Liters, now: Moment) {
 
 pub fn Estimate.set_daily_use(edit self, daily_use: LitersPerDay, now: Moment) {
   claim @keeps_dry_time(old self, now) and @has_fair_place(old self, 0, 0, now)
-  claim @daily_use == daily_use and @capacity == old @capacity
+  claim @daily_use == daily_use and @has_new_rate and @capacity == old @capacity
   claim @level_at(now) == (old self).level_at(now)
 
   @advance(now)
   @daily_use = daily_use
+  @has_new_rate = true
   @end_wait_if_served()
 }
 
@@ -169,9 +172,16 @@ pub fn Estimate.report(edit self, level: Liters, now: Moment) {
   claim @has_fair_place(old self, 0, level, now)
   claim old @daily_use <= 2 * @daily_use and @daily_use <= 2 * old @daily_use
 
+  // A rate that the control room has set outlasts one report.
+  claim not @has_new_rate and if old @has_new_rate { @daily_use == old @daily_use }
+
   // A tank that still has water had it all along, whatever was estimated.
   wet_time = @wet_time + if @level > 0 { @elapsed(now) } else { 0s }
-  learned = corrected_use(@daily_use, @supplied - level, wet_time)
+  learned = if @has_new_rate {
+    @daily_use
+  } else {
+    corrected_use(@daily_use, @supplied - level, wet_time)
+  }
 
   // A dry tank may have been emptied long ago, so it only shows the least that people use.
   daily_use = if level == 0 { max(learned, @daily_use) } else { learned }

@@ -23,7 +23,14 @@ pub type Change =
 
 // A delivery's `at` is the latest that it can have come. One that has an `earliest` is moved back
 // to a report that shows its water. That's decided at each replay, since it depends on the figures.
-data Event { at: Moment, change: Change, earliest: Moment? = none }
+data Event {
+  at: Moment,
+  change: Change,
+  earliest: Moment? = none,
+
+  // A report that an earlier version stored has corrected even a new rate, and has to replay alike.
+  spares_new_rate: Bool = false,
+}
 
 pub type Gauge {
   pub readonly estimate: Estimate,
@@ -41,7 +48,10 @@ pub fn Gauge.new(first: Estimate) -> Gauge { Gauge { estimate: first, before_eve
 
 fn apply(edit tank: Estimate, event: Event) {
   match event.change {
-    :report(level) => tank.report(level, event.at)
+    :report(level) => {
+      if not event.spares_new_rate { tank.has_new_rate = false }
+      tank.report(level, event.at)
+    }
     :pour(_, liters) => tank.pour(liters, event.at)
     :daily_use(daily_use) => tank.set_daily_use(daily_use, event.at)
     :capacity(capacity) => tank.set_capacity(capacity, event.at)
@@ -110,7 +120,8 @@ pub fn Gauge.record(edit self, take change: Change, now: Moment) {
   if @may_replace_report(now) { _ = @events.pop() }
   @reported_at = now
   @has_answer_since_report = false
-  @add(@events.size, Event { at: now, change: :report(@estimate.without_dregs(level)) }, now)
+  report: Change = :report(@estimate.without_dregs(level))
+  @add(@events.size, Event { at: now, change: report, spares_new_rate: true }, now)
 }
 
 // The times between which a truck was expected.

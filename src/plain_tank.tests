@@ -64,7 +64,11 @@ fn Snapshot.seen_at(self, level: Int, now: Moment, keeps_rate: Bool) -> Snapshot
   Snapshot {
     at: now,
     capacity: @capacity,
-    daily_use: if keeps_rate or level > @supplied { @daily_use } else { average.clamp(lowest, 2 * @daily_use) },
+    daily_use: if keeps_rate or level > @supplied {
+      @daily_use
+    } else {
+      average.clamp(lowest, 2 * @daily_use)
+    },
     level,
     ran_dry: if level == 0 { min(@dry_at(), now) } else { none },
     supplied: level,
