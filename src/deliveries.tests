@@ -1,6 +1,6 @@
 import tasks
 import server/scenarios { move_clock }
-import ./scene { appoint, drops, in_town, join, says, Town }
+import ./scene { appoint, drops, in_town, join, level_and_rate, reports, says, Town }
 
 test "delivered water goes into the tank once, and frees the driver" with scenarios {
   in_town(town => {
@@ -114,6 +114,25 @@ test "a steward can't give a truck's room away by answering 0 before it has come
   in_town(town => {
     expect says(town.thandi, town.plan_stop(3000), "confirmation", 0).contains("not_reported")
     expect town.tank_has("on_the_way") == 3000
+  })
+}
+
+// README.md tells stewards and the control room to do this.
+test "a wrong guess at when a truck came is put right by a report and a setting" with scenarios {
+  in_town(town => {
+    stop = town.plan_stop(3000)
+    move_clock(13h)
+    _ = reports(town.thandi, town.tank, 0)
+    move_clock(1h)
+    _ = says(town.thandi, stop, "confirmation", 3000)
+    expect town.tank_has("level") == 0 and town.tank_has("daily_use") == 4800
+
+    _ = reports(town.thandi, town.tank, 3000)
+    fixed = town.control.patch("/tanks/{town.tank}", `{"daily_use":2400}`)
+    expect level_and_rate(fixed) == (3000, 2400)
+    _ = says(town.sipho, stop, "delivery", 3000)
+    move_clock(1h)
+    expect level_and_rate(town.control.get("/tanks/{town.tank}")) == (2900, 2400)
   })
 }
 

@@ -165,6 +165,20 @@ test "a token drop doesn't cost a dry tank its turn, whether or not it has come"
   })
 }
 
+test "a clinic below its reserve still comes before a tank that has kept its turn" with scenarios {
+  in_town(town => {
+    move_clock(72h)
+    _ = says(town.sipho, town.plan_stop(100), "delivery", 100)
+    _ = add_tank(
+      town.control,
+      town.hill,
+      "Clinic",
+      `"people":100,"kind":"clinic","reserve":2000,"level":1000`,
+    )
+    expect drops(town.ask(town.sipho, load: 1100)) == "Clinic 1000, Corner 100"
+  })
+}
+
 test "an eighth of a day's use ends a dry tank's wait, and a liter less doesn't" with scenarios {
   in_town(town => {
     (for_all, for_a) = after_three_dry_days(town)

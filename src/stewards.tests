@@ -1,3 +1,4 @@
+import tasks
 import server/scenarios { move_clock }
 import ./scene {
   add_neighborhood, add_street_tank, add_tank, in_town, join, level_and_rate, log_in, reports, says,
@@ -92,6 +93,23 @@ test "a report within ten minutes replaces the last, whichever steward made it" 
     (pause, daily_use) = each((1m, 2548), (10m - 1s, 2536), (11m, 5000))
     move_clock(pause)
     expect level_and_rate(reports(lindi, tank, 4100)) == (4100, daily_use)
+  })
+}
+
+test "when two stewards report at once, just one report counts" with scenarios {
+  in_town(town => {
+    (tank, lindi) = (her_tank(town, people: 100, capacity: 5000, level: 5000), join("lindi"))
+    scene.appoint(town.control, tank, lindi)
+    move_clock(24h)
+    readings = [(town.thandi, 500), (lindi, 3500)]
+    _ = simulate(
+      only: [],
+      () => tasks.map_index(2, i => reports(readings[i].0, tank, readings[i].1)),
+    )
+
+    // A simulation's delays add a few seconds to the day.
+    (level, daily_use) = level_and_rate(town.control.get("/tanks/{tank}"))
+    expect (level, (daily_use + 5) / 10 * 10) is (500, 3500) | (3500, 2000)
   })
 }
 

@@ -86,7 +86,7 @@ def hire(control, name):
 
 def busy_tank(control, steward, tanks):
     """Sends the first of a ward's tanks one load and then 2,000 more, which is a week of a truck
-    every five minutes. Its steward then denies the earliest."""
+    every five minutes. Its steward then denies the earliest, and corrects a mistyped level."""
     for other in tanks[1:]:
         call(control, "PATCH", f"/tanks/{other}", {"in_service": False})
     path = f"/tanks/{tanks[0]}"
@@ -105,6 +105,20 @@ def busy_tank(control, steward, tanks):
     call(control, "POST", f"/stops/{earliest}/confirmation", {"liters": 0})
     assert call(control, "GET", path)["level"] == before["level"] + 200_000
 
+    for level in [30_000, 300_000]:
+        reported = call(control, "POST", f"{path}/level", {"level": level})
+    assert (reported["level"], reported["daily_use"]) == (300_000, 1)
+
+
+def skip_all_day(driver, point):
+    """Skips every stop of a day's 100 rounds, which all have to be at different tanks."""
+    skipped = []
+    for _ in range(100):
+        for stop in add(driver, "/rounds", {"filling_point": point})["stops"]:
+            call(driver, "POST", f"/stops/{stop['id']}/delivery", {"liters": 0})
+            skipped.append(stop["tank"])
+    assert len(set(skipped)) == len(skipped) == 400
+
 
 server = start()
 try:
@@ -121,6 +135,7 @@ try:
     stop = rounds[0]["stops"][0]
     call(control, "PUT", f"/tanks/{stop['tank']}/stewards/{admin['id']}", status=204)
     call(control, "POST", f"/stops/{stop['id']}/confirmation", {"liters": stop["planned"], "note": "é" * 500})
+    timed("a day of skips", lambda: skip_all_day(hire(control, "lost"), dam))
     timed("a busy tank", lambda: busy_tank(control, admin["id"], tanks[999::1000]))
 
     server.kill()
