@@ -1,31 +1,7 @@
 # Notes
 
 ## Open questions about the spec
-- **What is "dry longest"?** Taken as the earliest time at which a tank ran dry or will, counting
-  water on its way. A tank that ran dry yesterday comes before one that ran dry today.
-- **What is "need per person"?** Taken as how little water each person has. A load evens out the
-  liters per person at its stops, so a tank that is used wastefully doesn't get a larger share.
-- **Does the control room's ruling on a dispute count as a confirmation?** Taken as yes, if it lies
-  between the driver's and the steward's figures. Without a steward's answer there's no credit.
-- **How long is water "on its way"?** Taken as 12 hours at most. After that a stop lapses, since a
-  truck that broke down would otherwise keep every other truck from a dry tank. If it does come after
-  14 hours, and the steward reported 0 at 13, its water is taken to be gone and the rate doubles. A
-  `level` with the confirmation mends only the level. Should an answer say when the truck came?
-- **Which truck's water does a level report show?** A report doesn't say, so it's judged by size (see
-  Estimates). If loads of different sizes are due at one tank, or the estimate was far off either
-  way, a load can be missed or counted twice until the next report. Should stewards be asked?
-- **Should four clinics be filled while a fifth is below its reserve?** They are, since a round has
-  four stops, and the load would otherwise go unused. The alternative is a longer round.
-- **Should closing a road call off the stops behind it?** It doesn't, and the driver isn't told. Nor
-  does shrinking a tank, or disabling a driver. The control room has to call the round off.
-- **Who checks a driver where there's no other steward?** Nobody. The tank is still served, on the
-  driver's word, and there's no credit until a steward is appointed and confirms it.
-- **May someone in the control room drive?** They may, and can then appoint a second account of their
-  own as a steward, and confirm their own liters. Should the two jobs be kept apart?
-- **Do a replaced tank's people still count?** Yes, so they count twice in liters per person, unless
-  the control room lowers the old tank's `people` to 1. Should a tank be able to be retired?
-- **How late can an answer still move the estimate?** A week, at a busy tank (see Estimates). After a
-  later ruling, the level is off until the next report. A longer memory would slow every round.
+None.
 
 ## Rules that must always hold
 1. A driver is never told to drop more than the truck carries.
@@ -40,6 +16,7 @@
 8. A tank's estimate moves only by a delivery to it, its steward's report or the control room's
    settings.
 9. A replaced report leaves no trace in a tank's level, rate or place in the queue.
+10. Data from an earlier version still opens, with every stop and every driver's credit as it was.
 
 ## Other rules that a user would notice
 Estimates
@@ -60,17 +37,26 @@ Estimates
 - A driver's word raises the estimate until a steward says otherwise. The tank shows those liters as
   `unconfirmed`.
 - A delivery is dated to its first answer, or to when it lapsed. But if a report since it was planned
-  was above the estimate by half its liters or more, that report is taken to include it.
+  was above the estimate by half its liters or more, that report is taken to include it. Nobody is
+  asked when a truck came, or which load a report shows.
 - Correcting a delivery leaves the level and the rate as if the right figure had been given at first.
 - Those two rules look back a week, or over a tank's last 24 events if that's longer, but never past
-  its last 200 reports. An answer about an older delivery earns credit but doesn't move the estimate.
+  its last 200 reports. An answer about an older delivery earns credit but doesn't move the estimate,
+  so the level is off until the next report.
+- Reports from before these rules count as they did. A tank that lost its place to a token drop
+  before them gets it back at its next report, answer or change of capacity or rate.
 
 Rounds
+- "Dry longest" means the earliest time at which a tank ran dry or will. One that ran dry yesterday
+  comes before one that ran dry today.
+- "Need per person" means how little water each person has. A load evens out the liters per person
+  at its stops, so a tank that's used wastefully doesn't get a larger share.
 - A tank that's over nine tenths full gets no stop. So a reserve over nine tenths of the capacity is
   refused with `bad_reserve`, whichever of the two is being set. One that an earlier version stored
   is lowered to nine tenths, rounded down.
 - Water on its way counts toward a clinic's reserve and toward a tank's place in the queue. It
   doesn't count on the running-dry board.
+- Water is on its way for 12 hours at most. Its stop then lapses, so that other trucks can be sent.
 - A tank that runs dry keeps that time as its place until the water brought since, with any on its
   way, adds up to an eighth of its daily use, or a steward reports that much in it. Running dry again
   meanwhile changes nothing. `dry_at` and the running-dry board still say when the water runs out.
@@ -82,8 +68,8 @@ Rounds
 - If the load can't make up the reserves, those clinics share all of it, by liters per person.
 - A fifth clinic below its reserve waits for the next truck, even if the four get more than theirs.
 - Stops are listed by urgency, not by distance. A round's `planned` may be less than its `load`.
-- A plan isn't changed by later reports, road closures or changes to a truck. The control room can
-  call it off.
+- A plan isn't changed by later reports, or by closing a road, shrinking a tank, changing a truck or
+  disabling a driver, and the driver isn't told. The control room has to call the round off.
 - A driver has one truck. Neither gets a new round while one of their stops is on its way.
 - For four hours after a driver reports 0 for a stop, that tank is out of that driver's reach, in any
   truck, even if it's a clinic, and whatever its steward says. Other drivers are still sent there.
@@ -94,12 +80,18 @@ Deliveries
   answer 0 once the driver has reported.
 - Any difference between the two figures is a dispute. Until it's settled, the driver is credited
   with the lower one, and the tank's estimate uses the steward's.
-- A ruling is final, and can't be made by the stop's driver or by the steward who answered.
+- A ruling lies between the two figures, and counts as a confirmation. It's final, and can't be made
+  by the stop's driver or by the steward who answered.
+- A tank with no steward but its driver is still served, on the driver's word. There's no credit
+  until another steward is appointed and confirms it.
+- Someone in the control room may drive. Nothing stops them from appointing a second account of
+  their own as a steward, and confirming their own liters.
 - A stop that lapsed or was called off can still be reported, confirmed and credited.
 
 Boards, people and limits
 - Liters per person counts credited liters at street tanks, on the South African day that their round
   was planned, over all of the neighborhood's street tanks' people, even if a tank is out of service.
+  So a replaced tank's people count twice, unless the control room lowers its `people` to 1.
 - Anyone in the control room can add someone to it, but only the admin can dismiss them.
 - Nothing is deleted but a steward's appointment. Accounts are disabled, and tanks and trucks are
   taken out of service. There's no reset for a forgotten password.

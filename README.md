@@ -3,7 +3,7 @@
 An HTTP service that dispatches water tankers during an outage. It estimates how long each tank
 will last, gives a driver up to four stops with amounts, takes stewards' confirmations and level
 reports, and shows the control room who needs water. SPEC.md is the brief, and NOTES.md has the
-open questions and the finer rules.
+finer rules.
 
 ## Running it
 
@@ -11,6 +11,7 @@ open questions and the finer rules.
     ADMIN_NAME=admin ADMIN_PASSWORD='a long password' tmp/main
 
 It listens on 127.0.0.1:8080 and keeps its data in data/. `HOST`, `PORT` and `DATA` change those.
+Data from an earlier version is upgraded as it's read, so going back to that version takes a backup.
 Then, in another shell:
 
 ```sh
@@ -59,14 +60,14 @@ has `items`, and a `next` to pass as `?from=`, with a `?limit=` of up to 200.
 | `GET /me/truck`, `GET /filling-points` | |
 | `POST /rounds` | Asks for work: `filling_point`, `load?`. Gets 409 `no_work` if there's none |
 | `GET /me/rounds`, `GET /rounds/:id` | Your rounds, newest first |
-| `POST /stops/:id/delivery` | `liters`, `note?`. Send 0 if you couldn't deliver |
+| `POST /stops/:id/delivery` | `liters`, `note?`. Send 0 if you couldn't deliver, and you won't be sent there for four hours |
 
 | Stewards | |
 |-|-|
 | `GET /me/tanks`, `GET /tanks/:id` | The estimated `level`, `daily_use` and `dry_at` |
 | `GET /tanks/:id/stops` | What's coming and what came, newest first |
 | `POST /stops/:id/confirmation` | `liters`, `note?`, and `level?` after the delivery |
-| `POST /tanks/:id/level` | `level` |
+| `POST /tanks/:id/level` | `level`. A fiftieth of the tank or less counts as 0. To correct a slip, send it again within ten minutes |
 
 | The control room | |
 |-|-|
@@ -77,7 +78,7 @@ has `items`, and a `next` to pass as `?from=`, with a `?limit=` of up to 200.
 | `GET /rounds`, `POST /rounds/:id/call-off` | The control room can also read any one round or tank, and its stops |
 | `GET`, `POST /neighborhoods` | `name` |
 | `GET`, `POST /filling-points`, `PATCH /filling-points/:id` | `name`, `neighborhoods` that it serves, `is_open?` |
-| `GET`, `POST /tanks` | `name`, `neighborhood`, `capacity`, `people`, `address?`, `road?`, `level?`, `daily_use?`. A clinic has `"kind":"clinic"` and a `reserve` |
+| `GET`, `POST /tanks` | `name`, `neighborhood`, `capacity`, `people`, `address?`, `road?`, `level?`, `daily_use?`. A clinic has `"kind":"clinic"` and a `reserve` of up to nine tenths of its capacity |
 | `PATCH /tanks/:id` | `in_service`, or any of those but `neighborhood`, `kind` and `level` |
 | `GET /tanks/:id/stewards`, `PUT`, `DELETE /tanks/:id/stewards/:person` | |
 | `GET`, `POST /trucks`, `PATCH /trucks/:id` | `name`, `size`, `capacity`, `driver?`, `in_service?` |
@@ -86,16 +87,31 @@ has `items`, and a `next` to pass as `?from=`, with a `?limit=` of up to 200.
 A `paved` road takes any truck, `gravel` takes a `medium` or a `small` one but not a `large`,
 `narrow` takes only a `small` one, and `closed` takes none.
 
+## When an estimate is wrong
+
+The service has to guess two things that nobody tells it:
+- **When a truck came, if its stop had lapsed.** It's taken to have come when the stop lapsed, 12
+  hours after it was planned. If it came after 14, and the steward reported 0 at 13, its water is
+  taken to have been used in that hour.
+- **Which load a report shows.** That's judged by size. If loads of different sizes are due at one
+  tank, or the estimate was far off, a load can be missed or counted twice.
+
+A wrong guess can put both the tank's `level` and its `daily_use` off. To put them right:
+1. The steward confirms the stops whose trucks have come, and then reports the level. That mends the
+   level, but not the rate, which it may put further off.
+2. The control room then checks `daily_use`, and sets it with `PATCH /tanks/:id`. The next report
+   leaves that rate alone. If nobody sets it, later reports correct it gradually.
+
 ## What's proved, and what isn't
 
 The proofs are about calls that return, and take the store library's word for what it does.
 
-Proved of the planner, for whatever levels, dry times and water on its way it's given:
-- A round has up to four stops, each at a different tank that needs water, which means that it's a
-  tenth empty or below its reserve. Its drops never exceed its load, or a tank's room after the water
-  on its way, and each is on a road that the truck can use.
+Proved of the planner, for whatever levels, places in the queue and water on its way it's given:
+- A round has up to four stops, each at a different tank that needs water, which means that it's at
+  least a tenth empty, as any clinic below its reserve is. Its drops never exceed its load, or a
+  tank's room after the water on its way, and each is on a road that the truck can use.
 - No reachable tank that needs water is passed over for a less urgent one. Clinics below their
-  reserve come first, then the earliest dry, and in a tie the one with more people.
+  reserve come first, then the earliest place, and in a tie the one with more people.
 - A stop's first share is what it lacks of its reserve, or else 100 liters. A round of under four
   stops leaves a tank waiting only if the whole load went to first shares. The whole load is used
   unless every stop is filled.
@@ -105,8 +121,12 @@ Proved of the planner, for whatever levels, dry times and water on its way it's 
   tank or clinic gets a liter while another stop with room has less per person, apart from reserves.
 
 Proved of what the planner is given, and of what's saved:
-- It's given every tank in service that the filling point serves, once, with its estimated level and
-  its dry time, counting the water on its way. Adding up that water is only tested.
+- It's given every tank in service that the filling point serves, once, apart from those that the
+  driver was found to have skipped. Each has its estimated level and its place in the queue, counting
+  the water on its way. Finding the skips and adding up that water are only tested.
+- A tank that has run dry keeps its place through a delivery, a report, a change of rate or water on
+  its way, until it has been brought three hours' water or is seen to hold that. Any other tank goes
+  by its dry time. Keeping count of what was brought, from one event to the next, is only tested.
 - A new round's tanks and liters are the planner's answer, for the caller's own truck and a load that
   fits in it. That a driver who may have a round is given one is only tested.
 - A level falls at the tank's rate of use, and reaches 0 at its dry time. A delivery adds its liters,
@@ -130,11 +150,14 @@ Proved for every route and job:
 
 Checked on every change, before it's saved, and not proved:
 - A new round fits in its truck, and in its tanks with all the water that's on its way.
+- A reserve is at most nine tenths of its tank.
 - Every answer about a stop is passed on to its tank's estimate, though what that does to the level
   is only tested. Nothing else moves an estimate but its steward's report, or a capacity or rate of
   use that the control room sets.
 
 Only tested:
+- That the water below the tap counts as 0, that a replaced report leaves no trace, and that a new
+  rate outlasts the next report.
 - How a report corrects the rate of use, and how deliveries that are heard of late, or corrected, fit
   among reports. Drawn histories, including busy weeks, are compared with a plain model, and with a
   true tank whose trucks all bring the same load.
@@ -143,7 +166,7 @@ Only tested:
   ledger that works out every level, dry time, drop and credit for itself.
 - Who may see what, though the checks for reading one tank or one round are proved. A dispute is
   hidden from other drivers and stewards, except that a driver's next drop shows a tank's room.
-- What survives a crash, and requests that arrive together.
+- What survives a crash or an upgrade, and requests that arrive together.
 
 With the largest city, of 10,000 tanks, a round takes about 10 ms to plan at first, and 20 to 50 ms
 once each tank has had two dozen deliveries.
