@@ -17,6 +17,14 @@ None.
    settings.
 9. A replaced report leaves no trace in a tank's level, rate or place in the queue.
 10. Data from an earlier version still opens, with every stop and every driver's credit as it was.
+11. Every credited liter at a contractor's stop is billed once, to that contractor, and nothing else
+    is. Just after a statement is issued, the lines that aren't void add up to the credit and the
+    worth of each of that contractor's stops planned by its day.
+12. A statement's number, lines and totals never change, and a paid one stays paid. Each contractor's
+    numbers run from 1, with no gaps or repeats.
+13. Nobody approves money alone, or for their own driving: nobody pays a statement that they issued,
+    or issues or pays one with a line for a stop that they drove.
+14. Only the control room sees money, or touches contractors and statements.
 
 ## Other rules that a user would notice
 Estimates
@@ -88,6 +96,24 @@ Deliveries
   their own as a steward, and confirming their own liters.
 - A stop that lapsed or was called off can still be reported, confirmed and credited.
 
+Billing
+- A stop keeps the contractor and rate that its truck had when it was planned. One with no contractor,
+  like every stop from before there were contractors, is never billed.
+- A stop's worth is its credited liters at its rate, to the nearest cent, halves up.
+- A statement has a line for each of its contractor's stops, planned by its South African day, whose
+  credit differs from the liters on statements that aren't void. The line has that difference, and
+  the stop's worth less the cents on those statements. Lines and totals may be negative.
+- A statement's day can't be in the future, but may be earlier than the last statement's.
+- `held` is what drivers reported beyond their credit, at unconfirmed or disputed stops. It's never
+  negative, even where a steward saw more than the driver reported.
+- Only a contractor's latest statement that isn't void can be voided, so none can be once a later one
+  is paid. Anyone in the control room may void it, even its issuer or one of its drivers.
+- A statement that's paid or void gets `not_issued` even if the request's `reference` is bad. A
+  `reference` can't be all spaces, and needn't be unique.
+- A person is an account. Nothing stops someone in the control room from adding a second account of
+  their own to it, and paying with that.
+- A driver sees the id of their truck's contractor, but not its name or rate.
+
 Boards, people and limits
 - Liters per person counts credited liters at street tanks, on the South African day that their round
   was planned, over all of the neighborhood's street tanks' people, even if a tank is out of service.
@@ -95,6 +121,7 @@ Boards, people and limits
 - Anyone in the control room can add someone to it, but only the admin can dismiss them.
 - Nothing is deleted but a steward's appointment. Accounts are disabled, and tanks and trucks are
   taken out of service. There's no reset for a forgotten password.
-- The limits are 1,000 neighborhoods, 200 filling points, 10,000 tanks, 2,000 trucks, 20 stewards a
-  tank, 100 rounds a day for a driver, and 366 days on a board. A tank holds up to 1,000,000 liters
-  for up to 100,000 people, and a truck up to 60,000 liters.
+- The limits are 1,000 neighborhoods, 200 filling points, 10,000 tanks, 2,000 trucks, 2,000
+  contractors, 20 stewards a tank, 100 rounds a day for a driver, and 366 days on a board. A tank
+  holds up to 1,000,000 liters for up to 100,000 people, and a truck up to 60,000 liters. A rate is 1
+  to 1,000,000 cents per 1,000 liters.
