@@ -1,16 +1,18 @@
 // Opens old_data/, which the server wrote in a scene on 2027-01-09, when a reserve could still fill
 // a tank and every report corrected the rate. The scene took a day, and began with `in_town`.
 import server/scenarios { kill, move_clock, start, TestClient, write_file }
-import ./scene { log_in, with_server }
+import ./scene { log_in, says, with_server }
 
 const saved_files = embed "old_data/"
 
 // Passes `check` the control room, a few seconds after the data was saved.
-fn with_old_data(check: fn(TestClient)) {
+fn with_old_data(check: fn(TestClient)) { with_files(saved_files, 24h + 5s, check) }
+
+fn with_files(files: [(Str, [u8])], age: Duration, check: fn(TestClient)) {
   with_server(() => {
     kill()
-    for (name, bytes) in saved_files { write_file("data/{name}", bytes) }
-    move_clock(24h + 5s)
+    for (name, bytes) in files { write_file("data/{name}", bytes) }
+    move_clock(age)
     start([])
     check(log_in("admin").client)
   })
@@ -73,5 +75,22 @@ test "a rate that was set just before the upgrade outlasts the first report" wit
   with_old_data(control => {
     report = log_in("thandi").client.post("{path_of(control, "Raised")}/level", `{"level":2500}`)
     expect report.int_at("daily_use") == 6000
+  })
+}
+
+// ## Before there were contractors
+
+// The last version without them wrote this, from `in_town` with a tank of 1,000,000 liters. One
+// stop was agreed at 5,000 liters, and a second was still on its way.
+const old_stops = embed "old_stops/"
+
+test "stops from before contractors keep their credit, and can be answered" with scenarios {
+  with_files(old_stops, 1m, control => {
+    sipho = log_in("sipho")
+    expect sipho.client.get("/me").int_at("credited") == 5000
+    second = control.get("/stops?status=on_the_way").text_at("items.0.id")
+    expect says(sipho, second, "delivery", 5000).status() == 200
+    expect says(log_in("thandi"), second, "confirmation", 5000).status() == 200
+    expect sipho.client.get("/me").int_at("credited") == 10_000
   })
 }
