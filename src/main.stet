@@ -13,6 +13,7 @@ import ./accounts
 import ./places
 import ./tanks
 import ./stewards
+import ./contractors
 import ./trucks
 import ./rounds
 import ./deliveries
@@ -28,6 +29,7 @@ fn add_routes(edit router: http.Router<Text>) {
   places.add_routes(edit router)
   tanks.add_routes(edit router)
   stewards.add_routes(edit router)
+  contractors.add_routes(edit router)
   trucks.add_routes(edit router)
   rounds.add_routes(edit router)
   deliveries.add_routes(edit router)

@@ -5,8 +5,8 @@ import server/request_search
 import server/scenarios { anonymous }
 import server/two_worlds
 import ./scene {
-  add_filling_point, add_neighborhood, add_tank, add_truck, appoint, ask, join, log_in, says,
-  with_server,
+  add_contractor, assign, add_filling_point, add_neighborhood, add_tank, add_truck, appoint, ask,
+  join, log_in, says, with_server,
 }
 
 // The next two tests find every route by themselves, and start from what this sets up.
@@ -26,7 +26,8 @@ fn set_up_customer(name: Str) -> Customer {
   clinic = add_tank(control, hill, "{name} clinic", `"people":40,"kind":"clinic","reserve":1000`)
   for person in [steward, spare] { appoint(control, tank, person) }
   appoint(control, clinic, driver)
-  _ = add_truck(control, "{name} truck", driver)
+  contractor = add_contractor(control, "{name} tankers", 8550)
+  assign(control, add_truck(control, "{name} truck", driver), contractor)
 
   round = ask(driver, dam, load: 2000)
   (at_clinic, at_tank) = (round.text_at("stops.0.id"), round.text_at("stops.1.id"))
@@ -50,6 +51,7 @@ fn set_up_customer(name: Str) -> Customer {
       "PATCH /tanks/:id",
       "/tanks/:id/stewards/*",
       "/trucks/*",
+      "/contractors/*",
       "GET /rounds",
       "GET /stops",
       "/stops/:id/ruling",

@@ -60,6 +60,16 @@ pub fn add_truck(control: TestClient, name: Str, driver: Person, capacity: Int =
   created(control.post("/trucks", truck.put("driver", driver.id).finish()))
 }
 
+pub fn add_contractor(control: TestClient, name: Str, rate: Int) -> Text {
+  created(control.post("/contractors", json.object().put("name", name).put("rate", rate).finish()))
+}
+
+// Gives a truck to a contractor, or to none.
+pub fn assign(control: TestClient, truck: Str, contractor: Text?) {
+  body = `{"contractor":` + "{json.encode(contractor)}}"
+  expect control.patch("/trucks/{truck}", body).json_at("contractor") == json.encode(contractor)
+}
+
 pub fn add_filling_point(control: TestClient, name: Str, neighborhoods: List<Text>) -> Text {
   point = json.object().put("name", name).put("neighborhoods", neighborhoods)
   created(control.post("/filling-points", point.finish()))

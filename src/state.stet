@@ -7,6 +7,7 @@ import ./amounts { Liters, Load }
 import ./calendar
 import ./estimate { Estimate }
 import ./gauge { Gauge, Window }
+import ./money { Rate }
 import ./names { Name }
 import ./roads { TruckSize }
 import ./stop { Stop }
@@ -19,6 +20,7 @@ pub const max_neighborhoods = 1_000
 pub const max_filling_points = 200
 pub const max_tanks = 10_000
 pub const max_trucks = 2_000
+pub const max_contractors = 2_000
 pub const max_stewards_per_tank = 20
 pub const max_daily_rounds = 100  // for each driver
 
@@ -67,7 +69,24 @@ pub StewardIndexes is store.Indexes<(Text, Text), Steward> {
   fn add_keys(edit self, key: (Text, Text), _steward: Steward) { @person.add(key.1) }
 }
 
-pub data Truck { name: Name, size: TruckSize, capacity: Load, driver: Text?, in_service: Bool }
+pub data Contractor { name: Name, rate: Rate }
+pub data ContractorIndexes { name: store.Index<Text> }
+
+pub ContractorIndexes is store.Indexes<Text, Contractor> {
+  fn add_keys(edit self, _id: Text, contractor: Contractor) {
+    @name.add_unique(unicode.name_key(contractor.name))
+  }
+}
+
+pub data Truck {
+  name: Name,
+  size: TruckSize,
+  capacity: Load,
+  driver: Text?,
+  in_service: Bool,
+  contractor: Text? = none,
+}
+
 pub data TruckIndexes { name: store.Index<Text>, driver: store.Index<Text> }
 
 pub TruckIndexes is store.Indexes<Text, Truck> {
@@ -148,6 +167,7 @@ pub type State {
   pub trucks: Rows<Truck, TruckIndexes> = store.Table(),
   pub rounds: Rows<Round, RoundIndexes> = store.Table(),
   pub stops: Rows<Stop, StopIndexes> = store.Table(),
+  pub contractors: Rows<Contractor, ContractorIndexes> = store.Table(),
 }
 
 pub State is store.Tables
@@ -209,11 +229,21 @@ pub State is saved_state.Stored {
 
 fn guard_setup(before: State, after: State, edit tx: Tx) {
   // A new table won't compile until it's listed here.
-  State { neighborhoods, filling_points, tanks, stewards, trucks, rounds: _, stops: _ } = after
+  State {
+    neighborhoods,
+    filling_points,
+    tanks,
+    stewards,
+    trucks,
+    contractors,
+    rounds: _,
+    stops: _,
+  } = after
 
   same_setup = neighborhoods.all_changes(before.neighborhoods, (_, _, _) => false)
     and filling_points.all_changes(before.filling_points, (_, _, _) => false)
     and trucks.all_changes(before.trucks, (_, _, _) => false)
+    and contractors.all_changes(before.contractors, (_, _, _) => false)
     and stewards.all_changes(before.stewards, (_, _, _) => false)
     and tanks.all_changes(
       before.tanks,

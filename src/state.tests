@@ -43,6 +43,8 @@ test "only the control room sets things up" {
   expect broken_rule(town(), "sipho", state => state.neighborhoods.put("vlei", vlei)) == rule
   expect broken_rule(town(), "sipho", state => state.stewards.remove(("tank", "thandi"))) == rule
   expect broken_rule(town(), "sipho", state => state.trucks.remove("truck")) == rule
+  own = Contractor { name: "Sipho's", rate: 1_000_000 }
+  expect broken_rule(town(), "sipho", state => state.contractors.put("own", own)) == rule
   dam = FillingPoint { name: "Dam", neighborhoods: Set(), is_open: true }
   expect broken_rule(town(), "sipho", state => state.filling_points.put("dam", dam)) == rule
   expect broken_rule(town(), "thandi", state => change_tank(edit state, tank => tank.people = 900))

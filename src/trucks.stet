@@ -1,4 +1,4 @@
-// The routes for trucks, and for giving each its driver.
+// The routes for trucks, and for giving each its driver and its contractor.
 import error
 import json { Json }
 import server/http { Created, Reply, Request, Response, SignedIn, Staff }
@@ -24,6 +24,7 @@ data Settings is Json {
   capacity: Load,
   driver: Text? = none,
   in_service: Bool = true,
+  contractor: Text? = none,
 }
 
 data TruckView {
@@ -33,17 +34,18 @@ data TruckView {
   capacity: Int,
   driver: Text?,
   in_service: Bool,
+  contractor: Text?,
 }
 
 TruckView is Json { writes_null = true }
 
 fn view(id: Str, truck: Truck) -> TruckView {
-  Truck { name, size, capacity, driver, in_service } = truck
-  TruckView { id, name, size, capacity, driver, in_service }
+  Truck { name, size, capacity, driver, in_service, contractor } = truck
+  TruckView { id, name, size, capacity, driver, in_service, contractor }
 }
 
 fn save(edit state: State, tx: Tx, id: Str, settings: Settings) -> TruckView {
-  Settings { name, size, capacity, driver, in_service } = settings
+  Settings { name, size, capacity, driver, in_service, contractor } = settings
   if driver is some(person) and state.trucks.get(id)?.driver != driver {
     access.check_active(tx, person)
     if state.truck_of(person) is not none {
@@ -51,7 +53,11 @@ fn save(edit state: State, tx: Tx, id: Str, settings: Settings) -> TruckView {
     }
   }
 
-  truck = Truck { name, size, capacity, driver, in_service }
+  if contractor is some(named) {
+    error.check(state.contractors.has(named), "There's no such contractor.", code: "no_contractor")
+  }
+
+  truck = Truck { name, size, capacity, driver, in_service, contractor }
   if state.trucks.has_conflict(id, truck) {
     fail error.conflict("Another truck has that name.", code: "taken")
   }
@@ -81,8 +87,9 @@ fn list(_: Staff<Text>, request: Request, wanted: Wanted) -> Listing<TruckView> 
 
 fn change(caller: Staff<Text>, request: Request, id: Str, patch: http.Patch<Settings>) -> Response {
   database.write(request, caller, (state, tx) => {
-    Truck { name, size, capacity, driver, in_service } = error.found(state.trucks.get(id))
-    new = patch.applied_to(Settings { name, size, capacity, driver, in_service })
+    Truck { name, size, capacity, driver, in_service, contractor } =
+      error.found(state.trucks.get(id))
+    new = patch.applied_to(Settings { name, size, capacity, driver, in_service, contractor })
     http.json_of(200, save(edit state, tx, id, new))
   })
 }

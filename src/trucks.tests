@@ -1,5 +1,5 @@
 import server/scenarios
-import ./scene { add_truck, join, log_in, with_server }
+import ./scene { add_contractor, add_truck, assign, in_town, join, log_in, with_server }
 
 test "a driver has one truck at a time" with scenarios {
   with_server(() => {
@@ -18,5 +18,23 @@ test "a driver has one truck at a time" with scenarios {
     expect control.patch("/trucks/{first}", `{"driver":null}`).status() == 200
     expect control.patch("/trucks/{second}", for_sipho).status() == 200
     expect sipho.client.get("/me/truck").int_at("capacity") == 3000
+  })
+}
+
+test "a truck keeps its contractor until that's changed or cleared" with scenarios {
+  in_town(town => {
+    (control, path) = (town.control, "/trucks/{town.truck}")
+    expect control.get("/trucks").json_at("items.0.contractor") == "null"
+    unknown = `{"name":"ND 2","size":"small","capacity":3000,"contractor":"nobody"}`
+    for refused in [control.post("/trucks", unknown), control.patch(path, unknown)] {
+      expect refused.status() == 400 and refused.contains("no_contractor")
+    }
+
+    amanzi = add_contractor(control, "Amanzi", 8550)
+    expect control.post("/trucks", unknown.replace("nobody", amanzi)).text_at("contractor")
+      == amanzi
+    assign(control, town.truck, amanzi)
+    expect control.patch(path, `{"capacity":7000}`).text_at("contractor") == amanzi
+    assign(control, town.truck, none)
   })
 }
