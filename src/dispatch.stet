@@ -54,6 +54,7 @@ pub fn start_round(edit state: State, edit tx: Tx, filling_point: Str, wanted: L
   }
 
   (round, driver, at) = (tx.new_id(), tx.user_id, tx.now)
+  hire = state.hire_of(truck)
   var stops = List<Text>()
   for done, drop in drops {
     invariant stops.size == done
@@ -77,6 +78,7 @@ pub fn start_round(edit state: State, edit tx: Tx, filling_point: Str, wanted: L
       kind,
       liters: drop.liters,
       at,
+      hire,
     }
 
     state.stops.insert(id, Stop(plan))

@@ -7,7 +7,7 @@ import ./amounts { Liters, Load }
 import ./calendar
 import ./estimate { Estimate }
 import ./gauge { Gauge, Window }
-import ./money { Rate }
+import ./money { Hire, Rate }
 import ./names { Name }
 import ./roads { TruckSize }
 import ./stop { Stop }
@@ -186,6 +186,12 @@ pub fn State.on_the_way(self, tank: Str) -> Liters {
 pub fn State.is_steward(self, person: Str, tank: Str) -> Bool { @stewards.has((tank, person)) }
 
 pub fn State.truck_of(self, driver: Str) -> (Text, Truck)? { @trucks.find(it => it.driver, driver) }
+
+pub fn State.hire_of(self, truck: Truck) -> Hire? {
+  contractor = try truck.contractor
+  rate = @contractors.get(contractor)?.rate else panic("contractors are never removed")
+  Hire { contractor, rate }
+}
 
 pub State is saved_state.Stored {
   keeps_members = true
@@ -374,4 +380,20 @@ fn guard_plans(before: State, after: State, edit tx: Tx) {
   )
   kept_roads = tx.keeps_rule("a truck is only sent where it can go", within_reach)
   proved require kept_roads
+
+  on_its_terms = stops.all_new_values(
+    before.stops,
+    stop => stop.plan,
+    plan => {
+      after.trucks.get(plan.truck) is some(truck)
+        and plan.hire?.contractor == truck.contractor
+        and if plan.hire is some(hire) {
+          after.contractors.get(hire.contractor)?.rate == hire.rate
+        } else {
+          true
+        }
+    },
+  )
+  kept_terms = tx.keeps_rule("a stop is planned with its truck's contractor and rate", on_its_terms)
+  proved require kept_terms
 }

@@ -153,6 +153,30 @@ test "a truck is only sent where it can go" {
     == "a truck is only sent where it can go"
 }
 
+const amanzi = Hire { contractor: "amanzi", rate: 8550 }
+
+// The town, with its truck hired from Amanzi.
+fn hired_town() -> State {
+  var state = town()
+  state.contractors.insert("amanzi", Contractor { name: "Amanzi", rate: 8550 })
+  state.contractors.insert("bulk", Contractor { name: "Bulk", rate: 8550 })
+  expect state.trucks.update("truck", truck => truck.contractor = "amanzi")
+  state
+}
+
+fn add_hired_round(edit state: State, id: Str, hire: Hire?) {
+  add_round(edit state, id, 3000, 3000)
+  state.stops.put(id, Stop(Plan { ..plan_for(id, 3000), hire }))
+}
+
+test "a stop is planned with its truck's contractor and rate" {
+  rule = "a stop is planned with its truck's contractor and rate"
+  expect broken_rule(hired_town(), "sipho", it => add_hired_round(edit it, "a", amanzi)) == ""
+  expect broken_rule(town(), "sipho", it => add_hired_round(edit it, "a", amanzi)) == rule
+  wrong: Hire? = each(none, Hire { ..amanzi, rate: 9000 }, Hire { ..amanzi, contractor: "bulk" })
+  expect broken_rule(hired_town(), "sipho", it => add_hired_round(edit it, "a", wrong)) == rule
+}
+
 test "a plan is never changed" {
   rule = "a plan is never changed"
   expect broken_rule(busy_town(), "control", state => state.rounds.remove("first")) == rule

@@ -2,10 +2,12 @@
 import json { Json }
 import server/store
 import ./amounts { Liters }
+import ./money { Hire }
 import ./names { Note }
 import ./tank { Kind }
 
-// `neighborhood` and `kind` are the tank's, which never change.
+// `neighborhood` and `kind` are the tank's, which never change. `hire` is the truck's contractor
+// and their rate, as they were when the stop was planned.
 pub data Plan {
   round: Text,
   driver: Text,
@@ -15,6 +17,7 @@ pub data Plan {
   kind: Kind,
   liters: Liters,
   at: Moment,
+  hire: Hire? = none,
 }
 
 // After this long, a truck is no longer expected.
