@@ -7,6 +7,7 @@ import server/saved_state { Tx }
 import server/verbs { Verbs }
 import ./access
 import ./amounts { Liters }
+import ./billing
 import ./gauge { Window }
 import ./names { Note }
 import ./paging { Listing, PageSize, Wanted }
@@ -81,6 +82,7 @@ fn save(edit state: State, id: Str, take stop: Stop, now: Moment) {
 
   state.tanks.put(stop.plan.tank, tank)
   state.stops.put(id, stop)
+  billing.update_unbilled(edit state, id)
 }
 
 fn answer(tx: Tx, liters: Liters, note: Note) -> Answer {

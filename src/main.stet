@@ -17,6 +17,7 @@ import ./contractors
 import ./trucks
 import ./rounds
 import ./deliveries
+import ./statements
 import ./boards
 import ./people
 import ./state { control_role, database }
@@ -33,6 +34,7 @@ fn add_routes(edit router: http.Router<Text>) {
   trucks.add_routes(edit router)
   rounds.add_routes(edit router)
   deliveries.add_routes(edit router)
+  statements.add_routes(edit router)
   boards.add_routes(edit router)
   people.add_routes(edit router)
   router.health("/healthz", () => true)

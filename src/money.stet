@@ -7,6 +7,9 @@ pub type Rate = Int where 1 <= it <= 1_000_000
 // Who is paid for a stop, and how much.
 pub data Hire { contractor: Text, rate: Rate }
 
+// Water and its price. Both are negative in a line that takes back what was billed.
+pub data Amount { liters: Int, cents: Int }
+
 // To the nearest cent, halves up.
 pub fn worth(liters: Liters, rate: Rate) -> Int {
   claim -500 < result * 1000 - liters * rate <= 500

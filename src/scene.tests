@@ -138,6 +138,12 @@ pub fn says(person: Person, stop: Str, answer: Str, liters: Int) -> Reply {
   person.client.post("/stops/{stop}/{answer}", json.object().put("liters", liters).finish())
 }
 
+// The driver and the steward both give this figure.
+pub fn agree(driver: Person, steward: Person, stop: Str, liters: Int) {
+  expect says(driver, stop, "delivery", liters).status() == 200
+  expect says(steward, stop, "confirmation", liters).status() == 200
+}
+
 pub fn reports(steward: Person, tank: Str, level: Int) -> Reply {
   steward.client.post("/tanks/{tank}/level", json.object().put("level", level).finish())
 }

@@ -126,6 +126,7 @@ pub data StopIndexes {
   busy_driver: store.Index<Text>,
   busy_truck: store.Index<Text>,
   skipped: store.Index<(Text, Moment)>,  // by driver, and when they reported 0
+  held: store.Index<(Text, time.Date)>,  // by contractor and day
   lapses: store.Due,
 }
 
@@ -136,16 +137,15 @@ pub StopIndexes is store.Indexes<Text, Stop> {
     @tank.add(plan.tank)
     @status.add(stop.status().name)
     @credited.add_amount(plan.driver, stop.credited())
-    @supplied.add_amount(
-      (plan.neighborhood, plan.kind.name, calendar.day_of(plan.at)),
-      stop.credited(),
-    )
+    @supplied.add_amount((plan.neighborhood, plan.kind.name, plan.day()), stop.credited())
     if stop.status() is :unconfirmed and stop.delivery is some(said) {
       @unconfirmed.add_amount(plan.tank, said.liters)
     }
 
     // This doesn't go by the status, which a steward can change.
     if stop.delivery is some(said) and said.liters == 0 { @skipped.add((plan.driver, said.at)) }
+
+    if plan.hire is some(hire) and stop.held() > 0 { @held.add((hire.contractor, plan.day())) }
 
     if stop.status() is :on_the_way {
       @on_the_way.add_amount(plan.tank, plan.liters)
@@ -155,6 +155,10 @@ pub StopIndexes is store.Indexes<Text, Stop> {
     }
   }
 }
+
+// Marks a stop that the next statement has a line for, so that issuing one needn't read a
+// contractor's whole history. Its key is the contractor's id, the stop's day and the stop's id.
+pub data Unbilled {}
 
 pub type Rows<Row: Copy + Owned, By: store.Indexes<Text, Row>> =
   store.Table<Text, Row, store.InMemory, By>
@@ -168,6 +172,7 @@ pub type State {
   pub rounds: Rows<Round, RoundIndexes> = store.Table(),
   pub stops: Rows<Stop, StopIndexes> = store.Table(),
   pub contractors: Rows<Contractor, ContractorIndexes> = store.Table(),
+  pub unbilled: store.Table<(Text, time.Date, Text), Unbilled> = store.Table(),
 }
 
 pub State is store.Tables
@@ -244,6 +249,7 @@ fn guard_setup(before: State, after: State, edit tx: Tx) {
     contractors,
     rounds: _,
     stops: _,
+    unbilled: _,
   } = after
 
   same_setup = neighborhoods.all_changes(before.neighborhoods, (_, _, _) => false)

@@ -1,8 +1,10 @@
 // One stop on a round: what was planned, what each side says was delivered, and what that earns.
 import json { Json }
+import time { Date }
 import server/store
 import ./amounts { Liters }
-import ./money { Hire }
+import ./calendar
+import ./money { Amount, Hire }
 import ./names { Note }
 import ./tank { Kind }
 
@@ -22,6 +24,8 @@ pub data Plan {
 
 // After this long, a truck is no longer expected.
 pub fn Plan.lapses_at(self) -> Moment { @at + 12h }
+
+pub fn Plan.day(self) -> Date { calendar.day_of(@at) }
 
 // Someone's word on how much was delivered.
 pub data Answer is Json { person: Text, liters: Liters, note: Note, at: Moment }
@@ -110,6 +114,30 @@ pub fn Stop.credited(self) -> Liters {
   if @ruling is some(ruled) { return ruled.liters }
   seen = @confirmation?.liters else return 0
   min(seen, @delivery?.liters else seen)
+}
+
+// The credit and its worth, which is what the stop's contractor is owed. With none, that's nothing.
+pub fn Stop.earned(self) -> Amount {
+  claim if @plan.hire is none { result == Amount { liters: 0, cents: 0 } }
+  claim if @plan.hire is some(hire) {
+    result.liters == @credited() and -500 < result.cents * 1000 - @credited() * hire.rate <= 500
+  }
+
+  hire = @plan.hire else return Amount { liters: 0, cents: 0 }
+  Amount { liters: @credited(), cents: money.worth(@credited(), hire.rate) }
+}
+
+// The liters that the driver reported beyond their credit, while they may yet be credited.
+pub fn Stop.held(self) -> Int {
+  claim result
+    == if @delivery is some(said) and @ruling is none {
+      max(said.liters - (@confirmation?.liters else 0), 0)
+    } else {
+      0
+    }
+
+  said = @delivery else return 0
+  if @status() is :unconfirmed | :disputed { said.liters - @credited() } else { 0 }
 }
 
 // The liters that are taken to have gone into the tank, or none if nobody has said.
