@@ -67,6 +67,13 @@ pub fn stop_to_confirm(state: State, tx: Tx, id: Str) -> Stop {
   stop
 }
 
+// Nobody issues or pays a statement for their own driving.
+pub fn check_drove_none(state: State, tx: Tx, stops: [Text]) {
+  if stops.any(id => state.stop(id).plan.driver == tx.user_id) {
+    fail error.forbidden("You drove one of this statement's stops.", code: "wrong_person")
+  }
+}
+
 fn no_truck() -> error.Error {
   error.forbidden("You haven't been given a truck.", code: "no_truck")
 }

@@ -1,14 +1,18 @@
-// Works out what a contractor is owed.
+// Works out what a contractor is owed, and keeps their statements.
+import error
 import time { Date }
+import server/saved_state { Tx }
+import ./access
 import ./money { Amount }
 import ./state { State, Unbilled }
+import ./statement { Line, Signature, Statement }
 
-// Call this whenever a stop's credit changes.
+// Call this whenever a stop's credit changes, or what's billed for it.
 pub fn update_unbilled(edit state: State, id: Str) {
   stop = state.stop(id)
   hire = stop.plan.hire else return
   key = (hire.contractor, stop.plan.day(), id)
-  if stop.credited() == 0 {
+  if stop.credited() == state.billed(id).liters {
     state.unbilled.remove(key)
   } else {
     state.unbilled.put(key, Unbilled {})
@@ -18,11 +22,7 @@ pub fn update_unbilled(edit state: State, id: Str) {
 // The lines that a statement would have now, each with its stop's id.
 pub fn lines_due(state: State, contractor: Text, through: Date) -> List<(Text, Amount)> {
   keys = state.unbilled.all().under(contractor).through((contractor, through)).keys()
-  keys.map(((_, _, id)) => (id, state.stop(id).earned()))
-}
-
-pub fn total(lines: [(Text, Amount)]) -> Amount {
-  Amount { liters: lines.sum(line => line.1.liters), cents: lines.sum(line => line.1.cents) }
+  keys.map(((_, _, id)) => (id, state.stop(id).earned().minus(state.billed(id))))
 }
 
 pub fn held(state: State, contractor: Text, through: Date) -> Int {
@@ -32,4 +32,32 @@ pub fn held(state: State, contractor: Text, through: Date) -> Int {
   }
 
   liters
+}
+
+// Returns the new statement's id.
+pub fn issue(edit state: State, edit tx: Tx, contractor: Text, through: Date) -> Text {
+  lines = lines_due(state, contractor, through)
+  if lines.is_empty() {
+    fail error.conflict("There's nothing to bill.", code: "nothing_to_bill")
+  }
+
+  access.check_drove_none(state, tx, lines.map(line => line.0))
+
+  id = tx.new_id()
+  number = state.statements.count_by(it => it.contractor, contractor) + 1
+  state.statements.insert(id, Statement {
+    contractor,
+    number,
+    through,
+    total: money.total(lines.map(line => line.1)),
+    line_count: lines.size,
+    issued: Signature { person: tx.user_id, at: tx.now },
+  })
+
+  for (stop, amount) in lines {
+    state.lines.insert((id, stop), Line { amount })
+    update_unbilled(edit state, stop)
+  }
+
+  id
 }

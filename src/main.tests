@@ -35,6 +35,9 @@ fn set_up_customer(name: Str) -> Customer {
   expect says(steward, at_tank, "confirmation", 50).status() == 200
   expect control.post("/stops/{at_tank}/ruling", `{"liters":70}`).status() == 200
 
+  expect control.post("/contractors/{contractor}/statements", `{"through":"2027-03-01"}`).status()
+    == 201
+
   // This dispute is left open, for the search to settle.
   second = ask(driver, dam, load: 2000)
   again = second.text_at("stops.1.id")
@@ -52,6 +55,7 @@ fn set_up_customer(name: Str) -> Customer {
       "/tanks/:id/stewards/*",
       "/trucks/*",
       "/contractors/*",
+      "/statements/*",
       "GET /rounds",
       "GET /stops",
       "/stops/:id/ruling",

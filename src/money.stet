@@ -10,6 +10,14 @@ pub data Hire { contractor: Text, rate: Rate }
 // Water and its price. Both are negative in a line that takes back what was billed.
 pub data Amount { liters: Int, cents: Int }
 
+pub fn Amount.minus(self, other: Amount) -> Amount {
+  Amount { liters: @liters - other.liters, cents: @cents - other.cents }
+}
+
+pub fn total(parts: [Amount]) -> Amount {
+  Amount { liters: parts.sum(it => it.liters), cents: parts.sum(it => it.cents) }
+}
+
 // To the nearest cent, halves up.
 pub fn worth(liters: Liters, rate: Rate) -> Int {
   claim -500 < result * 1000 - liters * rate <= 500

@@ -1,7 +1,7 @@
 // Opens old_data/, which the server wrote in a scene on 2027-01-09, when a reserve could still fill
 // a tank and every report corrected the rate. The scene took a day, and began with `in_town`.
 import server/scenarios { kill, move_clock, start, TestClient, write_file }
-import ./scene { log_in, says, with_server }
+import ./scene { add_contractor, agree, assign, log_in, with_server }
 
 const saved_files = embed "old_data/"
 
@@ -84,13 +84,25 @@ test "a rate that was set just before the upgrade outlasts the first report" wit
 // stop was agreed at 5,000 liters, and a second was still on its way.
 const old_stops = embed "old_stops/"
 
-test "stops from before contractors keep their credit, and can be answered" with scenarios {
+test "stops from before contractors keep their credit, and are never billed" with scenarios {
   with_files(old_stops, 1m, control => {
-    sipho = log_in("sipho")
+    (sipho, thandi) = (log_in("sipho"), log_in("thandi"))
     expect sipho.client.get("/me").int_at("credited") == 5000
     second = control.get("/stops?status=on_the_way").text_at("items.0.id")
-    expect says(sipho, second, "delivery", 5000).status() == 200
-    expect says(log_in("thandi"), second, "confirmation", 5000).status() == 200
-    expect sipho.client.get("/me").int_at("credited") == 10_000
+    truck = sipho.client.get("/me/truck")
+    expect truck.json_at("contractor") == "null"
+
+    a = add_contractor(control, "A", 8550)
+    assign(control, truck.text_at("id"), a)
+    agree(sipho, thandi, second, 5000)
+    dam = control.get("/filling-points").text_at("items.0.id")
+    third = scene.ask(sipho, dam, load: 5000).text_at("stops.0.id")
+    agree(sipho, thandi, third, 5000)
+
+    statement = control.post("/contractors/{a}/statements", "\{}")
+    expect statement.int_at("number") == 1 and statement.int_at("liters") == 5000
+    lines = control.get("/statements/{statement.text_at("id")}/lines")
+    expect lines.int_at("items.size") == 1 and lines.text_at("items.0.stop") == third
+    expect sipho.client.get("/me").int_at("credited") == 15_000
   })
 }

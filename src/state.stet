@@ -7,9 +7,10 @@ import ./amounts { Liters, Load }
 import ./calendar
 import ./estimate { Estimate }
 import ./gauge { Gauge, Window }
-import ./money { Hire, Rate }
+import ./money { Amount, Hire, Rate }
 import ./names { Name }
 import ./roads { TruckSize }
+import ./statement { Line, Statement }
 import ./stop { Stop }
 import ./tank { Tank }
 
@@ -156,6 +157,18 @@ pub StopIndexes is store.Indexes<Text, Stop> {
   }
 }
 
+pub data StatementIndexes { contractor: store.Index<Text> }
+
+pub StatementIndexes is store.Indexes<Text, Statement> {
+  fn add_keys(edit self, _id: Text, statement: Statement) { @contractor.add(statement.contractor) }
+}
+
+pub data LineIndexes { billed: store.Index<Text> }  // by stop
+
+pub LineIndexes is store.Indexes<(Text, Text), Line> {
+  fn add_keys(edit self, key: (Text, Text), _line: Line) { @billed.add(key.1) }
+}
+
 // Marks a stop that the next statement has a line for, so that issuing one needn't read a
 // contractor's whole history. Its key is the contractor's id, the stop's day and the stop's id.
 pub data Unbilled {}
@@ -172,6 +185,8 @@ pub type State {
   pub rounds: Rows<Round, RoundIndexes> = store.Table(),
   pub stops: Rows<Stop, StopIndexes> = store.Table(),
   pub contractors: Rows<Contractor, ContractorIndexes> = store.Table(),
+  pub statements: Rows<Statement, StatementIndexes> = store.Table(),
+  pub lines: store.Table<(Text, Text), Line, store.InMemory, LineIndexes> = store.Table(),
   pub unbilled: store.Table<(Text, time.Date, Text), Unbilled> = store.Table(),
 }
 
@@ -196,6 +211,11 @@ pub fn State.hire_of(self, truck: Truck) -> Hire? {
   contractor = try truck.contractor
   rate = @contractors.get(contractor)?.rate else panic("contractors are never removed")
   Hire { contractor, rate }
+}
+
+// What a stop's lines add up to.
+pub fn State.billed(self, stop: Str) -> Amount {
+  money.total(@lines.all_with_key(it => it.billed, stop).values().map(line => line.amount))
 }
 
 pub State is saved_state.Stored {
@@ -249,6 +269,8 @@ fn guard_setup(before: State, after: State, edit tx: Tx) {
     contractors,
     rounds: _,
     stops: _,
+    statements: _,
+    lines: _,
     unbilled: _,
   } = after
 

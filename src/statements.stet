@@ -2,35 +2,135 @@
 import error
 import json { Json }
 import time { Date }
-import server/http { Request, Staff }
+import server/http { Created, Reply, Request, Response, Staff }
 import server/verbs { Verbs }
 import ./billing
 import ./calendar
 import ./money { Amount }
-import ./state { database }
+import ./paging { Listing, Wanted }
+import ./state { database, State }
+import ./statement { Line, Statement }
 
 pub fn add_routes(edit router: http.Router<Text>) {
   router.read("GET /contractors/:id/unbilled", show_unbilled)
+  router.write("POST /contractors/:id/statements", issue)
+  router.read("GET /contractors/:id/statements", list)
+  router.read("GET /statements/:id", show)
+  router.read("GET /statements/:id/lines", list_lines)
 }
 
-data Period is http.Query { through: Date? = none }
-
-fn Period.last_day(self, now: Moment) -> Date {
+fn last_day(wanted: Date?, now: Moment) -> Date {
   today = calendar.day_of(now)
-  through = @through else today
+  through = wanted else today
   error.check(through <= today, "That day hasn't come yet.", code: "bad_days")
   through
 }
 
+data Period is http.Query { through: Date? = none }
 data UnbilledView is Json { liters: Int, cents: Int, line_count: Int, held: Int }
 
 fn show_unbilled(_: Staff<Text>, request: Request, id: Str, period: Period) -> UnbilledView {
   now = Clock.now()
   database.read(request, state => {
     _ = error.found(state.contractors.get(id))
-    through = period.last_day(now)
+    through = last_day(period.through, now)
     lines = billing.lines_due(state, id, through)
-    Amount { liters, cents } = billing.total(lines)
+    Amount { liters, cents } = money.total(lines.map(line => line.1))
     UnbilledView { liters, cents, line_count: lines.size, held: billing.held(state, id, through) }
+  })
+}
+
+data StatementView {
+  id: Text,
+  contractor: Text,
+  number: Int,
+  through: Date,
+  liters: Int,
+  cents: Int,
+  line_count: Int,
+  issued_by: Text,
+  issued_at: Moment,
+}
+
+StatementView is Json { writes_null = true }
+
+fn view(id: Str, statement: Statement) -> StatementView {
+  Statement { contractor, number, through, total, line_count, issued } = statement
+  StatementView {
+    id,
+    contractor,
+    number,
+    through,
+    liters: total.liters,
+    cents: total.cents,
+    line_count,
+    issued_by: issued.person,
+    issued_at: issued.at,
+  }
+}
+
+data NewStatement is Json { through: Date? = none }
+
+// Its only field is optional, so the body may be left out.
+fn issue(
+  caller: Staff<Text>,
+  request: Request,
+  id: Str,
+  body: http.Body,
+  sent: http.Later<NewStatement>,
+) -> Response {
+  new = if body.bytes.is_empty() { NewStatement {} } else { sent.read() }
+  database.write(request, caller, (state, tx) => {
+    _ = error.found(state.contractors.get(id))
+    issued = billing.issue(edit state, edit tx, id, last_day(new.through, tx.now))
+    statement = state.statements.get(issued) else panic("it has just been saved")
+    Created(view(issued, statement)).respond()
+  })
+}
+
+fn list(_: Staff<Text>, request: Request, id: Str, wanted: Wanted) -> Listing<StatementView> {
+  database.read(request, state => {
+    _ = error.found(state.contractors.get(id))
+    rows = state.statements.all_with_key(it => it.contractor, id).reversed()
+    paging.listing(rows.page(wanted.from, wanted.limit, (key, statement) => view(key, statement)))
+  })
+}
+
+fn show(_: Staff<Text>, request: Request, id: Str) -> StatementView {
+  database.read(request, state => view(id, error.found(state.statements.get(id))))
+}
+
+data LineView is Json {
+  stop: Text,
+  day: Date,
+  truck: Text,
+  driver: Text,
+  tank: Text,
+  liters: Int,
+  rate: Int,
+  cents: Int,
+}
+
+fn view_line(state: State, stop: Str, line: Line) -> LineView {
+  plan = state.stop(stop).plan
+  LineView {
+    stop,
+    day: plan.day(),
+    truck: plan.truck,
+    driver: plan.driver,
+    tank: plan.tank,
+    liters: line.amount.liters,
+    rate: plan.hire?.rate else panic("only a contractor's stops are billed"),
+    cents: line.amount.cents,
+  }
+}
+
+fn list_lines(_: Staff<Text>, request: Request, id: Str, wanted: Wanted) -> Listing<LineView> {
+  database.read(request, state => {
+    _ = error.found(state.statements.get(id))
+    rows = state.lines.all().under(id)
+    paging.listing(
+      rows.page(wanted.from, wanted.limit, (key, line) => view_line(state, key.1, line))
+    )
   })
 }

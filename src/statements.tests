@@ -1,4 +1,6 @@
-import server/scenarios { move_clock, Reply }
+import json
+import tasks
+import server/scenarios { move_clock }
 import ./scene { add_contractor, agree, assign, in_town, says, Town }
 
 // Passes `scene` a town with room for many loads, and the contractor that its truck is hired from.
@@ -19,15 +21,36 @@ fn Town.agreed_stop(self, liters: Int) -> Text {
 }
 
 // Liters, cents and lines.
-fn totals(reply: Reply) -> (Int, Int, Int) {
+fn totals(reply: scenarios.Reply) -> (Int, Int, Int) {
   (reply.int_at("liters"), reply.int_at("cents"), reply.int_at("line_count"))
 }
 
-fn Town.unbilled(self, contractor: Str, through: Str = "") -> Reply {
+fn Town.unbilled(self, contractor: Str, through: Str = "") -> scenarios.Reply {
   @control.get("/contractors/{contractor}/unbilled?through={through}")
 }
 
-fn is_refused(reply: Reply, status: Int, code: Str) -> Bool {
+fn Town.issue(self, contractor: Str, through: Text? = none) -> scenarios.Reply {
+  body = if through is some(day) { json.object().put("through", day) } else { json.object() }
+  @control.post("/contractors/{contractor}/statements", body.finish())
+}
+
+fn path_of(statement: scenarios.Reply) -> Text { "/statements/{statement.text_at("id")}" }
+
+// Each line's stop, liters and cents.
+fn Town.lines(self, statement: scenarios.Reply) -> List<(Text, Int, Int)> {
+  page = @control.get("{path_of(statement)}/lines")
+  List.filled_by(page.int_at("items.size"), i => {
+    (
+      page.text_at("items.{i}.stop"),
+      page.int_at("items.{i}.liters"),
+      page.int_at("items.{i}.cents"),
+    )
+  })
+}
+
+fn Town.credit(self) -> Int { @sipho.client.get("/me").int_at("credited") }
+
+fn is_refused(reply: scenarios.Reply, status: Int, code: Str) -> Bool {
   reply.status() == status and reply.contains("\"{code}\"")
 }
 
@@ -55,5 +78,115 @@ test "what's unbilled or held is counted up to a day" with scenarios {
     expect is_refused(town.unbilled(a, "2027-03-03"), 400, "bad_days")
     expect town.unbilled(a, "2027-02-30").status() == 400
     expect town.unbilled("nobody").status() == 404
+  })
+}
+
+test "a statement bills what's credited, once" with scenarios {
+  with_contractor((town, a) => {
+    (first, second) = (town.agreed_stop(5000), town.agreed_stop(3333))
+    expect totals(town.unbilled(a)) == (8333, 71_247, 2) and town.unbilled(a).int_at("held") == 0
+    statement = town.issue(a)
+    expect statement.status() == 201 and statement.int_at("number") == 1
+    expect totals(statement) == (8333, 71_247, 2)
+    expect town.lines(statement) == [(first, 5000, 42_750), (second, 3333, 28_497)]
+    expect is_refused(town.issue(a), 409, "nothing_to_bill")
+    expect town.credit() == 8333
+  })
+}
+
+test "of ten requests to issue at once, one gets the statement" with scenarios {
+  with_contractor((town, a) => {
+    for liters in [5000, 3333] { _ = town.agreed_stop(liters) }
+    replies = simulate(only: [], () => tasks.map_index(10, _ => town.issue(a)))
+    expect replies.filter(reply => reply.status() == 201).map(totals) == [(8333, 71_247, 2)]
+    expect replies.count(reply => is_refused(reply, 409, "nothing_to_bill")) == 9
+  })
+}
+
+test "liters are held until they're credited, and a ruling is billed on the next statement"
+    with scenarios {
+  with_contractor((town, a) => {
+    stop = town.plan_stop(5000)
+    _ = says(town.sipho, stop, "delivery", 5000)
+    expect totals(town.unbilled(a)) == (0, 0, 0) and town.unbilled(a).int_at("held") == 5000
+    expect is_refused(town.issue(a), 409, "nothing_to_bill")
+
+    _ = says(town.thandi, stop, "confirmation", 4010)
+    expect town.unbilled(a).int_at("held") == 990
+    first = town.issue(a)
+    expect totals(first) == (4010, 34_286, 1) and town.unbilled(a).int_at("held") == 990
+
+    _ = town.control.post("/stops/{stop}/ruling", `{"liters":4500}`)
+    expect town.unbilled(a).int_at("held") == 0
+    second = town.issue(a)
+    expect second.int_at("number") == 2 and town.lines(second) == [(stop, 490, 4189)]
+    expect town.control.get(path_of(first)).body == first.body
+    expect town.lines(first) == [(stop, 4010, 34_286)]
+
+    page = town.control.get("/contractors/{a}/statements?limit=1")
+    rest = town.control.get("/contractors/{a}/statements?from={page.text_at("next")}")
+    expect (page.json_at("items"), rest.json_at("items")) == ("[{second.body}]", "[{first.body}]")
+  })
+}
+
+test "a stop is billed to the contractor and at the rate that it was planned with" with scenarios {
+  with_contractor((town, a) => {
+    b = add_contractor(town.control, "B", 7000)
+    first = town.plan_stop(5000)
+    expect town.control.patch("/contractors/{a}", `{"rate":9000}`).status() == 200
+    assign(town.control, town.truck, b)
+    agree(town.sipho, town.thandi, first, 5000)
+    second = town.agreed_stop(5000)
+    assign(town.control, town.truck, a)
+    third = town.agreed_stop(5000)
+    assign(town.control, town.truck, none)
+    _ = town.agreed_stop(5000)
+
+    (for_a, for_b) = (town.issue(a), town.issue(b))
+    expect for_a.int_at("number") == 1 and for_b.int_at("number") == 1
+    expect town.lines(for_a) == [(first, 5000, 42_750), (third, 5000, 45_000)]
+    expect town.lines(for_b) == [(second, 5000, 35_000)]
+    expect town.credit() == 20_000
+
+    line = json.object()
+      .put("stop", first)
+      .put("day", "2027-03-01")
+      .put("truck", town.truck)
+      .put("driver", town.sipho.id)
+      .put("tank", town.tank)
+      .put("liters", 5000)
+      .put("rate", 8550)
+      .put("cents", 42_750)
+    expect town.control.get("{path_of(for_a)}/lines").json_at("items.0") == line.finish()
+  })
+}
+
+test "a stop belongs to the South African day that it was planned on" with scenarios {
+  with_contractor((town, a) => {
+    move_clock(9 * 24h + 12h + 30m)  // from 11:00 on 1 March to 23:30 on the 10th
+    late = town.plan_stop(5000)
+    move_clock(1h)
+    agree(town.sipho, town.thandi, late, 5000)
+    move_clock(10m)
+    early = town.plan_stop(5000)
+    move_clock(20m)
+    agree(town.sipho, town.thandi, early, 2000)
+    move_clock(10m)
+
+    expect is_refused(town.issue(a, "2027-03-12"), 400, "bad_days")
+    first = town.issue(a, "2027-03-10")
+    expect totals(first) == (5000, 42_750, 1) and first.text_at("through") == "2027-03-10"
+    expect town.control.get("{path_of(first)}/lines").text_at("items.0.day") == "2027-03-10"
+    second = town.control.post("/contractors/{a}/statements", "")
+    expect totals(second) == (2000, 17_100, 1) and second.text_at("through") == "2027-03-11"
+  })
+}
+
+test "an unknown contractor or statement isn't found" with scenarios {
+  in_town(town => {
+    expect town.issue("x").status() == 404
+    for path in ["/contractors/x/statements", "/statements/x", "/statements/x/lines"] {
+      expect town.control.get(path).status() == 404
+    }
   })
 }
