@@ -4,6 +4,7 @@ import error
 import server/http { SignedIn }
 import server/saved_state { Tx }
 import ./state { control_role, Round, State, Truck }
+import ./statement { Statement }
 import ./stop { Stop }
 import ./tank { Tank }
 
@@ -72,6 +73,17 @@ pub fn check_drove_none(state: State, tx: Tx, stops: [Text]) {
   if stops.any(id => state.stop(id).plan.driver == tx.user_id) {
     fail error.forbidden("You drove one of this statement's stops.", code: "wrong_person")
   }
+}
+
+pub fn check_may_pay(state: State, tx: Tx, id: Str, statement: Statement) {
+  if statement.issued.person == tx.user_id {
+    fail error.forbidden(
+      "Someone else has to pay a statement that you issued.",
+      code: "wrong_person",
+    )
+  }
+
+  check_drove_none(state, tx, state.stops_on(id))
 }
 
 fn no_truck() -> error.Error {

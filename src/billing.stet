@@ -4,6 +4,7 @@ import time { Date }
 import server/saved_state { Tx }
 import ./access
 import ./money { Amount }
+import ./names { Reference }
 import ./state { State, Unbilled }
 import ./statement { Line, Signature, Statement }
 
@@ -34,6 +35,8 @@ pub fn held(state: State, contractor: Text, through: Date) -> Int {
   liters
 }
 
+fn signature(tx: Tx) -> Signature { Signature { person: tx.user_id, at: tx.now } }
+
 // Returns the new statement's id.
 pub fn issue(edit state: State, edit tx: Tx, contractor: Text, through: Date) -> Text {
   lines = lines_due(state, contractor, through)
@@ -51,7 +54,8 @@ pub fn issue(edit state: State, edit tx: Tx, contractor: Text, through: Date) ->
     through,
     total: money.total(lines.map(line => line.1)),
     line_count: lines.size,
-    issued: Signature { person: tx.user_id, at: tx.now },
+    issued: signature(tx),
+    status: :issued,
   })
 
   for (stop, amount) in lines {
@@ -60,4 +64,20 @@ pub fn issue(edit state: State, edit tx: Tx, contractor: Text, through: Date) ->
   }
 
   id
+}
+
+// Fails unless this statement is still waiting to be paid.
+pub fn open_statement(state: State, id: Str) -> Statement {
+  statement = error.found(state.statements.get(id))
+  if statement.status is not :issued {
+    fail error.conflict("That statement is already paid or void.", code: "not_issued")
+  }
+
+  statement
+}
+
+pub fn pay(edit state: State, tx: Tx, id: Str, reference: Reference) {
+  statement = open_statement(state, id)
+  access.check_may_pay(state, tx, id, statement)
+  state.statements.put(id, Statement { ..statement, status: :paid(signature(tx), reference) })
 }

@@ -5,8 +5,8 @@ import server/request_search
 import server/scenarios { anonymous }
 import server/two_worlds
 import ./scene {
-  add_contractor, assign, add_filling_point, add_neighborhood, add_tank, add_truck, appoint, ask,
-  join, log_in, says, with_server,
+  add_contractor, add_to_control, assign, add_filling_point, add_neighborhood, add_tank, add_truck,
+  appoint, ask, join, log_in, says, with_server,
 }
 
 // The next two tests find every route by themselves, and start from what this sets up.
@@ -35,8 +35,11 @@ fn set_up_customer(name: Str) -> Customer {
   expect says(steward, at_tank, "confirmation", 50).status() == 200
   expect control.post("/stops/{at_tank}/ruling", `{"liters":70}`).status() == 200
 
-  expect control.post("/contractors/{contractor}/statements", `{"through":"2027-03-01"}`).status()
-    == 201
+  statement = control.post("/contractors/{contractor}/statements", `{"through":"2027-03-01"}`)
+  clerk = join("{name}-clerk")
+  add_to_control(control, clerk)
+  payment = "/statements/{statement.text_at("id")}/payment"
+  expect clerk.client.post(payment, `{"reference":"EFT 1"}`).status() == 200
 
   // This dispute is left open, for the search to settle.
   second = ask(driver, dam, load: 2000)
@@ -47,7 +50,7 @@ fn set_up_customer(name: Str) -> Customer {
   expect ask(driver, dam, load: 2000).status() == 201
   Customer {
     people: [driver.client, steward.client],
-    staff: [control],
+    staff: [control, clerk.client],
     staff_only: [
       "/neighborhoods",
       "/tanks",

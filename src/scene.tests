@@ -17,6 +17,10 @@ fn enter(path: Str, name: Str) -> Person {
 pub fn join(name: Str) -> Person { enter("/join", name) }
 pub fn log_in(name: Str) -> Person { enter("/login", name) }
 
+pub fn add_to_control(control: TestClient, person: Person) {
+  expect control.patch("/people/{person.id}", `{"is_control":true}`).status() == 200
+}
+
 // Returns the id of what a request has just made.
 pub fn created(reply: Reply) -> Text {
   expect reply.status() == 201

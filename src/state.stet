@@ -213,6 +213,11 @@ pub fn State.hire_of(self, truck: Truck) -> Hire? {
   Hire { contractor, rate }
 }
 
+// The ids of the stops that a statement has lines for.
+pub fn State.stops_on(self, statement: Str) -> List<Text> {
+  @lines.all().under(statement).keys().map(key => key.1)
+}
+
 // What a stop's lines add up to.
 pub fn State.billed(self, stop: Str) -> Amount {
   money.total(@lines.all_with_key(it => it.billed, stop).values().map(line => line.amount))

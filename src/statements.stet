@@ -7,6 +7,7 @@ import server/verbs { Verbs }
 import ./billing
 import ./calendar
 import ./money { Amount }
+import ./names { Reference }
 import ./paging { Listing, Wanted }
 import ./state { database, State }
 import ./statement { Line, Statement }
@@ -17,6 +18,7 @@ pub fn add_routes(edit router: http.Router<Text>) {
   router.read("GET /contractors/:id/statements", list)
   router.read("GET /statements/:id", show)
   router.read("GET /statements/:id/lines", list_lines)
+  router.write("POST /statements/:id/payment", pay)
 }
 
 fn last_day(wanted: Date?, now: Moment) -> Date {
@@ -45,28 +47,48 @@ data StatementView {
   contractor: Text,
   number: Int,
   through: Date,
+  status: Text,
   liters: Int,
   cents: Int,
   line_count: Int,
   issued_by: Text,
   issued_at: Moment,
+  paid_by: Text? = none,
+  paid_at: Moment? = none,
+  reference: Text? = none,
 }
 
 StatementView is Json { writes_null = true }
 
 fn view(id: Str, statement: Statement) -> StatementView {
-  Statement { contractor, number, through, total, line_count, issued } = statement
-  StatementView {
+  Statement { contractor, number, through, total, line_count, issued, status } = statement
+  shown = StatementView {
     id,
     contractor,
     number,
     through,
+    status: "issued",
     liters: total.liters,
     cents: total.cents,
     line_count,
     issued_by: issued.person,
     issued_at: issued.at,
   }
+
+  match status {
+    :issued => shown
+    :paid(by, reference) => StatementView {
+      ..shown,
+      status: "paid",
+      paid_by: by.person,
+      paid_at: by.at,
+      reference,
+    }
+  }
+}
+
+fn view_saved(state: State, id: Str) -> StatementView {
+  view(id, state.statements.get(id) else panic("it has just been saved"))
 }
 
 data NewStatement is Json { through: Date? = none }
@@ -83,8 +105,7 @@ fn issue(
   database.write(request, caller, (state, tx) => {
     _ = error.found(state.contractors.get(id))
     issued = billing.issue(edit state, edit tx, id, last_day(new.through, tx.now))
-    statement = state.statements.get(issued) else panic("it has just been saved")
-    Created(view(issued, statement)).respond()
+    Created(view_saved(state, issued)).respond()
   })
 }
 
@@ -132,5 +153,15 @@ fn list_lines(_: Staff<Text>, request: Request, id: Str, wanted: Wanted) -> List
     paging.listing(
       rows.page(wanted.from, wanted.limit, (key, line) => view_line(state, key.1, line))
     )
+  })
+}
+
+data Payment is Json { reference: Reference }
+
+fn pay(caller: Staff<Text>, request: Request, id: Str, payment: http.Later<Payment>) -> Response {
+  database.write(request, caller, (state, tx) => {
+    _ = billing.open_statement(state, id)  // This refusal comes even before a bad reference's.
+    billing.pay(edit state, tx, id, payment.read().reference)
+    http.json_of(200, view_saved(state, id))
   })
 }

@@ -1,7 +1,7 @@
 import json
 import tasks
-import server/scenarios { move_clock }
-import ./scene { add_contractor, agree, assign, in_town, says, Town }
+import server/scenarios { kill, move_clock, start, TestClient }
+import ./scene { add_contractor, add_to_control, agree, assign, in_town, join, Person, says, Town }
 
 // Passes `scene` a town with room for many loads, and the contractor that its truck is hired from.
 fn with_contractor(scene: fn(Town, Text)) {
@@ -46,6 +46,21 @@ fn Town.lines(self, statement: scenarios.Reply) -> List<(Text, Int, Int)> {
       page.int_at("items.{i}.cents"),
     )
   })
+}
+
+// Someone else in the control room.
+fn Town.add_clerk(self) -> Person {
+  clerk = join("nomsa")
+  add_to_control(@control, clerk)
+  clerk
+}
+
+fn pays(
+  payer: TestClient,
+  statement: scenarios.Reply,
+  reference: Str = "EFT 1042",
+) -> scenarios.Reply {
+  payer.post("{path_of(statement)}/payment", json.object().put("reference", reference).finish())
 }
 
 fn Town.credit(self) -> Int { @sipho.client.get("/me").int_at("credited") }
@@ -185,8 +200,84 @@ test "a stop belongs to the South African day that it was planned on" with scena
 test "an unknown contractor or statement isn't found" with scenarios {
   in_town(town => {
     expect town.issue("x").status() == 404
+    expect town.control.post("/statements/x/payment", `{"reference":"1"}`).status() == 404
     for path in ["/contractors/x/statements", "/statements/x", "/statements/x/lines"] {
       expect town.control.get(path).status() == 404
     }
+  })
+}
+
+test "credit that's lost after it was paid for is taken back by the next statement" with scenarios {
+  with_contractor((town, a) => {
+    (clerk, stop) = (town.add_clerk().client, town.plan_stop(5000))
+    _ = says(town.thandi, stop, "confirmation", 5000)
+    first = town.issue(a)
+    expect pays(clerk, first).int_at("cents") == 42_750
+
+    _ = says(town.sipho, stop, "delivery", 4000)
+    expect town.unbilled(a).int_at("held") == 0
+    second = town.issue(a)
+    expect second.int_at("number") == 2 and totals(second) == (-1000, -8550, 1)
+    expect pays(clerk, second).text_at("status") == "paid"
+  })
+}
+
+test "a statement is paid once, and not by its issuer or one of its drivers" with scenarios {
+  with_contractor((town, a) => {
+    (sipho, nomsa) = (town.sipho.client, town.add_clerk())
+    add_to_control(town.control, town.sipho)
+    _ = town.agreed_stop(5000)
+    expect is_refused(sipho.post("/contractors/{a}/statements", ""), 403, "wrong_person")
+    statement = town.issue(a)
+    expect statement.int_at("number") == 1 and statement.text_at("status") == "issued"
+    expect statement.text_at("issued_by") == town.control.get("/me").text_at("id")
+    expect statement.json_at("paid_by") == "null"
+
+    for payer in [town.control, sipho] {
+      expect is_refused(pays(payer, statement), 403, "wrong_person")
+    }
+
+    move_clock(24h)
+    paid = pays(nomsa.client, statement)
+    expect paid.status() == 200 and paid.text_at("status") == "paid"
+    expect paid.text_at("reference") == "EFT 1042" and paid.text_at("paid_by") == nomsa.id
+    expect paid.text_at("issued_at").starts_with("2027-03-01")
+    expect paid.text_at("paid_at").starts_with("2027-03-02")
+    for payer in [nomsa.client, town.control, sipho] {
+      expect is_refused(pays(payer, statement), 409, "not_issued")
+    }
+
+    kill()
+    start([])
+    expect town.control.get(path_of(statement)).body == paid.body
+  })
+}
+
+test "a driver in the control room may issue and pay statements that have none of their stops"
+    with scenarios {
+  with_contractor((town, a) => {
+    add_to_control(town.control, town.sipho)
+    zodwa = town.hire("zodwa")
+    assign(town.control, zodwa.client.get("/me/truck").text_at("id"), a)
+    for _ in 0..2 {
+      agree(zodwa, town.thandi, town.ask(zodwa, 5000).text_at("stops.0.id"), 5000)
+      move_clock(24h)
+    }
+
+    _ = town.agreed_stop(5000)
+    expect pays(town.sipho.client, town.issue(a, "2027-03-01")).status() == 200
+    path = "/contractors/{a}/statements"
+    expect is_refused(town.sipho.client.post(path, ""), 403, "wrong_person")
+    expect town.sipho.client.post(path, `{"through":"2027-03-02"}`).status() == 201
+  })
+}
+
+test "a reference has 1 to 80 characters, unless the statement is refused first" with scenarios {
+  with_contractor((town, a) => {
+    _ = town.agreed_stop(5000)
+    (clerk, statement, longest) = (town.add_clerk().client, town.issue(a), "é".repeat(80))
+    for bad in ["", " ", longest + "x"] { expect pays(clerk, statement, bad).status() == 400 }
+    expect pays(clerk, statement, longest).text_at("reference") == longest
+    expect is_refused(pays(clerk, statement, ""), 409, "not_issued")
   })
 }
