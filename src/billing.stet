@@ -59,7 +59,7 @@ pub fn issue(edit state: State, edit tx: Tx, contractor: Text, through: Date) ->
   })
 
   for (stop, amount) in lines {
-    state.lines.insert((id, stop), Line { amount })
+    state.lines.insert((id, stop), Line { amount, is_void: false })
     update_unbilled(edit state, stop)
   }
 
@@ -80,4 +80,18 @@ pub fn pay(edit state: State, tx: Tx, id: Str, reference: Reference) {
   statement = open_statement(state, id)
   access.check_may_pay(state, tx, id, statement)
   state.statements.put(id, Statement { ..statement, status: :paid(signature(tx), reference) })
+}
+
+// A later statement's lines build on this one's, so it has to be voided first.
+pub fn void(edit state: State, tx: Tx, id: Str) {
+  statement = open_statement(state, id)
+  if state.has_later_statement(statement.contractor, id) {
+    fail error.conflict("Only the latest statement can be voided.", code: "not_latest")
+  }
+
+  state.statements.put(id, Statement { ..statement, status: :void(signature(tx)) })
+  for (key, line) in state.lines.all().under(id).to_list() {
+    state.lines.put(key, Line { ..line, is_void: true })
+    update_unbilled(edit state, key.1)
+  }
 }

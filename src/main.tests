@@ -5,8 +5,8 @@ import server/request_search
 import server/scenarios { anonymous }
 import server/two_worlds
 import ./scene {
-  add_contractor, add_to_control, assign, add_filling_point, add_neighborhood, add_tank, add_truck,
-  appoint, ask, join, log_in, says, with_server,
+  add_contractor, created, add_to_control, assign, add_filling_point, add_neighborhood, add_tank,
+  add_truck, appoint, ask, join, log_in, says, with_server,
 }
 
 // The next two tests find every route by themselves, and start from what this sets up.
@@ -48,6 +48,12 @@ fn set_up_customer(name: Str) -> Customer {
   expect says(driver, again, "delivery", 100).status() == 200
   expect says(steward, again, "confirmation", 50).status() == 200
   expect ask(driver, dam, load: 2000).status() == 201
+
+  // And this statement is left for it to pay or void, with one that's void before it.
+  statements = "/contractors/{contractor}/statements"
+  expect control.post("/statements/{created(control.post(statements, ""))}/void", "").status()
+    == 200
+  expect control.post(statements, "").status() == 201
   Customer {
     people: [driver.client, steward.client],
     staff: [control, clerk.client],

@@ -157,16 +157,24 @@ pub StopIndexes is store.Indexes<Text, Stop> {
   }
 }
 
-pub data StatementIndexes { contractor: store.Index<Text> }
+pub data StatementIndexes {
+  contractor: store.Index<Text>,
+  standing: store.Index<Text>,  // by contractor, without the void ones
+}
 
 pub StatementIndexes is store.Indexes<Text, Statement> {
-  fn add_keys(edit self, _id: Text, statement: Statement) { @contractor.add(statement.contractor) }
+  fn add_keys(edit self, _id: Text, statement: Statement) {
+    @contractor.add(statement.contractor)
+    if statement.status is not :void(_) { @standing.add(statement.contractor) }
+  }
 }
 
 pub data LineIndexes { billed: store.Index<Text> }  // by stop
 
 pub LineIndexes is store.Indexes<(Text, Text), Line> {
-  fn add_keys(edit self, key: (Text, Text), _line: Line) { @billed.add(key.1) }
+  fn add_keys(edit self, key: (Text, Text), line: Line) {
+    if not line.is_void { @billed.add(key.1) }
+  }
 }
 
 // Marks a stop that the next statement has a line for, so that issuing one needn't read a
@@ -218,7 +226,12 @@ pub fn State.stops_on(self, statement: Str) -> List<Text> {
   @lines.all().under(statement).keys().map(key => key.1)
 }
 
-// What a stop's lines add up to.
+// Whether a contractor has a statement after this one that isn't void.
+pub fn State.has_later_statement(self, contractor: Str, id: Str) -> Bool {
+  @statements.all_with_key(it => it.standing, contractor).after(id).count() > 0
+}
+
+// What a stop's lines add up to, apart from the void ones.
 pub fn State.billed(self, stop: Str) -> Amount {
   money.total(@lines.all_with_key(it => it.billed, stop).values().map(line => line.amount))
 }

@@ -6,7 +6,7 @@ import ./names { Reference }
 // Who did something, and when.
 pub data Signature { person: Text, at: Moment }
 
-pub type Status = issued | paid(Signature, Reference)
+pub type Status = issued | paid(Signature, Reference) | void(Signature)
 
 // Only its status ever changes.
 pub data Statement {
@@ -20,4 +20,5 @@ pub data Statement {
 }
 
 // Its key is the statement's id and the stop's. Stops' ids are in the order they were planned.
-pub data Line { amount: Amount }
+// `is_void` follows the statement, so that an index can leave out the lines that don't count.
+pub data Line { amount: Amount, is_void: Bool }

@@ -19,6 +19,7 @@ pub fn add_routes(edit router: http.Router<Text>) {
   router.read("GET /statements/:id", show)
   router.read("GET /statements/:id/lines", list_lines)
   router.write("POST /statements/:id/payment", pay)
+  router.write("POST /statements/:id/void", void)
 }
 
 fn last_day(wanted: Date?, now: Moment) -> Date {
@@ -56,6 +57,8 @@ data StatementView {
   paid_by: Text? = none,
   paid_at: Moment? = none,
   reference: Text? = none,
+  voided_by: Text? = none,
+  voided_at: Moment? = none,
 }
 
 StatementView is Json { writes_null = true }
@@ -84,6 +87,7 @@ fn view(id: Str, statement: Statement) -> StatementView {
       paid_at: by.at,
       reference,
     }
+    :void(by) => StatementView { ..shown, status: "void", voided_by: by.person, voided_at: by.at }
   }
 }
 
@@ -162,6 +166,13 @@ fn pay(caller: Staff<Text>, request: Request, id: Str, payment: http.Later<Payme
   database.write(request, caller, (state, tx) => {
     _ = billing.open_statement(state, id)  // This refusal comes even before a bad reference's.
     billing.pay(edit state, tx, id, payment.read().reference)
+    http.json_of(200, view_saved(state, id))
+  })
+}
+
+fn void(caller: Staff<Text>, request: Request, id: Str) -> Response {
+  database.write(request, caller, (state, tx) => {
+    billing.void(edit state, tx, id)
     http.json_of(200, view_saved(state, id))
   })
 }

@@ -63,6 +63,10 @@ fn pays(
   payer.post("{path_of(statement)}/payment", json.object().put("reference", reference).finish())
 }
 
+fn Town.void(self, statement: scenarios.Reply) -> scenarios.Reply {
+  @control.post("{path_of(statement)}/void", "")
+}
+
 fn Town.credit(self) -> Int { @sipho.client.get("/me").int_at("credited") }
 
 fn is_refused(reply: scenarios.Reply, status: Int, code: Str) -> Bool {
@@ -200,6 +204,7 @@ test "a stop belongs to the South African day that it was planned on" with scena
 test "an unknown contractor or statement isn't found" with scenarios {
   in_town(town => {
     expect town.issue("x").status() == 404
+    expect town.control.post("/statements/x/void", "").status() == 404
     expect town.control.post("/statements/x/payment", `{"reference":"1"}`).status() == 404
     for path in ["/contractors/x/statements", "/statements/x", "/statements/x/lines"] {
       expect town.control.get(path).status() == 404
@@ -247,6 +252,8 @@ test "a statement is paid once, and not by its issuer or one of its drivers" wit
       expect is_refused(pays(payer, statement), 409, "not_issued")
     }
 
+    expect is_refused(town.void(statement), 409, "not_issued")
+
     kill()
     start([])
     expect town.control.get(path_of(statement)).body == paid.body
@@ -279,5 +286,90 @@ test "a reference has 1 to 80 characters, unless the statement is refused first"
     for bad in ["", " ", longest + "x"] { expect pays(clerk, statement, bad).status() == 400 }
     expect pays(clerk, statement, longest).text_at("reference") == longest
     expect is_refused(pays(clerk, statement, ""), 409, "not_issued")
+  })
+}
+
+test "statements are voided from the latest back, and their lines are billed again" with scenarios {
+  with_contractor((town, a) => {
+    _ = town.agreed_stop(5000)
+    first = town.issue(a)
+    stop = town.agreed_stop(2000)
+    second = town.issue(a)
+    expect is_refused(town.void(first), 409, "not_latest")
+
+    voided = town.void(second)
+    expect voided.status() == 200 and voided.text_at("status") == "void"
+    expect voided.text_at("voided_by") == second.text_at("issued_by")
+    expect voided.text_at("voided_at").starts_with("2027-03-01")
+    expect voided.int_at("number") == 2 and totals(voided) == totals(second)
+    expect town.lines(second) == [(stop, 2000, 17_100)]
+    expect is_refused(pays(town.add_clerk().client, second), 409, "not_issued")
+    expect is_refused(town.void(second), 409, "not_issued")
+    expect totals(town.unbilled(a)) == (2000, 17_100, 1)
+
+    expect town.void(first).status() == 200
+    third = town.issue(a)
+    expect third.int_at("number") == 3 and totals(third) == (7000, 59_850, 2)
+    expect is_refused(town.void(first), 409, "not_issued")
+  })
+}
+
+test "a stop that has lost all its credit needs no line once its statement is void" with scenarios {
+  with_contractor((town, a) => {
+    stop = town.plan_stop(5000)
+    _ = says(town.thandi, stop, "confirmation", 5000)
+    statement = town.issue(a)
+    _ = says(town.sipho, stop, "delivery", 0)
+    expect totals(town.unbilled(a)) == (-5000, -42_750, 1)
+    expect town.void(statement).status() == 200
+    expect is_refused(town.issue(a), 409, "nothing_to_bill")
+  })
+}
+
+test "a statement that's paid and voided at once is only one of them" with scenarios {
+  with_contractor((town, a) => {
+    _ = town.agreed_stop(5000)
+    (clerk, statement) = (town.add_clerk().client, town.issue(a))
+    replies = simulate(only: [], () => tasks.map_index(3, i => match i {
+      0 => pays(clerk, statement)
+      1 => town.void(statement)
+      else => town.issue(a)
+    }))
+
+    expect replies[..2].map(reply => reply.status()).sorted() == [200, 409]
+    is_paid = replies[0].status() == 200
+    expect town.control.get(path_of(statement)).text_at("status")
+      == if is_paid { "paid" } else { "void" }
+    rebilled = if replies[2].status() == 201 { replies[2].int_at("liters") } else { 0 }
+    expect rebilled + town.unbilled(a).int_at("liters") == if is_paid { 0 } else { 5000 }
+  })
+}
+
+test "a steward or a driver gets 403 from every route about money" with scenarios {
+  with_contractor((town, a) => {
+    _ = town.agreed_stop(5000)
+    (contractor, statement) = ("/contractors/{a}", path_of(town.issue(a)))
+    for outsider in [town.thandi.client, town.sipho.client] {
+      for path in [
+        "/contractors",
+        "{contractor}/statements",
+        "{contractor}/unbilled",
+        statement,
+        "{statement}/lines",
+      ] {
+        expect outsider.get(path).status() == 403
+      }
+
+      for path in [
+        "/contractors",
+        "{contractor}/statements",
+        "{statement}/payment",
+        "{statement}/void",
+      ] {
+        expect outsider.post(path, "").status() == 403
+      }
+
+      expect outsider.patch(contractor, `{"rate":9000}`).status() == 403
+    }
   })
 }
