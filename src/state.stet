@@ -273,6 +273,8 @@ pub State is saved_state.Stored {
     proved require kept_rulings
 
     guard_estimates(before, after, edit tx)
+    guard_statements(before, after, edit tx)
+    guard_billing(before, after, edit tx)
   }
 }
 
@@ -442,4 +444,110 @@ fn guard_plans(before: State, after: State, edit tx: Tx) {
   )
   kept_terms = tx.keeps_rule("a stop is planned with its truck's contractor and rate", on_its_terms)
   proved require kept_terms
+}
+
+// Who may issue, pay and void, and what stays as it was issued.
+fn guard_statements(before: State, after: State, edit tx: Tx) {
+  (statements, lines) = (after.statements, after.lines)
+  is_untouched = statements.all_changes(before.statements, (_, _, _) => false)
+    and lines.all_changes(before.lines, (_, _, _) => false)
+  kept_control =
+    tx.keeps_rule("only the control room keeps statements", tx.role >= control_role or is_untouched)
+  proved require kept_control
+
+  is_closed_once = statements.all_changes(before.statements, (_, was, now) => {
+    earlier = was else return now?.status == :issued
+    now is some(later) and Statement { ..later, status: :issued } == earlier
+  })
+
+  kept_statements =
+    tx.keeps_rule("a statement only changes by being paid or voided, once", is_closed_once)
+  proved require kept_statements
+
+  same_lines = lines.all_changes(before.lines, (key, was, now) => {
+    if was is none { not before.statements.has(key.0) } else { was?.amount == now?.amount }
+  })
+
+  kept_lines = tx.keeps_rule("a statement's lines never change", same_lines)
+  proved require kept_lines
+
+  in_sequence = statements.all_changes(before.statements, (_, was, now) => {
+    (none, some(new)) = (was, now) else return true
+    new.number == before.statements.count_by(it => it.contractor, new.contractor) + 1
+      and new.number == statements.count_by(it => it.contractor, new.contractor)
+  })
+
+  tx.guard_rule("a contractor's statements are numbered from 1", in_sequence)
+
+  takes_two = statements.all_changes(before.statements, (_, _, now) => {
+    statement = now else return true
+    match statement.status {
+      :issued => statement.issued.person == tx.user_id
+      :paid(by, _) => by.person == tx.user_id and statement.issued.person != tx.user_id
+      :void(by) => by.person == tx.user_id
+    }
+  })
+
+  kept_two = tx.keeps_rule("a statement is signed in person, and not paid by its issuer", takes_two)
+  proved require kept_two
+
+  is_impartial = statements.all_changes(before.statements, (id, _, now) => {
+    now?.status is some(:void(_))
+      or after.stops_on(id).all(stop => after.stop(stop).plan.driver != tx.user_id)
+  })
+
+  tx.guard_rule("nobody issues or pays for their own driving", is_impartial)
+}
+
+// Together, these have every credited liter billed once.
+fn guard_billing(before: State, after: State, edit tx: Tx) {
+  (statements, lines) = (after.statements, after.lines)
+  is_marked = after.stops.all_changes(before.stops, (id, _, _) => is_marked_if_unbilled(after, id))
+    and lines.all_changes(before.lines, (key, _, _) => is_marked_if_unbilled(after, key.1))
+    and after.unbilled.all_changes(before.unbilled, (key, _, _) => {
+      plan = after.stop(key.2).plan
+      plan.hire?.contractor == key.0 and plan.day() == key.1 and is_marked_if_unbilled(after, key.2)
+    })
+
+  tx.guard_rule("a stop is unbilled while its credit differs from what's billed", is_marked)
+
+  adds_up = statements.all_changes(before.statements, (id, was, now) => {
+    (none, some(new)) = (was, now) else return true
+    bills_all_that_is_due(after, id, new)
+  })
+
+  tx.guard_rule("a statement bills its contractor's credit up to its day", adds_up)
+
+  voided_whole = lines.all_changes(before.lines, (key, _, now) => {
+    statements.get(key.0) is some(statement) and now?.is_void == (statement.status is :void(_))
+  })
+    and statements.all_changes(before.statements, (id, _, now) => {
+      statement = now else return true
+      statement.status is not :void(_)
+        or (not after.has_later_statement(statement.contractor, id)
+          and lines.all().under(id).values().all(line => line.is_void))
+    })
+
+  tx.guard_rule("only the latest statement is voided, with all its lines", voided_whole)
+}
+
+fn is_marked_if_unbilled(state: State, id: Str) -> Bool {
+  stop = state.stops.get(id) else return true
+  hire = stop.plan.hire else return true
+  state.unbilled.has((hire.contractor, stop.plan.day(), id))
+    == (stop.credited() != state.billed(id).liters)
+}
+
+fn bills_all_that_is_due(state: State, id: Str, statement: Statement) -> Bool {
+  Statement { contractor, through, total, line_count, .. } = statement
+  lines = state.lines.all().under(id).to_list()
+  lines.size == line_count
+    and money.total(lines.map(((_, line)) => line.amount)) == total
+    and state.unbilled.all().under(contractor).through((contractor, through)).count() == 0
+    and lines.all(((key, _)) => {
+      stop = state.stop(key.1)
+      stop.plan.hire?.contractor == contractor
+        and stop.plan.day() <= through
+        and state.billed(key.1) == stop.earned()
+    })
 }

@@ -1,6 +1,8 @@
 // These tests break each rule in `State.rules` on purpose. The routes never do, so nothing else
 // would notice if a rule were weakened or removed.
 import ./amounts { Capacity }
+import ./billing
+import ./statement { Signature }
 import ./stop { Answer, Plan }
 
 const noon = Moment.from_seconds(1_800_000_000)
@@ -29,7 +31,7 @@ fn town() -> State {
 
 // Returns the rule that `user_id` breaks by making this edit, or "" if the edit is allowed.
 fn broken_rule(before: State, user_id: Str, make_edit: fn(edit State)) -> Text {
-  role = if user_id == "control" { control_role } else { 0 }
+  role = if user_id is "control" | "clerk" { control_role } else { 0 }
   var after = copy before, tx = saved_state.fake_tx(user_id, noon, role)
   make_edit(edit after)
   saved_state.run_rules(before, after, edit tx)
@@ -317,4 +319,195 @@ test "a second report in the same instant still has to be a steward's" {
   change_tank(edit state, tank => tank.gauge.record(:report(900), noon))
   expect broken_rule(state, "thandi", report_dry) == ""
   expect broken_rule(state, each("sipho", "control"), report_dry) == has_cause
+}
+
+// ## Statements
+
+const today = calendar.day_of(noon)
+
+fn by(person: Str) -> Signature { Signature { person, at: noon } }
+
+// Adds one of Amanzi's stops, which Thandi has confirmed at 3,000 liters.
+fn add_credit(edit state: State, id: Str, driver: Str = "sipho") {
+  var stop = Stop(Plan { ..plan_for(id, 3000), driver, hire: amanzi })
+  stop.confirm(says("thandi", 3000)) catch _ { panic("refused") }
+  state.stops.put(id, stop)
+  billing.update_unbilled(edit state, id)
+}
+
+// The town, with credit at the stop "first".
+fn owing_town(driver: Str = "sipho") -> State {
+  var state = hired_town()
+  add_credit(edit state, "first", driver)
+  state
+}
+
+const earned = Amount { liters: 3000, cents: 25_650 }
+
+// The right statement for the owing town.
+const first_statement = Statement {
+  contractor: "amanzi",
+  number: 1,
+  through: today,
+  total: earned,
+  line_count: 1,
+  issued: by("control"),
+  status: :issued,
+}
+
+fn put_line(edit state: State, key: (Text, Text), amount: Amount = earned, is_void: Bool = false) {
+  state.lines.put(key, Line { amount, is_void })
+  billing.update_unbilled(edit state, key.1)
+}
+
+// Saves the statement as "1", with one line for its total.
+fn issue(edit state: State, statement: Statement = first_statement) {
+  state.statements.put("1", statement)
+  put_line(edit state, ("1", "first"), statement.total)
+}
+
+fn billed_town(driver: Str = "sipho") -> State {
+  var state = owing_town(driver)
+  issue(edit state)
+  state
+}
+
+fn pay(edit state: State, person: Str) {
+  expect state.statements.update("1", it => it.status = :paid(by(person), "EFT 1"))
+}
+
+fn void(edit state: State, person: Str) {
+  expect state.statements.update("1", it => it.status = :void(by(person)))
+  put_line(edit state, ("1", "first"), is_void: true)
+}
+
+test "only the control room keeps statements" {
+  rule = "only the control room keeps statements"
+  expect broken_rule(owing_town(), "control", it => issue(edit it)) == ""
+  expect broken_rule(owing_town(), "thandi", it => issue(edit it)) == rule
+  expect broken_rule(billed_town(), "thandi", it => pay(edit it, "thandi")) == rule
+  expect broken_rule(billed_town(), "thandi", it => it.lines.remove(("1", "first"))) == rule
+}
+
+test "a statement only changes by being paid or voided, once" {
+  rule = "a statement only changes by being paid or voided, once"
+  var state = billed_town()
+  expect broken_rule(state, "clerk", it => pay(edit it, "clerk")) == ""
+  expect broken_rule(state, "control", it => void(edit it, "control")) == ""
+  expect broken_rule(state, "control", it => it.statements.remove("1")) == rule
+  expect broken_rule(state, "control", it => issue(edit it, Statement {
+    ..first_statement,
+    number: 2,
+  })) == rule
+
+  expect broken_rule(owing_town(), "clerk", it => {
+    issue(edit it)
+    pay(edit it, "clerk")
+  }) == rule
+
+  pay(edit state, "clerk")
+  expect broken_rule(state, "control", it => void(edit it, "control")) == rule
+  expect broken_rule(state, "control", it => issue(edit it)) == rule
+}
+
+test "a statement's lines never change" {
+  rule = "a statement's lines never change"
+  var state = billed_town()
+  add_credit(edit state, "second")
+  expect broken_rule(state, "control", it => it.lines.remove(("1", "first"))) == rule
+  expect broken_rule(state, "control", it => put_line(edit it, ("1", "second"))) == rule
+  dearer = Amount { ..earned, cents: 25_651 }
+  expect broken_rule(state, "control", it => put_line(edit it, ("1", "first"), dearer)) == rule
+}
+
+test "a contractor's statements are numbered from 1" {
+  rule = "a contractor's statements are numbered from 1"
+  misnumbered = Statement { ..first_statement, number: each(0, 2) }
+  expect broken_rule(owing_town(), "control", it => issue(edit it, misnumbered)) == rule
+  expect broken_rule(owing_town(), "control", it => {
+    issue(edit it)
+    it.statements.put("2", first_statement)
+  }) == rule
+}
+
+test "a statement is signed in person, and not paid by its issuer" {
+  rule = "a statement is signed in person, and not paid by its issuer"
+  expect broken_rule(owing_town(), "clerk", it => issue(edit it)) == rule
+  expect broken_rule(billed_town(), "control", it => pay(edit it, each("control", "clerk"))) == rule
+  expect broken_rule(billed_town(), "control", it => void(edit it, "clerk")) == rule
+}
+
+test "nobody issues or pays for their own driving" {
+  rule = "nobody issues or pays for their own driving"
+  expect broken_rule(owing_town("control"), "control", it => issue(edit it)) == rule
+  expect broken_rule(billed_town("clerk"), "clerk", it => pay(edit it, "clerk")) == rule
+  expect broken_rule(billed_town("clerk"), "clerk", it => void(edit it, "clerk")) == ""
+}
+
+test "a stop is unbilled while its credit differs from what's billed" {
+  rule = "a stop is unbilled while its credit differs from what's billed"
+  var state = hired_town()
+  add_hired_round(edit state, "first", amanzi)
+  expect broken_rule(state, "thandi", it => {
+    add_credit(edit it, "first")
+    pour(edit it, 3000)
+    it.unbilled.remove(("amanzi", today, "first"))
+  }) == rule
+
+  key = ("amanzi", today, "first")
+  expect broken_rule(owing_town(), "control", it => it.unbilled.remove(key)) == rule
+  expect broken_rule(billed_town(), "control", it => it.unbilled.put(key, Unbilled {})) == rule
+  expect broken_rule(
+    owing_town(),
+    "control",
+    it => it.unbilled.put(("bulk", today, "first"), Unbilled {}),
+  ) == rule
+  expect broken_rule(billed_town(), "control", it => {
+    void(edit it, "control")
+    it.unbilled.remove(key)
+  }) == rule
+}
+
+test "a statement bills its contractor's credit up to its day" {
+  rule = "a statement bills its contractor's credit up to its day"
+  wrong = each(
+    Statement { ..first_statement, contractor: "bulk" },
+    Statement { ..first_statement, through: calendar.day_of(noon - 24h) },
+    Statement { ..first_statement, total: Amount { ..earned, liters: 2999 } },
+    Statement { ..first_statement, total: Amount { ..earned, cents: 25_651 } },
+    Statement { ..first_statement, line_count: 2 },
+  )
+  expect broken_rule(owing_town(), "control", it => issue(edit it, wrong)) == rule
+
+  // A total that isn't its lines', a stop that's left out, and one that's billed twice.
+  var state = owing_town()
+  expect broken_rule(state, "control", it => {
+    issue(edit it, Statement { ..first_statement, total: Amount { liters: 1, cents: 1 } })
+    put_line(edit it, ("1", "first"))
+  }) == rule
+
+  add_credit(edit state, "second")
+  expect broken_rule(state, "control", it => issue(edit it)) == rule
+  expect broken_rule(billed_town(), "control", it => issue_second(edit it, "first")) == rule
+}
+
+fn issue_second(edit state: State, stop: Str) {
+  state.statements.put("2", Statement { ..first_statement, number: 2 })
+  put_line(edit state, ("2", stop))
+}
+
+test "only the latest statement is voided, with all its lines" {
+  rule = "only the latest statement is voided, with all its lines"
+  var state = billed_town()
+  expect broken_rule(state, "control", it => put_line(edit it, ("1", "first"), is_void: true))
+    == rule
+  expect broken_rule(state, "control", it => {
+    void(edit it, "control")
+    put_line(edit it, ("1", "first"))
+  }) == rule
+
+  add_credit(edit state, "second")
+  expect broken_rule(state, "control", it => issue_second(edit it, "second")) == ""
+  issue_second(edit state, "second")
+  expect broken_rule(state, "control", it => void(edit it, "control")) == rule
 }
