@@ -14,12 +14,17 @@ import ./statement { Line, Statement }
 
 pub fn add_routes(edit router: http.Router<Text>) {
   router.read("GET /contractors/:id/unbilled", show_unbilled)
-  router.write("POST /contractors/:id/statements", issue)
   router.read("GET /contractors/:id/statements", list)
   router.read("GET /statements/:id", show)
   router.read("GET /statements/:id/lines", list_lines)
-  router.write("POST /statements/:id/payment", pay)
-  router.write("POST /statements/:id/void", void)
+
+  // Each goes through all of a statement's lines in one change. With the usual second, one of some
+  // 50,000 lines might be issued and then take too long to void.
+  router.with(http.Options { cpu: 10s }, group => {
+    group.write("POST /contractors/:id/statements", issue)
+    group.write("POST /statements/:id/payment", pay)
+    group.write("POST /statements/:id/void", void)
+  })
 }
 
 fn last_day(wanted: Date?, now: Moment) -> Date {

@@ -78,9 +78,14 @@ def build_city(control):
     return add(control, "/filling-points", {"name": "Dam", "neighborhoods": wards})["id"], tanks
 
 
-def hire(control, name):
-    driver = call(None, "POST", "/join", {"name": name, "password": "a long password"})
-    add(control, "/trucks", {"name": name, "size": "large", "capacity": 60_000, "driver": driver["id"]})
+def join(name):
+    return call(None, "POST", "/join", {"name": name, "password": "a long password"})
+
+
+def hire(control, name, contractor=None):
+    driver = join(name)
+    truck = {"name": name, "size": "large", "capacity": 60_000, "driver": driver["id"], "contractor": contractor}
+    add(control, "/trucks", truck)
     return driver["token"]
 
 
@@ -120,6 +125,58 @@ def skip_all_day(driver, point):
     assert len(set(skipped)) == len(skipped) == 400
 
 
+def read_all(token, path):
+    items, cursor = [], ""
+    while cursor is not None:
+        page = call(token, "GET", f"{path}?limit=200&from={cursor}")
+        items, cursor = items + page["items"], page["next"]
+    return items
+
+
+def earn(control, steward, contractor, tanks):
+    """Returns 12,000 of a contractor's stops, which 30 drivers make in 100 rounds each."""
+    wards = {call(control, "GET", f"/tanks/{tank}")["neighborhood"] for tank in tanks}
+    point = add(control, "/filling-points", {"name": "Reservoir", "neighborhoods": list(wards)})["id"]
+    in_parallel(lambda tank: call(control, "PUT", f"/tanks/{tank}/stewards/{steward}", status=204), tanks)
+
+    def drive(driver):
+        return [
+            call(control, "POST", f"/stops/{stop['id']}/confirmation", {"liters": stop["planned"]})
+            for _ in range(100)
+            for stop in add(driver, "/rounds", {"filling_point": point, "load": 4000})["stops"]
+        ]
+
+    drivers = [hire(control, f"hired{n}", contractor) for n in range(30)]
+    return sorted(sum(in_parallel(drive, drivers), []), key=lambda stop: stop["id"])
+
+
+def bill(control, steward, tanks):
+    """Returns a paid statement of 12,000 lines, for one of 2,000 contractors."""
+    rate = 999_999
+    contractors = in_parallel(lambda n: add(control, "/contractors", {"name": f"{n:080}", "rate": rate}), range(2000))
+    call(control, "POST", "/contractors", {"name": "One too many", "rate": rate}, 409)
+    assert len(read_all(control, "/contractors")) == 2000
+
+    path = f"/contractors/{contractors[0]['id']}"
+    stops = timed("12,000 stops", lambda: earn(control, steward, contractors[0]["id"], tanks))
+    owed = [(stop["id"], stop["credited"], (stop["credited"] * rate + 500) // 1000) for stop in stops]
+    totals = {"liters": sum(line[1] for line in owed), "cents": sum(line[2] for line in owed), "line_count": 12_000}
+    for _ in range(3):
+        assert timed("unbilled", lambda: call(control, "GET", f"{path}/unbilled")) == totals | {"held": 0}
+        slip = timed("issuing", lambda: add(control, f"{path}/statements", None))
+        timed("voiding", lambda: call(control, "POST", f"/statements/{slip['id']}/void"))
+
+    statement = add(control, f"{path}/statements", {})
+    assert statement["number"] == 4 and totals.items() <= statement.items()
+    lines = timed("its lines", lambda: read_all(control, f"/statements/{statement['id']}/lines"))
+    assert [(line["stop"], line["liters"], line["cents"]) for line in lines] == owed
+
+    clerk = join("clerk")
+    call(control, "PATCH", f"/people/{clerk['id']}", {"is_control": True})
+    payment = f"/statements/{statement['id']}/payment"
+    return timed("paying", lambda: call(clerk["token"], "POST", payment, {"reference": "é" * 80}))
+
+
 server = start()
 try:
     admin = call(None, "POST", "/login", ADMIN)
@@ -151,6 +208,13 @@ try:
     wards = timed("a year's supply", lambda: call(control, "GET", f"/boards/neighborhoods?{year}"))["items"]
     assert len(wards) == 1000 and sum(ward["liters"] for ward in wards) == stop["planned"]
     timed("filling points", lambda: call(control, "GET", "/filling-points?limit=200"))
+
+    paid = bill(control, admin["id"], [tank for n, tank in enumerate(tanks) if 100 <= n % 1000 < 140])
+    server.kill()
+    server.wait()
+    server = timed("restarting", start)
+    assert call(control, "GET", f"/statements/{paid['id']}") == paid
+    call(control, "POST", f"/contractors/{paid['contractor']}/statements", {}, 409)
 
     server.terminate()
     assert server.wait(20) == 0
