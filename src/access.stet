@@ -70,6 +70,8 @@ pub fn stop_to_confirm(state: State, tx: Tx, id: Str) -> Stop {
 
 // Nobody issues or pays a statement for their own driving.
 pub fn check_drove_none(state: State, tx: Tx, stops: [Text]) {
+  claim succeeds == every id in stops { state.stops.row(id)?.plan.driver != tx.user_id }
+
   if stops.any(id => state.stop(id).plan.driver == tx.user_id) {
     fail error.forbidden("You drove one of this statement's stops.", code: "wrong_person")
   }

@@ -22,6 +22,12 @@ pub fn update_unbilled(edit state: State, id: Str) {
 
 // The lines that a statement would have now, each with its stop's id.
 pub fn lines_due(state: State, contractor: Text, through: Date) -> List<(Text, Amount)> {
+  claim every line in result {
+    state.stops.row(line.0) is some(stop)
+      and state.billed(line.0).liters + line.1.liters == stop.earned().liters
+      and state.billed(line.0).cents + line.1.cents == stop.earned().cents
+  }
+
   keys = state.unbilled.all().under(contractor).through((contractor, through)).keys()
   keys.map(((_, _, id)) => (id, state.stop(id).earned().minus(state.billed(id))))
 }
@@ -77,6 +83,17 @@ pub fn open_statement(state: State, id: Str) -> Statement {
 }
 
 pub fn pay(edit state: State, tx: Tx, id: Str, reference: Reference) {
+  // Anyone else may pay a statement that's waiting, whatever its total.
+  claim succeeds
+    == ((old state).statements.row(id) is some(was)
+      and was.status is :issued
+      and was.issued.person != tx.user_id
+      and every stop: Text {
+        if state.lines.row((id, stop)) is not none {
+          state.stops.row(stop)?.plan.driver != tx.user_id
+        }
+      })
+
   statement = open_statement(state, id)
   access.check_may_pay(state, tx, id, statement)
   state.statements.put(id, Statement { ..statement, status: :paid(signature(tx), reference) })
