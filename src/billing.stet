@@ -101,6 +101,15 @@ pub fn pay(edit state: State, tx: Tx, id: Str, reference: Reference) {
 
 // A later statement's lines build on this one's, so it has to be voided first.
 pub fn void(edit state: State, tx: Tx, id: Str) {
+  claim succeeds
+    == ((old state).statements.row(id) is some(was)
+      and was.status is :issued
+      and every later: Text {
+        if later > id and (old state).statements.row(later) is some(other) {
+          other.contractor != was.contractor or other.status is :void(_)
+        }
+      })
+
   statement = open_statement(state, id)
   if state.has_later_statement(statement.contractor, id) {
     fail error.conflict("Only the latest statement can be voided.", code: "not_latest")

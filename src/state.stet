@@ -228,7 +228,7 @@ pub fn State.stops_on(self, statement: Str) -> List<Text> {
 
 // Whether a contractor has a statement after this one that isn't void.
 pub fn State.has_later_statement(self, contractor: Str, id: Str) -> Bool {
-  @statements.all_with_key(it => it.standing, contractor).after(id).count() > 0
+  @statements.all_with_key(it => it.standing, contractor).keys().any(other => other > id)
 }
 
 // What a stop's lines add up to, apart from the void ones.
@@ -474,10 +474,11 @@ fn guard_statements(before: State, after: State, edit tx: Tx) {
   in_sequence = statements.all_changes(before.statements, (_, was, now) => {
     (none, some(new)) = (was, now) else return true
     new.number == before.statements.count_by(it => it.contractor, new.contractor) + 1
-      and new.number == statements.count_by(it => it.contractor, new.contractor)
+      and statements.count_by(it => it.contractor, new.contractor) <= new.number
   })
 
-  tx.guard_rule("a contractor's statements are numbered from 1", in_sequence)
+  kept_numbers = tx.keeps_rule("a contractor's statements are numbered from 1", in_sequence)
+  proved require kept_numbers
 
   takes_two = statements.all_changes(before.statements, (_, _, now) => {
     statement = now else return true
@@ -491,12 +492,26 @@ fn guard_statements(before: State, after: State, edit tx: Tx) {
   kept_two = tx.keeps_rule("a statement is signed in person, and not paid by its issuer", takes_two)
   proved require kept_two
 
-  is_impartial = statements.all_changes(before.statements, (id, _, now) => {
-    now?.status is some(:void(_))
-      or after.stops_on(id).all(stop => after.stop(stop).plan.driver != tx.user_id)
+  issued_for_others = lines.all_changes(before.lines, (key, was, _) => {
+    was is not none or after.stops.get(key.1)?.plan.driver != tx.user_id
   })
 
-  tx.guard_rule("nobody issues or pays for their own driving", is_impartial)
+  paid_for_others = statements.all_changes(before.statements, (id, _, now) => {
+    now?.status is not some(:paid(_, _))
+      or after.stops_on(id).all(stop => after.stops.get(stop)?.plan.driver != tx.user_id)
+  })
+
+  is_impartial = issued_for_others and paid_for_others
+  kept_impartial = tx.keeps_rule("nobody issues or pays for their own driving", is_impartial)
+  proved require kept_impartial
+
+  voids_latest = statements.all_changes(before.statements, (id, _, now) => {
+    statement = now else return true
+    statement.status is not :void(_) or not before.has_later_statement(statement.contractor, id)
+  })
+
+  kept_voids = tx.keeps_rule("only the latest statement is voided", voids_latest)
+  proved require kept_voids
 }
 
 // Together, these have every credited liter billed once.
@@ -518,17 +533,15 @@ fn guard_billing(before: State, after: State, edit tx: Tx) {
 
   tx.guard_rule("a statement bills its contractor's credit up to its day", adds_up)
 
-  voided_whole = lines.all_changes(before.lines, (key, _, now) => {
+  follows_statement = lines.all_changes(before.lines, (key, _, now) => {
     statements.get(key.0) is some(statement) and now?.is_void == (statement.status is :void(_))
   })
-    and statements.all_changes(before.statements, (id, _, now) => {
-      statement = now else return true
-      statement.status is not :void(_)
-        or (not after.has_later_statement(statement.contractor, id)
-          and lines.all().under(id).values().all(line => line.is_void))
-    })
 
-  tx.guard_rule("only the latest statement is voided, with all its lines", voided_whole)
+  voided_whole = statements.all_changes(before.statements, (id, _, now) => {
+    now?.status is not some(:void(_)) or lines.all().under(id).values().all(line => line.is_void)
+  })
+
+  tx.guard_rule("a line is void when its statement is", follows_statement and voided_whole)
 }
 
 fn is_marked_if_unbilled(state: State, id: Str) -> Bool {

@@ -496,8 +496,8 @@ fn issue_second(edit state: State, stop: Str) {
   put_line(edit state, ("2", stop))
 }
 
-test "only the latest statement is voided, with all its lines" {
-  rule = "only the latest statement is voided, with all its lines"
+test "a line is void when its statement is" {
+  rule = "a line is void when its statement is"
   var state = billed_town()
   expect broken_rule(state, "control", it => put_line(edit it, ("1", "first"), is_void: true))
     == rule
@@ -505,7 +505,11 @@ test "only the latest statement is voided, with all its lines" {
     void(edit it, "control")
     put_line(edit it, ("1", "first"))
   }) == rule
+}
 
+test "only the latest statement is voided" {
+  rule = "only the latest statement is voided"
+  var state = billed_town()
   add_credit(edit state, "second")
   expect broken_rule(state, "control", it => issue_second(edit it, "second")) == ""
   issue_second(edit state, "second")
