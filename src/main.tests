@@ -121,3 +121,27 @@ test "a dispute, and the credit that hangs on it, are hidden from those who have
     except: ["POST /rounds"],
   )
 }
+
+test "a contractor's rate, and the money that hangs on it, are hidden outside the control room"
+    with scenarios {
+  set_time_limit(5m)
+  two_worlds.run(with_server, worlds => {
+    (control, sipho, thandi) = (log_in("admin").client, join("sipho"), join("thandi"))
+    hill = add_neighborhood(control, "Hill")
+    dam = add_filling_point(control, "Dam", [hill])
+    appoint(control, add_tank(control, hill, "Corner"), thandi)
+    amanzi = add_contractor(control, "Amanzi", 8550)
+    assign(control, add_truck(control, "ND 1", sipho), amanzi)
+
+    _ = worlds.secretly_either(
+      owner: control,
+      outsiders: [sipho.client, thandi.client, anonymous()],
+      () => control.patch("/contractors/{amanzi}", `{"rate":7000}`),
+      () => control.patch("/contractors/{amanzi}", `{"rate":9000}`),
+    )
+    stop = ask(sipho, dam, load: 3000).text_at("stops.0.id")
+    scene.agree(sipho, thandi, stop, 3000)
+    for outsider in [sipho, thandi] { expect says(outsider, stop, "ruling", 3000).status() == 403 }
+    expect control.post("/contractors/{amanzi}/statements", "").status() == 201
+  })
+}
