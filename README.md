@@ -2,8 +2,8 @@
 
 An HTTP service that dispatches water tankers during an outage. It estimates how long each tank
 will last, gives a driver up to four stops with amounts, takes stewards' confirmations and level
-reports, and shows the control room who needs water. SPEC.md is the brief, and NOTES.md has the
-finer rules.
+reports, shows the control room who needs water, and bills contractors' credit on statements. SPEC.md
+is the brief, and NOTES.md has the finer rules.
 
 ## Running it
 
@@ -43,9 +43,9 @@ api $driver GET /me
 
 ## Routes
 
-Bodies are JSON, amounts are whole liters, and `?` marks an optional field. Anyone may join, but an
-account can do nothing until the control room gives it a truck or a tank. A write that repeats an
-`idempotency-key` header gets its first reply again, so a phone on a bad signal can retry. A list
+Bodies are JSON, amounts are whole liters or cents, and `?` marks an optional field. Anyone may join,
+but an account can do nothing until the control room gives it a truck or a tank. A write that repeats
+an `idempotency-key` header gets its first reply again, so a phone on a bad signal can retry. A list
 has `items`, and a `next` to pass as `?from=`, with a `?limit=` of up to 200.
 
 | Everyone | |
@@ -81,11 +81,30 @@ has `items`, and a `next` to pass as `?from=`, with a `?limit=` of up to 200.
 | `GET`, `POST /tanks` | `name`, `neighborhood`, `capacity`, `people`, `address?`, `road?`, `level?`, `daily_use?`. A clinic has `"kind":"clinic"` and a `reserve` of up to nine tenths of its capacity |
 | `PATCH /tanks/:id` | `in_service`, or any of those but `neighborhood`, `kind` and `level` |
 | `GET /tanks/:id/stewards`, `PUT`, `DELETE /tanks/:id/stewards/:person` | |
-| `GET`, `POST /trucks`, `PATCH /trucks/:id` | `name`, `size`, `capacity`, `driver?`, `in_service?` |
+| `GET`, `POST /trucks`, `PATCH /trucks/:id` | `name`, `size`, `capacity`, `driver?`, `in_service?`, `contractor?`. Null clears a driver or a contractor |
 | `GET /people`, `PATCH /people/:id` | Each person's credit. Set `is_control` or `is_disabled` |
 
 A `paved` road takes any truck, `gravel` takes a `medium` or a `small` one but not a `large`,
 `narrow` takes only a `small` one, and `closed` takes none.
+
+## Paying contractors
+
+Only the control room may use these. Give a truck its `contractor` before it goes out: a stop keeps
+the contractor and rate that it was planned with, and one that had none is never billed.
+
+| | |
+|-|-|
+| `GET`, `POST /contractors`, `PATCH /contractors/:id` | `name`, and a `rate` in cents per 1,000 liters |
+| `GET /contractors/:id/unbilled?through=` | The `liters`, `cents` and `line_count` that a statement would have now, and the reported liters that are `held` until they're confirmed or settled |
+| `POST /contractors/:id/statements` | Bills the stops planned by `through?`, which is today by default. Gets 409 `nothing_to_bill` if there are no lines |
+| `GET /contractors/:id/statements`, `GET /statements/:id` | Newest first. Each has its `number`, `through`, `status` and totals, `issued_by` and `issued_at`, and `paid_by`, `paid_at`, `reference`, `voided_by` and `voided_at`, which are null until they apply |
+| `GET /statements/:id/lines` | `stop`, `day`, `truck`, `driver`, `tank`, `liters`, `rate`, `cents` |
+| `POST /statements/:id/payment` | `reference`. Gets 409 `not_issued` if it's already paid or void, as voiding does |
+| `POST /statements/:id/void` | Its lines count as unbilled again. Gets 409 `not_latest` if there's a later one that isn't void |
+
+If an answer or a ruling changes a stop's credit after it was billed, the next statement has the
+difference, which may be negative. It takes two people to pay a contractor: nobody may pay a statement
+that they issued, or issue or pay one with a stop that they drove (403 `wrong_person`).
 
 ## When an estimate is wrong
 
@@ -140,13 +159,25 @@ Proved of deliveries:
 - A stop takes an answer exactly when NOTES.md allows it, and is disputed exactly when its two
   figures differ and there's no ruling.
 
+Proved of billing:
+- A stop's worth is its credited liters at its rate, to the nearest cent, halves up. What it holds is
+  what its driver reported beyond its credit, until there's a ruling. Adding that up is only tested.
+- A new line brings what's billed for its stop to exactly its credit and its worth. Adding up what's
+  billed, and finding the stops that need a line, aren't proved.
+- A statement that's waiting can be paid by anyone in the control room but its issuer and its drivers,
+  and voided if there's no later one that isn't void.
+
 Proved for every route and job:
 - Only a stop's driver reports it, only its tank's steward confirms it and only the control room
   settles it, each once.
 - When a round is planned, its truck can use the road to each stop. A plan never changes afterward,
   even if a road is closed.
-- Only the control room changes places, trucks, stewards, or a tank's details other than its capacity
-  and estimate. Only a tank's steward changes when its level was last reported.
+- Only the control room changes places, trucks, contractors, statements, stewards, or a tank's details
+  other than its capacity and estimate. Only a tank's steward changes when its level was last reported.
+- A stop is planned with its truck's contractor, at that contractor's rate.
+- A new statement takes its contractor's next number. Its number, lines and totals never change, and
+  it's paid or voided only once. It's never voided while there's a later one that isn't void.
+- No account pays a statement that it issued, or issues or pays one with a line for a stop it drove.
 
 Checked on every change, before it's saved, and not proved:
 - A new round fits in its truck, and in its tanks with all the water that's on its way.
@@ -154,6 +185,9 @@ Checked on every change, before it's saved, and not proved:
 - Every answer about a stop is passed on to its tank's estimate, though what that does to the level
   is only tested. Nothing else moves an estimate but its steward's report, or a capacity or rate of
   use that the control room sets.
+- A new statement's lines are all for its contractor's stops, planned by its day, and add up to its
+  totals. It leaves each such stop billed for exactly its credit and its worth. Voiding a statement
+  makes all of its lines unbilled again.
 
 Only tested:
 - That the water below the tap counts as 0, that a replaced report leaves no trace, and that a new
@@ -164,9 +198,13 @@ Only tested:
 - That a tank holds the liters that were confirmed within a week, however many trucks came.
 - The totals, the boards and the 12-hour lapse. Drawn days on the whole server are compared with a
   ledger that works out every level, dry time, drop and credit for itself.
+- What the billing routes show. Drawn weeks of answers, rates, statements, payments and voids are
+  compared with plain books.
 - Who may see what, though the checks for reading one tank or one round are proved. A dispute is
   hidden from other drivers and stewards, except that a driver's next drop shows a tank's room.
 - What survives a crash or an upgrade, and requests that arrive together.
 
 With the largest city, of 10,000 tanks, a round takes about 10 ms to plan at first, and 20 to 50 ms
-once each tank has had two dozen deliveries.
+once each tank has had two dozen deliveries. A statement takes about 0.2 s to issue or void with 12,000
+lines, and 3 to 4 s with 160,000, and other writes wait for it. One that needs over 10 s is refused
+with 422, and can be issued in parts with `through`.
