@@ -36,6 +36,7 @@ data Trip {
   contractor: Int?,
   rate: Int,
   said: Int? = none,
+  said_on: Int? = none,
   seen: Int? = none,
   ruled: Int? = none,
 }
@@ -94,6 +95,12 @@ const calendar_start = Date.of(2027, 3, 1) else panic("that's a date")
 
 fn Books.drive(edit self, driver: Int, said: Figure?, seen: Figure?) {
   round = @town.ask(@staff[driver], 5000)
+
+  // A skip keeps a driver from the only tank for four hours, and the clock moves a day at a time.
+  if @trips.any(trip => trip.driver == driver and trip.said == 0 and trip.said_on == @today) {
+    return expect_refusal(round, 409, "no_work")
+  }
+
   contractor = @hired_from[driver]
   rate = @rates[contractor else 0]
   @trips.push(Trip { id: round.text_at("stops.0.id"), driver, day: @today, contractor, rate })
@@ -119,7 +126,10 @@ fn Books.answer(edit self, pick: Pick, kind: Str, figure: Figure) {
   if status != 200 { return }
 
   match kind {
-    "delivery" => trip.said = liters
+    "delivery" => {
+      trip.said = liters
+      trip.said_on = @today
+    }
     "confirmation" => trip.seen = liters
     else => trip.ruled = liters
   }
@@ -300,6 +310,11 @@ test "the server agrees with the books as credit falls, comes back, and is voide
     :void(2, 4),
     :issue(2, 0, 0),
   ])
+}
+
+test "a skipped stop bills nothing, and its driver is billed for again the next day"
+    with scenarios {
+  run_week([:drive(0, 0, none), :drive(0, none, none), :next_day, :drive(0, 3, 3), :issue(2, 0, 0)])
 }
 
 // ## Failures
