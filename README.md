@@ -206,5 +206,5 @@ Only tested:
 
 With the largest city, of 10,000 tanks, a round takes about 10 ms to plan at first, and 20 to 50 ms
 once each tank has had two dozen deliveries. A statement takes about 0.2 s to issue or void with 12,000
-lines, and 3 to 4 s with 160,000, and other writes wait for it. One that needs over 10 s is refused
-with 422, and can be issued in parts with `through`.
+lines, and 3 to 4 s with 160,000, and other writes wait for it. One that's too large to save in
+10 s is refused, and can be issued in parts with `through`.
