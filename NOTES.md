@@ -1,7 +1,9 @@
 # Notes
 
 ## Open questions about the spec
-None.
+- The ticket for backdating doesn't say what happens to a stop that's already on a statement. Rules 11
+  and 12 decide it: the statement stays as it is, even if it's unpaid, and the next one has a line of
+  0 liters for the difference in cents. So lowering a rate takes back money that was paid.
 
 ## Rules that must always hold
 1. A driver is never told to drop more than the truck carries.
@@ -20,11 +22,14 @@ None.
 11. Every credited liter at a contractor's stop is billed once, to that contractor, and nothing else
     is. Just after a statement is issued, the lines that aren't void add up to the credit and the
     worth of each of that contractor's stops planned by its day.
-12. A statement's number, lines and totals never change, and a paid one stays paid. Each contractor's
-    numbers run from 1, with no gaps or repeats.
+12. A statement's number, lines and totals never change, even when a rate is backdated, and a paid one
+    stays paid. Each contractor's numbers run from 1, with no gaps or repeats.
 13. Nobody approves money alone, or for their own driving: nobody pays a statement that they issued,
     or issues or pays one with a line for a stop that they drove.
 14. Only the control room sees money, or touches contractors and statements.
+15. Backdating changes the rate of no other contractor's stop, and of none planned before its day.
+16. Backdating changes no liters: rounds, estimates, boards and credit are as they would have been.
+17. A request to change a contractor that's refused changes nothing.
 
 ## Other rules that a user would notice
 Estimates
@@ -97,12 +102,18 @@ Deliveries
 - A stop that lapsed or was called off can still be reported, confirmed and credited.
 
 Billing
-- A stop keeps the contractor and rate that its truck had when it was planned. One with no contractor,
-  like every stop from before there were contractors, is never billed.
+- A stop keeps the contractor that its truck had when it was planned. One with no contractor, like
+  every stop from before there were contractors, is never billed.
+- A stop's rate is the last one that was backdated to its South African day or earlier, since it was
+  planned, whatever its status. With none, it's the rate that its contractor had when it was planned.
+- Anyone in the control room may backdate a rate, even for stops that they drove. It's still others
+  who issue and pay the statement.
+- A request to backdate gets 404 before any 400, `no_rate` before `bad_days`, and both before `taken`.
+  A `since` of null is the same as none.
 - A stop's worth is its credited liters at its rate, to the nearest cent, halves up.
 - A statement has a line for each of its contractor's stops, planned by its South African day, whose
-  credit differs from the liters on statements that aren't void. The line has that difference, and
-  the stop's worth less the cents on those statements. Lines and totals may be negative.
+  credit or worth differs from the liters or cents on statements that aren't void. The line has both
+  differences, and the stop's rate when it was issued. Lines and totals may be negative.
 - A statement's day can't be in the future, but may be earlier than the last statement's.
 - `held` is what drivers reported beyond their credit, at unconfirmed or disputed stops. It's never
   negative, even where a steward saw more than the driver reported.
