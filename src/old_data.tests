@@ -106,3 +106,42 @@ test "stops from before contractors keep their credit, and are never billed" wit
     expect sipho.client.get("/me").int_at("credited") == 15_000
   })
 }
+
+// ## Before rates could be backdated
+
+// The last version without `since` wrote this, on 1 March. A, at 8,550, has one stop agreed at
+// 5,000 liters, and no statement. B, at 7,000, has a paid one for 5,000 liters and an unpaid one
+// for 2,000.
+const old_statements = embed "old_statements/"
+
+// Passes `check` the control room, and the paths of A and B.
+fn with_old_statements(check: fn(TestClient, Text, Text)) {
+  with_files(old_statements, 1m, control => {
+    contractors = control.get("/contractors")
+    (a, b) = (contractors.text_at("items.0.id"), contractors.text_at("items.1.id"))
+    check(control, "/contractors/{a}", "/contractors/{b}")
+  })
+}
+
+// The liters, rate and cents of each line on a contractor's statements, newest statement first.
+fn all_lines(control: TestClient, contractor: Str) -> List<List<Int>> {
+  statements = control.get("{contractor}/statements")
+  var found = List<List<Int>>()
+  for i in 0..statements.int_at("items.size") {
+    lines = control.get("/statements/{statements.text_at("items.{i}.id")}/lines")
+    for j in 0..lines.int_at("items.size") {
+      found.push(["liters", "rate", "cents"].map(field => lines.int_at("items.{j}.{field}")))
+    }
+  }
+
+  found
+}
+
+test "old statements open with their lines, and what's unbilled is as it was" with scenarios {
+  with_old_statements((control, a, b) => {
+    expect control.get("{a}/unbilled").int_at("cents") == 42_750
+    expect control.get("{b}/unbilled").int_at("line_count") == 0
+    expect all_lines(control, b) == [[2000, 7000, 14_000], [5000, 7000, 35_000]]
+    expect log_in("sipho").client.get("/me").int_at("credited") == 12_000
+  })
+}

@@ -1,0 +1,2 @@
+
+1290254200 18457 33 2 5877
