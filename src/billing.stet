@@ -65,7 +65,7 @@ pub fn issue(edit state: State, edit tx: Tx, contractor: Text, through: Date) ->
   })
 
   for (stop, amount) in lines {
-    state.lines.insert((id, stop), Line { amount, is_void: false })
+    state.lines.insert((id, stop), Line { amount, is_void: false, rate: state.rate_of(stop) })
     update_unbilled(edit state, stop)
   }
 

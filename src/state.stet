@@ -221,6 +221,9 @@ pub fn State.hire_of(self, truck: Truck) -> Hire? {
   Hire { contractor, rate }
 }
 
+// The rate that a stop is paid at, or none if it has no contractor.
+pub fn State.rate_of(self, stop: Str) -> Rate? { @stop(stop).plan.hire?.rate }
+
 // The ids of the stops that a statement has lines for.
 pub fn State.stops_on(self, statement: Str) -> List<Text> {
   @lines.all().under(statement).keys().map(key => key.1)
@@ -465,7 +468,8 @@ fn guard_statements(before: State, after: State, edit tx: Tx) {
   proved require kept_statements
 
   same_lines = lines.all_changes(before.lines, (key, was, now) => {
-    if was is none { not before.statements.has(key.0) } else { was?.amount == now?.amount }
+    earlier = was else return not before.statements.has(key.0)
+    now is some(later) and Line { ..later, is_void: earlier.is_void } == earlier
   })
 
   kept_lines = tx.keeps_rule("a statement's lines never change", same_lines)
@@ -557,10 +561,11 @@ fn bills_all_that_is_due(state: State, id: Str, statement: Statement) -> Bool {
   lines.size == line_count
     and money.total(lines.map(((_, line)) => line.amount)) == total
     and state.unbilled.all().under(contractor).through((contractor, through)).count() == 0
-    and lines.all(((key, _)) => {
+    and lines.all(((key, line)) => {
       stop = state.stop(key.1)
       stop.plan.hire?.contractor == contractor
         and stop.plan.day() <= through
+        and line.rate == state.rate_of(key.1)
         and state.billed(key.1) == stop.earned()
     })
 }

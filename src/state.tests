@@ -356,7 +356,7 @@ const first_statement = Statement {
 }
 
 fn put_line(edit state: State, key: (Text, Text), amount: Amount = earned, is_void: Bool = false) {
-  state.lines.put(key, Line { amount, is_void })
+  state.lines.put(key, Line { amount, is_void, rate: state.rate_of(key.1) })
   billing.update_unbilled(edit state, key.1)
 }
 
@@ -418,6 +418,11 @@ test "a statement's lines never change" {
   expect broken_rule(state, "control", it => put_line(edit it, ("1", "second"))) == rule
   dearer = Amount { ..earned, cents: 25_651 }
   expect broken_rule(state, "control", it => put_line(edit it, ("1", "first"), dearer)) == rule
+  expect broken_rule(state, "control", it => misprint_rate(edit it, each(none, 9000))) == rule
+}
+
+fn misprint_rate(edit state: State, rate: Rate?) {
+  expect state.lines.update(("1", "first"), line => line.rate = rate)
 }
 
 test "a contractor's statements are numbered from 1" {
@@ -478,6 +483,11 @@ test "a statement bills its contractor's credit up to its day" {
     Statement { ..first_statement, line_count: 2 },
   )
   expect broken_rule(owing_town(), "control", it => issue(edit it, wrong)) == rule
+
+  expect broken_rule(owing_town(), "control", it => {
+    issue(edit it)
+    misprint_rate(edit it, each(none, 9000))
+  }) == rule
 
   // A total that isn't its lines', a stop that's left out, and one that's billed twice.
   var state = owing_town()

@@ -1,6 +1,6 @@
 // A contractor's statement, and its lines.
 import time { Date }
-import ./money { Amount }
+import ./money { Amount, Rate }
 import ./names { Reference }
 
 // Who did something, and when.
@@ -21,4 +21,6 @@ pub data Statement {
 
 // Its key is the statement's id and the stop's. Stops' ids are in the order they were planned.
 // `is_void` follows the statement, so that an index can leave out the lines that don't count.
-pub data Line { amount: Amount, is_void: Bool }
+// `rate` is the stop's when the line was issued. A line from before rates could be backdated has
+// none, and was issued at the rate that its stop was planned with.
+pub data Line { amount: Amount, is_void: Bool, rate: Rate? = none }

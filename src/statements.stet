@@ -150,7 +150,7 @@ fn view_line(state: State, stop: Str, line: Line) -> LineView {
     driver: plan.driver,
     tank: plan.tank,
     liters: line.amount.liters,
-    rate: plan.hire?.rate else panic("only a contractor's stops are billed"),
+    rate: line.rate else plan.hire?.rate else panic("only a contractor's stops are billed"),
     cents: line.amount.cents,
   }
 }
