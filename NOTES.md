@@ -109,7 +109,7 @@ Billing
 - Anyone in the control room may backdate a rate, even for stops that they drove. It's still others
   who issue and pay the statement.
 - A request to backdate gets 404 before any 400, `no_rate` before `bad_days`, and both before `taken`.
-  A `since` of null is the same as none.
+  A `since` of null gets 400, as a null `name` or `rate` does.
 - A stop's worth is its credited liters at its rate, to the nearest cent, halves up.
 - A statement has a line for each of its contractor's stops, planned by its South African day, whose
   credit or worth differs from the liters or cents on statements that aren't void. The line has both

@@ -3,20 +3,29 @@ import error
 import time { Date }
 import server/saved_state { Tx }
 import ./access
-import ./money { Amount }
+import ./money { Amount, Rate }
 import ./names { Reference }
 import ./state { State, Unbilled }
 import ./statement { Line, Signature, Statement }
 
-// Call this whenever a stop's credit changes, or what's billed for it.
+// Call this whenever a stop's credit or rate changes, or what's billed for it.
 pub fn update_unbilled(edit state: State, id: Str) {
   stop = state.stop(id)
   hire = stop.plan.hire else return
   key = (hire.contractor, stop.plan.day(), id)
-  if stop.credited() == state.billed(id).liters {
+  if stop.earned(state.backdated.get(id)) == state.billed(id) {
     state.unbilled.remove(key)
   } else {
     state.unbilled.put(key, Unbilled {})
+  }
+}
+
+// Gives this rate to each of a contractor's stops that was planned on that day or later. Where one
+// is already billed, the next statement has the difference.
+pub fn backdate(edit state: State, contractor: Text, rate: Rate, since: Date) {
+  for id in state.stops.all_by(it => it.hired).under(contractor).from((contractor, since)).keys() {
+    state.backdated.put(id, rate)
+    update_unbilled(edit state, id)
   }
 }
 
@@ -24,12 +33,14 @@ pub fn update_unbilled(edit state: State, id: Str) {
 pub fn lines_due(state: State, contractor: Text, through: Date) -> List<(Text, Amount)> {
   claim every line in result {
     state.stops.row(line.0) is some(stop)
-      and state.billed(line.0).liters + line.1.liters == stop.earned().liters
-      and state.billed(line.0).cents + line.1.cents == stop.earned().cents
+      and state.billed(line.0).liters + line.1.liters
+        == stop.earned(state.backdated.row(line.0)).liters
+      and state.billed(line.0).cents + line.1.cents
+        == stop.earned(state.backdated.row(line.0)).cents
   }
 
   keys = state.unbilled.all().under(contractor).through((contractor, through)).keys()
-  keys.map(((_, _, id)) => (id, state.stop(id).earned().minus(state.billed(id))))
+  keys.map(((_, _, id)) => (id, state.earned(id).minus(state.billed(id))))
 }
 
 pub fn held(state: State, contractor: Text, through: Date) -> Int {

@@ -1,8 +1,11 @@
 // The routes for the contractors that trucks are hired from.
 import error
 import json { Json }
+import time { Date }
 import server/http { Created, Reply, Request, Response, Staff }
 import server/verbs { Verbs }
+import ./billing
+import ./calendar
 import ./money { Rate }
 import ./names { Name }
 import ./paging { Listing, Wanted }
@@ -11,7 +14,9 @@ import ./state { Contractor, database, max_contractors, State }
 pub fn add_routes(edit router: http.Router<Text>) {
   router.write("POST /contractors", add)
   router.read("GET /contractors", list)
-  router.write("PATCH /contractors/:id", change)
+
+  // Backdating a rate goes through all of its stops in one change, as issuing a statement does.
+  router.with(http.Options { cpu: 10s }, group => group.write("PATCH /contractors/:id", change))
 }
 
 data Settings is Json { name: Name, rate: Rate }
@@ -48,9 +53,20 @@ fn list(_: Staff<Text>, request: Request, wanted: Wanted) -> Listing<ContractorV
   })
 }
 
-fn change(caller: Staff<Text>, request: Request, id: Str, patch: http.Patch<Settings>) -> Response {
-  database.write(request, caller, (state, _) => {
-    Contractor { name, rate } = error.found(state.contractors.get(id))
-    http.json_of(200, save(edit state, id, patch.applied_to(Settings { name, rate })))
+// `rate` is none if it wasn't sent, since even the rate that a contractor has can be backdated.
+data Changes { name: Name, rate: Rate? = none, since: Date? = none }
+Changes is Json { null_is_none = false }
+
+fn change(caller: Staff<Text>, request: Request, id: Str, patch: http.Patch<Changes>) -> Response {
+  database.write(request, caller, (state, tx) => {
+    current = error.found(state.contractors.get(id))
+    Changes { name, rate, since } = patch.applied_to(Changes { name: current.name })
+    if since is some(day) {
+      new_rate = rate else fail error.bad_request("Send the rate to backdate.", code: "no_rate")
+      calendar.check_has_come(day, tx.now)
+      billing.backdate(edit state, id, new_rate, day)
+    }
+
+    http.json_of(200, save(edit state, id, Settings { name, rate: rate else current.rate }))
   })
 }

@@ -41,6 +41,9 @@ fn set_up_customer(name: Str) -> Customer {
   payment = "/statements/{statement.text_at("id")}/payment"
   expect clerk.client.post(payment, `{"reference":"EFT 1"}`).status() == 200
 
+  backdated = `{"rate":9000,"since":"2027-03-01"}`
+  expect control.patch("/contractors/{contractor}", backdated).status() == 200
+
   // This dispute is left open, for the search to settle.
   second = ask(driver, dam, load: 2000)
   again = second.text_at("stops.1.id")
@@ -132,12 +135,13 @@ test "a contractor's rate, and the money that hangs on it, are hidden outside th
     appoint(control, add_tank(control, hill, "Corner"), thandi)
     amanzi = add_contractor(control, "Amanzi", 8550)
     assign(control, add_truck(control, "ND 1", sipho), amanzi)
+    scene.agree(sipho, thandi, ask(sipho, dam, load: 1000).text_at("stops.0.id"), 1000)
 
     _ = worlds.secretly_either(
       owner: control,
       outsiders: [sipho.client, thandi.client, anonymous()],
       () => control.patch("/contractors/{amanzi}", `{"rate":7000}`),
-      () => control.patch("/contractors/{amanzi}", `{"rate":9000}`),
+      () => control.patch("/contractors/{amanzi}", `{"rate":9000,"since":"2027-03-01"}`),
     )
     stop = ask(sipho, dam, load: 3000).text_at("stops.0.id")
     scene.agree(sipho, thandi, stop, 3000)

@@ -145,3 +145,19 @@ test "old statements open with their lines, and what's unbilled is as it was" wi
     expect log_in("sipho").client.get("/me").int_at("credited") == 12_000
   })
 }
+
+test "a rate can be backdated to an old stop" with scenarios {
+  with_old_statements((control, a, _) => {
+    expect control.patch(a, `{"rate":9000,"since":"2027-03-01"}`).status() == 200
+    expect control.get("{a}/unbilled").int_at("cents") == 45_000
+  })
+}
+
+test "old lines keep their rate when another is backdated to their stops" with scenarios {
+  with_old_statements((control, _, b) => {
+    expect control.patch(b, `{"rate":7500,"since":"2027-03-01"}`).status() == 200
+    expect control.post("{b}/statements", "").status() == 201
+    expect all_lines(control, b)
+      == [[0, 7500, 2500], [0, 7500, 1000], [2000, 7000, 14_000], [5000, 7000, 35_000]]
+  })
+}

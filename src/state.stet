@@ -126,8 +126,9 @@ pub data StopIndexes {
   credited: store.Index<Text>,                     // liters by driver
   busy_driver: store.Index<Text>,
   busy_truck: store.Index<Text>,
-  skipped: store.Index<(Text, Moment)>,  // by driver, and when they reported 0
-  held: store.Index<(Text, time.Date)>,  // by contractor and day
+  skipped: store.Index<(Text, Moment)>,   // by driver, and when they reported 0
+  hired: store.Index<(Text, time.Date)>,  // by contractor and day
+  held: store.Index<(Text, time.Date)>,   // likewise
   lapses: store.Due,
 }
 
@@ -146,7 +147,10 @@ pub StopIndexes is store.Indexes<Text, Stop> {
     // This doesn't go by the status, which a steward can change.
     if stop.delivery is some(said) and said.liters == 0 { @skipped.add((plan.driver, said.at)) }
 
-    if plan.hire is some(hire) and stop.held() > 0 { @held.add((hire.contractor, plan.day())) }
+    if plan.hire is some(hire) {
+      @hired.add((hire.contractor, plan.day()))
+      if stop.held() > 0 { @held.add((hire.contractor, plan.day())) }
+    }
 
     if stop.status() is :on_the_way {
       @on_the_way.add_amount(plan.tank, plan.liters)
@@ -196,6 +200,10 @@ pub type State {
   pub statements: Rows<Statement, StatementIndexes> = store.Table(),
   pub lines: store.Table<(Text, Text), Line, store.InMemory, LineIndexes> = store.Table(),
   pub unbilled: store.Table<(Text, time.Date, Text), Unbilled> = store.Table(),
+
+  // The last rate that was backdated to each stop, by its id. It's kept apart from the stops, since
+  // 12,000 of those with long notes are more than one change may write.
+  pub backdated: store.Table<Text, Rate> = store.Table(),
 }
 
 pub State is store.Tables
@@ -221,8 +229,9 @@ pub fn State.hire_of(self, truck: Truck) -> Hire? {
   Hire { contractor, rate }
 }
 
-// The rate that a stop is paid at, or none if it has no contractor.
-pub fn State.rate_of(self, stop: Str) -> Rate? { @stop(stop).plan.hire?.rate }
+pub fn State.rate_of(self, stop: Str) -> Rate? { @stop(stop).rate(@backdated.get(stop)) }
+
+pub fn State.earned(self, stop: Str) -> Amount { @stop(stop).earned(@backdated.get(stop)) }
 
 // The ids of the stops that a statement has lines for.
 pub fn State.stops_on(self, statement: Str) -> List<Text> {
@@ -295,6 +304,7 @@ fn guard_setup(before: State, after: State, edit tx: Tx) {
     statements: _,
     lines: _,
     unbilled: _,
+    backdated: _,
   } = after
 
   same_setup = neighborhoods.all_changes(before.neighborhoods, (_, _, _) => false)
@@ -523,12 +533,16 @@ fn guard_billing(before: State, after: State, edit tx: Tx) {
   (statements, lines) = (after.statements, after.lines)
   is_marked = after.stops.all_changes(before.stops, (id, _, _) => is_marked_if_unbilled(after, id))
     and lines.all_changes(before.lines, (key, _, _) => is_marked_if_unbilled(after, key.1))
+    and after.backdated.all_changes(
+      before.backdated,
+      (id, _, _) => is_marked_if_unbilled(after, id),
+    )
     and after.unbilled.all_changes(before.unbilled, (key, _, _) => {
       plan = after.stop(key.2).plan
       plan.hire?.contractor == key.0 and plan.day() == key.1 and is_marked_if_unbilled(after, key.2)
     })
 
-  tx.guard_rule("a stop is unbilled while its credit differs from what's billed", is_marked)
+  tx.guard_rule("a stop is unbilled while what it has earned differs from what's billed", is_marked)
 
   adds_up = statements.all_changes(before.statements, (id, was, now) => {
     (none, some(new)) = (was, now) else return true
@@ -552,7 +566,7 @@ fn is_marked_if_unbilled(state: State, id: Str) -> Bool {
   stop = state.stops.get(id) else return true
   hire = stop.plan.hire else return true
   state.unbilled.has((hire.contractor, stop.plan.day(), id))
-    == (stop.credited() != state.billed(id).liters)
+    == (stop.earned(state.backdated.get(id)) != state.billed(id))
 }
 
 fn bills_all_that_is_due(state: State, id: Str, statement: Statement) -> Bool {
@@ -562,10 +576,10 @@ fn bills_all_that_is_due(state: State, id: Str, statement: Statement) -> Bool {
     and money.total(lines.map(((_, line)) => line.amount)) == total
     and state.unbilled.all().under(contractor).through((contractor, through)).count() == 0
     and lines.all(((key, line)) => {
-      stop = state.stop(key.1)
+      (stop, backdated) = (state.stop(key.1), state.backdated.get(key.1))
       stop.plan.hire?.contractor == contractor
         and stop.plan.day() <= through
-        and line.rate == state.rate_of(key.1)
-        and state.billed(key.1) == stop.earned()
+        and line.rate == stop.rate(backdated)
+        and state.billed(key.1) == stop.earned(backdated)
     })
 }

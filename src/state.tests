@@ -449,8 +449,8 @@ test "nobody issues or pays for their own driving" {
   expect broken_rule(billed_town("clerk"), "clerk", it => void(edit it, "clerk")) == ""
 }
 
-test "a stop is unbilled while its credit differs from what's billed" {
-  rule = "a stop is unbilled while its credit differs from what's billed"
+test "a stop is unbilled while what it has earned differs from what's billed" {
+  rule = "a stop is unbilled while what it has earned differs from what's billed"
   var state = hired_town()
   add_hired_round(edit state, "first", amanzi)
   expect broken_rule(state, "thandi", it => {

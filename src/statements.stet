@@ -28,9 +28,8 @@ pub fn add_routes(edit router: http.Router<Text>) {
 }
 
 fn last_day(wanted: Date?, now: Moment) -> Date {
-  today = calendar.day_of(now)
-  through = wanted else today
-  error.check(through <= today, "That day hasn't come yet.", code: "bad_days")
+  through = wanted else calendar.day_of(now)
+  calendar.check_has_come(through, now)
   through
 }
 

@@ -373,3 +373,198 @@ test "a steward or a driver gets 403 from every route about money" with scenario
     }
   })
 }
+
+// ## Backdating a rate
+
+const first_day = "2027-03-01"
+
+fn backdate_body(rate: Int, since: Str) -> Text {
+  json.object().put("rate", rate).put("since", since).finish()
+}
+
+// The reply has to be the contractor at that rate, with nothing more.
+fn Town.backdate(self, contractor: Str, rate: Int, since: Str = first_day) {
+  reply = @control.patch("/contractors/{contractor}", backdate_body(rate, since))
+  shown = json.object().put("id", contractor).put("name", reply.text_at("name")).put("rate", rate)
+  expect reply.status() == 200 and reply.body == shown.finish()
+}
+
+// Each line's liters, rate and cents.
+fn Town.prices(self, statement: scenarios.Reply) -> List<(Int, Int, Int)> {
+  page = @control.get("{path_of(statement)}/lines")
+  List.filled_by(page.int_at("items.size"), i => {
+    (page.int_at("items.{i}.liters"), page.int_at("items.{i}.rate"), page.int_at("items.{i}.cents"))
+  })
+}
+
+test "a mistyped rate is put right for the stops that were planned with it" with scenarios {
+  with_contractor((town, a) => {
+    expect town.control.patch("/contractors/{a}", `{"rate":855}`).status() == 200
+    for liters in [5000, 3333] { _ = town.agreed_stop(liters) }
+    expect town.unbilled(a).int_at("cents") == 7125 and town.credit() == 8333
+
+    town.backdate(a, 8550)
+    expect totals(town.unbilled(a)) == (8333, 71_247, 2) and town.credit() == 8333
+    statement = town.issue(a)
+    expect statement.int_at("number") == 1
+    expect town.prices(statement) == [(5000, 8550, 42_750), (3333, 8550, 28_497)]
+    expect town.credit() == 8333
+  })
+}
+
+test "a rate is backdated by the South African day that a stop was planned on" with scenarios {
+  with_contractor((town, a) => {
+    move_clock(9 * 24h + 12h + 30m)  // from 11:00 on 1 March to 23:30 on the 10th
+    late = town.plan_stop(5000)
+    move_clock(1h)
+    agree(town.sipho, town.thandi, late, 5000)
+    move_clock(10m)
+    early = town.plan_stop(5000)
+    move_clock(20m)
+    agree(town.sipho, town.thandi, early, 2000)
+    move_clock(10m)
+
+    town.backdate(a, 9000, "2027-03-11")
+    statement = town.issue(a)
+    expect town.prices(statement) == [(5000, 8550, 42_750), (2000, 9000, 18_000)]
+    expect statement.int_at("cents") == 60_750
+  })
+}
+
+test "a stop takes a backdated rate whatever its status, and no liters change" with scenarios {
+  with_contractor((town, a) => {
+    first = town.plan_stop(5000)
+    _ = says(town.sipho, first, "delivery", 5000)
+    _ = says(town.thandi, first, "confirmation", 4010)
+    second = town.plan_stop(5000)
+    _ = says(town.sipho, second, "delivery", 5000)
+    third = town.plan_stop(5000)
+
+    paths = ["/rounds", "/tanks", "/boards/running-dry", "/boards/neighborhoods", "/people"]
+    shown = paths.map(path => town.control.get(path).body)
+    town.backdate(a, 9000)
+    expect paths.map(path => town.control.get(path).body) == shown
+    expect totals(town.unbilled(a)) == (4010, 36_090, 1) and town.unbilled(a).int_at("held") == 5990
+    expect town.control.get("/stops?status=on_the_way").text_at("items.0.id") == third
+
+    expect town.control.post("/stops/{first}/ruling", `{"liters":4500}`).status() == 200
+    _ = says(town.thandi, second, "confirmation", 5000)
+    agree(town.sipho, town.thandi, third, 5000)
+    _ = town.agreed_stop(5000)
+    expect totals(town.issue(a)) == (19_500, 175_500, 4)
+  })
+}
+
+test "a backdated rate is only for the stops that were planned with its contractor" with scenarios {
+  with_contractor((town, a) => {
+    b = add_contractor(town.control, "B", 7000)
+    _ = town.agreed_stop(5000)
+    assign(town.control, town.truck, none)
+    _ = town.agreed_stop(5000)
+    assign(town.control, town.truck, b)
+    _ = town.agreed_stop(5000)
+
+    town.backdate(a, 9000, "2000-01-01")
+    expect [a, b].map(id => totals(town.unbilled(id))) == [(5000, 45_000, 1), (5000, 35_000, 1)]
+    town.backdate(b, 7500)
+    expect [a, b].map(id => totals(town.unbilled(id))) == [(5000, 45_000, 1), (5000, 37_500, 1)]
+  })
+}
+
+test "the last rate to be backdated wins, even if the contractor already has it" with scenarios {
+  with_contractor((town, a) => {
+    move_clock(8 * 24h)
+    for _ in 10..=12 {
+      move_clock(24h)
+      _ = town.agreed_stop(5000)
+    }
+
+    town.backdate(a, 9000, "2027-03-10")
+    town.backdate(a, 8000, "2027-03-12")
+    expect town.unbilled(a).int_at("cents") == 130_000
+    expect town.control.patch("/contractors/{a}", `{"rate":7000}`).status() == 200
+    expect town.unbilled(a).int_at("cents") == 130_000
+    town.backdate(a, 7000, "2027-03-11")
+    expect town.unbilled(a).int_at("cents") == 115_000
+
+    kill()
+    start([])
+    expect town.unbilled(a).int_at("cents") == 115_000
+
+    // A stop that's planned afterward has the rate of its own time.
+    expect town.control.patch("/contractors/{a}", `{"rate":1000}`).status() == 200
+    _ = town.agreed_stop(5000)
+    expect town.unbilled(a).int_at("cents") == 120_000
+  })
+}
+
+test "a request to backdate that's refused changes nothing" with scenarios {
+  with_contractor((town, a) => {
+    _ = (add_contractor(town.control, "B", 7000), town.agreed_stop(5000))
+    (control, steward) = (town.control, town.thandi.client)
+    for (caller, body, status, code) in [
+      (control, `{"rate":9000,"since":"2027-03-02"}`, 400, "bad_days"),
+      (control, `{"since":"2027-03-01"}`, 400, "no_rate"),
+      (control, `{"name":"B","since":"2027-03-02"}`, 400, "no_rate"),
+      (control, `{"name":"B","rate":9000,"since":"2027-03-02"}`, 400, "bad_days"),
+      (control, `{"name":"B","rate":9000,"since":"2027-03-01"}`, 409, "taken"),
+      (steward, `{"rate":9000,"since":"2027-03-01"}`, 403, "forbidden"),
+      (control, `{"rate":9000,"since":"2027-02-30"}`, 400, "bad_request"),
+      (control, `{"rate":9000,"since":null}`, 400, "bad_request"),
+      (control, `{"rate":null,"since":"2027-03-01"}`, 400, "bad_request"),
+    ] {
+      expect is_refused(caller.patch("/contractors/{a}", body), status, code)
+      expect control.get("/contractors").int_at("items.0.rate") == 8550
+      expect town.unbilled(a).int_at("cents") == 42_750
+    }
+
+    expect control.patch("/contractors/nobody", `{"since":"2027-03-02"}`).status() == 404
+    expect control.post("/contractors", `{"name":"C","rate":1,"since":"2027-03-01"}`).status()
+      == 400
+  })
+}
+
+test "backdating leaves a statement as it was, and the next has the difference" with scenarios {
+  with_contractor((town, a) => {
+    (clerk, _) = (town.add_clerk().client, town.agreed_stop(5000))
+    first = pays(clerk, town.issue(a))
+    town.backdate(a, 9000)
+    expect totals(town.unbilled(a)) == (0, 2250, 1)
+    second = town.issue(a)
+    town.backdate(a, 8000)
+    third = town.issue(a)
+    expect is_refused(town.issue(a), 409, "nothing_to_bill")
+
+    for statement in [first, second] {
+      expect town.control.get(path_of(statement)).body == statement.body
+    }
+
+    // Once the others are void, the first is right again at its own rate.
+    for statement in [third, second] { expect town.void(statement).status() == 200 }
+    expect totals(town.unbilled(a)) == (0, -2750, 1)
+    town.backdate(a, 8550)
+    expect is_refused(town.issue(a), 409, "nothing_to_bill")
+    expect [first, second, third].flat_map(statement => town.prices(statement))
+      == [(5000, 8550, 42_750), (0, 9000, 2250), (0, 8000, -5000)]
+  })
+}
+
+test "a billed stop gets no line for a rate that leaves its worth the same" with scenarios {
+  with_contractor((town, a) => {
+    (_, large) = (town.agreed_stop(10), town.agreed_stop(5000))
+    expect totals(town.issue(a)) == (5010, 42_836, 2)
+    town.backdate(a, 8551)
+    expect town.lines(town.issue(a)) == [(large, 0, 5)]
+  })
+}
+
+test "a driver who backdates a rate can't issue or pay the difference" with scenarios {
+  with_contractor((town, a) => {
+    sipho = town.sipho.client
+    add_to_control(town.control, town.sipho)
+    _ = (town.agreed_stop(5000), town.issue(a))
+    expect sipho.patch("/contractors/{a}", backdate_body(9000, first_day)).status() == 200
+    expect is_refused(sipho.post("/contractors/{a}/statements", ""), 403, "wrong_person")
+    expect is_refused(pays(sipho, town.issue(a)), 403, "wrong_person")
+  })
+}

@@ -4,7 +4,7 @@ import time { Date }
 import server/store
 import ./amounts { Liters }
 import ./calendar
-import ./money { Amount, Hire }
+import ./money { Amount, Hire, Rate }
 import ./names { Note }
 import ./tank { Kind }
 
@@ -116,15 +116,23 @@ pub fn Stop.credited(self) -> Liters {
   min(seen, @delivery?.liters else seen)
 }
 
+// The rate that the stop is paid at, given any that was backdated to it. With no contractor,
+// there's none.
+pub fn Stop.rate(self, backdated: Rate?) -> Rate? {
+  hire = try @plan.hire
+  backdated else hire.rate
+}
+
 // The credit and its worth, which is what the stop's contractor is owed. With none, that's nothing.
-pub fn Stop.earned(self) -> Amount {
+pub fn Stop.earned(self, backdated: Rate?) -> Amount {
   claim if @plan.hire is none { result == Amount { liters: 0, cents: 0 } }
   claim if @plan.hire is some(hire) {
-    result.liters == @credited() and -500 < result.cents * 1000 - @credited() * hire.rate <= 500
+    result.liters == @credited()
+      and -500 < result.cents * 1000 - @credited() * (backdated else hire.rate) <= 500
   }
 
-  hire = @plan.hire else return Amount { liters: 0, cents: 0 }
-  Amount { liters: @credited(), cents: money.worth(@credited(), hire.rate) }
+  rate = @rate(backdated) else return Amount { liters: 0, cents: 0 }
+  Amount { liters: @credited(), cents: money.worth(@credited(), rate) }
 }
 
 // The liters that the driver reported beyond their credit, while they may yet be credited.
