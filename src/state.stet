@@ -285,6 +285,7 @@ pub State is saved_state.Stored {
     proved require kept_rulings
 
     guard_estimates(before, after, edit tx)
+    guard_backdating(before, after, edit tx)
     guard_statements(before, after, edit tx)
     guard_billing(before, after, edit tx)
   }
@@ -457,6 +458,26 @@ fn guard_plans(before: State, after: State, edit tx: Tx) {
   )
   kept_terms = tx.keeps_rule("a stop is planned with its truck's contractor and rate", on_its_terms)
   proved require kept_terms
+}
+
+// A rule can't see the day that was asked for, so `billing.backdate` claims which stops it covers.
+fn guard_backdating(before: State, after: State, edit tx: Tx) {
+  is_own_rate = after.backdated.all_changes(before.backdated, (id, _, now) => {
+    tx.role >= control_role
+      and after.stops.get(id)?.plan.hire is some(hire)
+      and after.contractors.get(hire.contractor) is some(contractor)
+      and now == contractor.rate
+  })
+
+  kept_rates = tx.keeps_rule("the control room backdates a contractor's own rate", is_own_rate)
+  proved require kept_rates
+
+  same_rates = after.backdated.all_changes(before.backdated, (_, _, _) => false)
+  same_water = after.stops.all_changes(before.stops, (_, _, _) => false)
+    and after.rounds.all_changes(before.rounds, (_, _, _) => false)
+    and after.tanks.all_changes(before.tanks, (_, _, _) => false)
+  kept_water = tx.keeps_rule("backdating changes no liters", same_rates or same_water)
+  proved require kept_water
 }
 
 // Who may issue, pay and void, and what stays as it was issued.

@@ -525,3 +525,62 @@ test "only the latest statement is voided" {
   issue_second(edit state, "second")
   expect broken_rule(state, "control", it => void(edit it, "control")) == rule
 }
+
+// ## Backdating
+
+// Sets Amanzi's rate to 9,000, and backdates it to today.
+fn backdate(edit state: State) {
+  expect state.contractors.update("amanzi", it => it.rate = 9000)
+  billing.backdate(edit state, "amanzi", 9000, today)
+}
+
+test "the control room backdates a contractor's own rate" {
+  rule = "the control room backdates a contractor's own rate"
+  var state = owing_town()
+  expect broken_rule(state, "control", backdate) == ""
+  expect broken_rule(state, "sipho", it => it.backdated.put("first", 8550)) == rule
+
+  // Another contractor's rate, a stop with no contractor, and going back to the plan's rate.
+  expect broken_rule(state, "control", it => {
+    expect it.contractors.update("bulk", bulk => bulk.rate = 9000)
+    it.backdated.put("first", 9000)
+  }) == rule
+
+  expect broken_rule(busy_town(), "control", it => it.backdated.put("first", 8550)) == rule
+  backdate(edit state)
+  expect broken_rule(state, "control", it => it.backdated.remove("first")) == rule
+}
+
+test "backdating changes no liters" {
+  var state = hired_town()
+  add_hired_round(edit state, "first", amanzi)
+  expect broken_rule(state, "control", backdate) == ""
+  expect broken_rule(state, "control", it => {
+    backdate(edit it)
+    match each(0..3) {
+      0 => expect it.stops.update("first", stop => stop.call_off())
+      1 => use_less(edit it)
+      else => it.rounds.insert("second", it.rounds.get("first") else panic("it was added"))
+    }
+  }) == "backdating changes no liters"
+}
+
+test "a billed stop's new worth has to be marked as unbilled, and billed in full" {
+  var state = billed_town()
+  expect broken_rule(state, "control", backdate) == ""
+  expect broken_rule(state, "control", it => {
+    backdate(edit it)
+    it.unbilled.remove(("amanzi", today, "first"))
+  }) == "a stop is unbilled while what it has earned differs from what's billed"
+
+  backdate(edit state)
+  expect broken_rule(state, "control", it => issue_difference(edit it, 1350)) == ""
+  expect broken_rule(state, "control", it => issue_difference(edit it, each(1349, 1351)))
+    == "a statement bills its contractor's credit up to its day"
+}
+
+fn issue_difference(edit state: State, cents: Int) {
+  total = Amount { liters: 0, cents }
+  state.statements.put("2", Statement { ..first_statement, number: 2, total })
+  put_line(edit state, ("2", "first"), total)
+}
