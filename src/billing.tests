@@ -10,9 +10,13 @@ type Which = Int where 0 <= it <= 1
 type Who = Int where 0 <= it <= 2
 type DaysAgo = Int where -1 <= it <= 2
 type Figure = Int where 0 <= it <= 3
+type Price = Int where 0 <= it <= 4
 
 // Few figures, so that the two sides often agree, and a ruling often lands on what was billed.
 const figures = [0, 10, 3333, 5000]
+
+// Few prices too, so that a stop often goes back to the rate that it was billed at, or near it.
+const prices = [1, 7000, 8550, 8551, 1_000_000]
 
 type Action =
   | drive(Which, said: Figure?, seen: Figure?)
@@ -20,6 +24,7 @@ type Action =
   | confirm(Pick, Figure)
   | settle(Pick, Figure)
   | set_rate(Which, money.Rate)
+  | backdate(Which, Price, DaysAgo)
   | move_truck(Which, Which?)
   | issue(Who, Which, DaysAgo)
   | pay(Who, Pick)
@@ -48,7 +53,7 @@ fn Trip.worth(self) -> Int {
   thousandths / 1000 + if thousandths % 1000 >= 500 { 1 } else { 0 }
 }
 
-data Entry { trip: Int, liters: Int, cents: Int }
+data Entry { trip: Int, liters: Int, rate: Int, cents: Int }
 
 data Paper {
   id: Text,
@@ -135,6 +140,19 @@ fn Books.answer(edit self, pick: Pick, kind: Str, figure: Figure) {
   }
 }
 
+fn Books.backdate(edit self, contractor: Int, rate: Int, days_ago: Int) {
+  body = json.object().put("rate", rate).put("since", date(@today - days_ago)).finish()
+  reply = @town.control.patch("/contractors/{@contractors[contractor]}", body)
+  if days_ago < 0 { return expect_refusal(reply, 400, "bad_days") }
+
+  expect reply.status() == 200 and reply.int_at("rate") == rate
+  @rates[contractor] = rate
+  since = @today - days_ago
+  for edit trip in @trips {
+    if trip.contractor == contractor and trip.day >= since { trip.rate = rate }
+  }
+}
+
 // ## Statements
 
 fn Books.due(self, contractor: Int, through: Int) -> List<Entry> {
@@ -145,7 +163,9 @@ fn Books.due(self, contractor: Int, through: Int) -> List<Entry> {
     billed = standing.filter(entry => entry.trip == number)
     liters = trip.credit() - billed.sum(entry => entry.liters)
     cents = trip.worth() - billed.sum(entry => entry.cents)
-    if liters != 0 { entries.push(Entry { trip: number, liters, cents }) }
+    if liters != 0 or cents != 0 {
+      entries.push(Entry { trip: number, liters, rate: trip.rate, cents })
+    }
   }
 
   entries
@@ -210,6 +230,7 @@ fn Books.act(edit self, action: Action) {
       expect @town.control.patch("/contractors/{@contractors[contractor]}", body).status() == 200
       @rates[contractor] = rate
     }
+    :backdate(contractor, price, days_ago) => @backdate(contractor, prices[price], days_ago)
     :move_truck(truck, contractor) => {
       assign(@town.control, @trucks[truck], contractor.map(it => @contractors[it]))
       @hired_from[truck] = contractor.map(it => Int(it))
@@ -261,7 +282,7 @@ fn Books.compare_lines(self, paper: Paper) {
     expect ["stop", "day", "truck", "driver"].map(field => shown.text_at("items.{i}.{field}"))
       == [trip.id, date(trip.day), @trucks[trip.driver], @staff[trip.driver].id]
     expect ["liters", "rate", "cents"].map(field => shown.int_at("items.{i}.{field}"))
-      == [entry.liters, trip.rate, entry.cents]
+      == [entry.liters, entry.rate, entry.cents]
   }
 }
 
@@ -317,6 +338,34 @@ test "a skipped stop bills nothing, and its driver is billed for again the next 
   run_week([:drive(0, 0, none), :drive(0, none, none), :next_day, :drive(0, 3, 3), :issue(2, 0, 0)])
 }
 
+test "the server agrees with the books as rates are backdated among answers and voids"
+    with scenarios {
+  run_week([
+    :next_day,
+    :drive(1, 2, 2),
+    :move_truck(1, 1),
+    :drive(1, 3, 3),
+    :backdate(0, 4, 0),
+    :issue(2, 0, 0),
+    :backdate(0, 3, 1),
+    :issue(2, 0, 1),
+    :deliver(3, 2),
+    :backdate(0, 0, -1),
+    :backdate(1, 0, 2),
+    :issue(2, 0, 0),
+    :backdate(0, 1, 2),
+    :crash,
+    :void(2, 0),
+    :void(2, 1),
+    :settle(2, 2),
+    :backdate(0, 2, 1),
+    :drive(0, 3, 3),
+    :issue(1, 0, 0),
+    :issue(2, 0, 0),
+    :issue(2, 1, 0),
+  ])
+}
+
 // ## Failures
 
 test "whatever fails, an acknowledged statement is kept, and nothing is billed twice"
@@ -343,5 +392,31 @@ test "whatever fails, an acknowledged statement is kept, and nothing is billed t
     expect List.filled_by(count, i => shown.int_at("items.{i}.number"))
       == List.filled_by(count, i => count - i)
     expect List.filled_by(count, i => shown.int_at("items.{i}.cents")).sum() == 71_247
+  })
+}
+
+test "whatever fails or races with it, a rate is backdated to all of its stops or to none"
+    with scenarios {
+  set_time_limit(5m)
+  in_town(town => {
+    var books = Books(town)
+    books.drive(0, 3, 3)
+    books.drive(0, 2, none)
+    path = "/contractors/{books.contractors[0]}"
+    replies = simulate(() => tasks.map_index(4, i => match i {
+      0 => town.control.patch(path, `{"rate":9000,"since":"2027-03-01"}`)
+      1 => town.control.patch(path, `{"rate":7000,"since":"2027-03-01"}`)
+      2 => says(town.thandi, books.trips[1].id, "confirmation", 3333)
+      else => town.control.post("{path}/statements", "")
+    }))
+
+    expect says(town.thandi, books.trips[1].id, "confirmation", 3333).status() is 200 | 409
+    expect town.control.post("{path}/statements", "").status() is 201 | 409
+    rate = town.control.get("/contractors").int_at("items.0.rate")
+    if replies[..2].any(reply => reply.end is :status(200)) { expect rate != 8550 }
+
+    shown = town.control.get("{path}/statements")
+    cents = List.filled_by(shown.int_at("items.size"), i => shown.int_at("items.{i}.cents")).sum()
+    expect (rate, cents) is (8550, 71_247) | (9000, 74_997) | (7000, 58_331)
   })
 }
