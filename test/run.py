@@ -177,6 +177,19 @@ def bill(control, steward, tanks):
     return timed("paying", lambda: call(clerk["token"], "POST", payment, {"reference": "é" * 80}))
 
 
+def backdate(control, paid):
+    """Changes the rate of a paid statement's 12,000 stops, and bills the difference."""
+    path = f"/contractors/{paid['contractor']}"
+    lines = read_all(control, f"/statements/{paid['id']}/lines")
+    for rate in [1, 1_000_000, 8550]:
+        timed("backdating", lambda: call(control, "PATCH", path, {"rate": rate, "since": "2000-01-01"}))
+
+    statement = add(control, f"{path}/statements", {})
+    owed = [line | {"liters": 0, "rate": rate, "cents": (line["liters"] * rate + 500) // 1000 - line["cents"]} for line in lines]
+    assert read_all(control, f"/statements/{statement['id']}/lines") == owed
+    assert read_all(control, f"/statements/{paid['id']}/lines") == lines
+
+
 server = start()
 try:
     admin = call(None, "POST", "/login", ADMIN)
@@ -210,6 +223,7 @@ try:
     timed("filling points", lambda: call(control, "GET", "/filling-points?limit=200"))
 
     paid = bill(control, admin["id"], [tank for n, tank in enumerate(tanks) if 100 <= n % 1000 < 140])
+    backdate(control, paid)
     server.kill()
     server.wait()
     server = timed("restarting", start)
