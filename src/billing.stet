@@ -20,10 +20,48 @@ pub fn update_unbilled(edit state: State, id: Str) {
   }
 }
 
+spec fn is_covered(state: State, id: Text, contractor: Text, since: Date) -> Bool {
+  state.stops.row(id) is some(stop)
+    and stop.plan.hire?.contractor == contractor
+    and stop.plan.day().day_number() >= since.day_number()
+}
+
 // Gives this rate to each of a contractor's stops that was planned on that day or later. Where one
 // is already billed, the next statement has the difference.
 pub fn backdate(edit state: State, contractor: Text, rate: Rate, since: Date) {
-  for id in state.stops.all_by(it => it.hired).under(contractor).from((contractor, since)).keys() {
+  claim every id: Text {
+    state.backdated.row(id)
+      == if is_covered(old state, id, contractor, since) {
+        some(rate)
+      } else {
+        (old state).backdated.row(id)
+      }
+  }
+
+  // No liters move, and no statement is rewritten.
+  claim identical(state, State {
+    ..old state,
+    backdated: state.backdated,
+    unbilled: state.unbilled,
+  })
+
+  first = (contractor, since.day_number())
+  ids = state.stops.all_by(it => it.hired).under(contractor).from(first).keys()
+  prove every id in ids { is_covered(state, id, contractor, since) }
+  prove every id: Text {
+    if state.stops.row(id) is some(stop)
+        and stop.plan.hire?.contractor == contractor
+        and stop.plan.day().day_number() >= since.day_number() {
+      ids.has(id)
+    }
+  }
+
+  for done, id in ids {
+    invariant every other: Text {
+      state.backdated.row(other)
+        == if ids[..done].has(other) { some(rate) } else { (old state).backdated.row(other) }
+    }
+
     state.backdated.put(id, rate)
     update_unbilled(edit state, id)
   }

@@ -126,9 +126,9 @@ pub data StopIndexes {
   credited: store.Index<Text>,                     // liters by driver
   busy_driver: store.Index<Text>,
   busy_truck: store.Index<Text>,
-  skipped: store.Index<(Text, Moment)>,   // by driver, and when they reported 0
-  hired: store.Index<(Text, time.Date)>,  // by contractor and day
-  held: store.Index<(Text, time.Date)>,   // likewise
+  skipped: store.Index<(Text, Moment)>,  // by driver, and when they reported 0
+  hired: store.Index<(Text, Int)>,  // by contractor and day number, whose order a proof can follow
+  held: store.Index<(Text, time.Date)>,  // by contractor and day
   lapses: store.Due,
 }
 
@@ -148,7 +148,7 @@ pub StopIndexes is store.Indexes<Text, Stop> {
     if stop.delivery is some(said) and said.liters == 0 { @skipped.add((plan.driver, said.at)) }
 
     if plan.hire is some(hire) {
-      @hired.add((hire.contractor, plan.day()))
+      @hired.add((hire.contractor, plan.day().day_number()))
       if stop.held() > 0 { @held.add((hire.contractor, plan.day())) }
     }
 
