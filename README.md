@@ -90,21 +90,27 @@ A `paved` road takes any truck, `gravel` takes a `medium` or a `small` one but n
 ## Paying contractors
 
 Only the control room may use these. Give a truck its `contractor` before it goes out: a stop keeps
-the contractor and rate that it was planned with, and one that had none is never billed.
+the contractor that it was planned with, and one that had none is never billed. It keeps its rate too,
+unless another is backdated to it.
 
 | | |
 |-|-|
-| `GET`, `POST /contractors`, `PATCH /contractors/:id` | `name`, and a `rate` in cents per 1,000 liters |
+| `GET`, `POST /contractors` | `name`, and a `rate` in cents per 1,000 liters |
+| `PATCH /contractors/:id` | `name?`, `rate?`, `since?`. With `since`, each of the contractor's stops that was planned on or after that day takes the rate too. Gets 400 `no_rate` if it comes without a `rate`, and `bad_days` for a future day |
 | `GET /contractors/:id/unbilled?through=` | The `liters`, `cents` and `line_count` that a statement would have now, and the reported liters that are `held` until they're confirmed or settled |
 | `POST /contractors/:id/statements` | Bills the stops planned by `through?`, which is today by default. Gets 409 `nothing_to_bill` if there are no lines |
 | `GET /contractors/:id/statements`, `GET /statements/:id` | Newest first. Each has its `number`, `through`, `status` and totals, `issued_by` and `issued_at`, and `paid_by`, `paid_at`, `reference`, `voided_by` and `voided_at`, which are null until they apply |
-| `GET /statements/:id/lines` | `stop`, `day`, `truck`, `driver`, `tank`, `liters`, `rate`, `cents` |
+| `GET /statements/:id/lines` | `stop`, `day`, `truck`, `driver`, `tank`, `liters`, `cents`, and the stop's `rate` when the statement was issued |
 | `POST /statements/:id/payment` | `reference`. Gets 409 `not_issued` if it's already paid or void, as voiding does |
 | `POST /statements/:id/void` | Its lines count as unbilled again. Gets 409 `not_latest` if there's a later one that isn't void |
 
 If an answer or a ruling changes a stop's credit after it was billed, the next statement has the
-difference, which may be negative. It takes two people to pay a contractor: nobody may pay a statement
-that they issued, or issue or pay one with a stop that they drove (403 `wrong_person`).
+difference, which may be negative. So it does if a backdated rate changes the stop's worth, in a line
+of 0 liters if that's all that changed. To have one line at the right rate instead, void the statement
+before it's paid, and issue it again.
+
+It takes two people to pay a contractor: nobody may pay a statement that they issued, or issue or pay
+one with a stop that they drove (403 `wrong_person`).
 
 ## When an estimate is wrong
 
@@ -160,8 +166,11 @@ Proved of deliveries:
   figures differ and there's no ruling.
 
 Proved of billing:
-- A stop's worth is its credited liters at its rate, to the nearest cent, halves up. What it holds is
-  what its driver reported beyond its credit, until there's a ruling. Adding that up is only tested.
+- A stop's worth is its credited liters at its backdated rate, or else the one that it was planned
+  with, to the nearest cent, halves up. What it holds is what its driver reported beyond its credit,
+  until there's a ruling. Adding that up is only tested.
+- Backdating gives the rate to every stop that was planned with that contractor on or after that day,
+  and to no other. That the route passes on the request's contractor and day is only tested.
 - A new line brings what's billed for its stop to exactly its credit and its worth. Adding up what's
   billed, and finding the stops that need a line, aren't proved.
 - A statement that's waiting can be paid by anyone in the control room but its issuer and its drivers,
@@ -175,6 +184,8 @@ Proved for every route and job:
 - Only the control room changes places, trucks, contractors, statements, stewards, or a tank's details
   other than its capacity and estimate. Only a tank's steward changes when its level was last reported.
 - A stop is planned with its truck's contractor, at that contractor's rate.
+- Only the control room backdates a stop's rate, and only to the one that the stop's own contractor
+  then has. A change that does so leaves every round, stop and tank as it was.
 - A new statement takes its contractor's next number. Its number, lines and totals never change, and
   it's paid or voided only once. It's never voided while there's a later one that isn't void.
 - No account pays a statement that it issued, or issues or pays one with a line for a stop it drove.
@@ -185,9 +196,9 @@ Checked on every change, before it's saved, and not proved:
 - Every answer about a stop is passed on to its tank's estimate, though what that does to the level
   is only tested. Nothing else moves an estimate but its steward's report, or a capacity or rate of
   use that the control room sets.
-- A new statement's lines are all for its contractor's stops, planned by its day, and add up to its
-  totals. It leaves each such stop billed for exactly its credit and its worth. Voiding a statement
-  makes all of its lines unbilled again.
+- A new statement's lines are all for its contractor's stops, planned by its day, have their stops'
+  rates, and add up to its totals. It leaves each such stop billed for exactly its credit and its
+  worth. Voiding a statement makes all of its lines unbilled again.
 
 Only tested:
 - That the water below the tap counts as 0, that a replaced report leaves no trace, and that a new
@@ -198,13 +209,15 @@ Only tested:
 - That a tank holds the liters that were confirmed within a week, however many trucks came.
 - The totals, the boards and the 12-hour lapse. Drawn days on the whole server are compared with a
   ledger that works out every level, dry time, drop and credit for itself.
-- What the billing routes show. Drawn weeks of answers, rates, statements, payments and voids are
-  compared with plain books.
+- What the billing routes show. Drawn weeks of answers, new and backdated rates, statements, payments
+  and voids are compared with plain books.
+- That a refused request to change a contractor changes nothing.
 - Who may see what, though the checks for reading one tank or one round are proved. A dispute is
   hidden from other drivers and stewards, except that a driver's next drop shows a tank's room.
 - What survives a crash or an upgrade, and requests that arrive together.
 
 With the largest city, of 10,000 tanks, a round takes about 10 ms to plan at first, and 20 to 50 ms
 once each tank has had two dozen deliveries. A statement takes about 0.2 s to issue or void with 12,000
-lines, and 3 to 4 s with 160,000, and other writes wait for it. One that's too large to save in
-10 s is refused, and can be issued in parts with `through`.
+lines, and 3 to 5 s with 160,000, and other writes wait for it. One that's too large to save in
+10 s is refused, and can be issued in parts with `through`. Backdating a rate takes about 0.1 s for
+12,000 stops and 1.5 s for 160,000, and has the same 10 s.
