@@ -129,7 +129,11 @@ A wrong guess can put both the tank's `level` and its `daily_use` off. To put th
 
 ## What's proved, and what isn't
 
-The proofs are about calls that return, and take the store library's word for what it does.
+The proofs are about calls that return, and take the store library's word for what it does. The rules
+below also rely on three things that are only tested:
+- That a route lets in everyone that it should, passes on what they sent, and shows what was saved.
+- Logging in, and who may add someone to the control room or dismiss them.
+- Which South African day a stop was planned on.
 
 Proved of the planner, for whatever levels, places in the queue and water on its way it's given:
 - A round has up to four stops, each at a different tank that needs water, which means that it's at
@@ -149,9 +153,9 @@ Proved of what the planner is given, and of what's saved:
 - It's given every tank in service that the filling point serves, once, apart from those that the
   driver was found to have skipped. Each has its estimated level and its place in the queue, counting
   the water on its way. Finding the skips and adding up that water are only tested.
-- A tank that has run dry keeps its place through a delivery, a report, a change of rate or water on
-  its way, until it has been brought three hours' water or is seen to hold that. Any other tank goes
-  by its dry time. Keeping count of what was brought, from one event to the next, is only tested.
+- A tank that has run dry keeps its place in the queue until it has been brought three hours' water,
+  counting any on its way, or a steward reports that much in it. Any other tank's place is the time
+  when it runs dry. Keeping count of what was brought is only tested.
 - A new round's tanks and liters are the planner's answer, for the caller's own truck and a load that
   fits in it. That a driver who may have a round is given one is only tested.
 - A level falls at the tank's rate of use, and reaches 0 at its dry time. A delivery adds its liters,
@@ -162,27 +166,33 @@ Proved of deliveries:
 - A stop earns nothing until an account other than its driver's confirms it. It then earns the ruling
   if there is one, or else the lower of the steward's figure and any from the driver, and never more
   than was planned. Adding up a driver's credit is only tested.
-- A stop takes an answer exactly when NOTES.md allows it, and is disputed exactly when its two
-  figures differ and there's no ruling.
+- A stop takes one figure from its driver and one confirmation from someone else, each up to what was
+  planned. It takes a confirmation of 0 only once the driver has reported.
+- A stop is disputed exactly when its two figures differ and there's no ruling. Only then does it take
+  a ruling, which has to lie between them and come from a third person.
 
 Proved of billing:
 - A stop's worth is its credited liters at its backdated rate, or else the one that it was planned
-  with, to the nearest cent, halves up. What it holds is what its driver reported beyond its credit,
-  until there's a ruling. Adding that up is only tested.
+  with, to the nearest cent, halves up.
+- A stop's `held` liters are those that its driver reported beyond its credit, until there's a
+  ruling. Adding them up is only tested.
 - Backdating gives the rate to every stop that was planned with that contractor on or after that day,
-  and to no other. That the route passes on the request's contractor and day is only tested.
-- A new line brings what's billed for its stop to exactly its credit and its worth. Adding up what's
-  billed, and finding the stops that need a line, aren't proved.
-- A statement that's waiting can be paid by anyone in the control room but its issuer and its drivers,
-  and voided if there's no later one that isn't void.
+  and to no other.
+- A line is worked out as its stop's credit and worth, less what's already billed for it. That a
+  statement is saved with those lines, and misses no stop, is checked on every change. Adding up
+  what's already billed is only tested.
+- In the control room, only a waiting statement's issuer and its drivers are refused when they pay it.
+  Voiding it is refused only if there's a later one that isn't void. That it's then marked paid or
+  void is only tested.
 
 Proved for every route and job:
 - Only a stop's driver reports it, only its tank's steward confirms it and only the control room
   settles it, each once.
 - When a round is planned, its truck can use the road to each stop. A plan never changes afterward,
   even if a road is closed.
-- Only the control room changes places, trucks, contractors, statements, stewards, or a tank's details
-  other than its capacity and estimate. Only a tank's steward changes when its level was last reported.
+- Only the control room changes neighborhoods, filling points, trucks, contractors, statements, stewards
+  or a tank's details, and only a tank's steward changes its `reported_at`. Who may change its level,
+  rate of use or capacity is checked on every change, and not proved.
 - A stop is planned with its truck's contractor, at that contractor's rate.
 - Only the control room backdates a stop's rate, and only to the one that the stop's own contractor
   then has. A change that does so leaves every round, stop and tank as it was.
