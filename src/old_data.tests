@@ -161,3 +161,57 @@ test "old lines keep their rate when another is backdated to their stops" with s
       == [[0, 7500, 2500], [0, 7500, 1000], [2000, 7000, 14_000], [5000, 7000, 35_000]]
   })
 }
+
+// ## Before names had to be readable
+
+// The last version that took any character wrote this, from `in_town`. Its tank, truck, filling
+// point and contractor, and a second neighborhood, all have the same odd name. Sipho is in the
+// control room. One of his stops was agreed at 1,000 liters, and Thandi alone confirmed 2,000 for
+// the other. Both are on a statement that was paid with that name as its reference.
+const old_names = embed "old_names/"
+const odd_name = "a\nb"
+
+fn first_of(control: TestClient, list: Str) -> Text {
+  "{list}/{control.get(list).text_at("items.0.id")}"
+}
+
+test "old names and references open as they were, with their stops and credit" with scenarios {
+  with_files(old_names, 1m, control => {
+    for list in ["/contractors", "/tanks", "/trucks", "/filling-points", "/neighborhoods"] {
+      expect control.get(list).text_at("items.0.name") == odd_name
+    }
+
+    paid = control.get("{first_of(control, "/contractors")}/statements")
+    expect paid.text_at("items.0.reference") == odd_name and paid.int_at("items.0.cents") == 25_650
+    expect control.get("/stops?status=confirmed").int_at("items.size") == 2
+    expect log_in("sipho").client.get("/me").int_at("credited") == 3000
+  })
+}
+
+test "an old name blocks no other change, even if it's sent again, and can be replaced"
+    with scenarios {
+  with_files(old_names, 1m, control => {
+    changes = [
+      ("/contractors", `"rate":9000`),
+      ("/tanks", `"road":"gravel"`),
+      ("/trucks", `"capacity":7000`),
+      ("/filling-points", `"is_open":true`),
+    ]
+
+    for (list, change) in changes {
+      for body in ["\{{change}}", `{"name":"a\nb",` + "{change}}"] {
+        changed = control.patch(first_of(control, list), body)
+        expect changed.text_at("name") == odd_name and changed.body.contains(change)
+      }
+    }
+
+    (sipho, dam) = (log_in("sipho"), control.get("/filling-points").text_at("items.0.id"))
+    round = scene.ask(sipho, dam, load: 1000)
+    expect round.text_at("stops.0.tank_name") == odd_name
+    agree(sipho, log_in("thandi"), round.text_at("stops.0.id"), 1000)
+    expect control.post("{first_of(control, "/contractors")}/statements", "").status() == 201
+    for (list, _) in changes {
+      expect control.patch(first_of(control, list), `{"name":"ab"}`).text_at("name") == "ab"
+    }
+  })
+}
