@@ -1,9 +1,7 @@
 # Notes
 
 ## Open questions about the spec
-- The ticket for backdating doesn't say what happens to a stop that's already on a statement. Rules 11
-  and 12 decide it: the statement stays as it is, even if it's unpaid, and the next one has a line of
-  0 liters for the difference in cents. So lowering a rate takes back money that was paid.
+None.
 
 ## Rules that must always hold
 1. A driver is never told to drop more than the truck carries.
@@ -30,6 +28,8 @@
 15. Backdating changes the rate of no other contractor's stop, and of none planned before its day.
 16. Backdating changes no liters: rounds, estimates, boards and credit are as they would have been.
 17. A request to change a contractor that's refused changes nothing.
+18. Backdating reaches a stop that's already billed, and the next statement has the difference. So a
+    lower rate takes back money that was paid.
 
 ## Other rules that a user would notice
 Estimates
