@@ -7,7 +7,9 @@ import server/scenarios { kill, move_clock, Reply, start, wait }
 import ./plain_round { Candidate, plain_round }
 import ./plain_tank { PlainTank }
 import ./roads { Road, TruckSize }
-import ./scene { add_filling_point, add_neighborhood, appoint, in_town, join, Person, says, Town }
+import ./scene {
+  add_filling_point, add_neighborhood, appoint, in_town, join, Person, says, Town, with_key,
+}
 import ./stop { Answer }
 
 type Pick = Int where 0 <= it <= 6
@@ -569,10 +571,6 @@ test "a tank is out of reach for just the driver who skipped it, to the millisec
 }
 
 // ## Failures
-
-fn with_key(person: Person, key: Str) -> Person {
-  Person { ..person, client: person.client.with_header("idempotency-key", key) }
-}
 
 // Sipho's delivery and Thandi's confirmation of it, and Zodwa's request for work.
 fn busy_minute(town: Town, zodwa: Person, stop: Str) -> List<Reply> {

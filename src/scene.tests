@@ -17,6 +17,10 @@ fn enter(path: Str, name: Str) -> Person {
 pub fn join(name: Str) -> Person { enter("/join", name) }
 pub fn log_in(name: Str) -> Person { enter("/login", name) }
 
+pub fn with_key(person: Person, key: Str) -> Person {
+  Person { ..person, client: person.client.with_header("idempotency-key", key) }
+}
+
 pub fn add_to_control(control: TestClient, person: Person) {
   expect control.patch("/people/{person.id}", `{"is_control":true}`).status() == 200
 }
