@@ -27,7 +27,7 @@ None.
 14. Only the control room sees money, or touches contractors and statements.
 15. Backdating changes the rate of no other contractor's stop, and of none planned before its day.
 16. Backdating changes no liters: rounds, estimates, boards and credit are as they would have been.
-17. A request to change a contractor that's refused changes nothing.
+17. A request that's refused, or repeated under its key within seven days, changes nothing.
 18. Backdating reaches a stop that's already billed, and the next statement has the difference. So a
     lower rate takes back money that was paid.
 
@@ -124,6 +124,13 @@ Billing
 - A person is an account. Nothing stops someone in the control room from adding a second account of
   their own to it, and paying with that.
 - A driver sees the id of their truck's contractor, but not its name or rate.
+
+Retries
+- A key is kept for eight days. One that an earlier version stored is still kept for just one.
+- A refusal isn't kept under its key if the request was malformed, or its caller wasn't logged in or
+  lacked the role, or the server's memory was half full. Its repeat is then judged afresh.
+- Someone who has since been dismissed, from a tank or from the control room, gets 409 `already_done`
+  in place of their first reply. So may a repeat whose reply was long, if memory was half full.
 
 Boards, people and limits
 - Liters per person counts credited liters at street tanks, on the South African day that their round

@@ -44,9 +44,14 @@ api $driver GET /me
 ## Routes
 
 Bodies are JSON, amounts are whole liters or cents, and `?` marks an optional field. Anyone may join,
-but an account can do nothing until the control room gives it a truck or a tank. A write that repeats
-an `idempotency-key` header gets its first reply again, so a phone on a bad signal can retry. A list
-has `items`, and a `next` to pass as `?from=`, with a `?limit=` of up to 200.
+but an account can do nothing until the control room gives it a truck or a tank. A list has `items`,
+and a `next` to pass as `?from=`, with a `?limit=` of up to 200.
+
+For at least seven days, a write that repeats an `idempotency-key` header gets its first reply again
+and changes nothing, so a phone on a bad signal can retry. After that it may be done again. The first
+reply may be a refusal, such as `no_work`, so use a new key to ask afresh. Accounts are the exception:
+a retried join gets 409 and a retried change of password 401, even if the first one worked. If either
+reply is lost, log in instead, with the new password.
 
 | Everyone | |
 |-|-|
@@ -221,7 +226,8 @@ Only tested:
   ledger that works out every level, dry time, drop and credit for itself.
 - What the billing routes show. Drawn weeks of answers, new and backdated rates, statements, payments
   and voids are compared with plain books.
-- That a refused request to change a contractor changes nothing.
+- That a refused request to change a contractor changes nothing, and that a write which is repeated
+  within seven days gets its first reply and changes nothing.
 - Who may see what, though the checks for reading one tank or one round are proved. A dispute is
   hidden from other drivers and stewards, except that a driver's next drop shows a tank's room.
 - What survives a crash or an upgrade, and requests that arrive together.

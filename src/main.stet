@@ -25,6 +25,16 @@ import ./state { control_role, database }
 // The first account outranks the rest of the control room, so that it can dismiss them.
 const admin_role = control_role + 1
 
+// A phone may be flat for a week before it retries, so keys are kept a day longer than that. So are
+// refusals, or a request that was refused would be done when it's no longer wanted.
+const key_days = 8
+
+const store_options = saved_state.Options {
+  idempotency_key_ttl: key_days * 24h,
+  keep_rejections_for: key_days * 24h,
+  max_idempotency_keys_per_caller: key_days * 100_000,  // the library's allowance for each day
+}
+
 fn add_routes(edit router: http.Router<Text>) {
   accounts.add_routes(edit router)
   places.add_routes(edit router)
@@ -60,7 +70,7 @@ pub fn main() {
 
   // Check the settings first, since opening the data may upgrade it, and that can't be undone.
   http_config.validate(host)
-  with saved_state.Store = database.open() {
+  with saved_state.Store = database.open(store_options) {
     members.add_admin_from_env("ADMIN_NAME", "ADMIN_PASSWORD", database, role: admin_role)
     cores.each(config.core_count(port), _ => {
       http.serve(
