@@ -1,5 +1,6 @@
+import json
 import tasks
-import server/scenarios { move_clock }
+import server/scenarios { move_clock, Reply }
 import ./scene { appoint, drops, in_town, join, level_and_rate, reports, says, Town }
 
 test "delivered water goes into the tank once, and frees the driver" with scenarios {
@@ -133,6 +134,76 @@ test "a wrong guess at when a truck came is put right by a report and a setting"
     _ = says(town.sipho, stop, "delivery", 3000)
     move_clock(1h)
     expect level_and_rate(town.control.get("/tanks/{town.tank}")) == (2900, 2400)
+  })
+}
+
+// ## A level that comes late
+
+fn Town.confirm_with_level(self, stop: Str, liters: Int, level: Int) -> Reply {
+  body = json.object().put("liters", liters).put("level", level).finish()
+  @thandi.client.post("/stops/{stop}/confirmation", body)
+}
+
+fn Town.water(self) -> (Int, Int) { level_and_rate(@control.get("/tanks/{@tank}")) }
+
+fn is_stale(reply: Reply) -> Bool { reply.status() == 409 and reply.contains("stale_level") }
+
+test "a level from two days ago is refused, and the stop is confirmed without it" with scenarios {
+  in_town(town => {
+    stop = town.plan_stop(5000)
+    _ = says(town.sipho, stop, "delivery", 5000)
+    move_clock(48h)
+    expect is_stale(town.confirm_with_level(stop, 5000, 5000)) and town.water() == (200, 2400)
+    expect town.control.get("/stops?status=unconfirmed").text_at("items.0.id") == stop
+
+    expect says(town.thandi, stop, "confirmation", 5000).status() == 200
+    expect town.sipho.client.get("/me").int_at("credited") == 5000 and town.water() == (200, 2400)
+    expect drops(town.ask(town.sipho)) == "Corner 4800"
+  })
+}
+
+// A scene's requests take time, so these stay a second away from the limit.
+test "a level is taken for an hour after the driver's report" with scenarios {
+  in_town(town => {
+    stop = town.plan_stop(5000)
+    _ = says(town.sipho, stop, "delivery", 5000)
+    (pause, status) = each((1h - 1s, 200), (1h + 1s, 409))
+    move_clock(pause)
+    reply = town.confirm_with_level(stop, 5000, 4900)
+    expect reply.status() == status and is_stale(reply) == (status == 409)
+    expect town.water() == (4900, 2400)
+  })
+}
+
+test "until the driver reports, a level is taken for 12 hours after the plan" with scenarios {
+  in_town(town => {
+    stop = town.plan_stop(5000)
+    (pause, status) = each((12h - 1s, 200), (12h + 1s, 409))
+    move_clock(pause)
+    reply = town.confirm_with_level(stop, 5000, 5000)
+    expect reply.status() == status and is_stale(reply) == (status == 409)
+  })
+}
+
+test "a driver's late report gives the steward another hour for a level" with scenarios {
+  in_town(town => {
+    stop = town.plan_stop(5000)
+    move_clock(14h)
+    _ = says(town.sipho, stop, "delivery", 5000)
+    move_clock(1m)
+    expect town.confirm_with_level(stop, 5000, 5000).status() == 200
+  })
+}
+
+test "a confirmation's other refusals come before that of a late level" with scenarios {
+  in_town(town => {
+    stop = town.plan_stop(3000)
+    move_clock(13h)
+    expect town.confirm_with_level(stop, 3001, 3000).contains("over_plan")
+    expect town.confirm_with_level(stop, 0, 3000).contains("not_reported")
+    expect town.confirm_with_level(stop, 3000, 5001).contains("bad_level")
+    expect says(town.thandi, stop, "confirmation", 3000).status() == 200
+    expect town.confirm_with_level(stop, 3000, 3000).contains("already_answered")
   })
 }
 
