@@ -231,6 +231,11 @@ fn Ledger.confirm(edit self, place: Int, portion: Portion, fullness: Portion?) {
   if entry.seen is not none { return expect_refusal(reply, 409, "already_answered") }
   if liters == 0 and entry.said is none { return expect_refusal(reply, 409, "not_reported") }
 
+  last_chance = if entry.said_at is some(at) { at + 1h } else { entry.planned_at + 12h }
+  if level is not none and Clock.now() > last_chance {
+    return expect_refusal(reply, 409, "stale_level")
+  }
+
   now = time_at(reply, "confirmation.at")
   @entries[place].seen = liters
   @count_water(place, now)
@@ -483,6 +488,7 @@ test "the server agrees with the ledger through late answers, disputes and chang
     :pass(5),
     :ask(2, :dam, 2500),
     :confirm(6, :half, :half),
+    :confirm(6, :half, none),
     :crash,
     :call_off(4),
     :change_tank(0, :daily_use(9000)),
@@ -512,6 +518,20 @@ test "the server agrees with the ledger through skips and token drops" with scen
     :deliver(0, :nothing),
     :pass(1),
     :ask(0, :dam, none),
+  ])
+}
+
+test "the server agrees with the ledger on which levels come too late" with scenarios {
+  run_day([
+    :deliver(0, :all),
+    :pass(1),
+    :confirm(0, :all, :all),
+    :confirm(1, :all, :half),
+    :pass(7),
+    :pass(4),
+    :confirm(2, :half, :all),
+    :deliver(2, :half),
+    :confirm(2, :half, :all),
   ])
 }
 

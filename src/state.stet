@@ -373,6 +373,21 @@ fn guard_estimates(before: State, after: State, edit tx: Tx) {
   })
 
   tx.guard_rule("an estimate only moves by a delivery, a report or a setting", has_cause)
+
+  is_fresh = after.stops.all_changes(before.stops, (_, was, now) => {
+    stop = now else return true
+    tank = stop.plan.tank
+    not has_new_answer(was, stop)
+      or after.tanks.get(tank)?.gauge.reported_at == before.tanks.get(tank)?.gauge.reported_at
+      or if stop.delivery is some(said) {
+        tx.now - said.at <= 1h
+      } else {
+        tx.now - stop.plan.at <= 12h
+      }
+  })
+
+  kept_fresh = tx.keeps_rule("a late answer about a stop brings no level", is_fresh)
+  proved require kept_fresh
 }
 
 fn has_new_answer(was: Stop?, now: Stop) -> Bool {

@@ -30,9 +30,9 @@ fn town() -> State {
 }
 
 // Returns the rule that `user_id` breaks by making this edit, or "" if the edit is allowed.
-fn broken_rule(before: State, user_id: Str, make_edit: fn(edit State)) -> Text {
+fn broken_rule(before: State, user_id: Str, make_edit: fn(edit State), now: Moment = noon) -> Text {
   role = if user_id is "control" | "clerk" { control_role } else { 0 }
-  var after = copy before, tx = saved_state.fake_tx(user_id, noon, role)
+  var after = copy before, tx = saved_state.fake_tx(user_id, now, role)
   make_edit(edit after)
   saved_state.run_rules(before, after, edit tx)
   if tx.broken_rule is some(rule) { "{rule.text()}" } else { "" }
@@ -193,16 +193,16 @@ test "a plan is never changed" {
 fn says(person: Str, liters: Liters) -> Answer { Answer { person, liters, note: "", at: noon } }
 
 // Puts a stop with just these answers in place of the busy town's, and tells its tank.
-fn answer(edit state: State, driver: Liters?, steward: (Text, Liters)? = none) {
+fn answer(edit state: State, driver: Liters?, steward: (Text, Liters)? = none, now: Moment = noon) {
   is_first = state.stop("first").poured() is none
   answer_quietly(edit state, driver, steward)
   liters = state.stop("first").poured() else 0
-  if is_first { pour(edit state, liters) } else { correct_pour(edit state, liters) }
+  if is_first { pour(edit state, liters, now) } else { correct_pour(edit state, liters) }
 }
 
-fn pour(edit state: State, liters: Liters) {
+fn pour(edit state: State, liters: Liters, now: Moment = noon) {
   window = Window { first: noon, last: noon + 12h }
-  change_tank(edit state, tank => tank.gauge.pour("first", liters, window, noon))
+  change_tank(edit state, tank => tank.gauge.pour("first", liters, window, now))
 }
 
 fn correct_pour(edit state: State, liters: Liters) {
@@ -279,6 +279,21 @@ test "a tank gets the water that its stops are said to have brought" {
     answer(edit it, 3000, ("thandi", 9))
     report_dry(edit it)
   }) == ""
+}
+
+// Thandi confirms the busy town's stop, and says that the tank is dry.
+fn confirm_with_level(edit state: State, now: Moment) {
+  answer(edit state, state.stop("first").delivery?.liters, ("thandi", 3000), now)
+  change_tank(edit state, tank => tank.gauge.record(:report(0), now))
+}
+
+test "a late answer about a stop brings no level" {
+  var state = busy_town()
+  (is_reported, limit) = each((true, noon + 1h), (false, noon + 12h))
+  if is_reported { answer(edit state, 3000) }
+  for (now, rule) in [(limit, ""), (limit + 1ms, "a late answer about a stop brings no level")] {
+    expect broken_rule(state, "thandi", it => confirm_with_level(edit it, now), now) == rule
+  }
 }
 
 fn use_less(edit state: State) {
