@@ -30,6 +30,8 @@ None.
 17. A request that's refused, or repeated under its key within seven days, changes nothing.
 18. Backdating reaches a stop that's already billed, and the next statement has the difference. So a
     lower rate takes back money that was paid.
+19. A confirmation's `level` is never taken more than an hour after the driver's report or, while
+    there's none, more than 12 hours after the stop was planned.
 
 ## Other rules that a user would notice
 Estimates
@@ -91,6 +93,8 @@ Deliveries
 - Neither side can report more than was planned. A steward reports any extra water as a level.
 - A steward's confirmation earns credit even if the driver says nothing, but a steward can only
   answer 0 once the driver has reported.
+- `stale_level` comes after a confirmation's other refusals, even `bad_level`. A driver's report of 0
+  starts the hour too, and a late report starts it however old the stop is.
 - Any difference between the two figures is a dispute. Until it's settled, the driver is credited
   with the lower one, and the tank's estimate uses the steward's.
 - A ruling lies between the two figures, and counts as a confirmation. It's final, and can't be made

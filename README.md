@@ -74,6 +74,10 @@ reply is lost, log in instead, with the new password.
 | `POST /stops/:id/confirmation` | `liters`, `note?`, and `level?` after the delivery |
 | `POST /tanks/:id/level` | `level`. A fiftieth of the tank or less counts as 0. To correct a slip, send it again within ten minutes |
 
+A confirmation with a `level` gets 409 `stale_level` if it comes more than an hour after the driver's
+report or, while there's none, more than 12 hours after the stop was planned. Confirm without the
+`level`, and then report what the tank holds now.
+
 | The control room | |
 |-|-|
 | `GET /boards/running-dry` | Tanks, by when they ran dry or will |
@@ -193,6 +197,9 @@ Proved of billing:
 Proved for every route and job:
 - Only a stop's driver reports it, only its tank's steward confirms it and only the control room
   settles it, each once.
+- A confirmation doesn't move its tank's `reported_at`, as a level would, if it comes more than an hour
+  after the driver's report or, with none, more than 12 hours after the plan. That a level is taken
+  until then is only tested.
 - When a round is planned, its truck can use the road to each stop. A plan never changes afterward,
   even if a road is closed.
 - Only the control room changes neighborhoods, filling points, trucks, contractors, statements, stewards

@@ -104,12 +104,25 @@ fn deliver(caller: SignedIn<Text>, request: Request, id: Str, figure: Figure) ->
 // `level` is what the tank holds now, after the delivery.
 data Confirmation is Json { liters: Liters, note: Note = "", level: Liters? = none }
 
+fn check_fresh(stop: Stop, now: Moment) {
+  if now > stop.level_goes_stale_at() {
+    fail error.conflict(
+      "That level may be out of date. Confirm without it, and then report what the tank holds now.",
+      code: "stale_level",
+    )
+  }
+}
+
 fn confirm(caller: SignedIn<Text>, request: Request, id: Str, seen: Confirmation) -> Response {
   database.write(request, caller, (state, tx) => {
     var stop = access.stop_to_confirm(state, tx, id)
     stop.confirm(answer(tx, seen.liters, seen.note)) catch refusal { fail refused(refusal) }
     save(edit state, id, stop, tx.now)
-    if seen.level is some(level) { tanks.report_level(edit state, tx, stop.plan.tank, level) }
+    if seen.level is some(level) {
+      tanks.report_level(edit state, tx, stop.plan.tank, level)
+      check_fresh(stop, tx.now)  // Every other refusal comes before this one.
+    }
+
     http.json_of(200, rounds.view_stop(state, id, stop))
   })
 }

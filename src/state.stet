@@ -380,9 +380,9 @@ fn guard_estimates(before: State, after: State, edit tx: Tx) {
     not has_new_answer(was, stop)
       or after.tanks.get(tank)?.gauge.reported_at == before.tanks.get(tank)?.gauge.reported_at
       or if stop.delivery is some(said) {
-        tx.now - said.at <= 1h
+        tx.now <= said.at + 1h
       } else {
-        tx.now - stop.plan.at <= 12h
+        tx.now <= stop.plan.at + 12h
       }
   })
 

@@ -161,6 +161,11 @@ pub fn Stop.poured(self) -> Liters? {
   @ruling?.liters else @confirmation?.liters else @delivery?.liters
 }
 
+// Nothing says when a confirmation's level was read, so it's only taken as current until this time.
+pub fn Stop.level_goes_stale_at(self) -> Moment {
+  if @delivery is some(said) { said.at + 1h } else { @plan.lapses_at() }
+}
+
 // Stops waiting for the truck. If it came after all, both sides can still say so.
 pub fn Stop.call_off(edit self) {
   if @status() is :on_the_way { @is_called_off = true }

@@ -52,6 +52,11 @@ test "each side answers once, for itself, and within the plan" {
   expect stop.confirm(says("lindi", 3000)) fails :already_answered
 }
 
+test "a level goes stale an hour after the driver's report, or else 12 hours after the plan" {
+  expect answered(none, 3000).level_goes_stale_at() == noon + 12h
+  expect answered(each(0, 3000), 3000).level_goes_stale_at() == noon + 1h
+}
+
 test "a dispute is settled once, by a third person, between the two figures" {
   var undisputed = each(answered(3000, none), answered(3000, 3000))
   expect undisputed.settle(says("control", 3000)) fails :not_disputed
