@@ -1,7 +1,9 @@
 import json
 import tasks
 import server/scenarios { kill, move_clock, start, TestClient }
-import ./scene { add_contractor, add_to_control, agree, assign, in_town, join, Person, says, Town }
+import ./scene {
+  add_contractor, add_to_control, agree, assign, in_town, join, log_in, Person, says, Town,
+}
 
 // Passes `scene` a town with room for many loads, and the contractor that its truck is hired from.
 fn with_contractor(scene: fn(Town, Text)) {
@@ -224,6 +226,35 @@ test "credit that's lost after it was paid for is taken back by the next stateme
     second = town.issue(a)
     expect second.int_at("number") == 2 and totals(second) == (-1000, -8550, 1)
     expect pays(clerk, second).text_at("status") == "paid"
+  })
+}
+
+test "a ruling takes back what was paid for a truck that never came" with scenarios {
+  in_town(town => {
+    (control, zodwa) = (town.control, town.hire("zodwa"))
+    (a, b) = (add_contractor(control, "A", 8550), add_contractor(control, "B", 8550))
+    assign(control, town.truck, a)
+    assign(control, zodwa.client.get("/me/truck").text_at("id"), b)
+    round = town.ask(town.sipho, 2000)
+    expect control.post("/rounds/{round.text_at("id")}/call-off", "").status() == 200
+    (wrong, right) = (round.text_at("stops.0.id"), town.ask(zodwa, 2000).text_at("stops.0.id"))
+    agree(zodwa, town.thandi, right, 2000)
+    expect says(town.thandi, wrong, "confirmation", 2000).text_at("status") == "confirmed"
+    expect town.tank_has("level") == 4000 and town.credit() == 2000
+    expect pays(town.add_clerk().client, town.issue(a)).int_at("cents") == 17_100
+
+    admin = log_in("admin")
+    expect is_refused(says(admin, wrong, "ruling", 2001), 400, "outside_dispute")
+    expect says(admin, wrong, "ruling", 0).text_at("status") == "settled"
+    expect town.tank_has("level") == 2000 and town.tank_has("daily_use") == 2400
+    expect town.credit() == 0
+    second = town.issue(a)
+    expect second.int_at("number") == 2 and town.lines(second) == [(wrong, -2000, -17_100)]
+    expect town.unbilled(b).int_at("cents") == 17_100
+
+    expect is_refused(says(town.sipho, wrong, "delivery", 2000), 409, "already_answered")
+    expect is_refused(says(admin, wrong, "ruling", 2000), 409, "already_answered")
+    expect is_refused(says(admin, right, "ruling", 2000), 409, "not_disputed")
   })
 }
 
