@@ -214,7 +214,9 @@ fn Ledger.deliver(edit self, place: Int, portion: Portion) {
   entry = @entries[place]
   liters = portion.of(entry.planned)
   reply = says(@drivers[entry.driver], entry.id, "delivery", liters)
-  if entry.said is not none { return expect_refusal(reply, 409, "already_answered") }
+  if entry.said is not none or entry.ruled is not none {
+    return expect_refusal(reply, 409, "already_answered")
+  }
 
   @entries[place].said = liters
   @entries[place].said_at = time_at(reply, "delivery.at")
@@ -246,8 +248,12 @@ fn Ledger.settle(edit self, place: Int) {
   entry = @entries[place]
   liters = ((entry.said else 0) + (entry.seen else 0)) / 2
   reply = says(Person { id: "", client: @town.control }, entry.id, "ruling", liters)
-  expect reply.status() == if entry.is_disputed() { 200 } else { 409 }
-  if not entry.is_disputed() { return }
+  if entry.ruled is not none { return expect_refusal(reply, 409, "already_answered") }
+  if entry.seen is none or entry.seen == entry.said {
+    return expect_refusal(reply, 409, "not_disputed")
+  }
+
+  expect reply.status() == 200
 
   @entries[place].ruled = liters
   @count_water(place, time_at(reply, "ruling.at"))
@@ -532,6 +538,24 @@ test "the server agrees with the ledger on which levels come too late" with scen
     :confirm(2, :half, :all),
     :deliver(2, :half),
     :confirm(2, :half, :all),
+  ])
+}
+
+test "the server agrees with the ledger on rulings where the driver has said nothing"
+    with scenarios {
+  run_day([
+    :call_off(0),
+    :settle(0),
+    :confirm(0, :all, none),
+    :confirm(1, :all, :all),
+    :pass(3),
+    :report(0, :half),
+    :settle(0),
+    :crash,
+    :settle(1),
+    :deliver(0, :all),
+    :settle(0),
+    :ask(0, :dam, none),
   ])
 }
 

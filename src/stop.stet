@@ -210,6 +210,14 @@ pub fn Stop.settle(edit self, take answer: Answer) {
       and min(said.liters, seen.liters) <= answer.liters <= max(said.liters, seen.liters))
   claim self == if succeeds { Stop { ..old self, ruling: answer } } else { old self }
 
+  // Credit that its driver hasn't vouched for can always be taken back, until there's a ruling.
+  claim if old @ruling is none
+      and (@delivery?.liters else 0) <= answer.liters < (old self).credited()
+      and answer.person != @plan.driver
+      and answer.person != @confirmation?.person {
+    succeeds and @credited() == answer.liters and @poured() == answer.liters
+  }
+
   if @ruling is not none { fail Refusal.already_answered }
   (some(said), some(seen)) = (@delivery, @confirmation) else fail Refusal.not_disputed
   if said.liters == seen.liters { fail Refusal.not_disputed }
