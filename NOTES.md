@@ -97,8 +97,11 @@ Deliveries
   starts the hour too, and a late report starts it however old the stop is.
 - Any difference between the two figures is a dispute. Until it's settled, the driver is credited
   with the lower one, and the tank's estimate uses the steward's.
-- A ruling lies between the two figures, and counts as a confirmation. It's final, and can't be made
-  by the stop's driver or by the steward who answered.
+- A ruling lies between the two figures, or between 0 and the steward's if the driver hasn't reported.
+  It counts as a confirmation. It's final, and can't be made by the stop's driver or by the steward
+  who answered.
+- A ruling doesn't take back a `level` that came with the confirmation. Nor does it wait for a truck
+  that's still coming: a steward reports that water as a level, and it earns nothing more.
 - A tank with no steward but its driver is still served, on the driver's word. There's no credit
   until another steward is appointed and confirms it.
 - Someone in the control room may drive. Nothing stops them from appointing a second account of

@@ -83,7 +83,7 @@ report or, while there's none, more than 12 hours after the stop was planned. Co
 | `GET /boards/running-dry` | Tanks, by when they ran dry or will |
 | `GET /boards/neighborhoods?first=&last=` | Confirmed liters per person between two dates, least first. It defaults to the last 7 days, and isn't paged |
 | `GET /stops?status=disputed` | Or `on_the_way`, `called_off`, `skipped`, `unconfirmed`, `confirmed`, `settled` |
-| `POST /stops/:id/ruling` | Settles a dispute: `liters`, `note?` |
+| `POST /stops/:id/ruling` | `liters`, `note?`. Settles a dispute, or a `confirmed` stop that its driver hasn't reported, at 0 to the steward's figure. It's final, so the driver can't report afterward |
 | `GET /rounds`, `POST /rounds/:id/call-off` | The control room can also read any one round or tank, and its stops |
 | `GET`, `POST /neighborhoods` | `name` |
 | `GET`, `POST /filling-points`, `PATCH /filling-points/:id` | `name`, `neighborhoods` that it serves, `is_open?` |
@@ -176,9 +176,10 @@ Proved of deliveries:
   if there is one, or else the lower of the steward's figure and any from the driver, and never more
   than was planned. Adding up a driver's credit is only tested.
 - A stop takes one figure from its driver and one confirmation from someone else, each up to what was
-  planned. It takes a confirmation of 0 only once the driver has reported.
-- A stop is disputed exactly when its two figures differ and there's no ruling. Only then does it take
-  a ruling, which has to lie between them and come from a third person.
+  planned. It takes a confirmation of 0 only once the driver has reported, and no report after a ruling.
+- A stop is disputed exactly when its two figures differ and there's no ruling. It then takes a ruling
+  between them. One that only its steward has answered takes a ruling from 0 to their figure. No other
+  stop takes one, and it has to come from a third person.
 
 Proved of billing:
 - A stop's worth is its credited liters at its backdated rate, or else the one that it was planned

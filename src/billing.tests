@@ -333,6 +333,11 @@ test "the server agrees with the books as credit falls, comes back, and is voide
   ])
 }
 
+test "the server agrees with the books as a billed stop that its driver never reported is ruled on"
+    with scenarios {
+  run_week([:settle(1, 1), :deliver(1, 3), :issue(2, 0, 0), :void(2, 0), :issue(2, 0, 0)])
+}
+
 test "a skipped stop bills nothing, and its driver is billed for again the next day"
     with scenarios {
   run_week([:drive(0, 0, none), :drive(0, none, none), :next_day, :drive(0, 3, 3), :issue(2, 0, 0)])

@@ -1,5 +1,5 @@
 // The routes by which a driver reports a delivery, a steward confirms it, and the control room
-// settles it if they disagree.
+// settles it if they disagree, or the driver says nothing.
 import error
 import json { Json }
 import server/http { Request, Response, SignedIn, Staff }
@@ -65,7 +65,10 @@ fn refused(refusal: Refusal) -> error.Error {
     :not_reported =>
       error.conflict("The driver hasn't reported this stop yet.", code: "not_reported")
     :not_disputed => error.conflict("This stop isn't disputed.", code: "not_disputed")
-    :outside_dispute => error.bad_request("Rule between the two figures.", code: "outside_dispute")
+    :outside_dispute => error.bad_request(
+      "Rule between the two figures, or up to the steward's if it's the only one.",
+      code: "outside_dispute",
+    )
   }
 }
 

@@ -1,7 +1,7 @@
 import json
 import tasks
 import server/scenarios { move_clock, Reply }
-import ./scene { appoint, drops, in_town, join, level_and_rate, reports, says, Town }
+import ./scene { appoint, drops, in_town, join, level_and_rate, log_in, reports, says, Town }
 
 test "delivered water goes into the tank once, and frees the driver" with scenarios {
   in_town(town => {
@@ -85,6 +85,23 @@ test "the control room sees a dispute, and its ruling sets the credit and the le
     expect town.control.post("/stops/{stop}/ruling", `{"liters":1500}`).int_at("credited") == 1500
     expect town.tank_has("level") == 1500
     expect town.control.get("/stops?status=disputed").int_at("items.size") == 0
+  })
+}
+
+test "of a ruling and a driver's agreement that come at once, only the first is taken"
+    with scenarios {
+  in_town(town => {
+    (admin, stop) = (log_in("admin"), town.plan_stop(3000))
+    _ = says(town.thandi, stop, "confirmation", 3000)
+    answers = [(admin, "ruling", 0), (town.sipho, "delivery", 3000)]
+    statuses = simulate(
+      only: [],
+      () => tasks.map_index(2, i => says(answers[i].0, stop, answers[i].1, answers[i].2).status()),
+    )
+    expect statuses.sorted() == [200, 409]
+    liters = if statuses[0] == 200 { 0 } else { 3000 }
+    expect town.sipho.client.get("/me").int_at("credited") == liters
+    expect town.tank_has("level") == liters
   })
 }
 

@@ -215,3 +215,11 @@ test "an old name blocks no other change, even if it's sent again, and can be re
     }
   })
 }
+
+test "an old stop that only its steward answered takes a ruling" with scenarios {
+  with_files(old_names, 1m, control => {
+    stop = control.get("/stops?status=confirmed").text_at("items.1.id")
+    expect control.post("/stops/{stop}/ruling", `{"liters":0}`).text_at("status") == "settled"
+    expect control.get("{first_of(control, "/contractors")}/unbilled").int_at("cents") == -17_100
+  })
+}

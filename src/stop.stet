@@ -34,7 +34,7 @@ pub type Stop {
   pub readonly plan: Plan,
   pub readonly delivery: Answer? = none,      // the driver's
   pub readonly confirmation: Answer? = none,  // a steward's
-  pub readonly ruling: Answer? = none,        // the control room's, on a dispute
+  pub readonly ruling: Answer? = none,        // the control room's, which is final
   pub readonly is_called_off: Bool = false,
 }
   claim if @delivery is some(said) { said.person == @plan.driver and said.liters <= @plan.liters }
@@ -42,11 +42,11 @@ pub type Stop {
     said.person != @plan.driver and said.liters <= @plan.liters
   }
   claim if @ruling is some(ruled) {
-    @delivery is some(said)
-      and @confirmation is some(seen)
-      and said.liters != seen.liters
-      and min(said.liters, seen.liters) <= ruled.liters <= max(said.liters, seen.liters)
-      and ruled.person != said.person
+    said = @delivery?.liters
+    @confirmation is some(seen)
+      and said != seen.liters
+      and min(said else 0, seen.liters) <= ruled.liters <= max(said else 0, seen.liters)
+      and ruled.person != @plan.driver
       and ruled.person != seen.person
   }
 
@@ -101,9 +101,9 @@ pub fn Stop.credited(self) -> Liters {
       and result <= (@ruling?.liters else seen.liters)
   }
 
-  // What both sides vouch for is never held back.
+  // What both sides vouch for is never held back, and only a ruling holds back a steward's word.
   claim if @confirmation is some(seen) {
-    result >= min(seen.liters, @delivery?.liters else seen.liters)
+    result >= min(seen.liters, @delivery?.liters else @ruling?.liters else seen.liters)
   }
 
   // A ruling is paid in full. Without one, nobody is paid for water that they say they didn't
@@ -173,11 +173,14 @@ pub fn Stop.call_off(edit self) {
 
 pub fn Stop.deliver(edit self, take answer: Answer) {
   claim succeeds
-    == (answer.person == @plan.driver and old @delivery is none and answer.liters <= @plan.liters)
+    == (answer.person == @plan.driver
+      and old @delivery is none
+      and @ruling is none
+      and answer.liters <= @plan.liters)
   claim self == if succeeds { Stop { ..old self, delivery: answer } } else { old self }
 
   if answer.person != @plan.driver { fail Refusal.wrong_person }
-  if @delivery is not none { fail Refusal.already_answered }
+  if @delivery is not none or @ruling is not none { fail Refusal.already_answered }
   if answer.liters > @plan.liters { fail Refusal.over_plan }
   @delivery = answer
 }
@@ -199,15 +202,21 @@ pub fn Stop.confirm(edit self, take answer: Answer) {
   @confirmation = answer
 }
 
-// Ends a dispute, at either side's figure or between them.
+// Ends a dispute, at either side's figure or between them. A stop that only its steward has
+// answered may have been confirmed by mistake, so it takes any figure from 0 to theirs.
 pub fn Stop.settle(edit self, take answer: Answer) {
   claim succeeds
-    == ((old self).is_in_dispute()
-      and @delivery is some(said)
+    == (old @ruling is none
       and @confirmation is some(seen)
-      and answer.person != said.person
+      and answer.person != @plan.driver
       and answer.person != seen.person
-      and min(said.liters, seen.liters) <= answer.liters <= max(said.liters, seen.liters))
+      and if @delivery is some(said) {
+        (old self).is_in_dispute()
+          and min(said.liters, seen.liters) <= answer.liters <= max(said.liters, seen.liters)
+      } else {
+        answer.liters <= seen.liters
+      })
+
   claim self == if succeeds { Stop { ..old self, ruling: answer } } else { old self }
 
   // Credit that its driver hasn't vouched for can always be taken back, until there's a ruling.
@@ -219,10 +228,12 @@ pub fn Stop.settle(edit self, take answer: Answer) {
   }
 
   if @ruling is not none { fail Refusal.already_answered }
-  (some(said), some(seen)) = (@delivery, @confirmation) else fail Refusal.not_disputed
-  if said.liters == seen.liters { fail Refusal.not_disputed }
-  if answer.person == said.person or answer.person == seen.person { fail Refusal.wrong_person }
-  if not min(said.liters, seen.liters) <= answer.liters <= max(said.liters, seen.liters) {
+  seen = @confirmation else fail Refusal.not_disputed
+  if @delivery?.liters == seen.liters { fail Refusal.not_disputed }
+  if answer.person == @plan.driver or answer.person == seen.person { fail Refusal.wrong_person }
+
+  said = @delivery?.liters else 0
+  if not min(said, seen.liters) <= answer.liters <= max(said, seen.liters) {
     fail Refusal.outside_dispute
   }
 

@@ -70,3 +70,18 @@ test "a dispute is settled once, by a third person, between the two figures" {
   expect stop.outcome() == (:settled, 2000, some(2000))
   expect stop.settle(says("control", 2500)) fails :already_answered
 }
+
+test "a stop that only its steward has answered takes one ruling, up to their figure" {
+  var stop = planned()
+  expect stop.settle(says("control", 0)) fails :not_disputed
+
+  stop = answered(none, 2000)
+  expect stop.settle(says("sipho", 2000)) fails :wrong_person
+  expect stop.settle(says("thandi", 0)) fails :wrong_person
+  expect stop.settle(says("control", 2001)) fails :outside_dispute
+  liters: Liters = each(0, 700, 2000)
+  stop.settle(says("control", liters))
+  expect stop.outcome() == (:settled, liters, some(Int(liters))) and stop.held() == 0
+  expect stop.settle(says("control", 1)) fails :already_answered
+  expect stop.deliver(says("sipho", 2000)) fails :already_answered
+}
