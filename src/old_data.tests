@@ -223,3 +223,10 @@ test "an old stop that only its steward answered takes a ruling" with scenarios 
     expect control.get("{first_of(control, "/contractors")}/unbilled").int_at("cents") == -17_100
   })
 }
+
+test "an old stop bars its driver from its contractor's rate" with scenarios {
+  with_files(old_names, 1m, control => {
+    reply = log_in("sipho").client.patch(first_of(control, "/contractors"), `{"rate":9000}`)
+    expect reply.contains("wrong_person")
+  })
+}

@@ -589,13 +589,77 @@ test "a billed stop gets no line for a rate that leaves its worth the same" with
   })
 }
 
-test "a driver who backdates a rate can't issue or pay the difference" with scenarios {
+test "a driver can't issue or pay the difference that a backdated rate makes" with scenarios {
   with_contractor((town, a) => {
     sipho = town.sipho.client
     add_to_control(town.control, town.sipho)
     _ = (town.agreed_stop(5000), town.issue(a))
-    expect sipho.patch("/contractors/{a}", backdate_body(9000, first_day)).status() == 200
+    town.backdate(a, 9000)
     expect is_refused(sipho.post("/contractors/{a}/statements", ""), 403, "wrong_person")
     expect is_refused(pays(sipho, town.issue(a)), 403, "wrong_person")
+  })
+}
+
+// ## A driver's own pay
+
+test "a driver in the control room can't set their own rate, or void their own statement"
+    with scenarios {
+  with_contractor((town, a) => {
+    (sipho, path) = (town.sipho.client, "/contractors/{a}")
+    b = add_contractor(town.control, "B", 8550)
+    add_to_control(town.control, town.sipho)
+    expect sipho.patch(path, `{"rate":9000}`).status() == 200
+    stop = town.plan_stop(5000)
+    expect is_refused(sipho.patch(path, `{"rate":8550}`), 403, "wrong_person")
+
+    agree(town.sipho, town.thandi, stop, 5000)
+    for body in [backdate_body(85_500, first_day), `{"name":"New","rate":9000}`] {
+      expect is_refused(sipho.patch(path, body), 403, "wrong_person")
+    }
+
+    expect town.control.get("/contractors").text_at("items.0.name") == "A"
+    expect sipho.patch(path, `{"name":"New"}`).int_at("rate") == 9000
+    expect sipho.patch("/contractors/{b}", `{"rate":7000}`).status() == 200
+
+    statement = town.issue(a)
+    expect statement.int_at("number") == 1 and statement.int_at("cents") == 45_000
+    expect is_refused(sipho.post("{path_of(statement)}/void", ""), 403, "wrong_person")
+    expect town.void(statement).status() == 200
+  })
+}
+
+test "a stop that never came bars its driver too, but only after every other refusal"
+    with scenarios {
+  with_contractor((town, a) => {
+    add_to_control(town.control, town.sipho)
+    round = town.ask(town.sipho).text_at("id")
+    expect town.control.post("/rounds/{round}/call-off", "").status() == 200
+    assign(town.control, town.truck, add_contractor(town.control, "B", 7000))
+    move_clock(10 * 24h)
+    for (body, status, code) in [
+      (`{"rate":0}`, 400, "bad_request"),
+      (`{"since":"2027-03-01"}`, 400, "no_rate"),
+      (`{"rate":9000,"since":"2027-03-12"}`, 400, "bad_days"),
+      (`{"name":"B","rate":9000}`, 409, "taken"),
+      (`{"rate":9000,"since":"2027-03-11"}`, 403, "wrong_person"),
+    ] {
+      expect is_refused(town.sipho.client.patch("/contractors/{a}", body), status, code)
+    }
+  })
+}
+
+test "a driver who sets a rate and asks for work at once never changes it afterward"
+    with scenarios {
+  with_contractor((town, a) => {
+    add_to_control(town.control, town.sipho)
+    replies = simulate(only: [], () => tasks.map_index(2, i => match i {
+      0 => town.ask(town.sipho, 5000)
+      else => town.sipho.client.patch("/contractors/{a}", `{"rate":9000}`)
+    }))
+
+    agree(town.sipho, town.thandi, replies[0].text_at("stops.0.id"), 5000)
+    rate = town.control.get("/contractors").int_at("items.0.rate")
+    expect (replies[1].status(), rate, town.unbilled(a).int_at("cents")) is (200, 9000, 45_000)
+      | (403, 8550, 42_750)
   })
 }
