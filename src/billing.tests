@@ -23,8 +23,8 @@ type Action =
   | deliver(Pick, Figure)
   | confirm(Pick, Figure)
   | settle(Pick, Figure)
-  | set_rate(Which, money.Rate)
-  | backdate(Which, Price, DaysAgo)
+  | set_rate(Who, Which, money.Rate)
+  | backdate(Who, Which, Price, DaysAgo)
   | move_truck(Which, Which?)
   | issue(Who, Which, DaysAgo)
   | pay(Who, Pick)
@@ -140,10 +140,24 @@ fn Books.answer(edit self, pick: Pick, kind: Str, figure: Figure) {
   }
 }
 
-fn Books.backdate(edit self, contractor: Int, rate: Int, days_ago: Int) {
+fn Books.drove_for(self, who: Int, contractor: Int) -> Bool {
+  @trips.any(trip => trip.driver == who and trip.contractor == contractor)
+}
+
+fn Books.set_rate(edit self, who: Int, contractor: Int, rate: Int) {
+  body = json.object().put("rate", rate).finish()
+  reply = @staff[who].client.patch("/contractors/{@contractors[contractor]}", body)
+  if @drove_for(who, contractor) { return expect_refusal(reply, 403, "wrong_person") }
+
+  expect reply.status() == 200
+  @rates[contractor] = rate
+}
+
+fn Books.backdate(edit self, who: Int, contractor: Int, rate: Int, days_ago: Int) {
   body = json.object().put("rate", rate).put("since", date(@today - days_ago)).finish()
-  reply = @town.control.patch("/contractors/{@contractors[contractor]}", body)
+  reply = @staff[who].client.patch("/contractors/{@contractors[contractor]}", body)
   if days_ago < 0 { return expect_refusal(reply, 400, "bad_days") }
+  if @drove_for(who, contractor) { return expect_refusal(reply, 403, "wrong_person") }
 
   expect reply.status() == 200 and reply.int_at("rate") == rate
   @rates[contractor] = rate
@@ -211,6 +225,8 @@ fn Books.void(edit self, who: Int, place: Int) {
     return expect_refusal(reply, 409, "not_latest")
   }
 
+  if @drove(who, paper.entries) { return expect_refusal(reply, 403, "wrong_person") }
+
   expect reply.status() == 200
   @papers[place].status = "void"
 }
@@ -225,12 +241,9 @@ fn Books.act(edit self, action: Action) {
     :deliver(pick, figure) => @answer(pick, "delivery", figure)
     :confirm(pick, figure) => @answer(pick, "confirmation", figure)
     :settle(pick, figure) => @answer(pick, "ruling", figure)
-    :set_rate(contractor, rate) => {
-      body = json.object().put("rate", rate).finish()
-      expect @town.control.patch("/contractors/{@contractors[contractor]}", body).status() == 200
-      @rates[contractor] = rate
-    }
-    :backdate(contractor, price, days_ago) => @backdate(contractor, prices[price], days_ago)
+    :set_rate(who, contractor, rate) => @set_rate(who, contractor, rate)
+    :backdate(who, contractor, price, days_ago) =>
+      @backdate(who, contractor, prices[price], days_ago)
     :move_truck(truck, contractor) => {
       assign(@town.control, @trucks[truck], contractor.map(it => @contractors[it]))
       @hired_from[truck] = contractor.map(it => Int(it))
@@ -255,6 +268,7 @@ fn expect_totals(reply: Reply, prefix: Str, entries: [Entry]) {
 }
 
 fn Books.compare(self, contractor: Int) {
+  expect @town.control.get("/contractors").int_at("items.{contractor}.rate") == @rates[contractor]
   path = "/contractors/{@contractors[contractor]}"
   for day in [@today - 1, @today] {
     unbilled = @town.control.get("{path}/unbilled?through={date(day)}")
@@ -314,9 +328,10 @@ test "the server agrees with the books as credit falls, comes back, and is voide
     :issue(1, 0, 0),
     :settle(1, 3),
     :void(0, 0),
+    :void(1, 0),
     :issue(2, 0, 0),
     :next_day,
-    :set_rate(0, 1),
+    :set_rate(2, 0, 1),
     :drive(1, 1, 1),
     :settle(1, 2),
     :issue(1, 0, 0),
@@ -350,24 +365,45 @@ test "the server agrees with the books as rates are backdated among answers and 
     :drive(1, 2, 2),
     :move_truck(1, 1),
     :drive(1, 3, 3),
-    :backdate(0, 4, 0),
+    :backdate(2, 0, 4, 0),
     :issue(2, 0, 0),
-    :backdate(0, 3, 1),
+    :backdate(2, 0, 3, 1),
     :issue(2, 0, 1),
     :deliver(3, 2),
-    :backdate(0, 0, -1),
-    :backdate(1, 0, 2),
+    :backdate(2, 0, 0, -1),
+    :backdate(2, 1, 0, 2),
     :issue(2, 0, 0),
-    :backdate(0, 1, 2),
+    :backdate(2, 0, 1, 2),
     :crash,
     :void(2, 0),
     :void(2, 1),
     :settle(2, 2),
-    :backdate(0, 2, 1),
+    :backdate(2, 0, 2, 1),
     :drive(0, 3, 3),
     :issue(1, 0, 0),
     :issue(2, 0, 0),
     :issue(2, 1, 0),
+  ])
+}
+
+test "the server agrees with the books on what a driver may do about their own pay" with scenarios {
+  run_week([
+    :set_rate(1, 0, 9000),
+    :backdate(1, 0, 1, 0),
+    :drive(1, 0, none),
+    :set_rate(1, 0, 8550),
+    :backdate(1, 0, 4, 0),
+    :issue(2, 0, 0),
+    :void(0, 1),
+    :void(0, 0),
+    :void(1, 0),
+    :move_truck(0, 1),
+    :set_rate(0, 1, 1),
+    :drive(0, 3, 3),
+    :crash,
+    :backdate(0, 0, 4, 0),
+    :backdate(0, 1, 4, 0),
+    :backdate(1, 1, 2, 0),
   ])
 }
 

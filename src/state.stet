@@ -129,6 +129,7 @@ pub data StopIndexes {
   skipped: store.Index<(Text, Moment)>,  // by driver, and when they reported 0
   hired: store.Index<(Text, Int)>,  // by contractor and day number, whose order a proof can follow
   held: store.Index<(Text, time.Date)>,  // by contractor and day
+  driven: store.Index<(Text, Text)>,  // by driver and contractor
   lapses: store.Due,
 }
 
@@ -149,6 +150,7 @@ pub StopIndexes is store.Indexes<Text, Stop> {
 
     if plan.hire is some(hire) {
       @hired.add((hire.contractor, plan.day().day_number()))
+      @driven.add((plan.driver, hire.contractor))
       if stop.held() > 0 { @held.add((hire.contractor, plan.day())) }
     }
 
@@ -229,6 +231,17 @@ pub fn State.hire_of(self, truck: Truck) -> Hire? {
   Hire { contractor, rate }
 }
 
+// Whether someone has ever been given one of a contractor's stops, whatever came of it.
+pub fn State.has_driven_for(self, person: Text, contractor: Text) -> Bool {
+  claim result != every id: Text {
+    if @stops.row(id) is some(stop) {
+      stop.plan.driver != person or stop.plan.hire?.contractor != contractor
+    }
+  }
+
+  @stops.count_by(it => it.driven, (person, contractor)) > 0
+}
+
 pub fn State.rate_of(self, stop: Str) -> Rate? { @stop(stop).rate(@backdated.get(stop)) }
 
 pub fn State.earned(self, stop: Str) -> Amount { @stop(stop).earned(@backdated.get(stop)) }
@@ -285,7 +298,7 @@ pub State is saved_state.Stored {
     proved require kept_rulings
 
     guard_estimates(before, after, edit tx)
-    guard_backdating(before, after, edit tx)
+    guard_rates(before, after, edit tx)
     guard_statements(before, after, edit tx)
     guard_billing(before, after, edit tx)
   }
@@ -476,7 +489,7 @@ fn guard_plans(before: State, after: State, edit tx: Tx) {
 }
 
 // A rule can't see the day that was asked for, so `billing.backdate` claims which stops it covers.
-fn guard_backdating(before: State, after: State, edit tx: Tx) {
+fn guard_rates(before: State, after: State, edit tx: Tx) {
   is_own_rate = after.backdated.all_changes(before.backdated, (id, _, now) => {
     tx.role >= control_role
       and after.stops.get(id)?.plan.hire is some(hire)
@@ -493,6 +506,21 @@ fn guard_backdating(before: State, after: State, edit tx: Tx) {
     and after.tanks.all_changes(before.tanks, (_, _, _) => false)
   kept_water = tx.keeps_rule("backdating changes no liters", same_rates or same_water)
   proved require kept_water
+
+  sets_for_others = after.contractors.all_changes(before.contractors, (id, was, now) => {
+    was is none or was?.rate == now?.rate or not before.has_driven_for(tx.user_id, id)
+  })
+
+  backdates_for_others = after.backdated.all_changes(before.backdated, (id, _, _) => {
+    hire = after.stops.get(id)?.plan.hire else return true
+    not before.has_driven_for(tx.user_id, hire.contractor)
+  })
+
+  kept_impartial = tx.keeps_rule(
+    "nobody changes the rate of a contractor that they've driven for",
+    sets_for_others and backdates_for_others,
+  )
+  proved require kept_impartial
 }
 
 // Who may issue, pay and void, and what stays as it was issued.
@@ -546,13 +574,13 @@ fn guard_statements(before: State, after: State, edit tx: Tx) {
     was is not none or after.stops.get(key.1)?.plan.driver != tx.user_id
   })
 
-  paid_for_others = statements.all_changes(before.statements, (id, _, now) => {
-    now?.status is not some(:paid(_, _))
+  closed_for_others = statements.all_changes(before.statements, (id, _, now) => {
+    now?.status is not some(:paid(_, _) | :void(_))
       or after.stops_on(id).all(stop => after.stops.get(stop)?.plan.driver != tx.user_id)
   })
 
-  is_impartial = issued_for_others and paid_for_others
-  kept_impartial = tx.keeps_rule("nobody issues or pays for their own driving", is_impartial)
+  is_impartial = issued_for_others and closed_for_others
+  kept_impartial = tx.keeps_rule("nobody issues, pays or voids for their own driving", is_impartial)
   proved require kept_impartial
 
   voids_latest = statements.all_changes(before.statements, (id, _, now) => {

@@ -457,11 +457,11 @@ test "a statement is signed in person, and not paid by its issuer" {
   expect broken_rule(billed_town(), "control", it => void(edit it, "clerk")) == rule
 }
 
-test "nobody issues or pays for their own driving" {
-  rule = "nobody issues or pays for their own driving"
+test "nobody issues, pays or voids for their own driving" {
+  rule = "nobody issues, pays or voids for their own driving"
   expect broken_rule(owing_town("control"), "control", it => issue(edit it)) == rule
   expect broken_rule(billed_town("clerk"), "clerk", it => pay(edit it, "clerk")) == rule
-  expect broken_rule(billed_town("clerk"), "clerk", it => void(edit it, "clerk")) == ""
+  expect broken_rule(billed_town("clerk"), "clerk", it => void(edit it, "clerk")) == rule
 }
 
 test "a stop is unbilled while what it has earned differs from what's billed" {
@@ -564,6 +564,24 @@ test "the control room backdates a contractor's own rate" {
   expect broken_rule(busy_town(), "control", it => it.backdated.put("first", 8550)) == rule
   backdate(edit state)
   expect broken_rule(state, "control", it => it.backdated.remove("first")) == rule
+}
+
+test "nobody changes the rate of a contractor that they've driven for" {
+  rule = "nobody changes the rate of a contractor that they've driven for"
+  var state = owing_town("clerk")
+  expect broken_rule(state, "control", backdate) == ""
+  for (id, name, rate, broken) in [
+    ("amanzi", "Amanzi", 8549, rule),
+    ("amanzi", "Renamed", 8550, ""),
+    ("bulk", "Bulk", 9000, ""),
+  ] {
+    contractor = Contractor { name, rate }
+    expect broken_rule(state, "clerk", it => it.contractors.put(id, contractor)) == broken
+  }
+
+  // Not even for someone else's stop, at the rate that the contractor has.
+  add_credit(edit state, "second")
+  expect broken_rule(state, "clerk", it => it.backdated.put("second", 8550)) == rule
 }
 
 test "backdating changes no liters" {
