@@ -23,7 +23,7 @@ None.
 12. A statement's number, lines and totals never change, even when a rate is backdated, and a paid one
     stays paid. Each contractor's numbers run from 1, with no gaps or repeats.
 13. Nobody approves money alone, or for their own driving: nobody pays a statement that they issued,
-    or issues or pays one with a line for a stop that they drove.
+    or issues, pays or voids one with a line for a stop that they drove.
 14. Only the control room sees money, or touches contractors and statements.
 15. Backdating changes the rate of no other contractor's stop, and of none planned before its day.
 16. Backdating changes no liters: rounds, estimates, boards and credit are as they would have been.
@@ -32,6 +32,8 @@ None.
     lower rate takes back money that was paid.
 19. A confirmation's `level` is never taken more than an hour after the driver's report or, while
     there's none, more than 12 hours after the stop was planned.
+20. Nobody changes the rate of a contractor that they've driven for, or backdates one. Any stop that
+    they were given counts, whatever its status.
 
 ## Other rules that a user would notice
 Estimates
@@ -113,8 +115,10 @@ Billing
   every stop from before there were contractors, is never billed.
 - A stop's rate is the last one that was backdated to its South African day or earlier, since it was
   planned, whatever its status. With none, it's the rate that its contractor had when it was planned.
-- Anyone in the control room may backdate a rate, even for stops that they drove. It's still others
-  who issue and pay the statement.
+- A contractor's driver is refused even the rate that it already has. That `wrong_person` comes after
+  every other refusal, as the one for voiding does.
+- Someone in the control room may set a contractor's rate before their first stop for it, or move
+  their truck to a dearer contractor. Either shows in the lists of contractors and trucks.
 - A request to backdate gets 404 before any 400, `no_rate` before `bad_days`, and both before `taken`.
   A `since` of null gets 400, as a null `name` or `rate` does.
 - A stop's worth is its credited liters at its rate, to the nearest cent, halves up.
@@ -125,7 +129,7 @@ Billing
 - `held` is what drivers reported beyond their credit, at unconfirmed or disputed stops. It's never
   negative, even where a steward saw more than the driver reported.
 - Only a contractor's latest statement that isn't void can be voided, so none can be once a later one
-  is paid. Anyone in the control room may void it, even its issuer or one of its drivers.
+  is paid. Its issuer may void it.
 - A statement that's paid or void gets `not_issued` even if the request's `reference` is bad. A
   `reference` can't be all spaces, and needn't be unique.
 - A person is an account. Nothing stops someone in the control room from adding a second account of

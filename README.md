@@ -118,8 +118,10 @@ difference, which may be negative. So it does if a backdated rate changes the st
 of 0 liters if that's all that changed. To have one line at the right rate instead, void the statement
 before it's paid, and issue it again.
 
-It takes two people to pay a contractor: nobody may pay a statement that they issued, or issue or pay
-one with a stop that they drove (403 `wrong_person`).
+It takes two people to pay a contractor: nobody may pay a statement that they issued, or issue, pay or
+void one with a stop that they drove. Once someone has been given a stop of a contractor's, whatever
+came of it, they may not send a `rate` for that contractor, though they may rename it. Each of these
+gets 403 `wrong_person`.
 
 ## When an estimate is wrong
 
@@ -192,8 +194,8 @@ Proved of billing:
   statement is saved with those lines, and misses no stop, is checked on every change. Adding up
   what's already billed is only tested.
 - In the control room, only a waiting statement's issuer and its drivers are refused when they pay it.
-  Voiding it is refused only if there's a later one that isn't void. That it's then marked paid or
-  void is only tested.
+  Voiding it is refused only to its drivers, or if there's a later one that isn't void. That it's then
+  marked paid or void is only tested.
 
 Proved for every route and job:
 - Only a stop's driver reports it, only its tank's steward confirms it and only the control room
@@ -211,7 +213,10 @@ Proved for every route and job:
   then has. A change that does so leaves every round, stop and tank as it was.
 - A new statement takes its contractor's next number. Its number, lines and totals never change, and
   it's paid or voided only once. It's never voided while there's a later one that isn't void.
-- No account pays a statement that it issued, or issues or pays one with a line for a stop it drove.
+- No account pays a statement that it issued, or issues, pays or voids one with a line for a stop it
+  drove.
+- No account that has been given a stop of a contractor's changes that contractor's rate, or backdates
+  one to any of its stops. That anyone else in the control room may is only tested.
 
 Checked on every change, before it's saved, and not proved:
 - A new round fits in its truck, and in its tanks with all the water that's on its way.

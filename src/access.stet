@@ -68,7 +68,15 @@ pub fn stop_to_confirm(state: State, tx: Tx, id: Str) -> Stop {
   stop
 }
 
-// Nobody issues or pays a statement for their own driving.
+pub fn check_may_set_rate(state: State, tx: Tx, contractor: Text) {
+  claim succeeds != state.has_driven_for(tx.user_id, contractor)
+
+  if state.has_driven_for(tx.user_id, contractor) {
+    fail error.forbidden("You've driven for this contractor.", code: "wrong_person")
+  }
+}
+
+// Nobody issues, pays or voids a statement for their own driving.
 pub fn check_drove_none(state: State, tx: Tx, stops: [Text]) {
   claim succeeds == every id in stops { state.stops.row(id)?.plan.driver != tx.user_id }
 

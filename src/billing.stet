@@ -157,6 +157,11 @@ pub fn void(edit state: State, tx: Tx, id: Str) {
         if later > id and (old state).statements.row(later) is some(other) {
           other.contractor != was.contractor or other.status is :void(_)
         }
+      }
+      and every stop: Text {
+        if (old state).lines.row((id, stop)) is not none {
+          (old state).stops.row(stop)?.plan.driver != tx.user_id
+        }
       })
 
   statement = open_statement(state, id)
@@ -164,8 +169,13 @@ pub fn void(edit state: State, tx: Tx, id: Str) {
     fail error.conflict("Only the latest statement can be voided.", code: "not_latest")
   }
 
+  access.check_drove_none(state, tx, state.stops_on(id))
   state.statements.put(id, Statement { ..statement, status: :void(signature(tx)) })
   for (key, line) in state.lines.all().under(id).to_list() {
+    invariant every other: (Text, Text) {
+      (state.lines.row(other) is none) == ((old state).lines.row(other) is none)
+    }
+
     state.lines.put(key, Line { ..line, is_void: true })
     update_unbilled(edit state, key.1)
   }

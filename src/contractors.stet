@@ -4,6 +4,7 @@ import json { Json }
 import time { Date }
 import server/http { Created, Reply, Request, Response, Staff }
 import server/verbs { Verbs }
+import ./access
 import ./billing
 import ./calendar
 import ./money { Rate }
@@ -42,7 +43,9 @@ fn add(caller: Staff<Text>, request: Request, new: Settings) -> Response {
       fail error.conflict("There are too many contractors.", code: "too_many")
     }
 
-    Created(save(edit state, tx.new_id(), new)).respond()
+    id = tx.new_id()
+    if state.contractors.has(id) { panic("the id is in use") }
+    Created(save(edit state, id, new)).respond()
   })
 }
 
@@ -62,11 +65,16 @@ fn change(caller: Staff<Text>, request: Request, id: Str, patch: http.Patch<Chan
     current = error.found(state.contractors.get(id))
     Changes { name, rate, since } = patch.applied_to(Changes { name: current.name })
     if since is some(day) {
-      new_rate = rate else fail error.bad_request("Send the rate to backdate.", code: "no_rate")
+      error.check(rate is not none, "Send the rate to backdate.", code: "no_rate")
       calendar.check_has_come(day, tx.now)
-      billing.backdate(edit state, id, new_rate, day)
     }
 
-    http.json_of(200, save(edit state, id, Settings { name, rate: rate else current.rate }))
+    saved = save(edit state, id, Settings { name, rate: rate else current.rate })
+    if rate is some(new_rate) {
+      access.check_may_set_rate(state, tx, id)  // Every other refusal comes before this one.
+      if since is some(day) { billing.backdate(edit state, id, new_rate, day) }
+    }
+
+    http.json_of(200, saved)
   })
 }
