@@ -230,3 +230,10 @@ test "an old stop bars its driver from its contractor's rate" with scenarios {
     expect reply.contains("wrong_person")
   })
 }
+
+test "an old name can't be changed to another that's odd, or given to a new row" with scenarios {
+  with_files(old_names, 1m, control => {
+    expect control.patch(first_of(control, "/contractors"), `{"name":"a\nc"}`).status() == 400
+    expect control.post("/contractors", `{"name":"a\nb","rate":1}`).status() == 400
+  })
+}
