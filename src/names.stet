@@ -7,3 +7,18 @@ pub type Name = Text
 pub type Reference = Name  // a payment's
 pub type Address = Text where it.char_count() <= 200, "can have up to 200 characters"
 pub type Note = Text where it.char_count() <= 500, "can have up to 500 characters"
+
+// Unicode calls these symbols or letters, but they draw nothing: a blank braille cell, the stand-in
+// for an embedded object, two Egyptian blanks, a Khitan filler and a musical note with no head.
+const blanks = "\u{2800}\u{fffc}\u{13441}\u{13442}\u{16fe4}\u{1d159}"
+
+fn is_hidden(c: Char) -> Bool {
+  match unicode.category(c) {
+    :control | :format | :line_separator | :paragraph_separator => true
+    :space_separator => c != ' '
+    else => unicode.is_default_ignorable(c) or blanks.chars.has(c)
+  }
+}
+
+// This isn't part of `Name`, since earlier versions stored names that fail it.
+pub fn is_readable(name: Str) -> Bool { not name.chars.any(is_hidden) }

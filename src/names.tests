@@ -65,3 +65,30 @@ test "an address or a note may have any character" with scenarios {
     expect reply.text_at("delivery.note") == text
   })
 }
+
+// ## Every character
+
+// Each character that has this Unicode property.
+fn with_property(name: Str) -> List<Char> {
+  ranges = unicode.property_ranges(name) else panic("that's a property")
+  var found = List<Char>()
+  for i in 0..ranges.size by 2 {
+    for code in ranges[i]..=ranges[i + 1] { found.push(Char.of(u32(code)) else continue) }
+  }
+
+  found
+}
+
+test "no control character, invisible character or odd space can hide in a name" {
+  for c in with_property(each("Cc", "Cf", "Default_Ignorable_Code_Point", "White_Space")) {
+    expect is_readable("ab{c}cd") == (c == ' ')
+  }
+
+  expect not is_readable("\u{2800}")
+}
+
+// The exceptions are four Korean fillers and two Egyptian blanks, which are letters only in name.
+test "every letter, digit and punctuation mark can be read" {
+  unreadable = ["L", "N", "P"].flat_map(with_property).filter(c => not is_readable("{c}"))
+  expect unreadable.map(c => Int(c)) == [0x115f, 0x1160, 0x3164, 0xffa0, 0x13441, 0x13442]
+}

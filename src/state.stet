@@ -8,7 +8,7 @@ import ./calendar
 import ./estimate { Estimate }
 import ./gauge { Gauge, Window }
 import ./money { Amount, Hire, Rate }
-import ./names { Name }
+import ./names { is_readable, Name }
 import ./roads { TruckSize }
 import ./statement { Line, Statement }
 import ./stop { Stop }
@@ -268,6 +268,7 @@ pub State is saved_state.Stored {
   // saved.
   fn rules(before: State, after: State, edit tx: Tx) {
     guard_setup(before, after, edit tx)
+    guard_names(before, after, edit tx)
     guard_plans(before, after, edit tx)
 
     stewards_confirm = after.stops.all_changes(before.stops, (_, was, now) => {
@@ -350,6 +351,24 @@ fn guard_setup(before: State, after: State, edit tx: Tx) {
 
   kept_reports = tx.keeps_rule("only a tank's stewards report its level", stewards_report)
   proved require kept_reports
+}
+
+// A name that's left as it was isn't tested.
+fn guard_names(before: State, after: State, edit tx: Tx) {
+  State { neighborhoods, filling_points, tanks, trucks, contractors, statements, .. } = after
+  good_names = neighborhoods.all_new_values(before.neighborhoods, it => it.name, is_readable)
+    and filling_points.all_new_values(before.filling_points, it => it.name, is_readable)
+    and tanks.all_new_values(before.tanks, it => it.name, is_readable)
+    and trucks.all_new_values(before.trucks, it => it.name, is_readable)
+    and contractors.all_new_values(before.contractors, it => it.name, is_readable)
+
+  good_references = statements.all_changes(before.statements, (_, was, now) => {
+    some(:paid(_, reference)) = now?.status else return true
+    was?.status == now?.status or is_readable(reference)
+  })
+
+  kept_names = tx.keeps_rule("a new name or reference can be read", good_names and good_references)
+  proved require kept_names
 }
 
 // Whether two tanks differ only in their estimates. The reserves are compared first, since one

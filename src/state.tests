@@ -617,3 +617,18 @@ fn issue_difference(edit state: State, cents: Int) {
   state.statements.put("2", Statement { ..first_statement, number: 2, total })
   put_line(edit state, ("2", "first"), total)
 }
+
+// ## Names
+
+test "a new name or reference can be read" {
+  (name, rule) = each(("ab cd", ""), ("ab\u{200b}cd", "a new name or reference can be read"))
+  table_number = each(0..6)
+  expect broken_rule(billed_town(), "clerk", it => match table_number {
+    0 => it.neighborhoods.put("vlei", Neighborhood { name })
+    1 => it.filling_points.put("dam", FillingPoint { name, neighborhoods: Set(), is_open: true })
+    2 => change_tank(edit it, tank => tank.name = name)
+    3 => expect it.trucks.update("truck", truck => truck.name = name)
+    4 => it.contractors.put("bulk", Contractor { name, rate: 8550 })
+    else => expect it.statements.update("1", paid => paid.status = :paid(by("clerk"), name))
+  }) == rule
+}
