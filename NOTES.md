@@ -1,7 +1,9 @@
 # Notes
 
 ## Open questions about the spec
-None.
+- The ticket says that a repeat gets its first reply, and doesn't say whether that covers a refusal.
+  It's taken to, or a driver's refused request for work could be given a round days later. So a phone
+  that wants to ask again has to use a new key.
 
 ## Rules that must always hold
 1. A driver is never told to drop more than the truck carries.
@@ -16,7 +18,7 @@ None.
 8. A tank's estimate moves only by a delivery to it, its steward's report or the control room's
    settings.
 9. A replaced report leaves no trace in a tank's level, rate or place in the queue.
-10. Data from an earlier version still opens, with every stop and every driver's credit as it was.
+10. Data from an earlier version still opens, with every name, stop, credit and statement as it was.
 11. Every credited liter at a contractor's stop is billed once, to that contractor, and nothing else
     is. Just after a statement is issued, the lines that aren't void add up to the credit and the
     worth of each of that contractor's stops planned by its day.
@@ -34,6 +36,7 @@ None.
     there's none, more than 12 hours after the stop was planned.
 20. Nobody changes the rate of a contractor that they've driven for, or backdates one. Any stop that
     they were given counts, whatever its status.
+21. No new name or payment reference has a line break, or another control or invisible character.
 
 ## Other rules that a user would notice
 Estimates
@@ -148,6 +151,8 @@ Boards, people and limits
   was planned, over all of the neighborhood's street tanks' people, even if a tank is out of service.
   So a replaced tank's people count twice, unless the control room lowers its `people` to 1.
 - Anyone in the control room can add someone to it, but only the admin can dismiss them.
+- Every space but the ordinary one counts as invisible in a name or a reference. So do joiners, and the
+  selector that some emoji have. A stored name stays, and may be sent again with another change.
 - Nothing is deleted but a steward's appointment. Accounts are disabled, and tanks and trucks are
   taken out of service. There's no reset for a forgotten password.
 - The limits are 1,000 neighborhoods, 200 filling points, 10,000 tanks, 2,000 trucks, 2,000

@@ -53,6 +53,10 @@ reply may be a refusal, such as `no_work`, so use a new key to ask afresh. Accou
 a retried join gets 409 and a retried change of password 401, even if the first one worked. If either
 reply is lost, log in instead, with the new password.
 
+A new name or payment reference gets 400 if it has a line break, or another control or invisible
+character. Letters of any alphabet are allowed, so two names can still look alike, as with a Latin and
+a Cyrillic "a". Go by the id when it matters, such as before you pay a contractor.
+
 | Everyone | |
 |-|-|
 | `POST /join`, `POST /login` | `name`, `password`. Returns a bearer `token` |
@@ -208,6 +212,8 @@ Proved for every route and job:
 - Only the control room changes neighborhoods, filling points, trucks, contractors, statements, stewards
   or a tank's details, and only a tank's steward changes its `reported_at`. Who may change its level,
   rate of use or capacity is checked on every change, and not proved.
+- Each new reference, and each new name but an account's, has passed the check for characters that
+  can't be read. Which characters that check refuses is only tested.
 - A stop is planned with its truck's contractor, at that contractor's rate.
 - Only the control room backdates a stop's rate, and only to the one that the stop's own contractor
   then has. A change that does so leaves every round, stop and tank as it was.

@@ -1,9 +1,11 @@
 // Joining and logging in. Anyone may join, but an account can do nothing until the control room
 // gives it a truck or a tank. Accounts are never deleted, since deliveries and credit name them.
+import error
 import server/account
 import server/http { Anyone, NoLimit, Request, Response, SignedIn }
 import server/members
 import server/verbs { Verbs }
+import ./names
 import ./state { database }
 
 pub fn add_routes(edit router: http.Router<Text>) {
@@ -19,6 +21,9 @@ pub fn add_routes(edit router: http.Router<Text>) {
 
 // server/members limits the rate of these two itself.
 fn join(_: Anyone<NoLimit>, request: Request) -> Response {
+  // The library lets a few invisible characters through.
+  name = account.text_in(request, "name")
+  error.check(names.is_readable(name), "that isn't a valid name", code: "bad_name")
   members.sign_up_by_name(request, database)
 }
 

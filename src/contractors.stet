@@ -28,6 +28,7 @@ fn view(id: Str, contractor: Contractor) -> ContractorView {
 }
 
 fn save(edit state: State, id: Str, settings: Settings) -> ContractorView {
+  names.check_new(settings.name, state.contractors.get(id)?.name)
   contractor = Contractor { name: settings.name, rate: settings.rate }
   if state.contractors.has_conflict(id, contractor) {
     fail error.conflict("Another contractor has that name.", code: "taken")

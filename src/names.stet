@@ -1,4 +1,5 @@
 // The texts that people type, with their limits.
+import error
 import unicode
 
 pub type Name = Text
@@ -22,3 +23,13 @@ fn is_hidden(c: Char) -> Bool {
 
 // This isn't part of `Name`, since earlier versions stored names that fail it.
 pub fn is_readable(name: Str) -> Bool { not name.chars.any(is_hidden) }
+
+// Refuses a name that can't be read, unless its row has it already.
+pub fn check_new(name: Name, stored: Name? = none, field: Str = "name") {
+  claim succeeds == (name == stored or is_readable(name))
+
+  if name != stored and not is_readable(name) {
+    refusal = error.bad_request("That has a line break, or another control or invisible character.")
+    fail error.with_field(refusal, field)
+  }
+}

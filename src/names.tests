@@ -1,6 +1,8 @@
 import json
 import server/scenarios { anonymous, Reply }
-import ./scene { add_contractor, add_to_control, agree, assign, created, in_town, join, Town }
+import ./scene {
+  add_contractor, add_to_control, agree, assign, created, in_town, join, Town, with_server,
+}
 
 // Sends a name wherever one is taken, ending with the reference of a statement's payment.
 fn send_everywhere(town: Town, name: Str) -> List<Reply> {
@@ -37,6 +39,17 @@ test "a name or a reference with a line break or an invisible character is refus
     for reply in send_everywhere(town, "ab{hidden}cd") { expect reply.status() == 400 }
     account = json.object().put("name", "ab{hidden}cd").put("password", "a long password")
     expect anonymous().post("/join", account.finish()).status() == 400
+  })
+}
+
+test "an account's name can't hide a joiner in a word, or a symbol that draws nothing"
+    with scenarios {
+  with_server(() => {
+    for name in ["می\u{200c}خواهم", "ab\u{fffc}cd"] {
+      account = json.object().put("name", name).put("password", "a long password")
+      refused = anonymous().post("/join", account.finish())
+      expect refused.status() == 400 and refused.contains("bad_name")
+    }
   })
 }
 

@@ -27,6 +27,7 @@ fn add_neighborhood(caller: Staff<Text>, request: Request, new: NewNeighborhood)
       fail error.conflict("There are too many neighborhoods.", code: "too_many")
     }
 
+    names.check_new(new.name)
     (id, neighborhood) = (tx.new_id(), Neighborhood { name: new.name })
     if state.neighborhoods.has_conflict(id, neighborhood) {
       fail error.conflict("Another neighborhood has that name.", code: "taken")
@@ -61,6 +62,7 @@ fn view_point(id: Str, point: FillingPoint) -> PointView {
 
 fn save_point(edit state: State, id: Str, settings: PointSettings) -> PointView {
   PointSettings { name, neighborhoods, is_open } = settings
+  names.check_new(name, state.filling_points.get(id)?.name)
   for neighborhood in neighborhoods { check_neighborhood(state, neighborhood) }
 
   point = FillingPoint { name, neighborhoods: Set.of(neighborhoods), is_open }

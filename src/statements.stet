@@ -169,7 +169,9 @@ data Payment is Json { reference: Reference }
 fn pay(caller: Staff<Text>, request: Request, id: Str, payment: http.Later<Payment>) -> Response {
   database.write(request, caller, (state, tx) => {
     _ = billing.open_statement(state, id)  // This refusal comes even before a bad reference's.
-    billing.pay(edit state, tx, id, payment.read().reference)
+    reference = payment.read().reference
+    names.check_new(reference, field: "reference")
+    billing.pay(edit state, tx, id, reference)
     http.json_of(200, view_saved(state, id))
   })
 }

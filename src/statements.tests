@@ -316,7 +316,9 @@ test "a reference has 1 to 80 characters, unless the statement is refused first"
     (clerk, statement, longest) = (town.add_clerk().client, town.issue(a), "é".repeat(80))
     for bad in ["", " ", longest + "x"] { expect pays(clerk, statement, bad).status() == 400 }
     expect pays(clerk, statement, longest).text_at("reference") == longest
-    expect is_refused(pays(clerk, statement, ""), 409, "not_issued")
+    for bad in ["", "a\nb"] {
+      expect is_refused(pays(clerk, statement, bad), 409, "not_issued")
+    }
   })
 }
 

@@ -79,6 +79,7 @@ fn check_level(level: Liters, capacity: Capacity) {
 }
 
 fn save(edit state: State, id: Str, take tank: Tank) {
+  names.check_new(tank.name, state.tanks.get(id)?.name)
   if state.tanks.has_conflict(id, tank) {
     fail error.conflict("Another tank in the neighborhood has that name.", code: "taken")
   }

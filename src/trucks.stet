@@ -46,6 +46,7 @@ fn view(id: Str, truck: Truck) -> TruckView {
 
 fn save(edit state: State, tx: Tx, id: Str, settings: Settings) -> TruckView {
   Settings { name, size, capacity, driver, in_service, contractor } = settings
+  names.check_new(name, state.trucks.get(id)?.name)
   if driver is some(person) and state.trucks.get(id)?.driver != driver {
     access.check_active(tx, person)
     if state.truck_of(person) is not none {
