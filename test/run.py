@@ -28,11 +28,13 @@ def start():
     raise AssertionError("the server didn't start")
 
 
-def call(token, method, path, body=None, status=200):
+def call(token, method, path, body=None, status=200, key=None):
     """Returns the JSON of a reply, which has to have this status."""
     headers = {"Content-Type": "application/json"}
     if token:
         headers["Authorization"] = f"Bearer {token}"
+    if key:
+        headers["Idempotency-Key"] = key
     connection = http.client.HTTPConnection("127.0.0.1", PORT, timeout=60)
     connection.request(method, path, None if body is None else json.dumps(body), headers)
     response = connection.getresponse()
@@ -150,6 +152,14 @@ def earn(control, steward, contractor, tanks):
     return sorted(sum(in_parallel(drive, drivers), []), key=lambda stop: stop["id"])
 
 
+def refuse_own_pay(control, driver, contractor, statement):
+    """Puts one of a statement's drivers in the control room, where they may not touch their pay."""
+    person = call(None, "POST", "/login", {"name": driver, "password": "a long password"})
+    call(control, "PATCH", f"/people/{person['id']}", {"is_control": True})
+    call(person["token"], "PATCH", contractor, {"rate": 1_000_000, "since": "2000-01-01"}, 403)
+    call(person["token"], "POST", f"/statements/{statement['id']}/void", status=403)
+
+
 def bill(control, steward, tanks):
     """Returns a paid statement of 12,000 lines, for one of 2,000 contractors."""
     rate = 999_999
@@ -170,6 +180,7 @@ def bill(control, steward, tanks):
     assert statement["number"] == 4 and totals.items() <= statement.items()
     lines = timed("its lines", lambda: read_all(control, f"/statements/{statement['id']}/lines"))
     assert [(line["stop"], line["liters"], line["cents"]) for line in lines] == owed
+    timed("refusing a driver", lambda: refuse_own_pay(control, "hired29", path, statement))
 
     clerk = join("clerk")
     call(control, "PATCH", f"/people/{clerk['id']}", {"is_control": True})
@@ -190,6 +201,14 @@ def backdate(control, paid):
     assert read_all(control, f"/statements/{paid['id']}/lines") == lines
 
 
+def rule_out(control, paid):
+    """Takes back the last of a paid statement's stops, which its driver never reported."""
+    line = read_all(control, f"/statements/{paid['id']}/lines")[-1]
+    clerk = call(None, "POST", "/login", {"name": "clerk", "password": "a long password"})
+    call(clerk["token"], "POST", f"/stops/{line['stop']}/ruling", {"liters": 0, "note": "é" * 500})
+    assert add(control, f"/contractors/{paid['contractor']}/statements", {})["liters"] == -line["liters"]
+
+
 server = start()
 try:
     admin = call(None, "POST", "/login", ADMIN)
@@ -208,10 +227,16 @@ try:
     timed("a day of skips", lambda: skip_all_day(hire(control, "lost"), dam))
     timed("a busy tank", lambda: busy_tank(control, admin["id"], tanks[999::1000]))
 
+    # This reply lists all 1,000 neighborhoods, so it's the longest that a key has to keep.
+    rename = (control, "PATCH", f"/filling-points/{dam}", {"name": "é" * 80})
+    renamed = call(*rename, key="rename")
+    call(control, "PATCH", f"/filling-points/{dam}", {"name": "Dam", "is_open": False})
+
     server.kill()
     server.wait()
     server = timed("restarting", start)
     assert call(drivers[0], "GET", "/me")["credited"] == stop["planned"]
+    assert call(*rename, key="rename") == renamed
 
     driest = timed("running dry", lambda: call(control, "GET", "/boards/running-dry?limit=200"))["items"]
     assert len(driest) == 200 and driest == sorted(driest, key=lambda tank: tank["dry_at"])
@@ -224,6 +249,7 @@ try:
 
     paid = bill(control, admin["id"], [tank for n, tank in enumerate(tanks) if 100 <= n % 1000 < 140])
     backdate(control, paid)
+    rule_out(control, paid)
     server.kill()
     server.wait()
     server = timed("restarting", start)
