@@ -141,8 +141,8 @@ Billing
 
 Retries
 - A key is kept for eight days. One that an earlier version stored is still kept for just one.
-- A refusal isn't kept under its key if the request was malformed, or its caller wasn't logged in or
-  lacked the role, or the server's memory was half full. Its repeat is then judged afresh.
+- A refusal may not be kept under its key if the request was malformed, its caller wasn't logged in
+  or lacked the role, or the server's memory was half full. Its repeat is then judged afresh.
 - Someone who has since been dismissed, from a tank or from the control room, gets 409 `already_done`
   in place of their first reply. So may a repeat whose reply was long, if memory was half full.
 

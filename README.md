@@ -49,9 +49,10 @@ and a `next` to pass as `?from=`, with a `?limit=` of up to 200.
 
 For at least seven days, a write that repeats an `idempotency-key` header gets its first reply again
 and changes nothing, so a phone on a bad signal can retry. After that it may be done again. The first
-reply may be a refusal, such as `no_work`, so use a new key to ask afresh. Accounts are the exception:
-a retried join gets 409 and a retried change of password 401, even if the first one worked. If either
-reply is lost, log in instead, with the new password.
+reply may be a refusal, such as `no_work`, so use a new key to ask afresh. Joining, logging in or out
+and changing a password don't go by the key: a retried join gets 409 and a retried change of password
+401, even if the first one worked. If either reply is lost, log in instead, with the new password.
+NOTES.md has the rarer exceptions, under Retries.
 
 A new name or payment reference gets 400 if it has a line break, or another control or invisible
 character. Letters of any alphabet are allowed, so two names can still look alike, as with a Latin and
@@ -87,7 +88,7 @@ report or, while there's none, more than 12 hours after the stop was planned. Co
 | `GET /boards/running-dry` | Tanks, by when they ran dry or will |
 | `GET /boards/neighborhoods?first=&last=` | Confirmed liters per person between two dates, least first. It defaults to the last 7 days, and isn't paged |
 | `GET /stops?status=disputed` | Or `on_the_way`, `called_off`, `skipped`, `unconfirmed`, `confirmed`, `settled` |
-| `POST /stops/:id/ruling` | `liters`, `note?`. Settles a dispute, or a `confirmed` stop that its driver hasn't reported, at 0 to the steward's figure. It's final, so the driver can't report afterward |
+| `POST /stops/:id/ruling` | `liters`, `note?`. Settles a dispute between its two figures, or a `confirmed` stop that its driver hasn't reported at 0 to the steward's. It's final, so the driver can't report afterward |
 | `GET /rounds`, `POST /rounds/:id/call-off` | The control room can also read any one round or tank, and its stops |
 | `GET`, `POST /neighborhoods` | `name` |
 | `GET`, `POST /filling-points`, `PATCH /filling-points/:id` | `name`, `neighborhoods` that it serves, `is_open?` |
