@@ -3,7 +3,9 @@
 import json
 import tasks
 import server/scenarios { kill, move_clock, Reply, start }
-import ./scene { add_contractor, add_to_control, assign, in_town, log_in, Person, says, Town }
+import ./scene {
+  add_contractor, add_to_control, assign, expect_refusal, in_town, log_in, Person, says, Town,
+}
 
 type Pick = Int where 0 <= it <= 5
 type Which = Int where 0 <= it <= 1
@@ -187,10 +189,6 @@ fn Books.due(self, contractor: Int, through: Int) -> List<Entry> {
 
 fn Books.drove(self, who: Int, entries: [Entry]) -> Bool {
   entries.any(entry => @trips[entry.trip].driver == who)
-}
-
-fn expect_refusal(reply: Reply, status: Int, code: Str) {
-  expect reply.status() == status and reply.contains(code)
 }
 
 fn Books.issue(edit self, who: Int, contractor: Int, days_ago: Int) {

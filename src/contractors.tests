@@ -1,12 +1,12 @@
 import server/scenarios
-import ./scene { add_contractor, in_town }
+import ./scene { add_contractor, expect_refusal, in_town }
 
 test "a contractor has a name of its own, and a rate within the limits" with scenarios {
   in_town(town => {
     control = town.control
     (amanzi, bulk) = (add_contractor(control, "Amanzi", 1), add_contractor(control, "Bulk", 7000))
-    expect control.post("/contractors", `{"name":"AMANZI","rate":5}`).contains("taken")
-    expect control.patch("/contractors/{bulk}", `{"name":"amanzi"}`).contains("taken")
+    expect_refusal(control.post("/contractors", `{"name":"AMANZI","rate":5}`), 409, "taken")
+    expect_refusal(control.patch("/contractors/{bulk}", `{"name":"amanzi"}`), 409, "taken")
     for rate in ["0", "1000001", "85.5", "null"] {
       expect control.post("/contractors", `{"name":"New","rate":` + "{rate}}").status() == 400
       expect control.patch("/contractors/{bulk}", `{"rate":` + "{rate}}").status() == 400

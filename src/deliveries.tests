@@ -1,7 +1,9 @@
 import json
 import tasks
 import server/scenarios { move_clock, Reply }
-import ./scene { appoint, drops, in_town, join, level_and_rate, log_in, reports, says, Town }
+import ./scene {
+  appoint, drops, expect_refusal, in_town, join, level_and_rate, log_in, reports, says, Town,
+}
 
 test "delivered water goes into the tank once, and frees the driver" with scenarios {
   in_town(town => {
@@ -130,7 +132,7 @@ test "water that a report has shown isn't doubled when the steward corrects the 
 
 test "a steward can't give a truck's room away by answering 0 before it has come" with scenarios {
   in_town(town => {
-    expect says(town.thandi, town.plan_stop(3000), "confirmation", 0).contains("not_reported")
+    expect_refusal(says(town.thandi, town.plan_stop(3000), "confirmation", 0), 409, "not_reported")
     expect town.tank_has("on_the_way") == 3000
   })
 }
@@ -163,14 +165,13 @@ fn Town.confirm_with_level(self, stop: Str, liters: Int, level: Int) -> Reply {
 
 fn Town.water(self) -> (Int, Int) { level_and_rate(@control.get("/tanks/{@tank}")) }
 
-fn is_stale(reply: Reply) -> Bool { reply.status() == 409 and reply.contains("stale_level") }
-
 test "a level from two days ago is refused, and the stop is confirmed without it" with scenarios {
   in_town(town => {
     stop = town.plan_stop(5000)
     _ = says(town.sipho, stop, "delivery", 5000)
     move_clock(48h)
-    expect is_stale(town.confirm_with_level(stop, 5000, 5000)) and town.water() == (200, 2400)
+    expect_refusal(town.confirm_with_level(stop, 5000, 5000), 409, "stale_level")
+    expect town.water() == (200, 2400)
     expect town.control.get("/stops?status=unconfirmed").text_at("items.0.id") == stop
 
     expect says(town.thandi, stop, "confirmation", 5000).status() == 200
@@ -184,10 +185,10 @@ test "a level is taken for an hour after the driver's report" with scenarios {
   in_town(town => {
     stop = town.plan_stop(5000)
     _ = says(town.sipho, stop, "delivery", 5000)
-    (pause, status) = each((1h - 1s, 200), (1h + 1s, 409))
+    (pause, is_late) = each((1h - 1s, false), (1h + 1s, true))
     move_clock(pause)
     reply = town.confirm_with_level(stop, 5000, 4900)
-    expect reply.status() == status and is_stale(reply) == (status == 409)
+    if is_late { expect_refusal(reply, 409, "stale_level") } else { expect reply.status() == 200 }
     expect town.water() == (4900, 2400)
   })
 }
@@ -195,10 +196,10 @@ test "a level is taken for an hour after the driver's report" with scenarios {
 test "until the driver reports, a level is taken for 12 hours after the plan" with scenarios {
   in_town(town => {
     stop = town.plan_stop(5000)
-    (pause, status) = each((12h - 1s, 200), (12h + 1s, 409))
+    (pause, is_late) = each((12h - 1s, false), (12h + 1s, true))
     move_clock(pause)
     reply = town.confirm_with_level(stop, 5000, 5000)
-    expect reply.status() == status and is_stale(reply) == (status == 409)
+    if is_late { expect_refusal(reply, 409, "stale_level") } else { expect reply.status() == 200 }
   })
 }
 
@@ -216,11 +217,11 @@ test "a confirmation's other refusals come before that of a late level" with sce
   in_town(town => {
     stop = town.plan_stop(3000)
     move_clock(13h)
-    expect town.confirm_with_level(stop, 3001, 3000).contains("over_plan")
-    expect town.confirm_with_level(stop, 0, 3000).contains("not_reported")
-    expect town.confirm_with_level(stop, 3000, 5001).contains("bad_level")
+    expect_refusal(town.confirm_with_level(stop, 3001, 3000), 400, "over_plan")
+    expect_refusal(town.confirm_with_level(stop, 0, 3000), 409, "not_reported")
+    expect_refusal(town.confirm_with_level(stop, 3000, 5001), 400, "bad_level")
     expect says(town.thandi, stop, "confirmation", 3000).status() == 200
-    expect town.confirm_with_level(stop, 3000, 3000).contains("already_answered")
+    expect_refusal(town.confirm_with_level(stop, 3000, 3000), 409, "already_answered")
   })
 }
 

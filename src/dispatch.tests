@@ -8,7 +8,8 @@ import ./plain_round { Candidate, plain_round }
 import ./plain_tank { PlainTank }
 import ./roads { Road, TruckSize }
 import ./scene {
-  add_filling_point, add_neighborhood, appoint, in_town, join, Person, says, Town, with_key,
+  add_filling_point, add_neighborhood, appoint, expect_refusal, in_town, join, Person, says, Town,
+  with_key,
 }
 import ./stop { Answer }
 
@@ -193,10 +194,6 @@ fn Ledger.ask(edit self, driver: Int, point: Point, wanted: TruckLoad?) {
       planned_at,
     })
   }
-}
-
-fn expect_refusal(reply: Reply, status: Int, code: Str) {
-  expect reply.status() == status and reply.contains(code)
 }
 
 // ## Deliveries and reports

@@ -1,7 +1,8 @@
 import json
 import server/scenarios { anonymous, Reply }
 import ./scene {
-  add_contractor, add_to_control, agree, assign, created, in_town, join, Town, with_server,
+  add_contractor, add_to_control, agree, assign, created, expect_refusal, in_town, join, Town,
+  with_server,
 }
 
 // Sends a name wherever one is taken, ending with the reference of a statement's payment.
@@ -48,7 +49,7 @@ test "an account's name can't hide a joiner in a word, or a symbol that draws no
     for name in ["می\u{200c}خواهم", "ab\u{fffc}cd"] {
       account = json.object().put("name", name).put("password", "a long password")
       refused = anonymous().post("/join", account.finish())
-      expect refused.status() == 400 and refused.contains("bad_name")
+      expect_refusal(refused, 400, "bad_name")
     }
   })
 }

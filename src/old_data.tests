@@ -1,7 +1,7 @@
 // Opens old_data/, which the server wrote in a scene on 2027-01-09, when a reserve could still fill
 // a tank and every report corrected the rate. The scene took a day, and began with `in_town`.
 import server/scenarios { kill, move_clock, start, TestClient, write_file }
-import ./scene { add_contractor, agree, assign, log_in, with_server }
+import ./scene { add_contractor, agree, assign, expect_refusal, log_in, with_server }
 
 const saved_files = embed "old_data/"
 
@@ -44,7 +44,7 @@ test "old data opens with its stops and its drivers' credit" with scenarios {
 test "a skip in old data keeps its driver away" with scenarios {
   with_old_data(control => {
     dam = control.get("/filling-points").text_at("items.0.id")
-    expect scene.ask(log_in("sipho"), dam).contains("no_work")
+    expect_refusal(scene.ask(log_in("sipho"), dam), 409, "no_work")
     move_clock(4h)
     expect scene.ask(log_in("sipho"), dam).text_at("stops.0.tank_name") == "Corner"
   })
@@ -227,7 +227,7 @@ test "an old stop that only its steward answered takes a ruling" with scenarios 
 test "an old stop bars its driver from its contractor's rate" with scenarios {
   with_files(old_names, 1m, control => {
     reply = log_in("sipho").client.patch(first_of(control, "/contractors"), `{"rate":9000}`)
-    expect reply.contains("wrong_person")
+    expect_refusal(reply, 403, "wrong_person")
   })
 }
 

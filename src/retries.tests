@@ -2,8 +2,8 @@
 import json
 import server/scenarios { Call, kill, move_clock, Reply, start, StoredRow }
 import ./scene {
-  add_contractor, agree, assign, created, drops, in_town, join, level_and_rate, log_in, Person,
-  reports, Town, with_key,
+  add_contractor, agree, assign, created, drops, expect_refusal, in_town, join, level_and_rate,
+  log_in, Person, reports, Town, with_key,
 }
 
 test "a report that's retried days later doesn't refill its tank" with scenarios {
@@ -47,10 +47,10 @@ test "a refused request for work that's retried later holds no room in a tank" w
   in_town(town => {
     _ = reports(town.thandi, town.tank, 5000)
     phone = with_key(town.sipho, "k1")
-    expect town.ask(phone).contains("no_work")
+    expect_refusal(town.ask(phone), 409, "no_work")
 
     move_clock(12h)
-    expect town.ask(phone).contains("no_work")
+    expect_refusal(town.ask(phone), 409, "no_work")
     expect town.tank_has("on_the_way") == 0
     expect drops(town.ask(with_key(town.sipho, "k2"))) == "Corner 1200"
   })
@@ -104,7 +104,7 @@ fn use_every_route(town: Town) -> Outbox {
   work = json.object().put("filling_point", town.dam).finish()
   round = outbox.done(sipho, "POST /rounds", [], work)
   stop = round.text_at("stops.0.id")
-  expect outbox.send(sipho, "POST /rounds", [], work).contains("round_open")
+  expect_refusal(outbox.send(sipho, "POST /rounds", [], work), 409, "round_open")
   _ = outbox.done(admin, "POST /rounds/:id/call-off", [round.text_at("id")])
   _ = outbox.done(sipho, "POST /stops/:id/delivery", [stop], `{"liters":5000}`)
   _ = outbox.done(thandi, "POST /stops/:id/confirmation", [stop], `{"liters":4000,"level":4000}`)
@@ -114,7 +114,11 @@ fn use_every_route(town: Town) -> Outbox {
   _ = outbox.done(admin, "POST /statements/:id/void", [slip])
   statement = outbox.add(admin, "POST /contractors/:id/statements", [a])
   _ = outbox.done(clerk, "POST /statements/:id/payment", [statement], `{"reference":"EFT 1"}`)
-  expect outbox.send(admin, "POST /contractors/:id/statements", [a]).contains("nothing_to_bill")
+  expect_refusal(
+    outbox.send(admin, "POST /contractors/:id/statements", [a]),
+    409,
+    "nothing_to_bill",
+  )
   _ = outbox.done(admin, "POST /stops/:id/ruling", [stop], `{"liters":4500}`)
   _ = outbox.done(admin, "PATCH /contractors/:id", [a], `{"rate":9000,"since":"2027-03-01"}`)
   outbox

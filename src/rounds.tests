@@ -1,8 +1,8 @@
 import tasks
 import server/scenarios { kill, move_clock, start, wait }
 import ./scene {
-  add_filling_point, add_neighborhood, add_street_tank, add_tank, ask, drops, in_town, Person, says,
-  Town,
+  add_filling_point, add_neighborhood, add_street_tank, add_tank, ask, drops, expect_refusal,
+  in_town, Person, says, Town,
 }
 
 test "a round serves the clinic first, and divides the rest by people" with scenarios {
@@ -49,30 +49,36 @@ test "drivers who ask at the same time never overfill a tank" with scenarios {
     replies = simulate(only: [], () => tasks.map_index(4, i => town.ask(drivers[i], load: 2000)))
     given = replies.filter(reply => reply.status() == 201).map(reply => reply.int_at("planned"))
     expect given.sorted() == [1000, 2000, 2000]
-    expect replies.count(reply => reply.contains("no_work")) == 1
+    for reply in replies {
+      if reply.status() != 201 { expect_refusal(reply, 409, "no_work") }
+    }
   })
 }
 
 test "a driver is told why there's no round" with scenarios {
   in_town(town => {
-    expect town.ask(town.thandi).contains("no_truck")
-    expect town.ask(town.sipho, load: 6001).contains("bad_load")
-    expect town.sipho.client.post("/rounds", `{"filling_point":"x"}`).contains("no_filling_point")
+    expect_refusal(town.ask(town.thandi), 403, "no_truck")
+    expect_refusal(town.ask(town.sipho, load: 6001), 400, "bad_load")
+    expect_refusal(
+      town.sipho.client.post("/rounds", `{"filling_point":"x"}`),
+      400,
+      "no_filling_point",
+    )
 
     _ = town.control.patch("/filling-points/{town.dam}", `{"is_open":false}`)
-    expect town.ask(town.sipho).contains("closed")
+    expect_refusal(town.ask(town.sipho), 409, "closed")
     _ = town.control.patch("/filling-points/{town.dam}", `{"is_open":true}`)
     _ = town.control.patch("/trucks/{town.truck}", `{"in_service":false}`)
-    expect town.ask(town.sipho).contains("out_of_service")
+    expect_refusal(town.ask(town.sipho), 409, "out_of_service")
     _ = town.control.patch("/trucks/{town.truck}", `{"in_service":true}`)
 
     expect town.ask(town.sipho, load: 1000).status() == 201
-    expect town.ask(town.sipho).contains("round_open")
+    expect_refusal(town.ask(town.sipho), 409, "round_open")
     _ = town.control.patch(
       "/trucks/{town.truck}",
       json.object().put("driver", town.thandi.id).finish(),
     )
-    expect town.ask(town.thandi).contains("round_open")
+    expect_refusal(town.ask(town.thandi), 409, "round_open")
   })
 }
 
@@ -96,7 +102,7 @@ test "a truck that never comes holds a tank's room for 12 hours, even across a r
     zodwa = town.hire("zodwa")
     move_clock(12h - 1m)
     wait(5s)
-    expect town.ask(zodwa).contains("no_work")
+    expect_refusal(town.ask(zodwa), 409, "no_work")
 
     kill()
     move_clock(1m)
@@ -124,7 +130,7 @@ test "a driver gets 100 rounds in a South African day" with scenarios {
     }
 
     move_clock(12h + 58m)  // The scene began at 11:00 there.
-    expect town.ask(town.sipho).contains("too_many")
+    expect_refusal(town.ask(town.sipho), 409, "too_many")
     move_clock(2m)
     expect town.ask(town.sipho).status() == 201
   })
@@ -248,6 +254,6 @@ test "a skip holds for a clinic, after a restart, and whatever the steward says"
     kill()
     move_clock(3h)
     start([])
-    expect town.ask(town.sipho).contains("no_work")
+    expect_refusal(town.ask(town.sipho), 409, "no_work")
   })
 }

@@ -31,6 +31,11 @@ pub fn created(reply: Reply) -> Text {
   reply.text_at("id")
 }
 
+pub fn expect_refusal(reply: Reply, status: Int, code: Str) {
+  expect reply.status() == status
+  expect reply.text_at("error") == code
+}
+
 pub fn add_neighborhood(control: TestClient, name: Str) -> Text {
   created(control.post("/neighborhoods", json.object().put("name", name).finish()))
 }

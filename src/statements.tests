@@ -2,7 +2,8 @@ import json
 import tasks
 import server/scenarios { kill, move_clock, start, TestClient }
 import ./scene {
-  add_contractor, add_to_control, agree, assign, in_town, join, log_in, Person, says, Town,
+  add_contractor, add_to_control, agree, assign, expect_refusal, in_town, join, log_in, Person,
+  says, Town,
 }
 
 // Passes `scene` a town with room for many loads, and the contractor that its truck is hired from.
@@ -71,10 +72,6 @@ fn Town.void(self, statement: scenarios.Reply) -> scenarios.Reply {
 
 fn Town.credit(self) -> Int { @sipho.client.get("/me").int_at("credited") }
 
-fn is_refused(reply: scenarios.Reply, status: Int, code: Str) -> Bool {
-  reply.status() == status and reply.contains("\"{code}\"")
-}
-
 test "what's unbilled or held is counted up to a day" with scenarios {
   with_contractor((town, a) => {
     _ = town.agreed_stop(5000)
@@ -96,7 +93,7 @@ test "what's unbilled or held is counted up to a day" with scenarios {
 
     other = town.unbilled(add_contractor(town.control, "B", 7000))
     expect totals(other) == (0, 0, 0) and other.int_at("held") == 0
-    expect is_refused(town.unbilled(a, "2027-03-03"), 400, "bad_days")
+    expect_refusal(town.unbilled(a, "2027-03-03"), 400, "bad_days")
     expect town.unbilled(a, "2027-02-30").status() == 400
     expect town.unbilled("nobody").status() == 404
   })
@@ -110,7 +107,7 @@ test "a statement bills what's credited, once" with scenarios {
     expect statement.status() == 201 and statement.int_at("number") == 1
     expect totals(statement) == (8333, 71_247, 2)
     expect town.lines(statement) == [(first, 5000, 42_750), (second, 3333, 28_497)]
-    expect is_refused(town.issue(a), 409, "nothing_to_bill")
+    expect_refusal(town.issue(a), 409, "nothing_to_bill")
     expect town.credit() == 8333
   })
 }
@@ -120,7 +117,9 @@ test "of ten requests to issue at once, one gets the statement" with scenarios {
     for liters in [5000, 3333] { _ = town.agreed_stop(liters) }
     replies = simulate(only: [], () => tasks.map_index(10, _ => town.issue(a)))
     expect replies.filter(reply => reply.status() == 201).map(totals) == [(8333, 71_247, 2)]
-    expect replies.count(reply => is_refused(reply, 409, "nothing_to_bill")) == 9
+    for reply in replies {
+      if reply.status() != 201 { expect_refusal(reply, 409, "nothing_to_bill") }
+    }
   })
 }
 
@@ -130,7 +129,7 @@ test "liters are held until they're credited, and a ruling is billed on the next
     stop = town.plan_stop(5000)
     _ = says(town.sipho, stop, "delivery", 5000)
     expect totals(town.unbilled(a)) == (0, 0, 0) and town.unbilled(a).int_at("held") == 5000
-    expect is_refused(town.issue(a), 409, "nothing_to_bill")
+    expect_refusal(town.issue(a), 409, "nothing_to_bill")
 
     _ = says(town.thandi, stop, "confirmation", 4010)
     expect town.unbilled(a).int_at("held") == 990
@@ -194,7 +193,7 @@ test "a stop belongs to the South African day that it was planned on" with scena
     agree(town.sipho, town.thandi, early, 2000)
     move_clock(10m)
 
-    expect is_refused(town.issue(a, "2027-03-12"), 400, "bad_days")
+    expect_refusal(town.issue(a, "2027-03-12"), 400, "bad_days")
     first = town.issue(a, "2027-03-10")
     expect totals(first) == (5000, 42_750, 1) and first.text_at("through") == "2027-03-10"
     expect town.control.get("{path_of(first)}/lines").text_at("items.0.day") == "2027-03-10"
@@ -244,7 +243,7 @@ test "a ruling takes back what was paid for a truck that never came" with scenar
     expect pays(town.add_clerk().client, town.issue(a)).int_at("cents") == 17_100
 
     admin = log_in("admin")
-    expect is_refused(says(admin, wrong, "ruling", 2001), 400, "outside_dispute")
+    expect_refusal(says(admin, wrong, "ruling", 2001), 400, "outside_dispute")
     expect says(admin, wrong, "ruling", 0).text_at("status") == "settled"
     expect town.tank_has("level") == 2000 and town.tank_has("daily_use") == 2400
     expect town.credit() == 0
@@ -252,9 +251,9 @@ test "a ruling takes back what was paid for a truck that never came" with scenar
     expect second.int_at("number") == 2 and town.lines(second) == [(wrong, -2000, -17_100)]
     expect town.unbilled(b).int_at("cents") == 17_100
 
-    expect is_refused(says(town.sipho, wrong, "delivery", 2000), 409, "already_answered")
-    expect is_refused(says(admin, wrong, "ruling", 2000), 409, "already_answered")
-    expect is_refused(says(admin, right, "ruling", 2000), 409, "not_disputed")
+    expect_refusal(says(town.sipho, wrong, "delivery", 2000), 409, "already_answered")
+    expect_refusal(says(admin, wrong, "ruling", 2000), 409, "already_answered")
+    expect_refusal(says(admin, right, "ruling", 2000), 409, "not_disputed")
   })
 }
 
@@ -263,14 +262,14 @@ test "a statement is paid once, and not by its issuer or one of its drivers" wit
     (sipho, nomsa) = (town.sipho.client, town.add_clerk())
     add_to_control(town.control, town.sipho)
     _ = town.agreed_stop(5000)
-    expect is_refused(sipho.post("/contractors/{a}/statements", ""), 403, "wrong_person")
+    expect_refusal(sipho.post("/contractors/{a}/statements", ""), 403, "wrong_person")
     statement = town.issue(a)
     expect statement.int_at("number") == 1 and statement.text_at("status") == "issued"
     expect statement.text_at("issued_by") == town.control.get("/me").text_at("id")
     expect statement.json_at("paid_by") == "null"
 
     for payer in [town.control, sipho] {
-      expect is_refused(pays(payer, statement), 403, "wrong_person")
+      expect_refusal(pays(payer, statement), 403, "wrong_person")
     }
 
     move_clock(24h)
@@ -280,10 +279,10 @@ test "a statement is paid once, and not by its issuer or one of its drivers" wit
     expect paid.text_at("issued_at").starts_with("2027-03-01")
     expect paid.text_at("paid_at").starts_with("2027-03-02")
     for payer in [nomsa.client, town.control, sipho] {
-      expect is_refused(pays(payer, statement), 409, "not_issued")
+      expect_refusal(pays(payer, statement), 409, "not_issued")
     }
 
-    expect is_refused(town.void(statement), 409, "not_issued")
+    expect_refusal(town.void(statement), 409, "not_issued")
 
     kill()
     start([])
@@ -305,7 +304,7 @@ test "a driver in the control room may issue and pay statements that have none o
     _ = town.agreed_stop(5000)
     expect pays(town.sipho.client, town.issue(a, "2027-03-01")).status() == 200
     path = "/contractors/{a}/statements"
-    expect is_refused(town.sipho.client.post(path, ""), 403, "wrong_person")
+    expect_refusal(town.sipho.client.post(path, ""), 403, "wrong_person")
     expect town.sipho.client.post(path, `{"through":"2027-03-02"}`).status() == 201
   })
 }
@@ -317,7 +316,7 @@ test "a reference has 1 to 80 characters, unless the statement is refused first"
     for bad in ["", " ", longest + "x"] { expect pays(clerk, statement, bad).status() == 400 }
     expect pays(clerk, statement, longest).text_at("reference") == longest
     for bad in ["", "a\nb"] {
-      expect is_refused(pays(clerk, statement, bad), 409, "not_issued")
+      expect_refusal(pays(clerk, statement, bad), 409, "not_issued")
     }
   })
 }
@@ -328,7 +327,7 @@ test "statements are voided from the latest back, and their lines are billed aga
     first = town.issue(a)
     stop = town.agreed_stop(2000)
     second = town.issue(a)
-    expect is_refused(town.void(first), 409, "not_latest")
+    expect_refusal(town.void(first), 409, "not_latest")
 
     voided = town.void(second)
     expect voided.status() == 200 and voided.text_at("status") == "void"
@@ -336,14 +335,14 @@ test "statements are voided from the latest back, and their lines are billed aga
     expect voided.text_at("voided_at").starts_with("2027-03-01")
     expect voided.int_at("number") == 2 and totals(voided) == totals(second)
     expect town.lines(second) == [(stop, 2000, 17_100)]
-    expect is_refused(pays(town.add_clerk().client, second), 409, "not_issued")
-    expect is_refused(town.void(second), 409, "not_issued")
+    expect_refusal(pays(town.add_clerk().client, second), 409, "not_issued")
+    expect_refusal(town.void(second), 409, "not_issued")
     expect totals(town.unbilled(a)) == (2000, 17_100, 1)
 
     expect town.void(first).status() == 200
     third = town.issue(a)
     expect third.int_at("number") == 3 and totals(third) == (7000, 59_850, 2)
-    expect is_refused(town.void(first), 409, "not_issued")
+    expect_refusal(town.void(first), 409, "not_issued")
   })
 }
 
@@ -355,7 +354,7 @@ test "a stop that has lost all its credit needs no line once its statement is vo
     _ = says(town.sipho, stop, "delivery", 0)
     expect totals(town.unbilled(a)) == (-5000, -42_750, 1)
     expect town.void(statement).status() == 200
-    expect is_refused(town.issue(a), 409, "nothing_to_bill")
+    expect_refusal(town.issue(a), 409, "nothing_to_bill")
   })
 }
 
@@ -546,7 +545,7 @@ test "a request to backdate that's refused changes nothing" with scenarios {
       (control, `{"rate":9000,"since":null}`, 400, "bad_request"),
       (control, `{"rate":null,"since":"2027-03-01"}`, 400, "bad_request"),
     ] {
-      expect is_refused(caller.patch("/contractors/{a}", body), status, code)
+      expect_refusal(caller.patch("/contractors/{a}", body), status, code)
       expect control.get("/contractors").int_at("items.0.rate") == 8550
       expect town.unbilled(a).int_at("cents") == 42_750
     }
@@ -566,7 +565,7 @@ test "backdating leaves a statement as it was, and the next has the difference" 
     second = town.issue(a)
     town.backdate(a, 8000)
     third = town.issue(a)
-    expect is_refused(town.issue(a), 409, "nothing_to_bill")
+    expect_refusal(town.issue(a), 409, "nothing_to_bill")
 
     for statement in [first, second] {
       expect town.control.get(path_of(statement)).body == statement.body
@@ -576,7 +575,7 @@ test "backdating leaves a statement as it was, and the next has the difference" 
     for statement in [third, second] { expect town.void(statement).status() == 200 }
     expect totals(town.unbilled(a)) == (0, -2750, 1)
     town.backdate(a, 8550)
-    expect is_refused(town.issue(a), 409, "nothing_to_bill")
+    expect_refusal(town.issue(a), 409, "nothing_to_bill")
     expect [first, second, third].flat_map(statement => town.prices(statement))
       == [(5000, 8550, 42_750), (0, 9000, 2250), (0, 8000, -5000)]
   })
@@ -597,8 +596,8 @@ test "a driver can't issue or pay the difference that a backdated rate makes" wi
     add_to_control(town.control, town.sipho)
     _ = (town.agreed_stop(5000), town.issue(a))
     town.backdate(a, 9000)
-    expect is_refused(sipho.post("/contractors/{a}/statements", ""), 403, "wrong_person")
-    expect is_refused(pays(sipho, town.issue(a)), 403, "wrong_person")
+    expect_refusal(sipho.post("/contractors/{a}/statements", ""), 403, "wrong_person")
+    expect_refusal(pays(sipho, town.issue(a)), 403, "wrong_person")
   })
 }
 
@@ -612,11 +611,11 @@ test "a driver in the control room can't set their own rate, or void their own s
     add_to_control(town.control, town.sipho)
     expect sipho.patch(path, `{"rate":9000}`).status() == 200
     stop = town.plan_stop(5000)
-    expect is_refused(sipho.patch(path, `{"rate":8550}`), 403, "wrong_person")
+    expect_refusal(sipho.patch(path, `{"rate":8550}`), 403, "wrong_person")
 
     agree(town.sipho, town.thandi, stop, 5000)
     for body in [backdate_body(85_500, first_day), `{"name":"New","rate":9000}`] {
-      expect is_refused(sipho.patch(path, body), 403, "wrong_person")
+      expect_refusal(sipho.patch(path, body), 403, "wrong_person")
     }
 
     expect town.control.get("/contractors").text_at("items.0.name") == "A"
@@ -625,7 +624,7 @@ test "a driver in the control room can't set their own rate, or void their own s
 
     statement = town.issue(a)
     expect statement.int_at("number") == 1 and statement.int_at("cents") == 45_000
-    expect is_refused(sipho.post("{path_of(statement)}/void", ""), 403, "wrong_person")
+    expect_refusal(sipho.post("{path_of(statement)}/void", ""), 403, "wrong_person")
     expect town.void(statement).status() == 200
   })
 }
@@ -645,7 +644,7 @@ test "a stop that never came bars its driver too, but only after every other ref
       (`{"name":"B","rate":9000}`, 409, "taken"),
       (`{"rate":9000,"since":"2027-03-11"}`, 403, "wrong_person"),
     ] {
-      expect is_refused(town.sipho.client.patch("/contractors/{a}", body), status, code)
+      expect_refusal(town.sipho.client.patch("/contractors/{a}", body), status, code)
     }
   })
 }

@@ -1,8 +1,8 @@
 import tasks
 import server/scenarios { move_clock }
 import ./scene {
-  add_neighborhood, add_street_tank, add_tank, in_town, join, level_and_rate, log_in, reports, says,
-  Town, with_server,
+  add_neighborhood, add_street_tank, add_tank, expect_refusal, in_town, join, level_and_rate,
+  log_in, reports, says, Town, with_server,
 }
 
 test "a steward's report sets the level and corrects the rate of use" with scenarios {
@@ -47,7 +47,7 @@ test "a tank has up to 20 stewards" with scenarios {
     people = List.filled_by(21, number => join("steward{number}"))
     for person in people[..20] { scene.appoint(control, tank, person) }
 
-    expect control.put("/tanks/{tank}/stewards/{people[20].id}", "").contains("too_many")
+    expect_refusal(control.put("/tanks/{tank}/stewards/{people[20].id}", ""), 409, "too_many")
     scene.appoint(control, tank, people[0])
   })
 }

@@ -1,5 +1,5 @@
 import server/scenarios { move_clock }
-import ./scene { add_neighborhood, add_tank, created, log_in, with_server }
+import ./scene { add_neighborhood, add_tank, created, expect_refusal, log_in, with_server }
 
 test "a new tank is empty, and is taken to use 25 liters a person each day" with scenarios {
   with_server(() => {
@@ -50,19 +50,15 @@ test "a reserve can't be over nine tenths of a tank, whichever is being set" wit
       .put("kind", "clinic")
       .put("people", 100)
       .put("capacity", 5000)
-    expect_bad_reserve(control.post("/tanks", clinic.put("reserve", 4501).finish()))
+    expect_refusal(control.post("/tanks", clinic.put("reserve", 4501).finish()), 400, "bad_reserve")
 
     path = "/tanks/{created(control.post("/tanks", clinic.put("reserve", 4500).finish()))}"
     for change in [`{"capacity":4999}`, `{"reserve":4501}`, `{"capacity":4999,"reserve":4500}`] {
-      expect_bad_reserve(control.patch(path, change))
+      expect_refusal(control.patch(path, change), 400, "bad_reserve")
     }
 
     expect control.patch(path, `{"capacity":4999,"reserve":4499}`).status() == 200
   })
-}
-
-fn expect_bad_reserve(reply: scenarios.Reply) {
-  expect reply.status() == 400 and reply.contains("bad_reserve")
 }
 
 test "a clinic's capacity and reserve can be lowered together" with scenarios {

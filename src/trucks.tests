@@ -1,5 +1,7 @@
 import server/scenarios
-import ./scene { add_contractor, add_truck, assign, in_town, join, log_in, with_server }
+import ./scene {
+  add_contractor, add_truck, assign, expect_refusal, in_town, join, log_in, with_server,
+}
 
 test "a driver has one truck at a time" with scenarios {
   with_server(() => {
@@ -27,7 +29,7 @@ test "a truck keeps its contractor until that's changed or cleared" with scenari
     expect control.get("/trucks").json_at("items.0.contractor") == "null"
     unknown = `{"name":"ND 2","size":"small","capacity":3000,"contractor":"nobody"}`
     for refused in [control.post("/trucks", unknown), control.patch(path, unknown)] {
-      expect refused.status() == 400 and refused.contains("no_contractor")
+      expect_refusal(refused, 400, "no_contractor")
     }
 
     amanzi = add_contractor(control, "Amanzi", 8550)
