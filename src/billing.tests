@@ -4,7 +4,7 @@ import json
 import tasks
 import server/scenarios { kill, move_clock, Reply, start }
 import ./scene {
-  add_contractor, add_to_control, assign, expect_refusal, in_town, log_in, Person, says, Town,
+  add_contractor, add_to_control, assign, expect_refusal, in_town, Person, says, Town,
 }
 
 type Pick = Int where 0 <= it <= 5
@@ -81,14 +81,14 @@ data Books {
 
 fn Books.new(town: Town) -> Books {
   zodwa = town.hire("zodwa")
-  trucks: List<Text> = [town.truck, zodwa.client.get("/me/truck").text_at("id")]
+  trucks: List<Text> = [town.truck, zodwa.get("/me/truck").text_at("id")]
   a = add_contractor(town.control, "A", 8550)
   for truck in trucks { assign(town.control, truck, a) }
   for driver in [town.sipho, zodwa] { add_to_control(town.control, driver) }
   expect town.control.patch("/tanks/{town.tank}", `{"capacity":1000000}`).status() == 200
   Books {
     town,
-    staff: [town.sipho, zodwa, log_in("admin")],
+    staff: [town.sipho, zodwa, town.control],
     trucks,
     contractors: [a, add_contractor(town.control, "B", 7000)],
   }
@@ -148,7 +148,7 @@ fn Books.drove_for(self, who: Int, contractor: Int) -> Bool {
 
 fn Books.set_rate(edit self, who: Int, contractor: Int, rate: Int) {
   body = json.object().put("rate", rate).finish()
-  reply = @staff[who].client.patch("/contractors/{@contractors[contractor]}", body)
+  reply = @staff[who].patch("/contractors/{@contractors[contractor]}", body)
   if @drove_for(who, contractor) { return expect_refusal(reply, 403, "wrong_person") }
 
   expect reply.status() == 200
@@ -157,7 +157,7 @@ fn Books.set_rate(edit self, who: Int, contractor: Int, rate: Int) {
 
 fn Books.backdate(edit self, who: Int, contractor: Int, rate: Int, days_ago: Int) {
   body = json.object().put("rate", rate).put("since", date(@today - days_ago)).finish()
-  reply = @staff[who].client.patch("/contractors/{@contractors[contractor]}", body)
+  reply = @staff[who].patch("/contractors/{@contractors[contractor]}", body)
   if days_ago < 0 { return expect_refusal(reply, 400, "bad_days") }
   if @drove_for(who, contractor) { return expect_refusal(reply, 403, "wrong_person") }
 
@@ -193,7 +193,7 @@ fn Books.drove(self, who: Int, entries: [Entry]) -> Bool {
 
 fn Books.issue(edit self, who: Int, contractor: Int, days_ago: Int) {
   body = json.object().put("through", date(@today - days_ago)).finish()
-  reply = @staff[who].client.post("/contractors/{@contractors[contractor]}/statements", body)
+  reply = @staff[who].post("/contractors/{@contractors[contractor]}/statements", body)
   entries = @due(contractor, @today - days_ago)
   if days_ago < 0 { return expect_refusal(reply, 400, "bad_days") }
   if entries.is_empty() { return expect_refusal(reply, 409, "nothing_to_bill") }
@@ -205,7 +205,7 @@ fn Books.issue(edit self, who: Int, contractor: Int, days_ago: Int) {
 
 fn Books.pay(edit self, who: Int, place: Int) {
   paper = @papers[place]
-  reply = @staff[who].client.post("/statements/{paper.id}/payment", `{"reference":"EFT"}`)
+  reply = @staff[who].post("/statements/{paper.id}/payment", `{"reference":"EFT"}`)
   if paper.status != "issued" { return expect_refusal(reply, 409, "not_issued") }
   if paper.issuer == who or @drove(who, paper.entries) {
     return expect_refusal(reply, 403, "wrong_person")
@@ -217,7 +217,7 @@ fn Books.pay(edit self, who: Int, place: Int) {
 
 fn Books.void(edit self, who: Int, place: Int) {
   paper = @papers[place]
-  reply = @staff[who].client.post("/statements/{paper.id}/void", "")
+  reply = @staff[who].post("/statements/{paper.id}/void", "")
   if paper.status != "issued" { return expect_refusal(reply, 409, "not_issued") }
   if @papers[place + 1..].any(it => it.contractor == paper.contractor and it.status != "void") {
     return expect_refusal(reply, 409, "not_latest")

@@ -2,13 +2,13 @@ import json
 import tasks
 import server/scenarios { move_clock, Reply }
 import ./scene {
-  appoint, drops, expect_refusal, in_town, join, level_and_rate, log_in, reports, says, Town,
+  appoint, drops, expect_refusal, in_town, join, level_and_rate, reports, says, Town,
 }
 
 test "delivered water goes into the tank once, and frees the driver" with scenarios {
   in_town(town => {
     stop = town.plan_stop(3000)
-    expect town.thandi.client.get("/tanks/{town.tank}/stops").text_at("items.0.id") == stop
+    expect town.thandi.get("/tanks/{town.tank}/stops").text_at("items.0.id") == stop
     expect says(town.sipho, stop, "delivery", 3000).text_at("status") == "unconfirmed"
     expect town.tank_has("level") == 3000 and town.tank_has("on_the_way") == 0
 
@@ -24,8 +24,8 @@ test "a steward can confirm first, and give the level too" with scenarios {
   in_town(town => {
     stop = town.plan_stop(3000)
     path = "/stops/{stop}/confirmation"
-    expect town.thandi.client.post(path, `{"liters":3000,"level":5001}`).status() == 400
-    expect town.thandi.client.post(path, `{"liters":3000,"level":3400}`).int_at("credited") == 3000
+    expect town.thandi.post(path, `{"liters":3000,"level":5001}`).status() == 400
+    expect town.thandi.post(path, `{"liters":3000,"level":3400}`).int_at("credited") == 3000
     expect says(town.sipho, stop, "delivery", 3000).text_at("status") == "confirmed"
     expect town.tank_has("level") == 3400
   })
@@ -38,7 +38,7 @@ test "a load that never came earns nothing, and the tank gets its place back" wi
     move_clock(1h)
     _ = says(town.sipho, stop, "delivery", 5000)
     move_clock(1h)
-    _ = town.thandi.client.post("/tanks/{town.tank}/level", `{"level":0}`)
+    _ = town.thandi.post("/tanks/{town.tank}/level", `{"level":0}`)
     denied = says(town.thandi, stop, "confirmation", 0)
     expect denied.text_at("status") == "disputed" and denied.int_at("credited") == 0
     expect town.control.get("/tanks/{town.tank}").text_at("dry_at") == dry_at
@@ -78,7 +78,7 @@ test "the control room sees a dispute, and its ruling sets the credit and the le
   in_town(town => {
     stop = town.plan_stop(3000)
     _ = says(town.sipho, stop, "delivery", 3000)
-    _ = town.thandi.client.post("/stops/{stop}/confirmation", `{"liters":1000,"note":"A leak"}`)
+    _ = town.thandi.post("/stops/{stop}/confirmation", `{"liters":1000,"note":"A leak"}`)
     disputes = town.control.get("/stops?status=disputed")
     expect disputes.text_at("items.0.confirmation.note") == "A leak"
     expect disputes.int_at("items.0.credited") == 1000
@@ -93,16 +93,16 @@ test "the control room sees a dispute, and its ruling sets the credit and the le
 test "of a ruling and a driver's agreement that come at once, only the first is taken"
     with scenarios {
   in_town(town => {
-    (admin, stop) = (log_in("admin"), town.plan_stop(3000))
+    stop = town.plan_stop(3000)
     _ = says(town.thandi, stop, "confirmation", 3000)
-    answers = [(admin, "ruling", 0), (town.sipho, "delivery", 3000)]
+    answers = [(town.control, "ruling", 0), (town.sipho, "delivery", 3000)]
     statuses = simulate(
       only: [],
       () => tasks.map_index(2, i => says(answers[i].0, stop, answers[i].1, answers[i].2).status()),
     )
     expect statuses.sorted() == [200, 409]
     liters = if statuses[0] == 200 { 0 } else { 3000 }
-    expect town.sipho.client.get("/me").int_at("credited") == liters
+    expect town.sipho.get("/me").int_at("credited") == liters
     expect town.tank_has("level") == liters
   })
 }
@@ -112,7 +112,7 @@ test "a steward who reports the new level and then confirms doesn't double the w
   in_town(town => {
     stop = town.plan_stop(2000)
     move_clock(1h)
-    _ = town.thandi.client.post("/tanks/{town.tank}/level", `{"level":2000}`)
+    _ = town.thandi.post("/tanks/{town.tank}/level", `{"level":2000}`)
     _ = says(town.thandi, stop, "confirmation", 2000)
     expect town.tank_has("level") == 2000
   })
@@ -123,7 +123,7 @@ test "water that a report has shown isn't doubled when the steward corrects the 
   in_town(town => {
     stop = town.plan_stop(5000)
     move_clock(1h)
-    _ = town.thandi.client.post("/tanks/{town.tank}/level", `{"level":2000}`)
+    _ = town.thandi.post("/tanks/{town.tank}/level", `{"level":2000}`)
     _ = says(town.sipho, stop, "delivery", 5000)
     _ = says(town.thandi, stop, "confirmation", 2000)
     expect town.tank_has("level") == 2000
@@ -160,7 +160,7 @@ test "a wrong guess at when a truck came is put right by a report and a setting"
 
 fn Town.confirm_with_level(self, stop: Str, liters: Int, level: Int) -> Reply {
   body = json.object().put("liters", liters).put("level", level).finish()
-  @thandi.client.post("/stops/{stop}/confirmation", body)
+  @thandi.post("/stops/{stop}/confirmation", body)
 }
 
 fn Town.water(self) -> (Int, Int) { level_and_rate(@control.get("/tanks/{@tank}")) }
@@ -175,7 +175,7 @@ test "a level from two days ago is refused, and the stop is confirmed without it
     expect town.control.get("/stops?status=unconfirmed").text_at("items.0.id") == stop
 
     expect says(town.thandi, stop, "confirmation", 5000).status() == 200
-    expect town.sipho.client.get("/me").int_at("credited") == 5000 and town.water() == (200, 2400)
+    expect town.sipho.get("/me").int_at("credited") == 5000 and town.water() == (200, 2400)
     expect drops(town.ask(town.sipho)) == "Corner 4800"
   })
 }
@@ -263,7 +263,7 @@ test "a day's loads are all in the tank when they're confirmed later, newest fir
     move_clock(12h)
     for stop in stops.reversed() { _ = says(town.thandi, stop, "confirmation", 6000) }
 
-    expect town.sipho.client.get("/me").int_at("credited") == 180_000
+    expect town.sipho.get("/me").int_at("credited") == 180_000
     expect town.tank_has("level") == 180_000
   })
 }
@@ -274,7 +274,7 @@ test "water that a report has shown isn't doubled, though many reports have foll
     stop = town.plan_stop(6000)
     for _ in 0..30 {
       move_clock(15m)
-      _ = town.thandi.client.post("/tanks/{town.tank}/level", `{"level":6000}`)
+      _ = town.thandi.post("/tanks/{town.tank}/level", `{"level":6000}`)
     }
 
     _ = says(town.sipho, stop, "delivery", 6000)

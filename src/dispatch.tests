@@ -8,8 +8,8 @@ import ./plain_round { Candidate, plain_round }
 import ./plain_tank { PlainTank }
 import ./roads { Road, TruckSize }
 import ./scene {
-  add_filling_point, add_neighborhood, appoint, expect_refusal, in_town, join, Person, says, Town,
-  with_key,
+  add_filling_point, add_neighborhood, appoint, ask, expect_refusal, in_town, join, Person, says,
+  Town, with_key,
 }
 import ./stop { Answer }
 
@@ -226,7 +226,7 @@ fn Ledger.confirm(edit self, place: Int, portion: Portion, fullness: Portion?) {
   level = fullness.map(part => part.of(@tanks[entry.tank].water.latest().capacity))
   var body = json.object().put("liters", liters)
   if level is some(seen) { body = body.put("level", seen) }
-  reply = @town.thandi.client.post("/stops/{entry.id}/confirmation", body.finish())
+  reply = @town.thandi.post("/stops/{entry.id}/confirmation", body.finish())
   if entry.seen is not none { return expect_refusal(reply, 409, "already_answered") }
   if liters == 0 and entry.said is none { return expect_refusal(reply, 409, "not_reported") }
 
@@ -244,7 +244,7 @@ fn Ledger.confirm(edit self, place: Int, portion: Portion, fullness: Portion?) {
 fn Ledger.settle(edit self, place: Int) {
   entry = @entries[place]
   liters = ((entry.said else 0) + (entry.seen else 0)) / 2
-  reply = says(Person { id: "", client: @town.control }, entry.id, "ruling", liters)
+  reply = says(@town.control, entry.id, "ruling", liters)
   if entry.ruled is not none { return expect_refusal(reply, 409, "already_answered") }
   if entry.seen is none or entry.seen == entry.said {
     return expect_refusal(reply, 409, "not_disputed")
@@ -260,7 +260,7 @@ fn Ledger.report(edit self, number: Int, portion: Portion) {
   edit tank = @tanks[number]
   level = portion.of(tank.water.latest().capacity)
   body = json.object().put("level", level).finish()
-  reply = @town.thandi.client.post("/tanks/{tank.id}/level", body)
+  reply = @town.thandi.post("/tanks/{tank.id}/level", body)
   tank.water.hear(:level(level), time_at(reply, "reported_at"))
 }
 
@@ -377,7 +377,7 @@ fn Ledger.compare_tanks(self) {
 fn Ledger.compare_credit(self) {
   for number, driver in @drivers {
     earned = @entries.filter(entry => entry.driver == number).sum(entry => entry.earns())
-    expect driver.client.get("/me").int_at("credited") == earned
+    expect driver.get("/me").int_at("credited") == earned
   }
 
   expect @town.control.get("/stops?status=disputed").int_at("items.size")
@@ -629,14 +629,12 @@ test "whatever fails, what was acknowledged is kept, and a retry doesn't count t
     (zodwa, stop) = (town.hire("zodwa"), town.plan_stop(3000))
     _ = town.control.patch("/tanks/{town.tank}", `{"daily_use":1}`)
     replies = simulate(() => busy_minute(town, zodwa, stop))
-    if replies[1].end is :status(200) {
-      expect town.sipho.client.get("/me").int_at("credited") == 3000
-    }
+    if replies[1].end is :status(200) { expect town.sipho.get("/me").int_at("credited") == 3000 }
 
     if replies[2].end is :status(201) { expect town.tank_has("on_the_way") >= 2000 }
 
     expect busy_minute(town, zodwa, stop).map(reply => reply.status()) == [200, 200, 201]
-    expect town.sipho.client.get("/me").int_at("credited") == 3000
+    expect town.sipho.get("/me").int_at("credited") == 3000
     expect town.tank_has("level") == 3000 and town.tank_has("on_the_way") == 2000
   })
 }

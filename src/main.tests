@@ -11,11 +11,11 @@ import ./scene {
 
 // The next two tests find every route by themselves, and start from what this sets up.
 fn set_up_customer(name: Str) -> Customer {
-  control = log_in("admin").client
+  control = log_in("admin")
   passwords =
     json.object().put("password", "{name}-new password").put("new_password", "{name} secret")
   newcomer = join("{name}-new")
-  expect newcomer.client.post("/password", passwords.finish()).status() == 200
+  expect newcomer.post("/password", passwords.finish()).status() == 200
   changes = `{"is_control":false,"is_disabled":true}`
   expect control.patch("/people/{newcomer.id}", changes).status() == 200
 
@@ -39,7 +39,7 @@ fn set_up_customer(name: Str) -> Customer {
   clerk = join("{name}-clerk")
   add_to_control(control, clerk)
   payment = "/statements/{statement.text_at("id")}/payment"
-  expect clerk.client.post(payment, `{"reference":"EFT 1"}`).status() == 200
+  expect clerk.post(payment, `{"reference":"EFT 1"}`).status() == 200
 
   backdated = `{"rate":9000,"since":"2027-03-01"}`
   expect control.patch("/contractors/{contractor}", backdated).status() == 200
@@ -59,7 +59,7 @@ fn set_up_customer(name: Str) -> Customer {
   expect control.post(statements, "").status() == 201
   Customer {
     people: [driver.client, steward.client],
-    staff: [control, clerk.client],
+    staff: [control.client, clerk.client],
     staff_only: [
       "/neighborhoods",
       "/tanks",
@@ -77,7 +77,7 @@ fn set_up_customer(name: Str) -> Customer {
       "POST PATCH /filling-points/*",
     ],
     leavers: [
-      (spare.client, control.new_request("DELETE", "/tanks/{tank}/stewards/{spare.id}", "")),
+      (spare.client, control.client.new_request("DELETE", "/tanks/{tank}/stewards/{spare.id}", "")),
     ],
   }
 }
@@ -100,7 +100,7 @@ test "a dispute, and the credit that hangs on it, are hidden from those who have
   two_worlds.run(
     with_server,
     worlds => {
-      control = log_in("admin").client
+      control = log_in("admin")
       (sipho, thandi, zodwa, lindi) = (join("sipho"), join("thandi"), join("zodwa"), join("lindi"))
       (hill, vlei) = (add_neighborhood(control, "Hill"), add_neighborhood(control, "Vlei"))
       dam = add_filling_point(control, "Dam", [hill])
@@ -115,8 +115,8 @@ test "a dispute, and the credit that hangs on it, are hidden from those who have
       _ = worlds.secretly_either(
         owner: sipho.client,
         outsiders: [zodwa.client, lindi.client, join("stranger").client, anonymous()],
-        () => thandi.client.post(path, `{"liters":3000,"note":"All there"}`),
-        () => thandi.client.post(path, `{"liters":1000,"note":"He sold some"}`),
+        () => thandi.post(path, `{"liters":3000,"note":"All there"}`),
+        () => thandi.post(path, `{"liters":1000,"note":"He sold some"}`),
       )
 
       // The next driver is meant to be told how much the tank has room for.
@@ -129,7 +129,7 @@ test "a contractor's rate, and the money that hangs on it, are hidden outside th
     with scenarios {
   set_time_limit(5m)
   two_worlds.run(with_server, worlds => {
-    (control, sipho, thandi) = (log_in("admin").client, join("sipho"), join("thandi"))
+    (control, sipho, thandi) = (log_in("admin"), join("sipho"), join("thandi"))
     hill = add_neighborhood(control, "Hill")
     dam = add_filling_point(control, "Dam", [hill])
     appoint(control, add_tank(control, hill, "Corner"), thandi)
@@ -138,7 +138,7 @@ test "a contractor's rate, and the money that hangs on it, are hidden outside th
     scene.agree(sipho, thandi, ask(sipho, dam, load: 1000).text_at("stops.0.id"), 1000)
 
     _ = worlds.secretly_either(
-      owner: control,
+      owner: control.client,
       outsiders: [sipho.client, thandi.client, anonymous()],
       () => control.patch("/contractors/{amanzi}", `{"rate":7000}`),
       () => control.patch("/contractors/{amanzi}", `{"rate":9000,"since":"2027-03-01"}`),

@@ -30,7 +30,7 @@ fn send_everywhere(town: Town, name: Str) -> List<Reply> {
 
   replies.push(control.post("/neighborhoods", named.finish()))
   payment = json.object().put("reference", name).finish()
-  replies.push(clerk.client.post("/statements/{statement}/payment", payment))
+  replies.push(clerk.post("/statements/{statement}/payment", payment))
   replies
 }
 
@@ -75,7 +75,7 @@ test "an address or a note may have any character" with scenarios {
     address = json.object().put("address", text).finish()
     expect town.control.patch("/tanks/{town.tank}", address).text_at("address") == text
     noted = json.object().put("liters", 100).put("note", text).finish()
-    reply = town.sipho.client.post("/stops/{town.plan_stop(100)}/delivery", noted)
+    reply = town.sipho.post("/stops/{town.plan_stop(100)}/delivery", noted)
     expect reply.text_at("delivery.note") == text
   })
 }

@@ -1,24 +1,24 @@
 // Opens old_data/, which the server wrote in a scene on 2027-01-09, when a reserve could still fill
 // a tank and every report corrected the rate. The scene took a day, and began with `in_town`.
-import server/scenarios { kill, move_clock, start, TestClient, write_file }
-import ./scene { add_contractor, agree, assign, expect_refusal, log_in, with_server }
+import server/scenarios { kill, move_clock, start, write_file }
+import ./scene { add_contractor, agree, assign, expect_refusal, log_in, Person, with_server }
 
 const saved_files = embed "old_data/"
 
 // Passes `check` the control room, a few seconds after the data was saved.
-fn with_old_data(check: fn(TestClient)) { with_files(saved_files, 24h + 5s, check) }
+fn with_old_data(check: fn(Person)) { with_files(saved_files, 24h + 5s, check) }
 
-fn with_files(files: [(Str, [u8])], age: Duration, check: fn(TestClient)) {
+fn with_files(files: [(Str, [u8])], age: Duration, check: fn(Person)) {
   with_server(() => {
     kill()
     for (name, bytes) in files { write_file("data/{name}", bytes) }
     move_clock(age)
     start([])
-    check(log_in("admin").client)
+    check(log_in("admin"))
   })
 }
 
-fn path_of(control: TestClient, name: Str) -> Text {
+fn path_of(control: Person, name: Str) -> Text {
   tanks = control.get("/tanks")
   for i in 0..tanks.int_at("items.size") {
     if tanks.text_at("items.{i}.name") == name { return "/tanks/{tanks.text_at("items.{i}.id")}" }
@@ -36,8 +36,8 @@ test "old data opens with its stops and its drivers' credit" with scenarios {
 
     expect shown
       == [`"on_the_way" 700 0`, `"skipped" 200 0`, `"disputed" 500 300`, `"confirmed" 1000 1000`]
-    expect log_in("sipho").client.get("/me").int_at("credited") == 1300
-    expect log_in("zodwa").client.get("/me").int_at("credited") == 0
+    expect log_in("sipho").get("/me").int_at("credited") == 1300
+    expect log_in("zodwa").get("/me").int_at("credited") == 0
   })
 }
 
@@ -73,7 +73,7 @@ test "a stored reserve is lowered to nine tenths, and its tank can be changed" w
 
 test "a rate that was set just before the upgrade outlasts the first report" with scenarios {
   with_old_data(control => {
-    report = log_in("thandi").client.post("{path_of(control, "Raised")}/level", `{"level":2500}`)
+    report = log_in("thandi").post("{path_of(control, "Raised")}/level", `{"level":2500}`)
     expect report.int_at("daily_use") == 6000
   })
 }
@@ -87,9 +87,9 @@ const old_stops = embed "old_stops/"
 test "stops from before contractors keep their credit, and are never billed" with scenarios {
   with_files(old_stops, 1m, control => {
     (sipho, thandi) = (log_in("sipho"), log_in("thandi"))
-    expect sipho.client.get("/me").int_at("credited") == 5000
+    expect sipho.get("/me").int_at("credited") == 5000
     second = control.get("/stops?status=on_the_way").text_at("items.0.id")
-    truck = sipho.client.get("/me/truck")
+    truck = sipho.get("/me/truck")
     expect truck.json_at("contractor") == "null"
 
     a = add_contractor(control, "A", 8550)
@@ -103,7 +103,7 @@ test "stops from before contractors keep their credit, and are never billed" wit
     expect statement.int_at("number") == 1 and statement.int_at("liters") == 5000
     lines = control.get("/statements/{statement.text_at("id")}/lines")
     expect lines.int_at("items.size") == 1 and lines.text_at("items.0.stop") == third
-    expect sipho.client.get("/me").int_at("credited") == 15_000
+    expect sipho.get("/me").int_at("credited") == 15_000
   })
 }
 
@@ -115,7 +115,7 @@ test "stops from before contractors keep their credit, and are never billed" wit
 const old_statements = embed "old_statements/"
 
 // Passes `check` the control room, and the paths of A and B.
-fn with_old_statements(check: fn(TestClient, Text, Text)) {
+fn with_old_statements(check: fn(Person, Text, Text)) {
   with_files(old_statements, 1m, control => {
     contractors = control.get("/contractors")
     (a, b) = (contractors.text_at("items.0.id"), contractors.text_at("items.1.id"))
@@ -124,7 +124,7 @@ fn with_old_statements(check: fn(TestClient, Text, Text)) {
 }
 
 // The liters, rate and cents of each line on a contractor's statements, newest statement first.
-fn all_lines(control: TestClient, contractor: Str) -> List<List<Int>> {
+fn all_lines(control: Person, contractor: Str) -> List<List<Int>> {
   statements = control.get("{contractor}/statements")
   var found = List<List<Int>>()
   for i in 0..statements.int_at("items.size") {
@@ -142,7 +142,7 @@ test "old statements open with their lines, and what's unbilled is as it was" wi
     expect control.get("{a}/unbilled").int_at("cents") == 42_750
     expect control.get("{b}/unbilled").int_at("line_count") == 0
     expect all_lines(control, b) == [[2000, 7000, 14_000], [5000, 7000, 35_000]]
-    expect log_in("sipho").client.get("/me").int_at("credited") == 12_000
+    expect log_in("sipho").get("/me").int_at("credited") == 12_000
   })
 }
 
@@ -171,7 +171,7 @@ test "old lines keep their rate when another is backdated to their stops" with s
 const old_names = embed "old_names/"
 const odd_name = "a\nb"
 
-fn first_of(control: TestClient, list: Str) -> Text {
+fn first_of(control: Person, list: Str) -> Text {
   "{list}/{control.get(list).text_at("items.0.id")}"
 }
 
@@ -184,7 +184,7 @@ test "old names and references open as they were, with their stops and credit" w
     paid = control.get("{first_of(control, "/contractors")}/statements")
     expect paid.text_at("items.0.reference") == odd_name and paid.int_at("items.0.cents") == 25_650
     expect control.get("/stops?status=confirmed").int_at("items.size") == 2
-    expect log_in("sipho").client.get("/me").int_at("credited") == 3000
+    expect log_in("sipho").get("/me").int_at("credited") == 3000
   })
 }
 
@@ -226,7 +226,7 @@ test "an old stop that only its steward answered takes a ruling" with scenarios 
 
 test "an old stop bars its driver from its contractor's rate" with scenarios {
   with_files(old_names, 1m, control => {
-    reply = log_in("sipho").client.patch(first_of(control, "/contractors"), `{"rate":9000}`)
+    reply = log_in("sipho").patch(first_of(control, "/contractors"), `{"rate":9000}`)
     expect_refusal(reply, 403, "wrong_person")
   })
 }

@@ -10,7 +10,7 @@ test "a driver's credit adds up what was confirmed, and outlasts their account" 
     }
 
     _ = says(town.sipho, town.plan_stop(1000), "delivery", 1000)
-    expect town.sipho.client.get("/me").int_at("credited") == 1400
+    expect town.sipho.get("/me").int_at("credited") == 1400
 
     path = "/people/{town.sipho.id}"
     expect town.control.patch(path, `{"is_disabled":true}`).int_at("credited") == 1400
@@ -25,14 +25,14 @@ test "a driver's credit adds up what was confirmed, and outlasts their account" 
 test "the control room takes people on, and only the admin dismisses them" with scenarios {
   in_town(town => {
     (nomsa, piet) = (join("nomsa"), join("piet"))
-    expect nomsa.client.patch("/people/{nomsa.id}", `{"is_control":true}`).status() == 403
+    expect nomsa.patch("/people/{nomsa.id}", `{"is_control":true}`).status() == 403
     expect town.control.patch("/people/{nomsa.id}", `{"is_control":true}`).status() == 200
-    expect nomsa.client.patch("/people/{piet.id}", `{"is_control":true}`).status() == 200
-    expect nomsa.client.patch("/people/{piet.id}", `{"is_control":false}`).status() == 403
-    expect piet.client.get("/boards/running-dry").status() == 200
+    expect nomsa.patch("/people/{piet.id}", `{"is_control":true}`).status() == 200
+    expect nomsa.patch("/people/{piet.id}", `{"is_control":false}`).status() == 403
+    expect piet.get("/boards/running-dry").status() == 200
 
     expect town.control.patch("/people/{piet.id}", `{"is_control":false}`).status() == 200
-    expect piet.client.get("/boards/running-dry").status() == 403
+    expect piet.get("/boards/running-dry").status() == 403
     expect town.control.patch("/people/nobody", "\{}").status() == 404
   })
 }
@@ -40,9 +40,9 @@ test "the control room takes people on, and only the admin dismisses them" with 
 test "a new password ends the old one's sessions" with scenarios {
   in_town(town => {
     passwords = `{"password":"sipho password","new_password":"quite another one"}`
-    expect town.thandi.client.post("/password", passwords).status() == 403
-    expect town.sipho.client.post("/password", passwords).status() == 200
-    expect town.sipho.client.get("/me").status() == 401
+    expect town.thandi.post("/password", passwords).status() == 403
+    expect town.sipho.post("/password", passwords).status() == 200
+    expect town.sipho.get("/me").status() == 401
     expect anonymous().post("/login", `{"name":"sipho","password":"quite another one"}`).status()
       == 200
   })

@@ -3,7 +3,7 @@ import json
 import server/scenarios { Call, kill, move_clock, Reply, start, StoredRow }
 import ./scene {
   add_contractor, agree, assign, created, drops, expect_refusal, in_town, join, level_and_rate,
-  log_in, Person, reports, Town, with_key,
+  Person, reports, Town, with_key,
 }
 
 test "a report that's retried days later doesn't refill its tank" with scenarios {
@@ -30,7 +30,7 @@ test "a mistyped rate that's retried a day later doesn't undo its correction" wi
     a = add_contractor(town.control, "A", 8550)
     assign(town.control, town.truck, a)
     agree(town.sipho, town.thandi, town.plan_stop(5000), 5000)
-    (keyed, path) = (with_key(log_in("admin"), "k1").client, "/contractors/{a}")
+    (keyed, path) = (with_key(town.control, "k1"), "/contractors/{a}")
     slip = `{"rate":855,"since":"2027-03-01"}`
     first = keyed.patch(path, slip)
     expect first.int_at("rate") == 855
@@ -82,7 +82,7 @@ fn Outbox.add(edit self, by: Person, route: Str, ids: [Text], body: Str = "") ->
 
 // Uses each route that writes. Two requests are refused, and would be taken if they were run again.
 fn use_every_route(town: Town) -> Outbox {
-  (admin, clerk, sipho, thandi) = (log_in("admin"), join("nomsa"), town.sipho, town.thandi)
+  (admin, clerk, sipho, thandi) = (town.control, join("nomsa"), town.sipho, town.thandi)
   var outbox = Outbox {}
   _ = outbox.done(admin, "PATCH /people/:id", [clerk.id], `{"is_control":true}`)
   vlei = outbox.add(admin, "POST /neighborhoods", [], `{"name":"Vlei"}`)

@@ -17,8 +17,8 @@ test "a round serves the clinic first, and divides the rest by people" with scen
     )
     round = town.ask(town.sipho)
     expect drops(round) == "Clinic 2000, Corner 1000, Big 3000"
-    expect town.sipho.client.get("/me/rounds").text_at("items.0.id") == round.text_at("id")
-    expect town.thandi.client.get("/rounds/{round.text_at("id")}").status() == 404
+    expect town.sipho.get("/me/rounds").text_at("items.0.id") == round.text_at("id")
+    expect town.thandi.get("/rounds/{round.text_at("id")}").status() == 404
   })
 }
 
@@ -59,11 +59,7 @@ test "a driver is told why there's no round" with scenarios {
   in_town(town => {
     expect_refusal(town.ask(town.thandi), 403, "no_truck")
     expect_refusal(town.ask(town.sipho, load: 6001), 400, "bad_load")
-    expect_refusal(
-      town.sipho.client.post("/rounds", `{"filling_point":"x"}`),
-      400,
-      "no_filling_point",
-    )
+    expect_refusal(town.sipho.post("/rounds", `{"filling_point":"x"}`), 400, "no_filling_point")
 
     _ = town.control.patch("/filling-points/{town.dam}", `{"is_open":false}`)
     expect_refusal(town.ask(town.sipho), 409, "closed")

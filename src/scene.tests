@@ -1,6 +1,6 @@
 // Helpers for the tests that run the real server on a simulated network, disk and clock.
 import json
-import server/scenarios { Reply, TestClient, anonymous, as_user }
+import server/scenarios { anonymous, as_user, Reply, TestClient }
 import ./main
 
 pub fn with_server(scene: fn()) {
@@ -8,6 +8,12 @@ pub fn with_server(scene: fn()) {
 }
 
 pub data Person { id: Text, client: TestClient }
+
+pub fn Person.get(self, path: Str) -> Reply { @client.get(path) }
+pub fn Person.post(self, path: Str, body: Str) -> Reply { @client.post(path, body) }
+pub fn Person.put(self, path: Str, body: Str) -> Reply { @client.put(path, body) }
+pub fn Person.patch(self, path: Str, body: Str) -> Reply { @client.patch(path, body) }
+pub fn Person.delete(self, path: Str) -> Reply { @client.delete(path) }
 
 fn enter(path: Str, name: Str) -> Person {
   reply = anonymous().post(path, "name={name}&password={name}+password", :form)
@@ -21,7 +27,7 @@ pub fn with_key(person: Person, key: Str) -> Person {
   Person { ..person, client: person.client.with_header("idempotency-key", key) }
 }
 
-pub fn add_to_control(control: TestClient, person: Person) {
+pub fn add_to_control(control: Person, person: Person) {
   expect control.patch("/people/{person.id}", `{"is_control":true}`).status() == 200
 }
 
@@ -36,24 +42,19 @@ pub fn expect_refusal(reply: Reply, status: Int, code: Str) {
   expect reply.text_at("error") == code
 }
 
-pub fn add_neighborhood(control: TestClient, name: Str) -> Text {
+pub fn add_neighborhood(control: Person, name: Str) -> Text {
   created(control.post("/neighborhoods", json.object().put("name", name).finish()))
 }
 
 // A street tank of 5,000 liters that uses 100 an hour. `more` has any other JSON members.
-pub fn add_tank(
-  control: TestClient,
-  neighborhood: Str,
-  name: Str,
-  more: Str = `"people":100`,
-) -> Text {
+pub fn add_tank(control: Person, neighborhood: Str, name: Str, more: Str = `"people":100`) -> Text {
   where_it_is = "\"name\":\"{name}\",\"neighborhood\":\"{neighborhood}\""
   created(control.post("/tanks", `{"capacity":5000,"daily_use":2400,` + "{where_it_is},{more}}"))
 }
 
 // A street tank whose people use the usual 25 liters a day each.
 pub fn add_street_tank(
-  control: TestClient,
+  control: Person,
   neighborhood: Str,
   name: Str,
   people: Int,
@@ -64,33 +65,33 @@ pub fn add_street_tank(
   created(control.post("/tanks", tank.put("capacity", capacity).put("level", level).finish()))
 }
 
-pub fn appoint(control: TestClient, tank: Str, steward: Person) {
+pub fn appoint(control: Person, tank: Str, steward: Person) {
   expect control.put("/tanks/{tank}/stewards/{steward.id}", "").status() == 204
 }
 
-pub fn add_truck(control: TestClient, name: Str, driver: Person, capacity: Int = 6000) -> Text {
+pub fn add_truck(control: Person, name: Str, driver: Person, capacity: Int = 6000) -> Text {
   truck = json.object().put("name", name).put("size", "medium").put("capacity", capacity)
   created(control.post("/trucks", truck.put("driver", driver.id).finish()))
 }
 
-pub fn add_contractor(control: TestClient, name: Str, rate: Int) -> Text {
+pub fn add_contractor(control: Person, name: Str, rate: Int) -> Text {
   created(control.post("/contractors", json.object().put("name", name).put("rate", rate).finish()))
 }
 
 // Gives a truck to a contractor, or to none.
-pub fn assign(control: TestClient, truck: Str, contractor: Text?) {
+pub fn assign(control: Person, truck: Str, contractor: Text?) {
   body = `{"contractor":` + "{json.encode(contractor)}}"
   expect control.patch("/trucks/{truck}", body).json_at("contractor") == json.encode(contractor)
 }
 
-pub fn add_filling_point(control: TestClient, name: Str, neighborhoods: List<Text>) -> Text {
+pub fn add_filling_point(control: Person, name: Str, neighborhoods: List<Text>) -> Text {
   point = json.object().put("name", name).put("neighborhoods", neighborhoods)
   created(control.post("/filling-points", point.finish()))
 }
 
 // One neighborhood with one empty tank, "Corner". Thandi is its steward, and Sipho has a truck.
 pub data Town {
-  control: TestClient,
+  control: Person,
   hill: Text,
   dam: Text,
   tank: Text,
@@ -101,7 +102,7 @@ pub data Town {
 
 pub fn in_town(scene: fn(Town)) {
   with_server(() => {
-    (control, thandi, sipho) = (log_in("admin").client, join("thandi"), join("sipho"))
+    (control, thandi, sipho) = (log_in("admin"), join("thandi"), join("sipho"))
     hill = add_neighborhood(control, "Hill")
     dam = add_filling_point(control, "Dam", [hill])
     tank = add_tank(control, hill, "Corner")
@@ -129,7 +130,7 @@ pub fn Town.ask(self, driver: Person, load: Int? = none) -> Reply { ask(driver, 
 pub fn ask(driver: Person, filling_point: Str, load: Int? = none) -> Reply {
   var body = json.object().put("filling_point", filling_point)
   if load is some(liters) { body = body.put("load", liters) }
-  driver.client.post("/rounds", body.finish())
+  driver.post("/rounds", body.finish())
 }
 
 // A round's stops, as in "Clinic 2000, Corner 1000".
@@ -148,7 +149,7 @@ pub fn Town.tank_has(self, field: Str) -> Int { @control.get("/tanks/{@tank}").i
 
 // Sends someone's answer about a stop, such as its "delivery" or its "confirmation".
 pub fn says(person: Person, stop: Str, answer: Str, liters: Int) -> Reply {
-  person.client.post("/stops/{stop}/{answer}", json.object().put("liters", liters).finish())
+  person.post("/stops/{stop}/{answer}", json.object().put("liters", liters).finish())
 }
 
 // The driver and the steward both give this figure.
@@ -158,7 +159,7 @@ pub fn agree(driver: Person, steward: Person, stop: Str, liters: Int) {
 }
 
 pub fn reports(steward: Person, tank: Str, level: Int) -> Reply {
-  steward.client.post("/tanks/{tank}/level", json.object().put("level", level).finish())
+  steward.post("/tanks/{tank}/level", json.object().put("level", level).finish())
 }
 
 pub fn level_and_rate(tank: Reply) -> (Int, Int) {

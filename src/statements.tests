@@ -1,9 +1,8 @@
 import json
 import tasks
-import server/scenarios { kill, move_clock, start, TestClient }
+import server/scenarios { kill, move_clock, start }
 import ./scene {
-  add_contractor, add_to_control, agree, assign, expect_refusal, in_town, join, log_in, Person,
-  says, Town,
+  add_contractor, add_to_control, agree, assign, expect_refusal, in_town, join, Person, says, Town,
 }
 
 // Passes `scene` a town with room for many loads, and the contractor that its truck is hired from.
@@ -58,11 +57,7 @@ fn Town.add_clerk(self) -> Person {
   clerk
 }
 
-fn pays(
-  payer: TestClient,
-  statement: scenarios.Reply,
-  reference: Str = "EFT 1042",
-) -> scenarios.Reply {
+fn pays(payer: Person, statement: scenarios.Reply, reference: Str = "EFT 1042") -> scenarios.Reply {
   payer.post("{path_of(statement)}/payment", json.object().put("reference", reference).finish())
 }
 
@@ -70,7 +65,7 @@ fn Town.void(self, statement: scenarios.Reply) -> scenarios.Reply {
   @control.post("{path_of(statement)}/void", "")
 }
 
-fn Town.credit(self) -> Int { @sipho.client.get("/me").int_at("credited") }
+fn Town.credit(self) -> Int { @sipho.get("/me").int_at("credited") }
 
 test "what's unbilled or held is counted up to a day" with scenarios {
   with_contractor((town, a) => {
@@ -215,7 +210,7 @@ test "an unknown contractor or statement isn't found" with scenarios {
 
 test "credit that's lost after it was paid for is taken back by the next statement" with scenarios {
   with_contractor((town, a) => {
-    (clerk, stop) = (town.add_clerk().client, town.plan_stop(5000))
+    (clerk, stop) = (town.add_clerk(), town.plan_stop(5000))
     _ = says(town.thandi, stop, "confirmation", 5000)
     first = town.issue(a)
     expect pays(clerk, first).int_at("cents") == 42_750
@@ -233,18 +228,17 @@ test "a ruling takes back what was paid for a truck that never came" with scenar
     (control, zodwa) = (town.control, town.hire("zodwa"))
     (a, b) = (add_contractor(control, "A", 8550), add_contractor(control, "B", 8550))
     assign(control, town.truck, a)
-    assign(control, zodwa.client.get("/me/truck").text_at("id"), b)
+    assign(control, zodwa.get("/me/truck").text_at("id"), b)
     round = town.ask(town.sipho, 2000)
     expect control.post("/rounds/{round.text_at("id")}/call-off", "").status() == 200
     (wrong, right) = (round.text_at("stops.0.id"), town.ask(zodwa, 2000).text_at("stops.0.id"))
     agree(zodwa, town.thandi, right, 2000)
     expect says(town.thandi, wrong, "confirmation", 2000).text_at("status") == "confirmed"
     expect town.tank_has("level") == 4000 and town.credit() == 2000
-    expect pays(town.add_clerk().client, town.issue(a)).int_at("cents") == 17_100
+    expect pays(town.add_clerk(), town.issue(a)).int_at("cents") == 17_100
 
-    admin = log_in("admin")
-    expect_refusal(says(admin, wrong, "ruling", 2001), 400, "outside_dispute")
-    expect says(admin, wrong, "ruling", 0).text_at("status") == "settled"
+    expect_refusal(says(control, wrong, "ruling", 2001), 400, "outside_dispute")
+    expect says(control, wrong, "ruling", 0).text_at("status") == "settled"
     expect town.tank_has("level") == 2000 and town.tank_has("daily_use") == 2400
     expect town.credit() == 0
     second = town.issue(a)
@@ -252,20 +246,20 @@ test "a ruling takes back what was paid for a truck that never came" with scenar
     expect town.unbilled(b).int_at("cents") == 17_100
 
     expect_refusal(says(town.sipho, wrong, "delivery", 2000), 409, "already_answered")
-    expect_refusal(says(admin, wrong, "ruling", 2000), 409, "already_answered")
-    expect_refusal(says(admin, right, "ruling", 2000), 409, "not_disputed")
+    expect_refusal(says(control, wrong, "ruling", 2000), 409, "already_answered")
+    expect_refusal(says(control, right, "ruling", 2000), 409, "not_disputed")
   })
 }
 
 test "a statement is paid once, and not by its issuer or one of its drivers" with scenarios {
   with_contractor((town, a) => {
-    (sipho, nomsa) = (town.sipho.client, town.add_clerk())
+    (sipho, nomsa) = (town.sipho, town.add_clerk())
     add_to_control(town.control, town.sipho)
     _ = town.agreed_stop(5000)
     expect_refusal(sipho.post("/contractors/{a}/statements", ""), 403, "wrong_person")
     statement = town.issue(a)
     expect statement.int_at("number") == 1 and statement.text_at("status") == "issued"
-    expect statement.text_at("issued_by") == town.control.get("/me").text_at("id")
+    expect statement.text_at("issued_by") == town.control.id
     expect statement.json_at("paid_by") == "null"
 
     for payer in [town.control, sipho] {
@@ -273,12 +267,12 @@ test "a statement is paid once, and not by its issuer or one of its drivers" wit
     }
 
     move_clock(24h)
-    paid = pays(nomsa.client, statement)
+    paid = pays(nomsa, statement)
     expect paid.status() == 200 and paid.text_at("status") == "paid"
     expect paid.text_at("reference") == "EFT 1042" and paid.text_at("paid_by") == nomsa.id
     expect paid.text_at("issued_at").starts_with("2027-03-01")
     expect paid.text_at("paid_at").starts_with("2027-03-02")
-    for payer in [nomsa.client, town.control, sipho] {
+    for payer in [nomsa, town.control, sipho] {
       expect_refusal(pays(payer, statement), 409, "not_issued")
     }
 
@@ -295,24 +289,24 @@ test "a driver in the control room may issue and pay statements that have none o
   with_contractor((town, a) => {
     add_to_control(town.control, town.sipho)
     zodwa = town.hire("zodwa")
-    assign(town.control, zodwa.client.get("/me/truck").text_at("id"), a)
+    assign(town.control, zodwa.get("/me/truck").text_at("id"), a)
     for _ in 0..2 {
       agree(zodwa, town.thandi, town.ask(zodwa, 5000).text_at("stops.0.id"), 5000)
       move_clock(24h)
     }
 
     _ = town.agreed_stop(5000)
-    expect pays(town.sipho.client, town.issue(a, "2027-03-01")).status() == 200
+    expect pays(town.sipho, town.issue(a, "2027-03-01")).status() == 200
     path = "/contractors/{a}/statements"
-    expect_refusal(town.sipho.client.post(path, ""), 403, "wrong_person")
-    expect town.sipho.client.post(path, `{"through":"2027-03-02"}`).status() == 201
+    expect_refusal(town.sipho.post(path, ""), 403, "wrong_person")
+    expect town.sipho.post(path, `{"through":"2027-03-02"}`).status() == 201
   })
 }
 
 test "a reference has 1 to 80 characters, unless the statement is refused first" with scenarios {
   with_contractor((town, a) => {
     _ = town.agreed_stop(5000)
-    (clerk, statement, longest) = (town.add_clerk().client, town.issue(a), "é".repeat(80))
+    (clerk, statement, longest) = (town.add_clerk(), town.issue(a), "é".repeat(80))
     for bad in ["", " ", longest + "x"] { expect pays(clerk, statement, bad).status() == 400 }
     expect pays(clerk, statement, longest).text_at("reference") == longest
     for bad in ["", "a\nb"] {
@@ -335,7 +329,7 @@ test "statements are voided from the latest back, and their lines are billed aga
     expect voided.text_at("voided_at").starts_with("2027-03-01")
     expect voided.int_at("number") == 2 and totals(voided) == totals(second)
     expect town.lines(second) == [(stop, 2000, 17_100)]
-    expect_refusal(pays(town.add_clerk().client, second), 409, "not_issued")
+    expect_refusal(pays(town.add_clerk(), second), 409, "not_issued")
     expect_refusal(town.void(second), 409, "not_issued")
     expect totals(town.unbilled(a)) == (2000, 17_100, 1)
 
@@ -361,7 +355,7 @@ test "a stop that has lost all its credit needs no line once its statement is vo
 test "a statement that's paid and voided at once is only one of them" with scenarios {
   with_contractor((town, a) => {
     _ = town.agreed_stop(5000)
-    (clerk, statement) = (town.add_clerk().client, town.issue(a))
+    (clerk, statement) = (town.add_clerk(), town.issue(a))
     replies = simulate(only: [], () => tasks.map_index(3, i => match i {
       0 => pays(clerk, statement)
       1 => town.void(statement)
@@ -381,7 +375,7 @@ test "a steward or a driver gets 403 from every route about money" with scenario
   with_contractor((town, a) => {
     _ = town.agreed_stop(5000)
     (contractor, statement) = ("/contractors/{a}", path_of(town.issue(a)))
-    for outsider in [town.thandi.client, town.sipho.client] {
+    for outsider in [town.thandi, town.sipho] {
       for path in [
         "/contractors",
         "{contractor}/statements",
@@ -533,7 +527,7 @@ test "the last rate to be backdated wins, even if the contractor already has it"
 test "a request to backdate that's refused changes nothing" with scenarios {
   with_contractor((town, a) => {
     _ = (add_contractor(town.control, "B", 7000), town.agreed_stop(5000))
-    (control, steward) = (town.control, town.thandi.client)
+    (control, steward) = (town.control, town.thandi)
     for (caller, body, status, code) in [
       (control, `{"rate":9000,"since":"2027-03-02"}`, 400, "bad_days"),
       (control, `{"since":"2027-03-01"}`, 400, "no_rate"),
@@ -558,7 +552,7 @@ test "a request to backdate that's refused changes nothing" with scenarios {
 
 test "backdating leaves a statement as it was, and the next has the difference" with scenarios {
   with_contractor((town, a) => {
-    (clerk, _) = (town.add_clerk().client, town.agreed_stop(5000))
+    (clerk, _) = (town.add_clerk(), town.agreed_stop(5000))
     first = pays(clerk, town.issue(a))
     town.backdate(a, 9000)
     expect totals(town.unbilled(a)) == (0, 2250, 1)
@@ -592,7 +586,7 @@ test "a billed stop gets no line for a rate that leaves its worth the same" with
 
 test "a driver can't issue or pay the difference that a backdated rate makes" with scenarios {
   with_contractor((town, a) => {
-    sipho = town.sipho.client
+    sipho = town.sipho
     add_to_control(town.control, town.sipho)
     _ = (town.agreed_stop(5000), town.issue(a))
     town.backdate(a, 9000)
@@ -606,7 +600,7 @@ test "a driver can't issue or pay the difference that a backdated rate makes" wi
 test "a driver in the control room can't set their own rate, or void their own statement"
     with scenarios {
   with_contractor((town, a) => {
-    (sipho, path) = (town.sipho.client, "/contractors/{a}")
+    (sipho, path) = (town.sipho, "/contractors/{a}")
     b = add_contractor(town.control, "B", 8550)
     add_to_control(town.control, town.sipho)
     expect sipho.patch(path, `{"rate":9000}`).status() == 200
@@ -644,7 +638,7 @@ test "a stop that never came bars its driver too, but only after every other ref
       (`{"name":"B","rate":9000}`, 409, "taken"),
       (`{"rate":9000,"since":"2027-03-11"}`, 403, "wrong_person"),
     ] {
-      expect_refusal(town.sipho.client.patch("/contractors/{a}", body), status, code)
+      expect_refusal(town.sipho.patch("/contractors/{a}", body), status, code)
     }
   })
 }
@@ -655,7 +649,7 @@ test "a driver who sets a rate and asks for work at once never changes it afterw
     add_to_control(town.control, town.sipho)
     replies = simulate(only: [], () => tasks.map_index(2, i => match i {
       0 => town.ask(town.sipho, 5000)
-      else => town.sipho.client.patch("/contractors/{a}", `{"rate":9000}`)
+      else => town.sipho.patch("/contractors/{a}", `{"rate":9000}`)
     }))
 
     agree(town.sipho, town.thandi, replies[0].text_at("stops.0.id"), 5000)

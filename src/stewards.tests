@@ -7,42 +7,42 @@ import ./scene {
 
 test "a steward's report sets the level and corrects the rate of use" with scenarios {
   with_server(() => {
-    (control, thandi) = (log_in("admin").client, join("thandi"))
+    (control, thandi) = (log_in("admin"), join("thandi"))
     tank = add_tank(control, add_neighborhood(control, "Hill"), "A", `"people":100,"level":5000`)
     scene.appoint(control, tank, thandi)
     move_clock(24h)
-    expect thandi.client.get("/tanks/{tank}").int_at("level") == 2600
+    expect thandi.get("/tanks/{tank}").int_at("level") == 2600
 
-    report = thandi.client.post("/tanks/{tank}/level", `{"level":1400}`)
+    report = thandi.post("/tanks/{tank}/level", `{"level":1400}`)
     expect report.int_at("level") == 1400 and report.int_at("daily_use") == 3000
-    expect thandi.client.get("/me/tanks").int_at("items.0.level") == 1400
+    expect thandi.get("/me/tanks").int_at("items.0.level") == 1400
     for level in ["5001", "-1"] {
-      expect thandi.client.post("/tanks/{tank}/level", `{"level":` + level + "}").status() == 400
+      expect thandi.post("/tanks/{tank}/level", `{"level":` + level + "}").status() == 400
     }
   })
 }
 
 test "only a tank's own stewards speak for it, until they're dismissed" with scenarios {
   with_server(() => {
-    (control, thandi) = (log_in("admin").client, join("thandi"))
+    (control, thandi) = (log_in("admin"), join("thandi"))
     hill = add_neighborhood(control, "Hill")
     (hers, other) = (add_tank(control, hill, "A"), add_tank(control, hill, "B"))
     scene.appoint(control, hers, thandi)
     expect control.get("/tanks/{hers}/stewards").text_at("items.0.person") == thandi.id
     expect control.put("/tanks/{hers}/stewards/nobody", "").status() == 400
     expect control.post("/tanks/{hers}/level", `{"level":1}`).status() == 404
-    expect thandi.client.post("/tanks/{other}/level", `{"level":1}`).status() == 404
-    expect thandi.client.get("/tanks/{other}").status() == 404
+    expect thandi.post("/tanks/{other}/level", `{"level":1}`).status() == 404
+    expect thandi.get("/tanks/{other}").status() == 404
 
     expect control.delete("/tanks/{hers}/stewards/{thandi.id}").status() == 204
-    expect thandi.client.post("/tanks/{hers}/level", `{"level":1}`).status() == 404
-    expect thandi.client.get("/me/tanks").int_at("items.size") == 0
+    expect thandi.post("/tanks/{hers}/level", `{"level":1}`).status() == 404
+    expect thandi.get("/me/tanks").int_at("items.size") == 0
   })
 }
 
 test "a tank has up to 20 stewards" with scenarios {
   with_server(() => {
-    control = log_in("admin").client
+    control = log_in("admin")
     tank = add_tank(control, add_neighborhood(control, "Hill"), "A")
     people = List.filled_by(21, number => join("steward{number}"))
     for person in people[..20] { scene.appoint(control, tank, person) }
@@ -77,7 +77,7 @@ test "the water below the tap counts as none" with scenarios {
 test "the water below the tap counts as none in a confirmation too" with scenarios {
   in_town(town => {
     stop = town.plan_stop(100)
-    _ = town.thandi.client.post("/stops/{stop}/confirmation", `{"liters":100,"level":100}`)
+    _ = town.thandi.post("/stops/{stop}/confirmation", `{"liters":100,"level":100}`)
     expect town.tank_has("level") == 0
   })
 }
@@ -121,7 +121,7 @@ test "a confirmation's level replaces nothing, but can be replaced" with scenari
     // The first report doubles the rate, and the confirmation's raises it again until it's
     // replaced.
     _ = reports(town.thandi, town.tank, 300)
-    _ = town.thandi.client.post("/stops/{stop}/confirmation", `{"liters":3000,"level":200}`)
+    _ = town.thandi.post("/stops/{stop}/confirmation", `{"liters":3000,"level":200}`)
     expect town.tank_has("daily_use") > 4800
     expect level_and_rate(reports(town.thandi, town.tank, 3000)) == (3000, 4800)
   })

@@ -3,7 +3,7 @@ import ./scene { add_neighborhood, add_tank, created, expect_refusal, log_in, wi
 
 test "a new tank is empty, and is taken to use 25 liters a person each day" with scenarios {
   with_server(() => {
-    control = log_in("admin").client
+    control = log_in("admin")
     hill = add_neighborhood(control, "Hill")
     body = json.object()
       .put("name", "A")
@@ -28,7 +28,7 @@ test "a new tank is empty, and is taken to use 25 liters a person each day" with
 
 test "a change to a tank counts from when it's made" with scenarios {
   with_server(() => {
-    control = log_in("admin").client
+    control = log_in("admin")
     clinic = `"people":100,"kind":"clinic","reserve":2000,"level":5000`
     id = add_tank(control, add_neighborhood(control, "Hill"), "A", clinic)
     move_clock(10h)
@@ -42,7 +42,7 @@ test "a change to a tank counts from when it's made" with scenarios {
 
 test "a reserve can't be over nine tenths of a tank, whichever is being set" with scenarios {
   with_server(() => {
-    control = log_in("admin").client
+    control = log_in("admin")
     hill = add_neighborhood(control, "Hill")
     clinic = json.object()
       .put("name", "A")
@@ -63,7 +63,7 @@ test "a reserve can't be over nine tenths of a tank, whichever is being set" wit
 
 test "a clinic's capacity and reserve can be lowered together" with scenarios {
   with_server(() => {
-    control = log_in("admin").client
+    control = log_in("admin")
     clinic = `"people":100,"kind":"clinic","reserve":2000`
     id = add_tank(control, add_neighborhood(control, "Hill"), "A", clinic)
     expect control.patch("/tanks/{id}", `{"capacity":1000,"reserve":500}`).status() == 200

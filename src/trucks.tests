@@ -5,10 +5,10 @@ import ./scene {
 
 test "a driver has one truck at a time" with scenarios {
   with_server(() => {
-    (control, sipho) = (log_in("admin").client, join("sipho"))
-    expect sipho.client.get("/me/truck").status() == 404
+    (control, sipho) = (log_in("admin"), join("sipho"))
+    expect sipho.get("/me/truck").status() == 404
     first = add_truck(control, "ND 1", sipho)
-    expect sipho.client.get("/me/truck").text_at("id") == first
+    expect sipho.get("/me/truck").text_at("id") == first
 
     spare = `{"name":"ND 2","size":"small","capacity":3000}`
     second = control.post("/trucks", spare).text_at("id")
@@ -19,7 +19,7 @@ test "a driver has one truck at a time" with scenarios {
 
     expect control.patch("/trucks/{first}", `{"driver":null}`).status() == 200
     expect control.patch("/trucks/{second}", for_sipho).status() == 200
-    expect sipho.client.get("/me/truck").int_at("capacity") == 3000
+    expect sipho.get("/me/truck").int_at("capacity") == 3000
   })
 }
 
