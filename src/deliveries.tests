@@ -1,6 +1,5 @@
-import json
 import tasks
-import server/scenarios { move_clock, Reply }
+import server/scenarios { move_clock }
 import ./scene {
   appoint, drops, expect_refusal, in_town, join, level_and_rate, reports, says, Town,
 }
@@ -23,9 +22,8 @@ test "delivered water goes into the tank once, and frees the driver" with scenar
 test "a steward can confirm first, and give the level too" with scenarios {
   in_town(town => {
     stop = town.plan_stop(3000)
-    path = "/stops/{stop}/confirmation"
-    expect town.thandi.post(path, `{"liters":3000,"level":5001}`).status() == 400
-    expect town.thandi.post(path, `{"liters":3000,"level":3400}`).int_at("credited") == 3000
+    expect says(town.thandi, stop, "confirmation", 3000, level: 5001).status() == 400
+    expect says(town.thandi, stop, "confirmation", 3000, level: 3400).int_at("credited") == 3000
     expect says(town.sipho, stop, "delivery", 3000).text_at("status") == "confirmed"
     expect town.tank_has("level") == 3400
   })
@@ -38,7 +36,7 @@ test "a load that never came earns nothing, and the tank gets its place back" wi
     move_clock(1h)
     _ = says(town.sipho, stop, "delivery", 5000)
     move_clock(1h)
-    _ = town.thandi.post("/tanks/{town.tank}/level", `{"level":0}`)
+    _ = reports(town.thandi, town.tank, 0)
     denied = says(town.thandi, stop, "confirmation", 0)
     expect denied.text_at("status") == "disputed" and denied.int_at("credited") == 0
     expect town.control.get("/tanks/{town.tank}").text_at("dry_at") == dry_at
@@ -51,7 +49,7 @@ test "nobody answers for another, and a driver can't be their own witness" with 
     stop = town.plan_stop(3000)
     expect says(town.hire("zodwa"), stop, "delivery", 3000).status() == 404
     expect says(town.sipho, stop, "confirmation", 3000).status() == 404
-    expect town.control.post("/stops/{stop}/confirmation", `{"liters":1}`).status() == 404
+    expect says(town.control, stop, "confirmation", 1).status() == 404
     appoint(town.control, town.tank, town.sipho)
     expect says(town.sipho, stop, "confirmation", 3000).status() == 403
     expect says(town.thandi, stop, "confirmation", 3001).status() == 400
@@ -78,13 +76,13 @@ test "the control room sees a dispute, and its ruling sets the credit and the le
   in_town(town => {
     stop = town.plan_stop(3000)
     _ = says(town.sipho, stop, "delivery", 3000)
-    _ = town.thandi.post("/stops/{stop}/confirmation", `{"liters":1000,"note":"A leak"}`)
+    _ = says(town.thandi, stop, "confirmation", 1000, note: "A leak")
     disputes = town.control.get("/stops?status=disputed")
     expect disputes.text_at("items.0.confirmation.note") == "A leak"
     expect disputes.int_at("items.0.credited") == 1000
 
     expect says(town.sipho, stop, "ruling", 3000).status() == 403
-    expect town.control.post("/stops/{stop}/ruling", `{"liters":1500}`).int_at("credited") == 1500
+    expect says(town.control, stop, "ruling", 1500).int_at("credited") == 1500
     expect town.tank_has("level") == 1500
     expect town.control.get("/stops?status=disputed").int_at("items.size") == 0
   })
@@ -112,7 +110,7 @@ test "a steward who reports the new level and then confirms doesn't double the w
   in_town(town => {
     stop = town.plan_stop(2000)
     move_clock(1h)
-    _ = town.thandi.post("/tanks/{town.tank}/level", `{"level":2000}`)
+    _ = reports(town.thandi, town.tank, 2000)
     _ = says(town.thandi, stop, "confirmation", 2000)
     expect town.tank_has("level") == 2000
   })
@@ -123,7 +121,7 @@ test "water that a report has shown isn't doubled when the steward corrects the 
   in_town(town => {
     stop = town.plan_stop(5000)
     move_clock(1h)
-    _ = town.thandi.post("/tanks/{town.tank}/level", `{"level":2000}`)
+    _ = reports(town.thandi, town.tank, 2000)
     _ = says(town.sipho, stop, "delivery", 5000)
     _ = says(town.thandi, stop, "confirmation", 2000)
     expect town.tank_has("level") == 2000
@@ -158,11 +156,6 @@ test "a wrong guess at when a truck came is put right by a report and a setting"
 
 // ## A level that comes late
 
-fn Town.confirm_with_level(self, stop: Str, liters: Int, level: Int) -> Reply {
-  body = json.object().put("liters", liters).put("level", level).finish()
-  @thandi.post("/stops/{stop}/confirmation", body)
-}
-
 fn Town.water(self) -> (Int, Int) { level_and_rate(@control.get("/tanks/{@tank}")) }
 
 test "a level from two days ago is refused, and the stop is confirmed without it" with scenarios {
@@ -170,7 +163,7 @@ test "a level from two days ago is refused, and the stop is confirmed without it
     stop = town.plan_stop(5000)
     _ = says(town.sipho, stop, "delivery", 5000)
     move_clock(48h)
-    expect_refusal(town.confirm_with_level(stop, 5000, 5000), 409, "stale_level")
+    expect_refusal(says(town.thandi, stop, "confirmation", 5000, level: 5000), 409, "stale_level")
     expect town.water() == (200, 2400)
     expect town.control.get("/stops?status=unconfirmed").text_at("items.0.id") == stop
 
@@ -187,7 +180,7 @@ test "a level is taken for an hour after the driver's report" with scenarios {
     _ = says(town.sipho, stop, "delivery", 5000)
     (pause, is_late) = each((1h - 1s, false), (1h + 1s, true))
     move_clock(pause)
-    reply = town.confirm_with_level(stop, 5000, 4900)
+    reply = says(town.thandi, stop, "confirmation", 5000, level: 4900)
     if is_late { expect_refusal(reply, 409, "stale_level") } else { expect reply.status() == 200 }
     expect town.water() == (4900, 2400)
   })
@@ -198,7 +191,7 @@ test "until the driver reports, a level is taken for 12 hours after the plan" wi
     stop = town.plan_stop(5000)
     (pause, is_late) = each((12h - 1s, false), (12h + 1s, true))
     move_clock(pause)
-    reply = town.confirm_with_level(stop, 5000, 5000)
+    reply = says(town.thandi, stop, "confirmation", 5000, level: 5000)
     if is_late { expect_refusal(reply, 409, "stale_level") } else { expect reply.status() == 200 }
   })
 }
@@ -209,7 +202,7 @@ test "a driver's late report gives the steward another hour for a level" with sc
     move_clock(14h)
     _ = says(town.sipho, stop, "delivery", 5000)
     move_clock(1m)
-    expect town.confirm_with_level(stop, 5000, 5000).status() == 200
+    expect says(town.thandi, stop, "confirmation", 5000, level: 5000).status() == 200
   })
 }
 
@@ -217,11 +210,15 @@ test "a confirmation's other refusals come before that of a late level" with sce
   in_town(town => {
     stop = town.plan_stop(3000)
     move_clock(13h)
-    expect_refusal(town.confirm_with_level(stop, 3001, 3000), 400, "over_plan")
-    expect_refusal(town.confirm_with_level(stop, 0, 3000), 409, "not_reported")
-    expect_refusal(town.confirm_with_level(stop, 3000, 5001), 400, "bad_level")
+    expect_refusal(says(town.thandi, stop, "confirmation", 3001, level: 3000), 400, "over_plan")
+    expect_refusal(says(town.thandi, stop, "confirmation", 0, level: 3000), 409, "not_reported")
+    expect_refusal(says(town.thandi, stop, "confirmation", 3000, level: 5001), 400, "bad_level")
     expect says(town.thandi, stop, "confirmation", 3000).status() == 200
-    expect_refusal(town.confirm_with_level(stop, 3000, 3000), 409, "already_answered")
+    expect_refusal(
+      says(town.thandi, stop, "confirmation", 3000, level: 3000),
+      409,
+      "already_answered",
+    )
   })
 }
 
@@ -274,7 +271,7 @@ test "water that a report has shown isn't doubled, though many reports have foll
     stop = town.plan_stop(6000)
     for _ in 0..30 {
       move_clock(15m)
-      _ = town.thandi.post("/tanks/{town.tank}/level", `{"level":6000}`)
+      _ = reports(town.thandi, town.tank, 6000)
     }
 
     _ = says(town.sipho, stop, "delivery", 6000)

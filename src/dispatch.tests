@@ -8,8 +8,8 @@ import ./plain_round { Candidate, plain_round }
 import ./plain_tank { PlainTank }
 import ./roads { Road, TruckSize }
 import ./scene {
-  add_filling_point, add_neighborhood, appoint, ask, expect_refusal, in_town, join, Person, says,
-  Town, with_key,
+  add_filling_point, add_neighborhood, appoint, ask, expect_refusal, in_town, join, Person, reports,
+  says, Town, with_key,
 }
 import ./stop { Answer }
 
@@ -224,9 +224,7 @@ fn Ledger.confirm(edit self, place: Int, portion: Portion, fullness: Portion?) {
   entry = @entries[place]
   liters = portion.of(entry.planned)
   level = fullness.map(part => part.of(@tanks[entry.tank].water.latest().capacity))
-  var body = json.object().put("liters", liters)
-  if level is some(seen) { body = body.put("level", seen) }
-  reply = @town.thandi.post("/stops/{entry.id}/confirmation", body.finish())
+  reply = says(@town.thandi, entry.id, "confirmation", liters, level)
   if entry.seen is not none { return expect_refusal(reply, 409, "already_answered") }
   if liters == 0 and entry.said is none { return expect_refusal(reply, 409, "not_reported") }
 
@@ -259,8 +257,7 @@ fn Ledger.settle(edit self, place: Int) {
 fn Ledger.report(edit self, number: Int, portion: Portion) {
   edit tank = @tanks[number]
   level = portion.of(tank.water.latest().capacity)
-  body = json.object().put("level", level).finish()
-  reply = @town.thandi.post("/tanks/{tank.id}/level", body)
+  reply = reports(@town.thandi, tank.id, level)
   tank.water.hear(:level(level), time_at(reply, "reported_at"))
 }
 

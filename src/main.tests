@@ -5,8 +5,8 @@ import server/request_search
 import server/scenarios { anonymous }
 import server/two_worlds
 import ./scene {
-  add_contractor, created, add_to_control, assign, add_filling_point, add_neighborhood, add_tank,
-  add_truck, appoint, ask, join, log_in, says, with_server,
+  add_contractor, add_filling_point, add_neighborhood, add_tank, add_to_control, add_truck, appoint,
+  ask, assign, created, join, log_in, says, with_server,
 }
 
 // The next two tests find every route by themselves, and start from what this sets up.
@@ -33,7 +33,7 @@ fn set_up_customer(name: Str) -> Customer {
   (at_clinic, at_tank) = (round.text_at("stops.0.id"), round.text_at("stops.1.id"))
   for stop in [at_clinic, at_tank] { expect says(driver, stop, "delivery", 100).status() == 200 }
   expect says(steward, at_tank, "confirmation", 50).status() == 200
-  expect control.post("/stops/{at_tank}/ruling", `{"liters":70}`).status() == 200
+  expect says(control, at_tank, "ruling", 70).status() == 200
 
   statement = control.post("/contractors/{contractor}/statements", `{"through":"2027-03-01"}`)
   clerk = join("{name}-clerk")
@@ -111,12 +111,11 @@ test "a dispute, and the credit that hangs on it, are hidden from those who have
       stop = ask(sipho, dam, load: 3000).text_at("stops.0.id")
       expect says(sipho, stop, "delivery", 3000).status() == 200
 
-      path = "/stops/{stop}/confirmation"
       _ = worlds.secretly_either(
         owner: sipho.client,
         outsiders: [zodwa.client, lindi.client, join("stranger").client, anonymous()],
-        () => thandi.post(path, `{"liters":3000,"note":"All there"}`),
-        () => thandi.post(path, `{"liters":1000,"note":"He sold some"}`),
+        () => says(thandi, stop, "confirmation", 3000, note: "All there"),
+        () => says(thandi, stop, "confirmation", 1000, note: "He sold some"),
       )
 
       // The next driver is meant to be told how much the tank has room for.

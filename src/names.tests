@@ -1,7 +1,7 @@
 import json
 import server/scenarios { anonymous, Reply }
 import ./scene {
-  add_contractor, add_to_control, agree, assign, created, expect_refusal, in_town, join, Town,
+  add_contractor, add_to_control, agree, assign, created, expect_refusal, in_town, join, says, Town,
   with_server,
 }
 
@@ -74,8 +74,7 @@ test "an address or a note may have any character" with scenarios {
     text = "ab\n\u{200b}cd"
     address = json.object().put("address", text).finish()
     expect town.control.patch("/tanks/{town.tank}", address).text_at("address") == text
-    noted = json.object().put("liters", 100).put("note", text).finish()
-    reply = town.sipho.post("/stops/{town.plan_stop(100)}/delivery", noted)
+    reply = says(town.sipho, town.plan_stop(100), "delivery", 100, note: text)
     expect reply.text_at("delivery.note") == text
   })
 }

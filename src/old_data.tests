@@ -1,7 +1,9 @@
 // Opens old_data/, which the server wrote in a scene on 2027-01-09, when a reserve could still fill
 // a tank and every report corrected the rate. The scene took a day, and began with `in_town`.
 import server/scenarios { kill, move_clock, start, write_file }
-import ./scene { add_contractor, agree, assign, expect_refusal, log_in, Person, with_server }
+import ./scene {
+  add_contractor, agree, assign, expect_refusal, log_in, Person, reports, says, with_server,
+}
 
 const saved_files = embed "old_data/"
 
@@ -18,10 +20,10 @@ fn with_files(files: [(Str, [u8])], age: Duration, check: fn(Person)) {
   })
 }
 
-fn path_of(control: Person, name: Str) -> Text {
+fn tank_named(control: Person, name: Str) -> Text {
   tanks = control.get("/tanks")
   for i in 0..tanks.int_at("items.size") {
-    if tanks.text_at("items.{i}.name") == name { return "/tanks/{tanks.text_at("items.{i}.id")}" }
+    if tanks.text_at("items.{i}.name") == name { return tanks.text_at("items.{i}.id") }
   }
 
   panic("there's a tank with that name")
@@ -29,7 +31,7 @@ fn path_of(control: Person, name: Str) -> Text {
 
 test "old data opens with its stops and its drivers' credit" with scenarios {
   with_old_data(control => {
-    stops = control.get("{path_of(control, "Corner")}/stops")
+    stops = control.get("/tanks/{tank_named(control, "Corner")}/stops")
     shown = List.filled_by(stops.int_at("items.size"), i => {
       ["status", "planned", "credited"].map(field => stops.json_at("items.{i}.{field}")).join(" ")
     })
@@ -55,7 +57,7 @@ test "a skip in old data keeps its driver away" with scenarios {
 test "old reports count as they did when they were made" with scenarios {
   with_old_data(control => {
     for (name, level, daily_use) in [("Halved", 4900, 3050), ("Dregs", 50, 1200)] {
-      tank = control.patch(path_of(control, name), `{"capacity":6000}`)
+      tank = control.patch("/tanks/{tank_named(control, name)}", `{"capacity":6000}`)
       expect tank.int_at("level") == level and tank.int_at("daily_use") == daily_use
     }
   })
@@ -64,7 +66,7 @@ test "old reports count as they did when they were made" with scenarios {
 test "a stored reserve is lowered to nine tenths, and its tank can be changed" with scenarios {
   with_old_data(control => {
     for (name, reserve) in [("Full reserve", 4500), ("Odd size", 4499), ("Small reserve", 2000)] {
-      path = path_of(control, name)
+      path = "/tanks/{tank_named(control, name)}"
       expect control.get(path).int_at("reserve") == reserve
       expect control.patch(path, `{"road":"gravel"}`).int_at("reserve") == reserve
     }
@@ -73,7 +75,7 @@ test "a stored reserve is lowered to nine tenths, and its tank can be changed" w
 
 test "a rate that was set just before the upgrade outlasts the first report" with scenarios {
   with_old_data(control => {
-    report = log_in("thandi").post("{path_of(control, "Raised")}/level", `{"level":2500}`)
+    report = reports(log_in("thandi"), tank_named(control, "Raised"), 2500)
     expect report.int_at("daily_use") == 6000
   })
 }
@@ -219,7 +221,7 @@ test "an old name blocks no other change, even if it's sent again, and can be re
 test "an old stop that only its steward answered takes a ruling" with scenarios {
   with_files(old_names, 1m, control => {
     stop = control.get("/stops?status=confirmed").text_at("items.1.id")
-    expect control.post("/stops/{stop}/ruling", `{"liters":0}`).text_at("status") == "settled"
+    expect says(control, stop, "ruling", 0).text_at("status") == "settled"
     expect control.get("{first_of(control, "/contractors")}/unbilled").int_at("cents") == -17_100
   })
 }

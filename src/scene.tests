@@ -147,9 +147,19 @@ pub fn Town.plan_stop(self, load: Int) -> Text { @ask(@sipho, load).text_at("sto
 
 pub fn Town.tank_has(self, field: Str) -> Int { @control.get("/tanks/{@tank}").int_at(field) }
 
-// Sends someone's answer about a stop, such as its "delivery" or its "confirmation".
-pub fn says(person: Person, stop: Str, answer: Str, liters: Int) -> Reply {
-  person.post("/stops/{stop}/{answer}", json.object().put("liters", liters).finish())
+// Sends someone's answer about a stop, which is a "delivery", a "confirmation" or a "ruling".
+pub fn says(
+  person: Person,
+  stop: Str,
+  answer: Str,
+  liters: Int,
+  level: Int? = none,
+  note: Text? = none,
+) -> Reply {
+  var body = json.object().put("liters", liters)
+  if level is some(seen) { body = body.put("level", seen) }
+  if note is some(text) { body = body.put("note", text) }
+  person.post("/stops/{stop}/{answer}", body.finish())
 }
 
 // The driver and the steward both give this figure.

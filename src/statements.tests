@@ -131,7 +131,7 @@ test "liters are held until they're credited, and a ruling is billed on the next
     first = town.issue(a)
     expect totals(first) == (4010, 34_286, 1) and town.unbilled(a).int_at("held") == 990
 
-    _ = town.control.post("/stops/{stop}/ruling", `{"liters":4500}`)
+    _ = says(town.control, stop, "ruling", 4500)
     expect town.unbilled(a).int_at("held") == 0
     second = town.issue(a)
     expect second.int_at("number") == 2 and town.lines(second) == [(stop, 490, 4189)]
@@ -473,7 +473,7 @@ test "a stop takes a backdated rate whatever its status, and no liters change" w
     expect totals(town.unbilled(a)) == (4010, 36_090, 1) and town.unbilled(a).int_at("held") == 5990
     expect town.control.get("/stops?status=on_the_way").text_at("items.0.id") == third
 
-    expect town.control.post("/stops/{first}/ruling", `{"liters":4500}`).status() == 200
+    expect says(town.control, first, "ruling", 4500).status() == 200
     _ = says(town.thandi, second, "confirmation", 5000)
     agree(town.sipho, town.thandi, third, 5000)
     _ = town.agreed_stop(5000)

@@ -13,12 +13,10 @@ test "a steward's report sets the level and corrects the rate of use" with scena
     move_clock(24h)
     expect thandi.get("/tanks/{tank}").int_at("level") == 2600
 
-    report = thandi.post("/tanks/{tank}/level", `{"level":1400}`)
+    report = reports(thandi, tank, 1400)
     expect report.int_at("level") == 1400 and report.int_at("daily_use") == 3000
     expect thandi.get("/me/tanks").int_at("items.0.level") == 1400
-    for level in ["5001", "-1"] {
-      expect thandi.post("/tanks/{tank}/level", `{"level":` + level + "}").status() == 400
-    }
+    for level in [5001, -1] { expect reports(thandi, tank, level).status() == 400 }
   })
 }
 
@@ -30,12 +28,12 @@ test "only a tank's own stewards speak for it, until they're dismissed" with sce
     scene.appoint(control, hers, thandi)
     expect control.get("/tanks/{hers}/stewards").text_at("items.0.person") == thandi.id
     expect control.put("/tanks/{hers}/stewards/nobody", "").status() == 400
-    expect control.post("/tanks/{hers}/level", `{"level":1}`).status() == 404
-    expect thandi.post("/tanks/{other}/level", `{"level":1}`).status() == 404
+    expect reports(control, hers, 1).status() == 404
+    expect reports(thandi, other, 1).status() == 404
     expect thandi.get("/tanks/{other}").status() == 404
 
     expect control.delete("/tanks/{hers}/stewards/{thandi.id}").status() == 204
-    expect thandi.post("/tanks/{hers}/level", `{"level":1}`).status() == 404
+    expect reports(thandi, hers, 1).status() == 404
     expect thandi.get("/me/tanks").int_at("items.size") == 0
   })
 }
@@ -77,7 +75,7 @@ test "the water below the tap counts as none" with scenarios {
 test "the water below the tap counts as none in a confirmation too" with scenarios {
   in_town(town => {
     stop = town.plan_stop(100)
-    _ = town.thandi.post("/stops/{stop}/confirmation", `{"liters":100,"level":100}`)
+    _ = says(town.thandi, stop, "confirmation", 100, level: 100)
     expect town.tank_has("level") == 0
   })
 }
@@ -121,7 +119,7 @@ test "a confirmation's level replaces nothing, but can be replaced" with scenari
     // The first report doubles the rate, and the confirmation's raises it again until it's
     // replaced.
     _ = reports(town.thandi, town.tank, 300)
-    _ = town.thandi.post("/stops/{stop}/confirmation", `{"liters":3000,"level":200}`)
+    _ = says(town.thandi, stop, "confirmation", 3000, level: 200)
     expect town.tank_has("daily_use") > 4800
     expect level_and_rate(reports(town.thandi, town.tank, 3000)) == (3000, 4800)
   })
