@@ -9,8 +9,8 @@ test "a tank heads the running-dry board until its water has arrived" with scena
   in_town(town => {
     stop = town.plan_stop(3000)
     move_clock(1h)
-    _ = add_tank(town.control, town.hill, "Full", `"people":100,"level":5000`)
-    _ = add_tank(town.control, town.hill, "Flooded", `"people":100,"level":500,"road":"closed"`)
+    _ = add_tank(town.control, town.hill, "Full", level: 5000)
+    _ = add_tank(town.control, town.hill, "Flooded", level: 500, road: :closed)
     burst = add_tank(town.control, town.hill, "Burst")
     _ = town.control.patch("/tanks/{burst}", `{"in_service":false}`)
     expect names(town.control.get("/boards/running-dry")) == ["Corner", "Flooded", "Full"]
@@ -30,9 +30,8 @@ test "liters per person counts what's confirmed at street tanks, on the day it w
   in_town(town => {
     _ = add_neighborhood(town.control, "Empty")
     _ = add_tank(town.control, add_neighborhood(town.control, "Vlei"), "Vlei")
-    _ = add_tank(town.control, town.hill, "Full", `"people":200,"level":5000`)
-    clinic =
-      add_tank(town.control, town.hill, "Clinic", `"people":100,"kind":"clinic","reserve":2000`)
+    _ = add_tank(town.control, town.hill, "Full", people: 200, level: 5000)
+    clinic = add_tank(town.control, town.hill, "Clinic", reserve: 2000)
     appoint(town.control, clinic, town.thandi)
     round = town.ask(town.sipho)
     (at_clinic, at_corner) = (round.text_at("stops.0.id"), round.text_at("stops.1.id"))

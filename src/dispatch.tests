@@ -8,8 +8,8 @@ import ./plain_round { Candidate, plain_round }
 import ./plain_tank { PlainTank }
 import ./roads { Road, TruckSize }
 import ./scene {
-  add_filling_point, add_neighborhood, appoint, ask, expect_refusal, in_town, join, Person, reports,
-  says, Town, with_key,
+  add_filling_point, add_neighborhood, add_tank, appoint, ask, expect_refusal, in_town, join,
+  Person, reports, says, Town, with_key,
 }
 import ./stop { Answer }
 
@@ -399,19 +399,19 @@ fn water_at(level: Int, now: Moment = Moment.epoch()) -> PlainTank {
   PlainTank(5000, level, 2400, now)
 }
 
-fn Ledger.add_tank(edit self, take tank: Site) {
+fn Ledger.add_site(edit self, take tank: Site) {
+  Site { name, people, reserve, road, .. } = tank
   level = tank.water.latest().level
-  body = json.object()
-    .put("name", tank.name)
-    .put("neighborhood", if tank.is_in_vlei { @vlei } else { @town.hill })
-    .put("kind", if tank.reserve > 0 { "clinic" } else { "street" })
-    .put("people", tank.people)
-    .put("reserve", tank.reserve)
-    .put("road", tank.road.name)
-    .put("capacity", 5000)
-    .put("level", level)
-    .put("daily_use", 2400)
-  id = scene.created(@town.control.post("/tanks", body.finish()))
+  neighborhood = if tank.is_in_vlei { @vlei } else { @town.hill }
+  id = add_tank(
+    @town.control,
+    neighborhood,
+    name,
+    people,
+    level: level,
+    reserve: reserve,
+    road: road,
+  )
   appoint(@town.control, id, @town.thandi)
   @tanks.push(Site { ..tank, id, water: water_at(level, saved_at(id)) })
 }
@@ -447,7 +447,7 @@ fn Ledger.new(town: Town) -> Ledger {
     Site { name: "School", people: 155, water: water_at(5000) },
     Site { name: "Market", people: 66, road: :gravel, water: water_at(1500) },
   ] {
-    ledger.add_tank(tank)
+    ledger.add_site(tank)
   }
 
   ledger

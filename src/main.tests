@@ -23,7 +23,7 @@ fn set_up_customer(name: Str) -> Customer {
   hill = add_neighborhood(control, "{name} hill")
   dam = add_filling_point(control, "{name} dam", [hill])
   tank = add_tank(control, hill, "{name} tank")
-  clinic = add_tank(control, hill, "{name} clinic", `"people":40,"kind":"clinic","reserve":1000`)
+  clinic = add_tank(control, hill, "{name} clinic", people: 40, reserve: 1000)
   for person in [steward, spare] { appoint(control, tank, person) }
   appoint(control, clinic, driver)
   contractor = add_contractor(control, "{name} tankers", 8550)

@@ -1,20 +1,15 @@
 import tasks
 import server/scenarios { kill, move_clock, start, wait }
 import ./scene {
-  add_filling_point, add_neighborhood, add_street_tank, add_tank, ask, drops, expect_refusal,
-  in_town, Person, says, Town,
+  add_filling_point, add_neighborhood, add_tank, ask, drops, expect_refusal, in_town, Person, says,
+  Town,
 }
 
 test "a round serves the clinic first, and divides the rest by people" with scenarios {
   in_town(town => {
     move_clock(1h)
-    _ = add_tank(town.control, town.hill, "Big", `"people":300`)
-    _ = add_tank(
-      town.control,
-      town.hill,
-      "Clinic",
-      `"people":100,"kind":"clinic","reserve":2000,"level":1000`,
-    )
+    _ = add_tank(town.control, town.hill, "Big", people: 300)
+    _ = add_tank(town.control, town.hill, "Clinic", level: 1000, reserve: 2000)
     round = town.ask(town.sipho)
     expect drops(round) == "Clinic 2000, Corner 1000, Big 3000"
     expect town.sipho.get("/me/rounds").text_at("items.0.id") == round.text_at("id")
@@ -25,7 +20,7 @@ test "a round serves the clinic first, and divides the rest by people" with scen
 test "a round leaves out tanks that are out of reach or out of service" with scenarios {
   in_town(town => {
     _ = add_tank(town.control, add_neighborhood(town.control, "Far"), "Far")
-    _ = add_tank(town.control, town.hill, "Alley", `"people":100,"road":"narrow"`)
+    _ = add_tank(town.control, town.hill, "Alley", road: :narrow)
     burst = add_tank(town.control, town.hill, "Burst")
     expect town.control.patch("/tanks/{burst}", `{"in_service":false}`).status() == 200
     round = town.ask(town.sipho)
@@ -38,7 +33,7 @@ test "the next truck goes to a tank that has no water on its way" with scenarios
   in_town(town => {
     expect drops(town.ask(town.sipho, load: 2000)) == "Corner 2000"
     expect town.control.get("/tanks/{town.tank}").int_at("on_the_way") == 2000
-    _ = add_tank(town.control, town.hill, "Low", `"people":100,"level":1000`)
+    _ = add_tank(town.control, town.hill, "Low", level: 1000)
     expect drops(town.ask(town.hire("zodwa"), load: 3000)) == "Low 2000, Corner 1000"
   })
 }
@@ -81,7 +76,7 @@ test "a driver is told why there's no round" with scenarios {
 test "calling off a round frees its room and its driver, and keeps what was delivered"
     with scenarios {
   in_town(town => {
-    _ = add_tank(town.control, town.hill, "Low", `"people":100,"level":1000`)
+    _ = add_tank(town.control, town.hill, "Low", level: 1000)
     round = town.ask(town.sipho, load: 3000)
     _ = says(town.sipho, round.text_at("stops.1.id"), "delivery", 1000)
     ended = town.control.post("/rounds/{round.text_at("id")}/call-off", "")
@@ -138,9 +133,11 @@ test "a driver gets 100 rounds in a South African day" with scenarios {
 // filling point that serves them all, and one that serves only A.
 fn after_three_dry_days(town: Town) -> (Text, Text) {
   (flats, vlei) = (add_neighborhood(town.control, "Flats"), add_neighborhood(town.control, "Vlei"))
-  _ = add_street_tank(town.control, flats, "A", people: 400)
+  _ = add_tank(town.control, flats, "A", people: 400, daily_use: none)
   move_clock(71h)
-  for people in reverse 100..104 { _ = add_street_tank(town.control, vlei, "P{people}", people) }
+  for people in reverse 100..104 {
+    _ = add_tank(town.control, vlei, "P{people}", people, daily_use: none)
+  }
 
   move_clock(1h)
   (
@@ -171,12 +168,7 @@ test "a clinic below its reserve still comes before a tank that has kept its tur
   in_town(town => {
     move_clock(72h)
     _ = says(town.sipho, town.plan_stop(100), "delivery", 100)
-    _ = add_tank(
-      town.control,
-      town.hill,
-      "Clinic",
-      `"people":100,"kind":"clinic","reserve":2000,"level":1000`,
-    )
+    _ = add_tank(town.control, town.hill, "Clinic", level: 1000, reserve: 2000)
     expect drops(town.ask(town.sipho, load: 1100)) == "Clinic 1000, Corner 100"
   })
 }
@@ -205,7 +197,7 @@ const first_four = "T1 2500, T2 2500, T3 2500, T4 2500"
 fn after_four_skips(town: Town) -> (Person, Text) {
   vlei = add_neighborhood(town.control, "Vlei")
   for number in 1..=5 {
-    _ = add_street_tank(town.control, vlei, "T{number}", people: 100)
+    _ = add_tank(town.control, vlei, "T{number}", daily_use: none)
     move_clock(1h)
   }
 
@@ -239,8 +231,7 @@ test "a skipped tank is back in its driver's reach after four hours" with scenar
 test "a skip holds for a clinic, after a restart, and whatever the steward says" with scenarios {
   in_town(town => {
     _ = town.control.patch("/tanks/{town.tank}", `{"in_service":false}`)
-    clinic =
-      add_tank(town.control, town.hill, "Clinic", `"people":100,"kind":"clinic","reserve":2000`)
+    clinic = add_tank(town.control, town.hill, "Clinic", reserve: 2000)
     scene.appoint(town.control, clinic, town.thandi)
     stop = town.plan_stop(1000)
     move_clock(3h)

@@ -2,6 +2,7 @@
 import json
 import server/scenarios { anonymous, as_user, Reply, TestClient }
 import ./main
+import ./roads { Road }
 
 pub fn with_server(scene: fn()) {
   scenarios.run(main.main, settings: ["ADMIN_NAME=admin", "ADMIN_PASSWORD=admin password"], scene)
@@ -46,23 +47,29 @@ pub fn add_neighborhood(control: Person, name: Str) -> Text {
   created(control.post("/neighborhoods", json.object().put("name", name).finish()))
 }
 
-// A street tank of 5,000 liters that uses 100 an hour. `more` has any other JSON members.
-pub fn add_tank(control: Person, neighborhood: Str, name: Str, more: Str = `"people":100`) -> Text {
-  where_it_is = "\"name\":\"{name}\",\"neighborhood\":\"{neighborhood}\""
-  created(control.post("/tanks", `{"capacity":5000,"daily_use":2400,` + "{where_it_is},{more}}"))
-}
-
-// A street tank whose people use the usual 25 liters a day each.
-pub fn add_street_tank(
+// Adds a clinic if there's a `reserve` above 0, and otherwise a street tank. By default it uses 100
+// liters an hour. Whatever is none isn't sent, and is left to the server.
+pub fn add_tank(
   control: Person,
   neighborhood: Str,
   name: Str,
-  people: Int,
+  people: Int = 100,
   capacity: Int = 5000,
-  level: Int = 0,
+  daily_use: Int? = 2400,
+  level: Int? = none,
+  reserve: Int? = none,
+  road: Road? = none,
 ) -> Text {
-  tank = json.object().put("name", name).put("neighborhood", neighborhood).put("people", people)
-  created(control.post("/tanks", tank.put("capacity", capacity).put("level", level).finish()))
+  var tank = json.object().put("name", name).put("neighborhood", neighborhood)
+  tank = tank.put("people", people).put("capacity", capacity)
+  if daily_use is some(liters) { tank = tank.put("daily_use", liters) }
+  if level is some(liters) { tank = tank.put("level", liters) }
+  if road is some(way) { tank = tank.put("road", way.name) }
+  if reserve is some(liters) {
+    tank = tank.put("reserve", liters).put("kind", if liters > 0 { "clinic" } else { "street" })
+  }
+
+  created(control.post("/tanks", tank.finish()))
 }
 
 pub fn appoint(control: Person, tank: Str, steward: Person) {

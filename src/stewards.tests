@@ -1,14 +1,14 @@
 import tasks
 import server/scenarios { move_clock }
 import ./scene {
-  add_neighborhood, add_street_tank, add_tank, expect_refusal, in_town, join, level_and_rate,
-  log_in, reports, says, Town, with_server,
+  add_neighborhood, add_tank, expect_refusal, in_town, join, level_and_rate, log_in, reports, says,
+  Town, with_server,
 }
 
 test "a steward's report sets the level and corrects the rate of use" with scenarios {
   with_server(() => {
     (control, thandi) = (log_in("admin"), join("thandi"))
-    tank = add_tank(control, add_neighborhood(control, "Hill"), "A", `"people":100,"level":5000`)
+    tank = add_tank(control, add_neighborhood(control, "Hill"), "A", level: 5000)
     scene.appoint(control, tank, thandi)
     move_clock(24h)
     expect thandi.get("/tanks/{tank}").int_at("level") == 2600
@@ -50,9 +50,9 @@ test "a tank has up to 20 stewards" with scenarios {
   })
 }
 
-// Adds a tank that Thandi looks after.
+// Adds a tank that Thandi looks after, whose people use the usual 25 liters a day each.
 fn her_tank(town: Town, people: Int, capacity: Int, level: Int) -> Text {
-  tank = add_street_tank(town.control, town.hill, "Hers", people, capacity, level)
+  tank = add_tank(town.control, town.hill, "Hers", people, capacity, daily_use: none, level: level)
   scene.appoint(town.control, tank, town.thandi)
   tank
 }

@@ -29,8 +29,7 @@ test "a new tank is empty, and is taken to use 25 liters a person each day" with
 test "a change to a tank counts from when it's made" with scenarios {
   with_server(() => {
     control = log_in("admin")
-    clinic = `"people":100,"kind":"clinic","reserve":2000,"level":5000`
-    id = add_tank(control, add_neighborhood(control, "Hill"), "A", clinic)
+    id = add_tank(control, add_neighborhood(control, "Hill"), "A", level: 5000, reserve: 2000)
     move_clock(10h)
     expect control.patch("/tanks/{id}", `{"daily_use":4800}`).int_at("level") == 4000
     move_clock(5h)
@@ -64,8 +63,7 @@ test "a reserve can't be over nine tenths of a tank, whichever is being set" wit
 test "a clinic's capacity and reserve can be lowered together" with scenarios {
   with_server(() => {
     control = log_in("admin")
-    clinic = `"people":100,"kind":"clinic","reserve":2000`
-    id = add_tank(control, add_neighborhood(control, "Hill"), "A", clinic)
+    id = add_tank(control, add_neighborhood(control, "Hill"), "A", reserve: 2000)
     expect control.patch("/tanks/{id}", `{"capacity":1000,"reserve":500}`).status() == 200
   })
 }
