@@ -1,8 +1,8 @@
 // Opens old_data/, which the server wrote in a scene on 2027-01-09, when a reserve could still fill
 // a tank and every report corrected the rate. The scene took a day, and began with `in_town`.
-import server/scenarios { kill, move_clock, start, write_file }
+import server/scenarios { kill, move_clock, Reply, start, write_file }
 import ./scene {
-  add_contractor, agree, assign, expect_refusal, log_in, Person, reports, says, with_server,
+  add_contractor, agree, assign, expect_refusal, lines, log_in, Person, reports, says, with_server,
 }
 
 const saved_files = embed "old_data/"
@@ -103,8 +103,7 @@ test "stops from before contractors keep their credit, and are never billed" wit
 
     statement = control.post("/contractors/{a}/statements", "\{}")
     expect statement.int_at("number") == 1 and statement.int_at("liters") == 5000
-    lines = control.get("/statements/{statement.text_at("id")}/lines")
-    expect lines.int_at("items.size") == 1 and lines.text_at("items.0.stop") == third
+    expect lines(control, statement) == [(third, 5000, 8550, 42_750)]
     expect sipho.get("/me").int_at("credited") == 15_000
   })
 }
@@ -125,25 +124,27 @@ fn with_old_statements(check: fn(Person, Text, Text)) {
   })
 }
 
-// The liters, rate and cents of each line on a contractor's statements, newest statement first.
-fn all_lines(control: Person, contractor: Str) -> List<List<Int>> {
-  statements = control.get("{contractor}/statements")
-  var found = List<List<Int>>()
-  for i in 0..statements.int_at("items.size") {
-    lines = control.get("/statements/{statements.text_at("items.{i}.id")}/lines")
-    for j in 0..lines.int_at("items.size") {
-      found.push(["liters", "rate", "cents"].map(field => lines.int_at("items.{j}.{field}")))
-    }
-  }
+// A contractor's statements, newest first.
+fn statements_of(control: Person, contractor: Str) -> List<Reply> {
+  page = control.get("{contractor}/statements")
+  List.filled_by(page.int_at("items.size"), i => {
+    control.get("/statements/{page.text_at("items.{i}.id")}")
+  })
+}
 
-  found
+// The stops on B's paid statement and on its unpaid one.
+fn billed_stops(control: Person) -> (Text, Text) {
+  stops = control.get("/stops?status=confirmed")
+  (stops.text_at("items.1.id"), stops.text_at("items.2.id"))
 }
 
 test "old statements open with their lines, and what's unbilled is as it was" with scenarios {
   with_old_statements((control, a, b) => {
     expect control.get("{a}/unbilled").int_at("cents") == 42_750
     expect control.get("{b}/unbilled").int_at("line_count") == 0
-    expect all_lines(control, b) == [[2000, 7000, 14_000], [5000, 7000, 35_000]]
+    (paid, unpaid) = billed_stops(control)
+    expect statements_of(control, b).flat_map(statement => lines(control, statement))
+      == [(unpaid, 2000, 7000, 14_000), (paid, 5000, 7000, 35_000)]
     expect log_in("sipho").get("/me").int_at("credited") == 12_000
   })
 }
@@ -159,8 +160,13 @@ test "old lines keep their rate when another is backdated to their stops" with s
   with_old_statements((control, _, b) => {
     expect control.patch(b, `{"rate":7500,"since":"2027-03-01"}`).status() == 200
     expect control.post("{b}/statements", "").status() == 201
-    expect all_lines(control, b)
-      == [[0, 7500, 2500], [0, 7500, 1000], [2000, 7000, 14_000], [5000, 7000, 35_000]]
+    (paid, unpaid) = billed_stops(control)
+    expect statements_of(control, b).flat_map(statement => lines(control, statement)) == [
+      (paid, 0, 7500, 2500),
+      (unpaid, 0, 7500, 1000),
+      (unpaid, 2000, 7000, 14_000),
+      (paid, 5000, 7000, 35_000),
+    ]
   })
 }
 

@@ -182,3 +182,62 @@ pub fn reports(steward: Person, tank: Str, level: Int) -> Reply {
 pub fn level_and_rate(tank: Reply) -> (Int, Int) {
   (tank.int_at("level"), tank.int_at("daily_use"))
 }
+
+// ## Billing
+
+// Passes `scene` a town with room for many loads, and the contractor that its truck is hired from.
+pub fn with_contractor(scene: fn(Town, Text)) {
+  in_town(town => {
+    expect town.control.patch("/tanks/{town.tank}", `{"capacity":1000000}`).status() == 200
+    contractor = add_contractor(town.control, "A", 8550)
+    assign(town.control, town.truck, contractor)
+    scene(town, contractor)
+  })
+}
+
+// Plans a stop for 5,000 liters, at which both sides give this figure.
+pub fn Town.agreed_stop(self, liters: Int) -> Text {
+  stop = @plan_stop(5000)
+  agree(@sipho, @thandi, stop, liters)
+  stop
+}
+
+// Liters, cents and lines.
+pub fn totals(reply: Reply) -> (Int, Int, Int) {
+  (reply.int_at("liters"), reply.int_at("cents"), reply.int_at("line_count"))
+}
+
+pub fn Town.unbilled(self, contractor: Str, through: Str = "") -> Reply {
+  @control.get("/contractors/{contractor}/unbilled?through={through}")
+}
+
+pub fn Town.issue(self, contractor: Str, through: Text? = none) -> Reply {
+  body = if through is some(day) { json.object().put("through", day) } else { json.object() }
+  @control.post("/contractors/{contractor}/statements", body.finish())
+}
+
+pub fn path_of(statement: Reply) -> Text { "/statements/{statement.text_at("id")}" }
+
+// Each line's stop, liters, rate and cents.
+pub fn lines(control: Person, statement: Reply) -> List<(Text, Int, Int, Int)> {
+  page = control.get("{path_of(statement)}/lines")
+  List.filled_by(page.int_at("items.size"), i => {
+    figures = ["liters", "rate", "cents"].map(field => page.int_at("items.{i}.{field}"))
+    (page.text_at("items.{i}.stop"), figures[0], figures[1], figures[2])
+  })
+}
+
+// Someone else in the control room.
+pub fn Town.add_clerk(self) -> Person {
+  clerk = join("nomsa")
+  add_to_control(@control, clerk)
+  clerk
+}
+
+pub fn pays(payer: Person, statement: Reply, reference: Str = "EFT 1042") -> Reply {
+  payer.post("{path_of(statement)}/payment", json.object().put("reference", reference).finish())
+}
+
+pub fn Town.void(self, statement: Reply) -> Reply { @control.post("{path_of(statement)}/void", "") }
+
+pub fn Town.credit(self) -> Int { @sipho.get("/me").int_at("credited") }

@@ -2,70 +2,9 @@ import json
 import tasks
 import server/scenarios { kill, move_clock, start }
 import ./scene {
-  add_contractor, add_to_control, agree, assign, expect_refusal, in_town, join, Person, says, Town,
+  add_contractor, add_to_control, agree, assign, expect_refusal, in_town, lines, path_of, pays,
+  says, totals, Town, with_contractor,
 }
-
-// Passes `scene` a town with room for many loads, and the contractor that its truck is hired from.
-fn with_contractor(scene: fn(Town, Text)) {
-  in_town(town => {
-    expect town.control.patch("/tanks/{town.tank}", `{"capacity":1000000}`).status() == 200
-    contractor = add_contractor(town.control, "A", 8550)
-    assign(town.control, town.truck, contractor)
-    scene(town, contractor)
-  })
-}
-
-// Plans a stop for 5,000 liters, at which both sides give this figure.
-fn Town.agreed_stop(self, liters: Int) -> Text {
-  stop = @plan_stop(5000)
-  agree(@sipho, @thandi, stop, liters)
-  stop
-}
-
-// Liters, cents and lines.
-fn totals(reply: scenarios.Reply) -> (Int, Int, Int) {
-  (reply.int_at("liters"), reply.int_at("cents"), reply.int_at("line_count"))
-}
-
-fn Town.unbilled(self, contractor: Str, through: Str = "") -> scenarios.Reply {
-  @control.get("/contractors/{contractor}/unbilled?through={through}")
-}
-
-fn Town.issue(self, contractor: Str, through: Text? = none) -> scenarios.Reply {
-  body = if through is some(day) { json.object().put("through", day) } else { json.object() }
-  @control.post("/contractors/{contractor}/statements", body.finish())
-}
-
-fn path_of(statement: scenarios.Reply) -> Text { "/statements/{statement.text_at("id")}" }
-
-// Each line's stop, liters and cents.
-fn Town.lines(self, statement: scenarios.Reply) -> List<(Text, Int, Int)> {
-  page = @control.get("{path_of(statement)}/lines")
-  List.filled_by(page.int_at("items.size"), i => {
-    (
-      page.text_at("items.{i}.stop"),
-      page.int_at("items.{i}.liters"),
-      page.int_at("items.{i}.cents"),
-    )
-  })
-}
-
-// Someone else in the control room.
-fn Town.add_clerk(self) -> Person {
-  clerk = join("nomsa")
-  add_to_control(@control, clerk)
-  clerk
-}
-
-fn pays(payer: Person, statement: scenarios.Reply, reference: Str = "EFT 1042") -> scenarios.Reply {
-  payer.post("{path_of(statement)}/payment", json.object().put("reference", reference).finish())
-}
-
-fn Town.void(self, statement: scenarios.Reply) -> scenarios.Reply {
-  @control.post("{path_of(statement)}/void", "")
-}
-
-fn Town.credit(self) -> Int { @sipho.get("/me").int_at("credited") }
 
 test "what's unbilled or held is counted up to a day" with scenarios {
   with_contractor((town, a) => {
@@ -101,7 +40,8 @@ test "a statement bills what's credited, once" with scenarios {
     statement = town.issue(a)
     expect statement.status() == 201 and statement.int_at("number") == 1
     expect totals(statement) == (8333, 71_247, 2)
-    expect town.lines(statement) == [(first, 5000, 42_750), (second, 3333, 28_497)]
+    expect lines(town.control, statement)
+      == [(first, 5000, 8550, 42_750), (second, 3333, 8550, 28_497)]
     expect_refusal(town.issue(a), 409, "nothing_to_bill")
     expect town.credit() == 8333
   })
@@ -134,9 +74,9 @@ test "liters are held until they're credited, and a ruling is billed on the next
     _ = says(town.control, stop, "ruling", 4500)
     expect town.unbilled(a).int_at("held") == 0
     second = town.issue(a)
-    expect second.int_at("number") == 2 and town.lines(second) == [(stop, 490, 4189)]
+    expect second.int_at("number") == 2 and lines(town.control, second) == [(stop, 490, 8550, 4189)]
     expect town.control.get(path_of(first)).body == first.body
-    expect town.lines(first) == [(stop, 4010, 34_286)]
+    expect lines(town.control, first) == [(stop, 4010, 8550, 34_286)]
 
     page = town.control.get("/contractors/{a}/statements?limit=1")
     rest = town.control.get("/contractors/{a}/statements?from={page.text_at("next")}")
@@ -159,8 +99,8 @@ test "a stop is billed to the contractor and at the rate that it was planned wit
 
     (for_a, for_b) = (town.issue(a), town.issue(b))
     expect for_a.int_at("number") == 1 and for_b.int_at("number") == 1
-    expect town.lines(for_a) == [(first, 5000, 42_750), (third, 5000, 45_000)]
-    expect town.lines(for_b) == [(second, 5000, 35_000)]
+    expect lines(town.control, for_a) == [(first, 5000, 8550, 42_750), (third, 5000, 9000, 45_000)]
+    expect lines(town.control, for_b) == [(second, 5000, 7000, 35_000)]
     expect town.credit() == 20_000
 
     line = json.object()
@@ -242,7 +182,8 @@ test "a ruling takes back what was paid for a truck that never came" with scenar
     expect town.tank_has("level") == 2000 and town.tank_has("daily_use") == 2400
     expect town.credit() == 0
     second = town.issue(a)
-    expect second.int_at("number") == 2 and town.lines(second) == [(wrong, -2000, -17_100)]
+    expect second.int_at("number") == 2
+      and lines(town.control, second) == [(wrong, -2000, 8550, -17_100)]
     expect town.unbilled(b).int_at("cents") == 17_100
 
     expect_refusal(says(town.sipho, wrong, "delivery", 2000), 409, "already_answered")
@@ -328,7 +269,7 @@ test "statements are voided from the latest back, and their lines are billed aga
     expect voided.text_at("voided_by") == second.text_at("issued_by")
     expect voided.text_at("voided_at").starts_with("2027-03-01")
     expect voided.int_at("number") == 2 and totals(voided) == totals(second)
-    expect town.lines(second) == [(stop, 2000, 17_100)]
+    expect lines(town.control, second) == [(stop, 2000, 8550, 17_100)]
     expect_refusal(pays(town.add_clerk(), second), 409, "not_issued")
     expect_refusal(town.void(second), 409, "not_issued")
     expect totals(town.unbilled(a)) == (2000, 17_100, 1)
@@ -415,25 +356,18 @@ fn Town.backdate(self, contractor: Str, rate: Int, since: Str = first_day) {
   expect reply.status() == 200 and reply.body == shown.finish()
 }
 
-// Each line's liters, rate and cents.
-fn Town.prices(self, statement: scenarios.Reply) -> List<(Int, Int, Int)> {
-  page = @control.get("{path_of(statement)}/lines")
-  List.filled_by(page.int_at("items.size"), i => {
-    (page.int_at("items.{i}.liters"), page.int_at("items.{i}.rate"), page.int_at("items.{i}.cents"))
-  })
-}
-
 test "a mistyped rate is put right for the stops that were planned with it" with scenarios {
   with_contractor((town, a) => {
     expect town.control.patch("/contractors/{a}", `{"rate":855}`).status() == 200
-    for liters in [5000, 3333] { _ = town.agreed_stop(liters) }
+    (first, second) = (town.agreed_stop(5000), town.agreed_stop(3333))
     expect town.unbilled(a).int_at("cents") == 7125 and town.credit() == 8333
 
     town.backdate(a, 8550)
     expect totals(town.unbilled(a)) == (8333, 71_247, 2) and town.credit() == 8333
     statement = town.issue(a)
     expect statement.int_at("number") == 1
-    expect town.prices(statement) == [(5000, 8550, 42_750), (3333, 8550, 28_497)]
+    expect lines(town.control, statement)
+      == [(first, 5000, 8550, 42_750), (second, 3333, 8550, 28_497)]
     expect town.credit() == 8333
   })
 }
@@ -452,7 +386,8 @@ test "a rate is backdated by the South African day that a stop was planned on" w
 
     town.backdate(a, 9000, "2027-03-11")
     statement = town.issue(a)
-    expect town.prices(statement) == [(5000, 8550, 42_750), (2000, 9000, 18_000)]
+    expect lines(town.control, statement)
+      == [(late, 5000, 8550, 42_750), (early, 2000, 9000, 18_000)]
     expect statement.int_at("cents") == 60_750
   })
 }
@@ -552,7 +487,7 @@ test "a request to backdate that's refused changes nothing" with scenarios {
 
 test "backdating leaves a statement as it was, and the next has the difference" with scenarios {
   with_contractor((town, a) => {
-    (clerk, _) = (town.add_clerk(), town.agreed_stop(5000))
+    (clerk, stop) = (town.add_clerk(), town.agreed_stop(5000))
     first = pays(clerk, town.issue(a))
     town.backdate(a, 9000)
     expect totals(town.unbilled(a)) == (0, 2250, 1)
@@ -570,8 +505,8 @@ test "backdating leaves a statement as it was, and the next has the difference" 
     expect totals(town.unbilled(a)) == (0, -2750, 1)
     town.backdate(a, 8550)
     expect_refusal(town.issue(a), 409, "nothing_to_bill")
-    expect [first, second, third].flat_map(statement => town.prices(statement))
-      == [(5000, 8550, 42_750), (0, 9000, 2250), (0, 8000, -5000)]
+    expect [first, second, third].flat_map(statement => lines(town.control, statement))
+      == [(stop, 5000, 8550, 42_750), (stop, 0, 9000, 2250), (stop, 0, 8000, -5000)]
   })
 }
 
@@ -580,7 +515,7 @@ test "a billed stop gets no line for a rate that leaves its worth the same" with
     (_, large) = (town.agreed_stop(10), town.agreed_stop(5000))
     expect totals(town.issue(a)) == (5010, 42_836, 2)
     town.backdate(a, 8551)
-    expect town.lines(town.issue(a)) == [(large, 0, 5)]
+    expect lines(town.control, town.issue(a)) == [(large, 0, 8551, 5)]
   })
 }
 
