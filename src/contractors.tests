@@ -277,3 +277,30 @@ test "a driver who sets a rate and asks for work at once never changes it afterw
       | (403, 8550, 42_750)
   })
 }
+
+// ## Failures
+
+test "whatever fails or races with it, a rate is backdated to all of its stops or to none"
+    with scenarios {
+  set_time_limit(5m)
+  with_contractor((town, a) => {
+    (_, stop) = (town.agreed_stop(5000), town.plan_stop(5000))
+    expect says(town.sipho, stop, "delivery", 3333).status() == 200
+    path = "/contractors/{a}"
+    replies = simulate(() => tasks.map_index(4, i => match i {
+      0 => town.control.patch(path, `{"rate":9000,"since":"2027-03-01"}`)
+      1 => town.control.patch(path, `{"rate":7000,"since":"2027-03-01"}`)
+      2 => says(town.thandi, stop, "confirmation", 3333)
+      else => town.control.post("{path}/statements", "")
+    }))
+
+    expect says(town.thandi, stop, "confirmation", 3333).status() is 200 | 409
+    expect town.control.post("{path}/statements", "").status() is 201 | 409
+    rate = town.control.get("/contractors").int_at("items.0.rate")
+    if replies[..2].any(reply => reply.end is :status(200)) { expect rate != 8550 }
+
+    shown = town.control.get("{path}/statements")
+    cents = List.filled_by(shown.int_at("items.size"), i => shown.int_at("items.{i}.cents")).sum()
+    expect (rate, cents) is (8550, 71_247) | (9000, 74_997) | (7000, 58_331)
+  })
+}

@@ -1,7 +1,8 @@
 import tasks
-import server/scenarios { move_clock }
+import server/scenarios { Reply, move_clock }
 import ./scene {
-  appoint, drops, expect_refusal, in_town, join, level_and_rate, reports, says, Town,
+  appoint, drops, expect_refusal, in_town, join, level_and_rate, Person, reports, says, Town,
+  with_key,
 }
 
 test "delivered water goes into the tank once, and frees the driver" with scenarios {
@@ -276,5 +277,33 @@ test "water that a report has shown isn't doubled, though many reports have foll
 
     _ = says(town.sipho, stop, "delivery", 6000)
     expect town.tank_has("level") == 6000
+  })
+}
+
+// ## Failures
+
+// Sipho's delivery and Thandi's confirmation of it, and Zodwa's request for work.
+fn busy_minute(town: Town, zodwa: Person, stop: Str) -> List<Reply> {
+  tasks.map_index(3, i => match i {
+    0 => says(with_key(town.sipho, "delivery"), stop, "delivery", 3000)
+    1 => says(with_key(town.thandi, "confirmation"), stop, "confirmation", 3000)
+    else => town.ask(with_key(zodwa, "round"))
+  })
+}
+
+test "whatever fails, what was acknowledged is kept, and a retry doesn't count twice"
+    with scenarios {
+  set_time_limit(5m)
+  in_town(town => {
+    (zodwa, stop) = (town.hire("zodwa"), town.plan_stop(3000))
+    _ = town.control.patch("/tanks/{town.tank}", `{"daily_use":1}`)
+    replies = simulate(() => busy_minute(town, zodwa, stop))
+    if replies[1].end is :status(200) { expect town.sipho.get("/me").int_at("credited") == 3000 }
+
+    if replies[2].end is :status(201) { expect town.tank_has("on_the_way") >= 2000 }
+
+    expect busy_minute(town, zodwa, stop).map(reply => reply.status()) == [200, 200, 201]
+    expect town.sipho.get("/me").int_at("credited") == 3000
+    expect town.tank_has("level") == 3000 and town.tank_has("on_the_way") == 2000
   })
 }

@@ -1,5 +1,5 @@
-// A slow model of how a round is chosen and divided, written from NOTES.md. It shares no code with
-// the program.
+// A slow model of how a round is chosen and divided, written from README.md and NOTES.md. It shares
+// no code with the program.
 
 // A tank that the truck can reach. `has` and `queued_at` count the water on its way.
 pub data Candidate {

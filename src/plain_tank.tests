@@ -1,5 +1,5 @@
-// A slow model of a tank's estimate, written from NOTES.md. It forgets nothing, works everything
-// out afresh for each question, and shares no code with the program.
+// A slow model of a tank's estimate, written from README.md and NOTES.md. It forgets nothing, works
+// everything out afresh for each question, and shares no code with the program.
 
 pub type Fact =
   | level(Int)

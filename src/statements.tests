@@ -340,3 +340,31 @@ test "a steward or a driver gets 403 from every route about money" with scenario
     }
   })
 }
+
+// ## Failures
+
+test "whatever fails, an acknowledged statement is kept, and nothing is billed twice"
+    with scenarios {
+  set_time_limit(5m)
+  with_contractor((town, a) => {
+    (_, stop) = (town.agreed_stop(5000), town.plan_stop(5000))
+    expect says(town.sipho, stop, "delivery", 3333).status() == 200
+    path = "/contractors/{a}"
+    replies = simulate(() => tasks.map_index(3, i => match i {
+      0 => says(town.thandi, stop, "confirmation", 3333)
+      else => town.control.post("{path}/statements", "")
+    }))
+
+    expect says(town.thandi, stop, "confirmation", 3333).status() is 200 | 409
+    expect town.control.post("{path}/statements", "").status() is 201 | 409
+    shown = town.control.get("{path}/statements")
+    for reply in replies[1..] {
+      if reply.end is :status(201) { expect shown.body.contains(reply.body) }
+    }
+
+    count = shown.int_at("items.size")
+    expect List.filled_by(count, i => shown.int_at("items.{i}.number"))
+      == List.filled_by(count, i => count - i)
+    expect List.filled_by(count, i => shown.int_at("items.{i}.cents")).sum() == 71_247
+  })
+}

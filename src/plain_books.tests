@@ -1,8 +1,9 @@
-// Runs drawn weeks on the server and on plain books, written from NOTES.md, and compares the two
-// after every action. The books take only ids from the server.
+// Runs drawn weeks on the server and on plain books, written from README.md and NOTES.md, and
+// compares the two after every action. The books take only ids from the server.
 import json
-import tasks
+import time { Date }
 import server/scenarios { kill, move_clock, Reply, start }
+import ./money
 import ./scene {
   add_contractor, add_to_control, assign, expect_refusal, in_town, Person, says, Town,
 }
@@ -118,7 +119,7 @@ fn Books.drive(edit self, driver: Int, said: Figure?, seen: Figure?) {
   if seen is some(figure) { @answer(0, "confirmation", figure) }
 }
 
-// Which answers are taken is dispatch.tests' business.
+// Which answers are taken is plain_ledger.tests' business.
 fn Books.answer(edit self, pick: Pick, kind: Str, figure: Figure) {
   edit trip = @trips[@trips.size - 1 - pick % @trips.size]
   person = match kind {
@@ -403,59 +404,4 @@ test "the server agrees with the books on what a driver may do about their own p
     :backdate(0, 1, 4, 0),
     :backdate(1, 1, 2, 0),
   ])
-}
-
-// ## Failures
-
-test "whatever fails, an acknowledged statement is kept, and nothing is billed twice"
-    with scenarios {
-  set_time_limit(5m)
-  in_town(town => {
-    var books = Books(town)
-    books.drive(0, 3, 3)
-    books.drive(0, 2, none)
-    path = "/contractors/{books.contractors[0]}"
-    replies = simulate(() => tasks.map_index(3, i => match i {
-      0 => says(town.thandi, books.trips[1].id, "confirmation", 3333)
-      else => town.control.post("{path}/statements", "")
-    }))
-
-    expect says(town.thandi, books.trips[1].id, "confirmation", 3333).status() is 200 | 409
-    expect town.control.post("{path}/statements", "").status() is 201 | 409
-    shown = town.control.get("{path}/statements")
-    for reply in replies[1..] {
-      if reply.end is :status(201) { expect shown.body.contains(reply.body) }
-    }
-
-    count = shown.int_at("items.size")
-    expect List.filled_by(count, i => shown.int_at("items.{i}.number"))
-      == List.filled_by(count, i => count - i)
-    expect List.filled_by(count, i => shown.int_at("items.{i}.cents")).sum() == 71_247
-  })
-}
-
-test "whatever fails or races with it, a rate is backdated to all of its stops or to none"
-    with scenarios {
-  set_time_limit(5m)
-  in_town(town => {
-    var books = Books(town)
-    books.drive(0, 3, 3)
-    books.drive(0, 2, none)
-    path = "/contractors/{books.contractors[0]}"
-    replies = simulate(() => tasks.map_index(4, i => match i {
-      0 => town.control.patch(path, `{"rate":9000,"since":"2027-03-01"}`)
-      1 => town.control.patch(path, `{"rate":7000,"since":"2027-03-01"}`)
-      2 => says(town.thandi, books.trips[1].id, "confirmation", 3333)
-      else => town.control.post("{path}/statements", "")
-    }))
-
-    expect says(town.thandi, books.trips[1].id, "confirmation", 3333).status() is 200 | 409
-    expect town.control.post("{path}/statements", "").status() is 201 | 409
-    rate = town.control.get("/contractors").int_at("items.0.rate")
-    if replies[..2].any(reply => reply.end is :status(200)) { expect rate != 8550 }
-
-    shown = town.control.get("{path}/statements")
-    cents = List.filled_by(shown.int_at("items.size"), i => shown.int_at("items.{i}.cents")).sum()
-    expect (rate, cents) is (8550, 71_247) | (9000, 74_997) | (7000, 58_331)
-  })
 }
