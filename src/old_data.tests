@@ -1,16 +1,13 @@
-// Opens old_data/, which the server wrote in a scene on 2027-01-09, when a reserve could still fill
-// a tank and every report corrected the rate. The scene took a day, and began with `in_town`.
+// Opens the data that four earlier versions wrote. Each has a folder in old_data/, which is named
+// for what that version didn't have yet, and a section here.
 import server/scenarios { kill, move_clock, Reply, start, write_file }
 import ./scene {
   add_contractor, agree, assign, expect_refusal, lines, log_in, Person, reports, says, with_server,
 }
 
-const saved_files = embed "old_data/"
-
-// Passes `check` the control room, a few seconds after the data was saved.
-fn with_old_data(check: fn(Person)) { with_files(saved_files, 24h + 5s, check) }
-
-fn with_files(files: [(Str, [u8])], age: Duration, check: fn(Person)) {
+// Starts the server on these files, `age` after a scene begins, and passes `check` the control
+// room.
+fn with_old_data(files: [(Str, [u8])], age: Duration, check: fn(Person)) {
   with_server(() => {
     kill()
     for (name, bytes) in files { write_file("data/{name}", bytes) }
@@ -19,6 +16,13 @@ fn with_files(files: [(Str, [u8])], age: Duration, check: fn(Person)) {
     check(log_in("admin"))
   })
 }
+
+// ## Before a reserve had a limit
+
+// This was written when a reserve could still fill a tank, and every report corrected the daily
+// use. Its scene began with `in_town` and took a day, so the tests open it a few seconds after
+// that.
+const before_reserve_limit = embed "old_data/before_reserve_limit/"
 
 fn tank_named(control: Person, name: Str) -> Text {
   tanks = control.get("/tanks")
@@ -30,7 +34,7 @@ fn tank_named(control: Person, name: Str) -> Text {
 }
 
 test "old data opens with its stops and its drivers' credit" with scenarios {
-  with_old_data(control => {
+  with_old_data(before_reserve_limit, 24h + 5s, control => {
     stops = control.get("/tanks/{tank_named(control, "Corner")}/stops")
     shown = List.filled_by(stops.int_at("items.size"), i => {
       ["status", "planned", "credited"].map(field => stops.json_at("items.{i}.{field}")).join(" ")
@@ -44,7 +48,7 @@ test "old data opens with its stops and its drivers' credit" with scenarios {
 }
 
 test "a skip in old data keeps its driver away" with scenarios {
-  with_old_data(control => {
+  with_old_data(before_reserve_limit, 24h + 5s, control => {
     dam = control.get("/filling-points").text_at("items.0.id")
     expect_refusal(scene.ask(log_in("sipho"), dam), 409, "no_work")
     move_clock(4h)
@@ -55,7 +59,7 @@ test "a skip in old data keeps its driver away" with scenarios {
 // A report halved the rate that had just been set at one tank, and reports of 50 liters halved the
 // other's. Changing a capacity replays them.
 test "old reports count as they did when they were made" with scenarios {
-  with_old_data(control => {
+  with_old_data(before_reserve_limit, 24h + 5s, control => {
     for (name, level, daily_use) in [("Halved", 4900, 3050), ("Dregs", 50, 1200)] {
       tank = control.patch("/tanks/{tank_named(control, name)}", `{"capacity":6000}`)
       expect tank.int_at("level") == level and tank.int_at("daily_use") == daily_use
@@ -64,7 +68,7 @@ test "old reports count as they did when they were made" with scenarios {
 }
 
 test "a stored reserve is lowered to nine tenths, and its tank can be changed" with scenarios {
-  with_old_data(control => {
+  with_old_data(before_reserve_limit, 24h + 5s, control => {
     for (name, reserve) in [("Full reserve", 4500), ("Odd size", 4499), ("Small reserve", 2000)] {
       path = "/tanks/{tank_named(control, name)}"
       expect control.get(path).int_at("reserve") == reserve
@@ -74,7 +78,7 @@ test "a stored reserve is lowered to nine tenths, and its tank can be changed" w
 }
 
 test "a rate that was set just before the upgrade outlasts the first report" with scenarios {
-  with_old_data(control => {
+  with_old_data(before_reserve_limit, 24h + 5s, control => {
     report = reports(log_in("thandi"), tank_named(control, "Raised"), 2500)
     expect report.int_at("daily_use") == 6000
   })
@@ -84,10 +88,10 @@ test "a rate that was set just before the upgrade outlasts the first report" wit
 
 // The last version without them wrote this, from `in_town` with a tank of 1,000,000 liters. One
 // stop was agreed at 5,000 liters, and a second was still on its way.
-const old_stops = embed "old_stops/"
+const before_contractors = embed "old_data/before_contractors/"
 
 test "stops from before contractors keep their credit, and are never billed" with scenarios {
-  with_files(old_stops, 1m, control => {
+  with_old_data(before_contractors, 1m, control => {
     (sipho, thandi) = (log_in("sipho"), log_in("thandi"))
     expect sipho.get("/me").int_at("credited") == 5000
     second = control.get("/stops?status=on_the_way").text_at("items.0.id")
@@ -113,11 +117,11 @@ test "stops from before contractors keep their credit, and are never billed" wit
 // The last version without `since` wrote this, on 1 March. A, at 8,550, has one stop agreed at
 // 5,000 liters, and no statement. B, at 7,000, has a paid one for 5,000 liters and an unpaid one
 // for 2,000.
-const old_statements = embed "old_statements/"
+const before_backdating = embed "old_data/before_backdating/"
 
 // Passes `check` the control room, and the paths of A and B.
 fn with_old_statements(check: fn(Person, Text, Text)) {
-  with_files(old_statements, 1m, control => {
+  with_old_data(before_backdating, 1m, control => {
     contractors = control.get("/contractors")
     (a, b) = (contractors.text_at("items.0.id"), contractors.text_at("items.1.id"))
     check(control, "/contractors/{a}", "/contractors/{b}")
@@ -176,7 +180,7 @@ test "old lines keep their rate when another is backdated to their stops" with s
 // point and contractor, and a second neighborhood, all have the same odd name. Sipho is in the
 // control room. One of his stops was agreed at 1,000 liters, and Thandi alone confirmed 2,000 for
 // the other. Both are on a statement that was paid with that name as its reference.
-const old_names = embed "old_names/"
+const before_readable_names = embed "old_data/before_readable_names/"
 const odd_name = "a\nb"
 
 fn first_of(control: Person, list: Str) -> Text {
@@ -184,7 +188,7 @@ fn first_of(control: Person, list: Str) -> Text {
 }
 
 test "old names and references open as they were, with their stops and credit" with scenarios {
-  with_files(old_names, 1m, control => {
+  with_old_data(before_readable_names, 1m, control => {
     for list in ["/contractors", "/tanks", "/trucks", "/filling-points", "/neighborhoods"] {
       expect control.get(list).text_at("items.0.name") == odd_name
     }
@@ -198,7 +202,7 @@ test "old names and references open as they were, with their stops and credit" w
 
 test "an old name blocks no other change, even if it's sent again, and can be replaced"
     with scenarios {
-  with_files(old_names, 1m, control => {
+  with_old_data(before_readable_names, 1m, control => {
     changes = [
       ("/contractors", `"rate":9000`),
       ("/tanks", `"road":"gravel"`),
@@ -225,7 +229,7 @@ test "an old name blocks no other change, even if it's sent again, and can be re
 }
 
 test "an old stop that only its steward answered takes a ruling" with scenarios {
-  with_files(old_names, 1m, control => {
+  with_old_data(before_readable_names, 1m, control => {
     stop = control.get("/stops?status=confirmed").text_at("items.1.id")
     expect says(control, stop, "ruling", 0).text_at("status") == "settled"
     expect control.get("{first_of(control, "/contractors")}/unbilled").int_at("cents") == -17_100
@@ -233,14 +237,14 @@ test "an old stop that only its steward answered takes a ruling" with scenarios 
 }
 
 test "an old stop bars its driver from its contractor's rate" with scenarios {
-  with_files(old_names, 1m, control => {
+  with_old_data(before_readable_names, 1m, control => {
     reply = log_in("sipho").patch(first_of(control, "/contractors"), `{"rate":9000}`)
     expect_refusal(reply, 403, "wrong_person")
   })
 }
 
 test "an old name can't be changed to another that's odd, or given to a new row" with scenarios {
-  with_files(old_names, 1m, control => {
+  with_old_data(before_readable_names, 1m, control => {
     expect control.patch(first_of(control, "/contractors"), `{"name":"a\nc"}`).status() == 400
     expect control.post("/contractors", `{"name":"a\nb","rate":1}`).status() == 400
   })
