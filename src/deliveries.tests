@@ -1,5 +1,5 @@
 import tasks
-import server/scenarios { Reply, move_clock }
+import server/scenarios { move_clock, Reply }
 import ./scene {
   appoint, drops, expect_refusal, in_town, join, level_and_rate, Person, reports, says, Town,
   with_key,
@@ -151,13 +151,33 @@ test "a wrong guess at when a truck came is put right by a report and a setting"
     expect level_and_rate(fixed) == (3000, 2400)
     _ = says(town.sipho, stop, "delivery", 3000)
     move_clock(1h)
-    expect level_and_rate(town.control.get("/tanks/{town.tank}")) == (2900, 2400)
+    expect town.water() == (2900, 2400)
+  })
+}
+
+// README.md warns of this too.
+test "a truck that comes back after a skip is dated to the skip, and can be put right"
+    with scenarios {
+  in_town(town => {
+    stop = town.plan_stop(5000)
+    move_clock(1h)
+    _ = says(town.sipho, stop, "delivery", 0)
+    move_clock(1h)
+    _ = reports(town.thandi, town.tank, 0)
+    move_clock(1h)
+    confirmed = says(town.thandi, stop, "confirmation", 5000)
+    expect confirmed.text_at("status") == "disputed" and town.credit() == 0
+    expect town.water() == (0, 4800)
+
+    _ = reports(town.thandi, town.tank, 5000)
+    expect town.control.patch("/tanks/{town.tank}", `{"daily_use":2400}`).status() == 200
+    expect says(town.control, stop, "ruling", 5000).status() == 200 and town.credit() == 5000
+    move_clock(1h)
+    expect town.water() == (4900, 2400)
   })
 }
 
 // ## A level that comes late
-
-fn Town.water(self) -> (Int, Int) { level_and_rate(@control.get("/tanks/{@tank}")) }
 
 test "a level from two days ago is refused, and the stop is confirmed without it" with scenarios {
   in_town(town => {

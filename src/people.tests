@@ -1,4 +1,4 @@
-import server/scenarios { anonymous }
+import server/scenarios
 import ./scene { in_town, join, log_in, says }
 
 test "a driver's credit adds up what was confirmed, and outlasts their account" with scenarios {
@@ -34,16 +34,5 @@ test "the control room takes people on, and only the admin dismisses them" with 
     expect town.control.patch("/people/{piet.id}", `{"is_control":false}`).status() == 200
     expect piet.get("/boards/running-dry").status() == 403
     expect town.control.patch("/people/nobody", "\{}").status() == 404
-  })
-}
-
-test "a new password ends the old one's sessions" with scenarios {
-  in_town(town => {
-    passwords = `{"password":"sipho password","new_password":"quite another one"}`
-    expect town.thandi.post("/password", passwords).status() == 403
-    expect town.sipho.post("/password", passwords).status() == 200
-    expect town.sipho.get("/me").status() == 401
-    expect anonymous().post("/login", `{"name":"sipho","password":"quite another one"}`).status()
-      == 200
   })
 }

@@ -2,8 +2,8 @@
 import json
 import server/scenarios { Call, kill, move_clock, Reply, start, StoredRow }
 import ./scene {
-  add_contractor, agree, assign, created, drops, expect_refusal, in_town, join, level_and_rate,
-  Person, reports, Town, with_key,
+  add_contractor, agree, assign, created, drops, expect_refusal, in_town, join, Person, reports,
+  says, Town, with_key,
 }
 
 test "a report that's retried days later doesn't refill its tank" with scenarios {
@@ -16,12 +16,12 @@ test "a report that's retried days later doesn't refill its tank" with scenarios
     kill()
     start([])
     expect reports(phone, town.tank, 5000).body == first.body
-    expect level_and_rate(town.control.get("/tanks/{town.tank}")) == (100, 2400)
+    expect town.water() == (100, 2400)
     expect drops(town.ask(town.sipho)) == "Corner 4900"
 
     move_clock(167h - 49h)
     expect reports(phone, town.tank, 5000).body == first.body
-    expect level_and_rate(town.control.get("/tanks/{town.tank}")) == (0, 2400)
+    expect town.water() == (0, 2400)
   })
 }
 
@@ -53,6 +53,30 @@ test "a refused request for work that's retried later holds no room in a tank" w
     expect_refusal(town.ask(phone), 409, "no_work")
     expect town.tank_has("on_the_way") == 0
     expect drops(town.ask(with_key(town.sipho, "k2"))) == "Corner 1200"
+  })
+}
+
+test "a key that was refused can be used for another request, but one that was done can't"
+    with scenarios {
+  in_town(town => {
+    (phone, stop) = (with_key(town.thandi, "k1"), town.plan_stop(5000))
+    move_clock(14h)
+    expect_refusal(says(phone, stop, "confirmation", 5000, level: 5000), 409, "stale_level")
+    expect says(phone, stop, "confirmation", 5000).status() == 200
+    expect town.credit() == 5000 and town.water() == (4800, 2400)
+    expect_refusal(says(phone, stop, "confirmation", 4000), 409, "key_reused")
+  })
+}
+
+test "a dismissed steward's retry is neither shown nor done again" with scenarios {
+  in_town(town => {
+    phone = with_key(town.thandi, "k1")
+    expect reports(phone, town.tank, 3000).status() == 200
+    expect town.control.delete("/tanks/{town.tank}/stewards/{town.thandi.id}").status() == 204
+    move_clock(1h)
+    expect_refusal(reports(phone, town.tank, 3000), 409, "already_done")
+    expect_refusal(reports(with_key(town.thandi, "k2"), town.tank, 3000), 404, "not_found")
+    expect town.water() == (2900, 2400)
   })
 }
 

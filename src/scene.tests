@@ -154,6 +154,8 @@ pub fn Town.plan_stop(self, load: Int) -> Text { @ask(@sipho, load).text_at("sto
 
 pub fn Town.tank_has(self, field: Str) -> Int { @control.get("/tanks/{@tank}").int_at(field) }
 
+pub fn Town.water(self) -> (Int, Int) { level_and_rate(@control.get("/tanks/{@tank}")) }
+
 // Sends someone's answer about a stop, which is a "delivery", a "confirmation" or a "ruling".
 pub fn says(
   person: Person,

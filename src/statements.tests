@@ -137,6 +137,21 @@ test "a stop belongs to the South African day that it was planned on" with scena
   })
 }
 
+test "a statement's day is read from the body, and ignored in the address" with scenarios {
+  with_contractor((town, a) => {
+    for _ in 0..2 {
+      _ = town.agreed_stop(2000)
+      move_clock(24h)
+    }
+
+    first = town.control.post("/contractors/{a}/statements?through=2027-03-01", "")
+    expect first.text_at("through") == "2027-03-03" and first.int_at("cents") == 34_200
+    expect town.void(first).status() == 200
+    second = town.issue(a, "2027-03-01")
+    expect second.int_at("number") == 2 and second.int_at("cents") == 17_100
+  })
+}
+
 test "an unknown contractor or statement isn't found" with scenarios {
   in_town(town => {
     expect town.issue("x").status() == 404

@@ -1,5 +1,7 @@
 import server/scenarios { move_clock }
-import ./scene { add_neighborhood, add_tank, created, expect_refusal, log_in, with_server }
+import ./scene {
+  add_neighborhood, add_tank, created, expect_refusal, in_town, log_in, Town, with_server,
+}
 
 test "a new tank is empty, and is taken to use 25 liters a person each day" with scenarios {
   with_server(() => {
@@ -66,4 +68,20 @@ test "a clinic's capacity and reserve can be lowered together" with scenarios {
     id = add_tank(control, add_neighborhood(control, "Hill"), "A", reserve: 2000)
     expect control.patch("/tanks/{id}", `{"capacity":1000,"reserve":500}`).status() == 200
   })
+}
+
+fn post_tank(town: Town, name: Str, neighborhood: Str) -> scenarios.Reply {
+  tank = json.object().put("name", name).put("neighborhood", neighborhood)
+  town.control.post("/tanks", tank.put("capacity", 5000).put("people", 100).finish())
+}
+
+test "a tank's name is taken only in its own neighborhood" with scenarios {
+  in_town(town => {
+    expect_refusal(post_tank(town, "corner", town.hill), 409, "taken")
+    expect post_tank(town, "corner", add_neighborhood(town.control, "Vlei")).status() == 201
+  })
+}
+
+test "a tank is refused for an unknown neighborhood before an unreadable name" with scenarios {
+  in_town(town => expect_refusal(post_tank(town, "a\nb", "nowhere"), 400, "no_neighborhood"))
 }

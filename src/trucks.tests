@@ -1,6 +1,6 @@
 import server/scenarios
 import ./scene {
-  add_contractor, add_truck, assign, expect_refusal, in_town, join, log_in, with_server,
+  add_contractor, add_truck, assign, expect_refusal, in_town, join, log_in, Town, with_server,
 }
 
 test "a driver has one truck at a time" with scenarios {
@@ -38,5 +38,37 @@ test "a truck keeps its contractor until that's changed or cleared" with scenari
     assign(control, town.truck, amanzi)
     expect control.patch(path, `{"capacity":7000}`).text_at("contractor") == amanzi
     assign(control, town.truck, none)
+  })
+}
+
+fn post_truck(
+  town: Town,
+  name: Str,
+  driver: Text? = none,
+  contractor: Text? = none,
+) -> scenarios.Reply {
+  truck = Settings { name, size: :medium, capacity: 5000, driver, contractor }
+  town.control.post("/trucks", json.encode(truck))
+}
+
+test "a 2,001st truck is too many, whatever its name, but one can still be renamed" with scenarios {
+  set_time_limit(5m)
+  in_town(town => {
+    for number in 2..=2000 { expect post_truck(town, "ND {number}").status() == 201 }
+    for name in ["Spare", "ND 1", "a\nb"] {
+      expect_refusal(post_truck(town, name), 409, "too_many")
+    }
+
+    expect town.control.patch("/trucks/{town.truck}", `{"name":"Spare"}`).status() == 200
+  })
+}
+
+test "a truck is refused for an unreadable name, its driver, its contractor and then a taken name"
+    with scenarios {
+  in_town(town => {
+    expect_refusal(post_truck(town, "a\nb", town.sipho.id, "nobody"), 400, "bad_request")
+    expect_refusal(post_truck(town, "ND 1", town.sipho.id, "nobody"), 409, "has_truck")
+    expect_refusal(post_truck(town, "ND 1", contractor: "nobody"), 400, "no_contractor")
+    expect_refusal(post_truck(town, "ND 1"), 409, "taken")
   })
 }
