@@ -14,178 +14,10 @@ import ./statement { Line, Statement }
 import ./stop { Stop }
 import ./tank { Tank }
 
+part state/rows, state/indexes, state/lookups
+
 // A member with this role or a higher one works in the control room.
 pub const control_role = 1
-
-pub const max_neighborhoods = 1_000
-pub const max_filling_points = 200
-pub const max_tanks = 10_000
-pub const max_trucks = 2_000
-pub const max_contractors = 2_000
-pub const max_stewards_per_tank = 20
-pub const max_daily_rounds = 100  // for each driver
-
-pub data Neighborhood { name: Name }
-pub data NeighborhoodIndexes { name: store.Index<Text> }
-
-pub NeighborhoodIndexes is store.Indexes<Text, Neighborhood> {
-  fn add_keys(edit self, _id: Text, neighborhood: Neighborhood) {
-    @name.add_unique(unicode.name_key(neighborhood.name))
-  }
-}
-
-// A truck that loads here is only sent to these neighborhoods.
-pub data FillingPoint { name: Name, neighborhoods: Set<Text>, is_open: Bool }
-pub data FillingPointIndexes { name: store.Index<Text> }
-
-pub FillingPointIndexes is store.Indexes<Text, FillingPoint> {
-  fn add_keys(edit self, _id: Text, point: FillingPoint) {
-    @name.add_unique(unicode.name_key(point.name))
-  }
-}
-
-pub data TankIndexes {
-  name: store.Index<(Text, Text)>,
-  neighborhood: store.Index<Text>,
-  street_people: store.Index<Text>,  // by neighborhood
-  dry_at: store.Index<Moment>,
-}
-
-pub TankIndexes is store.Indexes<Text, Tank> {
-  fn add_keys(edit self, _id: Text, tank: Tank) {
-    @name.add_unique((tank.neighborhood, unicode.name_key(tank.name)))
-    @neighborhood.add(tank.neighborhood)
-    if tank.in_service { @dry_at.add(tank.gauge.estimate.dry_at()) }
-
-    // People still need water when their tank is out of service.
-    if tank.kind is :street { @street_people.add_amount(tank.neighborhood, tank.people) }
-  }
-}
-
-// Its key is the tank's id and the steward's.
-pub data Steward { since: Moment }
-pub data StewardIndexes { person: store.Index<Text> }
-
-pub StewardIndexes is store.Indexes<(Text, Text), Steward> {
-  fn add_keys(edit self, key: (Text, Text), _steward: Steward) { @person.add(key.1) }
-}
-
-pub data Contractor { name: Name, rate: Rate }
-pub data ContractorIndexes { name: store.Index<Text> }
-
-pub ContractorIndexes is store.Indexes<Text, Contractor> {
-  fn add_keys(edit self, _id: Text, contractor: Contractor) {
-    @name.add_unique(unicode.name_key(contractor.name))
-  }
-}
-
-pub data Truck {
-  name: Name,
-  size: TruckSize,
-  capacity: Load,
-  driver: Text?,
-  in_service: Bool,
-  contractor: Text? = none,
-}
-
-pub data TruckIndexes { name: store.Index<Text>, driver: store.Index<Text> }
-
-pub TruckIndexes is store.Indexes<Text, Truck> {
-  fn add_keys(edit self, _id: Text, truck: Truck) {
-    @name.add_unique(unicode.name_key(truck.name))
-    if truck.driver is some(driver) { @driver.add_unique(driver) }
-  }
-}
-
-pub data Round {
-  driver: Text,
-  truck: Text,
-  filling_point: Text,
-  load: Load,
-  at: Moment,
-  stops: List<Text>,
-}
-
-pub data RoundIndexes { driver: store.Index<Text>, driver_and_day: store.Index<(Text, time.Date)> }
-
-pub RoundIndexes is store.Indexes<Text, Round> {
-  fn add_keys(edit self, _id: Text, round: Round) {
-    @driver.add(round.driver)
-    @driver_and_day.add((round.driver, calendar.day_of(round.at)))
-  }
-}
-
-// Every total is kept by an index, so none can drift from the stops that it adds up.
-pub data StopIndexes {
-  tank: store.Index<Text>,
-  status: store.Index<Text>,
-  planned: store.Index<Text>,                      // liters by round
-  on_the_way: store.Index<Text>,                   // liters by tank
-  unconfirmed: store.Index<Text>,                  // liters by tank
-  supplied: store.Index<(Text, Text, time.Date)>,  // liters by neighborhood, kind and day
-  credited: store.Index<Text>,                     // liters by driver
-  busy_driver: store.Index<Text>,
-  busy_truck: store.Index<Text>,
-  skipped: store.Index<(Text, Moment)>,  // by driver, and when they reported 0
-  hired: store.Index<(Text, Int)>,  // by contractor and day number, whose order a proof can follow
-  held: store.Index<(Text, time.Date)>,  // by contractor and day
-  driven: store.Index<(Text, Text)>,  // by driver and contractor
-  lapses: store.Due,
-}
-
-pub StopIndexes is store.Indexes<Text, Stop> {
-  fn add_keys(edit self, _id: Text, stop: Stop) {
-    plan = stop.plan
-    @planned.add_amount(plan.round, plan.liters)
-    @tank.add(plan.tank)
-    @status.add(stop.status().name)
-    @credited.add_amount(plan.driver, stop.credited())
-    @supplied.add_amount((plan.neighborhood, plan.kind.name, plan.day()), stop.credited())
-    if stop.status() is :unconfirmed and stop.delivery is some(said) {
-      @unconfirmed.add_amount(plan.tank, said.liters)
-    }
-
-    // This doesn't go by the status, which a steward can change.
-    if stop.delivery is some(said) and said.liters == 0 { @skipped.add((plan.driver, said.at)) }
-
-    if plan.hire is some(hire) {
-      @hired.add((hire.contractor, plan.day().day_number()))
-      @driven.add((plan.driver, hire.contractor))
-      if stop.held() > 0 { @held.add((hire.contractor, plan.day())) }
-    }
-
-    if stop.status() is :on_the_way {
-      @on_the_way.add_amount(plan.tank, plan.liters)
-      @busy_driver.add(plan.driver)
-      @busy_truck.add(plan.truck)
-      @lapses.add(plan.lapses_at())
-    }
-  }
-}
-
-pub data StatementIndexes {
-  contractor: store.Index<Text>,
-  standing: store.Index<Text>,  // by contractor, without the void ones
-}
-
-pub StatementIndexes is store.Indexes<Text, Statement> {
-  fn add_keys(edit self, _id: Text, statement: Statement) {
-    @contractor.add(statement.contractor)
-    if statement.status is not :void(_) { @standing.add(statement.contractor) }
-  }
-}
-
-pub data LineIndexes { billed: store.Index<Text> }  // by stop
-
-pub LineIndexes is store.Indexes<(Text, Text), Line> {
-  fn add_keys(edit self, key: (Text, Text), line: Line) {
-    if not line.is_void { @billed.add(key.1) }
-  }
-}
-
-// Marks a stop that the next statement has a line for, so that issuing one needn't read a
-// contractor's whole history. Its key is the contractor's id, the stop's day and the stop's id.
-pub data Unbilled {}
 
 pub type Rows<Row: Copy + Owned, By: store.Indexes<Text, Row>> =
   store.Table<Text, Row, store.InMemory, By>
@@ -211,55 +43,6 @@ pub type State {
 pub State is store.Tables
 
 pub const database = saved_state.Database<State>.new()
-
-// These two look up a row by an id that another row holds.
-pub fn State.tank(self, id: Str) -> Tank { @tanks.get(id) else panic("tanks are never removed") }
-
-pub fn State.stop(self, id: Str) -> Stop { @stops.get(id) else panic("stops are never removed") }
-
-pub fn State.on_the_way(self, tank: Str) -> Liters {
-  Liters.of(@stops.sum_by(it => it.on_the_way, tank)) else panic("it all fitted in the tank")
-}
-
-pub fn State.is_steward(self, person: Str, tank: Str) -> Bool { @stewards.has((tank, person)) }
-
-pub fn State.truck_of(self, driver: Str) -> (Text, Truck)? { @trucks.find(it => it.driver, driver) }
-
-pub fn State.hire_of(self, truck: Truck) -> Hire? {
-  contractor = try truck.contractor
-  rate = @contractors.get(contractor)?.rate else panic("contractors are never removed")
-  Hire { contractor, rate }
-}
-
-// Whether someone has ever been given one of a contractor's stops, whatever came of it.
-pub fn State.has_driven_for(self, person: Text, contractor: Text) -> Bool {
-  claim result != every id: Text {
-    if @stops.row(id) is some(stop) {
-      stop.plan.driver != person or stop.plan.hire?.contractor != contractor
-    }
-  }
-
-  @stops.count_by(it => it.driven, (person, contractor)) > 0
-}
-
-pub fn State.rate_of(self, stop: Str) -> Rate? { @stop(stop).rate(@backdated.get(stop)) }
-
-pub fn State.earned(self, stop: Str) -> Amount { @stop(stop).earned(@backdated.get(stop)) }
-
-// The ids of the stops that a statement has lines for.
-pub fn State.stops_on(self, statement: Str) -> List<Text> {
-  @lines.all().under(statement).keys().map(key => key.1)
-}
-
-// Whether a contractor has a statement after this one that isn't void.
-pub fn State.has_later_statement(self, contractor: Str, id: Str) -> Bool {
-  @statements.all_with_key(it => it.standing, contractor).keys().any(other => other > id)
-}
-
-// What a stop's lines add up to, apart from the void ones.
-pub fn State.billed(self, stop: Str) -> Amount {
-  money.total(@lines.all_with_key(it => it.billed, stop).values().map(line => line.amount))
-}
 
 pub State is saved_state.Stored {
   keeps_members = true

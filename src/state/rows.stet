@@ -1,0 +1,43 @@
+// The rows that are only plain data, and how many there may be. Tanks, stops and statements have
+// modules of their own.
+part of state
+
+pub const max_neighborhoods = 1_000
+pub const max_filling_points = 200
+pub const max_tanks = 10_000
+pub const max_trucks = 2_000
+pub const max_contractors = 2_000
+pub const max_stewards_per_tank = 20
+pub const max_daily_rounds = 100  // for each driver
+
+pub data Neighborhood { name: Name }
+
+// A truck that loads here is only sent to these neighborhoods.
+pub data FillingPoint { name: Name, neighborhoods: Set<Text>, is_open: Bool }
+
+// Its key is the tank's id and the steward's.
+pub data Steward { since: Moment }
+
+pub data Contractor { name: Name, rate: Rate }
+
+pub data Truck {
+  name: Name,
+  size: TruckSize,
+  capacity: Load,
+  driver: Text?,
+  in_service: Bool,
+  contractor: Text? = none,
+}
+
+pub data Round {
+  driver: Text,
+  truck: Text,
+  filling_point: Text,
+  load: Load,
+  at: Moment,
+  stops: List<Text>,
+}
+
+// Marks a stop that the next statement has a line for, so that issuing one needn't read a
+// contractor's whole history. Its key is the contractor's id, the stop's day and the stop's id.
+pub data Unbilled {}
