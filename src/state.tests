@@ -2,6 +2,8 @@
 // would notice if a rule were weakened or removed.
 import ./amounts { Capacity }
 import ./billing
+import ./estimate { Estimate }
+import ./gauge { Gauge, Window }
 import ./statement { Signature }
 import ./stop { Answer, Plan }
 
@@ -248,8 +250,8 @@ fn settle(edit state: State, person: Str, liters: Liters) {
   correct_pour(edit state, liters)
 }
 
-test "a dispute is settled once, by the control room" {
-  rule = "a dispute is settled once, by the control room"
+test "a stop is ruled on once, by the control room" {
+  rule = "a stop is ruled on once, by the control room"
   var state = busy_town()
   answer(edit state, 3000, ("thandi", 0))
   expect broken_rule(state, "control", it => settle(edit it, "control", 9)) == ""
