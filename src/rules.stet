@@ -7,8 +7,11 @@
 import server/saved_state { Tx }
 import ./rules/answers
 import ./rules/estimates
+import ./rules/lines
 import ./rules/plans
+import ./rules/rates
 import ./rules/setup
+import ./rules/statements
 import ./state { State }
 
 // The log names the first rule that's broken.
@@ -31,4 +34,20 @@ pub fn guard_all(before: State, after: State, edit tx: Tx) {
   estimates.count_every_answer(before, after, edit tx)
   estimates.move_only_with_cause(before, after, edit tx)
   estimates.take_no_late_level(before, after, edit tx)
+
+  rates.control_backdates_own_rate(before, after, edit tx)
+  rates.backdating_moves_no_water(before, after, edit tx)
+  rates.not_set_by_own_driver(before, after, edit tx)
+
+  statements.only_control_keeps(before, after, edit tx)
+  statements.close_only_once(before, after, edit tx)
+  statements.keep_their_lines(before, after, edit tx)
+  statements.are_numbered_in_order(before, after, edit tx)
+  statements.take_two_people(before, after, edit tx)
+  statements.not_signed_by_own_driver(before, after, edit tx)
+  statements.only_latest_is_voided(before, after, edit tx)
+
+  lines.are_marked_when_due(before, after, edit tx)
+  lines.bill_all_that_is_due(before, after, edit tx)
+  lines.are_voided_with_statement(before, after, edit tx)
 }

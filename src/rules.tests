@@ -1,11 +1,17 @@
-// These tests break each rule in `State.rules` on purpose. The routes never do, so nothing else
+// These tests break each rule on purpose. The routes never do, so nothing else
 // would notice if a rule were weakened or removed.
-import ./amounts { Capacity }
+import ./amounts { Capacity, Liters, Load }
 import ./billing
+import ./calendar
 import ./estimate { Estimate }
 import ./gauge { Gauge, Window }
-import ./statement { Signature }
-import ./stop { Answer, Plan }
+import ./money { Amount, Hire, Rate }
+import ./state {
+  Contractor, control_role, FillingPoint, Neighborhood, Round, Steward, Truck, Unbilled,
+}
+import ./statement { Line, Signature, Statement }
+import ./stop { Answer, Plan, Stop }
+import ./tank { Tank }
 
 const noon = Moment.from_seconds(1_800_000_000)
 
