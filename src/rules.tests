@@ -1,17 +1,11 @@
 // These tests break each rule on purpose. The routes never do, so nothing else
 // would notice if a rule were weakened or removed.
-import ./amounts { Capacity, Liters, Load }
+import ./amounts { Capacity }
 import ./billing
-import ./calendar
 import ./estimate { Estimate }
 import ./gauge { Gauge, Window }
-import ./money { Amount, Hire, Rate }
-import ./state {
-  Contractor, control_role, FillingPoint, Neighborhood, Round, Steward, Truck, Unbilled,
-}
-import ./statement { Line, Signature, Statement }
-import ./stop { Answer, Plan, Stop }
-import ./tank { Tank }
+import ./statement { Signature }
+import ./stop { Answer, Plan }
 
 const noon = Moment.from_seconds(1_800_000_000)
 

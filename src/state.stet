@@ -8,12 +8,11 @@ import ./calendar
 import ./money { Amount, Hire, Rate }
 import ./names { Name }
 import ./roads { TruckSize }
-import ./rules
 import ./statement { Line, Statement }
 import ./stop { Stop }
 import ./tank { Tank }
 
-part state/rows, state/indexes, state/lookups
+part state/rows, state/indexes, state/lookups, rules
 
 // A member with this role or a higher one works in the control room.
 pub const control_role = 1
@@ -42,11 +41,3 @@ pub type State {
 pub State is store.Tables
 
 pub const database = saved_state.Database<State>.new()
-
-pub State is saved_state.Stored {
-  keeps_members = true
-
-  // This runs after every change, whichever route or job made it. If a rule is broken, nothing is
-  // saved.
-  fn rules(before: State, after: State, edit tx: Tx) { rules.guard_all(before, after, edit tx) }
-}

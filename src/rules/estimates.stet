@@ -6,19 +6,16 @@ import /src/gauge { Gauge, Window }
 import /src/state { control_role, State }
 import /src/stop { Stop }
 
-pub fn only_stewards_report(before: State, after: State, edit tx: Tx) {
-  by_steward = after.tanks.all_changes(before.tanks, (id, was, now) => {
+pub fn only_stewards_report(before: State, after: State, tx: Tx) -> Bool {
+  after.tanks.all_changes(before.tanks, (id, was, now) => {
     was?.gauge.reported_at == now?.gauge.reported_at or before.is_steward(tx.user_id, id)
   })
-
-  kept = tx.keeps_rule("only a tank's stewards report its level", by_steward)
-  proved require kept
 }
 
 // This works out what the gauge should have become after an answer. So a change may answer for one
 // of a tank's stops, and no more.
-pub fn count_every_answer(before: State, after: State, edit tx: Tx) {
-  is_counted = after.stops.all_changes(before.stops, (id, was, now) => {
+pub fn count_every_answer(before: State, after: State, tx: Tx) -> Bool {
+  after.stops.all_changes(before.stops, (id, was, now) => {
     stop = now else return true
     if not has_new_answer(was, stop) { return true }
 
@@ -33,23 +30,19 @@ pub fn count_every_answer(before: State, after: State, edit tx: Tx) {
 
     may_become(gauge, after.tank(tank).gauge, before.is_steward(tx.user_id, tank), tx)
   })
-
-  tx.guard_rule("a tank gets the water that its stops are said to have brought", is_counted)
 }
 
-pub fn move_only_with_cause(before: State, after: State, edit tx: Tx) {
-  has_cause = after.tanks.all_changes(before.tanks, (id, was, now) => {
+pub fn move_only_with_cause(before: State, after: State, tx: Tx) -> Bool {
+  after.tanks.all_changes(before.tanks, (id, was, now) => {
     (some(a), some(b)) = (was, now) else return true
     may_become(a.gauge, b.gauge, before.is_steward(tx.user_id, id), tx)
       or has_answered_stop(before, after, id)
   })
-
-  tx.guard_rule("an estimate only moves by a delivery, a report or a setting", has_cause)
 }
 
 // The two times are written out, so that a slip in `Stop.level_goes_stale_at` breaks this rule.
-pub fn take_no_late_level(before: State, after: State, edit tx: Tx) {
-  is_fresh = after.stops.all_changes(before.stops, (_, was, now) => {
+pub fn take_no_late_level(before: State, after: State, tx: Tx) -> Bool {
+  after.stops.all_changes(before.stops, (_, was, now) => {
     stop = now else return true
     tank = stop.plan.tank
     not has_new_answer(was, stop)
@@ -60,9 +53,6 @@ pub fn take_no_late_level(before: State, after: State, edit tx: Tx) {
         tx.now <= stop.plan.at + 12h
       }
   })
-
-  kept = tx.keeps_rule("a late answer about a stop brings no level", is_fresh)
-  proved require kept
 }
 
 fn has_new_answer(was: Stop?, now: Stop) -> Bool {

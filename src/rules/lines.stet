@@ -1,10 +1,9 @@
 // The rules about statements' lines. Together, they have every credited liter billed once.
-import server/saved_state { Tx }
 import /src/money
 import /src/state { State }
 import /src/statement { Statement }
 
-pub fn are_marked_when_due(before: State, after: State, edit tx: Tx) {
+pub fn are_marked_when_due(before: State, after: State) -> Bool {
   for_stops = after.stops.all_changes(before.stops, (id, _, _) => is_marked_if_unbilled(after, id))
   for_lines = after.lines.all_changes(before.lines, ((_, stop), _, _) => {
     is_marked_if_unbilled(after, stop)
@@ -19,10 +18,7 @@ pub fn are_marked_when_due(before: State, after: State, edit tx: Tx) {
     plan.hire?.contractor == contractor and plan.day() == day and is_marked_if_unbilled(after, stop)
   })
 
-  tx.guard_rule(
-    "a stop is unbilled while what it has earned differs from what's billed",
-    for_stops and for_lines and for_rates and for_marks,
-  )
+  for_stops and for_lines and for_rates and for_marks
 }
 
 fn is_marked_if_unbilled(state: State, id: Str) -> Bool {
@@ -32,13 +28,11 @@ fn is_marked_if_unbilled(state: State, id: Str) -> Bool {
     == (stop.earned(state.backdated.get(id)) != state.billed(id))
 }
 
-pub fn bill_all_that_is_due(before: State, after: State, edit tx: Tx) {
-  adds_up = after.statements.all_changes(before.statements, (id, was, now) => {
+pub fn bill_all_that_is_due(before: State, after: State) -> Bool {
+  after.statements.all_changes(before.statements, (id, was, now) => {
     (none, some(new)) = (was, now) else return true
     is_billed_in_full(after, id, new)
   })
-
-  tx.guard_rule("a statement bills its contractor's credit up to its day", adds_up)
 }
 
 fn is_billed_in_full(state: State, id: Str, statement: Statement) -> Bool {
@@ -56,7 +50,7 @@ fn is_billed_in_full(state: State, id: Str, statement: Statement) -> Bool {
     })
 }
 
-pub fn are_voided_with_statement(before: State, after: State, edit tx: Tx) {
+pub fn are_voided_with_statement(before: State, after: State) -> Bool {
   follows_statement = after.lines.all_changes(before.lines, ((id, _), _, now) => {
     after.statements.get(id) is some(statement) and now?.is_void == (statement.status is :void(_))
   })
@@ -66,5 +60,5 @@ pub fn are_voided_with_statement(before: State, after: State, edit tx: Tx) {
       or after.lines.all().under(id).values().all(line => line.is_void)
   })
 
-  tx.guard_rule("a line is void when its statement is", follows_statement and voided_whole)
+  follows_statement and voided_whole
 }

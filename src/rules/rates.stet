@@ -4,28 +4,24 @@ import /src/state { control_role, State }
 import ./changes { is_unchanged }
 
 // A rule can't see the day that was asked for, so `billing.backdate` claims which stops it covers.
-pub fn control_backdates_own_rate(before: State, after: State, edit tx: Tx) {
-  is_own_rate = after.backdated.all_changes(before.backdated, (id, _, now) => {
+pub fn control_backdates_own_rate(before: State, after: State, tx: Tx) -> Bool {
+  after.backdated.all_changes(before.backdated, (id, _, now) => {
     tx.role >= control_role
       and after.stops.get(id)?.plan.hire is some(hire)
       and after.contractors.get(hire.contractor) is some(contractor)
       and now == contractor.rate
   })
-
-  kept = tx.keeps_rule("the control room backdates a contractor's own rate", is_own_rate)
-  proved require kept
 }
 
-pub fn backdating_moves_no_water(before: State, after: State, edit tx: Tx) {
+pub fn backdating_moves_no_water(before: State, after: State) -> Bool {
   same_rates = is_unchanged(before.backdated, after.backdated)
   same_water = is_unchanged(before.stops, after.stops)
     and is_unchanged(before.rounds, after.rounds)
     and is_unchanged(before.tanks, after.tanks)
-  kept = tx.keeps_rule("backdating changes no liters", same_rates or same_water)
-  proved require kept
+  same_rates or same_water
 }
 
-pub fn not_set_by_own_driver(before: State, after: State, edit tx: Tx) {
+pub fn not_set_by_own_driver(before: State, after: State, tx: Tx) -> Bool {
   sets_for_others = after.contractors.all_changes(before.contractors, (id, was, now) => {
     was is none or was?.rate == now?.rate or not before.has_driven_for(tx.user_id, id)
   })
@@ -35,9 +31,5 @@ pub fn not_set_by_own_driver(before: State, after: State, edit tx: Tx) {
     not before.has_driven_for(tx.user_id, hire.contractor)
   })
 
-  kept = tx.keeps_rule(
-    "nobody changes the rate of a contractor that they've driven for",
-    sets_for_others and backdates_for_others,
-  )
-  proved require kept
+  sets_for_others and backdates_for_others
 }

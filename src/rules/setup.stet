@@ -5,7 +5,7 @@ import /src/state { control_role, State }
 import /src/tank { Tank }
 import ./changes { is_unchanged }
 
-pub fn only_control_sets_up(before: State, after: State, edit tx: Tx) {
+pub fn only_control_sets_up(before: State, after: State, tx: Tx) -> Bool {
   // A new table won't compile until it's listed here.
   State {
     neighborhoods,
@@ -31,9 +31,7 @@ pub fn only_control_sets_up(before: State, after: State, edit tx: Tx) {
       was is some(a) and now is some(b) and has_same_setup(a, b)
     })
 
-  kept =
-    tx.keeps_rule("only the control room sets things up", tx.role >= control_role or same_setup)
-  proved require kept
+  tx.role >= control_role or same_setup
 }
 
 // Whether two tanks differ only in their estimates. The reserves are compared first, since one
@@ -44,19 +42,16 @@ fn has_same_setup(a: Tank, b: Tank) -> Bool {
 
 // This isn't proved, since a capacity is replayed from a tank's events, and a proof would start
 // from any events at all.
-pub fn only_control_sets_capacity(before: State, after: State, edit tx: Tx) {
+pub fn only_control_sets_capacity(before: State, after: State, tx: Tx) -> Bool {
   same_sizes = after.tanks.all_changes(before.tanks, (_, was, now) => {
     was?.gauge.estimate.capacity == now?.gauge.estimate.capacity
   })
 
-  tx.guard_rule(
-    "only the control room sets a tank's capacity",
-    tx.role >= control_role or same_sizes,
-  )
+  tx.role >= control_role or same_sizes
 }
 
 // A name that's left as it was isn't tested.
-pub fn names_can_be_read(before: State, after: State, edit tx: Tx) {
+pub fn names_can_be_read(before: State, after: State) -> Bool {
   State { neighborhoods, filling_points, tanks, trucks, contractors, statements, .. } = after
   good_names = neighborhoods.all_new_values(before.neighborhoods, it => it.name, is_readable)
     and filling_points.all_new_values(before.filling_points, it => it.name, is_readable)
@@ -69,6 +64,5 @@ pub fn names_can_be_read(before: State, after: State, edit tx: Tx) {
     was?.status == now?.status or is_readable(reference)
   })
 
-  kept = tx.keeps_rule("a new name or reference can be read", good_names and good_references)
-  proved require kept
+  good_names and good_references
 }
