@@ -8,9 +8,10 @@ import ./access
 import ./billing
 import ./calendar
 import ./money { Rate }
+import ./named
 import ./names { Name }
 import ./paging { Listing, Wanted }
-import ./state { Contractor, database, max_contractors, State }
+import ./state { Contractor, database, State }
 
 pub fn add_routes(edit router: http.Router<Text>) {
   router.write("POST /contractors", add)
@@ -28,24 +29,15 @@ fn view(id: Str, contractor: Contractor) -> ContractorView {
 }
 
 fn save(edit state: State, id: Str, settings: Settings) -> ContractorView {
-  names.check_new(settings.name, state.contractors.get(id)?.name)
   contractor = Contractor { name: settings.name, rate: settings.rate }
-  if state.contractors.has_conflict(id, contractor) {
-    fail error.conflict("Another contractor has that name.", code: "taken")
-  }
-
+  named.check(state.contractors, id, contractor)
   state.contractors.put(id, contractor)
   view(id, contractor)
 }
 
 fn add(caller: Staff<Text>, request: Request, new: Settings) -> Response {
   database.write(request, caller, (state, tx) => {
-    if state.contractors.size() >= max_contractors {
-      fail error.conflict("There are too many contractors.", code: "too_many")
-    }
-
-    id = tx.new_id()
-    if state.contractors.has(id) { panic("the id is in use") }
+    id = named.new_id(state.contractors, edit tx)
     Created(save(edit state, id, new)).respond()
   })
 }

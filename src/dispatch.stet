@@ -5,10 +5,12 @@ import ./access
 import ./amounts { Load }
 import ./calendar
 import ./planner { Outlook }
-import ./state { FillingPoint, max_daily_rounds, Round, State }
+import ./state { FillingPoint, Round, State }
 import ./stop { Plan, Stop }
 import ./tank { Tank }
 import ./roads
+
+const max_daily_rounds = 100  // for each driver
 
 // A tank that a driver couldn't get to is out of their reach for this long.
 const skip_time = 4h

@@ -4,11 +4,10 @@ import json { Json }
 import server/http { Created, Reply, Request, Response, SignedIn, Staff }
 import server/verbs { Verbs }
 import ./access
+import ./named
 import ./names { Name }
 import ./paging { Listing, Wanted }
-import ./state {
-  database, FillingPoint, max_filling_points, max_neighborhoods, Neighborhood, State,
-}
+import ./state { database, FillingPoint, Neighborhood, State }
 
 pub fn add_routes(edit router: http.Router<Text>) {
   router.write("POST /neighborhoods", add_neighborhood)
@@ -23,16 +22,9 @@ data NeighborhoodView is Json { id: Text, name: Text }
 
 fn add_neighborhood(caller: Staff<Text>, request: Request, new: NewNeighborhood) -> Response {
   database.write(request, caller, (state, tx) => {
-    if state.neighborhoods.size() >= max_neighborhoods {
-      fail error.conflict("There are too many neighborhoods.", code: "too_many")
-    }
-
-    names.check_new(new.name)
-    (id, neighborhood) = (tx.new_id(), Neighborhood { name: new.name })
-    if state.neighborhoods.has_conflict(id, neighborhood) {
-      fail error.conflict("Another neighborhood has that name.", code: "taken")
-    }
-
+    id = named.new_id(state.neighborhoods, edit tx)
+    neighborhood = Neighborhood { name: new.name }
+    named.check(state.neighborhoods, id, neighborhood)
     state.neighborhoods.insert(id, neighborhood)
     Created(NeighborhoodView { id, name: new.name }).respond()
   })
@@ -62,13 +54,10 @@ fn view_point(id: Str, point: FillingPoint) -> PointView {
 
 fn save_point(edit state: State, id: Str, settings: PointSettings) -> PointView {
   PointSettings { name, neighborhoods, is_open } = settings
-  names.check_new(name, state.filling_points.get(id)?.name)
-  for neighborhood in neighborhoods { check_neighborhood(state, neighborhood) }
-
   point = FillingPoint { name, neighborhoods: Set.of(neighborhoods), is_open }
-  if state.filling_points.has_conflict(id, point) {
-    fail error.conflict("Another filling point has that name.", code: "taken")
-  }
+  named.check(state.filling_points, id, point, () => {
+    for neighborhood in neighborhoods { check_neighborhood(state, neighborhood) }
+  })
 
   state.filling_points.put(id, point)
   view_point(id, point)
@@ -80,11 +69,8 @@ pub fn check_neighborhood(state: State, id: Str) {
 
 fn add_point(caller: Staff<Text>, request: Request, new: PointSettings) -> Response {
   database.write(request, caller, (state, tx) => {
-    if state.filling_points.size() >= max_filling_points {
-      fail error.conflict("There are too many filling points.", code: "too_many")
-    }
-
-    Created(save_point(edit state, tx.new_id(), new)).respond()
+    id = named.new_id(state.filling_points, edit tx)
+    Created(save_point(edit state, id, new)).respond()
   })
 }
 

@@ -6,8 +6,10 @@ import server/verbs { Verbs }
 import ./access
 import ./amounts { Liters }
 import ./paging { Listing, Wanted }
-import ./state { database, max_stewards_per_tank, Steward }
+import ./state { database, Steward }
 import ./tanks { TankView }
+
+const max_stewards_per_tank = 20
 
 pub fn add_routes(edit router: http.Router<Text>) {
   router.read("GET /tanks/:id/stewards", list)

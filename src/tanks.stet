@@ -8,11 +8,12 @@ import ./access
 import ./amounts { Capacity, Liters, LitersPerDay, People }
 import ./estimate { Estimate }
 import ./gauge { Gauge }
+import ./named
 import ./names { Address, Name }
 import ./paging { Listing, Wanted }
 import ./places
 import ./roads { Road }
-import ./state { database, max_tanks, State }
+import ./state { database, State }
 import ./tank { basic_liters_per_day, Kind, Tank }
 
 pub fn add_routes(edit router: http.Router<Text>) {
@@ -79,11 +80,7 @@ fn check_level(level: Liters, capacity: Capacity) {
 }
 
 fn save(edit state: State, id: Str, take tank: Tank) {
-  names.check_new(tank.name, state.tanks.get(id)?.name)
-  if state.tanks.has_conflict(id, tank) {
-    fail error.conflict("Another tank in the neighborhood has that name.", code: "taken")
-  }
-
+  named.check(state.tanks, id, tank)
   state.tanks.put(id, tank)
 }
 
@@ -114,12 +111,7 @@ fn add(caller: Staff<Text>, request: Request, new: NewTank) -> Response {
 
   database.write(request, caller, (state, tx) => {
     places.check_neighborhood(state, new.neighborhood)
-    if state.tanks.size() >= max_tanks {
-      fail error.conflict("There are too many tanks.", code: "too_many")
-    }
-
-    id = tx.new_id()
-    if state.tanks.has(id) { panic("the id is in use") }
+    id = named.new_id(state.tanks, edit tx)
     tank = Tank {
       name: new.name,
       address: new.address,

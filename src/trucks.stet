@@ -6,10 +6,11 @@ import server/saved_state { Tx }
 import server/verbs { Verbs }
 import ./access
 import ./amounts { Load }
+import ./named
 import ./names { Name }
 import ./paging { Listing, Wanted }
 import ./roads { TruckSize }
-import ./state { database, max_trucks, State, Truck }
+import ./state { database, State, Truck }
 
 pub fn add_routes(edit router: http.Router<Text>) {
   router.write("POST /trucks", add)
@@ -44,24 +45,29 @@ fn view(id: Str, truck: Truck) -> TruckView {
   TruckView { id, name, size, capacity, driver, in_service, contractor }
 }
 
-fn save(edit state: State, tx: Tx, id: Str, settings: Settings) -> TruckView {
-  Settings { name, size, capacity, driver, in_service, contractor } = settings
-  names.check_new(name, state.trucks.get(id)?.name)
+// A truck may keep the driver that it has, even if their account is disabled.
+fn check_driver(state: State, tx: Tx, id: Str, driver: Text?) {
   if driver is some(person) and state.trucks.get(id)?.driver != driver {
     access.check_active(tx, person)
     if state.truck_of(person) is not none {
       fail error.conflict("That driver already has a truck.", code: "has_truck")
     }
   }
+}
 
-  if contractor is some(named) {
-    error.check(state.contractors.has(named), "There's no such contractor.", code: "no_contractor")
+fn check_contractor(state: State, contractor: Text?) {
+  if contractor is some(id) {
+    error.check(state.contractors.has(id), "There's no such contractor.", code: "no_contractor")
   }
+}
 
+fn save(edit state: State, tx: Tx, id: Str, settings: Settings) -> TruckView {
+  Settings { name, size, capacity, driver, in_service, contractor } = settings
   truck = Truck { name, size, capacity, driver, in_service, contractor }
-  if state.trucks.has_conflict(id, truck) {
-    fail error.conflict("Another truck has that name.", code: "taken")
-  }
+  named.check(state.trucks, id, truck, () => {
+    check_driver(state, tx, id, driver)
+    check_contractor(state, contractor)
+  })
 
   state.trucks.put(id, truck)
   view(id, truck)
@@ -69,11 +75,7 @@ fn save(edit state: State, tx: Tx, id: Str, settings: Settings) -> TruckView {
 
 fn add(caller: Staff<Text>, request: Request, new: Settings) -> Response {
   database.write(request, caller, (state, tx) => {
-    if state.trucks.size() >= max_trucks {
-      fail error.conflict("There are too many trucks.", code: "too_many")
-    }
-
-    id = tx.new_id()
+    id = named.new_id(state.trucks, edit tx)
     Created(save(edit state, tx, id, new)).respond()
   })
 }

@@ -1,14 +1,6 @@
-// The rows that are only plain data, and how many there may be. Tanks, stops and statements have
+// The rows that are only plain data. Tanks, stops and statements have
 // modules of their own.
 part of state
-
-pub const max_neighborhoods = 1_000
-pub const max_filling_points = 200
-pub const max_tanks = 10_000
-pub const max_trucks = 2_000
-pub const max_contractors = 2_000
-pub const max_stewards_per_tank = 20
-pub const max_daily_rounds = 100  // for each driver
 
 pub data Neighborhood { name: Name }
 
