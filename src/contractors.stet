@@ -11,7 +11,7 @@ import ./money { Rate }
 import ./named
 import ./names { Name }
 import ./paging { Listing, Wanted }
-import ./state { Contractor, database, State }
+import ./state { Contractor, database }
 
 pub fn add_routes(edit router: http.Router<Text>) {
   router.write("POST /contractors", add)
@@ -21,24 +21,20 @@ pub fn add_routes(edit router: http.Router<Text>) {
   router.with(http.Options { cpu: 10s }, group => group.write("PATCH /contractors/:id", change))
 }
 
-data Settings is Json { name: Name, rate: Rate }
+data NewContractor is Json { name: Name, rate: Rate }
 data ContractorView is Json { id: Text, name: Text, rate: Int }
 
 fn view(id: Str, contractor: Contractor) -> ContractorView {
   ContractorView { id, name: contractor.name, rate: contractor.rate }
 }
 
-fn save(edit state: State, id: Str, settings: Settings) -> ContractorView {
-  contractor = Contractor { name: settings.name, rate: settings.rate }
-  named.check(state.contractors, id, contractor)
-  state.contractors.put(id, contractor)
-  view(id, contractor)
-}
-
-fn add(caller: Staff<Text>, request: Request, new: Settings) -> Response {
+fn add(caller: Staff<Text>, request: Request, new: NewContractor) -> Response {
   database.write(request, caller, (state, tx) => {
     id = named.new_id(state.contractors, edit tx)
-    Created(save(edit state, id, new)).respond()
+    contractor = Contractor { name: new.name, rate: new.rate }
+    named.check(state.contractors, id, contractor)
+    state.contractors.insert(id, contractor)
+    Created(view(id, contractor)).respond()
   })
 }
 
@@ -62,12 +58,12 @@ fn change(caller: Staff<Text>, request: Request, id: Str, patch: http.Patch<Chan
       calendar.check_has_come(day, tx.now)
     }
 
-    saved = save(edit state, id, Settings { name, rate: rate else current.rate })
-    if rate is some(new_rate) {
-      access.check_may_set_rate(state, tx, id)  // Every other refusal comes before this one.
-      if since is some(day) { billing.backdate(edit state, id, new_rate, day) }
-    }
+    changed = Contractor { name, rate: rate else current.rate }
+    named.check(state.contractors, id, changed)
+    if rate is not none { access.check_may_set_rate(state, tx, id) }
 
-    http.json_of(200, saved)
+    state.contractors.put(id, changed)
+    if since is some(day) { billing.backdate(edit state, id, changed.rate, day) }
+    http.json_of(200, view(id, changed))
   })
 }

@@ -73,8 +73,8 @@ fn refused(refusal: Refusal) -> error.Error {
 }
 
 // Saves a stop that has a new answer, and tells its tank's gauge. The first answer adds the water,
-// and later ones only correct the amount.
-fn save(edit state: State, id: Str, take stop: Stop, now: Moment) {
+// and later ones only correct the amount. A `level` is reported after that.
+fn save(edit state: State, id: Str, take stop: Stop, now: Moment, level: Liters? = none) {
   liters = stop.poured() else panic("the stop has an answer")
   var tank = state.tank(stop.plan.tank)
   if state.stop(id).poured() is not none {
@@ -82,6 +82,8 @@ fn save(edit state: State, id: Str, take stop: Stop, now: Moment) {
   } else {
     tank.gauge.pour(id, liters, Window { first: stop.plan.at, last: stop.plan.lapses_at() }, now)
   }
+
+  if level is some(seen) { tank.gauge.record(:report(seen), now) }
 
   state.tanks.put(stop.plan.tank, tank)
   state.stops.put(id, stop)
@@ -120,12 +122,12 @@ fn confirm(caller: SignedIn<Text>, request: Request, id: Str, seen: Confirmation
   database.write(request, caller, (state, tx) => {
     var stop = access.stop_to_confirm(state, tx, id)
     stop.confirm(answer(tx, seen.liters, seen.note)) catch refusal { fail refused(refusal) }
-    save(edit state, id, stop, tx.now)
     if seen.level is some(level) {
-      tanks.report_level(edit state, tx, stop.plan.tank, level)
-      check_fresh(stop, tx.now)  // Every other refusal comes before this one.
+      tanks.check_level(level, state.tank(stop.plan.tank).gauge.estimate.capacity)
+      check_fresh(stop, tx.now)
     }
 
+    save(edit state, id, stop, tx.now, seen.level)
     http.json_of(200, rounds.view_stop(state, id, stop))
   })
 }

@@ -75,7 +75,10 @@ fn report_level(
   report: LevelReport,
 ) -> Response {
   database.write(request, caller, (state, tx) => {
-    tanks.report_level(edit state, tx, id, report.level)
-    http.json_of(200, tanks.view(state, id, state.tank(id), tx.now))
+    var tank = access.tank_to_speak_for(state, tx, id)
+    tanks.check_level(report.level, tank.gauge.estimate.capacity)
+    tank.gauge.record(:report(report.level), tx.now)
+    state.tanks.put(id, tank)
+    http.json_of(200, tanks.view(state, id, tank, tx.now))
   })
 }

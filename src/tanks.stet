@@ -2,7 +2,6 @@
 import error
 import json { Json }
 import server/http { Created, Reply, Request, Response, SignedIn, Staff }
-import server/saved_state { Tx }
 import server/verbs { Verbs }
 import ./access
 import ./amounts { Capacity, Liters, LitersPerDay, People }
@@ -75,7 +74,7 @@ fn check_reserve(kind: Kind, reserve: Liters, capacity: Capacity) {
   )
 }
 
-fn check_level(level: Liters, capacity: Capacity) {
+pub fn check_level(level: Liters, capacity: Capacity) {
   error.check(level <= capacity, "The level is more than the tank holds.", code: "bad_level")
 }
 
@@ -141,14 +140,6 @@ fn list(_: Staff<Text>, request: Request, wanted: Wanted) -> Listing<TankView> {
 fn show(caller: SignedIn<Text>, request: Request, id: Str) -> TankView {
   now = Clock.now()
   database.read(request, state => view(state, id, access.tank_to_see(state, caller, id), now))
-}
-
-// Records the level that a steward has just seen.
-pub fn report_level(edit state: State, tx: Tx, id: Str, level: Liters) {
-  var tank = access.tank_to_speak_for(state, tx, id)
-  check_level(level, tank.gauge.estimate.capacity)
-  tank.gauge.record(:report(level), tx.now)
-  state.tanks.put(id, tank)
 }
 
 // What the control room may change.
