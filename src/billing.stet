@@ -121,8 +121,13 @@ pub fn issue(edit state: State, edit tx: Tx, contractor: Text, through: Date) ->
   id
 }
 
-// Fails unless this statement is still waiting to be paid.
-pub fn open_statement(state: State, id: Str) -> Statement {
+// Returns a statement that's still waiting to be paid or voided, and refuses any other.
+pub fn waiting_statement(state: State, id: Str) -> Statement {
+  claim succeeds == (state.statements.row(id) is some(found) and found.status is :issued)
+  claim if succeeds {
+    state.statements.row(id) == result and result.status is :issued
+  }
+
   statement = error.found(state.statements.get(id))
   if statement.status is not :issued {
     fail error.conflict("That statement is already paid or void.", code: "not_issued")
@@ -131,19 +136,18 @@ pub fn open_statement(state: State, id: Str) -> Statement {
   statement
 }
 
-pub fn pay(edit state: State, tx: Tx, id: Str, reference: Reference) {
+// `statement` is what `waiting_statement` returned for this id.
+pub fn pay(edit state: State, tx: Tx, id: Str, statement: Statement, reference: Reference) {
+  proved require state.statements.row(id) == statement and statement.status is :issued
+
   // Anyone else may pay a statement that's waiting, whatever its total.
   claim succeeds
-    == ((old state).statements.row(id) is some(was)
-      and was.status is :issued
-      and was.issued.person != tx.user_id
-      and every stop: Text {
-        if state.lines.row((id, stop)) is not none {
-          state.stops.row(stop)?.plan.driver != tx.user_id
-        }
-      })
+    == (statement.issued.person != tx.user_id and every stop: Text {
+      if state.lines.row((id, stop)) is not none {
+        state.stops.row(stop)?.plan.driver != tx.user_id
+      }
+    })
 
-  statement = open_statement(state, id)
   access.check_may_pay(state, tx, id, statement)
   state.statements.put(id, Statement { ..statement, status: :paid(signature(tx), reference) })
 }
@@ -164,7 +168,7 @@ pub fn void(edit state: State, tx: Tx, id: Str) {
         }
       })
 
-  statement = open_statement(state, id)
+  statement = waiting_statement(state, id)
   if state.has_later_statement(statement.contractor, id) {
     fail error.conflict("Only the latest statement can be voided.", code: "not_latest")
   }

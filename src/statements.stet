@@ -168,10 +168,11 @@ data Payment is Json { reference: Reference }
 
 fn pay(caller: Staff<Text>, request: Request, id: Str, payment: http.Later<Payment>) -> Response {
   database.write(request, caller, (state, tx) => {
-    _ = billing.open_statement(state, id)  // This refusal comes even before a bad reference's.
+    // The body is read later, so that the statement's refusals come before a bad reference's.
+    statement = billing.waiting_statement(state, id)
     reference = payment.read().reference
     names.check_new(reference, field: "reference")
-    billing.pay(edit state, tx, id, reference)
+    billing.pay(edit state, tx, id, statement, reference)
     http.json_of(200, view_saved(state, id))
   })
 }
