@@ -5,15 +5,15 @@ import server/saved_state { Tx }
 import ./access
 import ./money { Amount, Rate }
 import ./names { Reference }
-import ./state { State, Unbilled }
+import ./state { LineKey, State, Unbilled }
 import ./statement { Line, Signature, Statement }
 
 // Call this whenever a stop's credit or rate changes, or what's billed for it.
 pub fn update_unbilled(edit state: State, id: Str) {
-  stop = state.stop(id)
-  hire = stop.plan.hire else return
-  key = (hire.contractor, stop.plan.day(), id)
-  if stop.earned(state.backdated.get(id)) == state.billed(id) {
+  plan = state.stop(id).plan
+  hire = plan.hire else return
+  key = (hire.contractor, plan.day(), id)
+  if state.earned(id) == state.billed(id) {
     state.unbilled.remove(key)
   } else {
     state.unbilled.put(key, Unbilled {})
@@ -67,18 +67,21 @@ pub fn backdate(edit state: State, contractor: Text, rate: Rate, since: Date) {
   }
 }
 
-// The lines that a statement would have now, each with its stop's id.
-pub fn lines_due(state: State, contractor: Text, through: Date) -> List<(Text, Amount)> {
+// What a stop has earned, less what's already billed for it.
+pub data DueLine { stop: Text, amount: Amount }
+
+// The lines that a statement would have now.
+pub fn lines_due(state: State, contractor: Text, through: Date) -> List<DueLine> {
   claim every line in result {
-    state.stops.row(line.0) is some(stop)
-      and state.billed(line.0).liters + line.1.liters
-        == stop.earned(state.backdated.row(line.0)).liters
-      and state.billed(line.0).cents + line.1.cents
-        == stop.earned(state.backdated.row(line.0)).cents
+    state.stops.row(line.stop) is some(stop)
+      and state.billed(line.stop).liters + line.amount.liters
+        == stop.earned(state.backdated.row(line.stop)).liters
+      and state.billed(line.stop).cents + line.amount.cents
+        == stop.earned(state.backdated.row(line.stop)).cents
   }
 
   keys = state.unbilled.all().under(contractor).through((contractor, through)).keys()
-  keys.map(((_, _, id)) => (id, state.earned(id).minus(state.billed(id))))
+  keys.map(((_, _, stop)) => DueLine { stop, amount: state.earned(stop).minus(state.billed(stop)) })
 }
 
 pub fn held(state: State, contractor: Text, through: Date) -> Int {
@@ -99,7 +102,7 @@ pub fn issue(edit state: State, edit tx: Tx, contractor: Text, through: Date) ->
     fail error.conflict("There's nothing to bill.", code: "nothing_to_bill")
   }
 
-  access.check_drove_none(state, tx, lines.map(line => line.0))
+  access.check_drove_none(state, tx, lines.map(line => line.stop))
 
   id = tx.new_id()
   number = state.statements.count_by(it => it.contractor, contractor) + 1
@@ -107,13 +110,13 @@ pub fn issue(edit state: State, edit tx: Tx, contractor: Text, through: Date) ->
     contractor,
     number,
     through,
-    total: money.total(lines.map(line => line.1)),
+    total: money.total(lines.map(line => line.amount)),
     line_count: lines.size,
     issued: signature(tx),
     status: :issued,
   })
 
-  for (stop, amount) in lines {
+  for DueLine { stop, amount } in lines {
     state.lines.insert((id, stop), Line { amount, is_void: false, rate: state.rate_of(stop) })
     update_unbilled(edit state, stop)
   }
@@ -176,11 +179,12 @@ pub fn void(edit state: State, tx: Tx, id: Str) {
   access.check_drove_none(state, tx, state.stops_on(id))
   state.statements.put(id, Statement { ..statement, status: :void(signature(tx)) })
   for (key, line) in state.lines.all().under(id).to_list() {
-    invariant every other: (Text, Text) {
+    invariant every other: LineKey {
       (state.lines.row(other) is none) == ((old state).lines.row(other) is none)
     }
 
+    (_, stop) = key
     state.lines.put(key, Line { ..line, is_void: true })
-    update_unbilled(edit state, key.1)
+    update_unbilled(edit state, stop)
   }
 }

@@ -372,9 +372,10 @@ const first_statement = Statement {
   status: :issued,
 }
 
-fn put_line(edit state: State, key: (Text, Text), amount: Amount = earned, is_void: Bool = false) {
-  state.lines.put(key, Line { amount, is_void, rate: state.rate_of(key.1) })
-  billing.update_unbilled(edit state, key.1)
+fn put_line(edit state: State, key: LineKey, amount: Amount = earned, is_void: Bool = false) {
+  (_, stop) = key
+  state.lines.put(key, Line { amount, is_void, rate: state.rate_of(stop) })
+  billing.update_unbilled(edit state, stop)
 }
 
 // Saves the statement as "1", with one line for its total.

@@ -19,7 +19,6 @@ pub data Statement {
   status: Status,
 }
 
-// Its key is the statement's id and the stop's. Stops' ids are in the order they were planned.
 // `is_void` follows the statement, so that an index can leave out the lines that don't count.
 // `rate` is the stop's when the line was issued. A line from before rates could be backdated has
 // none, and was issued at the rate that its stop was planned with.

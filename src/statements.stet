@@ -42,7 +42,7 @@ fn show_unbilled(_: Staff<Text>, request: Request, id: Str, period: Period) -> U
     _ = error.found(state.contractors.get(id))
     through = last_day(period.through, now)
     lines = billing.lines_due(state, id, through)
-    Amount { liters, cents } = money.total(lines.map(line => line.1))
+    Amount { liters, cents } = money.total(lines.map(line => line.amount))
     UnbilledView { liters, cents, line_count: lines.size, held: billing.held(state, id, through) }
   })
 }
@@ -159,7 +159,7 @@ fn list_lines(_: Staff<Text>, request: Request, id: Str, wanted: Wanted) -> List
     _ = error.found(state.statements.get(id))
     rows = state.lines.all().under(id)
     paging.listing(
-      rows.page(wanted.from, wanted.limit, (key, line) => view_line(state, key.1, line))
+      rows.page(wanted.from, wanted.limit, ((_, stop), line) => view_line(state, stop, line))
     )
   })
 }

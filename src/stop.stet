@@ -8,6 +8,12 @@ import ./money { Amount, Hire, Rate }
 import ./names { Note }
 import ./tank { Kind }
 
+// This long after its stop was planned, a truck is no longer expected.
+const time_to_arrive = 12h
+
+// For this long after a driver's report, a confirmation may say what the tank holds.
+const time_to_give_level = 1h
+
 // `neighborhood` and `kind` are the tank's, which never change. `hire` is the truck's contractor
 // and their rate, as they were when the stop was planned.
 pub data Plan {
@@ -22,8 +28,7 @@ pub data Plan {
   hire: Hire? = none,
 }
 
-// After this long, a truck is no longer expected.
-pub fn Plan.lapses_at(self) -> Moment { @at + 12h }
+pub fn Plan.lapses_at(self) -> Moment { @at + time_to_arrive }
 
 pub fn Plan.day(self) -> Date { calendar.day_of(@at) }
 
@@ -163,7 +168,7 @@ pub fn Stop.poured(self) -> Liters? {
 
 // Nothing says when a confirmation's level was read, so it's only taken as current until this time.
 pub fn Stop.level_goes_stale_at(self) -> Moment {
-  if @delivery is some(said) { said.at + 1h } else { @plan.lapses_at() }
+  if @delivery is some(said) { said.at + time_to_give_level } else { @plan.lapses_at() }
 }
 
 // Stops waiting for the truck. If it came after all, both sides can still say so.

@@ -37,8 +37,11 @@ pub TankIndexes is store.Indexes<Text, Tank> {
 
 pub data StewardIndexes { person: store.Index<Text> }
 
-pub StewardIndexes is store.Indexes<(Text, Text), Steward> {
-  fn add_keys(edit self, key: (Text, Text), _steward: Steward) { @person.add(key.1) }
+pub StewardIndexes is store.Indexes<StewardKey, Steward> {
+  fn add_keys(edit self, key: StewardKey, _steward: Steward) {
+    (_, person) = key
+    @person.add(person)
+  }
 }
 
 pub data ContractorIndexes { name: store.Index<Text> }
@@ -129,8 +132,9 @@ pub StatementIndexes is store.Indexes<Text, Statement> {
 
 pub data LineIndexes { billed: store.Index<Text> }  // by stop
 
-pub LineIndexes is store.Indexes<(Text, Text), Line> {
-  fn add_keys(edit self, key: (Text, Text), line: Line) {
-    if not line.is_void { @billed.add(key.1) }
+pub LineIndexes is store.Indexes<LineKey, Line> {
+  fn add_keys(edit self, key: LineKey, line: Line) {
+    (_, stop) = key
+    if not line.is_void { @billed.add(stop) }
   }
 }

@@ -37,7 +37,7 @@ pub fn State.earned(self, stop: Str) -> Amount { @stop(stop).earned(@backdated.g
 
 // The ids of the stops that a statement has lines for.
 pub fn State.stops_on(self, statement: Str) -> List<Text> {
-  @lines.all().under(statement).keys().map(key => key.1)
+  @lines.all().under(statement).keys().map(((_, stop)) => stop)
 }
 
 // Whether a contractor has a statement after this one that isn't void.

@@ -7,7 +7,6 @@ pub data Neighborhood { name: Name }
 // A truck that loads here is only sent to these neighborhoods.
 pub data FillingPoint { name: Name, neighborhoods: Set<Text>, is_open: Bool }
 
-// Its key is the tank's id and the steward's.
 pub data Steward { since: Moment }
 
 pub data Contractor { name: Name, rate: Rate }
@@ -31,5 +30,5 @@ pub data Round {
 }
 
 // Marks a stop that the next statement has a line for, so that issuing one needn't read a
-// contractor's whole history. Its key is the contractor's id, the stop's day and the stop's id.
+// contractor's whole history.
 pub data Unbilled {}
