@@ -1,7 +1,7 @@
 import tasks
 import server/scenarios { move_clock, Reply }
 import ./scene {
-  appoint, drops, expect_refusal, in_town, join, level_and_rate, Person, reports, says, Town,
+  appoint, drops, expect_refusal, in_town, join, level_and_daily_use, Person, reports, says, Town,
   with_key,
 }
 
@@ -148,7 +148,7 @@ test "a wrong guess at when a truck came is put right by a report and a setting"
 
     _ = reports(town.thandi, town.tank, 3000)
     fixed = town.control.patch("/tanks/{town.tank}", `{"daily_use":2400}`)
-    expect level_and_rate(fixed) == (3000, 2400)
+    expect level_and_daily_use(fixed) == (3000, 2400)
     _ = says(town.sipho, stop, "delivery", 3000)
     move_clock(1h)
     expect town.water() == (2900, 2400)

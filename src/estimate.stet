@@ -1,5 +1,6 @@
-// A tank's estimated level, which falls at its rate of use, how a steward's report corrects that
-// rate, and the tank's place in the queue.
+// A tank's estimated level, which falls by its daily use, how a steward's report corrects that use,
+// and the tank's place in the queue.
+import server/store
 import ./amounts { Capacity, Liters, LitersPerDay }
 
 const seconds_per_day = 86_400
@@ -15,13 +16,15 @@ pub data Estimate {
   dry_since: Moment? = none,  // only if `level` is 0
 
   // Since the last report: its level plus all that was delivered, how long there was water, and
-  // whether the control room has changed the rate.
+  // whether the control room has changed the daily use.
   supplied: Int,
   wet_time: Duration = 0s,
-  has_new_rate: Bool = false,
+  has_new_daily_use: Bool = false,
 
   wait: Wait? = none,  // at `as_of`
 } where level <= capacity
+
+pub Estimate is store.Row { has_new_daily_use as "has_new_rate" }
 
 pub fn Estimate.new(
   capacity: Capacity,
@@ -130,12 +133,12 @@ pub fn Estimate.pour(edit self, liters: Liters, now: Moment) {
 
 pub fn Estimate.set_daily_use(edit self, daily_use: LitersPerDay, now: Moment) {
   claim @keeps_dry_time(old self, now) and @has_fair_place(old self, 0, 0, now)
-  claim @daily_use == daily_use and @has_new_rate and @capacity == old @capacity
+  claim @daily_use == daily_use and @has_new_daily_use and @capacity == old @capacity
   claim @level_at(now) == (old self).level_at(now)
 
   @advance(now)
   @daily_use = daily_use
-  @has_new_rate = true
+  @has_new_daily_use = true
   @end_wait_if_served()
 }
 
@@ -172,12 +175,12 @@ pub fn Estimate.report(edit self, level: Liters, now: Moment) {
   claim @has_fair_place(old self, 0, level, now)
   claim old @daily_use <= 2 * @daily_use and @daily_use <= 2 * old @daily_use
 
-  // A rate that the control room has set outlasts one report.
-  claim not @has_new_rate and if old @has_new_rate { @daily_use == old @daily_use }
+  // A daily use that the control room has set outlasts one report.
+  claim not @has_new_daily_use and if old @has_new_daily_use { @daily_use == old @daily_use }
 
   // A tank that still has water had it all along, whatever was estimated.
   wet_time = @wet_time + if @level > 0 { @elapsed(now) } else { 0s }
-  learned = if @has_new_rate {
+  learned = if @has_new_daily_use {
     @daily_use
   } else {
     corrected_use(@daily_use, @supplied - level, wet_time)
@@ -190,8 +193,8 @@ pub fn Estimate.report(edit self, level: Liters, now: Moment) {
   @end_wait_if_served(seen: level)
 }
 
-// Averages what was seen with one day at the old rate, so that a report counts for as much as the
-// time that it covers. A misread level can at most halve or double the rate.
+// Averages what was seen with one day at the old daily use, so that a report counts for as much as
+// the time that it covers. A misread level can at most halve or double the daily use.
 fn corrected_use(daily_use: LitersPerDay, used: Int, wet_time: Duration) -> LitersPerDay {
   claim daily_use <= 2 * result and result <= 2 * daily_use
 

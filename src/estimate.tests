@@ -17,7 +17,7 @@ test "a delivery adds to what's left, up to the brim" {
   expect tank.level_at(start + 10h) == 5000
 }
 
-test "a day's report moves the rate halfway to what was used" {
+test "a day's report moves the daily use halfway to what was used" {
   var tank = Estimate(5000, 5000, 1000, start)
   tank.pour(500, start + 12h)
   tank.report(3500, start + 24h)
@@ -78,7 +78,7 @@ test "water from elsewhere teaches nothing, and a misread level teaches little" 
   expect tank.daily_use == 2000
 }
 
-test "daily reports find the true rate from any first guess" (guess: LitersPerDay) {
+test "daily reports find the true daily use from any first guess" (guess: LitersPerDay) {
   var tank = Estimate(5000, 5000, guess, start)
   for day in 1..=40 {
     tank.report(3000, start + 24h * day)

@@ -28,9 +28,12 @@ data Event {
   change: Change,
   earliest: Moment? = none,
 
-  // A report that an earlier version stored has corrected even a new rate, and has to replay alike.
-  spares_new_rate: Bool = false,
+  // Whether this report leaves alone a daily use that the control room has just set, as every new
+  // report does. It's false for those that were stored before that rule, so that they replay alike.
+  keeps_new_daily_use: Bool = false,
 }
+
+Event is store.Row { keeps_new_daily_use as "spares_new_rate" }
 
 pub type Gauge {
   pub readonly estimate: Estimate,
@@ -49,7 +52,7 @@ pub fn Gauge.new(first: Estimate) -> Gauge { Gauge { estimate: first, before_eve
 fn apply(edit tank: Estimate, event: Event) {
   match event.change {
     :report(level) => {
-      if not event.spares_new_rate { tank.has_new_rate = false }
+      if not event.keeps_new_daily_use { tank.has_new_daily_use = false }
       tank.report(level, event.at)
     }
     :pour(_, liters) => tank.pour(liters, event.at)
@@ -121,7 +124,7 @@ pub fn Gauge.record(edit self, take change: Change, now: Moment) {
   @reported_at = now
   @has_answer_since_report = false
   report: Change = :report(@estimate.without_dregs(level))
-  @add(@events.size, Event { at: now, change: report, spares_new_rate: true }, now)
+  @add(@events.size, Event { at: now, change: report, keeps_new_daily_use: true }, now)
 }
 
 // The times between which a truck was expected.

@@ -34,7 +34,7 @@ test "a report made before anyone spoke of the truck has its water only if it sh
   after_truck.pour("a", 3000, half_day, start + 2h)
   expect before_truck.estimate.level_at(start + 2h) == 4159
 
-  // The 100 liters used raised the rate to 1,056.
+  // The 100 liters used raised the daily use to 1,056.
   expect after_truck.estimate.level_at(start + 2h) == 3856
 }
 
@@ -304,7 +304,7 @@ test "once every figure is right, no water has been counted twice or lost" (
 
 type Readings = List<(Hours, Liters)> where it.size <= 30
 
-test "a tank with nothing above its tap stays dry, and keeps its rate" (
+test "a tank with nothing above its tap stays dry, and keeps its daily use" (
   capacity: Capacity,
   daily_use: LitersPerDay,
   readings: Readings,
@@ -377,9 +377,9 @@ test "two reports both count if a stop was answered or a setting changed between
 }
 
 // There's time for the gauge to forget the setting before the report comes.
-test "a new rate outlasts the next report, however late, and whatever else is heard" (
+test "a new daily use outlasts the next report, however late, and whatever else is heard" (
   before: Talks,
-  rate: Figure,
+  setting: Figure,
   between: Talks,
   typo: Figure?,
   level: Figure,
@@ -391,7 +391,7 @@ test "a new rate outlasts the next report, however late, and whatever else is he
     twins.hear(talk, now)
   }
 
-  twins.hear(:set_daily_use(rate), now)
+  twins.hear(:set_daily_use(setting), now)
   for _ in 0..3 {
     for (hours, talk) in between {
       now += hours * 4h
@@ -401,5 +401,5 @@ test "a new rate outlasts the next report, however late, and whatever else is he
 
   if typo is some(wrong) { twins.hear(:report(wrong), now) }
   twins.hear(:report(level), now + 1m)
-  expect twins.gauge.estimate.daily_use == rate + 1
+  expect twins.gauge.estimate.daily_use == setting + 1
 }

@@ -56,8 +56,8 @@ test "a skip in old data keeps its driver away" with scenarios {
   })
 }
 
-// A report halved the rate that had just been set at one tank, and reports of 50 liters halved the
-// other's. Changing a capacity replays them.
+// A report halved the daily use that had just been set at one tank, and reports of 50 liters halved
+// the other's. Changing a capacity replays them.
 test "old reports count as they did when they were made" with scenarios {
   with_old_data(before_reserve_limit, 24h + 5s, control => {
     for (name, level, daily_use) in [("Halved", 4900, 3050), ("Dregs", 50, 1200)] {
@@ -77,7 +77,7 @@ test "a stored reserve is lowered to nine tenths, and its tank can be changed" w
   })
 }
 
-test "a rate that was set just before the upgrade outlasts the first report" with scenarios {
+test "a daily use that was set just before the upgrade outlasts the first report" with scenarios {
   with_old_data(before_reserve_limit, 24h + 5s, control => {
     report = reports(log_in("thandi"), tank_named(control, "Raised"), 2500)
     expect report.int_at("daily_use") == 6000

@@ -57,14 +57,14 @@ pub fn Snapshot.topped_up(self, liters: Int, now: Moment) -> Snapshot {
   Snapshot { ..@later(now), level, ran_dry: none, supplied, brought }.served()
 }
 
-fn Snapshot.seen_at(self, level: Int, now: Moment, keeps_rate: Bool) -> Snapshot {
+fn Snapshot.seen_at(self, level: Int, now: Moment, keeps_daily_use: Bool) -> Snapshot {
   wet_time = @wet_time + if @level > 0 { now - @at } else { 0s }
   average = (@daily_use + @supplied - level) * 86_400 / (24h + wet_time).seconds()
   lowest = if level == 0 { @daily_use } else { @daily_use.ceil_div(2) }
   Snapshot {
     at: now,
     capacity: @capacity,
-    daily_use: if keeps_rate or level > @supplied {
+    daily_use: if keeps_daily_use or level > @supplied {
       @daily_use
     } else {
       average.clamp(lowest, 2 * @daily_use)
@@ -128,7 +128,7 @@ pub fn PlainTank.latest(self) -> Snapshot {
         }
 
         last_word = facts[..place].last_where(known => known.fact is :level(_) | :daily_use(_))
-        tank = tank.seen_at(level, now, keeps_rate: last_word?.fact is some(:daily_use(_)))
+        tank = tank.seen_at(level, now, keeps_daily_use: last_word?.fact is some(:daily_use(_)))
       }
     }
   }

@@ -154,7 +154,7 @@ pub fn Town.plan_stop(self, load: Int) -> Text { @ask(@sipho, load).text_at("sto
 
 pub fn Town.tank_has(self, field: Str) -> Int { @control.get("/tanks/{@tank}").int_at(field) }
 
-pub fn Town.water(self) -> (Int, Int) { level_and_rate(@control.get("/tanks/{@tank}")) }
+pub fn Town.water(self) -> (Int, Int) { level_and_daily_use(@control.get("/tanks/{@tank}")) }
 
 // Sends someone's answer about a stop, which is a "delivery", a "confirmation" or a "ruling".
 pub fn says(
@@ -181,7 +181,7 @@ pub fn reports(steward: Person, tank: Str, level: Int) -> Reply {
   steward.post("/tanks/{tank}/level", json.object().put("level", level).finish())
 }
 
-pub fn level_and_rate(tank: Reply) -> (Int, Int) {
+pub fn level_and_daily_use(tank: Reply) -> (Int, Int) {
   (tank.int_at("level"), tank.int_at("daily_use"))
 }
 

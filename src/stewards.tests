@@ -1,8 +1,8 @@
 import tasks
 import server/scenarios { move_clock }
 import ./scene {
-  add_neighborhood, add_tank, expect_refusal, in_town, join, level_and_rate, log_in, reports, says,
-  Town, with_server,
+  add_neighborhood, add_tank, expect_refusal, in_town, join, level_and_daily_use, log_in, reports,
+  says, Town, with_server,
 }
 
 test "a steward's report sets the level and corrects the rate of use" with scenarios {
@@ -64,11 +64,11 @@ test "the water below the tap counts as none" with scenarios {
     for level in [50, 50, 50, 50, 50, 50, 50, 100] {
       move_clock(24h)
       report = reports(town.thandi, tank, level)
-      expect level_and_rate(report) == (0, 2400) and report.text_at("dry_at") == added_at
+      expect level_and_daily_use(report) == (0, 2400) and report.text_at("dry_at") == added_at
     }
 
     move_clock(24h)
-    expect level_and_rate(reports(town.thandi, tank, 101)) == (101, 2400)
+    expect level_and_daily_use(reports(town.thandi, tank, 101)) == (101, 2400)
   })
 }
 
@@ -90,7 +90,7 @@ test "a report within ten minutes replaces the last, whichever steward made it" 
     // A scene's requests take time, so gauge.tests has the case of exactly ten minutes.
     (pause, daily_use) = each((1m, 2548), (10m - 1s, 2536), (11m, 5000))
     move_clock(pause)
-    expect level_and_rate(reports(lindi, tank, 4100)) == (4100, daily_use)
+    expect level_and_daily_use(reports(lindi, tank, 4100)) == (4100, daily_use)
   })
 }
 
@@ -106,7 +106,7 @@ test "when two stewards report at once, just one report counts" with scenarios {
     )
 
     // A simulation's delays add a few seconds to the day.
-    (level, daily_use) = level_and_rate(town.control.get("/tanks/{tank}"))
+    (level, daily_use) = level_and_daily_use(town.control.get("/tanks/{tank}"))
     expect (level, (daily_use + 5) / 10 * 10) is (500, 3500) | (3500, 2000)
   })
 }
@@ -116,23 +116,23 @@ test "a confirmation's level replaces nothing, but can be replaced" with scenari
     stop = town.plan_stop(3000)
     _ = says(town.sipho, stop, "delivery", 3000)
 
-    // The first report doubles the rate, and the confirmation's raises it again until it's
+    // The first report doubles the daily use, and the confirmation's raises it again until it's
     // replaced.
     _ = reports(town.thandi, town.tank, 300)
     _ = says(town.thandi, stop, "confirmation", 3000, level: 200)
     expect town.tank_has("daily_use") > 4800
-    expect level_and_rate(reports(town.thandi, town.tank, 3000)) == (3000, 4800)
+    expect level_and_daily_use(reports(town.thandi, town.tank, 3000)) == (3000, 4800)
   })
 }
 
-test "the first report after the control room sets a rate leaves it alone" with scenarios {
+test "the first report after the control room sets a daily use leaves it alone" with scenarios {
   in_town(town => {
     tank = her_tank(town, people: 40, capacity: 10_000, level: 10_000)
     move_clock(96h)
     expect town.control.patch("/tanks/{tank}", `{"daily_use":5000}`).status() == 200
     move_clock(1h)
-    expect level_and_rate(reports(town.thandi, tank, 5800)) == (5800, 5000)
+    expect level_and_daily_use(reports(town.thandi, tank, 5800)) == (5800, 5000)
     move_clock(24h)
-    expect level_and_rate(reports(town.thandi, tank, 1800)) == (1800, 4500)
+    expect level_and_daily_use(reports(town.thandi, tank, 1800)) == (1800, 4500)
   })
 }

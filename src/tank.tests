@@ -24,11 +24,11 @@ fn Tank.lasts_three_hours(self, liters: Int) -> Bool {
 
 type Hours = Int where 1 <= it <= 30
 type Little = Int where 0 <= it <= 1500
-type Rate = Int where 1 <= it <= 20_000
-type News = delivery(Little) | report(Little) | rate(Rate)
+type DailyUse = Int where 1 <= it <= 20_000
+type News = delivery(Little) | report(Little) | daily_use(DailyUse)
 
 test "a dry tank keeps its turn until it has had three hours' water, and no longer" (
-  daily_use: Rate,
+  daily_use: DailyUse,
   history: List<(Hours, News)>,
   on_the_way: Little,
 ) {
@@ -41,7 +41,7 @@ test "a dry tank keeps its turn until it has had three hours' water, and no long
         brought += liters
       }
       :report(level) => tank.gauge.record(:report(level), now)
-      :rate(liters) => tank.gauge.record(:daily_use(liters), now)
+      :daily_use(liters) => tank.gauge.record(:daily_use(liters), now)
     }
 
     seen = if news is :report(_) { tank.gauge.estimate.level } else { 0 }
