@@ -83,7 +83,7 @@ fn save(edit state: State, id: Str, take stop: Stop, now: Moment, level: Liters?
     tank.gauge.pour(id, liters, Window { first: stop.plan.at, last: stop.plan.lapses_at() }, now)
   }
 
-  if level is some(seen) { tank.gauge.record(:report(seen), now) }
+  if level is some(seen) { tank.gauge.report(seen, now) }
 
   state.tanks.put(stop.plan.tank, tank)
   state.stops.put(id, stop)

@@ -15,7 +15,7 @@ const max_reports = 200
 // A report that comes this soon after another is taken to correct it.
 const time_to_correct = 10m
 
-pub type Change =
+type Change =
   | report(Liters)
   | pour(stop: Text, liters: Liters)
   | daily_use(LitersPerDay)
@@ -115,16 +115,22 @@ fn Gauge.may_replace_report(self, now: Moment) -> Bool {
     and not @has_answer_since_report
 }
 
-pub fn Gauge.record(edit self, take change: Change, now: Moment) {
-  require if change is :report(level) { level <= @estimate.capacity }
-
-  :report(level) = change else return @add(@events.size, Event { at: now, change }, now)
+pub fn Gauge.report(edit self, level: Liters, now: Moment) {
+  require level <= @estimate.capacity
 
   if @may_replace_report(now) { _ = @events.pop() }
   @reported_at = now
   @has_answer_since_report = false
-  report: Change = :report(@estimate.without_dregs(level))
-  @add(@events.size, Event { at: now, change: report, keeps_new_daily_use: true }, now)
+  change: Change = :report(@estimate.without_dregs(level))
+  @add(@events.size, Event { at: now, change, keeps_new_daily_use: true }, now)
+}
+
+pub fn Gauge.set_daily_use(edit self, daily_use: LitersPerDay, now: Moment) {
+  @add(@events.size, Event { at: now, change: :daily_use(daily_use) }, now)
+}
+
+pub fn Gauge.set_capacity(edit self, capacity: Capacity, now: Moment) {
+  @add(@events.size, Event { at: now, change: :capacity(capacity) }, now)
 }
 
 // The times between which a truck was expected.

@@ -4,11 +4,16 @@ const start = Moment.from_seconds(1_800_000_000)
 
 fn gauge_at(level: Liters) -> Gauge { Gauge(Estimate(9000, level, 1000, start)) }
 
+// A truck that was sent, came and was heard of, all at this moment.
+fn Gauge.pour_at(edit self, stop: Str, liters: Liters, now: Moment) {
+  @pour(stop, liters, Window { first: now, last: now }, now)
+}
+
 test "a load that never came leaves no trace, even after a later report" {
   var honest = gauge_at(2000), cheated = gauge_at(2000)
-  cheated.record(:pour("a", 3000), start + 1h)
-  honest.record(:report(1000), start + 24h)
-  cheated.record(:report(1000), start + 24h)
+  cheated.pour_at("a", 3000, start + 1h)
+  honest.report(1000, start + 24h)
+  cheated.report(1000, start + 24h)
   expect cheated.estimate.daily_use == 2000
 
   cheated.correct_pour("a", 0)
@@ -17,8 +22,8 @@ test "a load that never came leaves no trace, even after a later report" {
 
 test "water that a report has seen isn't added again" {
   var gauge = gauge_at(0)
-  gauge.record(:pour("a", 3000), start)
-  gauge.record(:report(2500), start + 12h)
+  gauge.pour_at("a", 3000, start)
+  gauge.report(2500, start + 12h)
   gauge.correct_pour("a", 2900)
   gauge.pour("b", 500, Window { first: start, last: start + 6h }, start + 12h)
   expect gauge.estimate.level_at(start + 12h) == 2500
@@ -28,8 +33,8 @@ const half_day = Window { first: start, last: start + 12h }
 
 test "a report made before anyone spoke of the truck has its water only if it shows it" {
   var before_truck = gauge_at(1000), after_truck = gauge_at(1000)
-  before_truck.record(:report(1200), start + 1h)
-  after_truck.record(:report(3900), start + 1h)
+  before_truck.report(1200, start + 1h)
+  after_truck.report(3900, start + 1h)
   before_truck.pour("a", 3000, half_day, start + 2h)
   after_truck.pour("a", 3000, half_day, start + 2h)
   expect before_truck.estimate.level_at(start + 2h) == 4159
@@ -40,14 +45,14 @@ test "a report made before anyone spoke of the truck has its water only if it sh
 
 test "a report from before the truck was sent can't have its water" {
   var gauge = gauge_at(0)
-  gauge.record(:report(3000), start)
+  gauge.report(3000, start)
   gauge.pour("a", 3000, Window { ..half_day, first: start + 1s }, start + 1s)
   expect gauge.estimate.level == 6000
 }
 
 test "a delivery still counts after the clock is set back" {
   var gauge = gauge_at(0)
-  gauge.record(:report(0), start + 24h * 365)
+  gauge.report(0, start + 24h * 365)
   gauge.pour("a", 3000, half_day, start + 1h)
   expect gauge.estimate.level_at(start + 25h) == 2000
 }
@@ -59,11 +64,11 @@ test "forgetting old events doesn't change the estimate" (steps: Steps) {
   for _ in 0..3 {
     for (is_report, liters) in steps {
       now += 5h
-      change: Change = if is_report { :report(liters) } else { :pour("{now}", liters) }
-      gauge.record(change, now)
       if is_report {
+        gauge.report(liters, now)
         plain.report(plain.without_dregs(liters), now)
       } else {
+        gauge.pour_at("{now}", liters, now)
         plain.pour(liters, now)
       }
 
@@ -74,7 +79,7 @@ test "forgetting old events doesn't change the estimate" (steps: Steps) {
 
 test "a delivery from before all that's remembered changes nothing" {
   var gauge = gauge_at(0)
-  for day in 1..=30 { gauge.record(:report(4000 - day * 40), start + 24h * day) }
+  for day in 1..=30 { gauge.report(4000 - day * 40, start + 24h * day) }
 
   before = copy gauge
   gauge.pour("a", 500, Window { first: start, last: start + 1m }, start + 24h * 30)
@@ -84,7 +89,7 @@ test "a delivery from before all that's remembered changes nothing" {
 test "a flood of reports doesn't fill a gauge" {
   var gauge = gauge_at(0)
   gauge.pour("a", 3000, half_day, start)
-  for number in 1..=300 { gauge.record(:report(3000 - number), start + 11m * number) }
+  for number in 1..=300 { gauge.report(3000 - number, start + 11m * number) }
 
   gauge.correct_pour("a", 0)
   expect gauge.events.size == 200 and gauge.estimate.level == 2700
@@ -92,15 +97,15 @@ test "a flood of reports doesn't fill a gauge" {
 
 test "a gauge still forgets after the clock is set back" {
   var gauge = gauge_at(0)
-  gauge.record(:report(0), start + 24h * 365)
-  for day in 1..=30 { gauge.record(:pour("{day}", 1000), start + 24h * day) }
+  gauge.report(0, start + 24h * 365)
+  for day in 1..=30 { gauge.pour_at("{day}", 1000, start + 24h * day) }
 
   expect gauge.events.size == 24
 }
 
 test "water that a report has shown isn't added again when a wrong figure is corrected" {
   var gauge = gauge_at(0)
-  gauge.record(:report(2000), start + 1h)
+  gauge.report(2000, start + 1h)
   gauge.pour("a", each(0, 5000), half_day, start + 1h)
   gauge.correct_pour("a", 2000)
   expect gauge.estimate.level == 2000
@@ -108,7 +113,7 @@ test "water that a report has shown isn't added again when a wrong figure is cor
 
 test "water that no report has shown isn't lost when a small figure is corrected" {
   var gauge = gauge_at(0)
-  gauge.record(:report(240), start + 1h)
+  gauge.report(240, start + 1h)
   gauge.pour("a", 400, half_day, start + 1h)
   gauge.correct_pour("a", 3000)
   expect gauge.estimate.level == 3240
@@ -117,7 +122,7 @@ test "water that no report has shown isn't lost when a small figure is corrected
 test "a load that never came doesn't make another count twice" {
   var gauge = gauge_at(0)
   gauge.pour("never came", 3000, half_day, start)
-  gauge.record(:report(3000), start)
+  gauge.report(3000, start)
   gauge.pour("came", 3000, half_day, start)
   gauge.correct_pour("never came", 0)
   expect gauge.estimate.level == 3000
@@ -125,7 +130,7 @@ test "a load that never came doesn't make another count twice" {
 
 test "a report can show several deliveries, to the liter" {
   var gauge = Gauge(Estimate(9000, 1000, 2400, start))
-  gauge.record(:report(904), start + 1h)
+  gauge.report(904, start + 1h)
   for stop in ["a", "b", "c", "d"] { gauge.pour(stop, 1, half_day, start + 1h) }
 
   expect gauge.estimate.level == 904 and gauge.estimate.daily_use == 2400
@@ -176,15 +181,15 @@ fn Twins.hear(edit self, talk: Talk, now: Moment) {
     :send_truck => @trips.push(trip_from(@trips.size, now))
     :answer(pick, liters) => @answer(@trips.size - 1 - pick % @trips.size, liters, now)
     :report(level) => {
-      @gauge.record(:report(level), now)
+      @gauge.report(level, now)
       @plain.hear(:level(level), now)
     }
     :set_daily_use(figure) => {
-      @gauge.record(:daily_use(figure + 1), now)
+      @gauge.set_daily_use(figure + 1, now)
       @plain.hear(:daily_use(figure + 1), now)
     }
     :set_capacity(figure) => {
-      @gauge.record(:capacity(figure + 6000), now)
+      @gauge.set_capacity(figure + 6000, now)
       @plain.hear(:capacity(figure + 6000), now)
     }
   }
@@ -285,7 +290,7 @@ test "once every figure is right, no water has been counted twice or lost" (
         }
       }
       :answer(pick, liters) => trips[pick % trips.size].tell(edit gauge, liters, now)
-      :report => gauge.record(:report(level), now)
+      :report => gauge.report(level, now)
       :pass(hours) => {
         now += hours * 1h
         level -= hours * 100
@@ -313,19 +318,19 @@ test "a tank with nothing above its tap stays dry, and keeps its daily use" (
   tap = capacity / 50
   for (hours, below_tap) in readings {
     now += hours * 1h
-    gauge.record(:report(max(tap - below_tap, 0)), now)
+    gauge.report(max(tap - below_tap, 0), now)
     expect gauge.estimate.daily_use == daily_use and gauge.estimate.dry_at() == start
   }
 
-  gauge.record(:report(tap + 1), now)
+  gauge.report(tap + 1, now)
   expect gauge.estimate.level == tap + 1
 }
 
 test "a report replaces the last for exactly ten minutes" {
   for (pause, daily_use) in [(10m, 2536), (10m + 1ms, 5000)] {
     var gauge = Gauge(Estimate(5000, 5000, 2500, start))
-    gauge.record(:report(410), start + 8h)
-    gauge.record(:report(4100), start + 8h + pause)
+    gauge.report(410, start + 8h)
+    gauge.report(4100, start + 8h + pause)
     expect gauge.estimate.level == 4100 and gauge.estimate.daily_use == daily_use
   }
 }
@@ -361,18 +366,18 @@ test "two reports both count if a stop was answered or a setting changed between
   var gauge = gauge_at(5000)
   gauge.pour("answered", 0, half_day, start)
   now = start + 24h * each(1, 8)  // After eight days, the gauge has forgotten both old stops.
-  for minute in 1..=30 { gauge.record(:capacity(8000 + minute), start + minute * 1m) }
+  for minute in 1..=30 { gauge.set_capacity(8000 + minute, start + minute * 1m) }
 
-  gauge.record(:report(410), now)
+  gauge.report(410, now)
   match each(0..4) {
     0 => gauge.correct_pour("answered", 0)
     1 => gauge.pour("lapsed", 0, Window { first: start, last: start + 1s }, now)
     2 => gauge.pour("skipped", 0, Window { first: now, last: now + 12h }, now)
-    else => gauge.record(:capacity(9000), now)
+    else => gauge.set_capacity(9000, now)
   }
 
   learned = gauge.estimate.daily_use
-  gauge.record(:report(4100), now + 1m)
+  gauge.report(4100, now + 1m)
   expect learned != 1000 and gauge.estimate.daily_use == learned
 }
 

@@ -60,7 +60,7 @@ fn change_tank(edit state: State, make_edit: fn(edit Tank)) {
 }
 
 fn shrink(edit state: State) {
-  change_tank(edit state, tank => tank.gauge.record(:capacity(100), noon))
+  change_tank(edit state, tank => tank.gauge.set_capacity(100, noon))
 }
 
 test "only the control room sets a tank's capacity" {
@@ -72,7 +72,7 @@ type Tenths = Int where 0 <= it <= 9
 
 fn make_clinic(edit state: State, capacity: Capacity, reserve: Tenths) {
   var gauge = state.tank("tank").gauge
-  if capacity != gauge.estimate.capacity { gauge.record(:capacity(capacity), noon) }
+  if capacity != gauge.estimate.capacity { gauge.set_capacity(capacity, noon) }
   clinic = Tank { ..state.tank("tank"), kind: :clinic, reserve: capacity * reserve / 10, gauge }
   state.tanks.put("tank", clinic)
 }
@@ -86,9 +86,7 @@ test "the control room may go from any capacity and reserve to any other" (
   expect broken_rule(state, "control", it => make_clinic(edit it, second.0, second.1)) == ""
 }
 
-fn report_dry(edit state: State) {
-  change_tank(edit state, tank => tank.gauge.record(:report(0), noon))
-}
+fn report_dry(edit state: State) { change_tank(edit state, tank => tank.gauge.report(0, noon)) }
 
 test "only a tank's stewards report its level" {
   expect broken_rule(town(), "thandi", report_dry) == ""
@@ -286,7 +284,7 @@ test "a tank gets the water that its stops are said to have brought" {
 // Thandi confirms the busy town's stop, and says that the tank is dry.
 fn confirm_with_level(edit state: State, now: Moment) {
   answer(edit state, state.stop("first").delivery?.liters, ("thandi", 3000), now)
-  change_tank(edit state, tank => tank.gauge.record(:report(0), now))
+  change_tank(edit state, tank => tank.gauge.report(0, now))
 }
 
 test "a late answer about a stop brings no level" {
@@ -299,7 +297,7 @@ test "a late answer about a stop brings no level" {
 }
 
 fn use_less(edit state: State) {
-  change_tank(edit state, tank => tank.gauge.record(:daily_use(1), noon))
+  change_tank(edit state, tank => tank.gauge.set_daily_use(1, noon))
 }
 
 const has_cause = "an estimate only moves by a delivery, a report or a setting"
@@ -333,7 +331,7 @@ test "nobody changes a level without a report or an answer" {
 
 test "a second report in the same instant still has to be a steward's" {
   var state = town()
-  change_tank(edit state, tank => tank.gauge.record(:report(900), noon))
+  change_tank(edit state, tank => tank.gauge.report(900, noon))
   expect broken_rule(state, "thandi", report_dry) == ""
   expect broken_rule(state, each("sipho", "control"), report_dry) == has_cause
 }

@@ -77,7 +77,7 @@ fn report_level(
   database.write(request, caller, (state, tx) => {
     var tank = access.tank_to_speak_for(state, tx, id)
     tanks.check_level(report.level, tank.gauge.estimate.capacity)
-    tank.gauge.record(:report(report.level), tx.now)
+    tank.gauge.report(report.level, tx.now)
     state.tanks.put(id, tank)
     http.json_of(200, tanks.view(state, id, tank, tx.now))
   })

@@ -40,8 +40,8 @@ test "a dry tank keeps its turn until it has had three hours' water, and no long
         tank.gauge.pour("{now}", liters, Window { first: now, last: now }, now)
         brought += liters
       }
-      :report(level) => tank.gauge.record(:report(level), now)
-      :daily_use(liters) => tank.gauge.record(:daily_use(liters), now)
+      :report(level) => tank.gauge.report(level, now)
+      :daily_use(liters) => tank.gauge.set_daily_use(liters, now)
     }
 
     seen = if news is :report(_) { tank.gauge.estimate.level } else { 0 }

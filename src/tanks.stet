@@ -173,8 +173,8 @@ fn change(caller: Staff<Text>, request: Request, id: Str, patch: http.Patch<Sett
     check_reserve(tank.kind, new.reserve, new.capacity)
 
     var gauge = tank.gauge
-    if new.capacity != capacity { gauge.record(:capacity(new.capacity), tx.now) }
-    if new.daily_use != daily_use { gauge.record(:daily_use(new.daily_use), tx.now) }
+    if new.capacity != capacity { gauge.set_capacity(new.capacity, tx.now) }
+    if new.daily_use != daily_use { gauge.set_daily_use(new.daily_use, tx.now) }
     changed = Tank {
       ..tank,
       name: new.name,

@@ -72,12 +72,12 @@ fn may_become(was: Gauge, now: Gauge, is_steward: Bool, tx: Tx) -> Bool {
   Estimate { level, capacity, daily_use, .. } = now.estimate
   if is_steward and level <= was.estimate.capacity {
     var reported = was
-    reported.record(:report(level), tx.now)
+    reported.report(level, tx.now)
     if reported == now { return true }
   }
 
   var set = was
-  if capacity != was.estimate.capacity { set.record(:capacity(capacity), tx.now) }
-  if daily_use != was.estimate.daily_use { set.record(:daily_use(daily_use), tx.now) }
+  if capacity != was.estimate.capacity { set.set_capacity(capacity, tx.now) }
+  if daily_use != was.estimate.daily_use { set.set_daily_use(daily_use, tx.now) }
   tx.role >= control_role and set == now
 }
