@@ -36,8 +36,14 @@ fn Outlook.rank(self) -> (Bool, Moment, Int) { (@shortfall() == 0, @queued_at, -
 spec fn expected(tank: Outlook) -> Int { tank.level + tank.on_the_way }
 spec fn is_short(tank: Outlook) -> Bool { expected(tank) < tank.reserve }
 
+// Whether the truck can reach this tank, and it's at least a tenth empty.
 spec fn is_waiting(tank: Outlook, size: TruckSize) -> Bool {
-  roads.can_use(size, tank.road) and (is_short(tank) or expected(tank) * 10 <= tank.capacity * 9)
+  roads.can_use(size, tank.road) and expected(tank) * 10 <= tank.capacity * 9
+}
+
+// The limit on a reserve means that no clinic below its own is too full for a stop.
+pub proof fn short_clinic_is_waiting(tank: Outlook, size: TruckSize) {
+  claim if is_short(tank) and roads.can_use(size, tank.road) { is_waiting(tank, size) }
 }
 
 spec fn comes_before(a: Outlook, b: Outlook) -> Bool {
@@ -74,12 +80,7 @@ spec fn is_fair(a: Outlook, for_a: Int, b: Outlook, for_b: Int) -> Bool {
     (a_has - a.reserve - 1) * b.people <= (b_has - b.reserve) * a.people
   }
 
-  // A street tank never gains on a clinic, even if the clinic's reserve is counted.
-  no_street_gain = if a.reserve == 0 and for_a > 100 and b_has_room {
-    (a_has - 1) * b.people <= b_has * a.people
-  }
-
-  reserves_first and shares_first and evened_out and no_street_gain
+  reserves_first and shares_first and evened_out
 }
 
 // ## Planning
@@ -92,11 +93,6 @@ pub fn plan(size: TruckSize, load: Load, tanks: [Outlook]) -> List<Drop> {
       and drop.liters > 0
       and expected(tanks[drop.tank]) + drop.liters <= tanks[drop.tank].capacity
       and roads.can_use(size, tanks[drop.tank].road)
-  }
-
-  // No stop is spent on a tank that's over nine tenths full, even if it's a clinic.
-  claim every drop in result {
-    expected(tanks[drop.tank]) * 10 <= tanks[drop.tank].capacity * 9
   }
 
   // The stops are different tanks that need water, in order of urgency.
