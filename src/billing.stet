@@ -10,10 +10,10 @@ import ./statement { Line, Signature, Statement }
 
 // Call this whenever a stop's credit or rate changes, or what's billed for it.
 pub fn update_unbilled(edit state: State, id: Str) {
-  plan = state.stop(id).plan
-  hire = plan.hire else return
-  key = (hire.contractor, plan.day(), id)
-  if state.earned(id) == state.billed(id) {
+  stop = state.stop(id)
+  hire = stop.plan.hire else return
+  key = (hire.contractor, stop.plan.day(), id)
+  if state.earned(id, stop) == state.billed(id) {
     state.unbilled.remove(key)
   } else {
     state.unbilled.put(key, Unbilled {})
@@ -81,7 +81,9 @@ pub fn lines_due(state: State, contractor: Text, through: Date) -> List<DueLine>
   }
 
   keys = state.unbilled.all().under(contractor).through((contractor, through)).keys()
-  keys.map(((_, _, stop)) => DueLine { stop, amount: state.earned(stop).minus(state.billed(stop)) })
+  keys.map(((_, _, id)) => {
+    DueLine { stop: id, amount: state.earned(id, state.stop(id)).minus(state.billed(id)) }
+  })
 }
 
 pub fn held(state: State, contractor: Text, through: Date) -> Int {

@@ -33,7 +33,8 @@ pub fn State.has_driven_for(self, person: Text, contractor: Text) -> Bool {
 
 pub fn State.rate_of(self, stop: Str) -> Rate? { @stop(stop).rate(@backdated.get(stop)) }
 
-pub fn State.earned(self, stop: Str) -> Amount { @stop(stop).earned(@backdated.get(stop)) }
+// The caller passes the stop with its id, since reading each one twice slows a large statement.
+pub fn State.earned(self, id: Str, stop: Stop) -> Amount { stop.earned(@backdated.get(id)) }
 
 // The ids of the stops that a statement has lines for.
 pub fn State.stops_on(self, statement: Str) -> List<Text> {
