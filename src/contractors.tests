@@ -143,6 +143,21 @@ test "the last rate to be backdated wins, even if the contractor already has it"
   })
 }
 
+// README.md warns of this.
+test "a since that was too early is only undone by backdating the old rate" with scenarios {
+  with_contractor((town, a) => {
+    _ = town.agreed_stop(1000)
+    move_clock(24h)
+    _ = town.agreed_stop(1000)
+    for since in ["2026-03-02", "2027-03-02"] { town.backdate(a, 9000, since) }
+    expect town.unbilled(a).int_at("cents") == 9000 + 9000
+
+    town.backdate(a, 8550, "2026-03-02")
+    town.backdate(a, 9000, "2027-03-02")
+    expect town.unbilled(a).int_at("cents") == 8550 + 9000
+  })
+}
+
 test "a request to backdate that's refused changes nothing" with scenarios {
   with_contractor((town, a) => {
     _ = (add_contractor(town.control, "B", 7000), town.agreed_stop(5000))

@@ -1,6 +1,7 @@
 import server/scenarios { move_clock }
 import ./scene {
-  add_neighborhood, add_tank, created, expect_refusal, in_town, log_in, Town, with_server,
+  add_neighborhood, add_tank, created, drops, expect_refusal, in_town, log_in, reports, says, Town,
+  with_server,
 }
 
 test "a new tank is empty, and is taken to use 25 liters a person each day" with scenarios {
@@ -84,4 +85,30 @@ test "a tank's name is taken only in its own neighborhood" with scenarios {
 
 test "a tank is refused for an unknown neighborhood before an unreadable name" with scenarios {
   in_town(town => expect_refusal(post_tank(town, "a\nb", "nowhere"), 400, "no_neighborhood"))
+}
+
+// README.md warns of these two.
+test "correcting a capacity that was too small doesn't bring its water back" with scenarios {
+  in_town(town => {
+    _ = reports(town.thandi, town.tank, 5000)
+    for typed in [`{"capacity":500}`, `{"capacity":5000}`] {
+      expect town.control.patch("/tanks/{town.tank}", typed).int_at("level") == 500
+    }
+  })
+}
+
+test "correcting a daily use that was too low doesn't give a dry tank its turn back"
+    with scenarios {
+  in_town(town => {
+    move_clock(72h)
+    _ = add_tank(town.control, town.hill, "Flats")
+    _ = says(town.sipho, town.plan_stop(100), "delivery", 100)
+    (first_typed, next_drop) =
+      each((`{"daily_use":2400}`, "Corner 100"), (`{"daily_use":240}`, "Flats 100"))
+    for typed in [first_typed, `{"daily_use":2400}`] {
+      expect town.control.patch("/tanks/{town.tank}", typed).status() == 200
+    }
+
+    expect drops(town.ask(town.sipho, load: 100)) == next_drop
+  })
 }
