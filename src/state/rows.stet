@@ -1,5 +1,4 @@
-// The rows that are only plain data. Tanks, stops and statements have
-// modules of their own.
+// The rows that are only plain data. Tanks, stops and statements have modules of their own.
 part of state
 
 pub data Neighborhood { name: Name }
